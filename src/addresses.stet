@@ -1,0 +1,68 @@
+// IP addresses as points on one line, with all of IPv4 before all of IPv6, and blocks of them.
+import addr { Addr, Net }
+
+pub const lowest: Addr = :v4(0)
+pub const highest: Addr = :v6(u64.max_value(), u64.max_value())
+
+pub spec fn position(address: Addr) -> Int {
+  match address {
+    :v4(number) => Int(number)
+    :v6(high, low) => (1 << 32) + high * (1 << 64) + low
+  }
+}
+
+pub spec fn is_between(address: Addr, first: Addr, last: Addr) -> Bool {
+  position(first) <= position(address) <= position(last)
+}
+
+pub fn is_before(a: Addr, b: Addr) -> Bool {
+  claim result == (position(a) < position(b))
+
+  match (a, b) {
+    (:v4(x), :v4(y)) => x < y
+    (:v4(_), :v6(_, _)) => true
+    (:v6(_, _), :v4(_)) => false
+    (:v6(x_high, x_low), :v6(y_high, y_low)) => (x_high, x_low) < (y_high, y_low)
+  }
+}
+
+pub fn next(address: Addr) -> Addr {
+  require address != highest
+  claim position(result) == position(address) + 1
+
+  match address {
+    :v4(number) if number == u32.max_value() => :v6(0, 0)
+    :v4(number) => :v4(number + 1)
+    :v6(high, low) if low == u64.max_value() => :v6(high + 1, 0)
+    :v6(high, low) => :v6(high, low + 1)
+  }
+}
+
+pub fn previous(address: Addr) -> Addr {
+  require address != lowest
+  claim position(result) == position(address) - 1
+
+  match address {
+    :v4(number) => :v4(number - 1)
+    :v6(0, 0) => :v4(u32.max_value())
+    :v6(high, 0) => :v6(high - 1, u64.max_value())
+    :v6(high, low) => :v6(high, low - 1)
+  }
+}
+
+// The addresses that one entry can name: a network, or else every address.
+pub type Block { pub readonly first: Addr, pub readonly last: Addr, pub readonly network: Net? }
+
+pub fn Block.all() -> Block { Block { first: lowest, last: highest, network: none } }
+
+pub fn Block.of(network: Net) -> Block {
+  Block { first: network.first, last: network.last(), network }
+}
+
+pub fn Block.is_all(self) -> Bool { @first == lowest and @last == highest }
+
+pub fn Block.contains(self, address: Addr) -> Bool {
+  claim result == is_between(address, @first, @last)
+
+  not is_before(address, @first) and not is_before(@last, address)
+}

@@ -1,0 +1,19 @@
+fn ip(text: Str) -> Addr { addr.parse(text) else panic("not an address") }
+
+test "the last IPv4 address is next to the first IPv6 one" {
+  expect next(ip("255.255.255.255")) == ip("::") and previous(ip("::")) == ip("255.255.255.255")
+  expect next(ip("::ffff:ffff:ffff:ffff")) == ip("0:0:0:1::")
+}
+
+test "a block has just its network's addresses" (base: Addr, bits: u8, other: Addr) {
+  network = Net.new(base, bits) else return
+  block = Block.of(network)
+  var probes: List<Addr> = [base, other, block.first, block.last]
+  if block.first != lowest { probes.push(previous(block.first)) }
+  if block.last != highest { probes.push(next(block.last)) }
+  for probe in probes {
+    expect block.contains(probe) == network.contains_exact(probe)
+  }
+
+  expect not block.is_all() and Block.all().contains(other)
+}

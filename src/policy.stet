@@ -1,0 +1,100 @@
+// A domain's ordered list of senders, and its text as an SPF record.
+import addr { Net }
+import ./addresses { Block }
+
+// Each domain has one spelling: in lower case, with no final dot.
+pub type Domain = Text where is_domain(it)
+
+const label_characters = ascii_set("abcdefghijklmnopqrstuvwxyz0123456789-_")
+
+fn is_domain(name: Str) -> Bool {
+  name.size <= 253
+    and name.has('.')
+    and name.split('.').all(label => 1 <= label.size <= 63)
+    and name.bytes.all(byte => byte == '.' or label_characters.has(byte))
+}
+
+pub fn read_domain(name: Str) -> Domain? { Domain.of(name.trim_suffix(".").lower_ascii()) }
+
+// What an entry says of the addresses that it matches.
+pub table Qualifier | sign: Str {
+  pass              | ""
+  fail              | "-"
+  softfail          | "~"
+  neutral           | "?"
+}
+
+pub type Target = block(Block) | include(Domain)
+pub data Entry { qualifier: Qualifier, target: Target }
+
+// The lists that are loaded, by domain.
+pub type Zone = Map<Text, List<Entry>>
+
+pub table Flaw | message: Literal {
+  no_version   | "a record has to begin with v=spf1"
+  bad_network  | "a term has a malformed address or prefix length"
+  bad_domain   | "an include has a malformed domain"
+  unsupported  | "only ip4, ip6, include and all can be traced"
+}
+
+pub data BadRecord { flaw: Flaw, term: Text }
+
+const version: Str = "v=spf1"
+
+pub fn parse(record: Str) -> List<Entry> {
+  terms = record.words().list()
+  first = terms.first() else ""
+  if not first.equals_no_case_ascii(version) { fail BadRecord { flaw: :no_version, term: first } }
+  terms[1..].map(term => parse_entry(term))
+}
+
+fn parse_entry(term: Str) -> Entry {
+  (qualifier, rest) = cut_qualifier(term)
+  (name, value) = rest.cut(':')
+  target: Target = match (name.lower_ascii()[..], value) {
+    ("all", none) => :block(Block.all())
+    ("ip4", some(text)) if parse_network(text) is some(network) and network.first is :v4(_) =>
+      :block(Block.of(network))
+    ("ip6", some(text)) if parse_network(text) is some(network) and network.first is :v6(_, _) =>
+      :block(Block.of(network))
+    ("ip4" | "ip6", _) => fail BadRecord { flaw: :bad_network, term }
+    ("include", some(text)) if read_domain(text) is some(domain) => :include(domain)
+    ("include", _) => fail BadRecord { flaw: :bad_domain, term }
+    else => fail BadRecord { flaw: :unsupported, term }
+  }
+
+  Entry { qualifier, target }
+}
+
+fn cut_qualifier(term: Str) -> (Qualifier, Str) {
+  if term.strip_prefix("-") is some(rest) { return (:fail, rest) }
+  if term.strip_prefix("~") is some(rest) { return (:softfail, rest) }
+  if term.strip_prefix("?") is some(rest) { return (:neutral, rest) }
+  (:pass, term.trim_prefix("+"))
+}
+
+// Receivers ignore the bits after the prefix, so 10.1.2.3/8 is 10.0.0.0/8.
+fn parse_network(text: Str) -> Net? {
+  if text.has('/') { return addr.parse_net_masked(text) }
+  address = try addr.parse(text)
+  Net.new(address, if address is :v4(_) { 32 } else { 128 })
+}
+
+// Equal lists get the same text, however they were spelled.
+pub fn format(entries: [Entry]) -> Text {
+  var record = copy version
+  for entry in entries { record.add(" {entry.term()}") }
+  record
+}
+
+pub fn Entry.term(self) -> Text {
+  match @target {
+    :include(domain) => "{@qualifier.sign}include:{domain}"
+    :block(block) => {
+      network = block.network else return "{@qualifier.sign}all"
+      kind = if block.first is :v4(_) { "ip4" } else { "ip6" }
+      if block.first == block.last { return "{@qualifier.sign}{kind}:{block.first}" }
+      "{@qualifier.sign}{kind}:{network}"
+    }
+  }
+}

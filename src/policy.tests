@@ -1,0 +1,54 @@
+import addr { Addr }
+
+test "a record gets one spelling" {
+  expect format(parse(" V=SPF1  +IP4:10.1.2.3/8 ip4:192.0.2.1/32 ~Include:Mail.Example. -ALL"))
+    == "v=spf1 ip4:10.0.0.0/8 ip4:192.0.2.1 ~include:mail.example -all"
+  expect format(parse("v=spf1 ?ip6:2001:DB8:0::/32 ip6:::1/128 ip4:0.0.0.0/0 +all"))
+    == "v=spf1 ?ip6:2001:db8::/32 ip6:::1 ip4:0.0.0.0/0 all"
+  expect parse("v=spf1").is_empty()
+}
+
+test "a record has to name its version" {
+  expect parse(each("", "v=spf10 -all", "ip4:192.0.2.1")) fails BadRecord { flaw: :no_version, .. }
+}
+
+fn refusal(record: Str) -> BadRecord? {
+  _ = parse(record) catch bad { return bad }
+  none
+}
+
+test "a malformed term is refused, and named" {
+  (term, flaw) = each(
+    ("ip4", Flaw.bad_network),
+    ("ip4:192.0.2", Flaw.bad_network),
+    ("ip4:192.0.2.0/33", Flaw.bad_network),
+    ("ip4:::1", Flaw.bad_network),
+    ("ip6:192.0.2.1", Flaw.bad_network),
+    ("ip6:::/129", Flaw.bad_network),
+    ("include:", Flaw.bad_domain),
+    ("include:example", Flaw.bad_domain),
+    ("include:a..example", Flaw.bad_domain),
+    (`include:%{i}.example`, Flaw.bad_domain),
+    ("mx", Flaw.unsupported),
+    ("a:mail.example", Flaw.unsupported),
+    ("redirect=mail.example", Flaw.unsupported),
+    ("all:x", Flaw.unsupported),
+    ("--all", Flaw.unsupported),
+  )
+  expect refusal("v=spf1 {term} -all") == BadRecord { flaw, term }
+}
+
+test "a list reads back from its text" (networks: List<(Qualifier, Addr, u8)>) {
+  var entries: List<Entry> = [Entry { qualifier: :neutral, target: :include("_spf.mail.example") }]
+  for (qualifier, address, bits) in networks {
+    block = if Net.new(address, bits) is some(network) { Block.of(network) } else { Block.all() }
+    entries.push(Entry { qualifier, target: :block(block) })
+  }
+
+  expect parse(format(entries)) == entries
+}
+
+test "any text is either read or refused" (text: Text) {
+  entries = parse("v=spf1 {text}") catch BadRecord(_) { return }
+  expect parse(format(entries)) == entries
+}
