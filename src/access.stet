@@ -59,3 +59,7 @@ Policies is tables.Unowned {
 }
 
 pub fn policies() -> sql.Rows<PolicyRow> { Policies.readable() }
+
+pub fn policies_for_staff(staff: Staff<Text>) -> sql.Writable<Policies, sql.Everyone> {
+  Policies.whole().for_staff(staff)
+}

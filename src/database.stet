@@ -1,5 +1,6 @@
 // The tables. `stet test` checks every statement in the program against them.
 import server/db
+import server/db_rules
 import server/idempotency_sql
 
 pub type Migrations {}
@@ -34,6 +35,11 @@ pub Migrations is db.Schema {
           record text not null,
           revision bigint not null default nextval('policy_revision'))
         """,
+    ),
+    db_rules.on_update(
+      "change_has_new_revision",
+      "policy",
+      "new.record = old.record or new.revision > old.revision",
     ),
   ]
 }

@@ -12,6 +12,7 @@ import ./access { Role }
 import ./accounts
 import ./database
 import ./domains
+import ./wire
 
 fn add_routes(edit router: http.Router<Text>) {
   accounts.add_routes(edit router)
@@ -49,7 +50,7 @@ fn main() {
         port,
         http_config,
         request => access.sign_in(request, admin_token),
-        http.json_errors,
+        wire.errors,
         add_routes,
       )
     }

@@ -2,7 +2,7 @@
 import json
 import keys { FakeKeys }
 import server/db { Schema }
-import server/scenarios { TestClient, anonymous, as_user }
+import server/scenarios { Reply, TestClient, anonymous, as_user }
 import server/test_db
 
 with scenarios
@@ -27,6 +27,14 @@ fn add_customer(name: Str) -> TestClient {
   with_token(name, admin().post("/accounts/{id}/token", "").text_at("token"))
 }
 
+fn record_body(terms: Str) -> Text { json.object().put("record", "v=spf1 {terms}").finish() }
+
+fn put_list(domain: Str, terms: Str) -> Reply {
+  admin().put("/domains/{domain}", record_body(terms))
+}
+
+fn load(domain: Str, terms: Str) { expect put_list(domain, terms).status() == 204 }
+
 test "only staff hand out tokens, and a new token ends the last one" {
   with_server(() => {
     ann = add_customer("ann")
@@ -34,5 +42,47 @@ test "only staff hand out tokens, and a new token ends the last one" {
     expect ann.post("/accounts/2/token", "").status() == 403
     expect admin().post("/accounts/2/token", "").status() == 201
     expect ann.get("/domains").status() == 401
+  })
+}
+
+// ## Loading lists
+
+test "only staff load and delete lists" {
+  with_server(() => {
+    ann = add_customer("ann")
+    load("Shop.Example.", "+IP4:192.0.2.1/32 -all")
+    expect ann.put("/domains/shop.example", record_body("all")).status() == 403
+    expect ann.delete("/domains/shop.example").status() == 403
+
+    listed = ann.get("/domains")
+    expect listed.text_at("items.0.domain") == "shop.example"
+    expect listed.text_at("items.0.record") == "v=spf1 ip4:192.0.2.1 -all"
+
+    expect admin().delete("/domains/shop.example").status() == 204
+    expect admin().delete("/domains/shop.example").status() == 404
+    expect ann.get("/domains").int_at("items.size") == 0
+  })
+}
+
+test "a list gets a new revision only when it changes" {
+  with_server(() => {
+    revisions = ["all", "+ALL", "-all"].map(terms => {
+      load("shop.example", terms)
+      admin().get("/domains").int_at("items.0.revision")
+    })
+
+    expect revisions[0] == revisions[1] < revisions[2]
+  })
+}
+
+test "a list that can't be traced or published is refused" {
+  with_server(() => {
+    refused = put_list("shop.example", "mx -all")
+    expect refused.status() == 400 and refused.text_at("term") == "mx"
+    expect refused.text_at("code") == "bad_record"
+    expect refused.text_at("error") == "only ip4, ip6, include and all can be traced"
+    expect put_list("shop.example", "ip4:192.0.2.1 ".repeat(4300)).text_at("code") == "too_long"
+    expect put_list("no-dot", "-all").status() == 404
+    expect admin().get("/domains").int_at("items.size") == 0
   })
 }
