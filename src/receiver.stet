@@ -1,0 +1,76 @@
+// What a mail receiver makes of a list. `reading` is the definition that the claims in other modules
+// are measured against, so it's kept plain, and no code runs it.
+import addr { Addr }
+import json { Json }
+import ./addresses { is_between }
+import ./policy { Domain, Entry, Qualifier, Zone }
+
+// A receiver makes this many lookups, and gives up when it needs another.
+pub const lookup_limit = 10
+
+// A number of lookups that may be made. Each is a level of recursion at worst.
+pub type Budget = Int where 0 <= it <= 1_000
+
+pub type End = matched(Qualifier) | unmatched | missing(Domain) | gave_up
+
+// The lookup at which a receiver gives up is counted too.
+pub spec data Reading { end: End, lookups: Int }
+
+pub spec fn reading(zone: Zone, entries: [Entry], address: Addr, budget: Int) -> Reading {
+  decreases (max(budget, 0), entries.size)
+  claim result.lookups >= 0
+  claim if budget >= 0 { (result.end is :gave_up) == (result.lookups > budget) }
+  claim if budget >= 0 { result.lookups <= budget + 1 }
+
+  entry = entries.first() else return Reading { end: :unmatched, lookups: 0 }
+  match entry.target {
+    :block(block) => {
+      if is_between(address, block.first, block.last) {
+        return Reading { end: :matched(entry.qualifier), lookups: 0 }
+      }
+
+      reading(zone, entries[1..], address, budget)
+    }
+    :include(domain) => {
+      if budget <= 0 { return Reading { end: :gave_up, lookups: 1 } }
+      list = zone.get(domain) else return Reading { end: :missing(domain), lookups: 1 }
+      inner = reading(zone, list, address, budget - 1)
+      used = 1 + inner.lookups
+      match inner.end {
+        :matched(:pass) => Reading { end: :matched(entry.qualifier), lookups: used }
+        :missing(_) | :gave_up => Reading { end: inner.end, lookups: used }
+        :matched(_) | :unmatched => {
+          rest = reading(zone, entries[1..], address, budget - used)
+          Reading { end: rest.end, lookups: used + rest.lookups }
+        }
+      }
+    }
+  }
+}
+
+pub data Outcome { end: End, lookups: Int }
+
+pub spec fn Outcome.equals(self, expected: Reading) -> Bool {
+  @end == expected.end and @lookups == expected.lookups
+}
+
+// What an include comes to, given how its list ended. Only a pass there is a match, and anything
+// else that isn't an error sends the receiver on to the next entry.
+pub fn include_end(qualifier: Qualifier, take inner: End) -> End {
+  match inner {
+    :matched(:pass) => :matched(qualifier)
+    :matched(_) | :unmatched => :unmatched
+    :missing(_) | :gave_up => inner
+  }
+}
+
+pub type Verdict = pass | fail | softfail | neutral | permerror
+pub Verdict is Json
+
+pub table verdict_of(end: End) -> Verdict {
+  :matched(:pass)                   => :pass
+  :matched(:fail)                   => :fail
+  :matched(:softfail)               => :softfail
+  :matched(:neutral) or :unmatched  => :neutral
+  :missing(_) or :gave_up           => :permerror
+}

@@ -1,0 +1,104 @@
+// Follows a domain's list for one address as a receiver would, and explains the verdict.
+import addr { Addr }
+import json { Json }
+import ./policy { Domain, Entry, Zone }
+import ./receiver { Budget, End, Outcome, lookup_limit, reading }
+
+// One entry that was tried. An include comes before the steps of its list, which are one deeper.
+pub data Step {
+  domain: Text,
+  depth: Int,
+  entry: Text,
+  lookup: Int?,  // An include's place among the lookups, from 1.
+  outcome: StepOutcome,
+}
+
+pub type StepOutcome = matched | no_match | error
+pub Step is Json
+
+pub data Trace { outcome: Outcome, steps: List<Step>, reason: Text }
+
+pub fn trace(zone: Zone, domain: Domain, address: Addr) -> Trace {
+  require zone.has(domain)
+  claim result.outcome.equals(reading(zone, zone[domain], address, 10))
+
+  var steps = List<Step>()
+  outcome = follow(zone, domain, zone[domain], address, lookup_limit, 0, edit steps)
+  Trace { reason: reason(domain, outcome.end, steps), outcome, steps }
+}
+
+fn follow(
+  zone: Zone,
+  domain: Str,
+  entries: [Entry],
+  address: Addr,
+  budget: Budget,
+  depth: Int,
+  edit steps: List<Step>,
+) -> Outcome {
+  claim result.equals(reading(zone, entries, address, budget))
+
+  var used = 0
+  for at, entry in entries {
+    invariant 0 <= used <= budget
+    invariant reading(zone, entries, address, budget).end
+      == reading(zone, entries[at..], address, budget - used).end
+    invariant reading(zone, entries, address, budget).lookups
+      == used + reading(zone, entries[at..], address, budget - used).lookups
+
+    place = steps.size
+    steps.push(Step { domain, depth, entry: entry.term(), lookup: none, outcome: :no_match })
+    end: End = match entry.target {
+      :block(block) => if block.contains(address) { :matched(entry.qualifier) } else { :unmatched }
+      :include(name) => {
+        used += 1
+        steps[place].lookup = lookup_limit - budget + used
+        if used > budget {
+          :gave_up
+        } else if zone.get(name) is some(list) {
+          inner = follow(zone, name, list, address, budget - used, depth + 1, edit steps)
+          used += inner.lookups
+          receiver.include_end(entry.qualifier, inner.end)
+        } else {
+          :missing(name)
+        }
+      }
+    }
+
+    if end is not :unmatched {
+      steps[place].outcome = if end is :matched(_) { :matched } else { :error }
+      return Outcome { end, lookups: used }
+    }
+  }
+
+  Outcome { end: :unmatched, lookups: used }
+}
+
+// The steps that led to the verdict: one in the domain's own list, and one in each list below it.
+fn deciding_steps(steps: [Step]) -> List<Step> {
+  var path = List<Step>()
+  for step in steps {
+    if step.depth == path.size and step.outcome != :no_match { path.push(step) }
+  }
+
+  path
+}
+
+fn reason(domain: Str, end: End, steps: [Step]) -> Text {
+  path = deciding_steps(steps)
+  route = path.map(step => "{step.entry} in {step.domain}").join(", then ")
+  match end {
+    :unmatched => "No entry of {domain} matches the address."
+    :matched(_) => "The address matches {route}."
+    :missing(name) => "No list is loaded for {name}, which is reached by {route}."
+    :gave_up => {
+      limit = "Receivers give up after {lookup_limit} lookups"
+      if repeated_domain(path) is some(name) { return "{limit}, and {name} includes itself." }
+      "{limit}, and another is needed for {route}."
+    }
+  }
+}
+
+fn repeated_domain(path: [Step]) -> Text? {
+  path.first_where(step => path.count(other => other.domain == step.domain) > 1)?.domain
+}
