@@ -63,3 +63,18 @@ pub fn policies() -> sql.Rows<PolicyRow> { Policies.readable() }
 pub fn policies_for_staff(staff: Staff<Text>) -> sql.Writable<Policies, sql.Everyone> {
   Policies.whole().for_staff(staff)
 }
+
+// Which lists each list includes, so that a query can follow them in either direction.
+pub type Includes {}
+pub data IncludeRow is Row { domain: Text, included: Text }
+
+Includes is tables.Unowned {
+  name = "policy_include"
+  Public = IncludeRow
+}
+
+pub fn includes() -> sql.Rows<IncludeRow> { Includes.readable() }
+
+pub fn includes_for_staff(staff: Staff<Text>) -> sql.Writable<Includes, sql.Everyone> {
+  Includes.whole().for_staff(staff)
+}

@@ -41,5 +41,16 @@ pub Migrations is db.Schema {
       "policy",
       "new.record = old.record or new.revision > old.revision",
     ),
+    // An included list needn't be loaded, so `included` has no foreign key.
+    db.step(
+      "create_policy_include",
+      """
+        create table policy_include (
+          domain text not null references policy on delete cascade,
+          included text not null,
+          primary key (domain, included));
+        create index policy_include_by_included on policy_include (included, domain)
+        """,
+    ),
   ]
 }

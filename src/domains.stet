@@ -1,21 +1,43 @@
 // The routes for domains' lists.
+import addr { Addr }
 import json { Json }
 import server/db { Page, Tx }
 import server/http { SignedIn, Staff }
 import server/owned
 import server/verbs { Verbs }
 import ./access { PolicyRow }
+import ./receiver { Verdict }
 import ./storage
+import ./trace { Step }
 import ./wire
 
 pub fn add_routes(edit router: http.Router<Text>) {
   router.read("GET /domains", list_domains)
+  router.query("GET /domains/:domain/check", check)
   router.change("PUT /domains/:domain", load)
   router.change("DELETE /domains/:domain", delete)
 }
 
 fn list_domains(_: SignedIn<Text>, paging: owned.Wanted<100>) -> Page<PolicyRow> {
   db.page<PolicyRow>(access.policies(), "domain", paging.page())
+}
+
+data Sender is http.Query { ip: Addr }
+data Checked is Json { verdict: Verdict, lookups: Int, reason: Text, steps: List<Step> }
+
+fn check(_: SignedIn<Text>, edit tx: Tx, domain: Str, sender: Sender) -> Checked {
+  name = wire.domain(domain)
+  zone = storage.load_one(edit tx, name).zone
+
+  // A receiver treats ::ffff:192.0.2.1 as 192.0.2.1 (RFC 7208, section 5).
+  address = sender.ip.unmapped()
+  found = trace.trace(zone, name, address)
+  Checked {
+    verdict: receiver.verdict_of(found.outcome.end),
+    lookups: found.outcome.lookups,
+    reason: found.reason,
+    steps: found.steps,
+  }
 }
 
 data Edit is Json { record: Text }

@@ -86,3 +86,48 @@ test "a list that can't be traced or published is refused" {
     expect admin().get("/domains").int_at("items.size") == 0
   })
 }
+
+// ## Testing addresses
+
+fn verdict(domain: Str, ip: Str) -> Text {
+  admin().get("/domains/{domain}/check?ip={ip}").text_at("verdict")
+}
+
+test "a customer gets a verdict and its explanation" {
+  with_server(() => {
+    load("shop.example", "include:mailer.example -all")
+    load("mailer.example", "include:pool.example")
+    load("pool.example", "ip4:192.0.2.0/24 ip6:2001:db8::/32")
+
+    reply = add_customer("ann").get("/domains/SHOP.example/check?ip=192.0.2.7")
+    expect reply.text_at("verdict") == "pass" and reply.int_at("lookups") == 2
+    expect reply.text_at("reason").ends_with("then ip4:192.0.2.0/24 in pool.example.")
+    expect reply.json_at("steps.1")
+      == `{"domain":"mailer.example","depth":1,"entry":"include:pool.example","lookup":2,"outcome":"matched"}`
+
+    expect verdict("shop.example", "2001:db8::1") == "pass"
+    expect verdict("shop.example", "::ffff:192.0.2.7") == "pass"
+    expect verdict("shop.example", "192.0.3.0") == "fail"
+    expect admin().get("/domains/shop.example/check?ip=192.0.2").status() == 400
+    expect admin().get("/domains/other.example/check?ip=192.0.2.7").status() == 404
+  })
+}
+
+test "verdicts follow the lists as they're edited, looped and deleted" {
+  with_server(() => {
+    load("shop.example", "include:old.example -all")
+    load("new.example", "ip4:192.0.2.1")
+    expect verdict("shop.example", "192.0.2.1") == "permerror"
+
+    load("shop.example", "include:new.example -all")
+    expect verdict("shop.example", "192.0.2.1") == "pass"
+
+    load("new.example", "include:shop.example ip4:192.0.2.1")
+    expect verdict("shop.example", "192.0.2.1") == "permerror"
+
+    load("new.example", "-all")
+    expect verdict("shop.example", "192.0.2.1") == "fail"
+    expect admin().delete("/domains/new.example").status() == 204
+    expect verdict("shop.example", "192.0.2.1") == "permerror"
+  })
+}

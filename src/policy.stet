@@ -30,6 +30,16 @@ pub data Entry { qualifier: Qualifier, target: Target }
 // The lists that are loaded, by domain.
 pub type Zone = Map<Text, List<Entry>>
 
+// The domains that the entries include, once each.
+pub fn included(entries: [Entry]) -> Set<Text> {
+  var domains = Set<Text>()
+  for entry in entries {
+    if entry.target is :include(domain) { domains.add(domain) }
+  }
+
+  domains
+}
+
 pub table Flaw | message: Literal {
   no_version   | "a record has to begin with v=spf1"
   bad_network  | "a term has a malformed address or prefix length"

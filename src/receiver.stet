@@ -1,5 +1,5 @@
-// What a mail receiver makes of a list. `reading` is the definition that the claims in other modules
-// are measured against, so it's kept plain, and no code runs it.
+// What a mail receiver makes of a list. `reading` is the definition that the claims in other
+// modules are measured against, so it's kept plain, and no code runs it.
 import addr { Addr }
 import json { Json }
 import ./addresses { is_between }
@@ -68,9 +68,9 @@ pub type Verdict = pass | fail | softfail | neutral | permerror
 pub Verdict is Json
 
 pub table verdict_of(end: End) -> Verdict {
-  :matched(:pass)                   => :pass
-  :matched(:fail)                   => :fail
-  :matched(:softfail)               => :softfail
-  :matched(:neutral) or :unmatched  => :neutral
-  :missing(_) or :gave_up           => :permerror
+  :matched(:pass)                  => :pass
+  :matched(:fail)                  => :fail
+  :matched(:softfail)              => :softfail
+  :matched(:neutral) or :unmatched => :neutral
+  :missing(_) or :gave_up          => :permerror
 }

@@ -1,8 +1,46 @@
 // Keeps the copies of domains' lists.
+import error
 import server/db { Tx }
 import server/http { Staff }
-import ./access
-import ./policy { Domain, Entry }
+import ./access { IncludeRow, PolicyRow }
+import ./policy { Domain, Entry, Zone }
+
+// The most text that one request reads into memory.
+const max_loaded_bytes = 32 << 20
+
+// Some lists, and every loaded list that they include at any depth.
+pub data Loaded { zone: Zone, rows: Map<Text, PolicyRow> }
+
+pub fn load(edit tx: Tx, domains: [Text]) -> Loaded {
+  (rows, has_more) = tx.all_up_to_bytes<PolicyRow>(
+    """
+      with recursive reached (domain) as (
+        select unnest({domains}::text[])
+        union
+        select link.included from reached join {access.includes()} link on link.domain = reached.domain)
+      select * from {access.policies()} where domain in (select domain from reached)
+      """,
+    max_loaded_bytes,
+  )
+  if has_more {
+    fail error.new(422, "the lists are too large to follow", code: "too_large")
+  }
+
+  var loaded = Loaded { zone: Zone(), rows: Map() }
+  for row in take rows {
+    loaded.zone[row.domain] = policy.parse(row.record) catch _ { panic("a saved record is valid") }
+    loaded.rows[row.domain] = row
+  }
+
+  loaded
+}
+
+// Fails with 404 if the domain has no list.
+pub fn load_one(edit tx: Tx, domain: Domain) -> Loaded {
+  loaded = load(edit tx, [domain])
+  if not loaded.zone.has(domain) { fail error.not_found("no list is loaded for that domain") }
+  loaded
+}
 
 // A list keeps its revision if it's loaded again unchanged.
 pub fn save(staff: Staff<Text>, edit tx: Tx, domain: Domain, entries: [Entry]) {
@@ -13,6 +51,11 @@ pub fn save(staff: Staff<Text>, edit tx: Tx, domain: Domain, entries: [Entry]) {
     on conflict (domain) do update set record = excluded.record, revision = excluded.revision
     where policy.record <> excluded.record
     """)
+
+  includes = access.includes_for_staff(staff)
+  tx.execute("delete from {includes} where domain = {domain}")
+  _ = tx.insert_all(includes, policy.included(entries)
+    .map(included => IncludeRow { domain, included }))
 }
 
 // Fails the transaction with 404 if the domain has no list.
