@@ -26,6 +26,10 @@ pub fn is_before(a: Addr, b: Addr) -> Bool {
   }
 }
 
+pub fn earlier(a: Addr, b: Addr) -> Addr {
+  if is_before(b, a) { b } else { a }
+}
+
 pub fn next(address: Addr) -> Addr {
   require address != highest
   claim position(result) == position(address) + 1

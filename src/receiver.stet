@@ -16,6 +16,10 @@ pub type End = matched(Qualifier) | unmatched | missing(Domain) | gave_up
 // The lookup at which a receiver gives up is counted too.
 pub spec data Reading { end: End, lookups: Int }
 
+pub spec fn Reading.after(self, earlier_lookups: Int) -> Reading {
+  Reading { end: @end, lookups: earlier_lookups + @lookups }
+}
+
 pub spec fn reading(zone: Zone, entries: [Entry], address: Addr, budget: Int) -> Reading {
   decreases (max(budget, 0), entries.size)
   claim result.lookups >= 0
@@ -39,13 +43,33 @@ pub spec fn reading(zone: Zone, entries: [Entry], address: Addr, budget: Int) ->
       match inner.end {
         :matched(:pass) => Reading { end: :matched(entry.qualifier), lookups: used }
         :missing(_) | :gave_up => Reading { end: inner.end, lookups: used }
-        :matched(_) | :unmatched => {
-          rest = reading(zone, entries[1..], address, budget - used)
-          Reading { end: rest.end, lookups: used + rest.lookups }
-        }
+        :matched(_) | :unmatched => reading(zone, entries[1..], address, budget - used).after(used)
       }
     }
   }
+}
+
+// A receiver only goes on to the later entries if none of the earlier ones decides.
+pub proof fn reads_in_order(
+  zone: Zone,
+  earlier: [Entry],
+  later: [Entry],
+  address: Addr,
+  budget: Int,
+) {
+  claim reading(zone, earlier + later, address, budget)
+    == continued(zone, reading(zone, earlier, address, budget), later, address, budget)
+}
+
+pub spec fn continued(
+  zone: Zone,
+  so_far: Reading,
+  later: [Entry],
+  address: Addr,
+  budget: Int,
+) -> Reading {
+  if so_far.end is not :unmatched { return so_far }
+  reading(zone, later, address, budget - so_far.lookups).after(so_far.lookups)
 }
 
 pub data Outcome { end: End, lookups: Int }

@@ -41,10 +41,8 @@ fn follow(
   var used = 0
   for at, entry in entries {
     invariant 0 <= used <= budget
-    invariant reading(zone, entries, address, budget).end
-      == reading(zone, entries[at..], address, budget - used).end
-    invariant reading(zone, entries, address, budget).lookups
-      == used + reading(zone, entries[at..], address, budget - used).lookups
+    invariant reading(zone, entries, address, budget)
+      == reading(zone, entries[at..], address, budget - used).after(used)
 
     place = steps.size
     steps.push(Step { domain, depth, entry: entry.term(), lookup: none, outcome: :no_match })

@@ -1,3 +1,4 @@
+import ./model { World }
 import ./receiver { Verdict, verdict_of }
 import ./samples { ip, zone_of }
 
@@ -67,4 +68,16 @@ test "a list that isn't loaded is an error once it's reached" {
   expect verdict(lists, "10.0.0.1") == :pass and verdict(lists, "10.0.0.2") == :permerror
   expect trace_of(lists, "10.0.0.2").reason
     == "No list is loaded for b.test, which is reached by include:b.test in a.test."
+}
+
+test "verdicts and counts agree with the model" (world: World) {
+  zone = world.zone()
+  for sender in model.senders() {
+    found = trace(zone, "d0.test", sender.address())
+    expected = world.answer(0, sender, 10)
+    expect verdict_of(found.outcome.end).name == expected.verdict
+    expect found.outcome.lookups == expected.lookups
+    expect found.steps.filter_map(step => step.lookup)
+      == List.filled_by(expected.lookups, i => i + 1)
+  }
 }

@@ -1,0 +1,107 @@
+// Small worlds of lists, and a slow receiver for them that shares no code with the program. A world
+// reaches the program as text.
+import addr { Addr }
+import ./policy { Zone }
+import ./samples
+
+pub table Sign | text: Str | verdict: Str {
+  bare         | ""        | "pass"
+  plus         | "+"       | "pass"
+  minus        | "-"       | "fail"
+  tilde        | "~"       | "softfail"
+  question     | "?"       | "neutral"
+}
+
+// There's no list for a fifth name, and a world may be short of the others.
+pub type Name = Int where 0 <= it <= 4
+pub type Host = Int where 0 <= it <= 7
+pub type FreeBits = Int where 0 <= it <= 3
+
+pub type Term =
+  | ip4(Host, FreeBits)
+  | ip6(Host, FreeBits)
+  | any_ip4
+  | include(Name)
+  | include_later
+  | all
+
+pub type Terms = List<(Sign, Term)> where it.size <= 6
+pub data World { lists: [Terms; 4] }
+
+// Hosts 0 to 7 can be named by a list, and host 8 stands for the rest of its family.
+pub data Sender { is_v6: Bool, host: Int }
+
+pub fn senders() -> List<Sender> {
+  List.filled_by(18, i => Sender { is_v6: i >= 9, host: i % 9 })
+}
+
+pub fn Sender.address(self) -> Addr {
+  samples.ip(if @is_v6 { "2001:db8::{@host}" } else { "10.0.0.{@host}" })
+}
+
+pub fn domain(name: Int) -> Text { "d{name}.test" }
+
+// Most random includes would make a loop or name no list, so `include_later` does neither.
+fn included(term: Term, owner: Int) -> Int? {
+  match term {
+    :include(name) => name
+    :include_later if owner < 3 => owner + 1
+    else => none
+  }
+}
+
+pub fn World.terms(self, name: Int) -> Text {
+  @lists[name]
+    .map(
+      ((sign, term)) => sign.text + match term {
+        :ip4(host, bits) => "ip4:10.0.0.{host}/{32 - bits}"
+        :ip6(host, bits) => "ip6:2001:db8::{host}/{128 - bits}"
+        :any_ip4 => "ip4:0.0.0.0/0"
+        else => if included(term, name) is some(other) { "include:{domain(other)}" } else { "all" }
+      }
+    )
+    .join(" ")
+}
+
+pub fn World.zone(self) -> Zone {
+  var zone = Zone()
+  for name in 0..4 { zone[domain(name)] = policy.parse("v=spf1 {@terms(name)}") }
+  zone
+}
+
+pub data Answer { verdict: Text, lookups: Int }
+
+pub fn World.answer(self, name: Int, sender: Sender, limit: Int) -> Answer {
+  var lookups = 0
+  verdict = @check(name, sender, limit, edit lookups)
+  Answer { verdict, lookups }
+}
+
+fn World.check(self, name: Int, sender: Sender, limit: Int, edit lookups: Int) -> Text {
+  for (sign, term) in @lists[name] {
+    if included(term, name) is some(other) {
+      lookups += 1
+      if lookups > limit or other == 4 { return "permerror" }
+      inner = @check(other, sender, limit, edit lookups)
+      if inner == "permerror" { return inner }
+      if inner == "pass" { return sign.verdict }
+    } else if has_sender(term, sender) {
+      return sign.verdict
+    }
+  }
+
+  "neutral"
+}
+
+fn has_sender(term: Term, sender: Sender) -> Bool {
+  match term {
+    :ip4(host, bits) => not sender.is_v6 and (host >> bits) == (sender.host >> bits)
+    :ip6(host, bits) => sender.is_v6 and (host >> bits) == (sender.host >> bits)
+    :any_ip4 => not sender.is_v6
+    else => true
+  }
+}
+
+pub fn World.most_lookups(self, name: Int, limit: Int) -> Int {
+  senders().map(sender => @answer(name, sender, limit).lookups).max() else panic("no senders")
+}

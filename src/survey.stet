@@ -1,0 +1,180 @@
+// Answers questions about every address at once. Neighboring addresses are treated alike until one
+// crosses the edge of a block that was tried, so one probe stands for a whole span of them.
+import addr { Addr }
+import ./addresses { highest, is_before, is_between, lowest, position }
+import ./policy { Entry, Zone }
+import ./receiver { Budget, End, Outcome, continued, reading }
+
+// What one request may spend, in entries tried. Lists that repeat large includes could otherwise
+// take hours to survey.
+pub type Effort { left: Size }
+pub data TooMuchWork {}
+
+pub fn Effort.new(entries: Size = 500_000_000) -> Effort { Effort { left: entries } }
+
+// Finding a list takes about as long as trying this many entries.
+const cost_of_lookup = 16
+
+fn Effort.visit(edit self, entries: [Entry]) {
+  @left = Size.of(@left - entries.size - cost_of_lookup) else fail TooMuchWork {}
+}
+
+// The outcome for the address that was probed, and for each one after it up to `last`.
+pub data Span { outcome: Outcome, last: Addr }
+
+pub fn probe(
+  zone: Zone,
+  entries: [Entry],
+  address: Addr,
+  budget: Budget,
+  edit effort: Effort,
+) -> Span {
+  claim if succeeds { is_between(address, address, result.last) }
+  claim if succeeds {
+    every other: Addr {
+      if is_between(other, address, result.last) {
+        result.outcome.equals(reading(zone, entries, other, budget))
+      }
+    }
+  }
+
+  effort.visit(entries)
+  var used = 0, last = highest
+  for at, entry in entries {
+    invariant 0 <= used <= budget and is_between(address, address, last)
+    invariant every other: Addr {
+      if is_between(other, address, last) {
+        reading(zone, entries, other, budget)
+          == reading(zone, entries[at..], other, budget - used).after(used)
+      }
+    }
+
+    match entry.target {
+      :block(block) => {
+        if is_before(address, block.first) {
+          if not is_before(last, block.first) { last = addresses.previous(block.first) }
+        } else if not is_before(block.last, address) {
+          outcome = Outcome { end: :matched(entry.qualifier), lookups: used }
+          return Span { outcome, last: addresses.earlier(last, block.last) }
+        }
+      }
+      :include(domain) => {
+        used += 1
+        if used > budget {
+          return Span { outcome: Outcome { end: :gave_up, lookups: used }, last }
+        }
+
+        list = zone.get(domain)
+          else return Span { outcome: Outcome { end: :missing(domain), lookups: used }, last }
+
+        inner = probe(zone, list, address, budget - used, edit effort)
+        used += inner.outcome.lookups
+        last = addresses.earlier(last, inner.last)
+        end = receiver.include_end(entry.qualifier, inner.outcome.end)
+        if end is not :unmatched {
+          return Span { outcome: Outcome { end, lookups: used }, last }
+        }
+      }
+    }
+  }
+
+  Span { outcome: Outcome { end: :unmatched, lookups: used }, last }
+}
+
+// The most lookups that any address needs, and an address that needs them. It's `budget + 1` if the
+// count had to stop.
+pub data Peak { lookups: Int, address: Addr }
+
+pub fn peak(zone: Zone, entries: [Entry], budget: Budget, edit effort: Effort) -> Peak {
+  claim if succeeds {
+    reading(zone, entries, result.address, budget).lookups == result.lookups
+  }
+
+  claim if succeeds {
+    every address: Addr {
+      reading(zone, entries, address, budget).lookups <= result.lookups
+    }
+  }
+
+  // An address that no list names usually reaches the ceiling, so the first probe settles it.
+  most = ceiling(zone, entries, budget, edit effort)?.lookups else (budget + 1)
+  var span = probe(zone, entries, lowest, budget, edit effort)
+  var found = Peak { lookups: span.outcome.lookups, address: lowest }
+  while found.lookups < most and span.last != highest {
+    invariant reading(zone, entries, found.address, budget).lookups == found.lookups
+    invariant every address: Addr {
+      if position(address) <= position(span.last) {
+        reading(zone, entries, address, budget).lookups <= found.lookups
+      }
+    }
+
+    address = addresses.next(span.last)
+    span = probe(zone, entries, address, budget, edit effort)
+    if span.outcome.lookups > found.lookups {
+      found = Peak { lookups: span.outcome.lookups, address }
+    }
+  }
+
+  found
+}
+
+// No address needs more than `lookups`. Unless `lets_past`, none goes on from an include of this
+// list to the next entry.
+data Ceiling { lookups: Budget, lets_past: Bool }
+
+spec fn Ceiling.bounds(self, found: receiver.Reading) -> Bool {
+  found.lookups <= @lookups and (@lets_past or not goes_past(found.end))
+}
+
+spec fn goes_past(end: End) -> Bool { end is :unmatched | :matched(:fail | :softfail | :neutral) }
+
+// Counts the includes without looking at any address. Returns none if there are over `budget`.
+fn ceiling(zone: Zone, entries: [Entry], budget: Budget, edit effort: Effort) -> Ceiling? {
+  claim if succeeds and result is some(found) { found.lookups <= budget }
+  claim if succeeds and result is some(found) {
+    every address: Addr {
+      every limit: Int { found.bounds(reading(zone, entries, address, limit)) }
+    }
+  }
+
+  effort.visit(entries)
+  var used = 0, lets_past = false
+  for at, entry in entries {
+    invariant 0 <= used <= budget
+    invariant every address: Addr {
+      every limit: Int {
+        before = reading(zone, entries[..at], address, limit)
+        before.lookups <= used
+          and (lets_past or before.end is :unmatched or not goes_past(before.end))
+      }
+    }
+
+    prove every address: Addr {
+      every limit: Int {
+        before = reading(zone, entries[..at], address, limit)
+        reading(zone, entries, address, limit)
+            == continued(zone, before, entries[at..], address, limit)
+          and reading(zone, entries[..at + 1], address, limit)
+            == continued(zone, before, [entry], address, limit)
+      }
+    } by {
+      receiver.reads_in_order(zone, entries[..at], entries[at..], address, limit)
+      receiver.reads_in_order(zone, entries[..at], [entry], address, limit)
+    }
+
+    if entry.qualifier != :pass { lets_past = true }
+    match entry.target {
+      :block(block) => if block.is_all() { return Ceiling { lookups: used, lets_past } }
+      :include(domain) => {
+        used += 1
+        if used > budget { return none }
+        list = zone.get(domain) else return Ceiling { lookups: used, lets_past }
+        inner = try ceiling(zone, list, budget - used, edit effort)
+        used += inner.lookups
+        if not inner.lets_past { return Ceiling { lookups: used, lets_past } }
+      }
+    }
+  }
+
+  Ceiling { lookups: used, lets_past: true }
+}

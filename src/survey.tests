@@ -1,0 +1,43 @@
+import ./model { World }
+import ./samples { ip, zone_of }
+
+fn peak_of(lists: [(Str, Str)]) -> Peak {
+  zone = zone_of(lists)
+  var effort = Effort.new()
+  peak(zone, zone["a.test"], 1_000, edit effort)
+}
+
+test "each repeat of an include costs all of its lookups again" {
+  lists = [
+    ("a.test", "include:b.test include:b.test include:c.test -all"),
+    ("b.test", "include:c.test include:c.test"),
+    ("c.test", "ip4:10.0.0.0/8 -all"),
+  ]
+  expect peak_of(lists).lookups == 7
+}
+
+test "an include that no address reaches costs nothing" {
+  terms = each("-all", "ip4:0.0.0.0/1 -ip4:128.0.0.0/1 ip6:::/0")
+  expect peak_of([("a.test", "{terms} include:a.test"[..])]).lookups == 0
+}
+
+test "the costliest address may be a single one" {
+  lists = [("a.test", "include:b.test include:b.test"), ("b.test", "-ip6:2001:db8::1 all")]
+  expect peak_of(lists) == Peak { lookups: 2, address: ip("2001:db8::1") }
+}
+
+test "counting stops on a loop" {
+  expect peak_of([("a.test", "include:a.test")]).lookups == 1_001
+}
+
+test "a survey stops when its effort is spent" {
+  zone = zone_of([("a.test", "include:a.test")])
+  var effort = Effort.new(100)
+  expect peak(zone, zone["a.test"], 1_000, edit effort) fails TooMuchWork {}
+}
+
+test "the count agrees with trying every sender on the model" (world: World) {
+  zone = world.zone()
+  var effort = Effort.new()
+  expect peak(zone, zone["d0.test"], 50, edit effort).lookups == world.most_lookups(0, 50)
+}
