@@ -131,3 +131,29 @@ test "verdicts follow the lists as they're edited, looped and deleted" {
     expect verdict("shop.example", "192.0.2.1") == "permerror"
   })
 }
+
+// ## Counting lookups
+
+fn includes(domain: Str, count: Int) -> Text { "include:{domain} ".repeat(count) }
+
+test "a domain's summary has its count, and the lists that are still to be loaded" {
+  with_server(() => {
+    load("shop.example", "{includes("mailer.example", 5)} -all include:unused.example")
+    before = add_customer("ann").get("/domains/shop.example")
+    expect before.json_at("missing") == `["mailer.example"]` and before.int_at("usage.lookups") == 1
+
+    load("mailer.example", "include:pool.example")
+    load("pool.example", "ip4:192.0.2.0/24")
+    expect admin().get("/domains/shop.example").json_at("usage")
+      == `{"lookups":10,"is_over_limit":false,"costliest_address":"0.0.0.0"}`
+
+    load("mailer.example", includes("pool.example", 2))
+    expect admin().get("/domains/shop.example").json_at("usage")
+      == `{"lookups":15,"is_over_limit":true,"costliest_address":"0.0.0.0"}`
+    expect verdict("shop.example", "0.0.0.0") == "permerror"
+
+    load("pool.example", "include:shop.example")
+    looped = admin().get("/domains/shop.example")
+    expect looped.json_at("usage.lookups") == "null" and looped.json_at("missing") == "[]"
+  })
+}

@@ -30,14 +30,42 @@ pub data Entry { qualifier: Qualifier, target: Target }
 // The lists that are loaded, by domain.
 pub type Zone = Map<Text, List<Entry>>
 
-// The domains that the entries include, once each.
+// A receiver never tries what comes after `all`.
+pub fn tried(entries: [Entry]) -> [Entry] {
+  at = entries.find_where(entry => entry.target is :block(block) and block.is_all())
+    else return entries
+  entries[..at + 1]
+}
+
+// The domains that a receiver may be sent to, once each.
 pub fn included(entries: [Entry]) -> Set<Text> {
   var domains = Set<Text>()
-  for entry in entries {
+  for entry in tried(entries) {
     if entry.target is :include(domain) { domains.add(domain) }
   }
 
   domains
+}
+
+// Follows includes from `domains` to any depth. The result has those too, and any that aren't
+// loaded.
+pub fn reachable(zone: Zone, take domains: Set<Text>) -> Set<Text> {
+  var waiting = domains.keys()
+  while waiting.pop() is some(domain) {
+    for other in included(zone.get(domain) else continue) {
+      if not domains.has(other) {
+        domains.add(other)
+        waiting.push(other)
+      }
+    }
+  }
+
+  domains
+}
+
+// The domains that `entries` leads to, and that have no list.
+pub fn missing(zone: Zone, entries: [Entry]) -> List<Text> {
+  reachable(zone, included(entries)).keys().filter(domain => not zone.has(domain)).sorted()
 }
 
 pub table Flaw | message: Literal {

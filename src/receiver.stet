@@ -8,8 +8,11 @@ import ./policy { Domain, Entry, Qualifier, Zone }
 // A receiver makes this many lookups, and gives up when it needs another.
 pub const lookup_limit = 10
 
+// Staff and customers need counts beyond the limit, but a loop's count has to stop somewhere.
+pub const counting_limit = 1_000
+
 // A number of lookups that may be made. Each is a level of recursion at worst.
-pub type Budget = Int where 0 <= it <= 1_000
+pub type Budget = Int where 0 <= it <= counting_limit
 
 pub type End = matched(Qualifier) | unmatched | missing(Domain) | gave_up
 
@@ -70,6 +73,21 @@ pub spec fn continued(
 ) -> Reading {
   if so_far.end is not :unmatched { return so_far }
   reading(zone, later, address, budget - so_far.lookups).after(so_far.lookups)
+}
+
+// A receiver that finishes would read the same with any other budget that's enough. So "with no
+// limit" means with any budget that it doesn't run out of.
+pub proof fn enough_is_enough(
+  zone: Zone,
+  entries: [Entry],
+  address: Addr,
+  budget: Int,
+  other: Int,
+) {
+  claim if reading(zone, entries, address, budget).end is not :gave_up
+      and other >= reading(zone, entries, address, budget).lookups {
+    reading(zone, entries, address, other) == reading(zone, entries, address, budget)
+  }
 }
 
 pub data Outcome { end: End, lookups: Int }

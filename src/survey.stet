@@ -29,6 +29,8 @@ pub fn probe(
   budget: Budget,
   edit effort: Effort,
 ) -> Span {
+  decreases budget
+  claim terminates
   claim if succeeds { is_between(address, address, result.last) }
   claim if succeeds {
     every other: Addr {
@@ -130,6 +132,8 @@ spec fn goes_past(end: End) -> Bool { end is :unmatched | :matched(:fail | :soft
 
 // Counts the includes without looking at any address. Returns none if there are over `budget`.
 fn ceiling(zone: Zone, entries: [Entry], budget: Budget, edit effort: Effort) -> Ceiling? {
+  decreases budget
+  claim terminates
   claim if succeeds and result is some(found) { found.lookups <= budget }
   claim if succeeds and result is some(found) {
     every address: Addr {

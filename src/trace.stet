@@ -36,6 +36,8 @@ fn follow(
   depth: Int,
   edit steps: List<Step>,
 ) -> Outcome {
+  decreases budget
+  claim terminates
   claim result.equals(reading(zone, entries, address, budget))
 
   var used = 0

@@ -1,0 +1,45 @@
+// How a list stands against the lookup limit, as callers are shown it.
+import addr { Addr }
+import json { Json }
+import ./policy { Entry, Zone }
+import ./receiver { Budget, lookup_limit, reading }
+import ./survey { Effort }
+
+pub data Usage {
+  lookups: Int?,  // The most that any address needs. None if counting had to stop, as on a loop.
+  is_over_limit: Bool,
+  costliest_address: Addr,
+}
+
+pub Usage is Json { writes_null = true }
+
+pub fn measure(zone: Zone, entries: [Entry], up_to: Budget, edit effort: Effort) -> Usage {
+  require up_to >= lookup_limit
+  claim if succeeds { result.is_over_limit == is_over_limit(zone, entries) }
+  claim if succeeds and result.lookups is some(most) {
+    reading(zone, entries, result.costliest_address, up_to).lookups == most
+      and every address: Addr {
+        reading(zone, entries, address, up_to).lookups <= most <= up_to
+      }
+  }
+
+  found = survey.peak(zone, entries, up_to, edit effort)
+  prove every address: Addr {
+    (reading(zone, entries, address, 10).end is :gave_up)
+      == (reading(zone, entries, address, up_to).lookups > 10)
+  } by {
+    receiver.enough_is_enough(zone, entries, address, 10, up_to)
+    receiver.enough_is_enough(zone, entries, address, up_to, 10)
+  }
+
+  Usage {
+    lookups: if found.lookups <= up_to { found.lookups } else { none },
+    is_over_limit: found.lookups > lookup_limit,
+    costliest_address: found.address,
+  }
+}
+
+// Receivers give up on some address.
+pub spec fn is_over_limit(zone: Zone, entries: [Entry]) -> Bool {
+  any address: Addr { reading(zone, entries, address, 10).end is :gave_up }
+}
