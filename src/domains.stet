@@ -5,9 +5,11 @@ import json { Json }
 import server/db { Page, Tx }
 import server/http { SignedIn, Staff }
 import server/owned
+import server/row_ids
 import server/verbs { Verbs }
 import ./access { PolicyRow }
-import ./policy
+import ./impact { Warning }
+import ./policy { Domain, Entry, Zone }
 import ./receiver { Verdict, counting_limit }
 import ./storage
 import ./trace { Step }
@@ -18,7 +20,10 @@ pub fn add_routes(edit router: http.Router<Text>) {
   router.read("GET /domains", list_domains)
   router.read("GET /domains/:domain", show)
   router.query("GET /domains/:domain/check", check)
-  router.change("PUT /domains/:domain", load)
+  router.write("POST /domains/:domain/preview", preview)
+
+  // A supplier may have a great many customers to count.
+  router.with(http.Options { cpu: 10s }, group => group.change("PUT /domains/:domain", load))
   router.change("DELETE /domains/:domain", delete)
 }
 
@@ -61,8 +66,44 @@ fn check(_: SignedIn<Text>, edit tx: Tx, domain: Str, sender: Sender) -> Checked
 
 data Edit is Json { record: Text }
 
-fn load(staff: Staff<Text>, edit tx: Tx, domain: Str, body: Edit) {
-  storage.save(staff, edit tx, wire.domain(domain), wire.entries(body.record))
+data Impact is Json { record: Text, missing: List<Text>, pushed_over: List<Warning> }
+
+// A repeated request gets its first warnings, even if one of those lists has since been deleted.
+Impact is row_ids.Searchable {
+  skip record
+  skip missing
+  skip pushed_over
+}
+
+fn preview(_: Staff<Text>, request: http.Request, domain: Str, body: Edit) -> Impact {
+  (name, entries) = (wire.domain(domain), wire.entries(body.record))
+  before = db.snapshot(tx => lists_around(edit tx, name, entries))
+  request.compute(() => impact_of(before, name, entries))
+}
+
+// The warnings are worked out in the edit's own transaction. So if two edits push a domain over
+// only together, the later one says so.
+fn load(staff: Staff<Text>, edit tx: Tx, domain: Str, body: Edit) -> Impact {
+  (name, entries) = (wire.domain(domain), wire.entries(body.record))
+  found = impact_of(lists_around(edit tx, name, entries), name, entries)
+  storage.save(staff, edit tx, name, entries)
+  found
+}
+
+// The lists of every domain that the edit can affect, and all that they include before or after it.
+fn lists_around(edit tx: Tx, domain: Domain, entries: [Entry]) -> Zone {
+  affected = storage.dependents(edit tx, domain)
+  storage.load(edit tx, affected + policy.included(entries).keys()).zone
+}
+
+fn impact_of(before: Zone, domain: Domain, entries: [Entry]) -> Impact {
+  var after = copy before
+  after[domain] = entries
+  Impact {
+    record: policy.format(entries),
+    missing: policy.missing(after, entries),
+    pushed_over: wire.with_effort(effort => impact.warnings(before, after, edit effort)),
+  }
 }
 
 fn delete(staff: Staff<Text>, edit tx: Tx, domain: Str) {

@@ -1,6 +1,7 @@
 // These tests run the real server beside an empty database, on a simulated network and clock.
 import json
 import keys { FakeKeys }
+import tasks
 import server/db { Schema }
 import server/scenarios { Reply, TestClient, anonymous, as_user }
 import server/test_db
@@ -33,7 +34,7 @@ fn put_list(domain: Str, terms: Str) -> Reply {
   admin().put("/domains/{domain}", record_body(terms))
 }
 
-fn load(domain: Str, terms: Str) { expect put_list(domain, terms).status() == 204 }
+fn load(domain: Str, terms: Str) { expect put_list(domain, terms).status() == 200 }
 
 test "only staff hand out tokens, and a new token ends the last one" {
   with_server(() => {
@@ -155,5 +156,69 @@ test "a domain's summary has its count, and the lists that are still to be loade
     load("pool.example", "include:shop.example")
     looped = admin().get("/domains/shop.example")
     expect looped.json_at("usage.lookups") == "null" and looped.json_at("missing") == "[]"
+  })
+}
+
+// ## Warnings
+
+fn preview(domain: Str, terms: Str) -> Reply {
+  admin().post("/domains/{domain}/preview", record_body(terms))
+}
+
+fn pushed_over(reply: Reply) -> List<Text> {
+  List.filled_by(reply.int_at("pushed_over.size"), i => reply.text_at("pushed_over.{i}.domain"))
+}
+
+test "an edit warns of just the domains that it pushes over, and a preview saves nothing" {
+  with_server(() => {
+    load("leaf.example", "-all")
+    load("mailer.example", "-all")
+    load("agency.example", "include:mailer.example")
+    load("direct.example", "{includes("leaf.example", 9)} include:mailer.example")
+    load("nested.example", includes("agency.example", 4))
+    load("roomy.example", includes("mailer.example", 5))
+    load("unrelated.example", includes("leaf.example", 10))
+    load("already.example", includes("mailer.example", 11))
+
+    warned = preview("mailer.example", "include:leaf.example -all")
+    expect pushed_over(warned) == ["direct.example", "nested.example"]
+    expect warned.int_at("pushed_over.1.before.lookups") == 8
+    expect warned.int_at("pushed_over.1.after.lookups") == 12
+    expect verdict("direct.example", "192.0.2.1") == "neutral"
+
+    expect put_list("mailer.example", "include:leaf.example -all").body == warned.body
+    expect verdict("direct.example", "192.0.2.1") == "permerror"
+    expect add_customer("ann").post("/domains/leaf.example/preview", record_body("")).status()
+      == 403
+  })
+}
+
+test "a first copy of a list warns too, of its own domain and of those that waited for it" {
+  with_server(() => {
+    expect put_list("shop.example", "include:mailer.example").json_at("missing")
+      == `["mailer.example"]`
+    first = put_list("mailer.example", "include:mailer.example")
+    expect pushed_over(first) == ["mailer.example", "shop.example"]
+    expect first.json_at("pushed_over.0.before") == "null"
+  })
+}
+
+test "when two edits at once push a domain over only together, one of them warns" {
+  with_server(() => {
+    suppliers = ["one.example", "two.example"]
+    for domain in ["leaf.example", "one.example", "two.example"] { load(domain, "-all") }
+    load("shop.example", "include:one.example include:two.example")
+
+    replies = tasks.map_index(2, i => put_list(suppliers[i], includes("leaf.example", 5)))
+    expect replies.flat_map(reply => pushed_over(reply)) == ["shop.example"]
+  })
+}
+
+test "a retried edit keeps its warning, even if a reply is lost" {
+  with_server(() => {
+    staff = admin().with_header("idempotency-key", "k")
+    body = record_body("include:shop.example")
+    _ = simulate(only: [:lost_reply], () => staff.put("/domains/shop.example", body))
+    expect pushed_over(staff.put("/domains/shop.example", body)) == ["shop.example"]
   })
 }

@@ -42,6 +42,17 @@ pub fn load_one(edit tx: Tx, domain: Domain) -> Loaded {
   loaded
 }
 
+// The domain itself, and each whose list includes it at any depth.
+pub fn dependents(edit tx: Tx, domain: Domain) -> List<Text> {
+  tx.all<Text>("""
+    with recursive affected (domain) as (
+      select {domain}::text
+      union
+      select link.domain from affected join {access.includes()} link on link.included = affected.domain)
+    select domain from affected
+    """)
+}
+
 // A list keeps its revision if it's loaded again unchanged.
 pub fn save(staff: Staff<Text>, edit tx: Tx, domain: Domain, entries: [Entry]) {
   policies = access.policies_for_staff(staff)

@@ -69,6 +69,7 @@ pub fn probe(
         list = zone.get(domain)
           else return Span { outcome: Outcome { end: :missing(domain), lookups: used }, last }
 
+        // allow(deep-input): each level takes one lookup of the budget.
         inner = probe(zone, list, address, budget - used, edit effort)
         used += inner.outcome.lookups
         last = addresses.earlier(last, inner.last)
@@ -173,6 +174,8 @@ fn ceiling(zone: Zone, entries: [Entry], budget: Budget, edit effort: Effort) ->
         used += 1
         if used > budget { return none }
         list = zone.get(domain) else return Ceiling { lookups: used, lets_past }
+
+        // allow(deep-input): each level takes one lookup of the budget.
         inner = try ceiling(zone, list, budget - used, edit effort)
         used += inner.lookups
         if not inner.lets_past { return Ceiling { lookups: used, lets_past } }

@@ -56,6 +56,7 @@ fn follow(
         if used > budget {
           :gave_up
         } else if zone.get(name) is some(list) {
+          // allow(deep-input): each level takes one lookup of the budget.
           inner = follow(zone, name, list, address, budget - used, depth + 1, edit steps)
           used += inner.lookups
           receiver.include_end(entry.qualifier, inner.end)
