@@ -70,3 +70,39 @@ pub fn Block.contains(self, address: Addr) -> Bool {
 
   not is_before(address, @first) and not is_before(@last, address)
 }
+
+pub spec fn covers(blocks: [Block], address: Addr) -> Bool {
+  any block in blocks { is_between(address, block.first, block.last) }
+}
+
+// The fewest networks that have just these addresses, in order.
+pub fn blocks_between(first: Addr, last: Addr) -> List<Block> {
+  require not is_before(last, first)
+  claim every address: Addr { covers(result, address) == is_between(address, first, last) }
+
+  var blocks = List<Block>(), at = first
+  loop {
+    invariant is_between(at, first, last)
+    invariant every address: Addr {
+      covers(blocks, address) == (position(first) <= position(address) < position(at))
+    }
+
+    block = widest_block(at, last)
+    blocks.push(block)
+    if block.last == last { return blocks }
+    at = next(block.last)
+  }
+}
+
+fn widest_block(first: Addr, limit: Addr) -> Block {
+  claim result.first == first and is_between(result.last, first, limit)
+
+  for bits in 0..=128 {
+    block = Block.of(Net.new(first, bits) else break)
+    if block.first == first and block.contains(first) and not is_before(limit, block.last) {
+      return block
+    }
+  }
+
+  panic("a single address is a network")
+}

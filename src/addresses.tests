@@ -17,3 +17,16 @@ test "a block has just its network's addresses" (base: Addr, bits: u8, other: Ad
 
   expect not block.is_all() and Block.all().contains(other)
 }
+
+test "blocks follow on from each other, and no two could be one" (a: Addr, b: Addr) {
+  (first, last) = if is_before(b, a) { (b, a) } else { (a, b) }
+  blocks = blocks_between(first, last)
+  expect blocks[0].first == first and blocks[blocks.size - 1].last == last
+  for i in 1..blocks.size {
+    expect blocks[i].first == next(blocks[i - 1].last)
+    network = blocks[i - 1].network else panic("it's a network")
+    if Net.new(network.first, network.prefix_length - 1) is some(wider) {
+      expect wider.first != network.first or is_before(last, wider.last())
+    }
+  }
+}

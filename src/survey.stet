@@ -15,8 +15,10 @@ pub fn Effort.new(entries: Size = 500_000_000) -> Effort { Effort { left: entrie
 // Finding a list takes about as long as trying this many entries.
 const cost_of_lookup = 16
 
-fn Effort.visit(edit self, entries: [Entry]) {
-  @left = Size.of(@left - entries.size - cost_of_lookup) else fail TooMuchWork {}
+fn Effort.visit(edit self, entries: [Entry]) { @spend(entries.size + cost_of_lookup) }
+
+pub fn Effort.spend(edit self, amount: Int) {
+  @left = Size.of(@left - amount) else fail TooMuchWork {}
 }
 
 // The outcome for the address that was probed, and for each one after it up to `last`.

@@ -1,0 +1,34 @@
+import ./samples { zone_of }
+
+fn written(term: Str, lists: [(Str, Str)]) -> Text {
+  var effort = Effort.new()
+  part = part_for(zone_of(lists), policy.parse("v=spf1 {term}")[0], edit effort)
+  part.written.map(entry => entry.term()).join(" ")
+}
+
+test "nested lists are joined into the fewest blocks, under the include's own qualifier" {
+  lists = [
+    ("b.test", "ip6:2001:db8::/32 ip4:10.0.1.0/24 include:c.test ~all"),
+    ("c.test", "ip4:10.0.0.0/24 ip4:10.0.0.7 -all"),
+  ]
+  expect written("~include:b.test", lists) == "~ip4:10.0.0.0/23 ~ip6:2001:db8::/32"
+}
+
+test "what a list refuses is left out, and not refused" {
+  expect written("include:b.test", [("b.test", "-ip4:10.0.0.5 ip4:10.0.0.0/29 -all")])
+    == "ip4:10.0.0.0/30 ip4:10.0.0.4 ip4:10.0.0.6/31"
+}
+
+test "a list may pass everyone, or nobody" {
+  expect written("include:b.test", [("b.test", "all")]) == "ip4:0.0.0.0/0 ip6:::/0"
+  expect written("include:b.test", [("b.test", "-all")]) == ""
+}
+
+test "an include that can end in an error isn't written out" {
+  expect written("include:b.test", [
+    ("b.test", "ip4:10.0.0.1 include:c.test"),
+  ]) fails Unwritable.missing("c.test")
+  expect written("include:b.test", [
+    ("b.test", "ip4:10.0.0.1 include:b.test"),
+  ]) fails Unwritable.endless("b.test")
+}
