@@ -105,3 +105,14 @@ fn has_sender(term: Term, sender: Sender) -> Bool {
 pub fn World.most_lookups(self, name: Int, limit: Int) -> Int {
   senders().map(sender => @answer(name, sender, limit).lookups).max() else panic("no senders")
 }
+
+// Four lists of six entries need at most 6 + 36 + 216 lookups, unless they loop.
+pub const no_limit = 300
+
+pub fn World.has_include_with_error(self, name: Int) -> Bool {
+  @lists[name].any(
+    ((_, term)) => included(term, name) is some(other)
+      and (other == 4
+        or senders().any(sender => @answer(other, sender, no_limit).verdict == "permerror"))
+  )
+}

@@ -1,0 +1,48 @@
+import ./model { World }
+import ./receiver { verdict_of }
+import ./samples { zone_of }
+import ./trace
+
+const suppliers: List<(Str, Str)> = [
+  ("tiny.test", "ip4:10.0.0.1 -all"),
+  ("wide.test", "ip4:10.1.0.0/16 ip4:10.3.0.0/16 -all"),
+  ("deep.test", "include:tiny.test include:wide.test ip4:10.5.0.0/16"),
+]
+
+fn shortened(terms: Str, allowance: Allowance) -> Text {
+  var effort = Effort.new()
+  original = policy.parse("v=spf1 {terms}")
+  found = shorten(zone_of(suppliers), original, allowance, edit effort)
+  policy.format(found.entries).trim_prefix("v=spf1 ")
+}
+
+test "as few includes as will do are written out, and then the shortest" {
+  terms = "include:wide.test include:deep.test ~include:tiny.test -all"
+  expect shortened(terms, 5) == terms
+  expect shortened(terms, 4) == "include:wide.test include:deep.test ~ip4:10.0.0.1 -all"
+  expect shortened(terms, 3)
+    == "include:wide.test ip4:10.0.0.1 ip4:10.1.0.0/16 ip4:10.3.0.0/16 ip4:10.5.0.0/16 ~include:tiny.test -all"
+}
+
+test "repeated blocks, and entries after all, are dropped" {
+  expect shortened("-include:tiny.test include:tiny.test ~all include:absent.test", 0)
+    == "-ip4:10.0.0.1 ~all"
+}
+
+test "a shortened list, read from its text, agrees with the model that has no limit" (
+  world: World,
+  allowance: Allowance,
+) {
+  var zone = world.zone(), effort = Effort.new()
+  found = shorten(zone, zone["d0.test"], allowance, edit effort) catch write_out.Unwritable(_) {
+    expect world.has_include_with_error(0)
+    return
+  }
+
+  zone["short.test"] = policy.parse(policy.format(found.entries))
+  for sender in model.senders() {
+    outcome = trace.trace(zone, "short.test", sender.address()).outcome
+    expect verdict_of(outcome.end).name == world.answer(0, sender, model.no_limit).verdict
+    expect outcome.lookups <= allowance
+  }
+}
