@@ -5,7 +5,8 @@ import json { Json }
 import keys
 import sql { Row }
 import server/auth
-import server/http { Staff }
+import server/http { MaybeStaff, SignedIn, Staff }
+import server/row_ids
 import server/tables
 
 // ## Callers
@@ -77,4 +78,26 @@ pub fn includes() -> sql.Rows<IncludeRow> { Includes.readable() }
 
 pub fn includes_for_staff(staff: Staff<Text>) -> sql.Writable<Includes, sql.Everyone> {
   Includes.whole().for_staff(staff)
+}
+
+pub type Shortenings {}
+
+Shortenings is tables.OfMember {
+  name = "shortening"
+  member_column = "account_id"
+}
+
+pub Shortenings is row_ids.Table {
+  Key = Int
+  fn column() -> row_ids.Column { Shortenings.whole().ids_in("id") }
+}
+
+pub fn own_shortenings(caller: SignedIn<Text>) -> sql.Writable<Shortenings> {
+  Shortenings.writable(caller.owner())
+}
+
+// Staff see everyone's, and a customer only their own.
+pub fn visible_shortenings(user: MaybeStaff<Text>) -> sql.Rows<Shortenings> {
+  if user.staff is some(staff) { return Shortenings.whole().for_staff(staff).read_only() }
+  Shortenings.readable(user.caller.owner())
 }

@@ -52,5 +52,27 @@ pub Migrations is db.Schema {
         create index policy_include_by_included on policy_include (included, domain)
         """,
     ),
+    // `domain` has no foreign key, since a shortened list outlasts the lists that it was made from.
+    db.step(
+      "create_shortening",
+      """
+        create table shortening (
+          id bigserial primary key,
+          account_id bigint not null references account,
+          domain text not null,
+          original text not null,
+          record text not null,
+          max_lookups bigint not null,
+          written_out text[] not null,
+          created_at timestamptz not null default now());
+        create index shortening_by_account on shortening (account_id, id)
+        """,
+    ),
+    db_rules.on_insert(
+      "shortening_quota",
+      "shortening",
+      "(select count(*) from shortening where account_id = new.account_id) <= 1000",
+      message: "An account can keep 1,000 shortened lists. Delete one first.",
+    ),
   ]
 }

@@ -12,11 +12,13 @@ import ./access { Role }
 import ./accounts
 import ./database
 import ./domains
+import ./shortenings
 import ./wire
 
 fn add_routes(edit router: http.Router<Text>) {
   accounts.add_routes(edit router)
   domains.add_routes(edit router)
+  shortenings.add_routes(edit router)
   router.health("/healthz", () => true)
 }
 

@@ -1,7 +1,9 @@
 // These tests run the real server beside an empty database, on a simulated network and clock.
 import json
 import keys { FakeKeys }
+import sql
 import tasks
+import server/access_test { Customer }
 import server/db { Schema }
 import server/scenarios { Reply, TestClient, anonymous, as_user }
 import server/test_db
@@ -221,4 +223,110 @@ test "a retried edit keeps its warning, even if a reply is lost" {
     _ = simulate(only: [:lost_reply], () => staff.put("/domains/shop.example", body))
     expect pushed_over(staff.put("/domains/shop.example", body)) == ["shop.example"]
   })
+}
+
+// ## Shortened lists
+
+// shop.example needs eleven lookups, and mailer.example has eight of them.
+fn load_long_shop() {
+  load("pool.example", "-ip4:192.0.2.0/25 ip4:192.0.2.0/24 -all")
+  load("mailer.example", "{includes("pool.example", 7)} ~all")
+  load("office.example", "ip4:198.51.100.1")
+  load("shop.example", "include:mailer.example {includes("office.example", 3)} -all")
+}
+
+fn shorten_shop(client: TestClient, body: Str = `{}`) -> Reply {
+  client.post("/domains/shop.example/shortenings", body)
+}
+
+test "a shortened list fits, and gives the verdicts that the limit was hiding" {
+  with_server(() => {
+    load_long_shop()
+    ann = add_customer("ann")
+    expect verdict("shop.example", "192.0.2.1") == "permerror"
+
+    made = shorten_shop(ann)
+    terms = "ip4:192.0.2.128/25 {includes("office.example", 3)}-all"
+    expect made.status() == 201 and made.text_at("record") == "v=spf1 {terms}"
+    expect made.json_at("written_out") == `["include:mailer.example"]`
+    expect shorten_shop(ann, `{"max_lookups":0}`).text_at("record")
+      == "v=spf1 ip4:192.0.2.128/25 ip4:198.51.100.1 -all"
+    expect shorten_shop(ann, `{"max_lookups":11}`).status() == 400
+
+    load("shop.example", terms)
+    expect verdict("shop.example", "192.0.2.1") == "fail"
+    expect verdict("shop.example", "192.0.2.128") == "pass"
+  })
+}
+
+test "a list isn't shortened if an include is missing or loops, or the result is too long" {
+  with_server(() => {
+    ann = add_customer("ann")
+    expect shorten_shop(ann).status() == 404
+
+    load("shop.example", "include:mailer.example")
+    refused = shorten_shop(ann)
+    expect refused.status() == 409 and refused.text_at("code") == "missing_list"
+    expect refused.text_at("domain") == "mailer.example"
+
+    load("mailer.example", "include:shop.example")
+    expect shorten_shop(ann).text_at("code") == "endless_include"
+
+    holes = List.filled_by(40, i => "-ip6:2001:{i + 1}::1").join(" ")
+    load("mailer.example", "{holes} all")
+    expect shorten_shop(ann, `{"max_lookups":0}`).text_at("code") == "too_long"
+    expect ann.get("/shortenings").int_at("items.size") == 0
+  })
+}
+
+test "staff see every shortened list, and a customer only their own" {
+  with_server(() => {
+    load_long_shop()
+    (ann, bo) = (add_customer("ann"), add_customer("bo"))
+    path = "/shortenings/{shorten_shop(ann).int_at("id")}"
+    expect admin().get("/shortenings").int_at("items.size") == 1
+      and admin().get(path).status() == 200
+    expect bo.get("/shortenings").int_at("items.size") == 0 and bo.get(path).status() == 404
+    expect bo.delete(path).status() == 404 and ann.delete(path).status() == 204
+    expect ann.get(path).status() == 404
+  })
+}
+
+test "two requests at once can't both take an account's last place" {
+  nearly_full: Sql = """
+    insert into shortening (account_id, domain, original, record, max_lookups, written_out)
+    select 1, 'old.example', 'v=spf1', 'v=spf1', 10, array[]::text[] from generate_series(1, 999)
+    """
+  test_db.run(main, database.Migrations.steps, inserts: [nearly_full], () => {
+    load("shop.example", "-all")
+    expect tasks.map_index(2, _ => shorten_shop(admin()).status()).sorted() == [201, 409]
+    expect shorten_shop(add_customer("ann")).status() == 201
+  })
+}
+
+// ## Access
+
+fn set_up_customer(name: Str) -> Customer {
+  customer = add_customer(name)
+  load("shop.example", "-all")
+  _ = admin().post("/domains/shop.example/preview", record_body("all"))
+  _ = customer.get("/domains/shop.example/check?ip=192.0.2.1")
+  for _ in 0..2 { _ = shorten_shop(customer) }
+  _ = customer.get("/shortenings?after={customer.get("/shortenings?limit=1").text_at("next")}")
+  Customer {
+    people: [customer],
+    staff: [admin()],
+    staff_only: ["/accounts/*", "PUT DELETE /domains/:domain", "/domains/:domain/preview"],
+  }
+}
+
+// This finds each route by itself, and fails if one customer can see or change another's data.
+test "each route keeps customers apart" {
+  set_time_limit(5m)
+  access_test.run(with_server, set_up_customer, [
+    :shared("GET /domains"),
+    :shared("GET /domains/:domain"),
+    :shared("GET /domains/:domain/check"),
+    :shared_input("POST /domains/:domain/shortenings", "domain"),
+  ])
 }
