@@ -53,6 +53,7 @@ pub Migrations is db.Schema {
         """,
     ),
     // `domain` has no foreign key, since a shortened list outlasts the lists that it was made from.
+    // `copied` names those, and `copied_revisions` has the revision that each was at.
     db.step(
       "create_shortening",
       """
@@ -64,7 +65,10 @@ pub Migrations is db.Schema {
           record text not null,
           max_lookups bigint not null,
           written_out text[] not null,
-          created_at timestamptz not null default now());
+          copied text[] not null,
+          copied_revisions bigint[] not null,
+          created_at timestamptz not null default now(),
+          check (cardinality(copied) = cardinality(copied_revisions)));
         create index shortening_by_account on shortening (account_id, id)
         """,
     ),

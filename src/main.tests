@@ -1,4 +1,5 @@
 // These tests run the real server beside an empty database, on a simulated network and clock.
+import error
 import json
 import keys { FakeKeys }
 import sql
@@ -294,13 +295,91 @@ test "staff see every shortened list, and a customer only their own" {
 
 test "two requests at once can't both take an account's last place" {
   nearly_full: Sql = """
-    insert into shortening (account_id, domain, original, record, max_lookups, written_out)
-    select 1, 'old.example', 'v=spf1', 'v=spf1', 10, array[]::text[] from generate_series(1, 999)
+    insert into shortening (account_id, domain, original, record, max_lookups, written_out, copied, copied_revisions)
+    select 1, 'old.example', 'v=spf1', 'v=spf1', 10, array[]::text[], array['old.example'], array[1]
+    from generate_series(1, 999)
     """
   test_db.run(main, database.Migrations.steps, inserts: [nearly_full], () => {
     load("shop.example", "-all")
     expect tasks.map_index(2, _ => shorten_shop(admin()).status()).sorted() == [201, 409]
     expect shorten_shop(add_customer("ann")).status() == 201
+  })
+}
+
+// ## Staleness
+
+// The copied lists that have changed, as JSON.
+fn changed(id: Int) -> Text {
+  reply = admin().get("/shortenings/{id}")
+  is_stale = reply.int_at("changed.size") > 0
+  expect reply.json_at("is_stale") == "{is_stale}"
+  for wanted in [true, false] {
+    listed = admin().get("/shortenings?is_stale={wanted}").contains("\"id\":{id},")
+    expect listed == (wanted == is_stale)
+  }
+
+  reply.json_at("changed")
+}
+
+test "a shortened list goes stale when a list that it copied is edited or deleted" {
+  domain = each("shop.example", "mailer.example", "pool.example")
+  is_deleted = each(false, true)
+  with_server(() => {
+    load_long_shop()
+    made = shorten_shop(add_customer("ann"))
+    expect made.json_at("copied") == `["mailer.example","pool.example","shop.example"]`
+    id = made.int_at("id")
+    expect changed(id) == "[]"
+
+    earlier = admin().get("/domains/{domain}").text_at("record").trim_prefix("v=spf1 ")
+    if is_deleted { _ = admin().delete("/domains/{domain}") } else { load(domain, "?all") }
+    expect changed(id) == json.encode([domain])
+
+    // Putting the list back is another change.
+    load(domain, earlier)
+    expect changed(id) == json.encode([domain])
+  })
+}
+
+test "it stays fresh through a reload, an edit to a kept include, and its own publication" {
+  with_server(() => {
+    load_long_shop()
+    made = shorten_shop(admin())
+    id = made.int_at("id")
+    load_long_shop()
+    load("office.example", "ip4:198.51.100.2")
+    load("shop.example", made.text_at("record").trim_prefix("v=spf1 "))
+    expect changed(id) == "[]"
+
+    load("pool.example", "-all")
+    expect changed(id) == `["pool.example"]`
+  })
+}
+
+test "a list that's edited while it's being copied is never shown as fresh" {
+  with_server(() => {
+    load_long_shop()
+    _ = simulate(only: [], () => tasks.map_index(2, i => {
+      if i == 0 { shorten_shop(admin()) } else { put_list("pool.example", "ip4:203.0.113.1") }
+    }))
+
+    made = admin().get("/shortenings/1")
+    has_edit = made.text_at("record").contains("203.0.113.1")
+    expect made.json_at("is_stale") == "{not has_edit}"
+  })
+}
+
+test "the database refuses an edit that keeps its revision" {
+  with_server(() => {
+    load("shop.example", "-all")
+    with db.Pool = db.new_pool(), db.Db = test_db.of_scene() {
+      expect db.execute("update policy set record = 'v=spf1 all'") fails error.Error {
+        status: 500,
+        ..,
+      }
+    }
+
+    expect verdict("shop.example", "192.0.2.1") == "fail"
   })
 }
 

@@ -138,3 +138,8 @@ fn without_repeats(zone: Zone, entries: [Entry]) -> List<Entry> {
 
   kept
 }
+
+// The lists that the written-out entries were made from.
+pub fn Shortened.sources(self, zone: Zone) -> List<Text> {
+  policy.reachable(zone, policy.included(@written_out)).keys().filter(domain => zone.has(domain))
+}

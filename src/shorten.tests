@@ -1,4 +1,4 @@
-import ./model { World }
+import ./model { Terms, World }
 import ./receiver { verdict_of }
 import ./samples { zone_of }
 import ./trace
@@ -44,5 +44,29 @@ test "a shortened list, read from its text, agrees with the model that has no li
     outcome = trace.trace(zone, "short.test", sender.address()).outcome
     expect verdict_of(outcome.end).name == world.answer(0, sender, model.no_limit).verdict
     expect outcome.lookups <= allowance
+  }
+}
+
+test "an edit to a list that wasn't copied leaves the shortened list right" (
+  world: World,
+  allowance: Allowance,
+  terms: Terms,
+) {
+  zone = world.zone()
+  var effort = Effort.new()
+  found = shorten(zone, zone["d0.test"], allowance, edit effort) catch write_out.Unwritable(_) {
+    return
+  }
+
+  for name in 1..4 {
+    if found.sources(zone).has(model.domain(name)) { continue }
+
+    var edited = copy world
+    edited.lists[name] = terms
+    edited_zone = edited.zone()
+    for sender in model.senders() {
+      span = survey.probe(edited_zone, found.entries, sender.address(), model.no_limit, edit effort)
+      expect verdict_of(span.outcome.end).name == edited.answer(0, sender, model.no_limit).verdict
+    }
   }
 }

@@ -23,12 +23,14 @@ pub fn add_routes(edit router: http.Router<Text>) {
   router.change("DELETE /shortenings/:id", delete)
 }
 
-data Proposal is Row {
+data Proposal {
   domain: Text,
   original: Text,
   record: Text,
   max_lookups: Allowance,
   written_out: List<Text>,
+  copied: List<Text>,
+  copied_revisions: List<Int>,
 }
 
 data Shortening is Json, Row {
@@ -38,7 +40,29 @@ data Shortening is Json, Row {
   record: Text,
   max_lookups: Allowance,
   written_out: List<Text>,
+  copied: List<Text>,
+  is_stale: Bool,
+  changed: List<Text>,  // The copied lists that have since been edited or deleted.
   created_at: Moment,
+}
+
+// Staleness is worked out from revisions on every read, so no edit can forget to mark it, even one
+// that lands while the list is being shortened. The domain's own list hasn't changed if it's now
+// the shortened one, or else every shortened list would go stale as soon as it was published.
+fn with_staleness(rows: sql.Rows<Shortenings>) -> sql.Rows<Shortening> {
+  """
+    select shortening.*, cardinality(since.changed) > 0 as is_stale, since.changed
+    from {rows}, lateral (
+      select array(
+        select source.domain
+        from unnest(shortening.copied, shortening.copied_revisions) as source (domain, revision)
+        where not exists (
+          select 1 from {access.policies()}
+          where policy.domain = source.domain
+            and (policy.revision = source.revision
+              or (policy.domain = shortening.domain and policy.record = shortening.record)))
+        order by source.domain) as changed) as since
+    """
 }
 
 data Wanted is Json { max_lookups: Allowance = lookup_limit }
@@ -63,12 +87,17 @@ fn proposal_for(loaded: Loaded, domain: Domain, max_lookups: Allowance) -> Propo
     }
   })
 
+  var copied = found.sources(loaded.zone)
+  copied.push_unique(domain)
+  copied.sort()
   Proposal {
     domain,
     original: policy.format(original),
     record: wire.record_of(found.entries),
     max_lookups,
     written_out: found.written_out.map(entry => entry.term()),
+    copied_revisions: copied.map(name => loaded.rows[name].revision),
+    copied,
   }
 }
 
@@ -91,19 +120,27 @@ fn refusal(why: Unwritable) -> error.Error {
 }
 
 fn save(caller: SignedIn<Text>, edit tx: Tx, new: Proposal) -> Created<Shortening> {
-  Created(row.required(tx.execute_one<Shortening>("""
-    insert into {access.own_shortenings(caller)} (domain, original, record, max_lookups, written_out)
-    values ({new.domain}, {new.original}, {new.record}, {new.max_lookups}, {new.written_out}::text[])
-    returning *
-    """)))
+  own = access.own_shortenings(caller)
+  id = row.required(tx.execute_one<Int>("""
+    insert into {own} (domain, original, record, max_lookups, written_out, copied, copied_revisions)
+    values (
+      {new.domain}, {new.original}, {new.record}, {new.max_lookups}, {new.written_out}::text[],
+      {new.copied}::text[], {new.copied_revisions}::bigint[])
+    returning id
+    """))
+  Created(row.required(tx.find<Shortening>(with_staleness(own.read_only()), id)))
 }
 
-fn list(user: MaybeStaff<Text>, paging: owned.Wanted<100>) -> Page<Shortening> {
-  db.page<Shortening>(access.visible_shortenings(user), "id", paging.page())
+data Filter is http.Query { is_stale: Bool? = none }
+
+fn list(user: MaybeStaff<Text>, filter: Filter, paging: owned.Wanted<100>) -> Page<Shortening> {
+  var rows = with_staleness(access.visible_shortenings(user))
+  if filter.is_stale is some(is_stale) { rows = rows.where("is_stale = {is_stale}") }
+  db.page<Shortening>(rows, "id", paging.page())
 }
 
 fn show(user: MaybeStaff<Text>, id: Int) -> Shortening {
-  error.found(db.find<Shortening>(access.visible_shortenings(user), id))
+  error.found(db.find<Shortening>(with_staleness(access.visible_shortenings(user)), id))
 }
 
 fn delete(caller: SignedIn<Text>, edit tx: Tx, id: Int) {
