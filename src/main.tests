@@ -369,6 +369,41 @@ test "a list that's edited while it's being copied is never shown as fresh" {
   })
 }
 
+test "a refresh starts from the original, even once the shortened list has replaced it" {
+  with_server(() => {
+    load_long_shop()
+    ann = add_customer("ann")
+    made = shorten_shop(ann, `{"max_lookups":0}`)
+    id = made.int_at("id")
+    load("shop.example", made.text_at("record").trim_prefix("v=spf1 "))
+    load("pool.example", "ip4:203.0.113.1")
+
+    fresh = ann.post("/shortenings/{id}/refresh", "")
+    expect fresh.text_at("record") == "v=spf1 ip4:203.0.113.1 ip4:198.51.100.1 -all"
+    expect fresh.text_at("original") == made.text_at("original")
+    expect changed(fresh.int_at("id")) == "[]" and changed(id) == `["pool.example"]`
+    expect add_customer("bo").post("/shortenings/{id}/refresh", "").status() == 404
+
+    load("shop.example", "include:office.example ~all")
+    expect ann.post("/shortenings/{id}/refresh", "").text_at("record")
+      == "v=spf1 ip4:198.51.100.1 ~all"
+    _ = admin().delete("/domains/shop.example")
+    expect ann.post("/shortenings/{id}/refresh", "").status() == 404
+  })
+}
+
+test "a shortened list shows when an include that it kept has outgrown the limit" {
+  with_server(() => {
+    load_long_shop()
+    path = "/shortenings/{shorten_shop(admin()).int_at("id")}"
+    expect admin().get(path).int_at("usage.lookups") == 3
+
+    load("office.example", includes("pool.example", 3))
+    grown = admin().get(path)
+    expect grown.int_at("usage.lookups") == 12 and grown.json_at("usage.is_over_limit") == "true"
+  })
+}
+
 test "the database refuses an edit that keeps its revision" {
   with_server(() => {
     load("shop.example", "-all")

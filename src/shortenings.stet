@@ -1,5 +1,6 @@
 // The routes for shortened lists, each of which belongs to the account that asked for it.
 import error
+import format { Flat }
 import json { Json }
 import sql { Row }
 import server/db { Page, Tx }
@@ -10,14 +11,16 @@ import server/row_ids { Id }
 import server/verbs { Verbs }
 import ./access { Shortenings }
 import ./policy { Domain }
-import ./receiver { lookup_limit }
+import ./receiver { counting_limit, lookup_limit }
 import ./shorten { Allowance }
 import ./storage { Loaded }
+import ./usage { Usage }
 import ./wire
 import ./write_out { Unwritable }
 
 pub fn add_routes(edit router: http.Router<Text>) {
   router.change_after("POST /domains/:domain/shortenings", propose, save)
+  router.change_after("POST /shortenings/:id/refresh", propose_again, save_for_user)
   router.read("GET /shortenings", list)
   router.read("GET /shortenings/:id", show)
   router.change("DELETE /shortenings/:id", delete)
@@ -35,7 +38,7 @@ data Proposal {
 
 data Shortening is Json, Row {
   id: Id<Shortenings>,
-  domain: Text,
+  domain: Domain,
   original: Text,
   record: Text,
   max_lookups: Allowance,
@@ -79,6 +82,23 @@ fn propose(
   request.compute(() => proposal_for(loaded, name, wanted.max_lookups))
 }
 
+// Once a shortened list is published, it replaces the original, and its suppliers' names are gone
+// from the domain's list. So this starts from the saved original, unless the domain has moved on.
+fn propose_again(
+  user: MaybeStaff<Text>,
+  take _key: http.CallKey,
+  request: http.Request,
+  id: Int,
+) -> Proposal {
+  (earlier, loaded) = db.snapshot(tx => {
+    found = find(user, edit tx, id)
+    if found.changed.has(found.domain) { return (found, storage.load_one(edit tx, found.domain)) }
+    (found, storage.load_with(edit tx, found.domain, storage.parse_saved(found.original)))
+  })
+
+  request.compute(() => proposal_for(loaded, earlier.domain, earlier.max_lookups))
+}
+
 fn proposal_for(loaded: Loaded, domain: Domain, max_lookups: Allowance) -> Proposal {
   original = loaded.zone[domain]
   found = wire.with_effort(effort => {
@@ -110,7 +130,7 @@ fn refusal(why: Unwritable) -> error.Error {
     )
     :endless(domain) => wire.naming(
       error.conflict(
-        "an include loops, or needs over {receiver.counting_limit} lookups",
+        "an include loops, or needs over {counting_limit} lookups",
         code: "endless_include",
       ),
       "domain",
@@ -131,6 +151,10 @@ fn save(caller: SignedIn<Text>, edit tx: Tx, new: Proposal) -> Created<Shortenin
   Created(row.required(tx.find<Shortening>(with_staleness(own.read_only()), id)))
 }
 
+fn save_for_user(user: MaybeStaff<Text>, edit tx: Tx, new: Proposal) -> Created<Shortening> {
+  save(user.caller, edit tx, new)
+}
+
 data Filter is http.Query { is_stale: Bool? = none }
 
 fn list(user: MaybeStaff<Text>, filter: Filter, paging: owned.Wanted<100>) -> Page<Shortening> {
@@ -139,8 +163,25 @@ fn list(user: MaybeStaff<Text>, filter: Filter, paging: owned.Wanted<100>) -> Pa
   db.page<Shortening>(rows, "id", paging.page())
 }
 
-fn show(user: MaybeStaff<Text>, id: Int) -> Shortening {
-  error.found(db.find<Shortening>(with_staleness(access.visible_shortenings(user)), id))
+fn find(user: MaybeStaff<Text>, edit tx: Tx, id: Int) -> Shortening {
+  error.found(tx.find<Shortening>(with_staleness(access.visible_shortenings(user)), id))
+}
+
+// An include that was kept can grow without making the list stale, so its usage is as of now.
+data Summary is Json { shortening: Flat<Shortening>, usage: Usage, missing: List<Text> }
+
+fn show(user: MaybeStaff<Text>, request: http.Request, id: Int) -> Summary {
+  (shortening, zone) = db.snapshot(tx => {
+    found = find(user, edit tx, id)
+    (found, storage.load_with(edit tx, found.domain, storage.parse_saved(found.record)).zone)
+  })
+
+  entries = zone[shortening.domain]
+  request.compute(() => Summary {
+    shortening: Flat(shortening),
+    usage: wire.with_effort(effort => usage.measure(zone, entries, counting_limit, edit effort)),
+    missing: policy.missing(zone, entries),
+  })
 }
 
 fn delete(caller: SignedIn<Text>, edit tx: Tx, id: Int) {

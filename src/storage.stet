@@ -28,7 +28,7 @@ pub fn load(edit tx: Tx, domains: [Text]) -> Loaded {
 
   var loaded = Loaded { zone: Zone(), rows: Map() }
   for row in take rows {
-    loaded.zone[row.domain] = policy.parse(row.record) catch _ { panic("a saved record is valid") }
+    loaded.zone[row.domain] = parse_saved(row.record)
     loaded.rows[row.domain] = row
   }
 
@@ -40,6 +40,17 @@ pub fn load_one(edit tx: Tx, domain: Domain) -> Loaded {
   loaded = load(edit tx, [domain])
   if not loaded.zone.has(domain) { fail error.not_found("no list is loaded for that domain") }
   loaded
+}
+
+// As if the domain's list were `entries`. Its row, if it has one, is still the saved one.
+pub fn load_with(edit tx: Tx, domain: Domain, take entries: List<Entry>) -> Loaded {
+  var loaded = load(edit tx, policy.included(entries).keys() + [domain])
+  loaded.zone[domain] = entries
+  loaded
+}
+
+pub fn parse_saved(record: Str) -> List<Entry> {
+  policy.parse(record) catch _ { panic("only valid records are saved") }
 }
 
 // The domain itself, and each whose list includes it at any depth.
