@@ -81,12 +81,13 @@ fn preview(_: Staff<Text>, request: http.Request, domain: Str, body: Edit) -> Im
   request.compute(() => impact_of(before, name, entries))
 }
 
-// The warnings are worked out in the edit's own transaction. So if two edits push a domain over
+// The warnings are worked out during the edit's own turn. So if two edits push a domain over
 // only together, the later one says so.
 fn load(staff: Staff<Text>, edit tx: Tx, domain: Str, body: Edit) -> Impact {
   (name, entries) = (wire.domain(domain), wire.entries(body.record))
+  turn = storage.take_turn(staff, edit tx)
   found = impact_of(lists_around(edit tx, name, entries), name, entries)
-  storage.save(staff, edit tx, name, entries)
+  storage.save(turn, edit tx, name, entries)
   found
 }
 
@@ -107,5 +108,6 @@ fn impact_of(before: Zone, domain: Domain, entries: [Entry]) -> Impact {
 }
 
 fn delete(staff: Staff<Text>, edit tx: Tx, domain: Str) {
-  storage.delete(staff, edit tx, wire.domain(domain))
+  turn = storage.take_turn(staff, edit tx)
+  storage.delete(turn, edit tx, wire.domain(domain))
 }

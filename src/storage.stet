@@ -64,9 +64,18 @@ pub fn dependents(edit tx: Tx, domain: Domain) -> List<Text> {
     """)
 }
 
+// The right to change lists, which one transaction has at a time across all copies of the server.
+// What it reads after taking this stays true until it commits.
+pub type Turn { staff: Staff<Text> }
+
+pub fn take_turn(staff: Staff<Text>, edit tx: Tx) -> Turn {
+  tx.execute("select pg_advisory_xact_lock(hashtext('edit lists'))")
+  Turn { staff }
+}
+
 // A list keeps its revision if it's loaded again unchanged.
-pub fn save(staff: Staff<Text>, edit tx: Tx, domain: Domain, entries: [Entry]) {
-  policies = access.policies_for_staff(staff)
+pub fn save(turn: Turn, edit tx: Tx, domain: Domain, entries: [Entry]) {
+  policies = access.policies_for_staff(turn.staff)
   record = policy.format(entries)
   tx.execute("""
     insert into {policies} (domain, record) values ({domain}, {record})
@@ -74,13 +83,13 @@ pub fn save(staff: Staff<Text>, edit tx: Tx, domain: Domain, entries: [Entry]) {
     where policy.record <> excluded.record
     """)
 
-  includes = access.includes_for_staff(staff)
+  includes = access.includes_for_staff(turn.staff)
   tx.execute("delete from {includes} where domain = {domain}")
   _ = tx.insert_all(includes, policy.included(entries)
     .map(included => IncludeRow { domain, included }))
 }
 
 // Fails the transaction with 404 if the domain has no list.
-pub fn delete(staff: Staff<Text>, edit tx: Tx, domain: Domain) {
-  tx.must_change("delete from {access.policies_for_staff(staff)} where domain = {domain}")
+pub fn delete(turn: Turn, edit tx: Tx, domain: Domain) {
+  tx.must_change("delete from {access.policies_for_staff(turn.staff)} where domain = {domain}")
 }
