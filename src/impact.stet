@@ -6,7 +6,7 @@ import ./usage { Usage, is_over_limit }
 
 // One edit can affect many thousands of domains, so each is counted less far than when it's asked
 // about alone. Whether it's over the limit is exact either way.
-const counting_limit = 100
+const counting_limit = 30
 
 // `before` is none for a domain that had no list.
 pub data Warning { domain: Text, before: Usage?, after: Usage }

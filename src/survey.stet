@@ -101,10 +101,12 @@ pub fn peak(zone: Zone, entries: [Entry], budget: Budget, edit effort: Effort) -
     }
   }
 
-  // An address that no list names usually reaches the ceiling, so the first probe settles it.
-  most = ceiling(zone, entries, budget, edit effort)?.lookups else (budget + 1)
   var span = probe(zone, entries, lowest, budget, edit effort)
   var found = Peak { lookups: span.outcome.lookups, address: lowest }
+  if found.lookups > budget { return found }
+
+  // An address that no list names usually reaches the ceiling, so that first probe settles it.
+  most = ceiling(zone, entries, budget, edit effort)?.lookups else (budget + 1)
   while found.lookups < most and span.last != highest {
     invariant reading(zone, entries, found.address, budget).lookups == found.lookups
     invariant every address: Addr {
