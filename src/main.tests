@@ -39,6 +39,13 @@ fn put_list(domain: Str, terms: Str) -> Reply {
 
 fn load(domain: Str, terms: Str) { expect put_list(domain, terms).status() == 200 }
 
+// Makes two calls together. The test is run again with their steps in other orders.
+fn at_once(call: concurrent fn(Int) -> Reply) -> List<Reply> {
+  // These open several database connections. Without them, the two calls never overlap.
+  _ = tasks.map_index(8, _ => admin().get("/domains"))
+  simulate(only: [], () => tasks.map_index(2, i => call(i)))
+}
+
 test "only staff hand out tokens, and a new token ends the last one" {
   with_server(() => {
     ann = add_customer("ann")
@@ -212,7 +219,7 @@ test "when two edits at once push a domain over only together, one of them warns
     for domain in ["leaf.example", "one.example", "two.example"] { load(domain, "-all") }
     load("shop.example", "include:one.example include:two.example")
 
-    replies = tasks.map_index(2, i => put_list(suppliers[i], includes("leaf.example", 5)))
+    replies = at_once(i => put_list(suppliers[i], includes("leaf.example", 5)))
     expect replies.flat_map(reply => pushed_over(reply)) == ["shop.example"]
   })
 }
@@ -301,7 +308,7 @@ test "two requests at once can't both take an account's last place" {
     """
   test_db.run(main, database.Migrations.steps, inserts: [nearly_full], () => {
     load("shop.example", "-all")
-    expect tasks.map_index(2, _ => shorten_shop(admin()).status()).sorted() == [201, 409]
+    expect at_once(_ => shorten_shop(admin())).map(reply => reply.status()).sorted() == [201, 409]
     expect shorten_shop(add_customer("ann")).status() == 201
   })
 }
@@ -359,9 +366,9 @@ test "it stays fresh through a reload, an edit to a kept include, and its own pu
 test "a list that's edited while it's being copied is never shown as fresh" {
   with_server(() => {
     load_long_shop()
-    _ = simulate(only: [], () => tasks.map_index(2, i => {
+    _ = at_once(i => {
       if i == 0 { shorten_shop(admin()) } else { put_list("pool.example", "ip4:203.0.113.1") }
-    }))
+    })
 
     made = admin().get("/shortenings/1")
     has_edit = made.text_at("record").contains("203.0.113.1")
