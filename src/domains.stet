@@ -21,9 +21,7 @@ pub fn add_routes(edit router: http.Router<Text>) {
   router.read("GET /domains/:domain", show)
   router.query("GET /domains/:domain/check", check)
   router.write("POST /domains/:domain/preview", preview)
-
-  // A supplier may have a great many customers to count.
-  router.with(http.Options { cpu: 10s }, group => group.change("PUT /domains/:domain", load))
+  router.change("PUT /domains/:domain", load)
   router.change("DELETE /domains/:domain", delete)
 }
 

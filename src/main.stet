@@ -17,8 +17,13 @@ import ./wire
 
 fn add_routes(edit router: http.Router<Text>) {
   accounts.add_routes(edit router)
-  domains.add_routes(edit router)
-  shortenings.add_routes(edit router)
+
+  // Room to read and count the most lists that storage.load and survey.Effort allow.
+  router.with(http.Options { cpu: 10s, memory: 1 << 30 }, group => {
+    domains.add_routes(edit group)
+    shortenings.add_routes(edit group)
+  })
+
   router.health("/healthz", () => true)
 }
 

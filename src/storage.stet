@@ -6,7 +6,7 @@ import ./access { IncludeRow, PolicyRow }
 import ./policy { Domain, Entry, Zone }
 
 // The most text that one request reads into memory.
-const max_loaded_bytes = 32 << 20
+const max_loaded_bytes = 16 << 20
 
 // Some lists, and every loaded list that they include at any depth.
 pub data Loaded { zone: Zone, rows: Map<Text, PolicyRow> }

@@ -1,0 +1,148 @@
+#!/usr/bin/env python3
+"""Runs the built server on long, deep and widely shared lists."""
+import http.client
+import ipaddress
+import json
+import os
+import subprocess
+import time
+from concurrent.futures import ThreadPoolExecutor
+
+TOKEN = "the admin's token for this script"
+CUSTOMERS = int(os.environ.get("CUSTOMERS", 2000))
+
+
+def call(method, path, body=None):
+    connection = http.client.HTTPConnection("127.0.0.1", int(os.environ["PORT"]), timeout=60)
+    headers = {"authorization": f"Bearer {TOKEN}", "content-type": "application/json"}
+    started = time.monotonic()
+    connection.request(method, path, body is not None and json.dumps(body) or None, headers)
+    reply = connection.getresponse()
+    text = reply.read()
+    connection.close()
+    if (seconds := time.monotonic() - started) > 0.2:
+        print(f"{seconds:.1f} s: {method} {path} {reply.status}", flush=True)
+    return reply.status, json.loads(text) if text.startswith(b"{") else text
+
+
+def expect(status, method, path, body=None):
+    got, reply = call(method, path, body)
+    assert got == status, (method, path, got, str(reply)[:300])
+    return reply
+
+
+def record(terms):
+    return {"record": " ".join(["v=spf1", *terms])}
+
+
+def load(domain, terms):
+    return expect(200, "PUT", f"/domains/{domain}", record(terms))
+
+
+def verdict(domain, ip):
+    return expect(200, "GET", f"/domains/{domain}/check?ip={ip}")["verdict"]
+
+
+def usage(domain):
+    return expect(200, "GET", f"/domains/{domain}")["usage"]
+
+
+def shorten(domain, status=201, max_lookups=10):
+    return expect(status, "POST", f"/domains/{domain}/shortenings", {"max_lookups": max_lookups})
+
+
+def hosts(group, count):
+    """Addresses with gaps between them, so that no two can be joined."""
+    return [f"ip4:{ipaddress.ip_address((group << 24) + 2 * i)}" for i in range(count)]
+
+
+def longest_record():
+    terms = hosts(1, 4190)
+    assert 59_000 < len(load("long.test", terms)["record"]) <= 60_000
+    load("ten.test", ["include:long.test"] * 10 + ["-all"])
+    assert len(expect(200, "GET", "/domains/ten.test/check?ip=9.9.9.9")["steps"]) == 41_911
+    made = shorten("ten.test", max_lookups=0)
+    assert made["record"].split()[1:] == terms + ["-all"]
+    assert expect(200, "GET", f"/shortenings/{made['id']}")["usage"]["lookups"] == 0
+    assert expect(201, "POST", f"/shortenings/{made['id']}/refresh")["record"] == made["record"]
+
+    # Too much work is refused in good time, and the list can still be checked and counted.
+    load("heavy.test", ["include:ten.test"] * 90)
+    assert shorten("heavy.test", 422)["code"] == "too_large"
+    assert usage("heavy.test")["lookups"] == 990 and verdict("heavy.test", "1.0.0.2") == "pass"
+
+
+def most_blocks():
+    load("holes.test", [f"-ip6:{i + 1:x}::1" for i in range(4000)] + ["all"])
+    load("sieve.test", ["include:holes.test"] * 3000)
+    assert shorten("sieve.test", 422)["code"] == "too_large"
+
+
+def deepest_chain():
+    # Each load counts the whole chain that it's part of, so this joins short chains into longer ones.
+    load("n1000.chain.test", ["ip4:192.0.2.1"])
+    for depth in sorted(range(1000), key=lambda depth: depth & -depth):
+        load(f"n{depth}.chain.test", [f"include:n{depth + 1}.chain.test"])
+    assert usage("n0.chain.test")["lookups"] == 1000
+    assert shorten("n0.chain.test")["record"] == "v=spf1 ip4:192.0.2.1"
+
+
+def doubling():
+    load("n70.twice.test", ["-all"])
+    for depth in reversed(range(70)):
+        load(f"n{depth}.twice.test", [f"include:n{depth + 1}.twice.test"] * 2)
+    assert usage("n62.twice.test")["lookups"] == 510 and usage("n0.twice.test")["lookups"] is None
+    assert shorten("n0.twice.test", 409)["code"] == "endless_include"
+
+
+def most_text():
+    """One request reads at most 16 MiB of lists, and `all` makes the most entries of that."""
+    for i in range(285):
+        load(f"n{i}.wide.test", ["-all"] + ["all"] * 14_990)
+    wide = [f"include:n{i}.wide.test" for i in range(285)]
+    assert expect(422, "PUT", "/domains/wide.test", record(wide))["code"] == "too_large"
+    assert len(expect(200, "POST", "/domains/wide.test/preview", record(wide[:275]))["pushed_over"]) == 1
+    assert len(load("wide.test", wide[:275])["pushed_over"]) == 1
+    assert usage("wide.test")["lookups"] == 275 and verdict("wide.test", "9.9.9.9") == "permerror"
+    assert len(shorten("wide.test")["written_out"]) == 265
+
+
+def many_customers():
+    load("leaf.test", hosts(2, 20))
+    load("supplier.test", hosts(3, 200))
+
+    # Every other customer is at the limit.
+    def load_customer(i):
+        load(f"c{i}.test", ["include:supplier.test"] + ["include:leaf.test"] * (9 - i % 2) + ["-all"])
+
+    with ThreadPoolExecutor(4) as pool:
+        list(pool.map(load_customer, range(CUSTOMERS)))
+
+    looped = record(hosts(3, 200) + ["include:supplier.test"])
+    assert len(expect(200, "POST", "/domains/supplier.test/preview", looped)["pushed_over"]) == CUSTOMERS + 1
+    warned = load("supplier.test", hosts(3, 200) + ["include:leaf.test"])["pushed_over"]
+    assert {each["domain"] for each in warned} == {f"c{i}.test" for i in range(0, CUSTOMERS, 2)}
+
+
+def wait_until_ready():
+    for _ in range(300):
+        try:
+            if call("GET", "/healthz")[0] == 200:
+                return
+        except OSError:
+            pass
+        time.sleep(0.1)
+    raise SystemExit("the server didn't start")
+
+
+with open("server.log", "w") as log:
+    server = subprocess.Popen([os.environ["PROGRAM"]], env={**os.environ, "ADMIN_TOKEN": TOKEN}, stderr=log)
+    try:
+        wait_until_ready()
+        for case in [longest_record, most_blocks, deepest_chain, doubling, most_text, many_customers]:
+            began = time.monotonic()
+            case()
+            print(f"{case.__name__}: {time.monotonic() - began:.1f} s", flush=True)
+    finally:
+        server.terminate()
+        server.wait()
