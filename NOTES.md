@@ -10,6 +10,12 @@
   the service holds copies of what domains have already published.
 - **Are lists private?** They're public in DNS, so anyone who's signed in may read and test any of
   them. No domain is tied to an account, so a warning names domains.
+- **Does publishing a shortened list make it stale?** The domain's own list is one that it copied, but
+  it doesn't count as changed while it's exactly the shortened one. Otherwise every shortened list in
+  use would be stale, and a supplier's later edit would go unnoticed.
+- **Is a shortened list stale when an include that it kept grows?** No, since that list wasn't copied.
+  It can still be pushed over the limit. Its `usage` shows that, and an edit's warning names the
+  domain if the shortened list has been loaded as its own.
 
 ## Rules that must always hold
 1. My address gets the verdict that a receiver would give: entries are tried in order, and the first
@@ -21,3 +27,27 @@
    with no limit.
 5. My shortened list is marked stale once any list that it copied has changed.
 6. Only staff change the lists, and no other customer sees or deletes my shortened lists.
+
+## Other rules
+- An include matches only the addresses that its list passes. An address that nothing matches is neutral.
+- An include of a list that isn't loaded costs a lookup, and is a `permerror` for the addresses that
+  reach it. Later includes aren't reached, so a count can rise once it's loaded.
+- Lists may be loaded in any order, may loop, and may be deleted while others include them.
+- Domains and records are saved in one spelling. Loading an equal list again isn't a change, but
+  editing a list and putting it back is.
+- ::ffff:192.0.2.1 is checked as 192.0.2.1. Counts and shortening still treat such addresses as IPv6,
+  so a list that singles them out with `ip6` may be counted too high.
+- A count is null if it's over 1,000, as on a loop. In a warning, it's null over 30.
+- A warning leaves out domains that were already over the limit.
+- Shortening writes out the include that saves the most lookups, until the rest fit. If several would
+  each be enough, it takes the one with the fewest address blocks. A list that fits keeps its includes,
+  judged by the sum of what each can cost.
+- Shortening drops repeated blocks, and entries after `all`.
+- Shortening gets 409 if an include can reach a list that isn't loaded, loops, or needs over 1,000
+  lookups by itself.
+- A shortened list is only a proposal. The domain's list changes when staff load it.
+- A refresh starts from the saved original, unless the domain's own list has changed to something
+  else. A new shortening always starts from the domain's list, so use a refresh once one is published.
+- A record has at most 60,000 bytes, and an account keeps at most 1,000 shortened lists.
+- A request gets 422 `too_large`, and saves nothing, if it would read over 16 MiB of lists or take more
+  work than trying 500 million entries.
