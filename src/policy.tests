@@ -8,6 +8,13 @@ test "a record gets one spelling" {
   expect parse("v=spf1").is_empty()
 }
 
+test "IPv4-mapped blocks read back as IPv6 ones" {
+  entries = parse("v=spf1 ip6:::ffff:0:0/96 ip6:::ffff:192.0.2.1 ip6:::ffff:c000:200/120")
+  expect format(entries)
+    == "v=spf1 ip6:::ffff:0.0.0.0/96 ip6:::ffff:192.0.2.1 ip6:::ffff:192.0.2.0/120"
+  expect parse(format(entries)) == entries
+}
+
 test "a record has to name its version" {
   expect parse(each("", "v=spf10 -all", "ip4:192.0.2.1")) fails BadRecord { flaw: :no_version, .. }
 }
