@@ -66,7 +66,6 @@ pub fn shorten(
       costs[at],
       part.entry,
     )
-    prove entries[..at + 1] == entries[..at] + [part.entry]
     joined.append(piece)
   }
 

@@ -45,7 +45,6 @@ pub fn probe(
   effort.visit(entries)
   var used = 0, last = highest
   for at, entry in entries {
-    invariant 0 <= used <= budget and is_between(address, address, last)
     invariant every other: Addr {
       if is_between(other, address, last) {
         reading(zone, entries, other, budget)
@@ -108,7 +107,6 @@ pub fn peak(zone: Zone, entries: [Entry], budget: Budget, edit effort: Effort) -
   // An address that no list names usually reaches the ceiling, so that first probe settles it.
   most = ceiling(zone, entries, budget, edit effort)?.lookups else (budget + 1)
   while found.lookups < most and span.last != highest {
-    invariant reading(zone, entries, found.address, budget).lookups == found.lookups
     invariant every address: Addr {
       if position(address) <= position(span.last) {
         reading(zone, entries, address, budget).lookups <= found.lookups
@@ -149,7 +147,6 @@ fn ceiling(zone: Zone, entries: [Entry], budget: Budget, edit effort: Effort) ->
   effort.visit(entries)
   var used = 0, lets_past = false
   for at, entry in entries {
-    invariant 0 <= used <= budget
     invariant every address: Addr {
       every limit: Int {
         before = reading(zone, entries[..at], address, limit)
@@ -168,7 +165,6 @@ fn ceiling(zone: Zone, entries: [Entry], budget: Budget, edit effort: Effort) ->
       }
     } by {
       receiver.reads_in_order(zone, entries[..at], entries[at..], address, limit)
-      receiver.reads_in_order(zone, entries[..at], [entry], address, limit)
     }
 
     if entry.qualifier != :pass { lets_past = true }

@@ -42,7 +42,6 @@ fn follow(
 
   var used = 0
   for at, entry in entries {
-    invariant 0 <= used <= budget
     invariant reading(zone, entries, address, budget)
       == reading(zone, entries[at..], address, budget - used).after(used)
 
