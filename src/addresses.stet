@@ -1,6 +1,8 @@
 // IP addresses as points on one line, with all of IPv4 before all of IPv6, and blocks of them.
 import addr { Addr, Net }
 
+part proofs/addresses
+
 pub const lowest: Addr = :v4(0)
 pub const highest: Addr = :v6(u64.max_value(), u64.max_value())
 
@@ -56,10 +58,45 @@ pub fn previous(address: Addr) -> Addr {
 
 // The addresses that one entry can name: a network, or else every address.
 pub type Block { pub readonly first: Addr, pub readonly last: Addr, pub readonly network: Net? }
+  claim if @network is some(network) {
+    is_masked(network) and @first == network.first and @last == network.last()
+  } else {
+    @first == lowest and @last == highest
+  }
+
+// No bit is set after the prefix, which is so of every network that's parsed or made by Net.new.
+pub spec fn is_masked(network: Net) -> Bool {
+  addr.is_network_start(network.first, network.prefix_length)
+}
+
+// Verdicts here go by `first` and `last`. A receiver only has the network, and compares its leading
+// bits with the address's.
+pub proof fn block_is_its_network(block: Block, address: Addr) {
+  claim is_between(address, block.first, block.last) == match block.network {
+    some(network) => addr.shares_prefix(network.first, network.prefix_length, address)
+    none => true
+  }
+
+  network = block.network else return
+  bits = network.prefix_length
+  match (network.first, address) {
+    (:v4(first), :v4(number)) => {
+      prove block.last is :v4(last) and u64(last) == (u64(first) | ~ip_mask(bits + 32))
+      prefix_is_range(0, u64(first), 0, u64(number), 96 + bits)
+    }
+    (:v6(first_high, first_low), :v6(high, low)) => {
+      prove block.last == :v6(first_high | ~ip_mask(bits), first_low | ~ip_mask(bits - 64))
+      prefix_is_range(first_high, first_low, high, low, bits)
+    }
+    else => {}
+  }
+}
 
 pub fn Block.all() -> Block { Block { first: lowest, last: highest, network: none } }
 
 pub fn Block.of(network: Net) -> Block {
+  proved require is_masked(network)
+
   Block { first: network.first, last: network.last(), network }
 }
 
