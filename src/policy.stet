@@ -1,6 +1,8 @@
 // A domain's ordered list of senders, and its text as an SPF record.
-import addr { Net }
+import addr { Addr, Net }
 import ./addresses { Block }
+
+part proofs/policy
 
 // Each domain has one spelling: in lower case, with no final dot.
 pub type Domain = Text where is_domain(it)
@@ -80,6 +82,10 @@ pub data BadRecord { flaw: Flaw, term: Text }
 const version: Str = "v=spf1"
 
 pub fn parse(record: Str) -> List<Entry> {
+  claim every entries: List<Entry> {
+    if spells(record, entries) { succeeds and result == entries }
+  }
+
   terms = record.words().list()
   first = terms.first() else ""
   if not first.equals_no_case_ascii(version) { fail BadRecord { flaw: :no_version, term: first } }
@@ -87,8 +93,21 @@ pub fn parse(record: Str) -> List<Entry> {
 }
 
 fn parse_entry(term: Str) -> Entry {
+  claim every entry: Entry {
+    if term == spelling(entry) { succeeds and result == entry }
+  }
+
   (qualifier, rest) = cut_qualifier(term)
   (name, value) = rest.cut(':')
+  prove every entry: Entry {
+    if term == spelling(entry) {
+      qualifier == entry.qualifier and names(name, value, entry.target)
+    }
+  } by {
+    prove qualifier == entry.qualifier and rest == mechanism(entry.target)
+    mechanism_reads_back(rest, entry.target)
+  }
+
   target: Target = match (name.lower_ascii()[..], value) {
     ("all", none) => :block(Block.all())
     ("ip4", some(text)) if parse_network(text) is some(network) and network.first is :v4(_) =>
@@ -120,12 +139,25 @@ fn parse_network(text: Str) -> Net? {
 
 // Equal lists get the same text, however they were spelled.
 pub fn format(entries: [Entry]) -> Text {
+  claim spells(result, entries)
+
   var record = copy version
-  for entry in entries { record.add(" {entry.term()}") }
+  for at, entry in entries {
+    invariant spells(record, entries[..at])
+
+    proof adds_term(record, entries[..at], entry)
+    record.add(" {entry.term()}")
+  }
+
   record
 }
 
+// Lists are saved and published as text, so what's proved of their entries has to survive that.
+pub proof fn record_reads_back(entries: [Entry]) { claim parse(format(entries)) == entries }
+
 pub fn Entry.term(self) -> Text {
+  claim result == spelling(self)
+
   match @target {
     :include(domain) => "{@qualifier.sign}include:{domain}"
     :block(block) => {
@@ -135,4 +167,33 @@ pub fn Entry.term(self) -> Text {
       "{@qualifier.sign}{kind}:{network}"
     }
   }
+}
+
+// The record has the version and then just these entries, in order.
+pub spec fn spells(record: [u8], entries: [Entry]) -> Bool {
+  words = record.word_list()
+  words.size == entries.size + 1
+    and words[0] == "v=spf1"
+    and every i, entry in entries { words[i + 1] == spelling(entry) }
+}
+
+// An entry as RFC 7208 writes it.
+spec fn spelling(entry: Entry) -> [u8] { entry.qualifier.sign + mechanism(entry.target) }
+
+spec fn mechanism(target: Target) -> [u8] {
+  match target {
+    :include(domain) => "include:" + domain
+    :block(block) => {
+      network = block.network else return "all"
+      (if network.first is :v4(_) { "ip4:" } else { "ip6:" }) + cidr(network)
+    }
+  }
+}
+
+spec fn cidr(network: Net) -> [u8] {
+  if network.prefix_length == (if network.first is :v4(_) { 32 } else { 128 }) {
+    return addr.text_of(network.first)
+  }
+
+  addr.text_of(network.first) + "/" + signed_decimal(network.prefix_length)
 }

@@ -2,7 +2,7 @@ part of addresses
 
 // The addresses that share a prefix run from the one that ends in zeros to the one that ends in
 // ones.
-proof fn prefix_is_range(first_high: u64, first_low: u64, high: u64, low: u64, bits: Int) {
+pub proof fn prefix_is_range(first_high: u64, first_low: u64, high: u64, low: u64, bits: Int) {
   require 0 <= bits <= 128 and ip_begins(first_high, first_low, bits)
   claim ip_within(first_high, first_low, high, low, bits)
     == ((first_high, first_low) <= (high, low)
