@@ -119,6 +119,7 @@ pub fn blocks_between(first: Addr, last: Addr) -> List<Block> {
 
   var blocks = List<Block>(), at = first
   loop {
+    decreases position(last) - position(at)
     invariant is_between(at, first, last)
     invariant every address: Addr {
       covers(blocks, address) == (position(first) <= position(address) < position(at))
@@ -132,10 +133,18 @@ pub fn blocks_between(first: Addr, last: Addr) -> List<Block> {
 }
 
 fn widest_block(first: Addr, limit: Addr) -> Block {
+  proved require position(first) <= position(limit)
+  claim never panics
   claim result.first == first and is_between(result.last, first, limit)
 
   for bits in 0..=128 {
+    invariant bits <= if first is :v4(_) { 32 } else { 128 }
+
     block = Block.of(Net.new(first, bits) else break)
+    prove if bits == (if first is :v4(_) { 32 } else { 128 }) {
+      block.first == first and block.last == first
+    }
+
     if block.first == first and block.contains(first) and not is_before(limit, block.last) {
       return block
     }

@@ -109,10 +109,23 @@ pub fn World.most_lookups(self, name: Int, limit: Int) -> Int {
 // Four lists of six entries need at most 6 + 36 + 216 lookups, unless they loop.
 pub const no_limit = 300
 
+// The list's includes that come before any `all`, with their repeats.
+pub fn World.includes(self, name: Int) -> List<Int> {
+  var found = List<Int>()
+  for (_, term) in @lists[name] {
+    if included(term, name) is some(other) {
+      found.push(other)
+    } else if term is :all | :include_later {
+      break
+    }
+  }
+
+  found
+}
+
 pub fn World.has_include_with_error(self, name: Int) -> Bool {
-  @lists[name].any(
-    ((_, term)) => included(term, name) is some(other)
-      and (other == 4
-        or senders().any(sender => @answer(other, sender, no_limit).verdict == "permerror"))
+  @includes(name).any(
+    other => other == 4
+      or senders().any(sender => @answer(other, sender, no_limit).verdict == "permerror")
   )
 }

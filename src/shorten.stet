@@ -3,8 +3,8 @@ import addr { Addr }
 import ./addresses { Block, is_between }
 import ./policy { Entry, Zone }
 import ./receiver { counting_limit, lookup_limit, reading }
-import ./survey { Effort }
-import ./write_out { Part, can_replace }
+import ./survey { Effort, TooMuchWork }
+import ./write_out { Part, Unwritable, can_replace }
 
 part proofs/shorten
 
@@ -18,7 +18,7 @@ pub fn shorten(
   original: [Entry],
   allowance: Allowance,
   edit effort: Effort,
-) -> Shortened {
+) -> Shortened fails Unwritable | TooMuchWork {
   // A receiver, with its limit, ends where it would on the original with no limit.
   claim if succeeds {
     every address: Addr {
@@ -37,6 +37,12 @@ pub fn shorten(
       found = reading(zone, result.entries, address, 10)
       found.end is :matched(_) | :unmatched and found.lookups <= allowance
     }
+  }
+
+  // It comes to an end, and unless the effort runs out, only refuses a list for a true reason.
+  claim terminates
+  claim if fails Unwritable(why) {
+    any entry in policy.tried(original) { why.is_true_of(zone, entry) }
   }
 
   entries = policy.tried(original)
@@ -85,11 +91,17 @@ pub fn shorten(
 // that's copied can go stale, so this takes the include that saves the most. Once several would be
 // enough, it takes the one with the fewest blocks.
 fn choose(parts: [Part], allowance: Allowance) -> List<Size> {
+  claim never panics except [prelude.Slice.sum]
   claim result.size == parts.size and result.sum() <= allowance
   claim every i in 0..parts.size { result[i] == 0 or result[i] == parts[i].lookups }
+  claim if parts.sum(part => part.lookups) <= allowance {
+    result == parts.map(part => part.lookups)
+  }
 
   var costs: List<Size> = parts.map(part => part.lookups)
   loop {
+    decreases costs.sum()
+
     excess = costs.sum(cost => Int(cost)) - allowance
     if excess <= 0 { return costs }
 

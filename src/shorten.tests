@@ -39,6 +39,10 @@ test "a shortened list, read from its text, agrees with the model that has no li
     return
   }
 
+  expect not world.has_include_with_error(0)
+  cost = world.includes(0).sum(name => 1 + world.most_lookups(name, model.no_limit))
+  expect found.written_out.is_empty() == (cost <= allowance)
+
   zone["short.test"] = policy.parse(policy.format(found.entries))
   for sender in model.senders() {
     outcome = trace.trace(zone, "short.test", sender.address()).outcome

@@ -18,6 +18,8 @@ const cost_of_lookup = 16
 fn Effort.visit(edit self, entries: [Entry]) { @spend(entries.size + cost_of_lookup) }
 
 pub fn Effort.spend(edit self, amount: Int) {
+  claim if amount >= 0 { fails == (amount > old @left) }
+
   @left = Size.of(@left - amount) else fail TooMuchWork {}
 }
 

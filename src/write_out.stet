@@ -9,6 +9,18 @@ import ./survey { Effort }
 // No list of addresses can stand for an error.
 pub type Unwritable = missing(Domain) | endless(Domain)
 
+// Some address really gets this error from the entry.
+pub spec fn Unwritable.is_true_of(self, zone: Zone, entry: Entry) -> Bool {
+  any address: Addr { @explains(entry, reading(zone, [entry], address, 1_000).end) }
+}
+
+spec fn Unwritable.explains(self, entry: Entry, end: End) -> Bool {
+  match self {
+    :missing(domain) => end == :missing(domain)
+    :endless(domain) => end is :gave_up and entry.target == :include(domain)
+  }
+}
+
 // With `lookups` to spend, `short` gives every address the end that `original` gives it with
 // `budget`, and that's never an error.
 pub spec fn can_replace(
@@ -34,6 +46,7 @@ pub spec fn Part.is_sound(self, zone: Zone) -> Bool {
 
 pub fn part_for(zone: Zone, entry: Entry, edit effort: Effort) -> Part {
   claim if succeeds { result.entry == entry and result.is_sound(zone) }
+  claim if fails Unwritable(why) { why.is_true_of(zone, entry) }
 
   :include(domain) = entry.target else return Part { entry, lookups: 0, written: [entry] }
   found = matches_of(zone, entry, domain, edit effort)
@@ -87,6 +100,7 @@ data Matches { blocks: List<Block>, lookups: Size }
 const cost_of_block = 1_000
 
 fn matches_of(zone: Zone, entry: Entry, domain: Domain, edit effort: Effort) -> Matches {
+  proved require entry.target == :include(domain)
   claim if succeeds {
     every address: Addr {
       found = reading(zone, [entry], address, counting_limit)
@@ -95,9 +109,12 @@ fn matches_of(zone: Zone, entry: Entry, domain: Domain, edit effort: Effort) -> 
     }
   }
 
+  claim if fails Unwritable(why) { why.is_true_of(zone, entry) }
+
   // The addresses from `start` up to `at` all match, and have no blocks yet.
   var blocks = List<Block>(), lookups: Size = 0, start = lowest, at = lowest
   loop {
+    decreases position(highest) - position(at)
     invariant position(start) <= position(at)
     invariant every address: Addr {
       if covers(blocks, address) { position(address) < position(start) }
