@@ -39,11 +39,42 @@ pub fn tried(entries: [Entry]) -> [Entry] {
   entries[..at + 1]
 }
 
+// An include of the domain comes before any `all`.
+pub spec fn refers_to(entries: [Entry], domain: Text) -> Bool {
+  entry = entries.first() else return false
+  match entry.target {
+    :block(block) => not block.is_all() and refers_to(entries[1..], domain)
+    :include(other) => other == domain or refers_to(entries[1..], domain)
+  }
+}
+
+pub spec fn stays_inside(entries: [Entry], is_inside: fn(Text) -> Bool) -> Bool {
+  every domain: Text {
+    if refers_to(entries, domain) { is_inside(domain) }
+  }
+}
+
+// No include leads out of this group of domains.
+pub spec fn is_closed(zone: Zone, is_inside: fn(Text) -> Bool) -> Bool {
+  every domain: Text {
+    if is_inside(domain) and zone.get(domain) is some(list) { stays_inside(list, is_inside) }
+  }
+}
+
 // The domains that a receiver may be sent to, once each.
 pub fn included(entries: [Entry]) -> Set<Text> {
+  claim every domain: Text { result.has(domain) == refers_to(entries, domain) }
+
   var domains = Set<Text>()
-  for entry in tried(entries) {
-    if entry.target is :include(domain) { domains.add(domain) }
+  for at, entry in entries {
+    invariant every domain: Text {
+      refers_to(entries, domain) == (domains.has(domain) or refers_to(entries[at..], domain))
+    }
+
+    match entry.target {
+      :block(block) => if block.is_all() { break }
+      :include(domain) => domains.add(domain)
+    }
   }
 
   domains
@@ -52,9 +83,31 @@ pub fn included(entries: [Entry]) -> Set<Text> {
 // Follows includes from `domains` to any depth. The result has those too, and any that aren't
 // loaded.
 pub fn reachable(zone: Zone, take domains: Set<Text>) -> Set<Text> {
+  claim every domain in old domains { result.has(domain) }
+  claim is_closed(zone, domain => result.has(domain))
+
   var waiting = domains.keys()
   while waiting.pop() is some(domain) {
-    for other in included(zone.get(domain) else continue) {
+    invariant every name in old domains { domains.has(name) }
+    invariant every name: Text {
+      if domains.has(name) and not waiting.has(name) and zone.get(name) is some(list) {
+        stays_inside(list, next => domains.has(next))
+      }
+    }
+
+    others = included(zone.get(domain) else continue)
+    for other in others {
+      invariant every name in old domains { domains.has(name) }
+      invariant every name in others { _rest.has(name) or domains.has(name) }
+      invariant every name: Text {
+        if domains.has(name)
+            and not waiting.has(name)
+            and name != domain
+            and zone.get(name) is some(list) {
+          stays_inside(list, next => domains.has(next))
+        }
+      }
+
       if not domains.has(other) {
         domains.add(other)
         waiting.push(other)

@@ -90,6 +90,52 @@ pub proof fn enough_is_enough(
   }
 }
 
+// A receiver only depends on the lists that it can be sent to. Loading one of those that was
+// missing only matters if that's where it stopped.
+pub proof fn reads_only_inside(
+  zone: Zone,
+  other: Zone,
+  is_inside: fn(Text) -> Bool,
+  entries: [Entry],
+  address: Addr,
+  budget: Int,
+) {
+  require policy.is_closed(zone, is_inside) and policy.stays_inside(entries, is_inside)
+  require every domain: Text {
+    if is_inside(domain) and zone.has(domain) { other.get(domain) == zone.get(domain) }
+  }
+
+  decreases (max(budget, 0), entries.size)
+  claim reading(other, entries, address, budget) == reading(zone, entries, address, budget)
+    or (reading(zone, entries, address, budget).end is :missing(domain)
+      and is_inside(domain)
+      and other.has(domain)
+      and not zone.has(domain))
+
+  entry = entries.first() else return
+  match entry.target {
+    :block(block) => if not block.is_all() {
+      prove every domain: Text {
+        if policy.refers_to(entries[1..], domain) { policy.refers_to(entries, domain) }
+      }
+
+      reads_only_inside(zone, other, is_inside, entries[1..], address, budget)
+    }
+    :include(name) => {
+      prove policy.refers_to(entries, name)
+      prove every domain: Text {
+        if policy.refers_to(entries[1..], domain) { policy.refers_to(entries, domain) }
+      }
+
+      if budget > 0 and zone.get(name) is some(list) {
+        used = 1 + reading(zone, list, address, budget - 1).lookups
+        reads_only_inside(zone, other, is_inside, list, address, budget - 1)
+        reads_only_inside(zone, other, is_inside, entries[1..], address, budget - used)
+      }
+    }
+  }
+}
+
 pub data Outcome { end: End, lookups: Int }
 
 pub spec fn Outcome.equals(self, expected: Reading) -> Bool {
