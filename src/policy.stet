@@ -83,11 +83,13 @@ pub fn included(entries: [Entry]) -> Set<Text> {
 // Follows includes from `domains` to any depth. The result has those too, and any that aren't
 // loaded.
 pub fn reachable(zone: Zone, take domains: Set<Text>) -> Set<Text> {
+  claim terminates
   claim every domain in old domains { result.has(domain) }
   claim is_closed(zone, domain => result.has(domain))
 
   var waiting = domains.keys()
   while waiting.pop() is some(domain) {
+    decreases waiting.size + count_outside(zone.keys(), domains)
     invariant every name in old domains { domains.has(name) }
     invariant every name: Text {
       if domains.has(name) and not waiting.has(name) and zone.get(name) is some(list) {
@@ -96,7 +98,9 @@ pub fn reachable(zone: Zone, take domains: Set<Text>) -> Set<Text> {
     }
 
     others = included(zone.get(domain) else continue)
+    spec left = waiting.size + count_outside(zone.keys(), domains)
     for other in others {
+      invariant waiting.size + count_outside(zone.keys(), domains) <= left
       invariant every name in old domains { domains.has(name) }
       invariant every name in others { _rest.has(name) or domains.has(name) }
       invariant every name: Text {
@@ -109,8 +113,10 @@ pub fn reachable(zone: Zone, take domains: Set<Text>) -> Set<Text> {
       }
 
       if not domains.has(other) {
+        spec before = domains
         domains.add(other)
-        waiting.push(other)
+        proof fewer_are_outside(zone.keys(), before, domains, other)
+        if zone.has(other) { waiting.push(other) }
       }
     }
   }

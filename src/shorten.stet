@@ -11,7 +11,27 @@ part proofs/shorten
 // A domain that others include may want to leave them some lookups.
 pub type Allowance = Int where 0 <= it <= lookup_limit
 
-pub data Shortened { entries: List<Entry>, written_out: List<Entry> }
+// `copied` names the lists that the written-out entries were made from.
+pub data Shortened { entries: List<Entry>, written_out: List<Entry>, copied: List<Text> }
+
+pub spec fn are_unchanged(domains: [Text], zone: Zone, later: Zone) -> Bool {
+  every domain in domains { later.get(domain) == zone.get(domain) }
+}
+
+// Wherever a receiver finishes the original, it ends the same way on `short`, and no later.
+pub spec fn is_faithful(zone: Zone, short: [Entry], original: [Entry]) -> Bool {
+  every address: Addr {
+    every limit: Int { keeps_up(zone, short, original, address, limit) }
+  }
+}
+
+spec fn keeps_up(zone: Zone, short: [Entry], original: [Entry], address: Addr, limit: Int) -> Bool {
+  found = reading(zone, short, address, limit)
+  expected = reading(zone, original, address, limit)
+  limit < 0
+    or expected.end is :gave_up
+    or (found.end == expected.end and found.lookups <= expected.lookups)
+}
 
 pub fn shorten(
   zone: Zone,
@@ -39,6 +59,13 @@ pub fn shorten(
     }
   }
 
+  // It stays right until a list that it copied changes, whatever else is loaded, edited or deleted.
+  claim if succeeds {
+    every later: Zone {
+      if are_unchanged(result.copied, zone, later) { is_faithful(later, result.entries, original) }
+    }
+  }
+
   // It comes to an end, and unless the effort runs out, only refuses a list for a true reason.
   claim terminates
   claim if fails Unwritable(why) {
@@ -58,6 +85,15 @@ pub fn shorten(
   var joined = List<Entry>(), written_out = List<Entry>()
   for at, part in parts {
     invariant can_replace(zone, joined, costs[..at].sum(), entries[..at], at * counting_limit)
+    invariant every entry in written_out {
+      entry.target is :include(_) and has_no_error(zone, entry)
+    }
+
+    invariant every later: Zone {
+      if (every entry in written_out { reads_alike(zone, later, entry) }) {
+        is_faithful(later, joined, entries[..at])
+      }
+    }
 
     is_kept = costs[at] == part.lookups
     if not is_kept { written_out.push(part.entry) }
@@ -72,10 +108,12 @@ pub fn shorten(
       costs[at],
       part.entry,
     )
+    proof extends_faithfully(zone, joined, entries[..at], piece, part)
+    prove entries[..at + 1] == entries[..at] + [part.entry]
     joined.append(piece)
   }
 
-  short = without_repeats(zone, joined)
+  short = without_repeats(joined)
   prove every address: Addr {
     reading(zone, original, address, entries.size * counting_limit)
       == reading(zone, entries, address, entries.size * counting_limit)
@@ -84,7 +122,21 @@ pub fn shorten(
   }
 
   proof holds_at_any_limit(zone, short, costs.sum(), original, entries.size * counting_limit)
-  Shortened { entries: short, written_out }
+  copied = sources(zone, written_out)
+  prove every later: Zone {
+    if are_unchanged(copied, zone, later) { is_faithful(later, short, original) }
+  } by {
+    prove is_faithful(later, joined, entries)
+    prove every address: Addr {
+      every limit: Int {
+        reading(later, original, address, limit) == reading(later, entries, address, limit)
+      }
+    } by {
+      ends_at_all(later, original, address, limit)
+    }
+  }
+
+  Shortened { entries: short, written_out, copied }
 }
 
 // Returns what each part will cost: its lookups if it's kept, or 0 if it's written out. Each list
@@ -111,33 +163,16 @@ fn choose(parts: [Part], allowance: Allowance) -> List<Size> {
 }
 
 // Suppliers often share lists. A block that came earlier has already decided all of its addresses.
-fn without_repeats(zone: Zone, entries: [Entry]) -> List<Entry> {
-  claim every address: Addr {
-    every limit: Int {
-      reading(zone, result, address, limit) == reading(zone, entries, address, limit)
-    }
-  }
+fn without_repeats(entries: [Entry]) -> List<Entry> {
+  claim are_equivalent(result, entries)
 
   var kept = List<Entry>(), seen = Set<Block>()
   for at, entry in entries {
-    invariant every address: Addr {
-      every limit: Int {
-        reading(zone, kept, address, limit) == reading(zone, entries[..at], address, limit)
-      }
-    }
+    invariant are_equivalent(kept, entries[..at])
+    invariant every block in seen { decides(kept, block) }
 
-    invariant every block in seen {
-      every address: Addr {
-        every limit: Int {
-          if is_between(address, block.first, block.last) {
-            reading(zone, kept, address, limit).end is not :unmatched
-          }
-        }
-      }
-    }
-
-    proof appends(zone, kept, entry)
-    proof appends(zone, entries[..at], entry)
+    proof appends(kept, entry)
+    proof appends(entries[..at], entry)
     prove entries[..at + 1] == entries[..at] + [entry]
     if entry.target is :block(block) {
       if seen.has(block) { continue }
@@ -150,7 +185,28 @@ fn without_repeats(zone: Zone, entries: [Entry]) -> List<Entry> {
   kept
 }
 
-// The lists that the written-out entries were made from.
-pub fn Shortened.sources(self, zone: Zone) -> List<Text> {
-  policy.reachable(zone, policy.included(@written_out)).keys().filter(domain => zone.has(domain))
+// A list that isn't loaded can be left out, since no address reaches it from these includes.
+fn sources(zone: Zone, written_out: [Entry]) -> List<Text> {
+  proved require every entry in written_out {
+    entry.target is :include(_) and has_no_error(zone, entry)
+  }
+
+  claim every later: Zone {
+    if are_unchanged(result, zone, later) {
+      every entry in written_out { reads_alike(zone, later, entry) }
+    }
+  }
+
+  reached = policy.reachable(zone, policy.included(written_out))
+  copied = reached.keys().filter(domain => zone.has(domain))
+  prove every later: Zone {
+    every i in 0..written_out.size {
+      if are_unchanged(copied, zone, later) { reads_alike(zone, later, written_out[i]) }
+    }
+  } by {
+    refers_to_each(written_out, i)
+    depends_on_reached(zone, later, reached, written_out[i])
+  }
+
+  copied
 }

@@ -63,7 +63,7 @@ test "an edit to a list that wasn't copied leaves the shortened list right" (
   }
 
   for name in 1..4 {
-    if found.sources(zone).has(model.domain(name)) { continue }
+    if found.copied.has(model.domain(name)) { continue }
 
     var edited = copy world
     edited.lists[name] = terms

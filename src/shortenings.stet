@@ -107,7 +107,7 @@ fn proposal_for(loaded: Loaded, domain: Domain, max_lookups: Allowance) -> Propo
     }
   })
 
-  var copied = found.sources(loaded.zone)
+  var copied = found.copied
   copied.push_unique(domain)
   copied.sort()
   Proposal {

@@ -42,6 +42,7 @@ pub data Part { entry: Entry, lookups: Size, written: List<Entry> }
 pub spec fn Part.is_sound(self, zone: Zone) -> Bool {
   can_replace(zone, [@entry], @lookups, [@entry], counting_limit)
     and can_replace(zone, @written, 0, [@entry], counting_limit)
+    and (@lookups == 0 or @entry.target is :include(_))
 }
 
 pub fn part_for(zone: Zone, entry: Entry, edit effort: Effort) -> Part {

@@ -1,11 +1,40 @@
 part of shorten
 
+spec fn are_equivalent(a: [Entry], b: [Entry]) -> Bool {
+  every zone: Zone {
+    every address: Addr {
+      every limit: Int {
+        reading(zone, a, address, limit) == reading(zone, b, address, limit)
+      }
+    }
+  }
+}
+
+spec fn decides(entries: [Entry], block: Block) -> Bool {
+  every zone: Zone {
+    every address: Addr {
+      every limit: Int {
+        if is_between(address, block.first, block.last) {
+          reading(zone, entries, address, limit).end is not :unmatched
+        }
+      }
+    }
+  }
+}
+
 // One more entry is read only by the addresses that the others leave unmatched.
-proof fn appends(zone: Zone, entries: [Entry], entry: Entry) {
-  claim every address: Addr {
-    every limit: Int {
-      reading(zone, entries + [entry], address, limit)
-        == receiver.continued(zone, reading(zone, entries, address, limit), [entry], address, limit)
+proof fn appends(entries: [Entry], entry: Entry) {
+  claim every zone: Zone {
+    every address: Addr {
+      every limit: Int {
+        reading(zone, entries + [entry], address, limit) == receiver.continued(
+          zone,
+          reading(zone, entries, address, limit),
+          [entry],
+          address,
+          limit,
+        )
+      }
     }
   } by {
     receiver.reads_in_order(zone, entries, [entry], address, limit)
@@ -101,5 +130,121 @@ proof fn holds_at_any_limit(
   } by {
     receiver.enough_is_enough(zone, original, address, budget, limit)
     receiver.enough_is_enough(zone, original, address, limit, budget)
+  }
+}
+
+// ## After other lists have changed
+
+spec fn has_no_error(zone: Zone, entry: Entry) -> Bool {
+  every address: Addr {
+    reading(zone, [entry], address, counting_limit).end is :matched(_) | :unmatched
+  }
+}
+
+spec fn reads_alike(zone: Zone, later: Zone, entry: Entry) -> Bool {
+  every address: Addr {
+    reading(later, [entry], address, counting_limit)
+      == reading(zone, [entry], address, counting_limit)
+  }
+}
+
+proof fn refers_to_each(includes: [Entry], at: Int) {
+  require 0 <= at < includes.size
+  require every entry in includes { entry.target is :include(_) }
+  claim includes[at].target is :include(domain) and policy.refers_to(includes, domain)
+
+  if at > 0 { refers_to_each(includes[1..], at - 1) }
+}
+
+proof fn depends_on_reached(zone: Zone, later: Zone, reached: Set<Text>, entry: Entry) {
+  require policy.is_closed(zone, domain => reached.has(domain))
+  require entry.target is :include(name) and reached.has(name) and has_no_error(zone, entry)
+  require every domain in reached {
+    if zone.has(domain) { later.get(domain) == zone.get(domain) }
+  }
+
+  claim reads_alike(zone, later, entry)
+
+  prove every address: Addr {
+    reading(later, [entry], address, counting_limit)
+      == reading(zone, [entry], address, counting_limit)
+  } by {
+    receiver.reads_only_inside(
+      zone,
+      later,
+      domain => reached.has(domain),
+      [entry],
+      address,
+      counting_limit,
+    )
+  }
+}
+
+// A kept include is right whatever becomes of its list, and a written one while that reads the
+// same.
+proof fn extends_faithfully(
+  zone: Zone,
+  short: [Entry],
+  original: [Entry],
+  piece: [Entry],
+  part: Part,
+) {
+  require part.is_sound(zone) and (piece == [part.entry] or piece == part.written)
+  claim every later: Zone {
+    if is_faithful(later, short, original)
+        and (piece == [part.entry] or reads_alike(zone, later, part.entry)) {
+      is_faithful(later, short + piece, original + [part.entry])
+    }
+  } by {
+    if piece != [part.entry] { written_is_faithful(zone, later, part) }
+    joins_faithfully(later, short, original, piece, [part.entry])
+  }
+}
+
+proof fn written_is_faithful(zone: Zone, later: Zone, part: Part) {
+  require part.is_sound(zone) and reads_alike(zone, later, part.entry)
+  claim is_faithful(later, part.written, [part.entry])
+
+  prove every address: Addr {
+    every limit: Int { keeps_up(later, part.written, [part.entry], address, limit) }
+  } by {
+    needs_no_lists(zone, later, part.written, address)
+    receiver.enough_is_enough(later, part.written, address, 0, limit)
+    receiver.enough_is_enough(later, [part.entry], address, limit, counting_limit)
+    receiver.enough_is_enough(later, [part.entry], address, counting_limit, limit)
+  }
+}
+
+proof fn needs_no_lists(zone: Zone, later: Zone, entries: [Entry], address: Addr) {
+  claim reading(later, entries, address, 0) == reading(zone, entries, address, 0)
+}
+
+proof fn joins_faithfully(
+  zone: Zone,
+  short: [Entry],
+  original: [Entry],
+  piece: [Entry],
+  more: [Entry],
+) {
+  require is_faithful(zone, short, original) and is_faithful(zone, piece, more)
+  claim is_faithful(zone, short + piece, original + more)
+
+  prove every address: Addr {
+    every limit: Int {
+      keeps_up(zone, short + piece, original + more, address, limit)
+    }
+  } by {
+    left = limit - reading(zone, original, address, limit).lookups
+    receiver.reads_in_order(zone, short, piece, address, limit)
+    receiver.reads_in_order(zone, original, more, address, limit)
+    prove keeps_up(zone, short, original, address, limit)
+    prove keeps_up(zone, piece, more, address, left)
+    receiver.enough_is_enough(
+      zone,
+      piece,
+      address,
+      left,
+      limit - reading(zone, short, address, limit).lookups,
+    )
   }
 }
