@@ -14,6 +14,33 @@ pub type Allowance = Int where 0 <= it <= lookup_limit
 // `copied` names the lists that the written-out entries were made from.
 pub data Shortened { entries: List<Entry>, written_out: List<Entry>, copied: List<Text> }
 
+// A receiver, with its limit, ends where it would on the original with no limit.
+pub spec fn keeps_verdicts(zone: Zone, short: [Entry], original: [Entry]) -> Bool {
+  every address: Addr {
+    every limit: Int {
+      unlimited = reading(zone, original, address, limit).end
+      if unlimited is not :gave_up or limit >= original.size * counting_limit {
+        reading(zone, short, address, 10).end == unlimited
+      }
+    }
+  }
+}
+
+// No sender gets an error, or needs more lookups than were asked for.
+pub spec fn fits(zone: Zone, short: [Entry], allowance: Int) -> Bool {
+  every address: Addr {
+    found = reading(zone, short, address, 10)
+    found.end is :matched(_) | :unmatched and found.lookups <= allowance
+  }
+}
+
+// It stays right until a list that it copied changes, whatever else is loaded, edited or deleted.
+pub spec fn depends_only_on(copied: [Text], zone: Zone, short: [Entry], original: [Entry]) -> Bool {
+  every later: Zone {
+    if are_unchanged(copied, zone, later) { is_faithful(later, short, original) }
+  }
+}
+
 pub spec fn are_unchanged(domains: [Text], zone: Zone, later: Zone) -> Bool {
   every domain in domains { later.get(domain) == zone.get(domain) }
 }
@@ -39,31 +66,10 @@ pub fn shorten(
   allowance: Allowance,
   edit effort: Effort,
 ) -> Shortened fails Unwritable | TooMuchWork {
-  // A receiver, with its limit, ends where it would on the original with no limit.
+  claim if succeeds { keeps_verdicts(zone, result.entries, original) }
+  claim if succeeds { fits(zone, result.entries, allowance) }
   claim if succeeds {
-    every address: Addr {
-      every limit: Int {
-        unlimited = reading(zone, original, address, limit).end
-        if unlimited is not :gave_up or limit >= original.size * counting_limit {
-          reading(zone, result.entries, address, 10).end == unlimited
-        }
-      }
-    }
-  }
-
-  // No sender gets an error, or needs more lookups than were asked for.
-  claim if succeeds {
-    every address: Addr {
-      found = reading(zone, result.entries, address, 10)
-      found.end is :matched(_) | :unmatched and found.lookups <= allowance
-    }
-  }
-
-  // It stays right until a list that it copied changes, whatever else is loaded, edited or deleted.
-  claim if succeeds {
-    every later: Zone {
-      if are_unchanged(result.copied, zone, later) { is_faithful(later, result.entries, original) }
-    }
+    depends_only_on(result.copied, zone, result.entries, original)
   }
 
   // It comes to an end, and unless the effort runs out, only refuses a list for a true reason.

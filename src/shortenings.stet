@@ -100,6 +100,31 @@ fn propose_again(
 }
 
 fn proposal_for(loaded: Loaded, domain: Domain, max_lookups: Allowance) -> Proposal {
+  require loaded.zone.has(domain)
+
+  // These are about the text that's saved and published, and the names that are watched.
+  claim if succeeds {
+    short = policy.parse(result.record)
+    shorten.keeps_verdicts(loaded.zone, short, loaded.zone[domain])
+      and shorten.fits(loaded.zone, short, max_lookups)
+      and shorten.depends_only_on(result.copied, loaded.zone, short, loaded.zone[domain])
+  }
+
+  claim if succeeds {
+    result.copied.has(domain)
+      and result.copied_revisions.size == result.copied.size
+      and every i, name in result.copied {
+        loaded.rows.get(name)?.revision == result.copied_revisions[i]
+      }
+  }
+
+  // A refresh starts from these.
+  claim if succeeds {
+    result.domain == domain
+      and policy.parse(result.original) == loaded.zone[domain]
+      and result.max_lookups == max_lookups
+  }
+
   original = loaded.zone[domain]
   found = wire.with_effort(effort => {
     shorten.shorten(loaded.zone, original, max_lookups, edit effort) catch Unwritable(why) {
