@@ -18,11 +18,24 @@ spec fn is_pushed_over(before: Zone, after: Zone, domain: Text) -> Bool {
     and not (before.get(domain) is some(earlier) and is_over_limit(before, earlier))
 }
 
+spec fn Warning.has_exact_counts(self, before: Zone, after: Zone) -> Bool {
+  after.get(@domain) is some(list)
+    and @after.is_exact(after, list, 30)
+    and match before.get(@domain) {
+      some(earlier) => @before is some(counted) and counted.is_exact(before, earlier, 30)
+      none => @before is none
+    }
+}
+
 pub fn warnings(before: Zone, after: Zone, edit effort: Effort) -> List<Warning> {
   claim if succeeds {
     every domain: Text {
       result.any(warning => warning.domain == domain) == is_pushed_over(before, after, domain)
     }
+  }
+
+  claim if succeeds {
+    every warning in result { warning.has_exact_counts(before, after) }
   }
 
   var found = List<Warning>()

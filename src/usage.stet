@@ -13,15 +13,17 @@ pub data Usage {
 
 pub Usage is Json { writes_null = true }
 
+// The count is only left out if the costliest address really needs more than `up_to`.
+pub spec fn Usage.is_exact(self, zone: Zone, entries: [Entry], up_to: Int) -> Bool {
+  most = reading(zone, entries, @costliest_address, up_to).lookups
+  @is_over_limit == is_over_limit(zone, entries)
+    and (if @lookups is some(count) { count == most <= up_to } else { most > up_to })
+    and every address: Addr { reading(zone, entries, address, up_to).lookups <= most }
+}
+
 pub fn measure(zone: Zone, entries: [Entry], up_to: Budget, edit effort: Effort) -> Usage {
   require up_to >= lookup_limit
-  claim if succeeds { result.is_over_limit == is_over_limit(zone, entries) }
-  claim if succeeds and result.lookups is some(most) {
-    reading(zone, entries, result.costliest_address, up_to).lookups == most
-      and every address: Addr {
-        reading(zone, entries, address, up_to).lookups <= most <= up_to
-      }
-  }
+  claim if succeeds { result.is_exact(zone, entries, up_to) }
 
   found = survey.peak(zone, entries, up_to, edit effort)
   prove every address: Addr {
