@@ -82,6 +82,9 @@ fn preview(_: Staff<Text>, request: http.Request, domain: Str, body: Edit) -> Im
 // The warnings are worked out during the edit's own turn. So if two edits push a domain over
 // only together, the later one says so.
 fn load(staff: Staff<Text>, edit tx: Tx, domain: Str, body: Edit) -> Impact {
+  claim before storage.dependents(_, _) { storage.take_turn returned _ }
+  claim before storage.load(_, _) { storage.take_turn returned _ }
+
   (name, entries) = (wire.domain(domain), wire.entries(body.record))
   turn = storage.take_turn(staff, edit tx)
   found = impact_of(lists_around(edit tx, name, entries), name, entries)
@@ -96,6 +99,15 @@ fn lists_around(edit tx: Tx, domain: Domain, entries: [Entry]) -> Zone {
 }
 
 fn impact_of(before: Zone, domain: Domain, entries: [Entry]) -> Impact {
+  claim if succeeds {
+    any edited: Zone {
+      impact.is_edit(before, edited, domain, entries) and every name: Text {
+        result.pushed_over.any(warning => warning.domain == name)
+          == impact.is_pushed_over(before, edited, name)
+      }
+    }
+  }
+
   var after = copy before
   after[domain] = entries
   Impact {

@@ -1,8 +1,12 @@
 // Which domains an edit pushes over the lookup limit.
+import addr { Addr }
 import json { Json }
-import ./policy { Zone }
+import ./policy { Entry, Zone }
+import ./receiver { reading }
 import ./survey { Effort }
 import ./usage { Usage, is_over_limit }
+
+part proofs/impact
 
 // One edit can affect many thousands of domains, so each is counted less far than when it's asked
 // about alone. Whether it's over the limit is exact either way.
@@ -12,7 +16,7 @@ const counting_limit = 30
 pub data Warning { domain: Text, before: Usage?, after: Usage }
 pub Warning is Json { writes_null = true }
 
-spec fn is_pushed_over(before: Zone, after: Zone, domain: Text) -> Bool {
+pub spec fn is_pushed_over(before: Zone, after: Zone, domain: Text) -> Bool {
   after.get(domain) is some(list)
     and is_over_limit(after, list)
     and not (before.get(domain) is some(earlier) and is_over_limit(before, earlier))
@@ -55,4 +59,65 @@ pub fn warnings(before: Zone, after: Zone, edit effort: Effort) -> List<Warning>
   }
 
   found.sorted_by(warning => warning.domain[..])
+}
+
+pub spec fn is_edit(before: Zone, after: Zone, edited: Text, entries: [Entry]) -> Bool {
+  after.get(edited) is some(list)
+    and list == entries
+    and every domain: Text { domain == edited or after.get(domain) == before.get(domain) }
+}
+
+// An edit only fetches the lists around it. This says which those have to be, and that they give
+// the same warning as all the lists would.
+pub proof fn fetched_lists_are_enough(
+  all: Zone,
+  all_after: Zone,
+  fetched: Zone,
+  fetched_after: Zone,
+  edited: Text,
+  entries: [Entry],
+  affected: Set<Text>,
+  reached: Set<Text>,
+  domain: Text,
+) {
+  require is_edit(all, all_after, edited, entries)
+    and is_edit(fetched, fetched_after, edited, entries)
+
+  // storage.dependents finds the edited domain, and each whose list includes one that it has found.
+  require affected.has(edited) and policy.is_closed(all, name => not affected.has(name))
+
+  // storage.load follows includes from those, and from the new entries.
+  require every name in affected { reached.has(name) }
+  require policy.stays_inside(entries, name => reached.has(name))
+  require policy.is_closed(all, name => reached.has(name))
+  require every name: Text {
+    fetched.get(name) == if reached.has(name) { all.get(name) } else { none }
+  }
+
+  claim is_pushed_over(fetched, fetched_after, domain) == is_pushed_over(all, all_after, domain)
+
+  if reached.has(domain) {
+    stands_alike(all, fetched, name => reached.has(name), domain)
+    stands_alike(all_after, fetched_after, name => reached.has(name), domain)
+  } else {
+    stands_alike(all, all_after, name => not affected.has(name), domain)
+  }
+}
+
+// This is why a deletion needs no warning.
+pub proof fn deleting_pushes_nobody_over(before: Zone, after: Zone, domain: Text) {
+  require every name: Text {
+    if after.has(name) { before.get(name) == after.get(name) }
+  }
+
+  claim not is_pushed_over(before, after, domain)
+
+  list = after.get(domain) else return
+  prove every address: Addr {
+    if reading(after, list, address, 10).end is :gave_up {
+      reading(before, list, address, 10).end is :gave_up
+    }
+  } by {
+    receiver.reads_only_inside(after, before, _ => true, list, address, 10)
+  }
 }

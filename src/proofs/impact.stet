@@ -1,0 +1,20 @@
+part of impact
+
+// Whether a domain is over the limit only depends on the lists that its own leads to.
+proof fn stands_alike(zone: Zone, other: Zone, is_inside: fn(Text) -> Bool, domain: Text) {
+  require is_inside(domain) and policy.is_closed(zone, is_inside)
+  require every name: Text {
+    if is_inside(name) { other.get(name) == zone.get(name) }
+  }
+
+  claim if zone.get(domain) is some(list) {
+    is_over_limit(other, list) == is_over_limit(zone, list)
+  }
+
+  list = zone.get(domain) else return
+  prove every address: Addr {
+    reading(other, list, address, 10) == reading(zone, list, address, 10)
+  } by {
+    receiver.reads_only_inside(zone, other, is_inside, list, address, 10)
+  }
+}
