@@ -78,5 +78,19 @@ pub Migrations is db.Schema {
       "(select count(*) from shortening where account_id = new.account_id) <= 1000",
       message: "An account can keep 1,000 shortened lists. Delete one first.",
     ),
+    // Lists are fetched by their links, so a lost link would give wrong verdicts and hide warnings.
+    // Records are saved in one spelling, which is all that this has to read.
+    db_rules.always(
+      "links_match_record",
+      "policy",
+      """
+        array(select included from policy_include where domain = policy.domain order by 1)
+          = array(
+            select distinct split_part(term, ':', 2)
+            from unnest(string_to_array(regexp_replace(policy.record, ' [-~?]?all.*', ''), ' ')) as term
+            where term like '%include:%'
+            order by 1)
+        """,
+    ),
   ]
 }

@@ -425,6 +425,25 @@ test "the database refuses an edit that keeps its revision" {
   })
 }
 
+test "the database refuses links that don't match the record" {
+  statement: sql.Statement = each(
+    "delete from policy_include",
+    "insert into policy_include values ('shop.example', 'unused.example')",
+    "update policy_include set included = 'other.example'",
+    "update policy set record = 'v=spf1 include:other.example', revision = revision + 1",
+    "insert into policy (domain, record) values ('new.example', 'v=spf1 ~include:shop.example')",
+  )
+  with_server(() => {
+    load("shop.example", "?include:all.example include:all.example ~all include:unused.example")
+    with db.Pool = db.new_pool(), db.Db = test_db.of_scene() {
+      expect db.execute(statement) fails error.Error { status: 500, .. }
+    }
+
+    expect test_db.rows("select * from policy_include") == [["shop.example", "all.example"]]
+    expect admin().get("/domains").int_at("items.size") == 1
+  })
+}
+
 // ## Access
 
 fn set_up_customer(name: Str) -> Customer {

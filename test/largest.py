@@ -78,6 +78,13 @@ def most_blocks():
     assert shorten("sieve.test", 422)["code"] == "too_large"
 
 
+def most_includes():
+    """Each include is a row, and the database checks those against the record."""
+    for ending in ["a", "b"]:
+        assert len(load("hub.test", [f"include:{i:x}.{ending}" for i in range(4250)])["missing"]) == 4250
+    expect(204, "DELETE", "/domains/hub.test")
+
+
 def deepest_chain():
     # Each load counts the whole chain that it's part of, so this joins short chains into longer ones.
     load("n1000.chain.test", ["ip4:192.0.2.1"])
@@ -139,7 +146,7 @@ with open("server.log", "w") as log:
     server = subprocess.Popen([os.environ["PROGRAM"]], env={**os.environ, "ADMIN_TOKEN": TOKEN}, stderr=log)
     try:
         wait_until_ready()
-        for case in [longest_record, most_blocks, deepest_chain, doubling, most_text, many_customers]:
+        for case in [longest_record, most_blocks, most_includes, deepest_chain, doubling, most_text, many_customers]:
             began = time.monotonic()
             case()
             print(f"{case.__name__}: {time.monotonic() - began:.1f} s", flush=True)
