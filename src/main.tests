@@ -8,6 +8,9 @@ import server/access_test { Customer }
 import server/db { Schema }
 import server/scenarios { Reply, TestClient, anonymous, as_user }
 import server/test_db
+import ./model
+import ./runs { Action, Run }
+import ./storage
 
 with scenarios
 
@@ -441,6 +444,47 @@ test "the database refuses links that don't match the record" {
 
     expect test_db.rows("select * from policy_include") == [["shop.example", "all.example"]]
     expect admin().get("/domains").int_at("items.size") == 1
+  })
+}
+
+// ## Drawn runs
+
+// Few drawn lists can be shortened, so a run starts with some that are. d0.test is at the limit.
+fn start_run() -> Run {
+  var run = Run.new(admin())
+  run.load("d4.test", "v=spf1 ip4:10.0.0.4")
+  run.load("d3.test", "v=spf1 -ip4:10.0.0.1 ip4:10.0.0.0/30 ~all include:d4.test")
+  run.load("d2.test", "v=spf1 include:d3.test ip6:2001:db8::2")
+  run.load("d1.test", "v=spf1 include:d2.test -all")
+  run.load("d0.test", "v=spf1 {includes("d1.test", 3)} ~include:d4.test -all")
+  run.shorten("d0.test", 1)
+  run.shorten("d2.test", 0)
+  run
+}
+
+// These are what impact.fetched_lists_are_enough requires of the two queries.
+fn expect_right_lists_fetched(run: Run, domain: Str) {
+  with db.Pool = db.new_pool(), db.Db = test_db.of_scene() {
+    expect db.snapshot(tx => storage.load(edit tx, [domain])).zone.keys().sorted()
+      == run.reached_from([domain]).filter(other => run.is_loaded(other))
+    expect db.snapshot(tx => storage.dependents(edit tx, domain)).sorted()
+      == List.filled_by(5, model.domain).filter(other => run.reached_from([other]).has(domain))
+  }
+}
+
+test "warnings, verdicts and staleness agree with a model that has every list" (
+  actions: [Action; 20],
+) {
+  set_time_limit(120s)
+  with_server(() => {
+    var run = start_run()
+    for at, action in actions {
+      run.act(action)
+      run.expect_same_staleness()
+      run.expect_same_list(model.domain(at % 5))
+    }
+
+    for name in 0..5 { expect_right_lists_fetched(run, model.domain(name)) }
   })
 }
 

@@ -50,8 +50,8 @@ fn included(term: Term, owner: Int) -> Int? {
   }
 }
 
-pub fn World.terms(self, name: Int) -> Text {
-  @lists[name]
+pub fn text_of(terms: Terms, name: Int) -> Text {
+  terms
     .map(
       ((sign, term)) => sign.text + match term {
         :ip4(host, bits) => "ip4:10.0.0.{host}/{32 - bits}"
@@ -65,7 +65,10 @@ pub fn World.terms(self, name: Int) -> Text {
 
 pub fn World.zone(self) -> Zone {
   var zone = Zone()
-  for name in 0..4 { zone[domain(name)] = policy.parse("v=spf1 {@terms(name)}") }
+  for name in 0..4 {
+    zone[domain(name)] = policy.parse("v=spf1 {text_of(@lists[name], name)}")
+  }
+
   zone
 }
 

@@ -1,0 +1,203 @@
+// Drawn runs of calls, made on the server and on a model that keeps every list in memory. The
+// server fetches some lists and compares revisions. The model uses all of them, and marks each
+// change as it happens. Both count and shorten with the same proved code, which model.tests checks.
+import json
+import server/scenarios { Reply, TestClient }
+import ./impact
+import ./model { Name, Terms }
+import ./policy { Zone }
+import ./receiver
+import ./samples
+import ./shorten { Allowance }
+import ./survey { Effort }
+import ./trace
+import ./usage
+import ./write_out { Unwritable }
+
+pub type Few = Int where 0 <= it <= 3
+
+pub type Action =
+  | replace(Name, Terms)
+  | add_includes(Name, Name, Few)
+  | reload(Name)
+  | put_back(Name)
+  | delete(Name)
+  | shorten(Name, Few)
+  | publish(u8)
+  | refresh(u8)
+
+data Saved {
+  id: Int,
+  domain: Text,
+  original: Text,
+  record: Text,
+  allowance: Allowance,
+  copied: List<Text>,
+  touched: Set<Text> = Set(),
+}
+
+pub type Run {
+  staff: TestClient,
+  records: Map<Text, Text> = Map(),
+  earlier_records: Map<Text, Text> = Map(),
+  shortenings: List<Saved> = [],
+}
+
+pub fn Run.new(take staff: TestClient) -> Run { Run { staff } }
+
+pub fn Run.act(edit self, action: Action) {
+  match action {
+    :replace(name, terms) => @load(model.domain(name), "v=spf1 {model.text_of(terms, name)}")
+    :add_includes(name, other, repeats) => {
+      rest = (@records.get(model.domain(name)) else "").trim_prefix("v=spf1")
+      added = " include:{model.domain(other)}".repeat(repeats + 1)
+      @load(model.domain(name), "v=spf1{added}{rest}")
+    }
+    :reload(name) =>
+      @load(model.domain(name), (@records.get(model.domain(name)) else return).upper_ascii())
+    :put_back(name) =>
+      @load(model.domain(name), @earlier_records.get(model.domain(name)) else return)
+    :delete(name) => @delete(model.domain(name))
+    :shorten(name, allowance) => @shorten(model.domain(name), allowance)
+    :publish(pick) => if @picked(pick) is some(saved) { @load(saved.domain, saved.record) }
+    :refresh(pick) => if @picked(pick) is some(saved) { @refresh(saved) }
+  }
+}
+
+fn Run.picked(self, pick: Int) -> Saved? {
+  if @shortenings.is_empty() { none } else { @shortenings[pick % @shortenings.size] }
+}
+
+// ## Lists
+
+fn Run.zone(self) -> Zone {
+  var zone = Zone()
+  for domain, record in @records { zone[domain] = policy.parse(record) }
+  zone
+}
+
+fn Run.includes(self, domain: Str) -> List<Text> {
+  var found = List<Text>()
+  for term in (@records.get(domain) else "").words() {
+    if term.ends_with("all") { break }
+    if term.cut_text("include:").1 is some(other) { found.push(other) }
+  }
+
+  found
+}
+
+// These domains, and all that they include at any depth, whether or not they're loaded.
+pub fn Run.reached_from(self, take domains: List<Text>) -> List<Text> {
+  for _ in 0..@records.size {
+    for other in domains.flat_map(domain => @includes(domain)) { domains.push_unique(other) }
+  }
+
+  Set.of(domains).keys().sorted()
+}
+
+pub fn Run.is_loaded(self, domain: Str) -> Bool { @records.has(domain) }
+
+pub fn Run.load(edit self, domain: Str, record: Str) {
+  body = json.object().put("record", record).finish()
+  previewed = @staff.post("/domains/{domain}/preview", body)
+  reply = @staff.put("/domains/{domain}", body)
+  expect reply.status() == 200 and reply.body == previewed.body
+
+  before = @zone()
+  @set(domain, policy.format(policy.parse(record)))
+  var effort = Effort.new()
+  expect reply.json_at("pushed_over") == json.encode(impact.warnings(before, @zone(), edit effort))
+}
+
+fn Run.delete(edit self, domain: Str) {
+  expect @staff.delete("/domains/{domain}").status() == if @is_loaded(domain) { 204 } else { 404 }
+  @set(domain, none)
+}
+
+fn Run.set(edit self, domain: Str, record: Text?) {
+  if @records.get(domain) == record { return }
+  if @records.swap_remove(domain) is some(earlier) { @earlier_records[domain] = earlier }
+  if record is some(text) { @records[domain] = text }
+  for edit saved in @shortenings { saved.touched.add(domain) }
+}
+
+pub fn Run.expect_same_list(self, domain: policy.Domain) {
+  shown = @staff.get("/domains/{domain}")
+  expect shown.status() == if @is_loaded(domain) { 200 } else { 404 }
+  record = @records.get(domain) else return
+
+  zone = @zone()
+  var effort = Effort.new()
+  expect shown.text_at("record") == record
+  expect shown.json_at("usage")
+    == json.encode(usage.measure(zone, zone[domain], 1_000, edit effort))
+  expect shown.json_at("missing")
+    == json.encode(@reached_from([domain]).filter(other => not @is_loaded(other)))
+
+  checked = @staff.get("/domains/{domain}/check?ip=10.0.0.7")
+  found = trace.trace(zone, domain, samples.ip("10.0.0.7"))
+  expect checked.text_at("verdict") == receiver.verdict_of(found.outcome.end).name
+  expect checked.int_at("lookups") == found.outcome.lookups
+  expect checked.json_at("steps") == json.encode(found.steps)
+}
+
+// ## Shortened lists
+
+pub fn Run.shorten(edit self, domain: Str, allowance: Allowance) {
+  body = json.object().put("max_lookups", allowance).finish()
+  reply = @staff.post("/domains/{domain}/shortenings", body)
+  @expect_proposal(reply, domain, @records.get(domain), allowance)
+}
+
+fn Run.refresh(edit self, saved: Saved) {
+  has_moved_on = @changed(saved).has(saved.domain)
+  original: Text? = if has_moved_on { @records.get(saved.domain) } else { saved.original }
+  reply = @staff.post("/shortenings/{saved.id}/refresh", "")
+  @expect_proposal(reply, saved.domain, original, saved.allowance)
+}
+
+fn Run.expect_proposal(edit self, reply: Reply, domain: Str, source: Text?, allowance: Allowance) {
+  original = source else {
+    expect reply.status() == 404
+    return
+  }
+
+  var zone = @zone(), effort = Effort.new()
+  zone[domain] = policy.parse(original)
+  found = shorten.shorten(zone, zone[domain], allowance, edit effort) catch Unwritable(_) {
+    expect reply.status() == 409
+    return
+  }
+
+  var as_shortened = copy self
+  as_shortened.records[domain] = original
+  written_out =
+    found.written_out.map(entry => copy (entry.term().cut(':').1 else panic("an include")))
+  var copied = as_shortened.reached_from(written_out).filter(other => @is_loaded(other))
+  copied.push_unique(domain)
+  copied.sort()
+
+  record = policy.format(found.entries)
+  expect reply.status() == 201 and reply.json_at("copied") == json.encode(copied)
+  expect reply.text_at("original") == original and reply.text_at("record") == record
+  @shortenings.push(Saved { id: reply.int_at("id"), domain, original, record, allowance, copied })
+}
+
+fn Run.changed(self, saved: Saved) -> List<Text> {
+  is_published = @records.get(saved.domain) == saved.record
+  saved.copied.filter(
+    domain => saved.touched.has(domain) and not (is_published and domain == saved.domain)
+  )
+}
+
+pub fn Run.expect_same_staleness(self) {
+  for is_stale in [false, true] {
+    listed = @staff.get("/shortenings?is_stale={is_stale}")
+    expected = @shortenings.filter(saved => @changed(saved).is_empty() != is_stale)
+    expect listed.int_at("items.size") == expected.size
+    for i, saved in expected {
+      expect listed.int_at("items.{i}.id") == saved.id
+      expect listed.json_at("items.{i}.changed") == json.encode(@changed(saved))
+    }
+  }
+}
