@@ -51,16 +51,16 @@ fn included(term: Term, owner: Int) -> Int? {
 }
 
 pub fn text_of(terms: Terms, name: Int) -> Text {
-  terms
-    .map(
-      ((sign, term)) => sign.text + match term {
-        :ip4(host, bits) => "ip4:10.0.0.{host}/{32 - bits}"
-        :ip6(host, bits) => "ip6:2001:db8::{host}/{128 - bits}"
-        :any_ip4 => "ip4:0.0.0.0/0"
-        else => if included(term, name) is some(other) { "include:{domain(other)}" } else { "all" }
-      }
-    )
-    .join(" ")
+  terms.map(((sign, term)) => sign.text + term.text(name)).join(" ")
+}
+
+fn Term.text(self, owner: Int) -> Text {
+  match self {
+    :ip4(host, bits) => "ip4:10.0.0.{host}/{32 - bits}"
+    :ip6(host, bits) => "ip6:2001:db8::{host}/{128 - bits}"
+    :any_ip4 => "ip4:0.0.0.0/0"
+    else => if included(self, owner) is some(other) { "include:{domain(other)}" } else { "all" }
+  }
 }
 
 pub fn World.zone(self) -> Zone {
@@ -72,28 +72,39 @@ pub fn World.zone(self) -> Zone {
   zone
 }
 
-pub data Answer { verdict: Text, lookups: Int }
+// An entry, by its list and its position there.
+pub data Place { name: Int, at: Int }
+
+// `path` has the entry that decided, and if that's an include, the path in its list.
+pub data Answer { verdict: Text, lookups: Int, path: List<Place> }
 
 pub fn World.answer(self, name: Int, sender: Sender, limit: Int) -> Answer {
   var lookups = 0
-  verdict = @check(name, sender, limit, edit lookups)
-  Answer { verdict, lookups }
+  (verdict, path) = @check(name, sender, limit, edit lookups)
+  Answer { verdict, lookups, path }
 }
 
-fn World.check(self, name: Int, sender: Sender, limit: Int, edit lookups: Int) -> Text {
-  for (sign, term) in @lists[name] {
+fn World.check(
+  self,
+  name: Int,
+  sender: Sender,
+  limit: Int,
+  edit lookups: Int,
+) -> (Text, List<Place>) {
+  for at, (sign, term) in @lists[name] {
+    here: List<Place> = [Place { name, at }]
     if included(term, name) is some(other) {
       lookups += 1
-      if lookups > limit or other == 4 { return "permerror" }
-      inner = @check(other, sender, limit, edit lookups)
-      if inner == "permerror" { return inner }
-      if inner == "pass" { return sign.verdict }
+      if lookups > limit or other == 4 { return ("permerror", here) }
+      (inner, path) = @check(other, sender, limit, edit lookups)
+      if inner == "permerror" { return (inner, here + path) }
+      if inner == "pass" { return (sign.verdict, here + path) }
     } else if has_sender(term, sender) {
-      return sign.verdict
+      return (sign.verdict, here)
     }
   }
 
-  "neutral"
+  ("neutral", [])
 }
 
 fn has_sender(term: Term, sender: Sender) -> Bool {

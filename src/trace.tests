@@ -81,3 +81,27 @@ test "verdicts and counts agree with the model" (world: World) {
       == List.filled_by(expected.lookups, i => i + 1)
   }
 }
+
+test "a reason names the path that the model took" (world: World) {
+  zone = world.zone()
+  for sender in model.senders() {
+    answer = world.answer(0, sender, 10)
+    names = answer.path.map(place => model.domain(place.name))
+    route = List
+      .filled_by(names.size, i => "{zone[names[i]][answer.path[i].at].term()} in {names[i]}")
+      .join(", then ")
+    expected: Text = if names.is_empty() {
+      "No entry of d0.test matches the address."
+    } else if answer.verdict != "permerror" {
+      "The address matches {route}."
+    } else if answer.lookups <= 10 {
+      "No list is loaded for d4.test, which is reached by {route}."
+    } else if names.first_where(name => names.count(other => other == name) > 1) is some(name) {
+      "Receivers give up after 10 lookups, and {name} includes itself."
+    } else {
+      "Receivers give up after 10 lookups, and another is needed for {route}."
+    }
+
+    expect trace(zone, "d0.test", sender.address()).reason == expected
+  }
+}
