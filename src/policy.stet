@@ -237,7 +237,7 @@ pub spec fn spells(record: [u8], entries: [Entry]) -> Bool {
 }
 
 // An entry as RFC 7208 writes it.
-spec fn spelling(entry: Entry) -> [u8] { entry.qualifier.sign + mechanism(entry.target) }
+pub spec fn spelling(entry: Entry) -> [u8] { entry.qualifier.sign + mechanism(entry.target) }
 
 spec fn mechanism(target: Target) -> [u8] {
   match target {

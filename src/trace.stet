@@ -16,11 +16,67 @@ pub data Step {
 pub type StepOutcome = matched | no_match | error
 pub Step is Json
 
+spec data Tried {
+  domain: List<u8>,
+  depth: Int,
+  entry: List<u8>,
+  lookup: Int?,
+  outcome: StepOutcome,
+}
+
+spec fn as_tried(steps: [Step]) -> [Tried] {
+  steps.map(step => Tried {
+    domain: step.domain,
+    depth: step.depth,
+    entry: step.entry,
+    lookup: step.lookup,
+    outcome: step.outcome,
+  })
+}
+
+// The entries that a receiver tries, in order. Each one's outcome is how it would read by itself.
+spec fn tried(
+  zone: Zone,
+  domain: [u8],
+  entries: [Entry],
+  address: Addr,
+  budget: Int,
+  depth: Int,
+) -> [Tried] {
+  decreases (max(budget, 0), entries.size)
+
+  entry = entries.first() else return []
+  found = reading(zone, [entry], address, budget)
+  first = Tried {
+    domain,
+    depth,
+    entry: policy.spelling(entry),
+    lookup: if entry.target is :include(_) { 11 - budget } else { none },
+    outcome: match found.end {
+      :matched(_) => :matched
+      :unmatched => :no_match
+      :missing(_) | :gave_up => :error
+    },
+  }
+
+  inside: [Tried] = if entry.target is :include(name)
+      and budget > 0
+      and zone.get(name) is some(list) {
+    tried(zone, name, list, address, budget - 1, depth + 1)
+  } else {
+    []
+  }
+
+  if found.end is not :unmatched { return [first] + inside }
+  [first] + inside + tried(zone, domain, entries[1..], address, budget - found.lookups, depth)
+}
+
 pub data Trace { outcome: Outcome, steps: List<Step>, reason: Text }
 
 pub fn trace(zone: Zone, domain: Domain, address: Addr) -> Trace {
   require zone.has(domain)
   claim result.outcome.equals(reading(zone, zone[domain], address, 10))
+  claim as_tried(result.steps) == tried(zone, domain, zone[domain], address, 10, 0)
 
   var steps = List<Step>()
   outcome = follow(zone, domain, zone[domain], address, lookup_limit, 0, edit steps)
@@ -39,11 +95,15 @@ fn follow(
   decreases budget
   claim terminates
   claim result.equals(reading(zone, entries, address, budget))
+  claim as_tried(steps)
+    == as_tried(old steps) + tried(zone, domain, entries, address, budget, depth)
 
   var used = 0
   for at, entry in entries {
     invariant reading(zone, entries, address, budget)
       == reading(zone, entries[at..], address, budget - used).after(used)
+    invariant as_tried(old steps) + tried(zone, domain, entries, address, budget, depth)
+      == as_tried(steps) + tried(zone, domain, entries[at..], address, budget - used, depth)
 
     place = steps.size
     steps.push(Step { domain, depth, entry: entry.term(), lookup: none, outcome: :no_match })
