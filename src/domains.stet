@@ -101,7 +101,7 @@ fn lists_around(edit tx: Tx, domain: Domain, entries: [Entry]) -> Zone {
 fn impact_of(before: Zone, domain: Domain, entries: [Entry]) -> Impact {
   claim if succeeds {
     any edited: Zone {
-      impact.is_edit(before, edited, domain, entries) and every name: Text {
+      policy.is_edit(before, edited, domain, entries) and every name: Text {
         result.pushed_over.any(warning => warning.domain == name)
           == impact.is_pushed_over(before, edited, name)
       }

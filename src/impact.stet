@@ -61,12 +61,6 @@ pub fn warnings(before: Zone, after: Zone, edit effort: Effort) -> List<Warning>
   found.sorted_by(warning => warning.domain[..])
 }
 
-pub spec fn is_edit(before: Zone, after: Zone, edited: Text, entries: [Entry]) -> Bool {
-  after.get(edited) is some(list)
-    and list == entries
-    and every domain: Text { domain == edited or after.get(domain) == before.get(domain) }
-}
-
 // An edit only fetches the lists around it. This says which those have to be, and that they give
 // the same warning as all the lists would.
 pub proof fn fetched_lists_are_enough(
@@ -80,8 +74,8 @@ pub proof fn fetched_lists_are_enough(
   reached: Set<Text>,
   domain: Text,
 ) {
-  require is_edit(all, all_after, edited, entries)
-    and is_edit(fetched, fetched_after, edited, entries)
+  require policy.is_edit(all, all_after, edited, entries)
+    and policy.is_edit(fetched, fetched_after, edited, entries)
 
   // storage.dependents finds the edited domain, and each whose list includes one that it has found.
   require affected.has(edited) and policy.is_closed(all, name => not affected.has(name))

@@ -256,3 +256,9 @@ spec fn cidr(network: Net) -> [u8] {
 
   addr.text_of(network.first) + "/" + signed_decimal(network.prefix_length)
 }
+
+pub spec fn is_edit(before: Zone, after: Zone, edited: Text, entries: [Entry]) -> Bool {
+  after.get(edited) is some(list)
+    and list == entries
+    and every domain: Text { domain == edited or after.get(domain) == before.get(domain) }
+}

@@ -145,6 +145,42 @@ pub fn shorten(
   Shortened { entries: short, written_out, copied }
 }
 
+// Other lists may include the domain, and so may the ones that it kept. Publishing its shortened
+// list changes no verdict that any of them could reach, and costs none of them a lookup.
+pub proof fn publishing_is_harmless(
+  zone: Zone,
+  published: Zone,
+  domain: Text,
+  short: [Entry],
+  entries: [Entry],
+  address: Addr,
+  limit: Int,
+) {
+  require zone.get(domain) is some(original) and is_faithful(zone, short, original)
+  require policy.is_edit(zone, published, domain, short)
+  decreases (max(limit, 0), entries.size)
+  claim if limit >= 0 and reading(zone, entries, address, limit).end is not :gave_up {
+    found = reading(published, entries, address, limit)
+    expected = reading(zone, entries, address, limit)
+    found.end == expected.end and found.lookups <= expected.lookups
+  }
+
+  entry = entries.first() else return
+  :include(name) = entry.target else {
+    publishing_is_harmless(zone, published, domain, short, entries[1..], address, limit)
+    return
+  }
+
+  if limit > 0 and zone.get(name) is some(before) and published.get(name) is some(after) {
+    publishing_is_harmless(zone, published, domain, short, after, address, limit - 1)
+    prove keeps_up(zone, after, before, address, limit - 1)
+    left = limit - 1 - reading(zone, before, address, limit - 1).lookups
+    more_left = limit - 1 - reading(published, after, address, limit - 1).lookups
+    publishing_is_harmless(zone, published, domain, short, entries[1..], address, left)
+    receiver.enough_is_enough(published, entries[1..], address, left, more_left)
+  }
+}
+
 // Returns what each part will cost: its lookups if it's kept, or 0 if it's written out. Each list
 // that's copied can go stale, so this takes the include that saves the most. Once several would be
 // enough, it takes the one with the fewest blocks.
