@@ -8,6 +8,7 @@ import server/access_test { Customer }
 import server/db { Schema }
 import server/scenarios { Reply, TestClient, anonymous, as_user }
 import server/test_db
+import server/two_worlds
 import ./model
 import ./runs { Action, Run }
 import ./storage
@@ -501,16 +502,57 @@ fn set_up_customer(name: Str) -> Customer {
     people: [customer],
     staff: [admin()],
     staff_only: ["/accounts/*", "PUT DELETE /domains/:domain", "/domains/:domain/preview"],
+    never_changes: [
+      ([customer], "select * from policy"),
+      ([customer], "select id, role, token_hash::text from account"),
+    ],
   }
 }
 
 // This finds each route by itself, and fails if one customer can see or change another's data.
 test "each route keeps customers apart" {
   set_time_limit(5m)
-  access_test.run(with_server, set_up_customer, [
-    :shared("GET /domains"),
-    :shared("GET /domains/:domain"),
-    :shared("GET /domains/:domain/check"),
-    :shared_input("POST /domains/:domain/shortenings", "domain"),
-  ])
+  access_test.run(
+    with_server,
+    set_up_customer,
+    [
+      :shared("GET /domains"),
+      :shared("GET /domains/:domain"),
+      :shared("GET /domains/:domain/check"),
+      :shared_input("POST /domains/:domain/shortenings", "domain"),
+    ],
+    read_rows: test_db.rows,
+  )
+}
+
+test "another customer can't tell which list was shortened, or how" {
+  set_time_limit(5m)
+  two_worlds.run(with_server, worlds => {
+    load_long_shop()
+    (ann, bo) = (add_customer("ann"), add_customer("bo"))
+    _ = shorten_shop(bo)
+    _ = worlds.secretly_either(
+      owner: ann,
+      outsiders: [bo, anonymous()],
+      () => shorten_shop(ann),
+      () => ann.post("/domains/mailer.example/shortenings", `{"max_lookups":0}`),
+    )
+    load("shop.example", "-all")  // Hers is now stale in just one world.
+    worlds.also_get(["/shortenings?limit=1", "/shortenings?is_stale=true"])
+  })
+}
+
+// Ids come from one counter, so the routes that give out a new one show how many there have been.
+test "only a new id of their own tells another customer that a list was shortened" {
+  set_time_limit(5m)
+  two_worlds.run(
+    with_server,
+    worlds => {
+      load_long_shop()
+      (ann, bo) = (add_customer("ann"), add_customer("bo"))
+      _ = worlds.secretly(owner: ann, outsiders: [bo, anonymous()], () => shorten_shop(ann))
+      worlds.also_get(["/shortenings?limit=1", "/shortenings?is_stale=false"])
+    },
+    except: ["POST /domains/:domain/shortenings"],
+  )
 }
