@@ -496,6 +496,8 @@ fn set_up_customer(name: Str) -> Customer {
   load("shop.example", "-all")
   _ = admin().post("/domains/shop.example/preview", record_body("all"))
   _ = customer.get("/domains/shop.example/check?ip=192.0.2.1")
+  load("mailer.example", "-all")
+  _ = customer.get("/domains?after={customer.get("/domains?limit=1").text_at("next")}")
   for _ in 0..2 { _ = shorten_shop(customer) }
   _ = customer.get("/shortenings?after={customer.get("/shortenings?limit=1").text_at("next")}")
   Customer {
