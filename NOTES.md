@@ -16,6 +16,9 @@
 - **Is a shortened list stale when an include that it kept grows?** No, since that list wasn't copied.
   It can still be pushed over the limit. Its `usage` shows that, and an edit's warning names the
   domain if the shortened list has been loaded as its own.
+- **May customers learn how many shortened lists others have made?** They can today, since ids come
+  from one counter. They can't learn whose those are, or what's in them. Hiding the number would take
+  random ids, which changes the API.
 
 ## Rules that must always hold
 1. My address gets the verdict that a receiver would give: entries are tried in order, and the first

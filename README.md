@@ -57,24 +57,49 @@ its first reply. NOTES.md has the finer rules and the size limits.
 
 ## What's proved
 These hold for every IPv4 and IPv6 address and any set of lists, once they've been read into memory.
-They're measured against the short definition of a receiver in src/receiver.stet.
+They're measured against the short definition of a receiver in src/receiver.stet. No proof sees what
+a SQL statement does or how a handler builds its reply, and none covers a request that panics or is
+refused for its size.
 
-- A check ends as a receiver's would, after the same number of lookups: entries are tried in order,
-  repeats count, and the eleventh lookup is an error.
-- A list's count is exactly the most that any address needs, and it's called over the limit just when
-  a receiver would give up on some address.
-- Of the lists that were fetched for an edit, the warning names just those that it pushes over.
-- A shortened list, read with the limit, gives every address the verdict that the original gives with
-  no limit. No address gets an error from it, or needs more than `max_lookups`. That's for the lists
-  as they stood when it was made.
+- **Verdicts.** A check ends as a receiver's would, after the same number of lookups: entries are tried
+  in order, repeats count, and the eleventh lookup is an error. Its steps are just the entries that a
+  receiver tries, each with the right list, depth, lookup number and outcome.
+- **Counts.** A list's count is exactly the most that any address needs, and is null only if one needs
+  over 1,000, or 30 in a warning. It's called over the limit just when a receiver would give up on some
+  address.
+- **Warnings.** Of the lists that were fetched for an edit, the warning names just those that it pushes
+  over. All the loaded lists would give the same names, as long as the two queries follow every
+  include, which is only tested. An edit takes its turn before it fetches lists. A deletion pushes
+  nobody over.
+- **Shortening.** The text of a shortened list, read with the limit, gives every address the verdict
+  that the original gives with no limit. No address gets an error from it, or needs more than
+  `max_lookups`. That's for the lists as they stood when it was made.
+- **Refusals.** Shortening always ends, and only blames a missing list or an endless include if some
+  address gets that error from one of the list's includes, taken by itself.
+- **What's copied.** A shortened list records the revisions of its domain's list and of every list that
+  its written-out entries depend on. While those stay the same, it gives each verdict that the original
+  would with no limit, in no more lookups, whatever happens to other lists. An include that it kept can
+  still outgrow the limit. Noticing that a revision has changed is only tested.
+- **Publishing.** Putting such a list in place of its original changes no verdict that a receiver could
+  reach for any domain, and adds no lookups.
+- **Text.** Every list reads back from its record as the same entries, and an `ip4` or `ip6` entry
+  matches just the addresses that share its printed prefix.
+
+## What's checked at run time
+The database refuses a commit, from any route or program, that would:
+- Leave a list's saved include links different from its record. Lists are fetched by those links.
+- Change a list and keep its revision.
+- Add a shortened list to an account that has 1,000.
 
 ## What's only tested
-- Reading and writing records, the addresses that a prefix stands for, and the names of verdicts.
-  These are also run against a separate plain receiver, on generated lists.
-- The steps and the wording of an explanation.
-- That a list is only refused shortening for a good reason, and which includes are written out.
-- Fetching the right lists from the database, including all those that an edit affects.
-- Staleness, including which lists count as copied and an edit that races with a shortening. The
-  database also refuses any update that changes a list and keeps its revision.
-- That two edits at once still warn, and who may use each route.
+- Staleness, what a refresh starts from, and fetching the right lists. Drawn runs of edits, deletions,
+  reloads, shortenings, publications and refreshes go through the routes, and are compared with a model
+  that holds every list, in src/runs.tests. They also check that `copied` has no list that it needn't.
+- The wording of a reason and the path in it, and the names of verdicts. These are compared with a
+  separate plain receiver on drawn lists, in src/model.tests.
+- Reading a record that's spelled in some other way than the service's own, and refusing a bad one.
+- Which includes are written out, and that a list of ordinary size isn't refused as too large.
+- That two edits at once still warn, and that an edit which races with a shortening is never missed.
+- Who may use each route, and that no reply to a customer depends on another's shortened lists. The
+  one exception is that a new id shows how many have been made.
 - Long, deep and widely shared lists on the built server, in test/largest.py.
