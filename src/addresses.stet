@@ -80,14 +80,11 @@ pub proof fn block_is_its_network(block: Block, address: Addr) {
   network = block.network else return
   bits = network.prefix_length
   match (network.first, address) {
-    (:v4(first), :v4(number)) => {
-      prove block.last is :v4(last) and u64(last) == (u64(first) | ~ip_mask(bits + 32))
-      prefix_is_range(0, u64(first), 0, u64(number), 96 + bits)
-    }
-    (:v6(first_high, first_low), :v6(high, low)) => {
-      prove block.last == :v6(first_high | ~ip_mask(bits), first_low | ~ip_mask(bits - 64))
+    // std compares an IPv4 address as the last 32 bits of 128.
+    (:v4(first), :v4(number)) => prefix_is_range(0, u64(first), 0, u64(number), 96 + bits)
+    // The prover can find this case by itself, but it holds for the same reason.
+    (:v6(first_high, first_low), :v6(high, low)) =>
       prefix_is_range(first_high, first_low, high, low, bits)
-    }
     else => {}
   }
 }
@@ -138,8 +135,6 @@ fn widest_block(first: Addr, limit: Addr) -> Block {
   claim result.first == first and is_between(result.last, first, limit)
 
   for bits in 0..=128 {
-    invariant bits <= if first is :v4(_) { 32 } else { 128 }
-
     block = Block.of(Net.new(first, bits) else break)
     prove if bits == (if first is :v4(_) { 32 } else { 128 }) {
       block.first == first and block.last == first

@@ -163,7 +163,6 @@ fn parse_entry(term: Str) -> Entry {
       qualifier == entry.qualifier and names(name, value, entry.target)
     }
   } by {
-    prove qualifier == entry.qualifier and rest == mechanism(entry.target)
     mechanism_reads_back(rest, entry.target)
   }
 
@@ -202,8 +201,6 @@ pub fn format(entries: [Entry]) -> Text {
 
   var record = copy version
   for at, entry in entries {
-    invariant spells(record, entries[..at])
-
     proof adds_term(record, entries[..at], entry)
     record.add(" {entry.term()}")
   }

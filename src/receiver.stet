@@ -123,9 +123,6 @@ pub proof fn reads_only_inside(
     }
     :include(name) => {
       prove policy.refers_to(entries, name)
-      prove every domain: Text {
-        if policy.refers_to(entries[1..], domain) { policy.refers_to(entries, domain) }
-      }
 
       if budget > 0 and zone.get(name) is some(list) {
         used = 1 + reading(zone, list, address, budget - 1).lookups

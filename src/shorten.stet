@@ -91,6 +91,8 @@ pub fn shorten(
   var joined = List<Entry>(), written_out = List<Entry>()
   for at, part in parts {
     invariant can_replace(zone, joined, costs[..at].sum(), entries[..at], at * counting_limit)
+
+    // This is why `sources` can leave out the lists that aren't loaded.
     invariant every entry in written_out {
       entry.target is :include(_) and has_no_error(zone, entry)
     }
@@ -115,7 +117,6 @@ pub fn shorten(
       part.entry,
     )
     proof extends_faithfully(zone, joined, entries[..at], piece, part)
-    prove entries[..at + 1] == entries[..at] + [part.entry]
     joined.append(piece)
   }
 
@@ -131,15 +132,6 @@ pub fn shorten(
   copied = sources(zone, written_out)
   prove every later: Zone {
     if are_unchanged(copied, zone, later) { is_faithful(later, short, original) }
-  } by {
-    prove is_faithful(later, joined, entries)
-    prove every address: Addr {
-      every limit: Int {
-        reading(later, original, address, limit) == reading(later, entries, address, limit)
-      }
-    } by {
-      ends_at_all(later, original, address, limit)
-    }
   }
 
   Shortened { entries: short, written_out, copied }

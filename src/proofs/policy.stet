@@ -15,9 +15,6 @@ proof fn address_is_plain(address: Addr) {
 proof fn domain_reads_back(domain: Domain) {
   claim is_word(domain)
   claim read_domain(domain) == some(domain)
-
-  prove not domain.ends_with(".")
-  prove domain.lower_ascii() == domain
 }
 
 proof fn network_reads_back(text: Str, network: Net) {

@@ -237,8 +237,6 @@ proof fn joins_faithfully(
     left = limit - reading(zone, original, address, limit).lookups
     receiver.reads_in_order(zone, short, piece, address, limit)
     receiver.reads_in_order(zone, original, more, address, limit)
-    prove keeps_up(zone, short, original, address, limit)
-    prove keeps_up(zone, piece, more, address, left)
     receiver.enough_is_enough(
       zone,
       piece,
