@@ -498,6 +498,8 @@ fn set_up_customer(name: Str) -> Customer {
   _ = customer.get("/domains/shop.example/check?ip=192.0.2.1")
   load("mailer.example", "-all")
   _ = customer.get("/domains?after={customer.get("/domains?limit=1").text_at("next")}")
+  _ = admin().delete("/domains/mailer.example")
+  load("mailer.example", "-all")
   for _ in 0..2 { _ = shorten_shop(customer) }
   _ = customer.get("/shortenings?after={customer.get("/shortenings?limit=1").text_at("next")}")
   Customer {
