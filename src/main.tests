@@ -367,6 +367,15 @@ test "it stays fresh through a reload, an edit to a kept include, and its own pu
   })
 }
 
+test "a supplier's list has changed even if it's now the same as the shortened one" {
+  with_server(() => {
+    load_long_shop()
+    made = shorten_shop(admin())
+    load("pool.example", made.text_at("record").trim_prefix("v=spf1 "))
+    expect changed(made.int_at("id")) == `["pool.example"]`
+  })
+}
+
 test "a list that's edited while it's being copied is never shown as fresh" {
   with_server(() => {
     load_long_shop()
