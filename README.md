@@ -80,8 +80,8 @@ refused for its size.
   its written-out entries depend on. While those stay the same, it gives each verdict that the original
   would with no limit, in no more lookups, whatever happens to other lists. An include that it kept can
   still outgrow the limit. Noticing that a revision has changed is only tested.
-- **Publishing.** Putting such a list in place of its original changes no verdict that a receiver could
-  reach for any domain, and adds no lookups.
+- **Publishing.** Putting such a list in place of its original adds no lookups for any domain, and
+  only changes a verdict where a receiver used to give up.
 - **Text.** Every list reads back from its record as the same entries, and an `ip4` or `ip6` entry
   matches just the addresses that share its printed prefix.
 
@@ -94,7 +94,8 @@ The database refuses a commit, from any route or program, that would:
 ## What's only tested
 - Staleness, what a refresh starts from, and fetching the right lists. Drawn runs of edits, deletions,
   reloads, shortenings, publications and refreshes go through the routes, and are compared with a model
-  that holds every list, in src/runs.tests. They also check that `copied` has no list that it needn't.
+  that holds every list, in src/runs.tests. They also check that `copied` has only the domain and
+  what its written-out includes lead to.
 - The wording of a reason and the path in it, and the names of verdicts. These are compared with a
   separate plain receiver on drawn lists, in src/model.tests.
 - Reading a record that's spelled in some other way than the service's own, and refusing a bad one.
