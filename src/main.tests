@@ -217,6 +217,18 @@ test "a first copy of a list warns too, of its own domain and of those that wait
   })
 }
 
+test "an IPv4-mapped address is counted as it's checked, so it can't hide a warning" {
+  with_server(() => {
+    load("leaf.example", "-all")
+    load("mailer.example", "-ip6:::ffff:0:0/96 all")
+    loaded = put_list("shop.example", "include:mailer.example {includes("leaf.example", 10)}")
+    expect admin().get("/domains/shop.example/check?ip=::ffff:0.0.0.0").int_at("lookups") == 1
+    expect admin().get("/domains/shop.example").int_at("usage.lookups") == 1
+    expect pushed_over(loaded).is_empty()
+    expect pushed_over(put_list("mailer.example", "-all")) == ["shop.example"]
+  })
+}
+
 test "when two edits at once push a domain over only together, one of them warns" {
   with_server(() => {
     suppliers = ["one.example", "two.example"]
