@@ -14,6 +14,10 @@ pub const counting_limit = 1_000
 // A number of lookups that may be made. Each is a level of recursion at worst.
 pub type Budget = Int where 0 <= it <= counting_limit
 
+// A receiver reads ::ffff:192.0.2.1 as 192.0.2.1 (RFC 7208, section 5), so no list is ever tried on
+// the first of those.
+pub spec fn is_sender(address: Addr) -> Bool { address.unmapped() == address }
+
 pub type End = matched(Qualifier) | unmatched | missing(Domain) | gave_up
 
 // The lookup at which a receiver gives up is counted too.

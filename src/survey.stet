@@ -3,7 +3,7 @@
 import addr { Addr }
 import ./addresses { highest, is_before, is_between, lowest, position }
 import ./policy { Entry, Zone }
-import ./receiver { Budget, End, Outcome, continued, reading }
+import ./receiver { Budget, End, Outcome, continued, is_sender, reading }
 
 // What one request may spend, in entries tried. Lists that repeat large includes could otherwise
 // take hours to survey.
@@ -87,18 +87,21 @@ pub fn probe(
   Span { outcome: Outcome { end: :unmatched, lookups: used }, last }
 }
 
-// The most lookups that any address needs, and an address that needs them. It's `budget + 1` if the
+// The most lookups that any sender needs, and a sender that needs them. It's `budget + 1` if the
 // count had to stop.
 pub data Peak { lookups: Int, address: Addr }
 
 pub fn peak(zone: Zone, entries: [Entry], budget: Budget, edit effort: Effort) -> Peak {
   claim if succeeds {
-    reading(zone, entries, result.address, budget).lookups == result.lookups
+    is_sender(result.address)
+      and reading(zone, entries, result.address, budget).lookups == result.lookups
   }
 
   claim if succeeds {
     every address: Addr {
-      reading(zone, entries, address, budget).lookups <= result.lookups
+      if is_sender(address) {
+        reading(zone, entries, address, budget).lookups <= result.lookups
+      }
     }
   }
 

@@ -2,7 +2,7 @@
 import addr { Addr }
 import json { Json }
 import ./policy { Entry, Zone }
-import ./receiver { Budget, lookup_limit, reading }
+import ./receiver { Budget, is_sender, lookup_limit, reading }
 import ./survey { Effort }
 
 pub data Usage {
@@ -18,7 +18,10 @@ pub spec fn Usage.is_exact(self, zone: Zone, entries: [Entry], up_to: Int) -> Bo
   most = reading(zone, entries, @costliest_address, up_to).lookups
   @is_over_limit == is_over_limit(zone, entries)
     and (if @lookups is some(count) { count == most <= up_to } else { most > up_to })
-    and every address: Addr { reading(zone, entries, address, up_to).lookups <= most }
+    and is_sender(@costliest_address)
+    and every address: Addr {
+      if is_sender(address) { reading(zone, entries, address, up_to).lookups <= most }
+    }
 }
 
 pub fn measure(zone: Zone, entries: [Entry], up_to: Budget, edit effort: Effort) -> Usage {
@@ -41,7 +44,9 @@ pub fn measure(zone: Zone, entries: [Entry], up_to: Budget, edit effort: Effort)
   }
 }
 
-// Receivers give up on some address.
+// Receivers give up on some sender.
 pub spec fn is_over_limit(zone: Zone, entries: [Entry]) -> Bool {
-  any address: Addr { reading(zone, entries, address, 10).end is :gave_up }
+  any address: Addr {
+    is_sender(address) and reading(zone, entries, address, 10).end is :gave_up
+  }
 }
