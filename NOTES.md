@@ -38,8 +38,8 @@
 - Lists may be loaded in any order, may loop, and may be deleted while others include them.
 - Domains and records are saved in one spelling. Loading an equal list again isn't a change, but
   editing a list and putting it back is.
-- ::ffff:192.0.2.1 is checked as 192.0.2.1. Counts and shortening still treat such addresses as IPv6,
-  so a list that singles them out with `ip6` may be counted too high.
+- ::ffff:192.0.2.1 is checked and counted as 192.0.2.1. Shortening also keeps what a list says of such
+  addresses as IPv6, so it may write out or refuse an include for their sake alone.
 - A count is null if it's over 1,000, as on a loop. In a warning, it's null over 30.
 - A warning leaves out domains that were already over the limit.
 - Shortening writes out the include that saves the most lookups, until the rest fit. If several would

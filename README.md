@@ -66,7 +66,7 @@ refused for its size.
   receiver tries, each with the right list, depth, lookup number and outcome.
 - **Counts.** A list's count is exactly the most that any address needs, and is null only if one needs
   over 1,000, or 30 in a warning. It's called over the limit just when a receiver would give up on some
-  address.
+  address. Here and in warnings, an IPv4-mapped address is its IPv4 one.
 - **Warnings.** Of the lists that were fetched for an edit, the warning names just those that it pushes
   over. All the loaded lists would give the same names, as long as the two queries follow every
   include, which is only tested. An edit takes its turn before it fetches lists. A deletion pushes

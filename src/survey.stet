@@ -113,12 +113,12 @@ pub fn peak(zone: Zone, entries: [Entry], budget: Budget, edit effort: Effort) -
   most = ceiling(zone, entries, budget, edit effort)?.lookups else (budget + 1)
   while found.lookups < most and span.last != highest {
     invariant every address: Addr {
-      if position(address) <= position(span.last) {
+      if is_sender(address) and position(address) <= position(span.last) {
         reading(zone, entries, address, budget).lookups <= found.lookups
       }
     }
 
-    address = addresses.next(span.last)
+    address = next_sender(span.last)
     span = probe(zone, entries, address, budget, edit effort)
     if span.outcome.lookups > found.lookups {
       found = Peak { lookups: span.outcome.lookups, address }
@@ -126,6 +126,18 @@ pub fn peak(zone: Zone, entries: [Entry], budget: Budget, edit effort: Effort) -
   }
 
   found
+}
+
+// Steps over the IPv4-mapped addresses, which are ::ffff:0:0/96.
+fn next_sender(address: Addr) -> Addr {
+  require address != highest
+  claim is_sender(result) and position(result) > position(address)
+  claim every other: Addr {
+    if position(address) < position(other) < position(result) { not is_sender(other) }
+  }
+
+  next = addresses.next(address)
+  if next.unmapped() == next { next } else { :v6(0, 1 << 48) }
 }
 
 // No address needs more than `lookups`. Unless `lets_past`, none goes on from an include of this

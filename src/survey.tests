@@ -26,6 +26,13 @@ test "the costliest address may be a single one" {
   expect peak_of(lists) == Peak { lookups: 2, address: ip("2001:db8::1") }
 }
 
+test "the senders on either side of the IPv4-mapped addresses are counted" {
+  sender = each("::fffe:ffff:ffff", "::1:0:0:0")
+  terms = "-ip6:::ffff:0:0/96 -ip6:{sender} all"
+  lists = [("a.test", "include:b.test include:b.test"), ("b.test", terms[..])]
+  expect peak_of(lists) == Peak { lookups: 2, address: ip(sender) }
+}
+
 test "counting stops on a loop" {
   expect peak_of([("a.test", "include:a.test")]).lookups == 1_001
 }
