@@ -379,6 +379,28 @@ test "it stays fresh through a reload, an edit to a kept include, and its own pu
   })
 }
 
+test "publishing a stale list doesn't hide the edit that it overwrites" {
+  is_deleted = each(false, true)
+  with_server(() => {
+    load_long_shop()
+    made = shorten_shop(admin())
+    id = made.int_at("id")
+    if is_deleted {
+      _ = admin().delete("/domains/shop.example")
+    } else {
+      load("shop.example", "ip4:203.0.113.1 include:mailer.example -all")
+    }
+
+    load("shop.example", made.text_at("record").trim_prefix("v=spf1 "))
+    expect changed(id) == `["shop.example"]`
+
+    // The domain's list no longer names its suppliers, so a refresh still needs the original.
+    fresh = admin().post("/shortenings/{id}/refresh", "")
+    expect fresh.text_at("original") == made.text_at("original")
+    expect changed(fresh.int_at("id")) == "[]"
+  })
+}
+
 test "a supplier's list has changed even if it's now the same as the shortened one" {
   with_server(() => {
     load_long_shop()
