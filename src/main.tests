@@ -524,6 +524,7 @@ test "warnings, verdicts and staleness agree with a model that has every list" (
     var run = start_run()
     for at, action in actions {
       run.act(action)
+      run.expect_no_change_forgotten()
       run.expect_same_staleness()
       run.expect_same_list(model.domain(at % 5))
     }

@@ -34,6 +34,7 @@ data Saved {
   allowance: Allowance,
   copied: List<Text>,
   touched: Set<Text> = Set(),
+  seen_changed: List<Text> = [],  // What the server last said.
 }
 
 pub type Run {
@@ -188,6 +189,16 @@ fn Run.changed(self, saved: Saved) -> List<Text> {
   saved.copied.filter(
     domain => saved.touched.has(domain) and not (is_published and domain == saved.domain)
   )
+}
+
+// No later call can take back the news that a list has changed. This doesn't use the model's rule.
+pub fn Run.expect_no_change_forgotten(edit self) {
+  listed = @staff.get("/shortenings")
+  for i, edit saved in @shortenings {
+    changed = json.decode<List<Text>>(listed.json_at("items.{i}.changed"))
+    expect saved.seen_changed.all(domain => changed.has(domain))
+    saved.seen_changed = changed
+  }
 }
 
 pub fn Run.expect_same_staleness(self) {
