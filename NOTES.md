@@ -11,8 +11,8 @@
 - **Are lists private?** They're public in DNS, so anyone who's signed in may read and test any of
   them. No domain is tied to an account, so a warning names domains.
 - **Does publishing a shortened list make it stale?** The domain's own list is one that it copied, but
-  it doesn't count as changed while it's exactly the shortened one. Otherwise every shortened list in
-  use would be stale, and a supplier's later edit would go unnoticed.
+  it doesn't count as changed if its only change was to become the shortened one. Otherwise every
+  shortened list in use would be stale, and a supplier's later edit would go unnoticed.
 - **Is a shortened list stale when an include that it kept grows?** No, since that list wasn't copied.
   It can still be pushed over the limit. Its `usage` shows that, and an edit's warning names the
   domain if the shortened list has been loaded as its own.
@@ -28,7 +28,7 @@
 3. An edit's warning names every domain that it pushes over the limit, and no other.
 4. My shortened list fits the limit, and gives every address the verdict that my original would give
    with no limit.
-5. My shortened list is marked stale once any list that it copied has changed.
+5. My shortened list is marked stale once any list that it copied has changed, and stays so.
 6. Only staff change the lists, and no other customer sees or deletes my shortened lists.
 
 ## Other rules

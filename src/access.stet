@@ -52,7 +52,15 @@ pub fn accounts_for_staff(staff: Staff<Text>) -> sql.Writable<Accounts, sql.Ever
 
 // The copies of domains' lists. They're public in DNS, so every caller may read them.
 pub type Policies {}
-pub data PolicyRow is Json, Row { domain: Text, record: Text, revision: Int }
+
+pub data PolicyRow is Row {
+  domain: Text,
+  record: Text,
+  revision: Int,
+  previous_revision: Int? = none,
+}
+
+pub PolicyRow is Json { skip previous_revision }
 
 Policies is tables.Unowned {
   name = "policy"

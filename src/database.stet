@@ -92,5 +92,14 @@ pub Migrations is db.Schema {
             order by 1)
         """,
     ),
+    // The revision that this one replaced, or 0 if there was no list. It's null for a list that
+    // hasn't changed since before this step.
+    db.step(
+      "add_previous_revision",
+      """
+        alter table policy add column previous_revision bigint;
+        alter table policy alter column previous_revision set default 0
+        """,
+    ),
   ]
 }

@@ -401,6 +401,19 @@ test "publishing a stale list doesn't hide the edit that it overwrites" {
   })
 }
 
+test "a list that was published before previous revisions were kept is still fresh" {
+  old_rows: Sql = """
+    insert into policy values ('shop.example', 'v=spf1 -all', 7);
+    insert into shortening (account_id, domain, original, record, max_lookups, written_out, copied, copied_revisions)
+    values (1, 'shop.example', 'v=spf1 -all all', 'v=spf1 -all', 10, array[]::text[], array['shop.example'], array[6])
+    """
+  test_db.run(main, database.Migrations.steps[..9], inserts: [old_rows], () => {
+    expect changed(1) == "[]"
+    expect admin().get("/domains").json_at("items.0")
+      == `{"domain":"shop.example","record":"v=spf1 -all","revision":7}`
+  })
+}
+
 test "a supplier's list has changed even if it's now the same as the shortened one" {
   with_server(() => {
     load_long_shop()

@@ -33,8 +33,8 @@ data Saved {
   record: Text,
   allowance: Allowance,
   copied: List<Text>,
-  touched: Set<Text> = Set(),
-  seen_changed: List<Text> = [],  // What the server last said.
+  changes: Map<Text, Int> = Map(),  // How many times each list has changed since.
+  seen_changed: List<Text> = [],    // What the server last said.
 }
 
 pub type Run {
@@ -119,7 +119,7 @@ fn Run.set(edit self, domain: Str, record: Text?) {
   if @records.get(domain) == record { return }
   if @records.swap_remove(domain) is some(earlier) { @earlier_records[domain] = earlier }
   if record is some(text) { @records[domain] = text }
-  for edit saved in @shortenings { saved.touched.add(domain) }
+  for edit saved in @shortenings { saved.changes.increment(domain) }
 }
 
 pub fn Run.expect_same_list(self, domain: policy.Domain) {
@@ -151,7 +151,7 @@ pub fn Run.shorten(edit self, domain: Str, allowance: Allowance) {
 }
 
 fn Run.refresh(edit self, saved: Saved) {
-  has_moved_on = @changed(saved).has(saved.domain)
+  has_moved_on = saved.changes.has(saved.domain) and @records.get(saved.domain) != saved.record
   original: Text? = if has_moved_on { @records.get(saved.domain) } else { saved.original }
   reply = @staff.post("/shortenings/{saved.id}/refresh", "")
   @expect_proposal(reply, saved.domain, original, saved.allowance)
@@ -186,9 +186,10 @@ fn Run.expect_proposal(edit self, reply: Reply, domain: Str, source: Text?, allo
 
 fn Run.changed(self, saved: Saved) -> List<Text> {
   is_published = @records.get(saved.domain) == saved.record
-  saved.copied.filter(
-    domain => saved.touched.has(domain) and not (is_published and domain == saved.domain)
-  )
+  saved.copied.filter(domain => {
+    excused = if is_published and domain == saved.domain { 1 } else { 0 }
+    (saved.changes.get(domain) else 0) > excused
+  })
 }
 
 // No later call can take back the news that a list has changed. This doesn't use the model's rule.

@@ -50,8 +50,8 @@ data Shortening is Json, Row {
 }
 
 // Staleness is worked out from revisions on every read, so no edit can forget to mark it, even one
-// that lands while the list is being shortened. The domain's own list hasn't changed if it's now
-// the shortened one, or else every shortened list would go stale as soon as it was published.
+// that lands while the list is being shortened. The domain's own list hasn't changed if it went
+// straight to the shortened one, or else every shortened list would go stale as it was published.
 fn with_staleness(rows: sql.Rows<Shortenings>) -> sql.Rows<Shortening> {
   """
     select shortening.*, cardinality(since.changed) > 0 as is_stale, since.changed
@@ -63,7 +63,9 @@ fn with_staleness(rows: sql.Rows<Shortenings>) -> sql.Rows<Shortening> {
           select 1 from {access.policies()}
           where policy.domain = source.domain
             and (policy.revision = source.revision
-              or (policy.domain = shortening.domain and policy.record = shortening.record)))
+              or (policy.domain = shortening.domain
+                and policy.record = shortening.record
+                and coalesce(policy.previous_revision, source.revision) = source.revision)))
         order by source.domain) as changed) as since
     """
 }
@@ -82,8 +84,6 @@ fn propose(
   request.compute(() => proposal_for(loaded, name, wanted.max_lookups))
 }
 
-// Once a shortened list is published, it replaces the original, and its suppliers' names are gone
-// from the domain's list. So this starts from the saved original, unless the domain has moved on.
 fn propose_again(
   user: MaybeStaff<Text>,
   take _key: http.CallKey,
@@ -92,11 +92,22 @@ fn propose_again(
 ) -> Proposal {
   (earlier, loaded) = db.snapshot(tx => {
     found = find(user, edit tx, id)
-    if found.changed.has(found.domain) { return (found, storage.load_one(edit tx, found.domain)) }
-    (found, storage.load_with(edit tx, found.domain, storage.parse_saved(found.original)))
+    original = storage.parse_saved(original_for_refresh(edit tx, found))
+    (found, storage.load_with(edit tx, found.domain, original))
   })
 
   request.compute(() => proposal_for(loaded, earlier.domain, earlier.max_lookups))
+}
+
+// Once a shortened list is published, it replaces the original, and its suppliers' names are gone
+// from the domain's list. So this is the saved original, unless the domain has moved on.
+fn original_for_refresh(edit tx: Tx, earlier: Shortening) -> Text {
+  current = storage.saved_record(edit tx, earlier.domain)
+  if not earlier.changed.has(earlier.domain) or current == earlier.record {
+    return earlier.original
+  }
+
+  current
 }
 
 fn proposal_for(loaded: Loaded, domain: Domain, max_lookups: Allowance) -> Proposal {

@@ -38,9 +38,17 @@ pub fn load(edit tx: Tx, domains: [Text]) -> Loaded {
 // Fails with 404 if the domain has no list.
 pub fn load_one(edit tx: Tx, domain: Domain) -> Loaded {
   loaded = load(edit tx, [domain])
-  if not loaded.zone.has(domain) { fail error.not_found("no list is loaded for that domain") }
+  if not loaded.zone.has(domain) { fail not_loaded() }
   loaded
 }
+
+// Fails with 404 if the domain has no list.
+pub fn saved_record(edit tx: Tx, domain: Domain) -> Text {
+  tx.one<Text>("select record from {access.policies()} where domain = {domain}")
+    else fail not_loaded()
+}
+
+fn not_loaded() -> error.Error { error.not_found("no list is loaded for that domain") }
 
 // As if the domain's list were `entries`. Its row, if it has one, is still the saved one.
 pub fn load_with(edit tx: Tx, domain: Domain, take entries: List<Entry>) -> Loaded {
@@ -79,7 +87,8 @@ pub fn save(turn: Turn, edit tx: Tx, domain: Domain, entries: [Entry]) {
   record = policy.format(entries)
   tx.execute("""
     insert into {policies} (domain, record) values ({domain}, {record})
-    on conflict (domain) do update set record = excluded.record, revision = excluded.revision
+    on conflict (domain) do update
+    set record = excluded.record, revision = excluded.revision, previous_revision = policy.revision
     where policy.record <> excluded.record
     """)
 
