@@ -459,6 +459,18 @@ test "a refresh starts from the original, even once the shortened list has repla
   })
 }
 
+test "a refresh still follows the suppliers once a later shortened list is published" {
+  with_server(() => {
+    load_long_shop()
+    ann = add_customer("ann")
+    refresh = "/shortenings/{shorten_shop(ann, `{"max_lookups":0}`).int_at("id")}/refresh"
+    load("pool.example", "ip4:203.0.113.1")
+    load("shop.example", ann.post(refresh, "").text_at("record").trim_prefix("v=spf1 "))
+    load("pool.example", "ip4:203.0.113.2")
+    expect ann.post(refresh, "").text_at("record") == "v=spf1 ip4:203.0.113.2 ip4:198.51.100.1 -all"
+  })
+}
+
 test "a shortened list shows when an include that it kept has outgrown the limit" {
   with_server(() => {
     load_long_shop()
