@@ -528,6 +528,7 @@ fn start_run() -> Run {
   run.load("d0.test", "v=spf1 {includes("d1.test", 3)} ~include:d4.test -all")
   run.shorten("d0.test", 1)
   run.shorten("d2.test", 0)
+  run.shorten("d0.test", 0)
   run
 }
 

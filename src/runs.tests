@@ -154,6 +154,18 @@ fn Run.refresh(edit self, saved: Saved) {
   has_moved_on = saved.changes.has(saved.domain) and @records.get(saved.domain) != saved.record
   original: Text? = if has_moved_on { @records.get(saved.domain) } else { saved.original }
   reply = @staff.post("/shortenings/{saved.id}/refresh", "")
+
+  // A published list has lost its suppliers' names, so it's never taken for a new original.
+  if reply.status() == 201 and reply.text_at("original") != saved.original {
+    current = @records[saved.domain]
+    expect reply.text_at("original") != current
+      or not @shortenings.any(
+        other => other.domain == saved.domain
+          and other.record == current
+          and other.original != current
+      )
+  }
+
   @expect_proposal(reply, saved.domain, original, saved.allowance)
 }
 
