@@ -13,6 +13,11 @@
 - **Does publishing a shortened list make it stale?** The domain's own list is one that it copied, but
   it doesn't count as changed if its only change was to become the shortened one. Otherwise every
   shortened list in use would be stale, and a supplier's later edit would go unnoticed.
+- **Should the service remember a published list's original for everyone?** Today only the shortened
+  list holds it. A new shortening starts from the domain's list as it stands, and so does a refresh if
+  the published one has been deleted, or is hidden from the caller, as one that staff refreshed is from
+  a customer. The result keeps the suppliers' old addresses, and won't go stale when they change.
+  Saving the original with the domain's list would mend that, but would share it with every account.
 - **Is a shortened list stale when an include that it kept grows?** No, since that list wasn't copied.
   It can still be pushed over the limit. Its `usage` shows that, and an edit's warning names the
   domain if the shortened list has been loaded as its own.
@@ -49,8 +54,9 @@
 - Shortening gets 409 if an include can reach a list that isn't loaded, loops, or needs over 1,000
   lookups by itself.
 - A shortened list is only a proposal. The domain's list changes when staff load it.
-- A refresh starts from the saved original, unless the domain's own list has changed to something
-  else. A new shortening always starts from the domain's list, so use a refresh once one is published.
+- A refresh starts from the saved original, unless the domain's own list has changed. It then starts
+  from that list, or if that's a shortened list that the caller can see, from the latest such one's
+  original.
 - A record has at most 60,000 bytes, and an account keeps at most 1,000 shortened lists.
 - A request gets 422 `too_large`, and saves nothing, if it would read over 16 MiB of lists or take more
   work than trying 500 million entries.

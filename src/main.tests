@@ -471,6 +471,17 @@ test "a refresh still follows the suppliers once a later shortened list is publi
   })
 }
 
+test "a refresh never starts from another customer's original" {
+  with_server(() => {
+    load_long_shop()
+    (ann, bo) = (add_customer("ann"), add_customer("bo"))
+    id = shorten_shop(bo).int_at("id")
+    published = shorten_shop(ann, `{"max_lookups":0}`).text_at("record")
+    load("shop.example", published.trim_prefix("v=spf1 "))
+    expect bo.post("/shortenings/{id}/refresh", "").text_at("original") == published
+  })
+}
+
 test "a shortened list shows when an include that it kept has outgrown the limit" {
   with_server(() => {
     load_long_shop()

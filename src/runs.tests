@@ -150,9 +150,22 @@ pub fn Run.shorten(edit self, domain: Str, allowance: Allowance) {
   @expect_proposal(reply, domain, @records.get(domain), allowance)
 }
 
+fn Run.original_for_refresh(self, saved: Saved) -> Text? {
+  if not @changed(saved).has(saved.domain) { return saved.original }
+  current = try @records.get(saved.domain)
+  @published(saved.domain)?.original else current
+}
+
+// The latest shortened list that the domain now has, leaving out any that shortened nothing.
+fn Run.published(self, domain: Str) -> Saved? {
+  @shortenings.last_where(
+    saved => saved.domain == domain
+      and @records.get(domain) == saved.record
+      and saved.record != saved.original
+  )
+}
+
 fn Run.refresh(edit self, saved: Saved) {
-  has_moved_on = saved.changes.has(saved.domain) and @records.get(saved.domain) != saved.record
-  original: Text? = if has_moved_on { @records.get(saved.domain) } else { saved.original }
   reply = @staff.post("/shortenings/{saved.id}/refresh", "")
 
   // A published list has lost its suppliers' names, so it's never taken for a new original.
@@ -166,7 +179,7 @@ fn Run.refresh(edit self, saved: Saved) {
       )
   }
 
-  @expect_proposal(reply, saved.domain, original, saved.allowance)
+  @expect_proposal(reply, saved.domain, @original_for_refresh(saved), saved.allowance)
 }
 
 fn Run.expect_proposal(edit self, reply: Reply, domain: Str, source: Text?, allowance: Allowance) {

@@ -92,7 +92,7 @@ fn propose_again(
 ) -> Proposal {
   (earlier, loaded) = db.snapshot(tx => {
     found = find(user, edit tx, id)
-    original = storage.parse_saved(original_for_refresh(edit tx, found))
+    original = storage.parse_saved(original_for_refresh(user, edit tx, found))
     (found, storage.load_with(edit tx, found.domain, original))
   })
 
@@ -100,14 +100,18 @@ fn propose_again(
 }
 
 // Once a shortened list is published, it replaces the original, and its suppliers' names are gone
-// from the domain's list. So this is the saved original, unless the domain has moved on.
-fn original_for_refresh(edit tx: Tx, earlier: Shortening) -> Text {
-  current = storage.saved_record(edit tx, earlier.domain)
-  if not earlier.changed.has(earlier.domain) or current == earlier.record {
-    return earlier.original
-  }
+// from the domain's list. So if the domain now has one of the caller's shortened lists, whether or
+// not it's this one, a refresh starts from what that was made from.
+fn original_for_refresh(user: MaybeStaff<Text>, edit tx: Tx, earlier: Shortening) -> Text {
+  if not earlier.changed.has(earlier.domain) { return earlier.original }
 
-  current
+  current = storage.saved_record(edit tx, earlier.domain)
+  tx.one<Text>("""
+    select original from {access.visible_shortenings(user)}
+    where domain = {earlier.domain} and record = {current} and original <> record
+    order by id desc limit 1
+    """)
+    else current
 }
 
 fn proposal_for(loaded: Loaded, domain: Domain, max_lookups: Allowance) -> Proposal {
