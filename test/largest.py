@@ -114,6 +114,18 @@ def most_text():
     assert len(shorten("wide.test")["written_out"]) == 265
 
 
+def costly_customers():
+    """No first probe settles their counts, so each takes most of a request's effort."""
+    for i in range(4):
+        load(f"n{i}.costly.test", hosts(10 + i, 3500))
+    load("burdened.test", ["ip4:192.0.2.1"])
+    for name in ["a", "b"]:
+        terms = [f"include:n{i}.costly.test" for i in range(4)] + ["ip4:0.0.0.0/0", "ip6:::/0"]
+        load(f"{name}.costly.test", terms + ["include:burdened.test"])
+    load("burdened.test", ["-all"])
+    assert verdict("burdened.test", "192.0.2.1") == "fail"
+
+
 def many_customers():
     load("leaf.test", hosts(2, 20))
     load("supplier.test", hosts(3, 200))
@@ -146,7 +158,10 @@ with open("server.log", "w") as log:
     server = subprocess.Popen([os.environ["PROGRAM"]], env={**os.environ, "ADMIN_TOKEN": TOKEN}, stderr=log)
     try:
         wait_until_ready()
-        for case in [longest_record, most_blocks, most_includes, deepest_chain, doubling, most_text, many_customers]:
+        for case in [
+            longest_record, most_blocks, most_includes, deepest_chain, doubling, most_text,
+            costly_customers, many_customers,
+        ]:
             began = time.monotonic()
             case()
             print(f"{case.__name__}: {time.monotonic() - began:.1f} s", flush=True)
