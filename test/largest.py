@@ -114,6 +114,27 @@ def most_text():
     assert len(shorten("wide.test")["written_out"]) == 265
 
 
+def expect_edit_takes_effect(supplier):
+    """The lists around it are too large to count. So the edit can't say whom it pushes over, and
+    mustn't say nobody, but it's saved like any other."""
+    made = shorten(supplier)
+    edit = record(["~ip4:192.0.2.1"])
+    assert expect(200, "POST", f"/domains/{supplier}/preview", edit)["pushed_over"] is None
+    assert expect(200, "PUT", f"/domains/{supplier}", edit)["pushed_over"] is None
+    assert verdict(supplier, "192.0.2.1") == "softfail"
+    assert expect(200, "GET", f"/shortenings/{made['id']}")["is_stale"]
+
+
+def bulky_customers():
+    """Each customer's lists fit in a request, but not both. This uses the lists of most_text."""
+    load("shared.test", ["-all"])
+    load("reseller.test", ["include:shared.test"])
+    for name, part in [("a", range(143)), ("b", range(143, 285))]:
+        load(f"{name}.bulky.test", ["include:reseller.test"] + [f"include:n{i}.wide.test" for i in part])
+    expect_edit_takes_effect("shared.test")
+    expect_edit_takes_effect("reseller.test")
+
+
 def costly_customers():
     """No first probe settles their counts, so each takes most of a request's effort."""
     for i in range(4):
@@ -122,8 +143,7 @@ def costly_customers():
     for name in ["a", "b"]:
         terms = [f"include:n{i}.costly.test" for i in range(4)] + ["ip4:0.0.0.0/0", "ip6:::/0"]
         load(f"{name}.costly.test", terms + ["include:burdened.test"])
-    load("burdened.test", ["-all"])
-    assert verdict("burdened.test", "192.0.2.1") == "fail"
+    expect_edit_takes_effect("burdened.test")
 
 
 def many_customers():
@@ -160,7 +180,7 @@ with open("server.log", "w") as log:
         wait_until_ready()
         for case in [
             longest_record, most_blocks, most_includes, deepest_chain, doubling, most_text,
-            costly_customers, many_customers,
+            bulky_customers, costly_customers, many_customers,
         ]:
             began = time.monotonic()
             case()
