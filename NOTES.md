@@ -8,6 +8,10 @@
   verdicts and counts.
 - **Should an edit that pushes someone over the limit be refused?** It's saved, with a warning, since
   the service holds copies of what domains have already published.
+- **How many customers may one supplier have?** An edit's warning reads up to 16 MiB of lists, which
+  is 30,000 to 55,000 ordinary customers, and two lists that are built to be slow can use up its
+  effort. The edit is then saved with a null warning, which doesn't say whose lists were at fault.
+  Counting customers in batches would go further, but would hold up other edits for longer.
 - **Are lists private?** They're public in DNS, so anyone who's signed in may read and test any of
   them. No domain is tied to an account, so a warning names domains.
 - **Does publishing a shortened list make it stale?** The domain's own list is one that it copied, but
@@ -30,7 +34,8 @@
    match decides.
 2. Lookups are counted exactly. Every include that's reached costs one, even a repeat, and the
    eleventh is an error.
-3. An edit's warning names every domain that it pushes over the limit, and no other.
+3. An edit's warning names every domain that it pushes over the limit, and no other, or else is null.
+   Other domains' lists that include mine never keep my edit from being saved.
 4. My shortened list fits the limit, and gives every address the verdict that my original would give
    with no limit.
 5. My shortened list is marked stale once any list that it copied has changed, and stays so.
@@ -59,4 +64,5 @@
   original.
 - A record has at most 60,000 bytes, and an account keeps at most 1,000 shortened lists.
 - A request gets 422 `too_large`, and saves nothing, if it would read over 16 MiB of lists or take more
-  work than trying 500 million entries.
+  work than trying 500 million entries. An edit only gets it if its new record leads to that much text.
+  If it's the warning that's too large, the edit is saved, and `pushed_over` is null.

@@ -39,7 +39,7 @@ another shell, with the same `ADMIN_TOKEN`:
 |-|-|-|
 | `POST /accounts` | Staff | Adds an account with a `name`, and a `role` of `customer` or `staff` |
 | `POST /accounts/:id/token` | Staff | Issues its token, and ends the last one |
-| `PUT /domains/:domain` | Staff | Loads a `record`. Replies with the domains it `pushed_over`, and includes that are `missing` |
+| `PUT /domains/:domain` | Staff | Loads a `record`. Replies with the domains it `pushed_over` (null if that's too large to work out), and includes that are `missing` |
 | `POST /domains/:domain/preview` | Staff | Gives the same reply, and saves nothing |
 | `DELETE /domains/:domain` | Staff | Deletes the list |
 | `GET /domains` | Signed in | Pages through the lists |
@@ -68,7 +68,7 @@ refused for its size.
   over 1,000, or 30 in a warning. It's called over the limit just when a receiver would give up on some
   address. Here and in warnings, an IPv4-mapped address is its IPv4 one.
 - **Warnings.** Of the lists that were fetched for an edit, the warning names just those that it pushes
-  over. All the loaded lists would give the same names, as long as the two queries follow every
+  over, unless it's null. That it's only null for very large lists is only tested. All the loaded lists would give the same names, as long as the two queries follow every
   include, which is only tested. An edit takes its turn before it fetches lists. A deletion pushes
   nobody over.
 - **Shortening.** The text of a shortened list, read with the limit, gives every address the verdict

@@ -12,6 +12,7 @@ import ./impact { Warning }
 import ./policy { Domain, Entry, Zone }
 import ./receiver { Verdict, counting_limit }
 import ./storage
+import ./survey { Effort, TooMuchWork }
 import ./trace { Step }
 import ./usage { Usage }
 import ./wire
@@ -64,7 +65,9 @@ fn check(_: SignedIn<Text>, edit tx: Tx, domain: Str, sender: Sender) -> Checked
 
 data Edit is Json { record: Text }
 
-data Impact is Json { record: Text, missing: List<Text>, pushed_over: List<Warning> }
+// `pushed_over` is none if the lists around the edit are too large to count.
+data Impact { record: Text, missing: List<Text>, pushed_over: List<Warning>? }
+Impact is Json { writes_null = true }
 
 // A repeated request gets its first warnings, even if one of those lists has since been deleted.
 Impact is row_ids.Searchable {
@@ -83,7 +86,7 @@ fn preview(_: Staff<Text>, request: http.Request, domain: Str, body: Edit) -> Im
 // only together, the later one says so.
 fn load(staff: Staff<Text>, edit tx: Tx, domain: Str, body: Edit) -> Impact {
   claim before storage.dependents(_, _) { storage.take_turn returned _ }
-  claim before storage.load(_, _) { storage.take_turn returned _ }
+  claim before storage.try_load(_, _) { storage.take_turn returned _ }
 
   (name, entries) = (wire.domain(domain), wire.entries(body.record))
   turn = storage.take_turn(staff, edit tx)
@@ -93,28 +96,46 @@ fn load(staff: Staff<Text>, edit tx: Tx, domain: Str, body: Edit) -> Impact {
 }
 
 // The lists of every domain that the edit can affect, and all that they include before or after it.
-fn lists_around(edit tx: Tx, domain: Domain, entries: [Entry]) -> Zone {
+// If those are too large, it's only the ones that the new entries lead to.
+data Around { zone: Zone, is_whole: Bool }
+
+fn lists_around(edit tx: Tx, domain: Domain, entries: [Entry]) -> Around {
   affected = storage.dependents(edit tx, domain)
-  storage.load(edit tx, affected + policy.included(entries).keys()).zone
+  included = policy.included(entries).keys()
+  if storage.try_load(edit tx, affected + included) is some(loaded) {
+    return Around { zone: loaded.zone, is_whole: true }
+  }
+
+  Around { zone: storage.load(edit tx, included).zone, is_whole: false }
 }
 
-fn impact_of(before: Zone, domain: Domain, entries: [Entry]) -> Impact {
-  claim if succeeds {
-    any edited: Zone {
-      policy.is_edit(before, edited, domain, entries) and every name: Text {
-        result.pushed_over.any(warning => warning.domain == name)
-          == impact.is_pushed_over(before, edited, name)
+// It can't fail, since other domains' lists mustn't keep an edit from being saved.
+fn impact_of(before: Around, domain: Domain, entries: [Entry]) -> Impact {
+  claim succeeds
+  claim if result.pushed_over is some(warnings) {
+    before.is_whole and any edited: Zone {
+      policy.is_edit(before.zone, edited, domain, entries) and every name: Text {
+        warnings.any(warning => warning.domain == name)
+          == impact.is_pushed_over(before.zone, edited, name)
       }
     }
   }
 
-  var after = copy before
+  var after = copy before.zone, effort = Effort.new()
   after[domain] = entries
-  Impact {
+  var found = Impact {
     record: policy.format(entries),
     missing: policy.missing(after, entries),
-    pushed_over: wire.with_effort(effort => impact.warnings(before, after, edit effort)),
+    pushed_over: none,
   }
+
+  if before.is_whole {
+    found.pushed_over = impact.warnings(before.zone, after, edit effort) catch TooMuchWork(_) {
+      return found
+    }
+  }
+
+  found
 }
 
 fn delete(staff: Staff<Text>, edit tx: Tx, domain: Str) {

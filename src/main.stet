@@ -15,11 +15,13 @@ import ./domains
 import ./shortenings
 import ./wire
 
+const cpu_limit = 10s
+
 fn add_routes(edit router: http.Router<Text>) {
   accounts.add_routes(edit router)
 
   // Room to read and count the most lists that storage.load and survey.Effort allow.
-  router.with(http.Options { cpu: 10s, memory: 1 << 30 }, group => {
+  router.with(http.Options { cpu: cpu_limit, memory: 1 << 30 }, group => {
     domains.add_routes(edit group)
     shortenings.add_routes(edit group)
   })
@@ -45,6 +47,9 @@ fn main() {
   // Serializable edits kept conflicting, since each reads the lists around it. So they take turns
   // instead, by storage.take_turn.
   var opened = db.open_from_settings(db.all_read_committed())
+
+  // An edit counts lookups between two statements, for as long as its CPU limit allows.
+  opened.idle_transaction_timeout = cpu_limit + 5s
   opened.migrate<database.Migrations>()
 
   // Up to four cores serve requests. They share what's created above, and the database's

@@ -12,6 +12,12 @@ const max_loaded_bytes = 16 << 20
 pub data Loaded { zone: Zone, rows: Map<Text, PolicyRow> }
 
 pub fn load(edit tx: Tx, domains: [Text]) -> Loaded {
+  try_load(edit tx, domains)
+    else fail error.new(422, "the lists are too large to follow", code: "too_large")
+}
+
+// Returns none if they're too large.
+pub fn try_load(edit tx: Tx, domains: [Text]) -> Loaded? {
   (rows, has_more) = tx.all_up_to_bytes<PolicyRow>(
     """
       with recursive reached (domain) as (
@@ -22,9 +28,7 @@ pub fn load(edit tx: Tx, domains: [Text]) -> Loaded {
       """,
     max_loaded_bytes,
   )
-  if has_more {
-    fail error.new(422, "the lists are too large to follow", code: "too_large")
-  }
+  if has_more { return none }
 
   var loaded = Loaded { zone: Zone(), rows: Map() }
   for row in take rows {
