@@ -303,6 +303,18 @@ test "a list isn't shortened if an include is missing or loops, or the result is
   })
 }
 
+test "an include that's too long to write out is kept, if others can go instead" {
+  with_server(() => {
+    load_long_shop()
+    load("shop.example", "include:mailer.example {includes("office.example", 5)} -all")
+    holes = List.filled_by(40, i => "-ip6:2001:{i + 1}::1").join(" ")
+    load("pool.example", "{holes} ip6:2001::/16")
+    made = shorten_shop(admin())
+    expect made.status() == 201
+    expect made.text_at("record") == "v=spf1 include:mailer.example ip4:198.51.100.1 -all"
+  })
+}
+
 test "staff see every shortened list, and a customer only their own" {
   with_server(() => {
     load_long_shop()
