@@ -1,0 +1,60 @@
+import ./access { PolicyRow }
+import ./policy { Entry }
+import ./samples { zone_of }
+import ./survey { Effort }
+
+type Few = Int where 1 <= it <= 3
+
+// A group of holes takes about 8,000 bytes to write out. No two suppliers share an address.
+type Groups = Int where 0 <= it <= 8
+data Supplier { lookups: Few, repeats: Few, hole_groups: Groups }
+
+fn shop_with(suppliers: [Supplier]) -> Loaded {
+  var zone = zone_of([("leaf.test", "-all")]), shop = "v=spf1"
+  for i, supplier in suppliers {
+    holes =
+      List.filled_by(3 * supplier.hole_groups, hole => "-ip6:200{i}:{hole}:1:1:1:1:1:1").join(" ")
+    leaves = "include:leaf.test ".repeat(supplier.lookups - 1)
+    zone["s{i}.test"] = policy.parse("v=spf1 {leaves} {holes} ip6:200{i}::/16")
+    shop.add(" include:s{i}.test".repeat(supplier.repeats))
+  }
+
+  zone["shop.test"] = policy.parse(shop)
+  var rows = Map<Text, PolicyRow>()
+  for domain, list in zone {
+    rows[domain] = PolicyRow { domain, record: policy.format(list), revision: 1 }
+  }
+
+  Loaded { zone, rows }
+}
+
+test "a list is only too long to shorten if every choice of includes is" (
+  suppliers: [Supplier; 4],
+  allowance: Allowance,
+) {
+  loaded = shop_with(suppliers)
+  var effort = Effort.new()
+  includes = List.filled_by(4, i => Entry { qualifier: :pass, target: :include("s{i}.test") })
+  written = includes.map(entry => write_out.part_for(loaded.zone, entry, edit effort).written)
+
+  var is_possible = false
+  for kept in 0..16 {
+    var short = List<Entry>(), lookups = 0
+    for i, supplier in suppliers {
+      if (kept >> i) & 1 == 0 {
+        short.extend(written[i])
+      } else {
+        short.grow_by(supplier.repeats, includes[i])
+        lookups += supplier.repeats * supplier.lookups
+      }
+    }
+
+    if lookups <= allowance and policy.format(short).size <= 60_000 { is_possible = true }
+  }
+
+  if is_possible {
+    expect proposal_for(loaded, "shop.test", allowance).record.size <= 60_000
+  } else {
+    expect proposal_for(loaded, "shop.test", allowance) fails error.Error { status: 422, .. }
+  }
+}
