@@ -55,6 +55,8 @@
 - Shortening writes out the include that saves the most lookups, until the rest fit. If several would
   each be enough, it takes the one with the fewest address blocks. A list that fits keeps its includes,
   judged by the sum of what each can cost.
+- If that record would be too long, it keeps the includes that save the most text instead, judged
+  without regard to blocks that they share. If that's too long as well, it gets 422 `too_long`.
 - Shortening drops repeated blocks, and entries after `all`.
 - Shortening gets 409 if an include can reach a list that isn't loaded, loops, or needs over 1,000
   lookups by itself.

@@ -1,7 +1,7 @@
 // Shortens a list by writing out includes until the rest fit the lookup limit.
 import addr { Addr }
 import ./addresses { Block, is_between }
-import ./policy { Entry, Zone }
+import ./policy { Entry, Target, Zone }
 import ./receiver { counting_limit, lookup_limit, reading }
 import ./survey { Effort, TooMuchWork }
 import ./write_out { Part, Unwritable, can_replace }
@@ -10,6 +10,10 @@ part proofs/shorten
 
 // A domain that others include may want to leave them some lookups.
 pub type Allowance = Int where 0 <= it <= lookup_limit
+
+// Each list that's copied can go stale, so it's best to copy few, unless that's too long to
+// publish.
+pub type Aim = fewest_copies | shortest_text
 
 // `copied` names the lists that the written-out entries were made from.
 pub data Shortened { entries: List<Entry>, written_out: List<Entry>, copied: List<Text> }
@@ -65,6 +69,7 @@ pub fn shorten(
   original: [Entry],
   allowance: Allowance,
   edit effort: Effort,
+  aim: Aim = :fewest_copies,
 ) -> Shortened fails Unwritable | TooMuchWork {
   claim if succeeds { keeps_verdicts(zone, result.entries, original) }
   claim if succeeds { fits(zone, result.entries, allowance) }
@@ -87,7 +92,7 @@ pub fn shorten(
     parts.push(write_out.part_for(zone, entry, edit effort))
   }
 
-  costs = choose(parts, allowance)
+  costs = choose(parts, allowance, aim)
   var joined = List<Entry>(), written_out = List<Entry>()
   for at, part in parts {
     invariant can_replace(zone, joined, costs[..at].sum(), entries[..at], at * counting_limit)
@@ -173,18 +178,23 @@ pub proof fn publishing_is_harmless(
   }
 }
 
-// Returns what each part will cost: its lookups if it's kept, or 0 if it's written out. Each list
-// that's copied can go stale, so this takes the include that saves the most. Once several would be
-// enough, it takes the one with the fewest blocks.
-fn choose(parts: [Part], allowance: Allowance) -> List<Size> {
-  claim never panics except [prelude.Slice.sum]
+// Returns what each part will cost: its lookups if it's kept, or 0 if it's written out. While they
+// cost too much, this takes the include that saves the most. Once several would be enough, it takes
+// the one with the fewest blocks.
+fn choose(parts: [Part], allowance: Allowance, aim: Aim) -> List<Size> {
+  claim never panics except [prelude.Slice.sum, worth_keeping]
   claim result.size == parts.size and result.sum() <= allowance
   claim every i in 0..parts.size { result[i] == 0 or result[i] == parts[i].lookups }
-  claim if parts.sum(part => part.lookups) <= allowance {
+  claim if aim == :fewest_copies and parts.sum(part => part.lookups) <= allowance {
     result == parts.map(part => part.lookups)
   }
 
   var costs: List<Size> = parts.map(part => part.lookups)
+  if aim == :shortest_text {
+    kept = worth_keeping(parts, allowance)
+    costs = parts.map(part => if kept.has(part.entry.target) { part.lookups } else { 0 })
+  }
+
   loop {
     decreases costs.sum()
 
@@ -195,6 +205,43 @@ fn choose(parts: [Part], allowance: Allowance) -> List<Size> {
     costs[merits.find_max_by(merit => merit) else panic("something has the lookups")] = 0
   }
 }
+
+// Some includes, what it costs to keep every repeat of them, and how much text that saves.
+data Keeping { targets: List<Target> = [], lookups: Int = 0, saved_bytes: Int = 0 }
+
+// The includes that save the most text within the allowance. Blocks that two of them share are
+// counted for both.
+fn worth_keeping(parts: [Part], allowance: Allowance) -> List<Target> {
+  var includes = Map<Target, Keeping>()
+  for part in parts {
+    if part.lookups == 0 { continue }
+
+    // However often an include is repeated, its blocks are written once.
+    edit keeping = includes.get_or_insert_by(part.entry.target, () => Keeping {
+      targets: [part.entry.target],
+      saved_bytes: bytes_of(part.written),
+    })
+
+    keeping.lookups += part.lookups
+    keeping.saved_bytes -= bytes_of([part.entry])
+  }
+
+  // The best so far for each number of lookups.
+  var best = List.filled(allowance + 1, Keeping {})
+  for _, keeping in includes {
+    for lookups in reverse keeping.lookups..=allowance {
+      rest = best[lookups - keeping.lookups]
+      saved_bytes = rest.saved_bytes + keeping.saved_bytes
+      if saved_bytes > best[lookups].saved_bytes {
+        best[lookups] = Keeping { targets: rest.targets + keeping.targets, lookups, saved_bytes }
+      }
+    }
+  }
+
+  best[allowance].targets
+}
+
+fn bytes_of(entries: [Entry]) -> Int { entries.sum(entry => entry.term().size + 1) }
 
 // Suppliers often share lists. A block that came earlier has already decided all of its addresses.
 fn without_repeats(entries: [Entry]) -> List<Entry> {

@@ -10,10 +10,11 @@ import server/row
 import server/row_ids { Id }
 import server/verbs { Verbs }
 import ./access { Shortenings }
-import ./policy { Domain }
+import ./policy { Domain, Entry, Zone }
 import ./receiver { counting_limit, lookup_limit }
-import ./shorten { Allowance }
+import ./shorten { Allowance, Shortened }
 import ./storage { Loaded }
+import ./survey { Effort }
 import ./usage { Usage }
 import ./wire
 import ./write_out { Unwritable }
@@ -142,7 +143,7 @@ fn proposal_for(loaded: Loaded, domain: Domain, max_lookups: Allowance) -> Propo
 
   original = loaded.zone[domain]
   found = wire.with_effort(effort => {
-    shorten.shorten(loaded.zone, original, max_lookups, edit effort) catch Unwritable(why) {
+    shorten_to_publish(loaded.zone, original, max_lookups, edit effort) catch Unwritable(why) {
       fail refusal(why)
     }
   })
@@ -159,6 +160,23 @@ fn proposal_for(loaded: Loaded, domain: Domain, max_lookups: Allowance) -> Propo
     copied_revisions: copied.map(name => loaded.rows[name].revision),
     copied,
   }
+}
+
+fn shorten_to_publish(
+  zone: Zone,
+  original: [Entry],
+  allowance: Allowance,
+  edit effort: Effort,
+) -> Shortened {
+  claim if succeeds {
+    shorten.keeps_verdicts(zone, result.entries, original)
+      and shorten.fits(zone, result.entries, allowance)
+      and shorten.depends_only_on(result.copied, zone, result.entries, original)
+  }
+
+  usual = shorten.shorten(zone, original, allowance, edit effort)
+  if policy.format(usual.entries).size <= wire.max_record_bytes { return usual }
+  shorten.shorten(zone, original, allowance, edit effort, :shortest_text)
 }
 
 fn refusal(why: Unwritable) -> error.Error {
