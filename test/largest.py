@@ -6,15 +6,15 @@ import json
 import os
 import subprocess
 import time
-from concurrent.futures import ThreadPoolExecutor
+from concurrent.futures import ThreadPoolExecutor, wait
 
 TOKEN = "the admin's token for this script"
 CUSTOMERS = int(os.environ.get("CUSTOMERS", 2000))
 
 
-def call(method, path, body=None):
+def call(method, path, body=None, token=TOKEN):
     connection = http.client.HTTPConnection("127.0.0.1", int(os.environ["PORT"]), timeout=60)
-    headers = {"authorization": f"Bearer {TOKEN}", "content-type": "application/json"}
+    headers = {"authorization": f"Bearer {token}", "content-type": "application/json"}
     started = time.monotonic()
     connection.request(method, path, body is not None and json.dumps(body) or None, headers)
     reply = connection.getresponse()
@@ -25,8 +25,8 @@ def call(method, path, body=None):
     return reply.status, json.loads(text) if text.startswith(b"{") else text
 
 
-def expect(status, method, path, body=None):
-    got, reply = call(method, path, body)
+def expect(status, method, path, body=None, token=TOKEN):
+    got, reply = call(method, path, body, token)
     assert got == status, (method, path, got, str(reply)[:300])
     return reply
 
@@ -92,6 +92,28 @@ def deepest_chain():
         load(f"n{depth}.chain.test", [f"include:n{depth + 1}.chain.test"])
     assert usage("n0.chain.test")["lookups"] == 1000
     assert shorten("n0.chain.test")["record"] == "v=spf1 ip4:192.0.2.1"
+
+
+def greedy_customer():
+    """Each of their searches tests a million copied lists for changes. This uses deepest_chain's."""
+    account = expect(201, "POST", "/accounts", {"name": "greedy", "role": "customer"})["id"]
+    token = expect(201, "POST", f"/accounts/{account}/token")["token"]
+    load("index.test", ["ip4:0.0.0.0/0", "ip6:::/0"] + [f"include:n{i}.chain.test" for i in range(1000)])
+    load("greedy.test", ["include:index.test"])
+    path, body = "/domains/greedy.test/shortenings", {"max_lookups": 0}
+    with ThreadPoolExecutor(4) as pool:
+        list(pool.map(lambda _: expect(201, "POST", path, body, token), range(1000)))
+
+    # There are more searches than database connections.
+    with ThreadPoolExecutor(20) as pool:
+        began, longest_wait = time.monotonic(), 0
+        searches = [pool.submit(expect, 200, "GET", "/shortenings?is_stale=true", None, token) for _ in range(20)]
+        while wait(searches, timeout=0.02).not_done:
+            asked = time.monotonic()
+            assert verdict("n999.chain.test", "192.0.2.1") == "pass"
+            longest_wait = max(longest_wait, time.monotonic() - asked)
+    assert longest_wait < (time.monotonic() - began) / 3, f"another caller waited {longest_wait:.1f} s"
+    assert all(search.result()["items"] == [] for search in searches)
 
 
 def doubling():
@@ -179,8 +201,8 @@ with open("server.log", "w") as log:
     try:
         wait_until_ready()
         for case in [
-            longest_record, most_blocks, most_includes, deepest_chain, doubling, most_text,
-            bulky_customers, costly_customers, many_customers,
+            longest_record, most_blocks, most_includes, deepest_chain, greedy_customer, doubling,
+            most_text, bulky_customers, costly_customers, many_customers,
         ]:
             began = time.monotonic()
             case()
