@@ -65,6 +65,8 @@
   from that list, or if that's a shortened list that the caller can see, from the latest such one's
   original.
 - A record has at most 60,000 bytes, and an account keeps at most 1,000 shortened lists.
+- Each server works on four pages of shortened lists at once, and two for one account. Others wait, and
+  get 429 `busy` after 20 s.
 - A request gets 422 `too_large`, and saves nothing, if it would read over 16 MiB of lists or take more
   work than trying 500 million entries. An edit only gets it if its new record leads to that much text.
   If it's the warning that's too large, the edit is saved, and `pushed_over` is null.

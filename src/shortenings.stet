@@ -8,6 +8,7 @@ import server/http { Created, MaybeStaff, SignedIn }
 import server/owned
 import server/row
 import server/row_ids { Id }
+import server/slots
 import server/verbs { Verbs }
 import ./access { Shortenings }
 import ./policy { Domain, Entry, Zone }
@@ -218,7 +219,11 @@ data Filter is http.Query { is_stale: Bool? = none }
 fn list(user: MaybeStaff<Text>, filter: Filter, paging: owned.Wanted<100>) -> Page<Shortening> {
   var rows = with_staleness(access.visible_shortenings(user))
   if filter.is_stale is some(is_stale) { rows = rows.where("is_stale = {is_stale}") }
-  db.page<Shortening>(rows, "id", paging.page())
+
+  // A page can test millions of copied lists for changes, so these get few of the connections.
+  slots.run_when_free("list shortenings", () => 4, 20s, max_per_tenant: 2, () => {
+    db.page<Shortening>(rows, "id", paging.page())
+  }) else fail error.new(429, "too many searches are waiting", code: "busy")
 }
 
 fn find(user: MaybeStaff<Text>, edit tx: Tx, id: Int) -> Shortening {
