@@ -8,6 +8,12 @@
   verdicts and counts.
 - **Should an edit that pushes someone over the limit be refused?** It's saved, with a warning, since
   the service holds copies of what domains have already published.
+- **Should an edit also name the domains that it breaks in other ways?** It only names those that it
+  pushes over the limit. Deleting a list, or including one that isn't loaded, gives its includers a
+  `permerror` and names none of them. A preview of such an edit only lists the `missing` include.
+- **Should a list be shortened around an include that has an error?** It's refused, even if that
+  include could be kept, or earlier entries keep every address from reaching it. Otherwise a shortened
+  list could give a `permerror`, now or once a kept include changes.
 - **How many customers may one supplier have?** An edit's warning reads up to 16 MiB of lists, which
   is 30,000 to 55,000 ordinary customers, and two lists that are built to be slow can use up its
   effort. The edit is then saved with a null warning, which doesn't say whose lists were at fault.
@@ -28,6 +34,12 @@
 - **May customers learn how many shortened lists others have made?** They can today, since ids come
   from one counter. They can't learn whose those are, or what's in them. Hiding the number would take
   random ids, which changes the API.
+- **How should access end?** Accounts can't be listed, removed or demoted. A new token ends the last
+  one, but any staff member can add staff, or issue a token for the admin's account, which outlasts a
+  change of `ADMIN_TOKEN`.
+- **Should customers have a rate limit?** They have none, so one can keep the server busy with the
+  largest lists that staff have loaded. Replies to writes that have an `idempotency-key` are kept for
+  a day, and don't count toward the 1,000 shortened lists.
 
 ## Rules that must always hold
 1. My address gets the verdict that a receiver would give: entries are tried in order, and the first

@@ -53,7 +53,8 @@ another shell, with the same `ADMIN_TOKEN`:
 
 A verdict is `pass`, `fail`, `softfail`, `neutral` or `permerror`. A page takes `limit`, and `after`
 from the last page's `next`. A write that's sent again with the same `idempotency-key` header gets
-its first reply. NOTES.md has the finer rules and the size limits.
+its first reply for a day, or 409 `already_done` if that was over 1 MiB. Issuing a token ignores the
+header. NOTES.md has the finer rules and the size limits.
 
 ## What's proved
 These hold for every IPv4 and IPv6 address and any set of lists, once they've been read into memory.
@@ -68,9 +69,9 @@ refused for its size.
   over 1,000, or 30 in a warning. It's called over the limit just when a receiver would give up on some
   address. Here and in warnings, an IPv4-mapped address is its IPv4 one.
 - **Warnings.** Of the lists that were fetched for an edit, the warning names just those that it pushes
-  over, unless it's null. That it's only null for very large lists is only tested. All the loaded lists would give the same names, as long as the two queries follow every
-  include, which is only tested. An edit takes its turn before it fetches lists. A deletion pushes
-  nobody over.
+  over, unless it's null. All the loaded lists would give the same names, as long as the two queries
+  follow every include, which is only tested. An edit takes its turn before it fetches lists. A
+  deletion pushes nobody over.
 - **Shortening.** The text of a shortened list, read with the limit, gives every address the verdict
   that the original gives with no limit. No address gets an error from it, or needs more than
   `max_lookups`. That's for the lists as they stood when it was made.
@@ -99,8 +100,10 @@ The database refuses a commit, from any route or program, that would:
 - The wording of a reason and the path in it, and the names of verdicts. These are compared with a
   separate plain receiver on drawn lists, in src/model.tests.
 - Reading a record that's spelled in some other way than the service's own, and refusing a bad one.
-- Which includes are written out, and that a list of ordinary size isn't refused as too large.
+- Which includes are written out, and that a list of ordinary size isn't refused as too large or too
+  long, or given a null warning.
 - That two edits at once still warn, and that an edit which races with a shortening is never missed.
 - Who may use each route, and that no reply to a customer depends on another's shortened lists. The
   one exception is that a new id shows how many have been made.
-- Long, deep and widely shared lists on the built server, in test/largest.py.
+- Long, deep and widely shared lists on the built server, in test/largest.py. It also checks that
+  customers' large lists don't stop a supplier's edit, and that slow searches don't hold up a check.
