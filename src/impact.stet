@@ -44,6 +44,9 @@ pub fn warnings(before: Zone, after: Zone, edit effort: Effort) -> List<Warning>
 
   var found = List<Warning>()
   for domain, list in after {
+    // The prover can find this, but only by its longer search.
+    invariant every warning in found { warning.has_exact_counts(before, after) }
+
     now = usage.measure(after, list, counting_limit, edit effort)
     if not now.is_over_limit { continue }
 

@@ -95,6 +95,7 @@ pub fn shorten(
   costs = choose(parts, allowance, aim)
   var joined = List<Entry>(), written_out = List<Entry>()
   for at, part in parts {
+    // What's joined so far does the job of the entries so far, for what their parts cost.
     invariant can_replace(zone, joined, costs[..at].sum(), entries[..at], at * counting_limit)
 
     // This is why `sources` can leave out the lists that aren't loaded.
