@@ -483,14 +483,14 @@ test "a refresh still follows the suppliers once a later shortened list is publi
   })
 }
 
-test "a refresh never starts from another customer's original" {
+test "a refresh starts from the domain's original, even if another customer's list was published" {
   with_server(() => {
     load_long_shop()
     (ann, bo) = (add_customer("ann"), add_customer("bo"))
     id = shorten_shop(bo).int_at("id")
-    published = shorten_shop(ann, `{"max_lookups":0}`).text_at("record")
-    load("shop.example", published.trim_prefix("v=spf1 "))
-    expect bo.post("/shortenings/{id}/refresh", "").text_at("original") == published
+    made = shorten_shop(ann, `{"max_lookups":0}`)
+    load("shop.example", made.text_at("record").trim_prefix("v=spf1 "))
+    expect bo.post("/shortenings/{id}/refresh", "").text_at("original") == made.text_at("original")
   })
 }
 
@@ -536,6 +536,134 @@ test "the database refuses links that don't match the record" {
 
     expect test_db.rows("select * from policy_include") == [["shop.example", "all.example"]]
     expect admin().get("/domains").int_at("items.size") == 1
+  })
+}
+
+// ## Published lists
+
+fn write_out_shop(client: TestClient) -> Reply { shorten_shop(client, `{"max_lookups":0}`) }
+
+fn publish(made: Reply) {
+  load(made.text_at("domain"), made.text_at("record").trim_prefix("v=spf1 "))
+}
+
+// As JSON, since it may be null.
+fn original_of(domain: Str) -> Text { admin().get("/domains/{domain}").json_at("original") }
+
+// The supplier moves once the customer's list is published. Returns that list's path.
+fn publish_and_move(customer: TestClient) -> Text {
+  load("sup.example", "ip4:192.0.2.1 -all")
+  load("shop.example", "include:sup.example -all")
+  made = write_out_shop(customer)
+  publish(made)
+  load("sup.example", "ip4:192.0.2.2 -all")
+  "/shortenings/{made.int_at("id")}"
+}
+
+test "anyone who shortens a published list follows its suppliers" {
+  with_server(() => {
+    path = publish_and_move(add_customer("ann"))
+    bo = add_customer("bo")
+    made = write_out_shop(bo)
+    expect made.text_at("record") == "v=spf1 ip4:192.0.2.2 -all"
+    expect made.text_at("original") == "v=spf1 include:sup.example -all"
+    expect made.json_at("written_out") == `["include:sup.example"]`
+    expect made.json_at("copied") == `["shop.example","sup.example"]`
+    expect changed(made.int_at("id")) == "[]"
+    expect bo.get("/domains/shop.example").text_at("original") == made.text_at("original")
+    expect bo.get(path).status() == 404 and bo.delete(path).status() == 404
+
+    load("sup.example", "ip4:192.0.2.3 -all")
+    expect changed(made.int_at("id")) == `["sup.example"]`
+  })
+}
+
+test "a customer's refresh follows the suppliers once staff have published their own" {
+  is_deleted = each(false, true)
+  with_server(() => {
+    ann = add_customer("ann")
+    path = publish_and_move(ann)
+    theirs = admin().post("{path}/refresh", "")
+    publish(theirs)
+    load("sup.example", "ip4:192.0.2.3 -all")
+    if is_deleted {
+      expect admin().delete("/shortenings/{theirs.int_at("id")}").status() == 204
+    }
+
+    expect ann.post("{path}/refresh", "").text_at("record") == "v=spf1 ip4:192.0.2.3 -all"
+  })
+}
+
+test "an original outlasts its shortened list and a reload, but not an edit" {
+  with_server(() => {
+    ann = add_customer("ann")
+    expect ann.delete(publish_and_move(ann)).status() == 204
+    load("shop.example", "ip4:192.0.2.1 -all")
+    expect original_of("shop.example") == `"v=spf1 include:sup.example -all"`
+    checked = ann.get("/domains/shop.example/check?ip=192.0.2.1")
+    expect checked.text_at("verdict") == "pass" and checked.int_at("lookups") == 0
+
+    load("shop.example", "ip4:192.0.2.1 ip4:198.51.100.7 -all")
+    expect original_of("shop.example") == "null"
+    made = write_out_shop(ann)
+    expect made.text_at("record") == "v=spf1 ip4:192.0.2.1 ip4:198.51.100.7 -all"
+    expect made.json_at("copied") == `["shop.example"]`
+  })
+}
+
+test "of several shortened lists with the published record, the latest gives the original" {
+  with_server(() => {
+    for supplier in ["sup.example", "twin.example"] {
+      load(supplier, "ip4:192.0.2.1 -all")
+      load("shop.example", "include:{supplier} -all")
+      expect write_out_shop(admin()).status() == 201
+    }
+
+    expect original_of("shop.example") == "null"
+    load("shop.example", "ip4:192.0.2.1 -all")
+    expect original_of("shop.example") == `"v=spf1 include:twin.example -all"`
+    expect admin().post("/shortenings/1/refresh", "").text_at("original")
+      == "v=spf1 include:twin.example -all"
+
+    _ = admin().delete("/domains/shop.example")
+    load("shop.example", "-all")
+    expect original_of("shop.example") == "null"
+  })
+}
+
+test "a list isn't published by another domain's shortened list, or one that changed nothing" {
+  with_server(() => {
+    _ = publish_and_move(admin())
+    load("copy.example", "ip4:192.0.2.1 -all")
+    expect original_of("copy.example") == "null"
+
+    unchanged = admin().post("/domains/copy.example/shortenings", `{}`)
+    load("copy.example", "-all")
+    publish(unchanged)
+    expect original_of("copy.example") == "null"
+  })
+}
+
+test "a list that was published before originals were kept has its original" {
+  old_rows: Sql = """
+    insert into policy values
+      ('sup.example', 'v=spf1 ip4:192.0.2.2 -all', 1, 0),
+      ('shop.example', 'v=spf1 ip4:192.0.2.1 -all', 3, 2),
+      ('copy.example', 'v=spf1 ip4:192.0.2.1 -all', 4, 0);
+    insert into shortening (account_id, domain, original, record, max_lookups, written_out, copied, copied_revisions)
+    select 1, 'shop.example', original, record, 0, array[]::text[], array['shop.example'], array[revision]
+    from (values
+      ('v=spf1 include:twin.example -all', 'v=spf1 ip4:192.0.2.1 -all', 2),
+      ('v=spf1 include:sup.example -all', 'v=spf1 ip4:192.0.2.1 -all', 2),
+      ('v=spf1 include:other.example -all', 'v=spf1 ip4:192.0.2.9 -all', 2),
+      ('v=spf1 ip4:192.0.2.1 -all', 'v=spf1 ip4:192.0.2.1 -all', 3)) as made (original, record, revision)
+    """
+  test_db.run(main, database.Migrations.steps[..10], inserts: [old_rows], () => {
+    expect original_of("shop.example") == `"v=spf1 include:sup.example -all"`
+    expect original_of("copy.example") == "null"
+    expect changed(2) == "[]" and changed(4) == "[]"
+    expect admin().post("/shortenings/4/refresh", "").text_at("record")
+      == "v=spf1 ip4:192.0.2.2 -all"
   })
 }
 
