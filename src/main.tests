@@ -671,15 +671,15 @@ test "a list that was published before originals were kept has its original" {
 
 // Few drawn lists can be shortened, so a run starts with some that are. d0.test is at the limit.
 fn start_run() -> Run {
-  var run = Run.new(admin())
+  var run = Run.new(admin(), add_customer("ann"), add_customer("bo"))
   run.load("d4.test", "v=spf1 ip4:10.0.0.4")
   run.load("d3.test", "v=spf1 -ip4:10.0.0.1 ip4:10.0.0.0/30 ~all include:d4.test")
   run.load("d2.test", "v=spf1 include:d3.test ip6:2001:db8::2")
   run.load("d1.test", "v=spf1 include:d2.test -all")
   run.load("d0.test", "v=spf1 {includes("d1.test", 3)} ~include:d4.test -all")
-  run.shorten("d0.test", 1)
-  run.shorten("d2.test", 0)
-  run.shorten("d0.test", 0)
+  run.shorten("d0.test", 1, caller: 1)
+  run.shorten("d2.test", 0, caller: 2)
+  run.shorten("d0.test", 0, caller: runs.staff_account)
   run
 }
 

@@ -16,18 +16,24 @@ import ./write_out { Unwritable }
 
 pub type Few = Int where 0 <= it <= 3
 
+// A position in a run's `clients`.
+pub type Account = Int where 0 <= it <= 2
+pub const staff_account = 0
+
 pub type Action =
   | replace(Name, Terms)
   | add_includes(Name, Name, Few)
   | reload(Name)
   | put_back(Name)
   | delete(Name)
-  | shorten(Name, Few)
+  | shorten(Name, Few, Account)
   | publish(u8)
-  | refresh(u8)
+  | refresh(u8, Account)
+  | discard(u8)
 
 data Saved {
   id: Int,
+  owner: Account,
   domain: Text,
   original: Text,
   record: Text,
@@ -39,12 +45,16 @@ data Saved {
 
 pub type Run {
   staff: TestClient,
+  clients: [TestClient; 3],
   records: Map<Text, Text> = Map(),
+  originals: Map<Text, Text> = Map(),
   earlier_records: Map<Text, Text> = Map(),
   shortenings: List<Saved> = [],
 }
 
-pub fn Run.new(take staff: TestClient) -> Run { Run { staff } }
+pub fn Run.new(take staff: TestClient, take ann: TestClient, take bo: TestClient) -> Run {
+  Run { clients: [staff, ann, bo], staff }
+}
 
 pub fn Run.act(edit self, action: Action) {
   match action {
@@ -59,9 +69,10 @@ pub fn Run.act(edit self, action: Action) {
     :put_back(name) =>
       @load(model.domain(name), @earlier_records.get(model.domain(name)) else return)
     :delete(name) => @delete(model.domain(name))
-    :shorten(name, allowance) => @shorten(model.domain(name), allowance)
-    :publish(pick) => if @picked(pick) is some(saved) { @load(saved.domain, saved.record) }
-    :refresh(pick) => if @picked(pick) is some(saved) { @refresh(saved) }
+    :shorten(name, allowance, caller) => @shorten(model.domain(name), allowance, caller)
+    :publish(pick) => if @picked(pick) is some(saved) { @publish(saved) }
+    :refresh(pick, caller) => if @picked(pick) is some(saved) { @refresh(saved, caller) }
+    :discard(pick) => if @picked(pick) is some(saved) { @discard(saved) }
   }
 }
 
@@ -120,6 +131,9 @@ fn Run.set(edit self, domain: Str, record: Text?) {
   if @records.swap_remove(domain) is some(earlier) { @earlier_records[domain] = earlier }
   if record is some(text) { @records[domain] = text }
   for edit saved in @shortenings { saved.changes.increment(domain) }
+
+  _ = @originals.swap_remove(domain)
+  if @published(domain) is some(saved) { @originals[domain] = saved.original }
 }
 
 pub fn Run.expect_same_list(self, domain: policy.Domain) {
@@ -130,6 +144,8 @@ pub fn Run.expect_same_list(self, domain: policy.Domain) {
   zone = @zone()
   var effort = Effort.new()
   expect shown.text_at("record") == record
+
+  expect json.decode<Text?>(shown.json_at("original")) == @originals.get(domain)
   expect shown.json_at("usage")
     == json.encode(usage.measure(zone, zone[domain], 1_000, edit effort))
   expect shown.json_at("missing")
@@ -144,16 +160,10 @@ pub fn Run.expect_same_list(self, domain: policy.Domain) {
 
 // ## Shortened lists
 
-pub fn Run.shorten(edit self, domain: Str, allowance: Allowance) {
+pub fn Run.shorten(edit self, domain: Str, allowance: Allowance, caller: Account) {
   body = json.object().put("max_lookups", allowance).finish()
-  reply = @staff.post("/domains/{domain}/shortenings", body)
-  @expect_proposal(reply, domain, @records.get(domain), allowance)
-}
-
-fn Run.original_for_refresh(self, saved: Saved) -> Text? {
-  if not @changed(saved).has(saved.domain) { return saved.original }
-  current = try @records.get(saved.domain)
-  @published(saved.domain)?.original else current
+  reply = @clients[caller].post("/domains/{domain}/shortenings", body)
+  @expect_proposal(reply, domain, allowance, caller)
 }
 
 // The latest shortened list that the domain now has, leaving out any that shortened nothing.
@@ -165,25 +175,36 @@ fn Run.published(self, domain: Str) -> Saved? {
   )
 }
 
-fn Run.refresh(edit self, saved: Saved) {
-  reply = @staff.post("/shortenings/{saved.id}/refresh", "")
+// Once it's published, anyone's shortening still finds its suppliers, and so never starts from the
+// published text. This doesn't use the model's rule.
+fn Run.publish(edit self, saved: Saved) {
+  @load(saved.domain, saved.record)
+  if saved.record == saved.original { return }
 
-  // A published list has lost its suppliers' names, so it's never taken for a new original.
-  if reply.status() == 201 and reply.text_at("original") != saved.original {
-    current = @records[saved.domain]
-    expect reply.text_at("original") != current
-      or not @shortenings.any(
-        other => other.domain == saved.domain
-          and other.record == current
-          and other.original != current
-      )
+  for client in @clients {
+    reply = client.post("/domains/{saved.domain}/shortenings", `{}`)
+    if reply.status() == 409 { continue }  // A supplier is missing, or loops.
+    expect reply.text_at("original") != saved.record
+    expect client.delete("/shortenings/{reply.int_at("id")}").status() == 204
   }
-
-  @expect_proposal(reply, saved.domain, @original_for_refresh(saved), saved.allowance)
 }
 
-fn Run.expect_proposal(edit self, reply: Reply, domain: Str, source: Text?, allowance: Allowance) {
-  original = source else {
+fn Run.refresh(edit self, saved: Saved, caller: Account) {
+  reply = @clients[caller].post("/shortenings/{saved.id}/refresh", "")
+  if caller == saved.owner or caller == staff_account {
+    @expect_proposal(reply, saved.domain, saved.allowance, caller)
+  } else {
+    expect reply.status() == 404
+  }
+}
+
+fn Run.discard(edit self, saved: Saved) {
+  expect @clients[saved.owner].delete("/shortenings/{saved.id}").status() == 204
+  @shortenings.retain(other => other.id != saved.id)
+}
+
+fn Run.expect_proposal(edit self, reply: Reply, domain: Str, allowance: Allowance, owner: Account) {
+  original = @originals.get(domain) else @records.get(domain) else {
     expect reply.status() == 404
     return
   }
@@ -206,7 +227,15 @@ fn Run.expect_proposal(edit self, reply: Reply, domain: Str, source: Text?, allo
   record = policy.format(found.entries)
   expect reply.status() == 201 and reply.json_at("copied") == json.encode(copied)
   expect reply.text_at("original") == original and reply.text_at("record") == record
-  @shortenings.push(Saved { id: reply.int_at("id"), domain, original, record, allowance, copied })
+  @shortenings.push(Saved {
+    id: reply.int_at("id"),
+    owner,
+    domain,
+    original,
+    record,
+    allowance,
+    copied,
+  })
 }
 
 fn Run.changed(self, saved: Saved) -> List<Text> {
