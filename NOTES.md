@@ -23,11 +23,6 @@
 - **Does publishing a shortened list make it stale?** The domain's own list is one that it copied, but
   it doesn't count as changed if its only change was to become the shortened one. Otherwise every
   shortened list in use would be stale, and a supplier's later edit would go unnoticed.
-- **Should the service remember a published list's original for everyone?** Today only the shortened
-  list holds it. A new shortening starts from the domain's list as it stands, and so does a refresh if
-  the published one has been deleted, or is hidden from the caller, as one that staff refreshed is from
-  a customer. The result keeps the suppliers' old addresses, and won't go stale when they change.
-  Saving the original with the domain's list would mend that, but would share it with every account.
 - **Is a shortened list stale when an include that it kept grows?** No, since that list wasn't copied.
   It can still be pushed over the limit. Its `usage` shows that, and an edit's warning names the
   domain if the shortened list has been loaded as its own.
@@ -52,6 +47,8 @@
    with no limit.
 5. My shortened list is marked stale once any list that it copied has changed, and stays so.
 6. Only staff change the lists, and no other customer sees or deletes my shortened lists.
+7. Once my shortened list is published, shortening or refreshing it follows my suppliers' current
+   lists, whoever asks and whoever made it.
 
 ## Other rules
 - An include matches only the addresses that its list passes. An address that nothing matches is neutral.
@@ -73,9 +70,13 @@
 - Shortening gets 409 if an include can reach a list that isn't loaded, loops, or needs over 1,000
   lookups by itself.
 - A shortened list is only a proposal. The domain's list changes when staff load it.
-- A refresh starts from the saved original, unless the domain's own list has changed. It then starts
-  from that list, or if that's a shortened list that the caller can see, from the latest such one's
-  original.
+- A load that changes a domain's list, or is its first, publishes if the new record equals that of one
+  of the domain's saved shortened lists, whoever owns it, and differs from that one's original. If
+  several qualify, the latest counts.
+- The domain then has that original, even if the shortened list is deleted, until its own list next
+  changes or is deleted. A list that was loaded before originals were kept got one by the same test.
+- Every shortening and refresh starts from the domain's original if it has one, and otherwise from its
+  list. Checks, counts, warnings and other domains' shortenings use the list as loaded.
 - A record has at most 60,000 bytes, and an account keeps at most 1,000 shortened lists.
 - Each server works on four pages of shortened lists at once, and two for one account. Others wait, and
   get 429 `busy` after 20 s.

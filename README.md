@@ -43,18 +43,27 @@ another shell, with the same `ADMIN_TOKEN`:
 | `POST /domains/:domain/preview` | Staff | Gives the same reply, and saves nothing |
 | `DELETE /domains/:domain` | Staff | Deletes the list |
 | `GET /domains` | Signed in | Pages through the lists |
-| `GET /domains/:domain` | Signed in | Shows one, with its `usage`: the most lookups that any address needs, and such an address |
+| `GET /domains/:domain` | Signed in | Shows one, with its `usage`: the most lookups that any address needs, and such an address. Its `original` is null unless it's a published list |
 | `GET /domains/:domain/check?ip=` | Signed in | Gives the `verdict`, its `reason`, the `lookups` and the `steps` that were tried |
 | `POST /domains/:domain/shortenings` | Signed in | Proposes and saves a shortened `record`, with the includes that were `written_out`. Send `{}`, or `max_lookups` from 0 to 10 |
 | `GET /shortenings` | Owner or staff | Pages through them, each with `is_stale` and the lists that `changed`. Takes `?is_stale=` |
 | `GET /shortenings/:id` | Owner or staff | Shows one, with its `usage` as of now |
-| `POST /shortenings/:id/refresh` | Owner or staff | Shortens the original again, as a new one that belongs to the caller |
+| `POST /shortenings/:id/refresh` | Owner or staff | Shortens the domain's list again, as a new one that belongs to the caller |
 | `DELETE /shortenings/:id` | Owner | Deletes it |
 
 A verdict is `pass`, `fail`, `softfail`, `neutral` or `permerror`. A page takes `limit`, and `after`
 from the last page's `next`. A write that's sent again with the same `idempotency-key` header gets
 its first reply for a day, or 409 `already_done` if that was over 1 MiB. Issuing a token ignores the
 header. NOTES.md has the finer rules and the size limits.
+
+## Publishing a shortened list
+Staff publish one by loading its `record` as the domain's list. The domain then keeps the `original`
+that it was shortened from, and everyone who's signed in can see that. Every shortening and refresh
+starts from it, and so follows the suppliers' current lists, until the domain's list next changes.
+
+A shortened record that's altered by hand isn't recognized, and nor is one whose shortened list was
+deleted before the load. The domain then has no original, and shortening it no longer follows the
+suppliers that were written out. So to make a change, load an edited original and shorten that.
 
 ## What's proved
 These hold for every IPv4 and IPv6 address and any set of lists, once they've been read into memory.
@@ -93,10 +102,10 @@ The database refuses a commit, from any route or program, that would:
 - Add a shortened list to an account that has 1,000.
 
 ## What's only tested
-- Staleness, what a refresh starts from, and fetching the right lists. Drawn runs of edits, deletions,
-  reloads, shortenings, publications and refreshes go through the routes, and are compared with a model
-  that holds every list, in src/runs.tests. They also check that `copied` has only the domain and
-  what its written-out includes lead to.
+- Staleness, which original a domain has, that shortenings start from it, and fetching the right lists.
+  Drawn runs of edits, deletions, reloads, shortenings, publications and refreshes by three accounts go
+  through the routes, and are compared with a model that holds every list, in src/runs.tests. They also
+  check that `copied` has only the domain and what its written-out includes lead to.
 - The wording of a reason and the path in it, and the names of verdicts. These are compared with a
   separate plain receiver on drawn lists, in src/model.tests.
 - Reading a record that's spelled in some other way than the service's own, and refusing a bad one.
@@ -104,6 +113,7 @@ The database refuses a commit, from any route or program, that would:
   long, or given a null warning.
 - That two edits at once still warn, and that an edit which races with a shortening is never missed.
 - Who may use each route, and that no reply to a customer depends on another's shortened lists. The
-  one exception is that a new id shows how many have been made.
+  exceptions are that a new id shows how many have been made, and that a published list's original is
+  public.
 - Long, deep and widely shared lists on the built server, in test/largest.py. It also checks that
   customers' large lists don't stop a supplier's edit, and that slow searches don't hold up a check.

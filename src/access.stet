@@ -62,12 +62,20 @@ pub data PolicyRow is Row {
 
 pub PolicyRow is Json { skip previous_revision }
 
+// A published list's original was in DNS once, so it's public too.
+pub data PublicPolicy is Row { list: PolicyRow, original: Text? }
+
 Policies is tables.Unowned {
   name = "policy"
-  Public = PolicyRow
+  Public = PublicPolicy
 }
 
-pub fn policies() -> sql.Rows<PolicyRow> { Policies.readable() }
+pub fn policies() -> sql.Rows<PublicPolicy> { Policies.readable() }
+
+// For reading many lists, whose originals would count toward the limit on a request's bytes.
+pub fn policies_as_loaded() -> sql.Rows<PolicyRow> {
+  "select domain, record, revision, previous_revision from {policies()}"
+}
 
 pub fn policies_for_staff(staff: Staff<Text>) -> sql.Writable<Policies, sql.Everyone> {
   Policies.whole().for_staff(staff)
@@ -104,8 +112,12 @@ pub fn own_shortenings(caller: SignedIn<Text>) -> sql.Writable<Shortenings> {
   Shortenings.writable(caller.owner())
 }
 
+pub fn shortenings_for_staff(staff: Staff<Text>) -> sql.Rows<Shortenings> {
+  Shortenings.whole().for_staff(staff).read_only()
+}
+
 // Staff see everyone's, and a customer only their own.
 pub fn visible_shortenings(user: MaybeStaff<Text>) -> sql.Rows<Shortenings> {
-  if user.staff is some(staff) { return Shortenings.whole().for_staff(staff).read_only() }
+  if user.staff is some(staff) { return shortenings_for_staff(staff) }
   Shortenings.readable(user.caller.owner())
 }

@@ -101,5 +101,24 @@ pub Migrations is db.Schema {
         alter table policy alter column previous_revision set default 0
         """,
     ),
+    // What the list was shortened from, if it's a published one. An older build would leave this in
+    // place when the list changes.
+    db.step("add_original", "alter table policy add column original text").block_rollback(),
+    db.step(
+      "index_shortening_by_domain",
+      "create index concurrently if not exists shortening_by_domain on shortening (domain, id)",
+    ),
+    db.step(
+      "fill_original",
+      """
+        update policy set original = published.original
+        from (
+          select distinct on (domain) domain, shortening.original
+          from shortening join policy using (domain, record)
+          where shortening.original <> record
+          order by domain, id desc) as published
+        where policy.domain = published.domain
+        """,
+    ),
   ]
 }

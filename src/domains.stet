@@ -27,21 +27,22 @@ pub fn add_routes(edit router: http.Router<Text>) {
 }
 
 fn list_domains(_: SignedIn<Text>, paging: owned.Wanted<100>) -> Page<PolicyRow> {
-  db.page<PolicyRow>(access.policies(), "domain", paging.page())
+  db.page<PolicyRow>(access.policies_as_loaded(), "domain", paging.page())
 }
 
-data Summary is Json { list: Flat<PolicyRow>, usage: Usage, missing: List<Text> }
+data Summary { list: Flat<PolicyRow>, original: Text?, usage: Usage, missing: List<Text> }
+Summary is Json { writes_null = true }
 
 fn show(_: SignedIn<Text>, request: http.Request, domain: Str) -> Summary {
   name = wire.domain(domain)
-  loaded = db.snapshot(tx => storage.load_one(edit tx, name))
-  entries = loaded.zone[name]
+  (saved, zone) =
+    db.snapshot(tx => (storage.find(edit tx, name), storage.load_one(edit tx, name).zone))
+  entries = zone[name]
   request.compute(() => Summary {
-    list: Flat(loaded.rows[name]),
-    usage: wire.with_effort(
-      effort => usage.measure(loaded.zone, entries, counting_limit, edit effort)
-    ),
-    missing: policy.missing(loaded.zone, entries),
+    list: Flat(saved.list),
+    original: saved.original,
+    usage: wire.with_effort(effort => usage.measure(zone, entries, counting_limit, edit effort)),
+    missing: policy.missing(zone, entries),
   })
 }
 

@@ -82,7 +82,7 @@ fn propose(
   wanted: Wanted,
 ) -> Proposal {
   name = wire.domain(domain)
-  loaded = db.snapshot(tx => storage.load_one(edit tx, name))
+  loaded = db.snapshot(tx => storage.load_original(edit tx, name))
   request.compute(() => proposal_for(loaded, name, wanted.max_lookups))
 }
 
@@ -94,26 +94,10 @@ fn propose_again(
 ) -> Proposal {
   (earlier, loaded) = db.snapshot(tx => {
     found = find(user, edit tx, id)
-    original = storage.parse_saved(original_for_refresh(user, edit tx, found))
-    (found, storage.load_with(edit tx, found.domain, original))
+    (found, storage.load_original(edit tx, found.domain))
   })
 
   request.compute(() => proposal_for(loaded, earlier.domain, earlier.max_lookups))
-}
-
-// Once a shortened list is published, it replaces the original, and its suppliers' names are gone
-// from the domain's list. So if the domain now has one of the caller's shortened lists, whether or
-// not it's this one, a refresh starts from what that was made from.
-fn original_for_refresh(user: MaybeStaff<Text>, edit tx: Tx, earlier: Shortening) -> Text {
-  if not earlier.changed.has(earlier.domain) { return earlier.original }
-
-  current = storage.saved_record(edit tx, earlier.domain)
-  tx.one<Text>("""
-    select original from {access.visible_shortenings(user)}
-    where domain = {earlier.domain} and record = {current} and original <> record
-    order by id desc limit 1
-    """)
-    else current
 }
 
 fn proposal_for(loaded: Loaded, domain: Domain, max_lookups: Allowance) -> Proposal {
@@ -135,7 +119,7 @@ fn proposal_for(loaded: Loaded, domain: Domain, max_lookups: Allowance) -> Propo
       }
   }
 
-  // A refresh starts from these.
+  // Publishing gives the domain this original, and a refresh uses the other two.
   claim if succeeds {
     result.domain == domain
       and policy.parse(result.original) == loaded.zone[domain]

@@ -2,7 +2,7 @@
 import error
 import server/db { Tx }
 import server/http { Staff }
-import ./access { IncludeRow, PolicyRow }
+import ./access { IncludeRow, PolicyRow, PublicPolicy }
 import ./policy { Domain, Entry, Zone }
 
 // The most text that one request reads into memory.
@@ -24,7 +24,7 @@ pub fn try_load(edit tx: Tx, domains: [Text]) -> Loaded? {
         select unnest({domains}::text[])
         union
         select link.included from reached join {access.includes()} link on link.domain = reached.domain)
-      select * from {access.policies()} where domain in (select domain from reached)
+      select * from {access.policies_as_loaded()} where domain in (select domain from reached)
       """,
     max_loaded_bytes,
   )
@@ -46,9 +46,16 @@ pub fn load_one(edit tx: Tx, domain: Domain) -> Loaded {
   loaded
 }
 
+// Like load_one, with the domain's original in place of its list if it has one. A published list
+// has lost its suppliers' names, so this is what every shortening starts from.
+pub fn load_original(edit tx: Tx, domain: Domain) -> Loaded {
+  saved = find(edit tx, domain)
+  load_with(edit tx, domain, parse_saved(saved.original else saved.list.record))
+}
+
 // Fails with 404 if the domain has no list.
-pub fn saved_record(edit tx: Tx, domain: Domain) -> Text {
-  tx.one<Text>("select record from {access.policies()} where domain = {domain}")
+pub fn find(edit tx: Tx, domain: Domain) -> PublicPolicy {
+  tx.one<PublicPolicy>("select * from {access.policies()} where domain = {domain}")
     else fail not_loaded()
 }
 
@@ -85,14 +92,21 @@ pub fn take_turn(staff: Staff<Text>, edit tx: Tx) -> Turn {
   Turn { staff }
 }
 
-// A list keeps its revision if it's loaded again unchanged.
+// A list keeps its revision and its original if it's loaded again unchanged. Otherwise it takes the
+// original of the latest shortened list that it publishes, whoever owns that.
 pub fn save(turn: Turn, edit tx: Tx, domain: Domain, entries: [Entry]) {
   policies = access.policies_for_staff(turn.staff)
   record = policy.format(entries)
   tx.execute("""
-    insert into {policies} (domain, record) values ({domain}, {record})
+    insert into {policies} (domain, record, original)
+    values ({domain}, {record}, (
+      select shortening.original from {access.shortenings_for_staff(turn.staff)}
+      where shortening.domain = {domain}
+        and shortening.record = {record} and shortening.original <> shortening.record
+      order by shortening.id desc limit 1))
     on conflict (domain) do update
-    set record = excluded.record, revision = excluded.revision, previous_revision = policy.revision
+    set record = excluded.record, original = excluded.original,
+      revision = excluded.revision, previous_revision = policy.revision
     where policy.record <> excluded.record
     """)
 
