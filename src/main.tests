@@ -73,7 +73,7 @@ test "only staff load and delete lists" {
     expect listed.text_at("items.0.domain") == "shop.example"
     expect listed.text_at("items.0.record") == "v=spf1 ip4:192.0.2.1 -all"
 
-    expect admin().delete("/domains/shop.example").status() == 204
+    expect admin().delete("/domains/shop.example").status() == 200
     expect admin().delete("/domains/shop.example").status() == 404
     expect ann.get("/domains").int_at("items.size") == 0
   })
@@ -142,7 +142,7 @@ test "verdicts follow the lists as they're edited, looped and deleted" {
 
     load("new.example", "-all")
     expect verdict("shop.example", "192.0.2.1") == "fail"
-    expect admin().delete("/domains/new.example").status() == 204
+    expect admin().delete("/domains/new.example").status() == 200
     expect verdict("shop.example", "192.0.2.1") == "permerror"
   })
 }
@@ -246,6 +246,78 @@ test "a retried edit keeps its warning, even if a reply is lost" {
     body = record_body("include:shop.example")
     _ = simulate(only: [:lost_reply], () => staff.put("/domains/shop.example", body))
     expect pushed_over(staff.put("/domains/shop.example", body)) == ["shop.example"]
+  })
+}
+
+// ## Broken domains
+
+fn broken(reply: Reply) -> List<Text> { json.decode<List<Text>>(reply.json_at("broken")) }
+
+fn load_customers_of_sup() {
+  load("sup.example", "ip4:192.0.2.1 -all")
+  load("shop.example", "include:sup.example -all")
+  load("top.example", "include:shop.example -all")
+  load("safe.example", "ip4:0.0.0.0/0 ip6:::/0 include:sup.example")
+  load("old.example", "include:gone.example include:sup.example -all")
+  load("empty.example", "-all")
+  load("ten.example", "{includes("empty.example", 9)} include:sup.example -all")
+}
+
+test "a mistyped include names just the domains whose senders it newly sends to a missing list" {
+  with_server(() => {
+    load_customers_of_sup()
+    terms = "ip4:192.0.2.1 include:typo.example -all"
+    warned = preview("sup.example", terms)
+    expect broken(warned) == ["shop.example", "sup.example", "top.example"]
+    expect warned.json_at("missing") == `["typo.example"]`
+      and pushed_over(warned) == ["ten.example"]
+    expect put_list("sup.example", terms).body == warned.body
+  })
+}
+
+test "a deletion names the domains that it breaks, and a first load can name its own" {
+  with_server(() => {
+    load_customers_of_sup()
+    deleted = admin().delete("/domains/sup.example")
+    expect deleted.status() == 200
+    expect deleted.body == `{"broken":["shop.example","ten.example","top.example"]}`
+    expect admin().delete("/domains/sup.example").status() == 404
+    expect broken(put_list("sup.example", "ip4:192.0.2.1 -all")).is_empty()
+    expect broken(put_list("new.example", "include:typo.example")) == ["new.example"]
+  })
+}
+
+test "one sender is enough to break a domain, but an IPv4-mapped address isn't a sender" {
+  with_server(() => {
+    load("mailer.example", "-ip6:::ffff:0:0/96 all")
+    load("shop.example", "include:mailer.example include:gone.example")
+    expect broken(put_list("mailer.example", "-ip6:::ffff:0:0/96 -ip6:::1:0:0:0 all"))
+      == ["shop.example"]
+  })
+}
+
+test "when two changes at once break a domain only together, one of them names it" {
+  with_server(() => {
+    load("one.example", "all")
+    load("two.example", "-all")
+    load("shop.example", "include:one.example include:two.example")
+
+    replies = at_once(i => {
+      if i == 0 { put_list("one.example", "-all") } else { admin().delete("/domains/two.example") }
+    })
+
+    expect replies.flat_map(reply => broken(reply)) == ["shop.example"]
+  })
+}
+
+test "a retried deletion still names the domains that it broke" {
+  with_server(() => {
+    load("sup.example", "-all")
+    load("shop.example", "include:sup.example")
+    staff = admin().with_header("idempotency-key", "k")
+    for _ in 0..2 {
+      expect broken(staff.delete("/domains/sup.example")) == ["shop.example"]
+    }
   })
 }
 

@@ -122,7 +122,7 @@ pub fn Run.load(edit self, domain: Str, record: Str) {
 }
 
 fn Run.delete(edit self, domain: Str) {
-  expect @staff.delete("/domains/{domain}").status() == if @is_loaded(domain) { 204 } else { 404 }
+  expect @staff.delete("/domains/{domain}").status() == if @is_loaded(domain) { 200 } else { 404 }
   @set(domain, none)
 }
 

@@ -82,7 +82,7 @@ def most_includes():
     """Each include is a row, and the database checks those against the record."""
     for ending in ["a", "b"]:
         assert len(load("hub.test", [f"include:{i:x}.{ending}" for i in range(4250)])["missing"]) == 4250
-    expect(204, "DELETE", "/domains/hub.test")
+    expect(200, "DELETE", "/domains/hub.test")
 
 
 def deepest_chain():
