@@ -119,11 +119,28 @@ pub fn Run.load(edit self, domain: Str, record: Str) {
   @set(domain, policy.format(policy.parse(record)))
   var effort = Effort.new()
   expect reply.json_at("pushed_over") == json.encode(impact.warnings(before, @zone(), edit effort))
+  expect reply.json_at("broken") == json.encode(newly_broken(before, @zone()))
 }
 
 fn Run.delete(edit self, domain: Str) {
-  expect @staff.delete("/domains/{domain}").status() == if @is_loaded(domain) { 200 } else { 404 }
+  reply = @staff.delete("/domains/{domain}")
+  expect reply.status() == if @is_loaded(domain) { 200 } else { 404 }
+  if not @is_loaded(domain) { return }
+
+  before = @zone()
   @set(domain, none)
+  expect reply.body == json.object().put("broken", newly_broken(before, @zone())).finish()
+}
+
+// This checks each sender of each domain, where the server surveys spans of addresses.
+fn newly_broken(before: Zone, after: Zone) -> List<Text> {
+  after.keys().filter(domain => is_broken(after, domain) and not is_broken(before, domain)).sorted()
+}
+
+fn is_broken(zone: Zone, domain: policy.Domain) -> Bool {
+  zone.has(domain)
+    and model.senders()
+      .any(sender => trace.trace(zone, domain, sender.address()).outcome.end is :missing(_))
 }
 
 fn Run.set(edit self, domain: Str, record: Text?) {
