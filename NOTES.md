@@ -8,9 +8,6 @@
   verdicts and counts.
 - **Should an edit that pushes someone over the limit be refused?** It's saved, with a warning, since
   the service holds copies of what domains have already published.
-- **Should an edit also name the domains that it breaks in other ways?** It only names those that it
-  pushes over the limit. Deleting a list, or including one that isn't loaded, gives its includers a
-  `permerror` and names none of them. A preview of such an edit only lists the `missing` include.
 - **Should a list be shortened around an include that has an error?** It's refused, even if that
   include could be kept, or earlier entries keep every address from reaching it. Otherwise a shortened
   list could give a `permerror`, now or once a kept include changes.
@@ -49,6 +46,8 @@
 6. Only staff change the lists, and no other customer sees or deletes my shortened lists.
 7. Once my shortened list is published, shortening or refreshing it follows my suppliers' current
    lists, whoever asks and whoever made it.
+8. `broken` names every domain whose senders an edit or deletion newly sends to a list that isn't
+   loaded, and no other, or else is null.
 
 ## Other rules
 - An include matches only the addresses that its list passes. An address that nothing matches is neutral.
@@ -61,6 +60,9 @@
   addresses as IPv6, so it may write out or refuse an include for their sake alone.
 - A count is null if it's over 1,000, as on a loop. In a warning, it's null over 30.
 - A warning leaves out domains that were already over the limit.
+- `broken` has the names, sorted, of the domains for which no sender's check ended at a list that isn't
+  loaded before the change, and some sender's does after it. A check that gives up at the eleventh lookup
+  doesn't count. An edited domain can be named, even on its first load, but a deleted one never is.
 - Shortening writes out the include that saves the most lookups, until the rest fit. If several would
   each be enough, it takes the one with the fewest address blocks. A list that fits keeps its includes,
   judged by the sum of what each can cost.
@@ -82,4 +84,6 @@
   get 429 `busy` after 20 s.
 - A request gets 422 `too_large`, and saves nothing, if it would read over 16 MiB of lists or take more
   work than trying 500 million entries. An edit only gets it if its new record leads to that much text.
-  If it's the warning that's too large, the edit is saved, and `pushed_over` is null.
+  A deletion never does.
+- If `pushed_over` or `broken` is too large to work out, it's null, and the change is saved all the same.
+  Each has that much work to itself, so one can be null without the other.

@@ -2,8 +2,8 @@
 
 An HTTP service that follows domains' nested lists of permitted mail senders. Staff load copies of the
 lists, as SPF records with `ip4`, `ip6`, `include` and `all`. The service explains the verdict for any
-address, warns which domains an edit pushes over the limit of ten lookups, and shortens lists that
-need too many. It keeps its data in Postgres, and makes no DNS queries.
+address, warns which domains an edit breaks or pushes over the limit of ten lookups, and shortens lists
+that need too many. It keeps its data in Postgres, and makes no DNS queries.
 
 ## Running it
 Postgres 14 or later has to be installed.
@@ -39,9 +39,9 @@ another shell, with the same `ADMIN_TOKEN`:
 |-|-|-|
 | `POST /accounts` | Staff | Adds an account with a `name`, and a `role` of `customer` or `staff` |
 | `POST /accounts/:id/token` | Staff | Issues its token, and ends the last one |
-| `PUT /domains/:domain` | Staff | Loads a `record`. Replies with the domains it `pushed_over` (null if that's too large to work out), and includes that are `missing` |
+| `PUT /domains/:domain` | Staff | Loads a `record`. Replies with the domains it `pushed_over`, those it has `broken`, and includes that are `missing` |
 | `POST /domains/:domain/preview` | Staff | Gives the same reply, and saves nothing |
-| `DELETE /domains/:domain` | Staff | Deletes the list |
+| `DELETE /domains/:domain` | Staff | Deletes the list, and replies with the domains it has `broken` |
 | `GET /domains` | Signed in | Pages through the lists |
 | `GET /domains/:domain` | Signed in | Shows one, with its `usage`: the most lookups that any address needs, and such an address. Its `original` is null unless it's a published list |
 | `GET /domains/:domain/check?ip=` | Signed in | Gives the `verdict`, its `reason`, the `lookups` and the `steps` that were tried |
@@ -50,6 +50,9 @@ another shell, with the same `ADMIN_TOKEN`:
 | `GET /shortenings/:id` | Owner or staff | Shows one, with its `usage` as of now |
 | `POST /shortenings/:id/refresh` | Owner or staff | Shortens the domain's list again, as a new one that belongs to the caller |
 | `DELETE /shortenings/:id` | Owner | Deletes it |
+
+A domain is `broken` if the change newly sends some of its senders to a list that isn't loaded. That and
+`pushed_over` are each null if they're too large to work out.
 
 A verdict is `pass`, `fail`, `softfail`, `neutral` or `permerror`. A page takes `limit`, and `after`
 from the last page's `next`. A write that's sent again with the same `idempotency-key` header gets
@@ -81,6 +84,9 @@ refused for its size.
   over, unless it's null. All the loaded lists would give the same names, as long as the two queries
   follow every include, which is only tested. An edit takes its turn before it fetches lists. A
   deletion pushes nobody over.
+- **Broken domains.** Of the lists that were fetched for an edit or a deletion, `broken` names just
+  those where some sender's check now ends at a list that isn't loaded, and none did before, unless it's
+  null. A deletion also takes its turn before it fetches lists.
 - **Shortening.** The text of a shortened list, read with the limit, gives every address the verdict
   that the original gives with no limit. No address gets an error from it, or needs more than
   `max_lookups`. That's for the lists as they stood when it was made.
@@ -110,10 +116,11 @@ The database refuses a commit, from any route or program, that would:
   separate plain receiver on drawn lists, in src/model.tests.
 - Reading a record that's spelled in some other way than the service's own, and refusing a bad one.
 - Which includes are written out, and that a list of ordinary size isn't refused as too large or too
-  long, or given a null warning.
-- That two edits at once still warn, and that an edit which races with a shortening is never missed.
+  long, or given a null `pushed_over` or `broken`. Also that `broken` is sorted.
+- That two changes at once still warn, and that an edit which races with a shortening is never missed.
 - Who may use each route, and that no reply to a customer depends on another's shortened lists. The
   exceptions are that a new id shows how many have been made, and that a published list's original is
   public.
 - Long, deep and widely shared lists on the built server, in test/largest.py. It also checks that
-  customers' large lists don't stop a supplier's edit, and that slow searches don't hold up a check.
+  customers' large lists don't stop a supplier's edit or deletion, and that slow searches don't hold up
+  a check.

@@ -66,8 +66,9 @@ fn check(_: SignedIn<Text>, edit tx: Tx, domain: Str, sender: Sender) -> Checked
 
 data Edit is Json { record: Text }
 
-// `pushed_over` is none if the lists around the edit are too large to count.
-data Impact { record: Text, missing: List<Text>, pushed_over: List<Warning>? }
+// `pushed_over` and `broken` are each none if the lists around the edit are too large to work it
+// out.
+data Impact { record: Text, missing: List<Text>, pushed_over: List<Warning>?, broken: List<Text>? }
 Impact is Json { writes_null = true }
 
 // A repeated request gets its first warnings, even if one of those lists has since been deleted.
@@ -75,6 +76,7 @@ Impact is row_ids.Searchable {
   skip record
   skip missing
   skip pushed_over
+  skip broken
 }
 
 fn preview(_: Staff<Text>, request: http.Request, domain: Str, body: Edit) -> Impact {
@@ -122,12 +124,21 @@ fn impact_of(before: Around, domain: Domain, entries: [Entry]) -> Impact {
     }
   }
 
+  claim if result.broken is some(names) {
+    before.is_whole and any edited: Zone {
+      policy.is_edit(before.zone, edited, domain, entries) and every name: Text {
+        names.has(name) == impact.is_broken(before.zone, edited, name)
+      }
+    }
+  }
+
   var after = copy before.zone, effort = Effort.new()
   after[domain] = entries
   var found = Impact {
     record: policy.format(entries),
     missing: policy.missing(after, entries),
     pushed_over: none,
+    broken: broken_by(before, after),
   }
 
   if before.is_whole {
@@ -139,7 +150,39 @@ fn impact_of(before: Around, domain: Domain, entries: [Entry]) -> Impact {
   found
 }
 
-fn delete(staff: Staff<Text>, edit tx: Tx, domain: Str) {
+// This has an allowance of its own, so that neither warning can make the other null.
+fn broken_by(before: Around, after: Zone) -> List<Text>? {
+  if not before.is_whole { return none }
+  var effort = Effort.new()
+  impact.broken(before.zone, after, edit effort) catch TooMuchWork(_) { return none }
+}
+
+data Deleted { broken: List<Text>? }
+Deleted is Json { writes_null = true }
+Deleted is row_ids.Searchable { skip broken }
+
+fn delete(staff: Staff<Text>, edit tx: Tx, domain: Str) -> Deleted {
+  claim before storage.dependents(_, _) { storage.take_turn returned _ }
+  claim before storage.try_load(_, _) { storage.take_turn returned _ }
+
+  name = wire.domain(domain)
   turn = storage.take_turn(staff, edit tx)
-  storage.delete(turn, edit tx, wire.domain(domain))
+  found = impact_of_deleting(lists_around(edit tx, name, []), name)
+  storage.delete(turn, edit tx, name)
+  found
+}
+
+fn impact_of_deleting(before: Around, domain: Domain) -> Deleted {
+  claim succeeds
+  claim if result.broken is some(names) {
+    before.is_whole and any rest: Zone {
+      not rest.has(domain)
+        and policy.differ_only_at(before.zone, rest, domain)
+        and every name: Text { names.has(name) == impact.is_broken(before.zone, rest, name) }
+    }
+  }
+
+  var after = copy before.zone
+  _ = after.swap_remove(domain)
+  Deleted { broken: broken_by(before, after) }
 }

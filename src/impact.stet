@@ -1,9 +1,9 @@
-// Which domains an edit pushes over the lookup limit.
+// Which domains a change pushes over the lookup limit, or breaks with a list that isn't loaded.
 import addr { Addr }
 import json { Json }
 import ./policy { Entry, Zone }
 import ./receiver { reading }
-import ./survey { Effort }
+import ./survey { Effort, ends_at_missing }
 import ./usage { Usage, is_over_limit }
 
 part proofs/impact
@@ -64,6 +64,30 @@ pub fn warnings(before: Zone, after: Zone, edit effort: Effort) -> List<Warning>
   found.sorted_by(warning => warning.domain[..])
 }
 
+pub spec fn is_broken(before: Zone, after: Zone, domain: Text) -> Bool {
+  after.get(domain) is some(list)
+    and ends_at_missing(after, list)
+    and not (before.get(domain) is some(earlier) and ends_at_missing(before, earlier))
+}
+
+pub fn broken(before: Zone, after: Zone, edit effort: Effort) -> List<Text> {
+  claim if succeeds {
+    every domain: Text { result.has(domain) == is_broken(before, after, domain) }
+  }
+
+  var found = List<Text>()
+  for domain, list in after {
+    if not survey.finds_missing(after, list, edit effort) { continue }
+    if before.get(domain) is some(earlier) and survey.finds_missing(before, earlier, edit effort) {
+      continue
+    }
+
+    found.push(domain)
+  }
+
+  found.sorted()
+}
+
 // An edit only fetches the lists around it. This says which those have to be, and that they give
 // the same warning as all the lists would.
 pub proof fn fetched_lists_are_enough(
@@ -101,7 +125,7 @@ pub proof fn fetched_lists_are_enough(
   }
 }
 
-// This is why a deletion needs no warning.
+// This is why a deletion's reply has no `pushed_over`.
 pub proof fn deleting_pushes_nobody_over(before: Zone, after: Zone, domain: Text) {
   require every name: Text {
     if after.has(name) { before.get(name) == after.get(name) }

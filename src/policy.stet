@@ -255,7 +255,9 @@ spec fn cidr(network: Net) -> [u8] {
 }
 
 pub spec fn is_edit(before: Zone, after: Zone, edited: Text, entries: [Entry]) -> Bool {
-  after.get(edited) is some(list)
-    and list == entries
-    and every domain: Text { domain == edited or after.get(domain) == before.get(domain) }
+  after.get(edited) is some(list) and list == entries and differ_only_at(before, after, edited)
+}
+
+pub spec fn differ_only_at(before: Zone, after: Zone, changed: Text) -> Bool {
+  every domain: Text { domain == changed or after.get(domain) == before.get(domain) }
 }

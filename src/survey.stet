@@ -3,7 +3,7 @@
 import addr { Addr }
 import ./addresses { highest, is_before, is_between, lowest, position }
 import ./policy { Entry, Zone }
-import ./receiver { Budget, End, Outcome, continued, is_sender, reading }
+import ./receiver { Budget, End, Outcome, continued, is_sender, lookup_limit, reading }
 
 // What one request may spend, in entries tried. Lists that repeat large includes could otherwise
 // take hours to survey.
@@ -128,6 +128,37 @@ pub fn peak(zone: Zone, entries: [Entry], budget: Budget, edit effort: Effort) -
   found
 }
 
+// Some sender's check ends at a list that isn't loaded. One that gives up first doesn't count.
+pub spec fn ends_at_missing(zone: Zone, entries: [Entry]) -> Bool {
+  any address: Addr {
+    is_sender(address) and reading(zone, entries, address, 10).end is :missing(_)
+  }
+}
+
+pub fn finds_missing(zone: Zone, entries: [Entry], edit effort: Effort) -> Bool {
+  claim if succeeds { result == ends_at_missing(zone, entries) }
+
+  // The includes alone usually show that there's none, and then no address has to be tried.
+  if floor(zone, entries, lookup_limit, edit effort) is not none { return false }
+
+  var span = probe(zone, entries, lowest, lookup_limit, edit effort)
+  while span.outcome.end is not :missing(_) {
+    invariant every address: Addr {
+      if is_sender(address) and position(address) <= position(span.last) {
+        span.outcome.end is :missing(_)
+          or reading(zone, entries, address, 10).end is not :missing(_)
+      }
+    }
+
+    invariant if span.outcome.end is :missing(_) { ends_at_missing(zone, entries) }
+
+    if span.last == highest { return false }
+    span = probe(zone, entries, next_sender(span.last), lookup_limit, edit effort)
+  }
+
+  true
+}
+
 // Steps over the IPv4-mapped addresses, which are ::ffff:0:0/96.
 fn next_sender(address: Addr) -> Addr {
   require address != highest
@@ -201,4 +232,64 @@ fn ceiling(zone: Zone, entries: [Entry], budget: Budget, edit effort: Effort) ->
   }
 
   Ceiling { lookups: used, lets_past: true }
+}
+
+// No address ends at a list that isn't loaded, and any that goes on from an include of this list to
+// the next entry has made at least `lookups`.
+data Floor { lookups: Int }
+
+spec fn Floor.bounds(self, found: receiver.Reading) -> Bool {
+  found.end is not :missing(_) and (found.lookups >= @lookups or not goes_past(found.end))
+}
+
+// Follows the includes without looking at any address. Returns none if one that isn't loaded might
+// be reached within `budget`.
+fn floor(zone: Zone, entries: [Entry], budget: Budget, edit effort: Effort) -> Floor? {
+  decreases budget
+  claim terminates
+  claim if succeeds and result is some(found) { 0 <= found.lookups <= budget + 1 }
+  claim if succeeds and result is some(found) {
+    every address: Addr {
+      every limit in 0..=budget { found.bounds(reading(zone, entries, address, limit)) }
+    }
+  }
+
+  effort.visit(entries)
+  var used = 0, fewest = budget + 1
+  for at, entry in entries {
+    invariant used >= 0 and 0 <= fewest <= budget + 1
+    invariant every address: Addr {
+      every limit in 0..=budget {
+        before = reading(zone, entries[..at], address, limit)
+        Floor { lookups: if before.end is :unmatched { used } else { fewest } }.bounds(before)
+      }
+    }
+
+    prove every address: Addr {
+      every limit: Int {
+        before = reading(zone, entries[..at], address, limit)
+        reading(zone, entries, address, limit)
+            == continued(zone, before, entries[at..], address, limit)
+          and reading(zone, entries[..at + 1], address, limit)
+            == continued(zone, before, [entry], address, limit)
+      }
+    } by {
+      receiver.reads_in_order(zone, entries[..at], entries[at..], address, limit)
+    }
+
+    if entry.qualifier != :pass { fewest = min(fewest, used) }
+    match entry.target {
+      :block(block) => if block.is_all() { return Floor { lookups: fewest } }
+      :include(domain) => {
+        used += 1
+        if used > budget { return Floor { lookups: fewest } }
+
+        // allow(deep-input): each level takes one lookup of the budget.
+        inner = try floor(zone, try zone.get(domain), budget - used, edit effort)
+        used += inner.lookups
+      }
+    }
+  }
+
+  Floor { lookups: min(fewest, used) }
 }

@@ -48,3 +48,25 @@ test "the count agrees with trying every sender on the model" (world: World) {
   var effort = Effort.new()
   expect peak(zone, zone["d0.test"], 50, edit effort).lookups == world.most_lookups(0, 50)
 }
+
+test "a missing list is found if a sender can skip enough lookups to reach it" {
+  (terms, is_found) = each(("ip4:10.0.0.1", false), ("-ip4:10.0.0.1", true))
+  zone = zone_of([
+    ("a.test", "include:b.test include:gone.test"),
+    ("b.test", "{terms} {"include:c.test ".repeat(9)}"[..]),
+    ("c.test", "-all"),
+  ])
+  var effort = Effort.new()
+  expect finds_missing(zone, zone["a.test"], edit effort) == is_found
+}
+
+test "a missing list that's past the limit for everyone is ruled out without trying each address" {
+  hosts = List.filled_by(200, i => "ip4:10.0.{i}.1").join(" ")
+  zone = zone_of([
+    ("a.test", "{"include:b.test ".repeat(5)} include:gone.test"[..]),
+    ("b.test", "{hosts} include:c.test ~all"[..]),
+    ("c.test", "-all"),
+  ])
+  var effort = Effort.new(2_000)
+  expect not finds_missing(zone, zone["a.test"], edit effort)
+}

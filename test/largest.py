@@ -39,6 +39,13 @@ def load(domain, terms):
     return expect(200, "PUT", f"/domains/{domain}", record(terms))
 
 
+def delete(domain):
+    """Returns the domains that it broke."""
+    reply = expect(200, "DELETE", f"/domains/{domain}")
+    expect(404, "GET", f"/domains/{domain}")
+    return reply["broken"]
+
+
 def verdict(domain, ip):
     return expect(200, "GET", f"/domains/{domain}/check?ip={ip}")["verdict"]
 
@@ -82,7 +89,7 @@ def most_includes():
     """Each include is a row, and the database checks those against the record."""
     for ending in ["a", "b"]:
         assert len(load("hub.test", [f"include:{i:x}.{ending}" for i in range(4250)])["missing"]) == 4250
-    expect(200, "DELETE", "/domains/hub.test")
+    assert delete("hub.test") == []
 
 
 def deepest_chain():
@@ -155,6 +162,8 @@ def bulky_customers():
         load(f"{name}.bulky.test", ["include:reseller.test"] + [f"include:n{i}.wide.test" for i in part])
     expect_edit_takes_effect("shared.test")
     expect_edit_takes_effect("reseller.test")
+    assert load("reseller.test", ["include:typo.test"])["broken"] is None
+    assert delete("reseller.test") is None
 
 
 def costly_customers():
@@ -166,6 +175,22 @@ def costly_customers():
         terms = [f"include:n{i}.costly.test" for i in range(4)] + ["ip4:0.0.0.0/0", "ip6:::/0"]
         load(f"{name}.costly.test", terms + ["include:burdened.test"])
     expect_edit_takes_effect("burdened.test")
+    assert load("burdened.test", ["-all"])["broken"] == []
+
+
+def costly_to_break():
+    """No sender reaches their last include, and finding that out takes all of an allowance. So
+    does counting them. This uses the lists of costly_customers."""
+    load("doomed.test", ["-all"])
+    for name in ["a", "b", "c"]:
+        terms = [f"include:n{i}.costly.test" for i in range(4)] + ["ip4:0.0.0.0/0", "ip6:::/0"]
+        load(f"{name}.doomed.test", terms + ["include:doomed.test"])
+    typo = record(["ip4:192.0.2.1", "include:typo.test"])
+    for method, path in [("POST", "/domains/doomed.test/preview"), ("PUT", "/domains/doomed.test")]:
+        reply = expect(200, method, path, typo)
+        assert reply["broken"] is None and reply["pushed_over"] is None
+    assert verdict("doomed.test", "192.0.2.1") == "pass"
+    assert delete("doomed.test") is None
 
 
 def many_customers():
@@ -183,6 +208,11 @@ def many_customers():
     assert len(expect(200, "POST", "/domains/supplier.test/preview", looped)["pushed_over"]) == CUSTOMERS + 1
     warned = load("supplier.test", hosts(3, 200) + ["include:leaf.test"])["pushed_over"]
     assert {each["domain"] for each in warned} == {f"c{i}.test" for i in range(0, CUSTOMERS, 2)}
+
+    customers = sorted(f"c{i}.test" for i in range(CUSTOMERS))
+    typo = record(hosts(3, 200) + ["include:typo.test"])
+    assert expect(200, "POST", "/domains/supplier.test/preview", typo)["broken"] == customers + ["supplier.test"]
+    assert delete("supplier.test") == customers
 
 
 def wait_until_ready():
@@ -202,7 +232,7 @@ with open("server.log", "w") as log:
         wait_until_ready()
         for case in [
             longest_record, most_blocks, most_includes, deepest_chain, greedy_customer, doubling,
-            most_text, bulky_customers, costly_customers, many_customers,
+            most_text, bulky_customers, costly_customers, costly_to_break, many_customers,
         ]:
             began = time.monotonic()
             case()
