@@ -86,7 +86,8 @@ refused for its size.
   deletion pushes nobody over.
 - **Broken domains.** Of the lists that were fetched for an edit or a deletion, `broken` names just
   those where some sender's check now ends at a list that isn't loaded, and none did before, unless it's
-  null. A deletion also takes its turn before it fetches lists.
+  null. All the loaded lists would give the same names, on the same condition as for warnings. A
+  deletion also takes its turn before it fetches lists.
 - **Shortening.** The text of a shortened list, read with the limit, gives every address the verdict
   that the original gives with no limit. No address gets an error from it, or needs more than
   `max_lookups`. That's for the lists as they stood when it was made.

@@ -1,7 +1,7 @@
 // Which domains a change pushes over the lookup limit, or breaks with a list that isn't loaded.
 import addr { Addr }
 import json { Json }
-import ./policy { Entry, Zone }
+import ./policy { Zone }
 import ./receiver { reading }
 import ./survey { Effort, ends_at_missing }
 import ./usage { Usage, is_over_limit }
@@ -88,34 +88,38 @@ pub fn broken(before: Zone, after: Zone, edit effort: Effort) -> List<Text> {
   found.sorted()
 }
 
-// An edit only fetches the lists around it. This says which those have to be, and that they give
-// the same warning as all the lists would.
+// An edit or a deletion only fetches the lists around it. This says which those have to be, and
+// that they give the same names as all the lists would.
 pub proof fn fetched_lists_are_enough(
   all: Zone,
   all_after: Zone,
   fetched: Zone,
   fetched_after: Zone,
   edited: Text,
-  entries: [Entry],
   affected: Set<Text>,
   reached: Set<Text>,
   domain: Text,
 ) {
-  require policy.is_edit(all, all_after, edited, entries)
-    and policy.is_edit(fetched, fetched_after, edited, entries)
+  require policy.differ_only_at(all, all_after, edited)
+    and policy.differ_only_at(fetched, fetched_after, edited)
+    and fetched_after.get(edited) == all_after.get(edited)
 
   // storage.dependents finds the edited domain, and each whose list includes one that it has found.
   require affected.has(edited) and policy.is_closed(all, name => not affected.has(name))
 
   // storage.load follows includes from those, and from the new entries.
   require every name in affected { reached.has(name) }
-  require policy.stays_inside(entries, name => reached.has(name))
+  require if all_after.get(edited) is some(entries) {
+    policy.stays_inside(entries, name => reached.has(name))
+  }
+
   require policy.is_closed(all, name => reached.has(name))
   require every name: Text {
     fetched.get(name) == if reached.has(name) { all.get(name) } else { none }
   }
 
   claim is_pushed_over(fetched, fetched_after, domain) == is_pushed_over(all, all_after, domain)
+  claim is_broken(fetched, fetched_after, domain) == is_broken(all, all_after, domain)
 
   if reached.has(domain) {
     stands_alike(all, fetched, name => reached.has(name), domain)

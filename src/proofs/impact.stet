@@ -1,6 +1,7 @@
 part of impact
 
-// Whether a domain is over the limit only depends on the lists that its own leads to.
+// Whether a domain is over the limit, or ends at a missing list, only depends on the lists that its
+// own leads to.
 proof fn stands_alike(zone: Zone, other: Zone, is_inside: fn(Text) -> Bool, domain: Text) {
   require is_inside(domain) and policy.is_closed(zone, is_inside)
   require every name: Text {
@@ -9,6 +10,7 @@ proof fn stands_alike(zone: Zone, other: Zone, is_inside: fn(Text) -> Bool, doma
 
   claim if zone.get(domain) is some(list) {
     is_over_limit(other, list) == is_over_limit(zone, list)
+      and ends_at_missing(other, list) == ends_at_missing(zone, list)
   }
 
   list = zone.get(domain) else return
