@@ -29,8 +29,11 @@ fn with_token(name: Str, token: Str) -> TestClient {
 
 fn admin() -> TestClient { with_token("admin", admin_token) }
 
-fn add_customer(name: Str) -> TestClient {
-  body = json.object().text("name", name).text("role", "customer").finish()
+fn add_customer(name: Str) -> TestClient { add_account(name, "customer") }
+fn add_staff(name: Str) -> TestClient { add_account(name, "staff") }
+
+fn add_account(name: Str, role: Str) -> TestClient {
+  body = json.object().text("name", name).text("role", role).finish()
   id = admin().post("/accounts", body).int_at("id")
   with_token(name, admin().post("/accounts/{id}/token", "").text_at("token"))
 }
@@ -57,6 +60,29 @@ test "only staff hand out tokens, and a new token ends the last one" {
     expect ann.post("/accounts/2/token", "").status() == 403
     expect admin().post("/accounts/2/token", "").status() == 201
     expect ann.get("/domains").status() == 401
+  })
+}
+
+test "nobody can issue a token for the admin's account" {
+  with_server(() => {
+    sam = add_staff("sam")
+    for staff in [admin(), sam] { expect staff.post("/accounts/1/token", "").status() == 409 }
+    expect add_customer("ann").post("/accounts/1/token", "").status() == 403
+    expect admin().get("/domains").status() == 200
+    expect sam.post("/accounts/3/token", "").status() == 201
+    expect sam.post("/accounts/4/token", "").status() == 404
+  })
+}
+
+test "a token that was once issued for the admin's account no longer signs in" {
+  old_rows: Sql = """
+    update account set token_hash = sha256('the second token');
+    insert into account (name, role, token_hash) values ('sam', 'staff', sha256('a token of his own'))
+    """
+  test_db.run(main, database.Migrations.steps[..10], inserts: [old_rows], () => {
+    expect with_token("former admin", "the second token").get("/domains").status() == 401
+    expect with_token("sam", "a token of his own").get("/domains").status() == 200
+    expect admin().get("/domains").status() == 200
   })
 }
 
