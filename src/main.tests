@@ -86,6 +86,37 @@ test "a token that was once issued for the admin's account no longer signs in" {
   })
 }
 
+test "once ADMIN_TOKEN changes, no earlier token acts as the admin" {
+  id = each("0", "1", "01", "+1", "2", "3")
+  is_by_admin = each(true, false)
+  with_server(() => {
+    load("shop.example", "-all")
+    sam = add_staff("sam")
+    var holders: List<TestClient> = [admin(), sam, add_customer("ann")]
+    reply = (if is_by_admin { admin() } else { sam }).post("/accounts/{id}/token", "")
+    if reply.status() == 201 { holders.push(with_token("holder", reply.text_at("token"))) }
+
+    // Only its owner can delete a shortened list.
+    path = "/shortenings/{shorten_shop(admin()).int_at("id")}"
+    Keys.put("ADMIN_TOKEN", "the admin's next token")
+    scenarios.start([])
+    for holder in holders { _ = holder.delete(path) }
+    expect with_token("admin", "the admin's next token").delete(path).status() == 204
+  })
+}
+
+test "the database refuses a token for the admin's account" {
+  with_server(() => {
+    with db.Pool = db.new_pool(), db.Db = test_db.of_scene() {
+      expect db.execute("update account set token_hash = sha256('a token')") fails error.Error {
+        ..,
+      }
+    }
+
+    expect with_token("holder", "a token").get("/domains").status() == 401
+  })
+}
+
 // ## Loading lists
 
 test "only staff load and delete lists" {
