@@ -27,8 +27,7 @@
   from one counter. They can't learn whose those are, or what's in them. Hiding the number would take
   random ids, which changes the API.
 - **How should access end?** Accounts can't be listed, removed or demoted. A new token ends the last
-  one, but any staff member can add staff, or issue a token for the admin's account, which outlasts a
-  change of `ADMIN_TOKEN`.
+  one, but any staff member can add staff.
 - **Should customers have a rate limit?** They have none, so one can keep the server busy with the
   largest lists that staff have loaded. Replies to writes that have an `idempotency-key` are kept for
   a day, and don't count toward the 1,000 shortened lists.
@@ -48,6 +47,7 @@
    lists, whoever asks and whoever made it.
 8. `broken` names every domain whose senders an edit or deletion newly sends to a list that isn't
    loaded, and no other, or else is null.
+9. Only the current `ADMIN_TOKEN` signs in as the admin.
 
 ## Other rules
 - An include matches only the addresses that its list passes. An address that nothing matches is neutral.

@@ -38,7 +38,7 @@ another shell, with the same `ADMIN_TOKEN`:
 | Route | Who | What it does |
 |-|-|-|
 | `POST /accounts` | Staff | Adds an account with a `name`, and a `role` of `customer` or `staff` |
-| `POST /accounts/:id/token` | Staff | Issues its token, and ends the last one |
+| `POST /accounts/:id/token` | Staff | Issues its token, and ends the last one. The admin's account, 1, gets 409, since only `ADMIN_TOKEN` signs in as it |
 | `PUT /domains/:domain` | Staff | Loads a `record`. Replies with the domains it `pushed_over`, those it has `broken`, and includes that are `missing` |
 | `POST /domains/:domain/preview` | Staff | Gives the same reply, and saves nothing |
 | `DELETE /domains/:domain` | Staff | Deletes the list, and replies with the domains it has `broken` |
@@ -107,6 +107,7 @@ The database refuses a commit, from any route or program, that would:
 - Leave a list's saved include links different from its record. Lists are fetched by those links.
 - Change a list and keep its revision.
 - Add a shortened list to an account that has 1,000.
+- Save a token for the admin's account.
 
 ## What's only tested
 - Staleness, which original a domain has, that shortenings start from it, and fetching the right lists.

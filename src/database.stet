@@ -120,5 +120,13 @@ pub Migrations is db.Schema {
         where policy.domain = published.domain
         """,
     ),
+    // Only ADMIN_TOKEN signs in as the admin, so that changing it ends that access.
+    db.step(
+      "admin_has_no_token",
+      """
+        update account set token_hash = null where id = 1;
+        alter table account add constraint admin_has_no_token check (id <> 1 or token_hash is null)
+        """,
+    ),
   ]
 }

@@ -109,6 +109,7 @@ test "the database refuses a token for the admin's account" {
   with_server(() => {
     with db.Pool = db.new_pool(), db.Db = test_db.of_scene() {
       expect db.execute("update account set token_hash = sha256('a token')") fails error.Error {
+        cause: :constraint("admin_has_no_token"),
         ..,
       }
     }
