@@ -1,36 +1,9 @@
 # Notes
 
 ## Open questions about the spec
-- **Which format, and which limit?** The spec names neither. Lists are written as SPF records
-  (RFC 7208), and receivers allow ten lookups, as they do there.
 - **Are `a`, `mx`, `ptr`, `exists`, `redirect` and macros wanted?** The spec speaks only of addresses
   and includes. A list that has any other term is refused, since skipping one would give wrong
   verdicts and counts.
-- **Should an edit that pushes someone over the limit be refused?** It's saved, with a warning, since
-  the service holds copies of what domains have already published.
-- **Should a list be shortened around an include that has an error?** It's refused, even if that
-  include could be kept, or earlier entries keep every address from reaching it. Otherwise a shortened
-  list could give a `permerror`, now or once a kept include changes.
-- **How many customers may one supplier have?** An edit's warning reads up to 16 MiB of lists, which
-  is 30,000 to 55,000 ordinary customers, and two lists that are built to be slow can use up its
-  effort. The edit is then saved with a null warning, which doesn't say whose lists were at fault.
-  Counting customers in batches would go further, but would hold up other edits for longer.
-- **Are lists private?** They're public in DNS, so anyone who's signed in may read and test any of
-  them. No domain is tied to an account, so a warning names domains.
-- **Does publishing a shortened list make it stale?** The domain's own list is one that it copied, but
-  it doesn't count as changed if its only change was to become the shortened one. Otherwise every
-  shortened list in use would be stale, and a supplier's later edit would go unnoticed.
-- **Is a shortened list stale when an include that it kept grows?** No, since that list wasn't copied.
-  It can still be pushed over the limit. Its `usage` shows that, and an edit's warning names the
-  domain if the shortened list has been loaded as its own.
-- **May customers learn how many shortened lists others have made?** They can today, since ids come
-  from one counter. They can't learn whose those are, or what's in them. Hiding the number would take
-  random ids, which changes the API.
-- **How should access end?** Accounts can't be listed, removed or demoted. A new token ends the last
-  one, but any staff member can add staff.
-- **Should customers have a rate limit?** They have none, so one can keep the server busy with the
-  largest lists that staff have loaded. Replies to writes that have an `idempotency-key` are kept for
-  a day, and don't count toward the 1,000 shortened lists.
 
 ## Rules that must always hold
 1. My address gets the verdict that a receiver would give: entries are tried in order, and the first
@@ -50,6 +23,28 @@
 9. Only the current `ADMIN_TOKEN` signs in as the admin.
 
 ## Other rules
+### Settled by the owner
+- Lists are written as SPF records (RFC 7208), and receivers allow ten lookups, as they do there.
+- An edit that pushes someone over the limit or breaks them is saved, with a warning, since the service
+  holds copies of what domains have already published.
+- A list isn't shortened around an include that has an error, even if that include could be kept, or
+  earlier entries keep every address from reaching it.
+- A warning reads up to 16 MiB of lists, which is 30,000 to 55,000 ordinary customers, and two lists
+  that are built to be slow can use up its effort. It's then null, and doesn't say whose lists were at
+  fault.
+- Anyone who's signed in may read and test any list, since they're public in DNS. No domain is tied to
+  an account, so a warning names domains.
+- Publishing a shortened list doesn't make it stale. The domain's own list is one that it copied, but
+  doesn't count as changed if its only change was to become the shortened one.
+- A shortened list isn't stale when an include that it kept grows. It can still be pushed over the
+  limit. Its `usage` shows that, and an edit's warning names the domain if it has been published.
+- Ids come from one counter, so customers can learn how many shortened lists others have made.
+- Accounts can't be listed, removed or demoted. A new token ends the last one, and any staff member can
+  add staff.
+- Customers have no rate limit. Replies to writes that have an `idempotency-key` are kept for a day, and
+  don't count toward the 1,000 shortened lists.
+
+### The rest
 - An include matches only the addresses that its list passes. An address that nothing matches is neutral.
 - An include of a list that isn't loaded costs a lookup, and is a `permerror` for the addresses that
   reach it. Later includes aren't reached, so a count can rise once it's loaded.
