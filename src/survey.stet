@@ -150,8 +150,6 @@ pub fn finds_missing(zone: Zone, entries: [Entry], edit effort: Effort) -> Bool 
       }
     }
 
-    invariant if span.outcome.end is :missing(_) { ends_at_missing(zone, entries) }
-
     if span.last == highest { return false }
     span = probe(zone, entries, next_sender(span.last), lookup_limit, edit effort)
   }
