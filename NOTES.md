@@ -1,25 +1,24 @@
 # Notes
 
 ## Open questions about the spec
-- **Are `a`, `mx`, `ptr`, `exists`, `redirect` and macros wanted?** The spec speaks only of addresses
-  and includes. A list that has any other term is refused, since skipping one would give wrong
-  verdicts and counts.
+None.
 
 ## Rules that must always hold
 1. My address gets the verdict that a receiver would give: entries are tried in order, and the first
-   match decides.
-2. Lookups are counted exactly. Every include that's reached costs one, even a repeat, and the
-   eleventh is an error.
-3. An edit's warning names every domain that it pushes over the limit, and no other, or else is null.
-   Other domains' lists that include mine never keep my edit from being saved.
+   match decides. A `redirect` is tried last, and its target's verdict becomes mine.
+2. Lookups are counted exactly. Every `include`, `a`, `mx` and `redirect` that's reached costs one, even
+   a repeat, and the eleventh is an error.
+3. The warning for an edit to a list or a host names every domain that it pushes over the limit, and no
+   other, or else is null. Other domains' lists that lead to mine never keep my edit from being saved.
 4. My shortened list fits the limit, and gives every address the verdict that my original would give
    with no limit.
-5. My shortened list is marked stale once any list that it copied has changed, and stays so.
-6. Only staff change the lists, and no other customer sees or deletes my shortened lists.
+5. My shortened list is marked stale once any list or host that it copied has changed, and stays so.
+   No other host makes it stale.
+6. Only staff change lists and hosts, and no other customer sees or deletes my shortened lists.
 7. Once my shortened list is published, shortening or refreshing it follows my suppliers' current
    lists, whoever asks and whoever made it.
-8. `broken` names every domain whose senders an edit or deletion newly sends to a list that isn't
-   loaded, and no other, or else is null.
+8. `broken` names every domain whose senders an edit or deletion newly sends to a list or a host that
+   isn't loaded, and no other, or else is null.
 9. Only the current `ADMIN_TOKEN` signs in as the admin.
 
 ## Other rules
@@ -43,29 +42,49 @@
   add staff.
 - Customers have no rate limit. Replies to writes that have an `idempotency-key` are kept for a day, and
   don't count toward the 1,000 shortened lists.
+- A host has up to 500 addresses, none IPv4-mapped, and up to 10 mail hosts. Both are saved sorted,
+  without repeats, and loading an equal host isn't a change. A name's host and its list are separate.
+- An `a` or an `mx` is one step and one lookup, however many mail hosts there are. If its host, or for
+  `mx` any of that one's mail hosts, isn't loaded, every sender who reaches it gets `permerror`. A loaded
+  host with no addresses just doesn't match.
+- A `redirect` is saved last, and is ignored if the list has `all`. A second one, or a qualifier on one,
+  gets 400. Missing targets, loops, counts and warnings work as for includes.
+- What's said here of shortening an include goes for `a`, `mx` and `redirect` too. An ignored redirect is
+  dropped. A shortened list copies the hosts that its written-out terms lead to at any depth, which for
+  `mx` means the named host and its mail hosts. Terms that it kept copy nothing.
 
 ### The rest
 - An include matches only the addresses that its list passes. An address that nothing matches is neutral.
 - An include of a list that isn't loaded costs a lookup, and is a `permerror` for the addresses that
   reach it. Later includes aren't reached, so a count can rise once it's loaded.
-- Lists may be loaded in any order, may loop, and may be deleted while others include them.
+- Lists and hosts may be loaded in any order, and may be deleted while others name them. Lists may loop.
+- A host's addresses are sorted by number, with IPv4 first. Repeats count toward its limits as they're sent.
+- An `a` or an `mx` is saved without `/32` or `//128`, and with a name only if it was written with one.
+- If several mail hosts match, or several are missing, a reason names the first in sorted order.
+- A modifier is a name, `=` and any value, where the name is a letter and then letters, digits, `-`, `_` or
+  `.`. One with a qualifier gets 400.
+- A record in quoted pieces gets 400 if it has anything but spaces around them, or nothing between two.
+  A backslash escapes nothing.
 - Domains and records are saved in one spelling. Loading an equal list again isn't a change, but
   editing a list and putting it back is.
 - ::ffff:192.0.2.1 is checked and counted as 192.0.2.1. Shortening also keeps what a list says of such
   addresses as IPv6, so it may write out or refuse an include for their sake alone.
 - A count is null if it's over 1,000, as on a loop. In a warning, it's null over 30.
 - A warning leaves out domains that were already over the limit.
-- `broken` has the names, sorted, of the domains for which no sender's check ended at a list that isn't
-  loaded before the change, and some sender's does after it. A check that gives up at the eleventh lookup
-  doesn't count. An edited domain can be named, even on its first load, but a deleted one never is.
+- `broken` has the names, sorted, of the domains for which no sender's check ended at a list or a host
+  that isn't loaded before the change, and some sender's does after it. A check that gives up at the
+  eleventh lookup doesn't count. An edited domain can be named, even on its first load, but one whose list
+  is deleted never is.
 - Shortening writes out the include that saves the most lookups, until the rest fit. If several would
   each be enough, it takes the one with the fewest address blocks. A list that fits keeps its includes,
   judged by the sum of what each can cost.
 - If that record would be too long, it keeps the includes that save the most text instead, judged
   without regard to blocks that they share. If that's too long as well, it gets 422 `too_long`.
 - Shortening drops repeated blocks, and entries after `all`.
-- Shortening gets 409 if an include can reach a list that isn't loaded, loops, or needs over 1,000
-  lookups by itself.
+- A redirect is written out as the blocks that get each of its target's verdicts, and then the `all` that
+  its target ends in, if there is one.
+- Shortening gets 409 if a term can reach a list or a host that isn't loaded (`missing_list`,
+  `missing_host`), or if it loops or needs over 1,000 lookups by itself (`endless_include`).
 - A shortened list is only a proposal. The domain's list changes when staff load it.
 - A load that changes a domain's list, or is its first, publishes if the new record equals that of one
   of the domain's saved shortened lists, whoever owns it, and differs from that one's original. If
@@ -77,8 +96,8 @@
 - A record has at most 60,000 bytes, and an account keeps at most 1,000 shortened lists.
 - Each server works on four pages of shortened lists at once, and two for one account. Others wait, and
   get 429 `busy` after 20 s.
-- A request gets 422 `too_large`, and saves nothing, if it would read over 16 MiB of lists or take more
-  work than trying 500 million entries. An edit only gets it if its new record leads to that much text.
-  A deletion never does.
+- A request gets 422 `too_large`, and saves nothing, if it would read over 16 MiB of lists, or as much
+  of hosts, or take more work than trying 500 million entries. An edit only gets it if its new record
+  leads to that much text. A deletion or a change to a host never does.
 - If `pushed_over` or `broken` is too large to work out, it's null, and the change is saved all the same.
   Each has that much work to itself, so one can be null without the other.
