@@ -160,6 +160,18 @@ test "a list that can't be traced or published is refused" {
   })
 }
 
+fn put_record(record: Str) -> Reply {
+  admin().put("/domains/shop.example", json.object().put("record", record).finish())
+}
+
+test "a record can be loaded as DNS tools print it" {
+  with_server(() => {
+    printed = `"v=spf1 ip4:192.0." "2.1 exp=why.%{d} -all"`
+    expect put_record(printed).text_at("record") == "v=spf1 ip4:192.0.2.1 -all"
+    expect put_record(`"v=spf1 -all`).status() == 400
+  })
+}
+
 // ## Testing addresses
 
 fn verdict(domain: Str, ip: Str) -> Text {

@@ -131,6 +131,7 @@ pub fn missing(zone: Zone, entries: [Entry]) -> List<Text> {
 
 pub table Flaw | message: Literal {
   no_version   | "a record has to begin with v=spf1"
+  bad_quotes   | "a record's quoted pieces have to be closed, with just spaces between them"
   bad_network  | "a term has a malformed address or prefix length"
   bad_domain   | "an include has a malformed domain"
   unsupported  | "only ip4, ip6, include and all can be traced"
@@ -140,6 +141,30 @@ pub data BadRecord { flaw: Flaw, term: Text }
 
 const version: Str = "v=spf1"
 
+// DNS tools print a record in quoted pieces, which may split it anywhere. Any other is left as it
+// is.
+pub fn unquote(record: Str) -> Text {
+  parts = record.split('"').list()
+  if parts.size % 2 == 0 {
+    fail BadRecord { flaw: :bad_quotes, term: "\"{parts[parts.size - 1]}" }
+  }
+
+  if not parts[0].is_blank() { return record }
+
+  var joined = ""
+  for at in 1..parts.size by 2 {
+    (piece, gap) = (parts[at], parts[at + 1])
+    is_last = at + 2 == parts.size
+    if not gap.is_blank() or (gap.is_empty() and not is_last) {
+      fail BadRecord { flaw: :bad_quotes, term: "\"{piece}\"{gap}" }
+    }
+
+    joined.add(piece)
+  }
+
+  joined
+}
+
 pub fn parse(record: Str) -> List<Entry> {
   claim every entries: List<Entry> {
     if spells(record, entries) { succeeds and result == entries }
@@ -148,7 +173,27 @@ pub fn parse(record: Str) -> List<Entry> {
   terms = record.words().list()
   first = terms.first() else ""
   if not first.equals_no_case_ascii(version) { fail BadRecord { flaw: :no_version, term: first } }
-  terms[1..].map(term => parse_entry(term))
+
+  var entries = List<Entry>()
+  entries.reserve(terms.size - 1)
+  for term in terms[1..] {
+    if not is_dropped(term) { entries.push(parse_entry(term)) }
+  }
+
+  entries
+}
+
+const modifier_characters =
+  ascii_set_where(c => c.is_letter() or c.is_digit() or c is '-' | '_' | '.')
+
+// A modifier is written name=value (RFC 7208, section 4.6.1). Only `redirect` can change a verdict.
+fn is_dropped(term: Str) -> Bool {
+  (name, value) = term.cut('=')
+  value is not none
+    and name.get(0) is some(first)
+    and first.is_letter()
+    and name.bytes.all(byte => modifier_characters.has(byte))
+    and not name.equals_no_case_ascii("redirect")
 }
 
 fn parse_entry(term: Str) -> Entry {

@@ -41,8 +41,35 @@ test "a malformed term is refused, and named" {
     ("redirect=mail.example", Flaw.unsupported),
     ("all:x", Flaw.unsupported),
     ("--all", Flaw.unsupported),
+    ("-exp=why.example", Flaw.unsupported),
+    ("=x", Flaw.unsupported),
+    ("1x=y", Flaw.unsupported),
+    ("exists:x=y.example", Flaw.unsupported),
+    ("include:x=y.example", Flaw.bad_domain),
   )
   expect refusal("v=spf1 {term} -all") == BadRecord { flaw, term }
+}
+
+test "a modifier is dropped, whatever its value" {
+  term = each(`exp=why.%{d}`, "EXP=", "x-1._y=a=b:c/d", "all=x", `note="x"`)
+  expect format(parse(unquote("v=spf1 {term} ip4:192.0.2.1 {term}"))) == "v=spf1 ip4:192.0.2.1"
+}
+
+test "quoted pieces are joined with nothing added" {
+  expect unquote(` "v=spf1 ip4:192.0."  "" "2.1 " "-all" `) == "v=spf1 ip4:192.0.2.1 -all"
+  expect unquote(`"v=spf1"`) == "v=spf1" and unquote("v=spf1 -all") == "v=spf1 -all"
+}
+
+test "quotes have to be closed, with just spaces between the pieces" {
+  record = each(
+    `"v=spf1 -all`,
+    `"v=spf1 " "-all`,
+    `v=spf1 exp=why.example"`,
+    `"v=spf1 " -all`,
+    `"v=spf1 " a "-all"`,
+    `"v=spf1 ""-all"`,
+  )
+  expect unquote(record) fails BadRecord { flaw: :bad_quotes, .. }
 }
 
 test "a list reads back from its text" (networks: List<(Qualifier, Addr, u8)>) {
@@ -56,6 +83,7 @@ test "a list reads back from its text" (networks: List<(Qualifier, Addr, u8)>) {
 }
 
 test "any text is either read or refused" (text: Text) {
-  entries = parse("v=spf1 {text}") catch BadRecord(_) { return }
+  record = each("v=spf1 {text}", "\"v=spf1 {text}\"")
+  entries = parse(unquote(record)) catch BadRecord(_) { return }
   expect parse(format(entries)) == entries
 }
