@@ -81,7 +81,8 @@ pub fn policies_for_staff(staff: Staff<Text>) -> sql.Writable<Policies, sql.Ever
   Policies.whole().for_staff(staff)
 }
 
-// Which lists each list includes, so that a query can follow them in either direction.
+// Which lists each list includes or redirects to, so that a query can follow them in either
+// direction.
 pub type Includes {}
 pub data IncludeRow is Row { domain: Text, included: Text }
 

@@ -128,5 +128,19 @@ pub Migrations is db.Schema {
         alter table account add constraint admin_has_no_token check (id <> 1 or token_hash is null)
         """,
     ),
+    // A redirect has a link too. An older build can't read a record that has one.
+    db_rules.drop("links_match_record").block_rollback(),
+    db_rules.always(
+      "links_match_includes_and_redirect",
+      "policy",
+      """
+        array(select included from policy_include where domain = policy.domain order by 1)
+          = array(
+            select distinct split_part(replace(term, '=', ':'), ':', 2)
+            from unnest(string_to_array(regexp_replace(policy.record, ' [-~?]?all.*', ''), ' ')) as term
+            where term like '%include:%' or term like 'redirect=%'
+            order by 1)
+        """,
+    ),
   ]
 }

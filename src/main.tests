@@ -153,7 +153,7 @@ test "a list that can't be traced or published is refused" {
     refused = put_list("shop.example", "mx -all")
     expect refused.status() == 400 and refused.text_at("term") == "mx"
     expect refused.text_at("code") == "bad_record"
-    expect refused.text_at("error") == "only ip4, ip6, include and all can be traced"
+    expect refused.text_at("error") == "only ip4, ip6, include, redirect and all can be traced"
     expect put_list("shop.example", "ip4:192.0.2.1 ".repeat(4300)).text_at("code") == "too_long"
     expect put_list("no-dot", "-all").status() == 404
     expect admin().get("/domains").int_at("items.size") == 0
@@ -176,6 +176,10 @@ test "a record can be loaded as DNS tools print it" {
 
 fn verdict(domain: Str, ip: Str) -> Text {
   admin().get("/domains/{domain}/check?ip={ip}").text_at("verdict")
+}
+
+fn outcome(checked: Reply) -> (Text, Int) {
+  (checked.text_at("verdict"), checked.int_at("lookups"))
 }
 
 test "a customer gets a verdict and its explanation" {
@@ -342,6 +346,22 @@ test "a mistyped include names just the domains whose senders it newly sends to 
     expect warned.json_at("missing") == `["typo.example"]`
       and pushed_over(warned) == ["ten.example"]
     expect put_list("sup.example", terms).body == warned.body
+  })
+}
+
+test "a redirect that's missing or loops is warned of, unless the list has all" {
+  with_server(() => {
+    check = "/domains/brand.example/check?ip=192.0.2.1"
+    expect put_list("brand.example", "redirect=gone.example -all").json_at("missing") == "[]"
+    expect outcome(admin().get(check)) == ("fail", 0)
+
+    mistyped = put_list("brand.example", "redirect=gone.example")
+    expect mistyped.json_at("missing") == `["gone.example"]`
+      and broken(mistyped) == ["brand.example"]
+    expect outcome(admin().get(check)) == ("permerror", 1)
+
+    expect pushed_over(put_list("brand.example", "redirect=brand.example")) == ["brand.example"]
+    expect outcome(admin().get(check)) == ("permerror", 11)
   })
 }
 
@@ -666,6 +686,7 @@ test "the database refuses links that don't match the record" {
   statement: sql.Statement = each(
     "delete from policy_include",
     "insert into policy_include values ('shop.example', 'unused.example')",
+    "insert into policy (domain, record) values ('new.example', 'v=spf1 redirect=shop.example')",
     "update policy_include set included = 'other.example'",
     "update policy set record = 'v=spf1 include:other.example', revision = revision + 1",
     "insert into policy (domain, record) values ('new.example', 'v=spf1 ~include:shop.example')",

@@ -26,7 +26,8 @@ pub table Qualifier | sign: Str {
   neutral           | "?"
 }
 
-pub type Target = block(Block) | include(Domain)
+// A redirect is kept as the list's last entry, with no sign. So after an `all`, it's never tried.
+pub type Target = block(Block) | include(Domain) | redirect(Domain)
 pub data Entry { qualifier: Qualifier, target: Target }
 
 // The lists that are loaded, by domain.
@@ -39,12 +40,12 @@ pub fn tried(entries: [Entry]) -> [Entry] {
   entries[..at + 1]
 }
 
-// An include of the domain comes before any `all`.
+// An include of the domain, or a redirect to it, comes before any `all`.
 pub spec fn refers_to(entries: [Entry], domain: Text) -> Bool {
   entry = entries.first() else return false
   match entry.target {
     :block(block) => not block.is_all() and refers_to(entries[1..], domain)
-    :include(other) => other == domain or refers_to(entries[1..], domain)
+    :include(other) | :redirect(other) => other == domain or refers_to(entries[1..], domain)
   }
 }
 
@@ -73,7 +74,7 @@ pub fn included(entries: [Entry]) -> Set<Text> {
 
     match entry.target {
       :block(block) => if block.is_all() { break }
-      :include(domain) => domains.add(domain)
+      :include(domain) | :redirect(domain) => domains.add(domain)
     }
   }
 
@@ -133,8 +134,9 @@ pub table Flaw | message: Literal {
   no_version   | "a record has to begin with v=spf1"
   bad_quotes   | "a record's quoted pieces have to be closed, with just spaces between them"
   bad_network  | "a term has a malformed address or prefix length"
-  bad_domain   | "an include has a malformed domain"
-  unsupported  | "only ip4, ip6, include and all can be traced"
+  bad_domain   | "a term has a malformed domain"
+  bad_redirect | "a record can have one redirect, with no qualifier"
+  unsupported  | "only ip4, ip6, include, redirect and all can be traced"
 }
 
 pub data BadRecord { flaw: Flaw, term: Text }
@@ -167,19 +169,29 @@ pub fn unquote(record: Str) -> Text {
 
 pub fn parse(record: Str) -> List<Entry> {
   claim every entries: List<Entry> {
-    if spells(record, entries) { succeeds and result == entries }
+    if spells(record, entries) and is_in_order(entries) { succeeds and result == entries }
   }
 
   terms = record.words().list()
   first = terms.first() else ""
   if not first.equals_no_case_ascii(version) { fail BadRecord { flaw: :no_version, term: first } }
 
-  var entries = List<Entry>()
+  var entries = List<Entry>(), redirect: Entry? = none
   entries.reserve(terms.size - 1)
   for term in terms[1..] {
-    if not is_dropped(term) { entries.push(parse_entry(term)) }
+    if is_dropped(term) { continue }
+
+    entry = parse_entry(term)
+    if entry.target is not :redirect(_) {
+      entries.push(entry)
+    } else if redirect is none and term[0].is_letter() {
+      redirect = entry
+    } else {
+      fail BadRecord { flaw: :bad_redirect, term }
+    }
   }
 
+  if redirect is some(last) { entries.push(last) }
   entries
 }
 
@@ -202,6 +214,11 @@ fn parse_entry(term: Str) -> Entry {
   }
 
   (qualifier, rest) = cut_qualifier(term)
+  if rest.cut('=') is (modifier, some(text)) and modifier.equals_no_case_ascii("redirect") {
+    domain = read_domain(text) else fail BadRecord { flaw: :bad_domain, term }
+    return Entry { qualifier, target: :redirect(domain) }
+  }
+
   (name, value) = rest.cut(':')
   prove every entry: Entry {
     if term == spelling(entry) {
@@ -254,13 +271,24 @@ pub fn format(entries: [Entry]) -> Text {
 }
 
 // Lists are saved and published as text, so what's proved of their entries has to survive that.
-pub proof fn record_reads_back(entries: [Entry]) { claim parse(format(entries)) == entries }
+pub proof fn record_reads_back(entries: [Entry]) {
+  require is_in_order(entries)
+  claim parse(format(entries)) == entries
+}
+
+// Only the last entry may be a redirect, and then it has no sign.
+pub spec fn is_in_order(entries: [Entry]) -> Bool {
+  every i, entry in entries {
+    if entry.target is :redirect(_) { i == entries.size - 1 and entry.qualifier == :pass }
+  }
+}
 
 pub fn Entry.term(self) -> Text {
   claim result == spelling(self)
 
   match @target {
     :include(domain) => "{@qualifier.sign}include:{domain}"
+    :redirect(domain) => "{@qualifier.sign}redirect={domain}"
     :block(block) => {
       network = block.network else return "{@qualifier.sign}all"
       kind = if block.first is :v4(_) { "ip4" } else { "ip6" }
@@ -284,6 +312,7 @@ pub spec fn spelling(entry: Entry) -> [u8] { entry.qualifier.sign + mechanism(en
 spec fn mechanism(target: Target) -> [u8] {
   match target {
     :include(domain) => "include:" + domain
+    :redirect(domain) => "redirect=" + domain
     :block(block) => {
       network = block.network else return "all"
       (if network.first is :v4(_) { "ip4:" } else { "ip6:" }) + cidr(network)

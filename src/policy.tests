@@ -38,7 +38,11 @@ test "a malformed term is refused, and named" {
     (`include:%{i}.example`, Flaw.bad_domain),
     ("mx", Flaw.unsupported),
     ("a:mail.example", Flaw.unsupported),
-    ("redirect=mail.example", Flaw.unsupported),
+    ("redirect:mail.example", Flaw.unsupported),
+    ("redirect=", Flaw.bad_domain),
+    (`redirect=%{d}.example`, Flaw.bad_domain),
+    ("-redirect=mail.example", Flaw.bad_redirect),
+    ("+redirect=mail.example", Flaw.bad_redirect),
     ("all:x", Flaw.unsupported),
     ("--all", Flaw.unsupported),
     ("-exp=why.example", Flaw.unsupported),
@@ -48,6 +52,13 @@ test "a malformed term is refused, and named" {
     ("include:x=y.example", Flaw.bad_domain),
   )
   expect refusal("v=spf1 {term} -all") == BadRecord { flaw, term }
+}
+
+test "a record's one redirect is saved last" {
+  expect format(parse("v=spf1 Redirect=Mail.Example. ip4:192.0.2.1 -all"))
+    == "v=spf1 ip4:192.0.2.1 -all redirect=mail.example"
+  expect refusal("v=spf1 redirect=a.example -all redirect=a.example")
+    == BadRecord { flaw: :bad_redirect, term: "redirect=a.example" }
 }
 
 test "a modifier is dropped, whatever its value" {

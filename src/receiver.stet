@@ -53,6 +53,15 @@ pub spec fn reading(zone: Zone, entries: [Entry], address: Addr, budget: Int) ->
         :matched(_) | :unmatched => reading(zone, entries[1..], address, budget - used).after(used)
       }
     }
+    :redirect(domain) => {
+      if budget <= 0 { return Reading { end: :gave_up, lookups: 1 } }
+      list = zone.get(domain) else return Reading { end: :missing(domain), lookups: 1 }
+      inner = reading(zone, list, address, budget - 1).after(1)
+      if inner.end is not :unmatched { return inner }
+
+      // In a record, no entries are left.
+      reading(zone, entries[1..], address, budget - inner.lookups).after(inner.lookups)
+    }
   }
 }
 
@@ -125,7 +134,7 @@ pub proof fn reads_only_inside(
 
       reads_only_inside(zone, other, is_inside, entries[1..], address, budget)
     }
-    :include(name) => {
+    :include(name) | :redirect(name) => {
       prove policy.refers_to(entries, name)
 
       if budget > 0 and zone.get(name) is some(list) {
@@ -143,11 +152,12 @@ pub spec fn Outcome.equals(self, expected: Reading) -> Bool {
   @end == expected.end and @lookups == expected.lookups
 }
 
-// What an include comes to, given how its list ended. Only a pass there is a match, and anything
-// else that isn't an error sends the receiver on to the next entry.
-pub fn include_end(qualifier: Qualifier, take inner: End) -> End {
+// What an include or a redirect comes to, given how its list ended. For an include, only a pass
+// there is a match, and anything else that isn't an error sends the receiver on to the next entry.
+pub fn end_of(entry: Entry, take inner: End) -> End {
+  if entry.target is :redirect(_) { return inner }
   match inner {
-    :matched(:pass) => :matched(qualifier)
+    :matched(:pass) => :matched(entry.qualifier)
     :matched(_) | :unmatched => :unmatched
     :missing(_) | :gave_up => inner
   }

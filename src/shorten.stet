@@ -100,7 +100,7 @@ pub fn shorten(
 
     // This is why `sources` can leave out the lists that aren't loaded.
     invariant every entry in written_out {
-      entry.target is :include(_) and has_no_error(zone, entry)
+      entry.target is not :block(_) and has_no_error(zone, entry)
     }
 
     invariant every later: Zone {
@@ -164,7 +164,7 @@ pub proof fn publishing_is_harmless(
   }
 
   entry = entries.first() else return
-  :include(name) = entry.target else {
+  :include(name) | :redirect(name) = entry.target else {
     publishing_is_harmless(zone, published, domain, short, entries[1..], address, limit)
     return
   }
@@ -270,7 +270,7 @@ fn without_repeats(entries: [Entry]) -> List<Entry> {
 // A list that isn't loaded can be left out, since no address reaches it from these includes.
 fn sources(zone: Zone, written_out: [Entry]) -> List<Text> {
   proved require every entry in written_out {
-    entry.target is :include(_) and has_no_error(zone, entry)
+    entry.target is not :block(_) and has_no_error(zone, entry)
   }
 
   claim every later: Zone {

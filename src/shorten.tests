@@ -29,6 +29,14 @@ test "repeated blocks, and entries after all, are dropped" {
     == "-ip4:10.0.0.1 ~all"
 }
 
+test "a redirect is kept or written out as an include is, and dropped if it's ignored" {
+  expect shortened("redirect=tiny.test include:deep.test", 1)
+    == "ip4:10.0.0.1 ip4:10.1.0.0/16 ip4:10.3.0.0/16 ip4:10.5.0.0/16 redirect=tiny.test"
+  expect shortened("redirect=tiny.test include:deep.test", 3)
+    == "include:deep.test ip4:10.0.0.1 -all"
+  expect shortened("redirect=absent.test ~all", 10) == "~all"
+}
+
 test "a shortened list, read from its text, agrees with the model that has no limit" (
   world: World,
   allowance: Allowance,

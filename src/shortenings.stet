@@ -173,7 +173,7 @@ fn refusal(why: Unwritable) -> error.Error {
     )
     :endless(domain) => wire.naming(
       error.conflict(
-        "an include loops, or needs over {counting_limit} lookups",
+        "an include or a redirect loops, or needs over {counting_limit} lookups",
         code: "endless_include",
       ),
       "domain",

@@ -63,7 +63,7 @@ pub fn probe(
           return Span { outcome, last: addresses.earlier(last, block.last) }
         }
       }
-      :include(domain) => {
+      :include(domain) | :redirect(domain) => {
         used += 1
         if used > budget {
           return Span { outcome: Outcome { end: :gave_up, lookups: used }, last }
@@ -76,7 +76,7 @@ pub fn probe(
         inner = probe(zone, list, address, budget - used, edit effort)
         used += inner.outcome.lookups
         last = addresses.earlier(last, inner.last)
-        end = receiver.include_end(entry.qualifier, inner.outcome.end)
+        end = receiver.end_of(entry, inner.outcome.end)
         if end is not :unmatched {
           return Span { outcome: Outcome { end, lookups: used }, last }
         }
@@ -216,7 +216,7 @@ fn ceiling(zone: Zone, entries: [Entry], budget: Budget, edit effort: Effort) ->
     if entry.qualifier != :pass { lets_past = true }
     match entry.target {
       :block(block) => if block.is_all() { return Ceiling { lookups: used, lets_past } }
-      :include(domain) => {
+      :include(domain) | :redirect(domain) => {
         used += 1
         if used > budget { return none }
         list = zone.get(domain) else return Ceiling { lookups: used, lets_past }
@@ -225,6 +225,7 @@ fn ceiling(zone: Zone, entries: [Entry], budget: Budget, edit effort: Effort) ->
         inner = try ceiling(zone, list, budget - used, edit effort)
         used += inner.lookups
         if not inner.lets_past { return Ceiling { lookups: used, lets_past } }
+        if entry.target is :redirect(_) { lets_past = true }
       }
     }
   }
@@ -278,13 +279,14 @@ fn floor(zone: Zone, entries: [Entry], budget: Budget, edit effort: Effort) -> F
     if entry.qualifier != :pass { fewest = min(fewest, used) }
     match entry.target {
       :block(block) => if block.is_all() { return Floor { lookups: fewest } }
-      :include(domain) => {
+      :include(domain) | :redirect(domain) => {
         used += 1
         if used > budget { return Floor { lookups: fewest } }
 
         // allow(deep-input): each level takes one lookup of the budget.
         inner = try floor(zone, try zone.get(domain), budget - used, edit effort)
         used += inner.lookups
+        if entry.target is :redirect(_) { fewest = min(fewest, used) }
       }
     }
   }

@@ -4,12 +4,13 @@ import json { Json }
 import ./policy { Domain, Entry, Zone }
 import ./receiver { Budget, End, Outcome, lookup_limit, reading }
 
-// One entry that was tried. An include comes before the steps of its list, which are one deeper.
+// One entry that was tried. An include or a redirect comes before the steps of its list, which are
+// one deeper.
 pub data Step {
   domain: Text,
   depth: Int,
   entry: Text,
-  lookup: Int?,  // An include's place among the lookups, from 1.
+  lookup: Int?,  // Its place among the lookups, from 1, if it makes one.
   outcome: StepOutcome,
 }
 
@@ -51,7 +52,7 @@ spec fn tried(
     domain,
     depth,
     entry: policy.spelling(entry),
-    lookup: if entry.target is :include(_) { 11 - budget } else { none },
+    lookup: if entry.target is :block(_) { none } else { 11 - budget },
     outcome: match found.end {
       :matched(_) => :matched
       :unmatched => :no_match
@@ -59,7 +60,7 @@ spec fn tried(
     },
   }
 
-  inside: [Tried] = if entry.target is :include(name)
+  inside: [Tried] = if entry.target is :include(name) | :redirect(name)
       and budget > 0
       and zone.get(name) is some(list) {
     tried(zone, name, list, address, budget - 1, depth + 1)
@@ -109,7 +110,7 @@ fn follow(
     steps.push(Step { domain, depth, entry: entry.term(), lookup: none, outcome: :no_match })
     end: End = match entry.target {
       :block(block) => if block.contains(address) { :matched(entry.qualifier) } else { :unmatched }
-      :include(name) => {
+      :include(name) | :redirect(name) => {
         used += 1
         steps[place].lookup = lookup_limit - budget + used
         if used > budget {
@@ -118,7 +119,7 @@ fn follow(
           // allow(deep-input): each level takes one lookup of the budget.
           inner = follow(zone, name, list, address, budget - used, depth + 1, edit steps)
           used += inner.lookups
-          receiver.include_end(entry.qualifier, inner.end)
+          receiver.end_of(entry, inner.end)
         } else {
           :missing(name)
         }

@@ -70,6 +70,26 @@ test "a list that isn't loaded is an error once it's reached" {
     == "No list is loaded for b.test, which is reached by include:b.test in a.test."
 }
 
+test "a redirect gives its target's verdict, whatever that is" {
+  lists = [
+    ("a.test", "redirect=b.test ?ip4:10.0.0.1"),
+    ("b.test", "ip4:10.0.0.0/30 ~ip4:10.0.0.0/8"),
+  ]
+  expect verdict(lists, "10.0.0.1") == :neutral and verdict(lists, "10.0.0.2") == :pass
+  expect verdict(lists, "10.0.0.4") == :softfail and verdict(lists, "11.0.0.0") == :neutral
+  expect trace_of(lists, "10.0.0.4").reason
+    == "The address matches redirect=b.test in a.test, then ~ip4:10.0.0.0/8 in b.test."
+}
+
+test "an included list's redirect only decides for that list" {
+  lists = [
+    ("a.test", "include:b.test ~all"),
+    ("b.test", "redirect=c.test"),
+    ("c.test", "ip4:10.0.0.1 -all"),
+  ]
+  expect verdict(lists, "10.0.0.1") == :pass and verdict(lists, "10.0.0.2") == :softfail
+}
+
 test "verdicts and counts agree with the model" (world: World) {
   zone = world.zone()
   for sender in model.senders() {

@@ -1,9 +1,10 @@
-// Turns an include into entries that name its addresses directly. Copying its list's entries
-// wouldn't do, since an address that the list refuses has to go on to the includer's next entry.
+// Turns a term that needs lookups into entries that name its addresses directly. Copying an
+// included list's entries wouldn't do, since an address that it refuses has to go on to the next
+// entry.
 import addr { Addr }
 import ./addresses { Block, covers, highest, is_between, lowest, position }
 import ./policy { Domain, Entry, Qualifier, Zone }
-import ./receiver { End, counting_limit, reading }
+import ./receiver { Budget, End, counting_limit, reading }
 import ./survey { Effort }
 
 // No list of addresses can stand for an error.
@@ -17,7 +18,8 @@ pub spec fn Unwritable.is_true_of(self, zone: Zone, entry: Entry) -> Bool {
 spec fn Unwritable.explains(self, entry: Entry, end: End) -> Bool {
   match self {
     :missing(domain) => end == :missing(domain)
-    :endless(domain) => end is :gave_up and entry.target == :include(domain)
+    :endless(domain) =>
+      end is :gave_up and entry.target is :include(name) | :redirect(name) and name == domain
   }
 }
 
@@ -42,130 +44,142 @@ pub data Part { entry: Entry, lookups: Size, written: List<Entry> }
 pub spec fn Part.is_sound(self, zone: Zone) -> Bool {
   can_replace(zone, [@entry], @lookups, [@entry], counting_limit)
     and can_replace(zone, @written, 0, [@entry], counting_limit)
-    and (@lookups == 0 or @entry.target is :include(_))
+    and (@lookups == 0 or @entry.target is not :block(_))
 }
 
 pub fn part_for(zone: Zone, entry: Entry, edit effort: Effort) -> Part {
   claim if succeeds { result.entry == entry and result.is_sound(zone) }
   claim if fails Unwritable(why) { why.is_true_of(zone, entry) }
 
-  :include(domain) = entry.target else return Part { entry, lookups: 0, written: [entry] }
-  found = matches_of(zone, entry, domain, edit effort)
-  written = entries_for(found.blocks, entry.qualifier)
-  prove every address: Addr {
-    reading(zone, written, address, 0).end == end_for(found.blocks, entry.qualifier, address)
-  } by {
-    reads_blocks(zone, written, found.blocks, entry.qualifier, address)
+  :include(domain) | :redirect(domain) = entry.target
+    else return Part { entry, lookups: 0, written: [entry] }
+
+  closing = closing_qualifier(zone, [entry], counting_limit)
+  var part = part_without(closing, zone, entry, domain, edit effort)
+  if closing is some(qualifier) {
+    part.written.push(Entry { qualifier, target: :block(Block.all()) })
   }
 
-  prove every address: Addr {
-    reading(zone, [entry], address, found.lookups)
-      == reading(zone, [entry], address, counting_limit)
-  } by {
-    receiver.enough_is_enough(zone, [entry], address, counting_limit, found.lookups)
+  part
+}
+
+// The qualifier of the `all` that these entries end in, through any redirects. Naming each address
+// that gets that far would take about a hundred blocks for each IPv6 sender that doesn't.
+fn closing_qualifier(zone: Zone, entries: [Entry], budget: Budget) -> Qualifier? {
+  decreases budget
+  claim terminates
+  claim if result is not none { leaves_nobody(zone, entries) }
+
+  for at, entry in entries {
+    invariant if leaves_nobody(zone, entries[at..]) { leaves_nobody(zone, entries) }
+
+    if entry.target is :block(block) and block.is_all() { return entry.qualifier }
+    if entry.target is :redirect(domain) and budget > 0 {
+      // allow(deep-input): each level takes one lookup of the budget.
+      return closing_qualifier(zone, try zone.get(domain), budget - 1)
+    }
   }
 
-  Part { entry, lookups: found.lookups, written }
+  none
 }
 
-fn entries_for(blocks: [Block], qualifier: Qualifier) -> List<Entry> {
-  blocks.map(block => Entry { qualifier, target: :block(block) })
+spec fn leaves_nobody(zone: Zone, entries: [Entry]) -> Bool {
+  every address: Addr {
+    every limit: Int { reading(zone, entries, address, limit).end is not :unmatched }
+  }
 }
 
-spec fn end_for(blocks: [Block], qualifier: Qualifier, address: Addr) -> End {
-  if covers(blocks, address) { :matched(qualifier) } else { :unmatched }
+// An address gets no error, and ends the same way where it's written out, unless it's left to
+// `closing`.
+spec fn is_written(found: End, written: End, closing: Qualifier?) -> Bool {
+  match found {
+    :matched(qualifier) => written == if closing == qualifier { :unmatched } else { found }
+    :unmatched => written is :unmatched
+    :missing(_) | :gave_up => false
+  }
 }
 
-proof fn reads_blocks(
+// Writes out the addresses that the entry matches, apart from those that it gives `closing`.
+fn part_without(
+  closing: Qualifier?,
   zone: Zone,
-  entries: [Entry],
-  blocks: [Block],
-  qualifier: Qualifier,
-  address: Addr,
-) {
-  require entries.size == blocks.size
-  require every i in 0..blocks.size {
-    entries[i].qualifier == qualifier and entries[i].target == :block(blocks[i])
-  }
-
-  claim reading(zone, entries, address, 0).end == end_for(blocks, qualifier, address)
-
-  if blocks.size > 0 {
-    reads_blocks(zone, entries[1..], blocks[1..], qualifier, address)
-  }
-}
-
-data Matches { blocks: List<Block>, lookups: Size }
-
-// Finding a block takes about as long as trying this many entries.
-const cost_of_block = 1_000
-
-fn matches_of(zone: Zone, entry: Entry, domain: Domain, edit effort: Effort) -> Matches {
-  proved require entry.target == :include(domain)
+  entry: Entry,
+  domain: Domain,
+  edit effort: Effort,
+) -> Part {
+  proved require entry.target is :include(name) | :redirect(name) and name == domain
   claim if succeeds {
-    every address: Addr {
+    result.entry == entry and every address: Addr {
       found = reading(zone, [entry], address, counting_limit)
       found.lookups <= result.lookups
-        and found.end == end_for(result.blocks, entry.qualifier, address)
+        and is_written(found.end, reading(zone, result.written, address, 0).end, closing)
     }
   }
 
   claim if fails Unwritable(why) { why.is_true_of(zone, entry) }
 
-  // The addresses from `start` up to `at` all match, and have no blocks yet.
-  var blocks = List<Block>(), lookups: Size = 0, start = lowest, at = lowest
+  // The addresses from `start` up to `at` are all to be written with `pending`, unless that's none.
+  var written = List<Entry>(), lookups: Size = 0
+  var pending: Qualifier? = none, start = lowest, at = lowest
   loop {
     decreases position(highest) - position(at)
-    invariant position(start) <= position(at)
-    invariant every address: Addr {
-      if covers(blocks, address) { position(address) < position(start) }
-    }
-
-    invariant every address: Addr {
-      found = reading(zone, [entry], address, counting_limit)
-      if position(address) < position(at) {
-        found.lookups <= lookups
-          and found.end
-            == if position(address) < position(start) {
-              end_for(blocks, entry.qualifier, address)
-            } else {
-              :matched(entry.qualifier)
-            }
-      }
-    }
 
     span = survey.probe(zone, [entry], at, counting_limit, edit effort)
-    is_match = match span.outcome.end {
-      :matched(_) => true
-      :unmatched => false
+    wanted: Qualifier? = match span.outcome.end {
+      :matched(qualifier) if closing != qualifier => qualifier
+      :matched(_) | :unmatched => none
       :missing(name) => fail Unwritable.missing(name)
       :gave_up => fail Unwritable.endless(domain)
     }
 
     lookups = max(lookups, span.outcome.lookups)
-    if not is_match and start != at {
-      add_blocks(edit blocks, start, addresses.previous(at), edit effort)
+    if wanted != pending {
+      if pending is some(qualifier) {
+        add_blocks(edit written, qualifier, start, addresses.previous(at), edit effort)
+      }
+
+      pending = wanted
+      start = at
     }
 
     if span.last == highest {
-      if is_match { add_blocks(edit blocks, start, highest, edit effort) }
-      return Matches { blocks, lookups }
+      if pending is some(qualifier) {
+        add_blocks(edit written, qualifier, start, highest, edit effort)
+      }
+
+      return Part { entry, lookups, written }
     }
 
     at = addresses.next(span.last)
-    if not is_match { start = at }
   }
 }
 
-fn add_blocks(edit blocks: List<Block>, first: Addr, last: Addr, edit effort: Effort) {
+// Finding a block takes about as long as trying this many entries.
+const cost_of_block = 1_000
+
+fn add_blocks(
+  edit written: List<Entry>,
+  qualifier: Qualifier,
+  first: Addr,
+  last: Addr,
+  edit effort: Effort,
+) {
   require not addresses.is_before(last, first)
   claim if succeeds {
-    every address: Addr {
-      covers(blocks, address) == (covers(old blocks, address) or is_between(address, first, last))
+    every zone: Zone {
+      every address: Addr {
+        earlier = reading(zone, old written, address, 0).end
+        reading(zone, written, address, 0).end
+          == if earlier is :unmatched and is_between(address, first, last) {
+            :matched(qualifier)
+          } else {
+            earlier
+          }
+      }
     }
   }
 
-  more = addresses.blocks_between(first, last)
-  effort.spend(more.size * cost_of_block)
-  blocks.append(more)
+  blocks = addresses.blocks_between(first, last)
+  effort.spend(blocks.size * cost_of_block)
+  written.append(blocks.map(block => Entry { qualifier, target: :block(block) }))
 }

@@ -32,3 +32,21 @@ test "an include that can end in an error isn't written out" {
     ("b.test", "ip4:10.0.0.1 include:b.test"),
   ]) fails Unwritable.endless("b.test")
 }
+
+test "a redirect is written out with each verdict, and then its target's all" {
+  lists = [
+    ("b.test", "-ip4:10.0.0.1 ip4:10.0.0.0/30 redirect=c.test"),
+    ("c.test", "?ip6:2001:db8::1 ~ip4:10.0.0.9 ~all"),
+    ("d.test", "-ip4:10.0.0.1"),
+  ]
+  expect written("redirect=b.test", lists)
+    == "ip4:10.0.0.0 -ip4:10.0.0.1 ip4:10.0.0.2/31 ?ip6:2001:db8::1 ~all"
+  expect written("redirect=d.test", lists) == "-ip4:10.0.0.1"
+}
+
+test "a redirect that can end in an error isn't written out" {
+  expect written("redirect=b.test", []) fails Unwritable.missing("b.test")
+  expect written("redirect=b.test", [("b.test", "redirect=b.test")]) fails Unwritable.endless(
+    "b.test"
+  )
+}
