@@ -1,6 +1,7 @@
 // Who is calling, and which rows they may reach. A statement takes each table from one of these
 // functions, and the library adds the owner's condition, so a handler can't forget it.
 
+import addr { Addr }
 import json { Json }
 import keys
 import sql { Row }
@@ -8,6 +9,7 @@ import server/auth
 import server/http { MaybeStaff, SignedIn, Staff }
 import server/row_ids
 import server/tables
+import ./policy { Domain }
 
 // ## Callers
 
@@ -95,6 +97,21 @@ pub fn includes() -> sql.Rows<IncludeRow> { Includes.readable() }
 
 pub fn includes_for_staff(staff: Staff<Text>) -> sql.Writable<Includes, sql.Everyone> {
   Includes.whole().for_staff(staff)
+}
+
+// The copies of hosts, which are public in DNS too.
+pub type Hosts {}
+pub data HostRow is Json, Row { name: Text, addresses: List<Addr>, mx: List<Domain>, revision: Int }
+
+Hosts is tables.Unowned {
+  name = "host"
+  Public = HostRow
+}
+
+pub fn hosts() -> sql.Rows<HostRow> { Hosts.readable() }
+
+pub fn hosts_for_staff(staff: Staff<Text>) -> sql.Writable<Hosts, sql.Everyone> {
+  Hosts.whole().for_staff(staff)
 }
 
 pub type Shortenings {}

@@ -142,5 +142,22 @@ pub Migrations is db.Schema {
             order by 1)
         """,
     ),
+    // A mail host needn't be loaded, so `mx` has no foreign key.
+    db.step(
+      "create_host",
+      """
+        create sequence host_revision;
+        create table host (
+          name text primary key,
+          addresses text[] not null,
+          mx text[] not null,
+          revision bigint not null default nextval('host_revision'))
+        """,
+    ),
+    db_rules.on_update(
+      "changed_host_has_new_revision",
+      "host",
+      "(new.addresses = old.addresses and new.mx = old.mx) or new.revision > old.revision",
+    ),
   ]
 }

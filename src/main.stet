@@ -12,6 +12,7 @@ import ./access { Role }
 import ./accounts
 import ./database
 import ./domains
+import ./hosts
 import ./shortenings
 import ./wire
 
@@ -23,6 +24,7 @@ fn add_routes(edit router: http.Router<Text>) {
   // Room to read and count the most lists that storage.load and survey.Effort allow.
   router.with(http.Options { cpu: cpu_limit, memory: 1 << 30 }, group => {
     domains.add_routes(edit group)
+    hosts.add_routes(edit group)
     shortenings.add_routes(edit group)
   })
 

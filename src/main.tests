@@ -172,6 +172,89 @@ test "a record can be loaded as DNS tools print it" {
   })
 }
 
+// ## Loading hosts
+
+fn host_body(addresses: [Str], mx: [Str] = []) -> Text {
+  json.object().put("addresses", addresses).put("mx", mx).finish()
+}
+
+fn put_host(name: Str, addresses: [Str], mx: [Str] = []) -> Reply {
+  admin().put("/hosts/{name}", host_body(addresses, mx))
+}
+
+fn load_host(name: Str, addresses: [Str], mx: [Str] = []) {
+  expect put_host(name, addresses, mx).status() == 200
+}
+
+test "only staff load and delete hosts, and a name's host is apart from its list" {
+  with_server(() => {
+    ann = add_customer("ann")
+    load("shop.example", "-all")
+    expect ann.get("/hosts/shop.example").status() == 404
+    load_host("Shop.Example.", ["192.0.2.10"])
+    expect admin().put("/hosts/bare.example", `{}`).status() == 200
+    expect ann.put("/hosts/shop.example", `{}`).status() == 403
+    expect ann.delete("/hosts/shop.example").status() == 403
+
+    first = ann.get("/hosts?limit=1")
+    expect first.json_at("items") == `[{"name":"bare.example","addresses":[],"mx":[],"revision":2}]`
+    expect ann.get("/hosts?after={first.text_at("next")}").json_at("items.0")
+      == ann.get("/hosts/shop.example").body
+    expect ann.get("/domains/bare.example").status() == 404
+
+    expect admin().delete("/hosts/shop.example").status() == 204
+    expect admin().delete("/hosts/shop.example").status() == 404
+    expect ann.get("/hosts/shop.example").status() == 404
+    expect ann.get("/domains/shop.example").status() == 200
+  })
+}
+
+test "a host is saved sorted, without repeats, and gets a new revision only when it changes" {
+  with_server(() => {
+    listed = ["2001:DB8:0::1", "192.0.2.10", "::1", "192.0.2.9", "2001:db8::1"]
+    load_host("shop.example", listed, ["b.example", "A.Example.", "a.example"])
+    shown = admin().get("/hosts/shop.example")
+    expect shown.json_at("addresses") == `["192.0.2.9","192.0.2.10","::1","2001:db8::1"]`
+    expect shown.json_at("mx") == `["a.example","b.example"]`
+
+    load_host("shop.example", listed.reversed(), ["a.example", "b.example"])
+    expect admin().get("/hosts/shop.example").body == shown.body
+    load_host("shop.example", listed, ["a.example"])
+    expect admin().get("/hosts/shop.example").int_at("revision") > shown.int_at("revision")
+  })
+}
+
+test "a host with a bad value, or too many, is refused" {
+  with_server(() => {
+    for address in ["192.0.2.0/24", "::ffff:192.0.2.1", "::ffff:c000:201", "fe80::1%eth0", ""] {
+      expect put_host("shop.example", [address]).status() == 400
+    }
+
+    expect put_host("shop.example", [], ["no-dot"]).status() == 400
+    expect put_host("no-dot", []).status() == 404
+    for (address_count, mx_count, status) in [(501, 0, 400), (0, 11, 400), (500, 10, 200)] {
+      expect admin().get("/hosts").int_at("items.size") == 0
+      body = json.object()
+        .put("addresses", List.filled_by(address_count, i => "2001:db8::{i}"))
+        .put("mx", List.filled_by(mx_count, i => "m{i}.example"))
+      expect admin().put("/hosts/shop.example", body.finish()).status() == status
+    }
+  })
+}
+
+test "the database refuses a change to a host that keeps its revision" {
+  statement: sql.Statement = each(
+    "update host set addresses = array['192.0.2.2']",
+    "update host set mx = array['mail.example']",
+  )
+  with_server(() => {
+    load_host("shop.example", ["192.0.2.1"])
+    with db.Pool = db.new_pool(), db.Db = test_db.of_scene() {
+      expect db.execute(statement) fails error.Error { status: 500, .. }
+    }
+  })
+}
+
 // ## Testing addresses
 
 fn verdict(domain: Str, ip: Str) -> Text {
@@ -884,14 +967,23 @@ fn set_up_customer(name: Str) -> Customer {
   _ = customer.get("/domains?after={customer.get("/domains?limit=1").text_at("next")}")
   _ = admin().delete("/domains/mailer.example")
   load("mailer.example", "-all")
+  for host in ["shop.example", "mail.example", "old.example"] { load_host(host, ["192.0.2.1"]) }
+  _ = admin().delete("/hosts/old.example")
+  _ = customer.get("/hosts?after={customer.get("/hosts?limit=1").text_at("next")}")
   for _ in 0..2 { _ = shorten_shop(customer) }
   _ = customer.get("/shortenings?after={customer.get("/shortenings?limit=1").text_at("next")}")
   Customer {
     people: [customer],
     staff: [admin()],
-    staff_only: ["/accounts/*", "PUT DELETE /domains/:domain", "/domains/:domain/preview"],
+    staff_only: [
+      "/accounts/*",
+      "PUT DELETE /domains/:domain",
+      "/domains/:domain/preview",
+      "PUT DELETE /hosts/:name",
+    ],
     never_changes: [
       ([customer], "select * from policy"),
+      ([customer], "select * from host"),
       ([customer], "select id, role, token_hash::text from account"),
     ],
   }
@@ -907,6 +999,8 @@ test "each route keeps customers apart" {
       :shared("GET /domains"),
       :shared("GET /domains/:domain"),
       :shared("GET /domains/:domain/check"),
+      :shared("GET /hosts"),
+      :shared("GET /hosts/:name"),
       :shared_input("POST /domains/:domain/shortenings", "domain"),
     ],
     read_rows: test_db.rows,

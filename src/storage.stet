@@ -1,8 +1,9 @@
-// Keeps the copies of domains' lists.
+// Keeps the copies of domains' lists, and of hosts.
 import error
 import server/db { Tx }
 import server/http { Staff }
 import ./access { IncludeRow, PolicyRow, PublicPolicy }
+import ./host { Host }
 import ./policy { Domain, Entry, Zone }
 
 // The most text that one request reads into memory.
@@ -83,8 +84,8 @@ pub fn dependents(edit tx: Tx, domain: Domain) -> List<Text> {
     """)
 }
 
-// The right to change lists, which one transaction has at a time across all copies of the server.
-// What it reads after taking this stays true until it commits.
+// The right to change lists and hosts, which one transaction has at a time across all copies of the
+// server. What it reads after taking this stays true until it commits.
 pub type Turn { staff: Staff<Text> }
 
 pub fn take_turn(staff: Staff<Text>, edit tx: Tx) -> Turn {
@@ -119,4 +120,20 @@ pub fn save(turn: Turn, edit tx: Tx, domain: Domain, entries: [Entry]) {
 // Fails the transaction with 404 if the domain has no list.
 pub fn delete(turn: Turn, edit tx: Tx, domain: Domain) {
   tx.must_change("delete from {access.policies_for_staff(turn.staff)} where domain = {domain}")
+}
+
+// A host keeps its revision if it's loaded again unchanged.
+pub fn save_host(turn: Turn, edit tx: Tx, name: Domain, new: Host) {
+  tx.execute("""
+    insert into {access.hosts_for_staff(turn.staff)} (name, addresses, mx)
+    values ({name}, {new.addresses}::text[], {new.mx}::text[])
+    on conflict (name) do update
+    set addresses = excluded.addresses, mx = excluded.mx, revision = excluded.revision
+    where (host.addresses, host.mx) <> (excluded.addresses, excluded.mx)
+    """)
+}
+
+// Fails the transaction with 404 if there's no such host.
+pub fn delete_host(turn: Turn, edit tx: Tx, name: Domain) {
+  tx.must_change("delete from {access.hosts_for_staff(turn.staff)} where name = {name}")
 }
