@@ -41,7 +41,9 @@ fn show(_: SignedIn<Text>, request: http.Request, domain: Str) -> Summary {
   request.compute(() => Summary {
     list: Flat(saved.list),
     original: saved.original,
-    usage: wire.with_effort(effort => usage.measure(zone, entries, counting_limit, edit effort)),
+    usage: wire.with_effort(
+      effort => usage.measure(zone, name, entries, counting_limit, edit effort)
+    ),
     missing: policy.missing(zone, entries),
   })
 }

@@ -18,15 +18,15 @@ pub Warning is Json { writes_null = true }
 
 pub spec fn is_pushed_over(before: Zone, after: Zone, domain: Text) -> Bool {
   after.get(domain) is some(list)
-    and is_over_limit(after, list)
-    and not (before.get(domain) is some(earlier) and is_over_limit(before, earlier))
+    and is_over_limit(after, domain, list)
+    and not (before.get(domain) is some(earlier) and is_over_limit(before, domain, earlier))
 }
 
 spec fn Warning.has_exact_counts(self, before: Zone, after: Zone) -> Bool {
   after.get(@domain) is some(list)
-    and @after.is_exact(after, list, 30)
+    and @after.is_exact(after, @domain, list, 30)
     and match before.get(@domain) {
-      some(earlier) => @before is some(counted) and counted.is_exact(before, earlier, 30)
+      some(earlier) => @before is some(counted) and counted.is_exact(before, @domain, earlier, 30)
       none => @before is none
     }
 }
@@ -47,11 +47,11 @@ pub fn warnings(before: Zone, after: Zone, edit effort: Effort) -> List<Warning>
     // The prover can find this, but only by its longer search.
     invariant every warning in found { warning.has_exact_counts(before, after) }
 
-    now = usage.measure(after, list, counting_limit, edit effort)
+    now = usage.measure(after, domain, list, counting_limit, edit effort)
     if not now.is_over_limit { continue }
 
     earlier: Usage? = if before.get(domain) is some(old_list) {
-      usage.measure(before, old_list, counting_limit, edit effort)
+      usage.measure(before, domain, old_list, counting_limit, edit effort)
     } else {
       none
     }
@@ -66,8 +66,8 @@ pub fn warnings(before: Zone, after: Zone, edit effort: Effort) -> List<Warning>
 
 pub spec fn is_broken(before: Zone, after: Zone, domain: Text) -> Bool {
   after.get(domain) is some(list)
-    and ends_at_missing(after, list)
-    and not (before.get(domain) is some(earlier) and ends_at_missing(before, earlier))
+    and ends_at_missing(after, domain, list)
+    and not (before.get(domain) is some(earlier) and ends_at_missing(before, domain, earlier))
 }
 
 pub fn broken(before: Zone, after: Zone, edit effort: Effort) -> List<Text> {
@@ -77,8 +77,9 @@ pub fn broken(before: Zone, after: Zone, edit effort: Effort) -> List<Text> {
 
   var found = List<Text>()
   for domain, list in after {
-    if not survey.finds_missing(after, list, edit effort) { continue }
-    if before.get(domain) is some(earlier) and survey.finds_missing(before, earlier, edit effort) {
+    if not survey.finds_missing(after, domain, list, edit effort) { continue }
+    if before.get(domain) is some(earlier)
+        and survey.finds_missing(before, domain, earlier, edit effort) {
       continue
     }
 
@@ -139,10 +140,10 @@ pub proof fn deleting_pushes_nobody_over(before: Zone, after: Zone, domain: Text
 
   list = after.get(domain) else return
   prove every address: Addr {
-    if reading(after, list, address, 10).end is :gave_up {
-      reading(before, list, address, 10).end is :gave_up
+    if reading(after, domain, list, address, 10).end is :gave_up {
+      reading(before, domain, list, address, 10).end is :gave_up
     }
   } by {
-    receiver.reads_only_inside(after, before, _ => true, list, address, 10)
+    receiver.reads_only_inside(after, before, _ => true, domain, list, address, 10)
   }
 }

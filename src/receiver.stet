@@ -27,7 +27,14 @@ pub spec fn Reading.after(self, earlier_lookups: Int) -> Reading {
   Reading { end: @end, lookups: earlier_lookups + @lookups }
 }
 
-pub spec fn reading(zone: Zone, entries: [Entry], address: Addr, budget: Int) -> Reading {
+// `domain` is the one whose list the entries are written in.
+pub spec fn reading(
+  zone: Zone,
+  domain: Text,
+  entries: [Entry],
+  address: Addr,
+  budget: Int,
+) -> Reading {
   decreases (max(budget, 0), entries.size)
   claim result.lookups >= 0
   claim if budget >= 0 { (result.end is :gave_up) == (result.lookups > budget) }
@@ -40,27 +47,28 @@ pub spec fn reading(zone: Zone, entries: [Entry], address: Addr, budget: Int) ->
         return Reading { end: :matched(entry.qualifier), lookups: 0 }
       }
 
-      reading(zone, entries[1..], address, budget)
+      reading(zone, domain, entries[1..], address, budget)
     }
-    :include(domain) => {
+    :include(name) => {
       if budget <= 0 { return Reading { end: :gave_up, lookups: 1 } }
-      list = zone.get(domain) else return Reading { end: :missing(domain), lookups: 1 }
-      inner = reading(zone, list, address, budget - 1)
+      list = zone.get(name) else return Reading { end: :missing(name), lookups: 1 }
+      inner = reading(zone, name, list, address, budget - 1)
       used = 1 + inner.lookups
       match inner.end {
         :matched(:pass) => Reading { end: :matched(entry.qualifier), lookups: used }
         :missing(_) | :gave_up => Reading { end: inner.end, lookups: used }
-        :matched(_) | :unmatched => reading(zone, entries[1..], address, budget - used).after(used)
+        :matched(_) | :unmatched =>
+          reading(zone, domain, entries[1..], address, budget - used).after(used)
       }
     }
-    :redirect(domain) => {
+    :redirect(name) => {
       if budget <= 0 { return Reading { end: :gave_up, lookups: 1 } }
-      list = zone.get(domain) else return Reading { end: :missing(domain), lookups: 1 }
-      inner = reading(zone, list, address, budget - 1).after(1)
+      list = zone.get(name) else return Reading { end: :missing(name), lookups: 1 }
+      inner = reading(zone, name, list, address, budget - 1).after(1)
       if inner.end is not :unmatched { return inner }
 
       // In a record, no entries are left.
-      reading(zone, entries[1..], address, budget - inner.lookups).after(inner.lookups)
+      reading(zone, domain, entries[1..], address, budget - inner.lookups).after(inner.lookups)
     }
   }
 }
@@ -68,38 +76,48 @@ pub spec fn reading(zone: Zone, entries: [Entry], address: Addr, budget: Int) ->
 // A receiver only goes on to the later entries if none of the earlier ones decides.
 pub proof fn reads_in_order(
   zone: Zone,
+  domain: Text,
   earlier: [Entry],
   later: [Entry],
   address: Addr,
   budget: Int,
 ) {
-  claim reading(zone, earlier + later, address, budget)
-    == continued(zone, reading(zone, earlier, address, budget), later, address, budget)
+  claim reading(zone, domain, earlier + later, address, budget) == continued(
+    zone,
+    domain,
+    reading(zone, domain, earlier, address, budget),
+    later,
+    address,
+    budget,
+  )
 }
 
 pub spec fn continued(
   zone: Zone,
+  domain: Text,
   so_far: Reading,
   later: [Entry],
   address: Addr,
   budget: Int,
 ) -> Reading {
   if so_far.end is not :unmatched { return so_far }
-  reading(zone, later, address, budget - so_far.lookups).after(so_far.lookups)
+  reading(zone, domain, later, address, budget - so_far.lookups).after(so_far.lookups)
 }
 
 // A receiver that finishes would read the same with any other budget that's enough. So "with no
 // limit" means with any budget that it doesn't run out of.
 pub proof fn enough_is_enough(
   zone: Zone,
+  domain: Text,
   entries: [Entry],
   address: Addr,
   budget: Int,
   other: Int,
 ) {
-  claim if reading(zone, entries, address, budget).end is not :gave_up
-      and other >= reading(zone, entries, address, budget).lookups {
-    reading(zone, entries, address, other) == reading(zone, entries, address, budget)
+  claim if reading(zone, domain, entries, address, budget).end is not :gave_up
+      and other >= reading(zone, domain, entries, address, budget).lookups {
+    reading(zone, domain, entries, address, other)
+      == reading(zone, domain, entries, address, budget)
   }
 }
 
@@ -109,38 +127,40 @@ pub proof fn reads_only_inside(
   zone: Zone,
   other: Zone,
   is_inside: fn(Text) -> Bool,
+  domain: Text,
   entries: [Entry],
   address: Addr,
   budget: Int,
 ) {
   require policy.is_closed(zone, is_inside) and policy.stays_inside(entries, is_inside)
-  require every domain: Text {
-    if is_inside(domain) and zone.has(domain) { other.get(domain) == zone.get(domain) }
+  require every name: Text {
+    if is_inside(name) and zone.has(name) { other.get(name) == zone.get(name) }
   }
 
   decreases (max(budget, 0), entries.size)
-  claim reading(other, entries, address, budget) == reading(zone, entries, address, budget)
-    or (reading(zone, entries, address, budget).end is :missing(domain)
-      and is_inside(domain)
-      and other.has(domain)
-      and not zone.has(domain))
+  claim reading(other, domain, entries, address, budget)
+      == reading(zone, domain, entries, address, budget)
+    or (reading(zone, domain, entries, address, budget).end is :missing(name)
+      and is_inside(name)
+      and other.has(name)
+      and not zone.has(name))
 
   entry = entries.first() else return
   match entry.target {
     :block(block) => if not block.is_all() {
-      prove every domain: Text {
-        if policy.refers_to(entries[1..], domain) { policy.refers_to(entries, domain) }
+      prove every name: Text {
+        if policy.refers_to(entries[1..], name) { policy.refers_to(entries, name) }
       }
 
-      reads_only_inside(zone, other, is_inside, entries[1..], address, budget)
+      reads_only_inside(zone, other, is_inside, domain, entries[1..], address, budget)
     }
     :include(name) | :redirect(name) => {
       prove policy.refers_to(entries, name)
 
       if budget > 0 and zone.get(name) is some(list) {
-        used = 1 + reading(zone, list, address, budget - 1).lookups
-        reads_only_inside(zone, other, is_inside, list, address, budget - 1)
-        reads_only_inside(zone, other, is_inside, entries[1..], address, budget - used)
+        used = 1 + reading(zone, name, list, address, budget - 1).lookups
+        reads_only_inside(zone, other, is_inside, name, list, address, budget - 1)
+        reads_only_inside(zone, other, is_inside, domain, entries[1..], address, budget - used)
       }
     }
   }

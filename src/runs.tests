@@ -164,7 +164,7 @@ pub fn Run.expect_same_list(self, domain: policy.Domain) {
 
   expect json.decode<Text?>(shown.json_at("original")) == @originals.get(domain)
   expect shown.json_at("usage")
-    == json.encode(usage.measure(zone, zone[domain], 1_000, edit effort))
+    == json.encode(usage.measure(zone, domain, zone[domain], 1_000, edit effort))
   expect shown.json_at("missing")
     == json.encode(@reached_from([domain]).filter(other => not @is_loaded(other)))
 
@@ -228,7 +228,7 @@ fn Run.expect_proposal(edit self, reply: Reply, domain: Str, allowance: Allowanc
 
   var zone = @zone(), effort = Effort.new()
   zone[domain] = policy.parse(original)
-  found = shorten.shorten(zone, zone[domain], allowance, edit effort) catch Unwritable(_) {
+  found = shorten.shorten(zone, domain, zone[domain], allowance, edit effort) catch Unwritable(_) {
     expect reply.status() == 409
     return
   }

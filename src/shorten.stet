@@ -19,29 +19,35 @@ pub type Aim = fewest_copies | shortest_text
 pub data Shortened { entries: List<Entry>, written_out: List<Entry>, copied: List<Text> }
 
 // A receiver, with its limit, ends where it would on the original with no limit.
-pub spec fn keeps_verdicts(zone: Zone, short: [Entry], original: [Entry]) -> Bool {
+pub spec fn keeps_verdicts(zone: Zone, domain: Text, short: [Entry], original: [Entry]) -> Bool {
   every address: Addr {
     every limit: Int {
-      unlimited = reading(zone, original, address, limit).end
+      unlimited = reading(zone, domain, original, address, limit).end
       if unlimited is not :gave_up or limit >= original.size * counting_limit {
-        reading(zone, short, address, 10).end == unlimited
+        reading(zone, domain, short, address, 10).end == unlimited
       }
     }
   }
 }
 
 // No sender gets an error, or needs more lookups than were asked for.
-pub spec fn fits(zone: Zone, short: [Entry], allowance: Int) -> Bool {
+pub spec fn fits(zone: Zone, domain: Text, short: [Entry], allowance: Int) -> Bool {
   every address: Addr {
-    found = reading(zone, short, address, 10)
+    found = reading(zone, domain, short, address, 10)
     found.end is :matched(_) | :unmatched and found.lookups <= allowance
   }
 }
 
 // It stays right until a list that it copied changes, whatever else is loaded, edited or deleted.
-pub spec fn depends_only_on(copied: [Text], zone: Zone, short: [Entry], original: [Entry]) -> Bool {
+pub spec fn depends_only_on(
+  copied: [Text],
+  zone: Zone,
+  domain: Text,
+  short: [Entry],
+  original: [Entry],
+) -> Bool {
   every later: Zone {
-    if are_unchanged(copied, zone, later) { is_faithful(later, short, original) }
+    if are_unchanged(copied, zone, later) { is_faithful(later, domain, short, original) }
   }
 }
 
@@ -50,15 +56,22 @@ pub spec fn are_unchanged(domains: [Text], zone: Zone, later: Zone) -> Bool {
 }
 
 // Wherever a receiver finishes the original, it ends the same way on `short`, and no later.
-pub spec fn is_faithful(zone: Zone, short: [Entry], original: [Entry]) -> Bool {
+pub spec fn is_faithful(zone: Zone, domain: Text, short: [Entry], original: [Entry]) -> Bool {
   every address: Addr {
-    every limit: Int { keeps_up(zone, short, original, address, limit) }
+    every limit: Int { keeps_up(zone, domain, short, original, address, limit) }
   }
 }
 
-spec fn keeps_up(zone: Zone, short: [Entry], original: [Entry], address: Addr, limit: Int) -> Bool {
-  found = reading(zone, short, address, limit)
-  expected = reading(zone, original, address, limit)
+spec fn keeps_up(
+  zone: Zone,
+  domain: Text,
+  short: [Entry],
+  original: [Entry],
+  address: Addr,
+  limit: Int,
+) -> Bool {
+  found = reading(zone, domain, short, address, limit)
+  expected = reading(zone, domain, original, address, limit)
   limit < 0
     or expected.end is :gave_up
     or (found.end == expected.end and found.lookups <= expected.lookups)
@@ -66,46 +79,56 @@ spec fn keeps_up(zone: Zone, short: [Entry], original: [Entry], address: Addr, l
 
 pub fn shorten(
   zone: Zone,
+  domain: Text,
   original: [Entry],
   allowance: Allowance,
   edit effort: Effort,
   aim: Aim = :fewest_copies,
 ) -> Shortened fails Unwritable | TooMuchWork {
-  claim if succeeds { keeps_verdicts(zone, result.entries, original) }
-  claim if succeeds { fits(zone, result.entries, allowance) }
+  claim if succeeds { keeps_verdicts(zone, domain, result.entries, original) }
+  claim if succeeds { fits(zone, domain, result.entries, allowance) }
   claim if succeeds {
-    depends_only_on(result.copied, zone, result.entries, original)
+    depends_only_on(result.copied, zone, domain, result.entries, original)
   }
 
   // It comes to an end, and unless the effort runs out, only refuses a list for a true reason.
   claim terminates
   claim if fails Unwritable(why) {
-    any entry in policy.tried(original) { why.is_true_of(zone, entry) }
+    any entry in policy.tried(original) { why.is_true_of(zone, domain, entry) }
   }
 
   entries = policy.tried(original)
   var parts = List<Part>()
   for at, entry in entries {
     invariant parts.size == at
-    invariant every i in 0..at { parts[i].entry == entries[i] and parts[i].is_sound(zone) }
+    invariant every i in 0..at {
+      parts[i].entry == entries[i] and parts[i].is_sound(zone, domain)
+    }
 
-    parts.push(write_out.part_for(zone, entry, edit effort))
+    parts.push(write_out.part_for(zone, domain, entry, edit effort))
   }
 
   costs = choose(parts, allowance, aim)
   var joined = List<Entry>(), written_out = List<Entry>()
   for at, part in parts {
     // What's joined so far does the job of the entries so far, for what their parts cost.
-    invariant can_replace(zone, joined, costs[..at].sum(), entries[..at], at * counting_limit)
+    invariant can_replace(
+      zone,
+      domain,
+      joined,
+      costs[..at].sum(),
+      entries[..at],
+      at * counting_limit,
+    )
 
     // This is why `sources` can leave out the lists that aren't loaded.
     invariant every entry in written_out {
-      entry.target is not :block(_) and has_no_error(zone, entry)
+      entry.target is not :block(_) and has_no_error(zone, domain, entry)
     }
 
     invariant every later: Zone {
-      if (every entry in written_out { reads_alike(zone, later, entry) }) {
-        is_faithful(later, joined, entries[..at])
+      if (every entry in written_out { reads_alike(zone, later, domain, entry) }) {
+        is_faithful(later, domain, joined, entries[..at])
       }
     }
 
@@ -114,6 +137,7 @@ pub fn shorten(
     piece: List<Entry> = if is_kept { [part.entry] } else { part.written }
     proof joins(
       zone,
+      domain,
       joined,
       costs[..at].sum(),
       entries[..at],
@@ -122,22 +146,29 @@ pub fn shorten(
       costs[at],
       part.entry,
     )
-    proof extends_faithfully(zone, joined, entries[..at], piece, part)
+    proof extends_faithfully(zone, domain, joined, entries[..at], piece, part)
     joined.append(piece)
   }
 
   short = without_repeats(joined)
   prove every address: Addr {
-    reading(zone, original, address, entries.size * counting_limit)
-      == reading(zone, entries, address, entries.size * counting_limit)
+    reading(zone, domain, original, address, entries.size * counting_limit)
+      == reading(zone, domain, entries, address, entries.size * counting_limit)
   } by {
-    ends_at_all(zone, original, address, entries.size * counting_limit)
+    ends_at_all(zone, domain, original, address, entries.size * counting_limit)
   }
 
-  proof holds_at_any_limit(zone, short, costs.sum(), original, entries.size * counting_limit)
-  copied = sources(zone, written_out)
+  proof holds_at_any_limit(
+    zone,
+    domain,
+    short,
+    costs.sum(),
+    original,
+    entries.size * counting_limit,
+  )
+  copied = sources(zone, domain, written_out)
   prove every later: Zone {
-    if are_unchanged(copied, zone, later) { is_faithful(later, short, original) }
+    if are_unchanged(copied, zone, later) { is_faithful(later, domain, short, original) }
   }
 
   Shortened { entries: short, written_out, copied }
@@ -150,32 +181,33 @@ pub proof fn publishing_is_harmless(
   published: Zone,
   domain: Text,
   short: [Entry],
+  asked: Text,
   entries: [Entry],
   address: Addr,
   limit: Int,
 ) {
-  require zone.get(domain) is some(original) and is_faithful(zone, short, original)
+  require zone.get(domain) is some(original) and is_faithful(zone, domain, short, original)
   require policy.is_edit(zone, published, domain, short)
   decreases (max(limit, 0), entries.size)
-  claim if limit >= 0 and reading(zone, entries, address, limit).end is not :gave_up {
-    found = reading(published, entries, address, limit)
-    expected = reading(zone, entries, address, limit)
+  claim if limit >= 0 and reading(zone, asked, entries, address, limit).end is not :gave_up {
+    found = reading(published, asked, entries, address, limit)
+    expected = reading(zone, asked, entries, address, limit)
     found.end == expected.end and found.lookups <= expected.lookups
   }
 
   entry = entries.first() else return
   :include(name) | :redirect(name) = entry.target else {
-    publishing_is_harmless(zone, published, domain, short, entries[1..], address, limit)
+    publishing_is_harmless(zone, published, domain, short, asked, entries[1..], address, limit)
     return
   }
 
   if limit > 0 and zone.get(name) is some(before) and published.get(name) is some(after) {
-    publishing_is_harmless(zone, published, domain, short, after, address, limit - 1)
-    prove keeps_up(zone, after, before, address, limit - 1)
-    left = limit - 1 - reading(zone, before, address, limit - 1).lookups
-    more_left = limit - 1 - reading(published, after, address, limit - 1).lookups
-    publishing_is_harmless(zone, published, domain, short, entries[1..], address, left)
-    receiver.enough_is_enough(published, entries[1..], address, left, more_left)
+    publishing_is_harmless(zone, published, domain, short, name, after, address, limit - 1)
+    prove keeps_up(zone, name, after, before, address, limit - 1)
+    left = limit - 1 - reading(zone, name, before, address, limit - 1).lookups
+    more_left = limit - 1 - reading(published, name, after, address, limit - 1).lookups
+    publishing_is_harmless(zone, published, domain, short, asked, entries[1..], address, left)
+    receiver.enough_is_enough(published, asked, entries[1..], address, left, more_left)
   }
 }
 
@@ -268,26 +300,26 @@ fn without_repeats(entries: [Entry]) -> List<Entry> {
 }
 
 // A list that isn't loaded can be left out, since no address reaches it from these includes.
-fn sources(zone: Zone, written_out: [Entry]) -> List<Text> {
+fn sources(zone: Zone, domain: Text, written_out: [Entry]) -> List<Text> {
   proved require every entry in written_out {
-    entry.target is not :block(_) and has_no_error(zone, entry)
+    entry.target is not :block(_) and has_no_error(zone, domain, entry)
   }
 
   claim every later: Zone {
     if are_unchanged(result, zone, later) {
-      every entry in written_out { reads_alike(zone, later, entry) }
+      every entry in written_out { reads_alike(zone, later, domain, entry) }
     }
   }
 
   reached = policy.reachable(zone, policy.included(written_out))
-  copied = reached.keys().filter(domain => zone.has(domain))
+  copied = reached.keys().filter(name => zone.has(name))
   prove every later: Zone {
     every i in 0..written_out.size {
-      if are_unchanged(copied, zone, later) { reads_alike(zone, later, written_out[i]) }
+      if are_unchanged(copied, zone, later) { reads_alike(zone, later, domain, written_out[i]) }
     }
   } by {
     refers_to_each(written_out, i)
-    depends_on_reached(zone, later, reached, written_out[i])
+    depends_on_reached(zone, later, reached, domain, written_out[i])
   }
 
   copied

@@ -12,7 +12,7 @@ const suppliers: List<(Str, Str)> = [
 fn shortened(terms: Str, allowance: Allowance) -> Text {
   var effort = Effort.new()
   original = policy.parse("v=spf1 {terms}")
-  found = shorten(zone_of(suppliers), original, allowance, edit effort)
+  found = shorten(zone_of(suppliers), "a.test", original, allowance, edit effort)
   policy.format(found.entries).trim_prefix("v=spf1 ")
 }
 
@@ -42,7 +42,13 @@ test "a shortened list, read from its text, agrees with the model that has no li
   allowance: Allowance,
 ) {
   var zone = world.zone(), effort = Effort.new()
-  found = shorten(zone, zone["d0.test"], allowance, edit effort) catch write_out.Unwritable(_) {
+  found = shorten(
+    zone,
+    "d0.test",
+    zone["d0.test"],
+    allowance,
+    edit effort,
+  ) catch write_out.Unwritable(_) {
     expect world.has_include_with_error(0)
     return
   }
@@ -66,7 +72,13 @@ test "an edit to a list that wasn't copied leaves the shortened list right" (
 ) {
   zone = world.zone()
   var effort = Effort.new()
-  found = shorten(zone, zone["d0.test"], allowance, edit effort) catch write_out.Unwritable(_) {
+  found = shorten(
+    zone,
+    "d0.test",
+    zone["d0.test"],
+    allowance,
+    edit effort,
+  ) catch write_out.Unwritable(_) {
     return
   }
 
@@ -77,7 +89,14 @@ test "an edit to a list that wasn't copied leaves the shortened list right" (
     edited.lists[name] = terms
     edited_zone = edited.zone()
     for sender in model.senders() {
-      span = survey.probe(edited_zone, found.entries, sender.address(), model.no_limit, edit effort)
+      span = survey.probe(
+        edited_zone,
+        "d0.test",
+        found.entries,
+        sender.address(),
+        model.no_limit,
+        edit effort,
+      )
       expect verdict_of(span.outcome.end).name == edited.answer(0, sender, model.no_limit).verdict
     }
   }

@@ -106,9 +106,9 @@ fn proposal_for(loaded: Loaded, domain: Domain, max_lookups: Allowance) -> Propo
   // These are about the text that's saved and published, and the names that are watched.
   claim if succeeds {
     short = policy.parse(result.record)
-    shorten.keeps_verdicts(loaded.zone, short, loaded.zone[domain])
-      and shorten.fits(loaded.zone, short, max_lookups)
-      and shorten.depends_only_on(result.copied, loaded.zone, short, loaded.zone[domain])
+    shorten.keeps_verdicts(loaded.zone, domain, short, loaded.zone[domain])
+      and shorten.fits(loaded.zone, domain, short, max_lookups)
+      and shorten.depends_only_on(result.copied, loaded.zone, domain, short, loaded.zone[domain])
   }
 
   claim if succeeds {
@@ -128,7 +128,13 @@ fn proposal_for(loaded: Loaded, domain: Domain, max_lookups: Allowance) -> Propo
 
   original = loaded.zone[domain]
   found = wire.with_effort(effort => {
-    shorten_to_publish(loaded.zone, original, max_lookups, edit effort) catch Unwritable(why) {
+    shorten_to_publish(
+      loaded.zone,
+      domain,
+      original,
+      max_lookups,
+      edit effort,
+    ) catch Unwritable(why) {
       fail refusal(why)
     }
   })
@@ -149,19 +155,20 @@ fn proposal_for(loaded: Loaded, domain: Domain, max_lookups: Allowance) -> Propo
 
 fn shorten_to_publish(
   zone: Zone,
+  domain: Text,
   original: [Entry],
   allowance: Allowance,
   edit effort: Effort,
 ) -> Shortened {
   claim if succeeds {
-    shorten.keeps_verdicts(zone, result.entries, original)
-      and shorten.fits(zone, result.entries, allowance)
-      and shorten.depends_only_on(result.copied, zone, result.entries, original)
+    shorten.keeps_verdicts(zone, domain, result.entries, original)
+      and shorten.fits(zone, domain, result.entries, allowance)
+      and shorten.depends_only_on(result.copied, zone, domain, result.entries, original)
   }
 
-  usual = shorten.shorten(zone, original, allowance, edit effort)
+  usual = shorten.shorten(zone, domain, original, allowance, edit effort)
   if policy.format(usual.entries).size <= wire.max_record_bytes { return usual }
-  shorten.shorten(zone, original, allowance, edit effort, :shortest_text)
+  shorten.shorten(zone, domain, original, allowance, edit effort, :shortest_text)
 }
 
 fn refusal(why: Unwritable) -> error.Error {
@@ -226,7 +233,9 @@ fn show(user: MaybeStaff<Text>, request: http.Request, id: Int) -> Summary {
   entries = zone[shortening.domain]
   request.compute(() => Summary {
     shortening: Flat(shortening),
-    usage: wire.with_effort(effort => usage.measure(zone, entries, counting_limit, edit effort)),
+    usage: wire.with_effort(
+      effort => usage.measure(zone, shortening.domain, entries, counting_limit, edit effort)
+    ),
     missing: policy.missing(zone, entries),
   })
 }

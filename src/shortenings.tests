@@ -35,7 +35,8 @@ test "a list is only too long to shorten if every choice of includes is" (
   loaded = shop_with(suppliers)
   var effort = Effort.new()
   includes = List.filled_by(4, i => Entry { qualifier: :pass, target: :include("s{i}.test") })
-  written = includes.map(entry => write_out.part_for(loaded.zone, entry, edit effort).written)
+  written =
+    includes.map(entry => write_out.part_for(loaded.zone, "shop.test", entry, edit effort).written)
 
   var is_possible = false
   for kept in 0..16 {

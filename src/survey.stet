@@ -28,6 +28,7 @@ pub data Span { outcome: Outcome, last: Addr }
 
 pub fn probe(
   zone: Zone,
+  domain: Text,
   entries: [Entry],
   address: Addr,
   budget: Budget,
@@ -39,7 +40,7 @@ pub fn probe(
   claim if succeeds {
     every other: Addr {
       if is_between(other, address, result.last) {
-        result.outcome.equals(reading(zone, entries, other, budget))
+        result.outcome.equals(reading(zone, domain, entries, other, budget))
       }
     }
   }
@@ -49,8 +50,8 @@ pub fn probe(
   for at, entry in entries {
     invariant every other: Addr {
       if is_between(other, address, last) {
-        reading(zone, entries, other, budget)
-          == reading(zone, entries[at..], other, budget - used).after(used)
+        reading(zone, domain, entries, other, budget)
+          == reading(zone, domain, entries[at..], other, budget - used).after(used)
       }
     }
 
@@ -63,17 +64,17 @@ pub fn probe(
           return Span { outcome, last: addresses.earlier(last, block.last) }
         }
       }
-      :include(domain) | :redirect(domain) => {
+      :include(name) | :redirect(name) => {
         used += 1
         if used > budget {
           return Span { outcome: Outcome { end: :gave_up, lookups: used }, last }
         }
 
-        list = zone.get(domain)
-          else return Span { outcome: Outcome { end: :missing(domain), lookups: used }, last }
+        list = zone.get(name)
+          else return Span { outcome: Outcome { end: :missing(name), lookups: used }, last }
 
         // allow(deep-input): each level takes one lookup of the budget.
-        inner = probe(zone, list, address, budget - used, edit effort)
+        inner = probe(zone, name, list, address, budget - used, edit effort)
         used += inner.outcome.lookups
         last = addresses.earlier(last, inner.last)
         end = receiver.end_of(entry, inner.outcome.end)
@@ -91,35 +92,41 @@ pub fn probe(
 // count had to stop.
 pub data Peak { lookups: Int, address: Addr }
 
-pub fn peak(zone: Zone, entries: [Entry], budget: Budget, edit effort: Effort) -> Peak {
+pub fn peak(
+  zone: Zone,
+  domain: Text,
+  entries: [Entry],
+  budget: Budget,
+  edit effort: Effort,
+) -> Peak {
   claim if succeeds {
     is_sender(result.address)
-      and reading(zone, entries, result.address, budget).lookups == result.lookups
+      and reading(zone, domain, entries, result.address, budget).lookups == result.lookups
   }
 
   claim if succeeds {
     every address: Addr {
       if is_sender(address) {
-        reading(zone, entries, address, budget).lookups <= result.lookups
+        reading(zone, domain, entries, address, budget).lookups <= result.lookups
       }
     }
   }
 
-  var span = probe(zone, entries, lowest, budget, edit effort)
+  var span = probe(zone, domain, entries, lowest, budget, edit effort)
   var found = Peak { lookups: span.outcome.lookups, address: lowest }
   if found.lookups > budget { return found }
 
   // An address that no list names usually reaches the ceiling, so that first probe settles it.
-  most = ceiling(zone, entries, budget, edit effort)?.lookups else (budget + 1)
+  most = ceiling(zone, domain, entries, budget, edit effort)?.lookups else (budget + 1)
   while found.lookups < most and span.last != highest {
     invariant every address: Addr {
       if is_sender(address) and position(address) <= position(span.last) {
-        reading(zone, entries, address, budget).lookups <= found.lookups
+        reading(zone, domain, entries, address, budget).lookups <= found.lookups
       }
     }
 
     address = next_sender(span.last)
-    span = probe(zone, entries, address, budget, edit effort)
+    span = probe(zone, domain, entries, address, budget, edit effort)
     if span.outcome.lookups > found.lookups {
       found = Peak { lookups: span.outcome.lookups, address }
     }
@@ -129,29 +136,29 @@ pub fn peak(zone: Zone, entries: [Entry], budget: Budget, edit effort: Effort) -
 }
 
 // Some sender's check ends at a list that isn't loaded. One that gives up first doesn't count.
-pub spec fn ends_at_missing(zone: Zone, entries: [Entry]) -> Bool {
+pub spec fn ends_at_missing(zone: Zone, domain: Text, entries: [Entry]) -> Bool {
   any address: Addr {
-    is_sender(address) and reading(zone, entries, address, 10).end is :missing(_)
+    is_sender(address) and reading(zone, domain, entries, address, 10).end is :missing(_)
   }
 }
 
-pub fn finds_missing(zone: Zone, entries: [Entry], edit effort: Effort) -> Bool {
-  claim if succeeds { result == ends_at_missing(zone, entries) }
+pub fn finds_missing(zone: Zone, domain: Text, entries: [Entry], edit effort: Effort) -> Bool {
+  claim if succeeds { result == ends_at_missing(zone, domain, entries) }
 
   // The includes alone usually show that there's none, and then no address has to be tried.
-  if floor(zone, entries, lookup_limit, edit effort) is not none { return false }
+  if floor(zone, domain, entries, lookup_limit, edit effort) is not none { return false }
 
-  var span = probe(zone, entries, lowest, lookup_limit, edit effort)
+  var span = probe(zone, domain, entries, lowest, lookup_limit, edit effort)
   while span.outcome.end is not :missing(_) {
     invariant every address: Addr {
       if is_sender(address) and position(address) <= position(span.last) {
         span.outcome.end is :missing(_)
-          or reading(zone, entries, address, 10).end is not :missing(_)
+          or reading(zone, domain, entries, address, 10).end is not :missing(_)
       }
     }
 
     if span.last == highest { return false }
-    span = probe(zone, entries, next_sender(span.last), lookup_limit, edit effort)
+    span = probe(zone, domain, entries, next_sender(span.last), lookup_limit, edit effort)
   }
 
   true
@@ -180,13 +187,19 @@ spec fn Ceiling.bounds(self, found: receiver.Reading) -> Bool {
 spec fn goes_past(end: End) -> Bool { end is :unmatched | :matched(:fail | :softfail | :neutral) }
 
 // Counts the includes without looking at any address. Returns none if there are over `budget`.
-fn ceiling(zone: Zone, entries: [Entry], budget: Budget, edit effort: Effort) -> Ceiling? {
+fn ceiling(
+  zone: Zone,
+  domain: Text,
+  entries: [Entry],
+  budget: Budget,
+  edit effort: Effort,
+) -> Ceiling? {
   decreases budget
   claim terminates
   claim if succeeds and result is some(found) { found.lookups <= budget }
   claim if succeeds and result is some(found) {
     every address: Addr {
-      every limit: Int { found.bounds(reading(zone, entries, address, limit)) }
+      every limit: Int { found.bounds(reading(zone, domain, entries, address, limit)) }
     }
   }
 
@@ -195,7 +208,7 @@ fn ceiling(zone: Zone, entries: [Entry], budget: Budget, edit effort: Effort) ->
   for at, entry in entries {
     invariant every address: Addr {
       every limit: Int {
-        before = reading(zone, entries[..at], address, limit)
+        before = reading(zone, domain, entries[..at], address, limit)
         before.lookups <= used
           and (lets_past or before.end is :unmatched or not goes_past(before.end))
       }
@@ -203,26 +216,26 @@ fn ceiling(zone: Zone, entries: [Entry], budget: Budget, edit effort: Effort) ->
 
     prove every address: Addr {
       every limit: Int {
-        before = reading(zone, entries[..at], address, limit)
-        reading(zone, entries, address, limit)
-            == continued(zone, before, entries[at..], address, limit)
-          and reading(zone, entries[..at + 1], address, limit)
-            == continued(zone, before, [entry], address, limit)
+        before = reading(zone, domain, entries[..at], address, limit)
+        reading(zone, domain, entries, address, limit)
+            == continued(zone, domain, before, entries[at..], address, limit)
+          and reading(zone, domain, entries[..at + 1], address, limit)
+            == continued(zone, domain, before, [entry], address, limit)
       }
     } by {
-      receiver.reads_in_order(zone, entries[..at], entries[at..], address, limit)
+      receiver.reads_in_order(zone, domain, entries[..at], entries[at..], address, limit)
     }
 
     if entry.qualifier != :pass { lets_past = true }
     match entry.target {
       :block(block) => if block.is_all() { return Ceiling { lookups: used, lets_past } }
-      :include(domain) | :redirect(domain) => {
+      :include(name) | :redirect(name) => {
         used += 1
         if used > budget { return none }
-        list = zone.get(domain) else return Ceiling { lookups: used, lets_past }
+        list = zone.get(name) else return Ceiling { lookups: used, lets_past }
 
         // allow(deep-input): each level takes one lookup of the budget.
-        inner = try ceiling(zone, list, budget - used, edit effort)
+        inner = try ceiling(zone, name, list, budget - used, edit effort)
         used += inner.lookups
         if not inner.lets_past { return Ceiling { lookups: used, lets_past } }
         if entry.target is :redirect(_) { lets_past = true }
@@ -243,13 +256,19 @@ spec fn Floor.bounds(self, found: receiver.Reading) -> Bool {
 
 // Follows the includes without looking at any address. Returns none if one that isn't loaded might
 // be reached within `budget`.
-fn floor(zone: Zone, entries: [Entry], budget: Budget, edit effort: Effort) -> Floor? {
+fn floor(
+  zone: Zone,
+  domain: Text,
+  entries: [Entry],
+  budget: Budget,
+  edit effort: Effort,
+) -> Floor? {
   decreases budget
   claim terminates
   claim if succeeds and result is some(found) { 0 <= found.lookups <= budget + 1 }
   claim if succeeds and result is some(found) {
     every address: Addr {
-      every limit in 0..=budget { found.bounds(reading(zone, entries, address, limit)) }
+      every limit in 0..=budget { found.bounds(reading(zone, domain, entries, address, limit)) }
     }
   }
 
@@ -259,32 +278,32 @@ fn floor(zone: Zone, entries: [Entry], budget: Budget, edit effort: Effort) -> F
     invariant used >= 0 and 0 <= fewest <= budget + 1
     invariant every address: Addr {
       every limit in 0..=budget {
-        before = reading(zone, entries[..at], address, limit)
+        before = reading(zone, domain, entries[..at], address, limit)
         Floor { lookups: if before.end is :unmatched { used } else { fewest } }.bounds(before)
       }
     }
 
     prove every address: Addr {
       every limit: Int {
-        before = reading(zone, entries[..at], address, limit)
-        reading(zone, entries, address, limit)
-            == continued(zone, before, entries[at..], address, limit)
-          and reading(zone, entries[..at + 1], address, limit)
-            == continued(zone, before, [entry], address, limit)
+        before = reading(zone, domain, entries[..at], address, limit)
+        reading(zone, domain, entries, address, limit)
+            == continued(zone, domain, before, entries[at..], address, limit)
+          and reading(zone, domain, entries[..at + 1], address, limit)
+            == continued(zone, domain, before, [entry], address, limit)
       }
     } by {
-      receiver.reads_in_order(zone, entries[..at], entries[at..], address, limit)
+      receiver.reads_in_order(zone, domain, entries[..at], entries[at..], address, limit)
     }
 
     if entry.qualifier != :pass { fewest = min(fewest, used) }
     match entry.target {
       :block(block) => if block.is_all() { return Floor { lookups: fewest } }
-      :include(domain) | :redirect(domain) => {
+      :include(name) | :redirect(name) => {
         used += 1
         if used > budget { return Floor { lookups: fewest } }
 
         // allow(deep-input): each level takes one lookup of the budget.
-        inner = try floor(zone, try zone.get(domain), budget - used, edit effort)
+        inner = try floor(zone, name, try zone.get(name), budget - used, edit effort)
         used += inner.lookups
         if entry.target is :redirect(_) { fewest = min(fewest, used) }
       }

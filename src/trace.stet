@@ -38,7 +38,7 @@ spec fn as_tried(steps: [Step]) -> [Tried] {
 // The entries that a receiver tries, in order. Each one's outcome is how it would read by itself.
 spec fn tried(
   zone: Zone,
-  domain: [u8],
+  domain: Text,
   entries: [Entry],
   address: Addr,
   budget: Int,
@@ -47,7 +47,7 @@ spec fn tried(
   decreases (max(budget, 0), entries.size)
 
   entry = entries.first() else return []
-  found = reading(zone, [entry], address, budget)
+  found = reading(zone, domain, [entry], address, budget)
   first = Tried {
     domain,
     depth,
@@ -76,7 +76,7 @@ pub data Trace { outcome: Outcome, steps: List<Step>, reason: Text }
 
 pub fn trace(zone: Zone, domain: Domain, address: Addr) -> Trace {
   require zone.has(domain)
-  claim result.outcome.equals(reading(zone, zone[domain], address, 10))
+  claim result.outcome.equals(reading(zone, domain, zone[domain], address, 10))
   claim as_tried(result.steps) == tried(zone, domain, zone[domain], address, 10, 0)
 
   var steps = List<Step>()
@@ -86,7 +86,7 @@ pub fn trace(zone: Zone, domain: Domain, address: Addr) -> Trace {
 
 fn follow(
   zone: Zone,
-  domain: Str,
+  domain: Text,
   entries: [Entry],
   address: Addr,
   budget: Budget,
@@ -95,14 +95,14 @@ fn follow(
 ) -> Outcome {
   decreases budget
   claim terminates
-  claim result.equals(reading(zone, entries, address, budget))
+  claim result.equals(reading(zone, domain, entries, address, budget))
   claim as_tried(steps)
     == as_tried(old steps) + tried(zone, domain, entries, address, budget, depth)
 
   var used = 0
   for at, entry in entries {
-    invariant reading(zone, entries, address, budget)
-      == reading(zone, entries[at..], address, budget - used).after(used)
+    invariant reading(zone, domain, entries, address, budget)
+      == reading(zone, domain, entries[at..], address, budget - used).after(used)
     invariant as_tried(old steps) + tried(zone, domain, entries, address, budget, depth)
       == as_tried(steps) + tried(zone, domain, entries[at..], address, budget - used, depth)
 

@@ -14,27 +14,35 @@ pub data Usage {
 pub Usage is Json { writes_null = true }
 
 // The count is only left out if the costliest address really needs more than `up_to`.
-pub spec fn Usage.is_exact(self, zone: Zone, entries: [Entry], up_to: Int) -> Bool {
-  most = reading(zone, entries, @costliest_address, up_to).lookups
-  @is_over_limit == is_over_limit(zone, entries)
+pub spec fn Usage.is_exact(self, zone: Zone, domain: Text, entries: [Entry], up_to: Int) -> Bool {
+  most = reading(zone, domain, entries, @costliest_address, up_to).lookups
+  @is_over_limit == is_over_limit(zone, domain, entries)
     and (if @lookups is some(count) { count == most <= up_to } else { most > up_to })
     and is_sender(@costliest_address)
     and every address: Addr {
-      if is_sender(address) { reading(zone, entries, address, up_to).lookups <= most }
+      if is_sender(address) {
+        reading(zone, domain, entries, address, up_to).lookups <= most
+      }
     }
 }
 
-pub fn measure(zone: Zone, entries: [Entry], up_to: Budget, edit effort: Effort) -> Usage {
+pub fn measure(
+  zone: Zone,
+  domain: Text,
+  entries: [Entry],
+  up_to: Budget,
+  edit effort: Effort,
+) -> Usage {
   require up_to >= lookup_limit
-  claim if succeeds { result.is_exact(zone, entries, up_to) }
+  claim if succeeds { result.is_exact(zone, domain, entries, up_to) }
 
-  found = survey.peak(zone, entries, up_to, edit effort)
+  found = survey.peak(zone, domain, entries, up_to, edit effort)
   prove every address: Addr {
-    (reading(zone, entries, address, 10).end is :gave_up)
-      == (reading(zone, entries, address, up_to).lookups > 10)
+    (reading(zone, domain, entries, address, 10).end is :gave_up)
+      == (reading(zone, domain, entries, address, up_to).lookups > 10)
   } by {
-    receiver.enough_is_enough(zone, entries, address, 10, up_to)
-    receiver.enough_is_enough(zone, entries, address, up_to, 10)
+    receiver.enough_is_enough(zone, domain, entries, address, 10, up_to)
+    receiver.enough_is_enough(zone, domain, entries, address, up_to, 10)
   }
 
   Usage {
@@ -45,8 +53,8 @@ pub fn measure(zone: Zone, entries: [Entry], up_to: Budget, edit effort: Effort)
 }
 
 // Receivers give up on some sender.
-pub spec fn is_over_limit(zone: Zone, entries: [Entry]) -> Bool {
+pub spec fn is_over_limit(zone: Zone, domain: Text, entries: [Entry]) -> Bool {
   any address: Addr {
-    is_sender(address) and reading(zone, entries, address, 10).end is :gave_up
+    is_sender(address) and reading(zone, domain, entries, address, 10).end is :gave_up
   }
 }

@@ -11,8 +11,10 @@ import ./survey { Effort }
 pub type Unwritable = missing(Domain) | endless(Domain)
 
 // Some address really gets this error from the entry.
-pub spec fn Unwritable.is_true_of(self, zone: Zone, entry: Entry) -> Bool {
-  any address: Addr { @explains(entry, reading(zone, [entry], address, 1_000).end) }
+pub spec fn Unwritable.is_true_of(self, zone: Zone, domain: Text, entry: Entry) -> Bool {
+  any address: Addr {
+    @explains(entry, reading(zone, domain, [entry], address, 1_000).end)
+  }
 }
 
 spec fn Unwritable.explains(self, entry: Entry, end: End) -> Bool {
@@ -27,35 +29,36 @@ spec fn Unwritable.explains(self, entry: Entry, end: End) -> Bool {
 // `budget`, and that's never an error.
 pub spec fn can_replace(
   zone: Zone,
+  domain: Text,
   short: [Entry],
   lookups: Int,
   original: [Entry],
   budget: Int,
 ) -> Bool {
   lookups >= 0 and budget >= 0 and every address: Addr {
-    end = reading(zone, original, address, budget).end
-    end is :matched(_) | :unmatched and reading(zone, short, address, lookups).end == end
+    end = reading(zone, domain, original, address, budget).end
+    end is :matched(_) | :unmatched and reading(zone, domain, short, address, lookups).end == end
   }
 }
 
 // An entry, the most lookups that it costs, and entries that do its job with none.
 pub data Part { entry: Entry, lookups: Size, written: List<Entry> }
 
-pub spec fn Part.is_sound(self, zone: Zone) -> Bool {
-  can_replace(zone, [@entry], @lookups, [@entry], counting_limit)
-    and can_replace(zone, @written, 0, [@entry], counting_limit)
+pub spec fn Part.is_sound(self, zone: Zone, domain: Text) -> Bool {
+  can_replace(zone, domain, [@entry], @lookups, [@entry], counting_limit)
+    and can_replace(zone, domain, @written, 0, [@entry], counting_limit)
     and (@lookups == 0 or @entry.target is not :block(_))
 }
 
-pub fn part_for(zone: Zone, entry: Entry, edit effort: Effort) -> Part {
-  claim if succeeds { result.entry == entry and result.is_sound(zone) }
-  claim if fails Unwritable(why) { why.is_true_of(zone, entry) }
+pub fn part_for(zone: Zone, domain: Text, entry: Entry, edit effort: Effort) -> Part {
+  claim if succeeds { result.entry == entry and result.is_sound(zone, domain) }
+  claim if fails Unwritable(why) { why.is_true_of(zone, domain, entry) }
 
-  :include(domain) | :redirect(domain) = entry.target
+  :include(name) | :redirect(name) = entry.target
     else return Part { entry, lookups: 0, written: [entry] }
 
   closing = closing_qualifier(zone, [entry], counting_limit)
-  var part = part_without(closing, zone, entry, domain, edit effort)
+  var part = part_without(closing, zone, domain, entry, name, edit effort)
   if closing is some(qualifier) {
     part.written.push(Entry { qualifier, target: :block(Block.all()) })
   }
@@ -74,9 +77,9 @@ fn closing_qualifier(zone: Zone, entries: [Entry], budget: Budget) -> Qualifier?
     invariant if leaves_nobody(zone, entries[at..]) { leaves_nobody(zone, entries) }
 
     if entry.target is :block(block) and block.is_all() { return entry.qualifier }
-    if entry.target is :redirect(domain) and budget > 0 {
+    if entry.target is :redirect(name) and budget > 0 {
       // allow(deep-input): each level takes one lookup of the budget.
-      return closing_qualifier(zone, try zone.get(domain), budget - 1)
+      return closing_qualifier(zone, try zone.get(name), budget - 1)
     }
   }
 
@@ -84,8 +87,10 @@ fn closing_qualifier(zone: Zone, entries: [Entry], budget: Budget) -> Qualifier?
 }
 
 spec fn leaves_nobody(zone: Zone, entries: [Entry]) -> Bool {
-  every address: Addr {
-    every limit: Int { reading(zone, entries, address, limit).end is not :unmatched }
+  every domain: Text, address: Addr {
+    every limit: Int {
+      reading(zone, domain, entries, address, limit).end is not :unmatched
+    }
   }
 }
 
@@ -103,20 +108,21 @@ spec fn is_written(found: End, written: End, closing: Qualifier?) -> Bool {
 fn part_without(
   closing: Qualifier?,
   zone: Zone,
+  domain: Text,
   entry: Entry,
-  domain: Domain,
+  name: Domain,
   edit effort: Effort,
 ) -> Part {
-  proved require entry.target is :include(name) | :redirect(name) and name == domain
+  proved require entry.target is :include(other) | :redirect(other) and other == name
   claim if succeeds {
     result.entry == entry and every address: Addr {
-      found = reading(zone, [entry], address, counting_limit)
+      found = reading(zone, domain, [entry], address, counting_limit)
       found.lookups <= result.lookups
-        and is_written(found.end, reading(zone, result.written, address, 0).end, closing)
+        and is_written(found.end, reading(zone, domain, result.written, address, 0).end, closing)
     }
   }
 
-  claim if fails Unwritable(why) { why.is_true_of(zone, entry) }
+  claim if fails Unwritable(why) { why.is_true_of(zone, domain, entry) }
 
   // The addresses from `start` up to `at` are all to be written with `pending`, unless that's none.
   var written = List<Entry>(), lookups: Size = 0
@@ -124,12 +130,12 @@ fn part_without(
   loop {
     decreases position(highest) - position(at)
 
-    span = survey.probe(zone, [entry], at, counting_limit, edit effort)
+    span = survey.probe(zone, domain, [entry], at, counting_limit, edit effort)
     wanted: Qualifier? = match span.outcome.end {
       :matched(qualifier) if closing != qualifier => qualifier
       :matched(_) | :unmatched => none
-      :missing(name) => fail Unwritable.missing(name)
-      :gave_up => fail Unwritable.endless(domain)
+      :missing(absent) => fail Unwritable.missing(absent)
+      :gave_up => fail Unwritable.endless(name)
     }
 
     lookups = max(lookups, span.outcome.lookups)
@@ -167,9 +173,9 @@ fn add_blocks(
   require not addresses.is_before(last, first)
   claim if succeeds {
     every zone: Zone {
-      every address: Addr {
-        earlier = reading(zone, old written, address, 0).end
-        reading(zone, written, address, 0).end
+      every domain: Text, address: Addr {
+        earlier = reading(zone, domain, old written, address, 0).end
+        reading(zone, domain, written, address, 0).end
           == if earlier is :unmatched and is_between(address, first, last) {
             :matched(qualifier)
           } else {

@@ -9,14 +9,14 @@ proof fn stands_alike(zone: Zone, other: Zone, is_inside: fn(Text) -> Bool, doma
   }
 
   claim if zone.get(domain) is some(list) {
-    is_over_limit(other, list) == is_over_limit(zone, list)
-      and ends_at_missing(other, list) == ends_at_missing(zone, list)
+    is_over_limit(other, domain, list) == is_over_limit(zone, domain, list)
+      and ends_at_missing(other, domain, list) == ends_at_missing(zone, domain, list)
   }
 
   list = zone.get(domain) else return
   prove every address: Addr {
-    reading(other, list, address, 10) == reading(zone, list, address, 10)
+    reading(other, domain, list, address, 10) == reading(zone, domain, list, address, 10)
   } by {
-    receiver.reads_only_inside(zone, other, is_inside, list, address, 10)
+    receiver.reads_only_inside(zone, other, is_inside, domain, list, address, 10)
   }
 }
