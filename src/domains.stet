@@ -9,7 +9,8 @@ import server/row_ids
 import server/verbs { Verbs }
 import ./access { PolicyRow }
 import ./impact { Warning }
-import ./policy { Domain, Entry, Zone }
+import ./lookups { Lookup, Zone }
+import ./policy { Domain, Entry }
 import ./receiver { Verdict, counting_limit }
 import ./storage
 import ./survey { Effort, TooMuchWork }
@@ -37,14 +38,14 @@ fn show(_: SignedIn<Text>, request: http.Request, domain: Str) -> Summary {
   name = wire.domain(domain)
   (saved, zone) =
     db.snapshot(tx => (storage.find(edit tx, name), storage.load_one(edit tx, name).zone))
-  entries = zone[name]
+  entries = zone.lists[name]
   request.compute(() => Summary {
     list: Flat(saved.list),
     original: saved.original,
     usage: wire.with_effort(
       effort => usage.measure(zone, name, entries, counting_limit, edit effort)
     ),
-    missing: policy.missing(zone, entries),
+    missing: lookups.missing(zone, name, entries).lists,
   })
 }
 
@@ -105,13 +106,13 @@ fn load(staff: Staff<Text>, edit tx: Tx, domain: Str, body: Edit) -> Impact {
 data Around { zone: Zone, is_whole: Bool }
 
 fn lists_around(edit tx: Tx, domain: Domain, entries: [Entry]) -> Around {
-  affected = storage.dependents(edit tx, domain)
-  included = policy.included(entries).keys()
-  if storage.try_load(edit tx, affected + included) is some(loaded) {
+  affected = storage.dependents(edit tx, domain).map(name => Lookup.list(name))
+  asked = lookups.made_by(domain, entries).keys()
+  if storage.try_load(edit tx, affected + asked) is some(loaded) {
     return Around { zone: loaded.zone, is_whole: true }
   }
 
-  Around { zone: storage.load(edit tx, included).zone, is_whole: false }
+  Around { zone: storage.load(edit tx, asked).zone, is_whole: false }
 }
 
 // It can't fail, since other domains' lists mustn't keep an edit from being saved.
@@ -119,7 +120,7 @@ fn impact_of(before: Around, domain: Domain, entries: [Entry]) -> Impact {
   claim succeeds
   claim if result.pushed_over is some(warnings) {
     before.is_whole and any edited: Zone {
-      policy.is_edit(before.zone, edited, domain, entries) and every name: Text {
+      lookups.is_edit(before.zone, edited, domain, entries) and every name: Text {
         warnings.any(warning => warning.domain == name)
           == impact.is_pushed_over(before.zone, edited, name)
       }
@@ -128,17 +129,17 @@ fn impact_of(before: Around, domain: Domain, entries: [Entry]) -> Impact {
 
   claim if result.broken is some(names) {
     before.is_whole and any edited: Zone {
-      policy.is_edit(before.zone, edited, domain, entries) and every name: Text {
+      lookups.is_edit(before.zone, edited, domain, entries) and every name: Text {
         names.has(name) == impact.is_broken(before.zone, edited, name)
       }
     }
   }
 
   var after = copy before.zone, effort = Effort.new()
-  after[domain] = entries
+  after.lists[domain] = entries
   var found = Impact {
     record: policy.format(entries),
-    missing: policy.missing(after, entries),
+    missing: lookups.missing(after, domain, entries).lists,
     pushed_over: none,
     broken: broken_by(before, after),
   }
@@ -178,13 +179,13 @@ fn impact_of_deleting(before: Around, domain: Domain) -> Deleted {
   claim succeeds
   claim if result.broken is some(names) {
     before.is_whole and any rest: Zone {
-      not rest.has(domain)
-        and policy.differ_only_at(before.zone, rest, domain)
+      not rest.lists.has(domain)
+        and lookups.differ_only_at_list(before.zone, rest, domain)
         and every name: Text { names.has(name) == impact.is_broken(before.zone, rest, name) }
     }
   }
 
   var after = copy before.zone
-  _ = after.swap_remove(domain)
+  _ = after.lists.swap_remove(domain)
   Deleted { broken: broken_by(before, after) }
 }

@@ -1,7 +1,8 @@
 // Which domains a change pushes over the lookup limit, or breaks with a list that isn't loaded.
 import addr { Addr }
 import json { Json }
-import ./policy { Zone }
+import ./lookups { Lookup, Zone, agree_on, is_closed, leads_to }
+import ./policy
 import ./receiver { reading }
 import ./survey { Effort, ends_at_missing }
 import ./usage { Usage, is_over_limit }
@@ -17,15 +18,15 @@ pub data Warning { domain: Text, before: Usage?, after: Usage }
 pub Warning is Json { writes_null = true }
 
 pub spec fn is_pushed_over(before: Zone, after: Zone, domain: Text) -> Bool {
-  after.get(domain) is some(list)
+  after.lists.get(domain) is some(list)
     and is_over_limit(after, domain, list)
-    and not (before.get(domain) is some(earlier) and is_over_limit(before, domain, earlier))
+    and not (before.lists.get(domain) is some(earlier) and is_over_limit(before, domain, earlier))
 }
 
 spec fn Warning.has_exact_counts(self, before: Zone, after: Zone) -> Bool {
-  after.get(@domain) is some(list)
+  after.lists.get(@domain) is some(list)
     and @after.is_exact(after, @domain, list, 30)
-    and match before.get(@domain) {
+    and match before.lists.get(@domain) {
       some(earlier) => @before is some(counted) and counted.is_exact(before, @domain, earlier, 30)
       none => @before is none
     }
@@ -43,14 +44,14 @@ pub fn warnings(before: Zone, after: Zone, edit effort: Effort) -> List<Warning>
   }
 
   var found = List<Warning>()
-  for domain, list in after {
+  for domain, list in after.lists {
     // The prover can find this, but only by its longer search.
     invariant every warning in found { warning.has_exact_counts(before, after) }
 
     now = usage.measure(after, domain, list, counting_limit, edit effort)
     if not now.is_over_limit { continue }
 
-    earlier: Usage? = if before.get(domain) is some(old_list) {
+    earlier: Usage? = if before.lists.get(domain) is some(old_list) {
       usage.measure(before, domain, old_list, counting_limit, edit effort)
     } else {
       none
@@ -65,9 +66,9 @@ pub fn warnings(before: Zone, after: Zone, edit effort: Effort) -> List<Warning>
 }
 
 pub spec fn is_broken(before: Zone, after: Zone, domain: Text) -> Bool {
-  after.get(domain) is some(list)
+  after.lists.get(domain) is some(list)
     and ends_at_missing(after, domain, list)
-    and not (before.get(domain) is some(earlier) and ends_at_missing(before, domain, earlier))
+    and not (before.lists.get(domain) is some(earlier) and ends_at_missing(before, domain, earlier))
 }
 
 pub fn broken(before: Zone, after: Zone, edit effort: Effort) -> List<Text> {
@@ -76,9 +77,9 @@ pub fn broken(before: Zone, after: Zone, edit effort: Effort) -> List<Text> {
   }
 
   var found = List<Text>()
-  for domain, list in after {
+  for domain, list in after.lists {
     if not survey.finds_missing(after, domain, list, edit effort) { continue }
-    if before.get(domain) is some(earlier)
+    if before.lists.get(domain) is some(earlier)
         and survey.finds_missing(before, domain, earlier, edit effort) {
       continue
     }
@@ -89,56 +90,66 @@ pub fn broken(before: Zone, after: Zone, edit effort: Effort) -> List<Text> {
   found.sorted()
 }
 
-// An edit or a deletion only fetches the lists around it. This says which those have to be, and
-// that they give the same names as all the lists would.
+// An edit or a deletion only fetches the lists and hosts around it. This says which those have to
+// be, and that they give the same names as all of them would.
 pub proof fn fetched_lists_are_enough(
   all: Zone,
   all_after: Zone,
   fetched: Zone,
   fetched_after: Zone,
-  edited: Text,
-  affected: Set<Text>,
-  reached: Set<Text>,
+  edited: Set<Lookup>,
+  affected: Set<Lookup>,
+  reached: Set<Lookup>,
   domain: Text,
 ) {
-  require policy.differ_only_at(all, all_after, edited)
-    and policy.differ_only_at(fetched, fetched_after, edited)
-    and fetched_after.get(edited) == all_after.get(edited)
-
-  // storage.dependents finds the edited domain, and each whose list includes one that it has found.
-  require affected.has(edited) and policy.is_closed(all, name => not affected.has(name))
-
-  // storage.load follows includes from those, and from the new entries.
-  require every name in affected { reached.has(name) }
-  require if all_after.get(edited) is some(entries) {
-    policy.stays_inside(entries, name => reached.has(name))
+  require every lookup: Lookup {
+    if edited.has(lookup) {
+      agree_on(all_after, fetched_after, lookup)
+    } else {
+      agree_on(all, all_after, lookup) and agree_on(fetched, fetched_after, lookup)
+    }
   }
 
-  require policy.is_closed(all, name => reached.has(name))
+  // storage.dependents finds what's edited, and each list that leads to something that it has
+  // found.
+  require every lookup in edited { affected.has(lookup) }
+  require is_closed(all, lookup => not affected.has(lookup))
+
+  // storage.load follows those lists, and whatever the edit newly leads to.
   require every name: Text {
-    fetched.get(name) == if reached.has(name) { all.get(name) } else { none }
+    if affected.has(:list(name)) { reached.has(:list(name)) }
+  }
+
+  require every lookup: Lookup, next: Lookup {
+    if edited.has(lookup) and leads_to(all_after, lookup, next) { reached.has(next) }
+  }
+
+  require is_closed(all, lookup => reached.has(lookup))
+  require every lookup in reached { agree_on(all, fetched, lookup) }
+  require every name: Text {
+    if fetched.lists.has(name) { reached.has(:list(name)) }
   }
 
   claim is_pushed_over(fetched, fetched_after, domain) == is_pushed_over(all, all_after, domain)
   claim is_broken(fetched, fetched_after, domain) == is_broken(all, all_after, domain)
 
-  if reached.has(domain) {
-    stands_alike(all, fetched, name => reached.has(name), domain)
-    stands_alike(all_after, fetched_after, name => reached.has(name), domain)
+  if reached.has(:list(domain)) {
+    stands_alike(all, fetched, lookup => reached.has(lookup), domain)
+    stands_alike(all_after, fetched_after, lookup => reached.has(lookup), domain)
   } else {
-    stands_alike(all, all_after, name => not affected.has(name), domain)
+    stands_alike(all, all_after, lookup => not affected.has(lookup), domain)
   }
 }
 
 // This is why a deletion's reply has no `pushed_over`.
 pub proof fn deleting_pushes_nobody_over(before: Zone, after: Zone, domain: Text) {
-  require every name: Text {
-    if after.has(name) { before.get(name) == after.get(name) }
+  require every lookup: Lookup {
+    if after.has(lookup) { agree_on(after, before, lookup) }
   }
 
   claim not is_pushed_over(before, after, domain)
 
-  list = after.get(domain) else return
+  list = after.lists.get(domain) else return
   prove every address: Addr {
     if reading(after, domain, list, address, 10).end is :gave_up {
       reading(before, domain, list, address, 10).end is :gave_up

@@ -932,7 +932,7 @@ fn start_run() -> Run {
 // These are what impact.fetched_lists_are_enough requires of the two queries.
 fn expect_right_lists_fetched(run: Run, domain: Str) {
   with db.Pool = db.new_pool(), db.Db = test_db.of_scene() {
-    expect db.snapshot(tx => storage.load(edit tx, [domain])).zone.keys().sorted()
+    expect db.snapshot(tx => storage.load(edit tx, [:list(domain)])).zone.lists.keys().sorted()
       == run.reached_from([domain]).filter(other => run.is_loaded(other))
     expect db.snapshot(tx => storage.dependents(edit tx, domain)).sorted()
       == List.filled_by(5, model.domain).filter(other => run.reached_from([other]).has(domain))

@@ -1,7 +1,8 @@
 // Small worlds of lists, and a slow receiver for them that shares no code with the program. A world
 // reaches the program as text.
 import addr { Addr }
-import ./policy { Zone }
+import ./lookups { Zone }
+import ./policy
 import ./samples
 
 pub table Sign | text: Str | verdict: Str {
@@ -64,9 +65,9 @@ fn Term.text(self, owner: Int) -> Text {
 }
 
 pub fn World.zone(self) -> Zone {
-  var zone = Zone()
+  var zone = Zone {}
   for name in 0..4 {
-    zone[domain(name)] = policy.parse("v=spf1 {text_of(@lists[name], name)}")
+    zone.lists[domain(name)] = policy.parse("v=spf1 {text_of(@lists[name], name)}")
   }
 
   zone

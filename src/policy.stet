@@ -30,104 +30,11 @@ pub table Qualifier | sign: Str {
 pub type Target = block(Block) | include(Domain) | redirect(Domain)
 pub data Entry { qualifier: Qualifier, target: Target }
 
-// The lists that are loaded, by domain.
-pub type Zone = Map<Text, List<Entry>>
-
 // A receiver never tries what comes after `all`.
 pub fn tried(entries: [Entry]) -> [Entry] {
   at = entries.find_where(entry => entry.target is :block(block) and block.is_all())
     else return entries
   entries[..at + 1]
-}
-
-// An include of the domain, or a redirect to it, comes before any `all`.
-pub spec fn refers_to(entries: [Entry], domain: Text) -> Bool {
-  entry = entries.first() else return false
-  match entry.target {
-    :block(block) => not block.is_all() and refers_to(entries[1..], domain)
-    :include(other) | :redirect(other) => other == domain or refers_to(entries[1..], domain)
-  }
-}
-
-pub spec fn stays_inside(entries: [Entry], is_inside: fn(Text) -> Bool) -> Bool {
-  every domain: Text {
-    if refers_to(entries, domain) { is_inside(domain) }
-  }
-}
-
-// No include leads out of this group of domains.
-pub spec fn is_closed(zone: Zone, is_inside: fn(Text) -> Bool) -> Bool {
-  every domain: Text {
-    if is_inside(domain) and zone.get(domain) is some(list) { stays_inside(list, is_inside) }
-  }
-}
-
-// The domains that a receiver may be sent to, once each.
-pub fn included(entries: [Entry]) -> Set<Text> {
-  claim every domain: Text { result.has(domain) == refers_to(entries, domain) }
-
-  var domains = Set<Text>()
-  for at, entry in entries {
-    invariant every domain: Text {
-      refers_to(entries, domain) == (domains.has(domain) or refers_to(entries[at..], domain))
-    }
-
-    match entry.target {
-      :block(block) => if block.is_all() { break }
-      :include(domain) | :redirect(domain) => domains.add(domain)
-    }
-  }
-
-  domains
-}
-
-// Follows includes from `domains` to any depth. The result has those too, and any that aren't
-// loaded.
-pub fn reachable(zone: Zone, take domains: Set<Text>) -> Set<Text> {
-  claim terminates
-  claim every domain in old domains { result.has(domain) }
-  claim is_closed(zone, domain => result.has(domain))
-
-  var waiting = domains.keys()
-  while waiting.pop() is some(domain) {
-    decreases waiting.size + count_outside(zone.keys(), domains)
-    invariant every name in old domains { domains.has(name) }
-    invariant every name: Text {
-      if domains.has(name) and not waiting.has(name) and zone.get(name) is some(list) {
-        stays_inside(list, next => domains.has(next))
-      }
-    }
-
-    others = included(zone.get(domain) else continue)
-    spec left = waiting.size + count_outside(zone.keys(), domains)
-    for other in others {
-      invariant waiting.size + count_outside(zone.keys(), domains) <= left
-      invariant every name in old domains { domains.has(name) }
-      invariant every name in others { _rest.has(name) or domains.has(name) }
-      invariant every name: Text {
-        if domains.has(name)
-            and not waiting.has(name)
-            and name != domain
-            and zone.get(name) is some(list) {
-          stays_inside(list, next => domains.has(next))
-        }
-      }
-
-      if not domains.has(other) {
-        spec before = domains
-        domains.add(other)
-        proof fewer_are_outside(zone.keys(), before, domains, other)
-        if zone.has(other) { waiting.push(other) }
-      }
-    }
-  }
-
-  domains
-}
-
-// The domains that `entries` leads to, and that have no list.
-pub fn missing(zone: Zone, entries: [Entry]) -> List<Text> {
-  reachable(zone, included(entries)).keys().filter(domain => not zone.has(domain)).sorted()
 }
 
 pub table Flaw | message: Literal {
@@ -326,12 +233,4 @@ spec fn cidr(network: Net) -> [u8] {
   }
 
   addr.text_of(network.first) + "/" + signed_decimal(network.prefix_length)
-}
-
-pub spec fn is_edit(before: Zone, after: Zone, edited: Text, entries: [Entry]) -> Bool {
-  after.get(edited) is some(list) and list == entries and differ_only_at(before, after, edited)
-}
-
-pub spec fn differ_only_at(before: Zone, after: Zone, changed: Text) -> Bool {
-  every domain: Text { domain == changed or after.get(domain) == before.get(domain) }
 }

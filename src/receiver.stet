@@ -3,7 +3,8 @@
 import addr { Addr }
 import json { Json }
 import ./addresses { is_between }
-import ./policy { Domain, Entry, Qualifier, Zone }
+import ./lookups { Lookup, Zone, agree_on, is_closed, refers_to, stays_inside }
+import ./policy { Domain, Entry, Qualifier }
 
 // A receiver makes this many lookups, and gives up when it needs another.
 pub const lookup_limit = 10
@@ -18,7 +19,7 @@ pub type Budget = Int where 0 <= it <= counting_limit
 // the first of those.
 pub spec fn is_sender(address: Addr) -> Bool { address.unmapped() == address }
 
-pub type End = matched(Qualifier) | unmatched | missing(Domain) | gave_up
+pub type End = matched(Qualifier) | unmatched | missing(Lookup) | gave_up
 
 // The lookup at which a receiver gives up is counted too.
 pub spec data Reading { end: End, lookups: Int }
@@ -51,7 +52,7 @@ pub spec fn reading(
     }
     :include(name) => {
       if budget <= 0 { return Reading { end: :gave_up, lookups: 1 } }
-      list = zone.get(name) else return Reading { end: :missing(name), lookups: 1 }
+      list = zone.lists.get(name) else return Reading { end: :missing(:list(name)), lookups: 1 }
       inner = reading(zone, name, list, address, budget - 1)
       used = 1 + inner.lookups
       match inner.end {
@@ -63,7 +64,7 @@ pub spec fn reading(
     }
     :redirect(name) => {
       if budget <= 0 { return Reading { end: :gave_up, lookups: 1 } }
-      list = zone.get(name) else return Reading { end: :missing(name), lookups: 1 }
+      list = zone.lists.get(name) else return Reading { end: :missing(:list(name)), lookups: 1 }
       inner = reading(zone, name, list, address, budget - 1).after(1)
       if inner.end is not :unmatched { return inner }
 
@@ -121,43 +122,42 @@ pub proof fn enough_is_enough(
   }
 }
 
-// A receiver only depends on the lists that it can be sent to. Loading one of those that was
-// missing only matters if that's where it stopped.
+// A receiver only depends on the lists and hosts that it can be sent to. Loading one of those that
+// was missing only matters if that's where it stopped.
 pub proof fn reads_only_inside(
   zone: Zone,
   other: Zone,
-  is_inside: fn(Text) -> Bool,
+  is_inside: fn(Lookup) -> Bool,
   domain: Text,
   entries: [Entry],
   address: Addr,
   budget: Int,
 ) {
-  require policy.is_closed(zone, is_inside) and policy.stays_inside(entries, is_inside)
-  require every name: Text {
-    if is_inside(name) and zone.has(name) { other.get(name) == zone.get(name) }
+  require is_closed(zone, is_inside) and stays_inside(domain, entries, is_inside)
+  require every lookup: Lookup {
+    if is_inside(lookup) and zone.has(lookup) { agree_on(zone, other, lookup) }
   }
 
   decreases (max(budget, 0), entries.size)
   claim reading(other, domain, entries, address, budget)
       == reading(zone, domain, entries, address, budget)
-    or (reading(zone, domain, entries, address, budget).end is :missing(name)
-      and is_inside(name)
-      and other.has(name)
-      and not zone.has(name))
+    or (reading(zone, domain, entries, address, budget).end is :missing(lookup)
+      and is_inside(lookup)
+      and other.has(lookup)
+      and not zone.has(lookup))
 
   entry = entries.first() else return
+  if entry.target is :block(block) and block.is_all() { return }
+  prove every lookup: Lookup {
+    if refers_to(domain, entries[1..], lookup) { refers_to(domain, entries, lookup) }
+  }
+
   match entry.target {
-    :block(block) => if not block.is_all() {
-      prove every name: Text {
-        if policy.refers_to(entries[1..], name) { policy.refers_to(entries, name) }
-      }
-
-      reads_only_inside(zone, other, is_inside, domain, entries[1..], address, budget)
-    }
+    :block(_) => reads_only_inside(zone, other, is_inside, domain, entries[1..], address, budget)
     :include(name) | :redirect(name) => {
-      prove policy.refers_to(entries, name)
+      prove refers_to(domain, entries, :list(name))
 
-      if budget > 0 and zone.get(name) is some(list) {
+      if budget > 0 and zone.lists.get(name) is some(list) {
         used = 1 + reading(zone, name, list, address, budget - 1).lookups
         reads_only_inside(zone, other, is_inside, name, list, address, budget - 1)
         reads_only_inside(zone, other, is_inside, domain, entries[1..], address, budget - used)

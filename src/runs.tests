@@ -5,7 +5,8 @@ import json
 import server/scenarios { Reply, TestClient }
 import ./impact
 import ./model { Name, Terms }
-import ./policy { Zone }
+import ./lookups { Zone }
+import ./policy
 import ./receiver
 import ./samples
 import ./shorten { Allowance }
@@ -83,8 +84,8 @@ fn Run.picked(self, pick: Int) -> Saved? {
 // ## Lists
 
 fn Run.zone(self) -> Zone {
-  var zone = Zone()
-  for domain, record in @records { zone[domain] = policy.parse(record) }
+  var zone = Zone {}
+  for domain, record in @records { zone.lists[domain] = policy.parse(record) }
   zone
 }
 
@@ -134,11 +135,13 @@ fn Run.delete(edit self, domain: Str) {
 
 // This checks each sender of each domain, where the server surveys spans of addresses.
 fn newly_broken(before: Zone, after: Zone) -> List<Text> {
-  after.keys().filter(domain => is_broken(after, domain) and not is_broken(before, domain)).sorted()
+  after.lists.keys()
+    .filter(domain => is_broken(after, domain) and not is_broken(before, domain))
+    .sorted()
 }
 
 fn is_broken(zone: Zone, domain: policy.Domain) -> Bool {
-  zone.has(domain)
+  zone.lists.has(domain)
     and model.senders()
       .any(sender => trace.trace(zone, domain, sender.address()).outcome.end is :missing(_))
 }
@@ -164,7 +167,7 @@ pub fn Run.expect_same_list(self, domain: policy.Domain) {
 
   expect json.decode<Text?>(shown.json_at("original")) == @originals.get(domain)
   expect shown.json_at("usage")
-    == json.encode(usage.measure(zone, domain, zone[domain], 1_000, edit effort))
+    == json.encode(usage.measure(zone, domain, zone.lists[domain], 1_000, edit effort))
   expect shown.json_at("missing")
     == json.encode(@reached_from([domain]).filter(other => not @is_loaded(other)))
 
@@ -227,8 +230,14 @@ fn Run.expect_proposal(edit self, reply: Reply, domain: Str, allowance: Allowanc
   }
 
   var zone = @zone(), effort = Effort.new()
-  zone[domain] = policy.parse(original)
-  found = shorten.shorten(zone, domain, zone[domain], allowance, edit effort) catch Unwritable(_) {
+  zone.lists[domain] = policy.parse(original)
+  found = shorten.shorten(
+    zone,
+    domain,
+    zone.lists[domain],
+    allowance,
+    edit effort,
+  ) catch Unwritable(_) {
     expect reply.status() == 409
     return
   }

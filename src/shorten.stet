@@ -1,7 +1,8 @@
 // Shortens a list by writing out includes until the rest fit the lookup limit.
 import addr { Addr }
 import ./addresses { Block, is_between }
-import ./policy { Entry, Target, Zone }
+import ./lookups { Lookup, Names, Zone, agree_on }
+import ./policy { Entry, Target }
 import ./receiver { counting_limit, lookup_limit, reading }
 import ./survey { Effort, TooMuchWork }
 import ./write_out { Part, Unwritable, can_replace }
@@ -15,8 +16,8 @@ pub type Allowance = Int where 0 <= it <= lookup_limit
 // publish.
 pub type Aim = fewest_copies | shortest_text
 
-// `copied` names the lists that the written-out entries were made from.
-pub data Shortened { entries: List<Entry>, written_out: List<Entry>, copied: List<Text> }
+// `copied` names the lists and hosts that the written-out entries were made from.
+pub data Shortened { entries: List<Entry>, written_out: List<Entry>, copied: Names }
 
 // A receiver, with its limit, ends where it would on the original with no limit.
 pub spec fn keeps_verdicts(zone: Zone, domain: Text, short: [Entry], original: [Entry]) -> Bool {
@@ -38,9 +39,10 @@ pub spec fn fits(zone: Zone, domain: Text, short: [Entry], allowance: Int) -> Bo
   }
 }
 
-// It stays right until a list that it copied changes, whatever else is loaded, edited or deleted.
+// It stays right until a list or a host that it copied changes, whatever else is loaded, edited or
+// deleted.
 pub spec fn depends_only_on(
-  copied: [Text],
+  copied: Names,
   zone: Zone,
   domain: Text,
   short: [Entry],
@@ -51,8 +53,10 @@ pub spec fn depends_only_on(
   }
 }
 
-pub spec fn are_unchanged(domains: [Text], zone: Zone, later: Zone) -> Bool {
-  every domain in domains { later.get(domain) == zone.get(domain) }
+pub spec fn are_unchanged(names: Names, zone: Zone, later: Zone) -> Bool {
+  every lookup: Lookup {
+    if names.has(lookup) { agree_on(zone, later, lookup) }
+  }
 }
 
 // Wherever a receiver finishes the original, it ends the same way on `short`, and no later.
@@ -186,8 +190,8 @@ pub proof fn publishing_is_harmless(
   address: Addr,
   limit: Int,
 ) {
-  require zone.get(domain) is some(original) and is_faithful(zone, domain, short, original)
-  require policy.is_edit(zone, published, domain, short)
+  require zone.lists.get(domain) is some(original) and is_faithful(zone, domain, short, original)
+  require lookups.is_edit(zone, published, domain, short)
   decreases (max(limit, 0), entries.size)
   claim if limit >= 0 and reading(zone, asked, entries, address, limit).end is not :gave_up {
     found = reading(published, asked, entries, address, limit)
@@ -201,7 +205,9 @@ pub proof fn publishing_is_harmless(
     return
   }
 
-  if limit > 0 and zone.get(name) is some(before) and published.get(name) is some(after) {
+  if limit > 0
+      and zone.lists.get(name) is some(before)
+      and published.lists.get(name) is some(after) {
     publishing_is_harmless(zone, published, domain, short, name, after, address, limit - 1)
     prove keeps_up(zone, name, after, before, address, limit - 1)
     left = limit - 1 - reading(zone, name, before, address, limit - 1).lookups
@@ -299,8 +305,8 @@ fn without_repeats(entries: [Entry]) -> List<Entry> {
   kept
 }
 
-// A list that isn't loaded can be left out, since no address reaches it from these includes.
-fn sources(zone: Zone, domain: Text, written_out: [Entry]) -> List<Text> {
+// What isn't loaded can be left out, since no address reaches it from these terms.
+fn sources(zone: Zone, domain: Text, written_out: [Entry]) -> Names {
   proved require every entry in written_out {
     entry.target is not :block(_) and has_no_error(zone, domain, entry)
   }
@@ -311,14 +317,14 @@ fn sources(zone: Zone, domain: Text, written_out: [Entry]) -> List<Text> {
     }
   }
 
-  reached = policy.reachable(zone, policy.included(written_out))
-  copied = reached.keys().filter(name => zone.has(name))
+  reached = lookups.reachable(zone, lookups.made_by(domain, written_out))
+  copied = Names.of(reached.keys().filter(lookup => zone.has(lookup)))
   prove every later: Zone {
     every i in 0..written_out.size {
       if are_unchanged(copied, zone, later) { reads_alike(zone, later, domain, written_out[i]) }
     }
   } by {
-    refers_to_each(written_out, i)
+    refers_to_each(domain, written_out, i)
     depends_on_reached(zone, later, reached, domain, written_out[i])
   }
 

@@ -45,7 +45,7 @@ test "a shortened list, read from its text, agrees with the model that has no li
   found = shorten(
     zone,
     "d0.test",
-    zone["d0.test"],
+    zone.lists["d0.test"],
     allowance,
     edit effort,
   ) catch write_out.Unwritable(_) {
@@ -57,7 +57,7 @@ test "a shortened list, read from its text, agrees with the model that has no li
   cost = world.includes(0).sum(name => 1 + world.most_lookups(name, model.no_limit))
   expect found.written_out.is_empty() == (cost <= allowance)
 
-  zone["short.test"] = policy.parse(policy.format(found.entries))
+  zone.lists["short.test"] = policy.parse(policy.format(found.entries))
   for sender in model.senders() {
     outcome = trace.trace(zone, "short.test", sender.address()).outcome
     expect verdict_of(outcome.end).name == world.answer(0, sender, model.no_limit).verdict
@@ -75,7 +75,7 @@ test "an edit to a list that wasn't copied leaves the shortened list right" (
   found = shorten(
     zone,
     "d0.test",
-    zone["d0.test"],
+    zone.lists["d0.test"],
     allowance,
     edit effort,
   ) catch write_out.Unwritable(_) {
@@ -83,7 +83,7 @@ test "an edit to a list that wasn't copied leaves the shortened list right" (
   }
 
   for name in 1..4 {
-    if found.copied.has(model.domain(name)) { continue }
+    if found.copied.lists.has(model.domain(name)) { continue }
 
     var edited = copy world
     edited.lists[name] = terms

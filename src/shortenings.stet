@@ -11,7 +11,8 @@ import server/row_ids { Id }
 import server/slots
 import server/verbs { Verbs }
 import ./access { Shortenings }
-import ./policy { Domain, Entry, Zone }
+import ./lookups { Names, Zone }
+import ./policy { Domain, Entry }
 import ./receiver { counting_limit, lookup_limit }
 import ./shorten { Allowance, Shortened }
 import ./storage { Loaded }
@@ -101,14 +102,20 @@ fn propose_again(
 }
 
 fn proposal_for(loaded: Loaded, domain: Domain, max_lookups: Allowance) -> Proposal {
-  require loaded.zone.has(domain)
+  require loaded.zone.lists.has(domain)
 
   // These are about the text that's saved and published, and the names that are watched.
   claim if succeeds {
     short = policy.parse(result.record)
-    shorten.keeps_verdicts(loaded.zone, domain, short, loaded.zone[domain])
+    shorten.keeps_verdicts(loaded.zone, domain, short, loaded.zone.lists[domain])
       and shorten.fits(loaded.zone, domain, short, max_lookups)
-      and shorten.depends_only_on(result.copied, loaded.zone, domain, short, loaded.zone[domain])
+      and shorten.depends_only_on(
+        Names { lists: result.copied, hosts: [] },
+        loaded.zone,
+        domain,
+        short,
+        loaded.zone.lists[domain],
+      )
   }
 
   claim if succeeds {
@@ -122,11 +129,11 @@ fn proposal_for(loaded: Loaded, domain: Domain, max_lookups: Allowance) -> Propo
   // Publishing gives the domain this original, and a refresh uses the other two.
   claim if succeeds {
     result.domain == domain
-      and policy.parse(result.original) == loaded.zone[domain]
+      and policy.parse(result.original) == loaded.zone.lists[domain]
       and result.max_lookups == max_lookups
   }
 
-  original = loaded.zone[domain]
+  original = loaded.zone.lists[domain]
   found = wire.with_effort(effort => {
     shorten_to_publish(
       loaded.zone,
@@ -139,7 +146,7 @@ fn proposal_for(loaded: Loaded, domain: Domain, max_lookups: Allowance) -> Propo
     }
   })
 
-  var copied = found.copied
+  var copied = found.copied.lists
   copied.push_unique(domain)
   copied.sort()
   Proposal {
@@ -173,7 +180,9 @@ fn shorten_to_publish(
 
 fn refusal(why: Unwritable) -> error.Error {
   match why {
-    :missing(domain) => wire.naming(
+    :missing(:a(name) | :mx(name)) =>
+      wire.naming(error.conflict("a host isn't loaded", code: "missing_host"), "host", name)
+    :missing(:list(domain)) => wire.naming(
       error.conflict("an included list isn't loaded", code: "missing_list"),
       "domain",
       domain,
@@ -230,13 +239,13 @@ fn show(user: MaybeStaff<Text>, request: http.Request, id: Int) -> Summary {
     (found, storage.load_with(edit tx, found.domain, storage.parse_saved(found.record)).zone)
   })
 
-  entries = zone[shortening.domain]
+  entries = zone.lists[shortening.domain]
   request.compute(() => Summary {
     shortening: Flat(shortening),
     usage: wire.with_effort(
       effort => usage.measure(zone, shortening.domain, entries, counting_limit, edit effort)
     ),
-    missing: policy.missing(zone, entries),
+    missing: lookups.missing(zone, shortening.domain, entries).lists,
   })
 }
 

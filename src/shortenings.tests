@@ -15,13 +15,13 @@ fn shop_with(suppliers: [Supplier]) -> Loaded {
     holes =
       List.filled_by(3 * supplier.hole_groups, hole => "-ip6:200{i}:{hole}:1:1:1:1:1:1").join(" ")
     leaves = "include:leaf.test ".repeat(supplier.lookups - 1)
-    zone["s{i}.test"] = policy.parse("v=spf1 {leaves} {holes} ip6:200{i}::/16")
+    zone.lists["s{i}.test"] = policy.parse("v=spf1 {leaves} {holes} ip6:200{i}::/16")
     shop.add(" include:s{i}.test".repeat(supplier.repeats))
   }
 
-  zone["shop.test"] = policy.parse(shop)
+  zone.lists["shop.test"] = policy.parse(shop)
   var rows = Map<Text, PolicyRow>()
-  for domain, list in zone {
+  for domain, list in zone.lists {
     rows[domain] = PolicyRow { domain, record: policy.format(list), revision: 1 }
   }
 

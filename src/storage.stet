@@ -4,7 +4,8 @@ import server/db { Tx }
 import server/http { Staff }
 import ./access { IncludeRow, PolicyRow, PublicPolicy }
 import ./host { Host }
-import ./policy { Domain, Entry, Zone }
+import ./lookups { Lookup, Names, Zone }
+import ./policy { Domain, Entry }
 
 // The most text that one request reads into memory.
 const max_loaded_bytes = 16 << 20
@@ -12,13 +13,14 @@ const max_loaded_bytes = 16 << 20
 // Some lists, and every loaded list that they include at any depth.
 pub data Loaded { zone: Zone, rows: Map<Text, PolicyRow> }
 
-pub fn load(edit tx: Tx, domains: [Text]) -> Loaded {
-  try_load(edit tx, domains)
+pub fn load(edit tx: Tx, asked: [Lookup]) -> Loaded {
+  try_load(edit tx, asked)
     else fail error.new(422, "the lists are too large to follow", code: "too_large")
 }
 
 // Returns none if they're too large.
-pub fn try_load(edit tx: Tx, domains: [Text]) -> Loaded? {
+pub fn try_load(edit tx: Tx, asked: [Lookup]) -> Loaded? {
+  domains = asked.filter_map(lookup => if lookup is :list(domain) { domain } else { none })
   (rows, has_more) = tx.all_up_to_bytes<PolicyRow>(
     """
       with recursive reached (domain) as (
@@ -31,9 +33,9 @@ pub fn try_load(edit tx: Tx, domains: [Text]) -> Loaded? {
   )
   if has_more { return none }
 
-  var loaded = Loaded { zone: Zone(), rows: Map() }
+  var loaded = Loaded { zone: Zone {}, rows: Map() }
   for row in take rows {
-    loaded.zone[row.domain] = parse_saved(row.record)
+    loaded.zone.lists[row.domain] = parse_saved(row.record)
     loaded.rows[row.domain] = row
   }
 
@@ -42,8 +44,8 @@ pub fn try_load(edit tx: Tx, domains: [Text]) -> Loaded? {
 
 // Fails with 404 if the domain has no list.
 pub fn load_one(edit tx: Tx, domain: Domain) -> Loaded {
-  loaded = load(edit tx, [domain])
-  if not loaded.zone.has(domain) { fail not_loaded() }
+  loaded = load(edit tx, [:list(domain)])
+  if not loaded.zone.lists.has(domain) { fail not_loaded() }
   loaded
 }
 
@@ -64,8 +66,8 @@ fn not_loaded() -> error.Error { error.not_found("no list is loaded for that dom
 
 // As if the domain's list were `entries`. Its row, if it has one, is still the saved one.
 pub fn load_with(edit tx: Tx, domain: Domain, take entries: List<Entry>) -> Loaded {
-  var loaded = load(edit tx, policy.included(entries).keys() + [domain])
-  loaded.zone[domain] = entries
+  var loaded = load(edit tx, lookups.made_by(domain, entries).keys() + [:list(domain)])
+  loaded.zone.lists[domain] = entries
   loaded
 }
 
@@ -113,8 +115,11 @@ pub fn save(turn: Turn, edit tx: Tx, domain: Domain, entries: [Entry]) {
 
   includes = access.includes_for_staff(turn.staff)
   tx.execute("delete from {includes} where domain = {domain}")
-  _ = tx.insert_all(includes, policy.included(entries)
-    .map(included => IncludeRow { domain, included }))
+  _ = tx.insert_all(
+    includes,
+    Names.of(lookups.made_by(domain, entries).keys()).lists
+      .map(included => IncludeRow { domain, included }),
+  )
 }
 
 // Fails the transaction with 404 if the domain has no list.

@@ -2,7 +2,8 @@
 // crosses the edge of a block that was tried, so one probe stands for a whole span of them.
 import addr { Addr }
 import ./addresses { highest, is_before, is_between, lowest, position }
-import ./policy { Entry, Zone }
+import ./lookups { Zone }
+import ./policy { Entry }
 import ./receiver { Budget, End, Outcome, continued, is_sender, lookup_limit, reading }
 
 // What one request may spend, in entries tried. Lists that repeat large includes could otherwise
@@ -70,8 +71,8 @@ pub fn probe(
           return Span { outcome: Outcome { end: :gave_up, lookups: used }, last }
         }
 
-        list = zone.get(name)
-          else return Span { outcome: Outcome { end: :missing(name), lookups: used }, last }
+        list = zone.lists.get(name)
+          else return Span { outcome: Outcome { end: :missing(:list(name)), lookups: used }, last }
 
         // allow(deep-input): each level takes one lookup of the budget.
         inner = probe(zone, name, list, address, budget - used, edit effort)
@@ -232,7 +233,7 @@ fn ceiling(
       :include(name) | :redirect(name) => {
         used += 1
         if used > budget { return none }
-        list = zone.get(name) else return Ceiling { lookups: used, lets_past }
+        list = zone.lists.get(name) else return Ceiling { lookups: used, lets_past }
 
         // allow(deep-input): each level takes one lookup of the budget.
         inner = try ceiling(zone, name, list, budget - used, edit effort)
@@ -303,7 +304,7 @@ fn floor(
         if used > budget { return Floor { lookups: fewest } }
 
         // allow(deep-input): each level takes one lookup of the budget.
-        inner = try floor(zone, name, try zone.get(name), budget - used, edit effort)
+        inner = try floor(zone, name, try zone.lists.get(name), budget - used, edit effort)
         used += inner.lookups
         if entry.target is :redirect(_) { fewest = min(fewest, used) }
       }

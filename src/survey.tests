@@ -4,7 +4,7 @@ import ./samples { ip, zone_of }
 fn peak_of(lists: [(Str, Str)]) -> Peak {
   zone = zone_of(lists)
   var effort = Effort.new()
-  peak(zone, "a.test", zone["a.test"], 1_000, edit effort)
+  peak(zone, "a.test", zone.lists["a.test"], 1_000, edit effort)
 }
 
 test "each repeat of an include costs all of its lookups again" {
@@ -40,13 +40,13 @@ test "counting stops on a loop" {
 test "a survey stops when its effort is spent" {
   zone = zone_of([("a.test", "include:a.test")])
   var effort = Effort.new(100)
-  expect peak(zone, "a.test", zone["a.test"], 1_000, edit effort) fails TooMuchWork {}
+  expect peak(zone, "a.test", zone.lists["a.test"], 1_000, edit effort) fails TooMuchWork {}
 }
 
 test "the count agrees with trying every sender on the model" (world: World) {
   zone = world.zone()
   var effort = Effort.new()
-  expect peak(zone, "d0.test", zone["d0.test"], 50, edit effort).lookups
+  expect peak(zone, "d0.test", zone.lists["d0.test"], 50, edit effort).lookups
     == world.most_lookups(0, 50)
 }
 
@@ -58,7 +58,7 @@ test "a missing list is found if a sender can skip enough lookups to reach it" {
     ("c.test", "-all"),
   ])
   var effort = Effort.new()
-  expect finds_missing(zone, "a.test", zone["a.test"], edit effort) == is_found
+  expect finds_missing(zone, "a.test", zone.lists["a.test"], edit effort) == is_found
 }
 
 test "a missing list that's past the limit for everyone is ruled out without trying each address" {
@@ -69,5 +69,5 @@ test "a missing list that's past the limit for everyone is ruled out without try
     ("c.test", "-all"),
   ])
   var effort = Effort.new(2_000)
-  expect not finds_missing(zone, "a.test", zone["a.test"], edit effort)
+  expect not finds_missing(zone, "a.test", zone.lists["a.test"], edit effort)
 }

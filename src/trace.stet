@@ -1,7 +1,8 @@
 // Follows a domain's list for one address as a receiver would, and explains the verdict.
 import addr { Addr }
 import json { Json }
-import ./policy { Domain, Entry, Zone }
+import ./lookups { Zone }
+import ./policy { Domain, Entry }
 import ./receiver { Budget, End, Outcome, lookup_limit, reading }
 
 // One entry that was tried. An include or a redirect comes before the steps of its list, which are
@@ -62,7 +63,7 @@ spec fn tried(
 
   inside: [Tried] = if entry.target is :include(name) | :redirect(name)
       and budget > 0
-      and zone.get(name) is some(list) {
+      and zone.lists.get(name) is some(list) {
     tried(zone, name, list, address, budget - 1, depth + 1)
   } else {
     []
@@ -75,12 +76,12 @@ spec fn tried(
 pub data Trace { outcome: Outcome, steps: List<Step>, reason: Text }
 
 pub fn trace(zone: Zone, domain: Domain, address: Addr) -> Trace {
-  require zone.has(domain)
-  claim result.outcome.equals(reading(zone, domain, zone[domain], address, 10))
-  claim as_tried(result.steps) == tried(zone, domain, zone[domain], address, 10, 0)
+  require zone.lists.has(domain)
+  claim result.outcome.equals(reading(zone, domain, zone.lists[domain], address, 10))
+  claim as_tried(result.steps) == tried(zone, domain, zone.lists[domain], address, 10, 0)
 
   var steps = List<Step>()
-  outcome = follow(zone, domain, zone[domain], address, lookup_limit, 0, edit steps)
+  outcome = follow(zone, domain, zone.lists[domain], address, lookup_limit, 0, edit steps)
   Trace { reason: reason(domain, outcome.end, steps), outcome, steps }
 }
 
@@ -115,13 +116,13 @@ fn follow(
         steps[place].lookup = lookup_limit - budget + used
         if used > budget {
           :gave_up
-        } else if zone.get(name) is some(list) {
+        } else if zone.lists.get(name) is some(list) {
           // allow(deep-input): each level takes one lookup of the budget.
           inner = follow(zone, name, list, address, budget - used, depth + 1, edit steps)
           used += inner.lookups
           receiver.end_of(entry, inner.end)
         } else {
-          :missing(name)
+          :missing(:list(name))
         }
       }
     }
@@ -151,7 +152,8 @@ fn reason(domain: Str, end: End, steps: [Step]) -> Text {
   match end {
     :unmatched => "No entry of {domain} matches the address."
     :matched(_) => "The address matches {route}."
-    :missing(name) => "No list is loaded for {name}, which is reached by {route}."
+    :missing(:list(name)) => "No list is loaded for {name}, which is reached by {route}."
+    :missing(:a(name) | :mx(name)) => "No host is loaded for {name}, which is reached by {route}."
     :gave_up => {
       limit = "Receivers give up after {lookup_limit} lookups"
       if repeated_domain(path) is some(name) { return "{limit}, and {name} includes itself." }

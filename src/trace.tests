@@ -108,7 +108,7 @@ test "a reason names the path that the model took" (world: World) {
     answer = world.answer(0, sender, 10)
     names = answer.path.map(place => model.domain(place.name))
     route = List
-      .filled_by(names.size, i => "{zone[names[i]][answer.path[i].at].term()} in {names[i]}")
+      .filled_by(names.size, i => "{zone.lists[names[i]][answer.path[i].at].term()} in {names[i]}")
       .join(", then ")
     expected: Text = if names.is_empty() {
       "No entry of d0.test matches the address."

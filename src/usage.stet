@@ -1,7 +1,8 @@
 // How a list stands against the lookup limit, as callers are shown it.
 import addr { Addr }
 import json { Json }
-import ./policy { Entry, Zone }
+import ./lookups { Zone }
+import ./policy { Entry }
 import ./receiver { Budget, is_sender, lookup_limit, reading }
 import ./survey { Effort }
 

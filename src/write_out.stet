@@ -3,12 +3,13 @@
 // entry.
 import addr { Addr }
 import ./addresses { Block, covers, highest, is_between, lowest, position }
-import ./policy { Domain, Entry, Qualifier, Zone }
+import ./lookups { Lookup, Zone }
+import ./policy { Domain, Entry, Qualifier }
 import ./receiver { Budget, End, counting_limit, reading }
 import ./survey { Effort }
 
 // No list of addresses can stand for an error.
-pub type Unwritable = missing(Domain) | endless(Domain)
+pub type Unwritable = missing(Lookup) | endless(Domain)
 
 // Some address really gets this error from the entry.
 pub spec fn Unwritable.is_true_of(self, zone: Zone, domain: Text, entry: Entry) -> Bool {
@@ -19,7 +20,7 @@ pub spec fn Unwritable.is_true_of(self, zone: Zone, domain: Text, entry: Entry) 
 
 spec fn Unwritable.explains(self, entry: Entry, end: End) -> Bool {
   match self {
-    :missing(domain) => end == :missing(domain)
+    :missing(lookup) => end == :missing(lookup)
     :endless(domain) =>
       end is :gave_up and entry.target is :include(name) | :redirect(name) and name == domain
   }
@@ -79,7 +80,7 @@ fn closing_qualifier(zone: Zone, entries: [Entry], budget: Budget) -> Qualifier?
     if entry.target is :block(block) and block.is_all() { return entry.qualifier }
     if entry.target is :redirect(name) and budget > 0 {
       // allow(deep-input): each level takes one lookup of the budget.
-      return closing_qualifier(zone, try zone.get(name), budget - 1)
+      return closing_qualifier(zone, try zone.lists.get(name), budget - 1)
     }
   }
 

@@ -27,7 +27,7 @@ test "a list may pass everyone, or nobody" {
 test "an include that can end in an error isn't written out" {
   expect written("include:b.test", [
     ("b.test", "ip4:10.0.0.1 include:c.test"),
-  ]) fails Unwritable.missing("c.test")
+  ]) fails Unwritable.missing(:list("c.test"))
   expect written("include:b.test", [
     ("b.test", "ip4:10.0.0.1 include:b.test"),
   ]) fails Unwritable.endless("b.test")
@@ -45,7 +45,7 @@ test "a redirect is written out with each verdict, and then its target's all" {
 }
 
 test "a redirect that can end in an error isn't written out" {
-  expect written("redirect=b.test", []) fails Unwritable.missing("b.test")
+  expect written("redirect=b.test", []) fails Unwritable.missing(:list("b.test"))
   expect written("redirect=b.test", [("b.test", "redirect=b.test")]) fails Unwritable.endless(
     "b.test"
   )

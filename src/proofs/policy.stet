@@ -1,7 +1,5 @@
 part of policy
 
-// ## Reading a record back
-
 spec fn is_word(text: [u8]) -> Bool {
   text.size > 0 and every byte in text { byte > ' ' }
 }
@@ -94,16 +92,4 @@ proof fn adds_term(record: [u8], entries: [Entry], entry: Entry) {
   }
 
   adds_word(record, spelling(entry))
-}
-
-// ## Following includes
-
-spec fn count_outside(names: [Text], domains: Set<Text>) -> Int {
-  names.count(name => not domains.has(name))
-}
-
-proof fn fewer_are_outside(names: [Text], before: Set<Text>, after: Set<Text>, added: Text) {
-  require every name in before { after.has(name) }
-  require after.has(added) and not before.has(added)
-  claim count_outside(names, after) + Int(names.has(added)) <= count_outside(names, before)
 }

@@ -154,25 +154,27 @@ spec fn reads_alike(zone: Zone, later: Zone, domain: Text, entry: Entry) -> Bool
   }
 }
 
-proof fn refers_to_each(includes: [Entry], at: Int) {
-  require 0 <= at < includes.size
-  require every entry in includes { entry.target is :include(_) }
-  claim includes[at].target is :include(domain) and policy.refers_to(includes, domain)
+proof fn refers_to_each(domain: Text, terms: [Entry], at: Int) {
+  require 0 <= at < terms.size
+  require every entry in terms { entry.target is not :block(_) }
+  claim lookups.asked_by(domain, terms[at]) is some(lookup)
+    and lookups.refers_to(domain, terms, lookup)
 
-  if at > 0 { refers_to_each(includes[1..], at - 1) }
+  if at > 0 { refers_to_each(domain, terms[1..], at - 1) }
 }
 
 proof fn depends_on_reached(
   zone: Zone,
   later: Zone,
-  reached: Set<Text>,
+  reached: Set<Lookup>,
   domain: Text,
   entry: Entry,
 ) {
-  require policy.is_closed(zone, name => reached.has(name))
-  require entry.target is :include(name) and reached.has(name) and has_no_error(zone, domain, entry)
-  require every name in reached {
-    if zone.has(name) { later.get(name) == zone.get(name) }
+  require lookups.is_closed(zone, lookup => reached.has(lookup))
+  require lookups.asked_by(domain, entry) is some(asked) and reached.has(asked)
+  require has_no_error(zone, domain, entry)
+  require every lookup in reached {
+    if zone.has(lookup) { agree_on(zone, later, lookup) }
   }
 
   claim reads_alike(zone, later, domain, entry)
@@ -184,7 +186,7 @@ proof fn depends_on_reached(
     receiver.reads_only_inside(
       zone,
       later,
-      name => reached.has(name),
+      lookup => reached.has(lookup),
       domain,
       [entry],
       address,
