@@ -105,6 +105,24 @@ pub fn Block.contains(self, address: Addr) -> Bool {
   not is_before(address, @first) and not is_before(@last, address)
 }
 
+// How far to widen an address, as a prefix length for each family.
+pub type Ip4Length = Int where 0 <= it <= 32
+pub type Ip6Length = Int where 0 <= it <= 128
+pub data Lengths { ip4: Ip4Length = 32, ip6: Ip6Length = 128 }
+
+pub spec fn Lengths.joins(self, a: Addr, b: Addr) -> Bool {
+  addr.shares_prefix(a, if a is :v4(_) { @ip4 } else { @ip6 }, b)
+}
+
+pub fn Lengths.widen(self, address: Addr) -> Block {
+  claim every other: Addr {
+    is_between(other, result.first, result.last) == @joins(address, other)
+  }
+
+  bits: Int = if address is :v4(_) { @ip4 } else { @ip6 }
+  Block.of(Net.new(address, bits) else panic("the length suits the family"))
+}
+
 pub spec fn covers(blocks: [Block], address: Addr) -> Bool {
   any block in blocks { is_between(address, block.first, block.last) }
 }

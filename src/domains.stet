@@ -9,7 +9,7 @@ import server/row_ids
 import server/verbs { Verbs }
 import ./access { PolicyRow }
 import ./impact { Warning }
-import ./lookups { Lookup, Zone }
+import ./lookups { Lookup, Missing, Zone }
 import ./policy { Domain, Entry }
 import ./receiver { Verdict, counting_limit }
 import ./storage
@@ -31,7 +31,7 @@ fn list_domains(_: SignedIn<Text>, paging: owned.Wanted<100>) -> Page<PolicyRow>
   db.page<PolicyRow>(access.policies_as_loaded(), "domain", paging.page())
 }
 
-data Summary { list: Flat<PolicyRow>, original: Text?, usage: Usage, missing: List<Text> }
+data Summary { list: Flat<PolicyRow>, original: Text?, usage: Usage, missing: Flat<Missing> }
 Summary is Json { writes_null = true }
 
 fn show(_: SignedIn<Text>, request: http.Request, domain: Str) -> Summary {
@@ -45,7 +45,7 @@ fn show(_: SignedIn<Text>, request: http.Request, domain: Str) -> Summary {
     usage: wire.with_effort(
       effort => usage.measure(zone, name, entries, counting_limit, edit effort)
     ),
-    missing: lookups.missing(zone, name, entries).lists,
+    missing: Flat(lookups.missing(zone, name, entries)),
   })
 }
 
@@ -71,7 +71,13 @@ data Edit is Json { record: Text }
 
 // `pushed_over` and `broken` are each none if the lists around the edit are too large to work it
 // out.
-data Impact { record: Text, missing: List<Text>, pushed_over: List<Warning>?, broken: List<Text>? }
+data Impact {
+  record: Text,
+  missing: Flat<Missing>,
+  pushed_over: List<Warning>?,
+  broken: List<Text>?,
+}
+
 Impact is Json { writes_null = true }
 
 // A repeated request gets its first warnings, even if one of those lists has since been deleted.
@@ -139,7 +145,7 @@ fn impact_of(before: Around, domain: Domain, entries: [Entry]) -> Impact {
   after.lists[domain] = entries
   var found = Impact {
     record: policy.format(entries),
-    missing: lookups.missing(after, domain, entries).lists,
+    missing: Flat(lookups.missing(after, domain, entries)),
     pushed_over: none,
     broken: broken_by(before, after),
   }

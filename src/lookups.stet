@@ -1,6 +1,7 @@
 // The lists and hosts that are loaded, and which of them a list can lead a receiver to.
+import json { Json }
 import ./host { Host }
-import ./policy { Entry }
+import ./policy { Entry, HostTerm }
 
 part proofs/lookups
 
@@ -24,11 +25,17 @@ pub spec fn agree_on(zone: Zone, other: Zone, lookup: Lookup) -> Bool {
   }
 }
 
-pub fn asked_by(_domain: Text, entry: Entry) -> Lookup? {
+pub fn asked_by(domain: Text, entry: Entry) -> Lookup? {
   match entry.target {
     :block(_) => none
     :include(name) | :redirect(name) => :list(name)
+    :host(term) => host_lookup(domain, term)
   }
+}
+
+pub fn host_lookup(domain: Text, term: HostTerm) -> Lookup {
+  name: Text = term.name else domain
+  if term.is_mx { :mx(name) } else { :a(name) }
 }
 
 // An entry that asks for this comes before any `all`.
@@ -157,9 +164,13 @@ pub fn Names.of(asked: [Lookup]) -> Names {
   Names { lists: lists.keys().sorted(), hosts: hosts.keys().sorted() }
 }
 
-// What the domain's entries lead to that isn't loaded.
-pub fn missing(zone: Zone, domain: Text, entries: [Entry]) -> Names {
-  Names.of(reachable(zone, made_by(domain, entries)).keys().filter(lookup => not zone.has(lookup)))
+// The lists and the hosts that some entries lead to, and that aren't loaded.
+pub data Missing is Json { missing: List<Text>, missing_hosts: List<Text> }
+
+pub fn missing(zone: Zone, domain: Text, entries: [Entry]) -> Missing {
+  reached = reachable(zone, made_by(domain, entries))
+  names = Names.of(reached.keys().filter(lookup => not zone.has(lookup)))
+  Missing { missing: names.lists, missing_hosts: names.hosts }
 }
 
 pub spec fn is_edit(before: Zone, after: Zone, edited: Text, entries: [Entry]) -> Bool {

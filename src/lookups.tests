@@ -9,5 +9,6 @@ test "a host's mail hosts are followed only from mx, and only for their addresse
     == Names { lists: [], hosts: ["a.test", "b.test", "c.test"] }
 
   // A host doesn't stand in for the list of the same name.
-  expect missing(zone, "a.test", zone.lists["a.test"]) == Names { lists: ["b.test"], hosts: [] }
+  expect missing(zone, "a.test", zone.lists["a.test"])
+    == Missing { missing: ["b.test"], missing_hosts: [] }
 }

@@ -12,6 +12,7 @@ import server/two_worlds
 import ./model
 import ./runs { Action, Run }
 import ./storage
+import ./trace
 
 with scenarios
 
@@ -150,10 +151,11 @@ test "a list gets a new revision only when it changes" {
 
 test "a list that can't be traced or published is refused" {
   with_server(() => {
-    refused = put_list("shop.example", "mx -all")
-    expect refused.status() == 400 and refused.text_at("term") == "mx"
+    refused = put_list("shop.example", "ptr -all")
+    expect refused.status() == 400 and refused.text_at("term") == "ptr"
     expect refused.text_at("code") == "bad_record"
-    expect refused.text_at("error") == "only ip4, ip6, include, redirect and all can be traced"
+    expect refused.text_at("error")
+      == "only ip4, ip6, a, mx, include, redirect and all can be traced"
     expect put_list("shop.example", "ip4:192.0.2.1 ".repeat(4300)).text_at("code") == "too_long"
     expect put_list("no-dot", "-all").status() == 404
     expect admin().get("/domains").int_at("items.size") == 0
@@ -166,9 +168,21 @@ fn put_record(record: Str) -> Reply {
 
 test "a record can be loaded as DNS tools print it" {
   with_server(() => {
-    printed = `"v=spf1 ip4:192.0." "2.1 exp=why.%{d} -all"`
-    expect put_record(printed).text_at("record") == "v=spf1 ip4:192.0.2.1 -all"
+    printed = `"v=spf1 MX:Mail.Example./24//64 ip4:192.0." "2.1 exp=why.%{d} -all"`
+    expect put_record(printed).text_at("record")
+      == "v=spf1 mx:mail.example/24//64 ip4:192.0.2.1 -all"
     expect put_record(`"v=spf1 -all`).status() == 400
+    for terms in [
+      "ptr",
+      "exists:x.example",
+      `a:%{d}.example`,
+      "a/33",
+      "a//129",
+      "-redirect=x.example",
+      "redirect=x.example redirect=y.example",
+    ] {
+      expect put_list("shop.example", terms).status() == 400
+    }
   })
 }
 
@@ -304,6 +318,81 @@ test "verdicts follow the lists as they're edited, looped and deleted" {
   })
 }
 
+fn load_real_records() {
+  load_host("shop.example", ["192.0.2.10", "2001:db8::10"], ["mail.shop.example"])
+  load_host("mail.shop.example", ["192.0.2.25"])
+  load_host("sup.example", ["198.51.100.7"])
+  load("sup.example", "a/24 -all")
+  load("shop.example", "a mx include:sup.example ~all")
+  load("brand.example", "redirect=shop.example ip4:203.0.113.1")
+}
+
+fn check(domain: Str, ip: Str) -> Reply { admin().get("/domains/{domain}/check?ip={ip}") }
+
+test "a and mx match their hosts' addresses, for one lookup each" {
+  with_server(() => {
+    load_real_records()
+    for (ip, expected, count) in [
+      ("192.0.2.10", "pass", 1),
+      ("2001:db8::10", "pass", 1),
+      ("192.0.2.25", "pass", 2),
+      ("198.51.100.200", "pass", 4),
+      ("192.0.2.11", "softfail", 4),
+      ("2001:db8::11", "softfail", 4),
+    ] {
+      expect outcome(check("shop.example", ip)) == (expected, count)
+    }
+
+    by_mx = check("shop.example", "192.0.2.25")
+    expect by_mx.text_at("reason")
+      == "The address matches mx in shop.example, by the host mail.shop.example."
+    expect by_mx.json_at("steps.1")
+      == `{"domain":"shop.example","depth":0,"entry":"mx","lookup":2,"outcome":"matched"}`
+    expect admin().get("/domains/shop.example").int_at("usage.lookups") == 4
+  })
+}
+
+test "a redirect is tried last, and its target's steps follow it" {
+  with_server(() => {
+    load_real_records()
+    expect admin().get("/domains/brand.example").text_at("record")
+      == "v=spf1 ip4:203.0.113.1 redirect=shop.example"
+    expect outcome(check("brand.example", "203.0.113.1")) == ("pass", 0)
+    expect outcome(check("brand.example", "192.0.2.10")) == ("pass", 2)
+
+    late = check("brand.example", "192.0.2.11")
+    expect outcome(late) == ("softfail", 5)
+    expect json.decode<List<trace.Step>>(late.json_at("steps"))
+        .map(step => (step.entry, step.depth, step.lookup))
+      == [
+        ("ip4:203.0.113.1", 0, none),
+        ("redirect=shop.example", 0, 1),
+        ("a", 1, 2),
+        ("mx", 1, 3),
+        ("include:sup.example", 1, 4),
+        ("a/24", 2, 5),
+        ("-all", 2, none),
+        ("~all", 1, none),
+      ]
+  })
+}
+
+test "one mail host that isn't loaded is an error for every sender who reaches the mx" {
+  with_server(() => {
+    load_real_records()
+    load_host("shop.example", [], ["mail.shop.example", "spare.shop.example"])
+    failed = check("shop.example", "192.0.2.25")
+    expect outcome(failed) == ("permerror", 2)
+    expect failed.text_at("reason")
+      == "No host is loaded for spare.shop.example, which is reached by mx in shop.example."
+    expect admin().get("/domains/brand.example").json_at("missing_hosts")
+      == `["spare.shop.example"]`
+    expect preview("new.example", "a:z.example a:shop.example mx -all a:unused.example")
+        .json_at("missing_hosts")
+      == `["new.example","z.example"]`
+  })
+}
+
 // ## Counting lookups
 
 fn includes(domain: Str, count: Int) -> Text { "include:{domain} ".repeat(count) }
@@ -434,17 +523,16 @@ test "a mistyped include names just the domains whose senders it newly sends to 
 
 test "a redirect that's missing or loops is warned of, unless the list has all" {
   with_server(() => {
-    check = "/domains/brand.example/check?ip=192.0.2.1"
     expect put_list("brand.example", "redirect=gone.example -all").json_at("missing") == "[]"
-    expect outcome(admin().get(check)) == ("fail", 0)
+    expect outcome(check("brand.example", "192.0.2.1")) == ("fail", 0)
 
     mistyped = put_list("brand.example", "redirect=gone.example")
     expect mistyped.json_at("missing") == `["gone.example"]`
       and broken(mistyped) == ["brand.example"]
-    expect outcome(admin().get(check)) == ("permerror", 1)
+    expect outcome(check("brand.example", "192.0.2.1")) == ("permerror", 1)
 
     expect pushed_over(put_list("brand.example", "redirect=brand.example")) == ["brand.example"]
-    expect outcome(admin().get(check)) == ("permerror", 11)
+    expect outcome(check("brand.example", "192.0.2.1")) == ("permerror", 11)
   })
 }
 

@@ -1,6 +1,6 @@
 // A domain's ordered list of senders, and its text as an SPF record.
 import addr { Addr, Net }
-import ./addresses { Block }
+import ./addresses { Block, Ip4Length, Ip6Length, Lengths }
 
 part proofs/policy
 
@@ -26,8 +26,11 @@ pub table Qualifier | sign: Str {
   neutral           | "?"
 }
 
+// An `a` or an `mx`. With no name, it means the domain whose list it's written in.
+pub data HostTerm { is_mx: Bool, name: Domain?, lengths: Lengths }
+
 // A redirect is kept as the list's last entry, with no sign. So after an `all`, it's never tried.
-pub type Target = block(Block) | include(Domain) | redirect(Domain)
+pub type Target = block(Block) | include(Domain) | redirect(Domain) | host(HostTerm)
 pub data Entry { qualifier: Qualifier, target: Target }
 
 // A receiver never tries what comes after `all`.
@@ -43,7 +46,7 @@ pub table Flaw | message: Literal {
   bad_network  | "a term has a malformed address or prefix length"
   bad_domain   | "a term has a malformed domain"
   bad_redirect | "a record can have one redirect, with no qualifier"
-  unsupported  | "only ip4, ip6, include, redirect and all can be traced"
+  unsupported  | "only ip4, ip6, a, mx, include, redirect and all can be traced"
 }
 
 pub data BadRecord { flaw: Flaw, term: Text }
@@ -144,10 +147,46 @@ fn parse_entry(term: Str) -> Entry {
     ("ip4" | "ip6", _) => fail BadRecord { flaw: :bad_network, term }
     ("include", some(text)) if read_domain(text) is some(domain) => :include(domain)
     ("include", _) => fail BadRecord { flaw: :bad_domain, term }
-    else => fail BadRecord { flaw: :unsupported, term }
+    else => :host(parse_host_term(rest) catch flaw { fail BadRecord { flaw, term } })
   }
 
   Entry { qualifier, target }
+}
+
+fn parse_host_term(text: Str) -> HostTerm fails Flaw {
+  (head, lengths) = text.cut('/')
+  (kind, name) = head.cut(':')
+  is_mx = match kind.lower_ascii()[..] {
+    "a" => false
+    "mx" => true
+    else => fail Flaw.unsupported
+  }
+
+  var term = HostTerm { is_mx, name: none, lengths: Lengths {} }
+  if name is some(given) { term.name = read_domain(given) else fail Flaw.bad_domain }
+  if lengths is some(given) {
+    term.lengths = parse_lengths(given) else fail Flaw.bad_network
+  }
+
+  term
+}
+
+// Reads what follows the first slash of /24, //64 or /24//64.
+fn parse_lengths(text: Str) -> Lengths? {
+  if text.strip_prefix("/") is some(ip6) {
+    return Lengths { ip6: try Ip6Length.of(try parse_length(ip6)) }
+  }
+
+  (first, more) = text.cut('/')
+  ip4 = try Ip4Length.of(try parse_length(first))
+  rest = more else return Lengths { ip4 }
+  Lengths { ip4, ip6: try Ip6Length.of(try parse_length(try rest.strip_prefix("/"))) }
+}
+
+// A length has no sign and no leading zero (RFC 7208, section 5.6).
+fn parse_length(text: Str) -> Int? {
+  length = try text.to_int()
+  if text == "{length}" { length } else { none }
 }
 
 fn cut_qualifier(term: Str) -> (Qualifier, Str) {
@@ -196,6 +235,7 @@ pub fn Entry.term(self) -> Text {
   match @target {
     :include(domain) => "{@qualifier.sign}include:{domain}"
     :redirect(domain) => "{@qualifier.sign}redirect={domain}"
+    :host(term) => "{@qualifier.sign}{term.text()}"
     :block(block) => {
       network = block.network else return "{@qualifier.sign}all"
       kind = if block.first is :v4(_) { "ip4" } else { "ip6" }
@@ -203,6 +243,16 @@ pub fn Entry.term(self) -> Text {
       "{@qualifier.sign}{kind}:{network}"
     }
   }
+}
+
+fn HostTerm.text(self) -> Text {
+  claim result == host_mechanism(self)
+
+  var text: Text = if @is_mx { "mx" } else { "a" }
+  if @name is some(name) { text.add(":{name}") }
+  if @lengths.ip4 != 32 { text.add("/{@lengths.ip4}") }
+  if @lengths.ip6 != 128 { text.add("//{@lengths.ip6}") }
+  text
 }
 
 // The record has the version and then just these entries, in order.
@@ -220,11 +270,24 @@ spec fn mechanism(target: Target) -> [u8] {
   match target {
     :include(domain) => "include:" + domain
     :redirect(domain) => "redirect=" + domain
+    :host(term) => host_mechanism(term)
     :block(block) => {
       network = block.network else return "all"
       (if network.first is :v4(_) { "ip4:" } else { "ip6:" }) + cidr(network)
     }
   }
+}
+
+spec fn host_mechanism(term: HostTerm) -> [u8] { host_head(term) + dual_cidr(term.lengths) }
+
+spec fn host_head(term: HostTerm) -> [u8] {
+  kind: [u8] = if term.is_mx { "mx" } else { "a" }
+  if term.name is some(name) { kind + ":" + name } else { kind }
+}
+
+spec fn dual_cidr(lengths: Lengths) -> [u8] {
+  ip4: [u8] = if lengths.ip4 == 32 { [] } else { "/" + signed_decimal(lengths.ip4) }
+  if lengths.ip6 == 128 { ip4 } else { ip4 + "//" + signed_decimal(lengths.ip6) }
 }
 
 spec fn cidr(network: Net) -> [u8] {

@@ -36,8 +36,12 @@ test "a malformed term is refused, and named" {
     ("include:example", Flaw.bad_domain),
     ("include:a..example", Flaw.bad_domain),
     (`include:%{i}.example`, Flaw.bad_domain),
-    ("mx", Flaw.unsupported),
-    ("a:mail.example", Flaw.unsupported),
+    ("ptr", Flaw.unsupported),
+    ("exists:x.example", Flaw.unsupported),
+    ("aa", Flaw.unsupported),
+    ("a:", Flaw.bad_domain),
+    (`a:%{d}.example`, Flaw.bad_domain),
+    ("mx:/24", Flaw.bad_domain),
     ("redirect:mail.example", Flaw.unsupported),
     ("redirect=", Flaw.bad_domain),
     (`redirect=%{d}.example`, Flaw.bad_domain),
@@ -52,6 +56,30 @@ test "a malformed term is refused, and named" {
     ("include:x=y.example", Flaw.bad_domain),
   )
   expect refusal("v=spf1 {term} -all") == BadRecord { flaw, term }
+}
+
+test "an a or an mx gets one spelling" {
+  expect format(parse("v=spf1 +A/32//128 -Mx:Mail.Example./24//64 ~a//0 ?mx/0 a:a.example/32//1"))
+    == "v=spf1 a -mx:mail.example/24//64 ~a//0 ?mx/0 a:a.example//1"
+}
+
+test "a malformed prefix length is refused" {
+  lengths = each(
+    "/33",
+    "//129",
+    "/",
+    "//",
+    "///1",
+    "/24/64",
+    "/24//",
+    "//64/24",
+    "/024",
+    "/+8",
+    "/-0",
+    "/24:a.example",
+  )
+  term = each("a", "mx:a.example") + lengths
+  expect refusal("v=spf1 {term}") == BadRecord { flaw: :bad_network, term }
 }
 
 test "a record's one redirect is saved last" {

@@ -4,7 +4,7 @@ import addr { Addr }
 import json { Json }
 import ./addresses { is_between }
 import ./lookups { Lookup, Zone, agree_on, is_closed, refers_to, stays_inside }
-import ./policy { Domain, Entry, Qualifier }
+import ./policy { Domain, Entry, HostTerm, Qualifier }
 
 // A receiver makes this many lookups, and gives up when it needs another.
 pub const lookup_limit = 10
@@ -71,7 +71,39 @@ pub spec fn reading(
       // In a record, no entries are left.
       reading(zone, domain, entries[1..], address, budget - inner.lookups).after(inner.lookups)
     }
+    :host(term) => {
+      if budget <= 0 { return Reading { end: :gave_up, lookups: 1 } }
+      end = host_end(zone, domain, entry.qualifier, term, address)
+      if end is not :unmatched { return Reading { end, lookups: 1 } }
+      reading(zone, domain, entries[1..], address, budget - 1).after(1)
+    }
   }
+}
+
+// A mail host that isn't loaded is an error even for the addresses of the others.
+pub spec fn host_end(
+  zone: Zone,
+  domain: Text,
+  qualifier: Qualifier,
+  term: HostTerm,
+  address: Addr,
+) -> End {
+  claim result is not :gave_up
+  claim if result is :matched(given) { given == qualifier }
+
+  name: Text = term.name else domain
+  if not term.is_mx {
+    named = zone.hosts.get(name) else return :missing(:a(name))
+    return if named.matches(term.lengths, address) { :matched(qualifier) } else { :unmatched }
+  }
+
+  mx = zone.hosts.get(name)?.mx else return :missing(:mx(name))
+  if mx.find_where(each => not zone.hosts.has(each)) is some(at) { return :missing(:a(mx[at])) }
+  is_match = any each in mx {
+    zone.hosts.get(each) is some(found) and found.matches(term.lengths, address)
+  }
+
+  if is_match { :matched(qualifier) } else { :unmatched }
 }
 
 // A receiver only goes on to the later entries if none of the earlier ones decides.
@@ -154,6 +186,7 @@ pub proof fn reads_only_inside(
 
   match entry.target {
     :block(_) => reads_only_inside(zone, other, is_inside, domain, entries[1..], address, budget)
+    :host(_) => reads_only_inside(zone, other, is_inside, domain, entries[1..], address, budget - 1)
     :include(name) | :redirect(name) => {
       prove refers_to(domain, entries, :list(name))
 

@@ -201,6 +201,7 @@ pub proof fn publishing_is_harmless(
 
   entry = entries.first() else return
   :include(name) | :redirect(name) = entry.target else {
+    publishing_is_harmless(zone, published, domain, short, asked, entries[1..], address, limit - 1)
     publishing_is_harmless(zone, published, domain, short, asked, entries[1..], address, limit)
     return
   }

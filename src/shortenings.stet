@@ -11,7 +11,7 @@ import server/row_ids { Id }
 import server/slots
 import server/verbs { Verbs }
 import ./access { Shortenings }
-import ./lookups { Names, Zone }
+import ./lookups { Missing, Names, Zone }
 import ./policy { Domain, Entry }
 import ./receiver { counting_limit, lookup_limit }
 import ./shorten { Allowance, Shortened }
@@ -231,7 +231,7 @@ fn find(user: MaybeStaff<Text>, edit tx: Tx, id: Int) -> Shortening {
 }
 
 // An include that was kept can grow without making the list stale, so its usage is as of now.
-data Summary is Json { shortening: Flat<Shortening>, usage: Usage, missing: List<Text> }
+data Summary is Json { shortening: Flat<Shortening>, usage: Usage, missing: Flat<Missing> }
 
 fn show(user: MaybeStaff<Text>, request: http.Request, id: Int) -> Summary {
   (shortening, zone) = db.snapshot(tx => {
@@ -245,7 +245,7 @@ fn show(user: MaybeStaff<Text>, request: http.Request, id: Int) -> Summary {
     usage: wire.with_effort(
       effort => usage.measure(zone, shortening.domain, entries, counting_limit, edit effort)
     ),
-    missing: lookups.missing(zone, shortening.domain, entries).lists,
+    missing: Flat(lookups.missing(zone, shortening.domain, entries)),
   })
 }
 

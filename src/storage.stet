@@ -2,16 +2,16 @@
 import error
 import server/db { Tx }
 import server/http { Staff }
-import ./access { IncludeRow, PolicyRow, PublicPolicy }
+import ./access { HostRow, IncludeRow, PolicyRow, PublicPolicy }
 import ./host { Host }
 import ./lookups { Lookup, Names, Zone }
 import ./policy { Domain, Entry }
 
-// The most text that one request reads into memory.
+// The most text that one request reads into memory, of lists and again of hosts.
 const max_loaded_bytes = 16 << 20
 
-// Some lists, and every loaded list that they include at any depth.
-pub data Loaded { zone: Zone, rows: Map<Text, PolicyRow> }
+// Some lists and hosts, and all the loaded ones that they lead to at any depth.
+pub data Loaded { zone: Zone = Zone {}, rows: Map<Text, PolicyRow> = Map() }
 
 pub fn load(edit tx: Tx, asked: [Lookup]) -> Loaded {
   try_load(edit tx, asked)
@@ -33,13 +33,48 @@ pub fn try_load(edit tx: Tx, asked: [Lookup]) -> Loaded? {
   )
   if has_more { return none }
 
-  var loaded = Loaded { zone: Zone {}, rows: Map() }
+  var loaded = Loaded {}, wanted = Set.of(asked)
   for row in take rows {
-    loaded.zone.lists[row.domain] = parse_saved(row.record)
+    entries = parse_saved(row.record)
+    for lookup in lookups.made_by(row.domain, entries) {
+      if lookup is not :list(_) { wanted.add(lookup) }
+    }
+
+    loaded.zone.lists[row.domain] = entries
     loaded.rows[row.domain] = row
   }
 
+  for row in take try find_hosts(edit tx, wanted) {
+    loaded.zone.hosts[row.name] = Host.new(take row.addresses, take row.mx)
+  }
+
   loaded
+}
+
+// The hosts that are asked for, with the mail hosts for each `mx`. Returns none if they're too
+// large.
+fn find_hosts(edit tx: Tx, asked: Set<Lookup>) -> List<HostRow>? {
+  var named = List<Text>(), with_mx = List<Text>()
+  for lookup in asked {
+    match lookup {
+      :list(_) => {}
+      :a(name) => named.push(name)
+      :mx(name) => with_mx.push(name)
+    }
+  }
+
+  if named.is_empty() and with_mx.is_empty() { return [] }
+  (rows, has_more) = tx.all_up_to_bytes<HostRow>(
+    """
+      select * from {access.hosts()} where name in (
+        select unnest({named}::text[])
+        union
+        select unnest(array_append(mx, name)) from {access.hosts()}
+        where name in (select unnest({with_mx}::text[])))
+      """,
+    max_loaded_bytes,
+  )
+  if has_more { none } else { rows }
 }
 
 // Fails with 404 if the domain has no list.

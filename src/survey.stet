@@ -2,8 +2,9 @@
 // crosses the edge of a block that was tried, so one probe stands for a whole span of them.
 import addr { Addr }
 import ./addresses { highest, is_before, is_between, lowest, position }
+import ./host_terms
 import ./lookups { Zone }
-import ./policy { Entry }
+import ./policy { Entry, HostTerm }
 import ./receiver { Budget, End, Outcome, continued, is_sender, lookup_limit, reading }
 
 // What one request may spend, in entries tried. Lists that repeat large includes could otherwise
@@ -17,6 +18,14 @@ pub fn Effort.new(entries: Size = 500_000_000) -> Effort { Effort { left: entrie
 const cost_of_lookup = 16
 
 fn Effort.visit(edit self, entries: [Entry]) { @spend(entries.size + cost_of_lookup) }
+
+// And so does finding a host and searching its addresses.
+const cost_of_host = 48
+
+fn Effort.visit_hosts(edit self, zone: Zone, domain: Text, term: HostTerm) {
+  mail_hosts = if term.is_mx { zone.hosts.get(term.name else domain)?.mx.size else 0 } else { 0 }
+  @spend((1 + mail_hosts) * cost_of_host)
+}
 
 pub fn Effort.spend(edit self, amount: Int) {
   claim if amount >= 0 { fails == (amount > old @left) }
@@ -83,6 +92,19 @@ pub fn probe(
           return Span { outcome: Outcome { end, lookups: used }, last }
         }
       }
+      :host(term) => {
+        used += 1
+        if used > budget {
+          return Span { outcome: Outcome { end: :gave_up, lookups: used }, last }
+        }
+
+        effort.visit_hosts(zone, domain, term)
+        found = host_terms.answer(zone, domain, entry.qualifier, term, address)
+        last = addresses.earlier(last, found.last)
+        if found.end is not :unmatched {
+          return Span { outcome: Outcome { end: found.end, lookups: used }, last }
+        }
+      }
     }
   }
 
@@ -136,7 +158,8 @@ pub fn peak(
   found
 }
 
-// Some sender's check ends at a list that isn't loaded. One that gives up first doesn't count.
+// Some sender's check ends at a list or a host that isn't loaded. One that gives up first doesn't
+// count.
 pub spec fn ends_at_missing(zone: Zone, domain: Text, entries: [Entry]) -> Bool {
   any address: Addr {
     is_sender(address) and reading(zone, domain, entries, address, 10).end is :missing(_)
@@ -146,7 +169,7 @@ pub spec fn ends_at_missing(zone: Zone, domain: Text, entries: [Entry]) -> Bool 
 pub fn finds_missing(zone: Zone, domain: Text, entries: [Entry], edit effort: Effort) -> Bool {
   claim if succeeds { result == ends_at_missing(zone, domain, entries) }
 
-  // The includes alone usually show that there's none, and then no address has to be tried.
+  // The terms alone usually show that there's none, and then no address has to be tried.
   if floor(zone, domain, entries, lookup_limit, edit effort) is not none { return false }
 
   var span = probe(zone, domain, entries, lowest, lookup_limit, edit effort)
@@ -187,7 +210,7 @@ spec fn Ceiling.bounds(self, found: receiver.Reading) -> Bool {
 
 spec fn goes_past(end: End) -> Bool { end is :unmatched | :matched(:fail | :softfail | :neutral) }
 
-// Counts the includes without looking at any address. Returns none if there are over `budget`.
+// Counts the lookups without looking at any address. Returns none if there are over `budget`.
 fn ceiling(
   zone: Zone,
   domain: Text,
@@ -241,22 +264,30 @@ fn ceiling(
         if not inner.lets_past { return Ceiling { lookups: used, lets_past } }
         if entry.target is :redirect(_) { lets_past = true }
       }
+      :host(term) => {
+        used += 1
+        if used > budget { return none }
+        effort.visit_hosts(zone, domain, term)
+        if host_terms.sources(zone, domain, term) is :missing(_) {
+          return Ceiling { lookups: used, lets_past }
+        }
+      }
     }
   }
 
   Ceiling { lookups: used, lets_past: true }
 }
 
-// No address ends at a list that isn't loaded, and any that goes on from an include of this list to
-// the next entry has made at least `lookups`.
+// No address ends at a list or a host that isn't loaded, and any that goes on from an include of
+// this list to the next entry has made at least `lookups`.
 data Floor { lookups: Int }
 
 spec fn Floor.bounds(self, found: receiver.Reading) -> Bool {
   found.end is not :missing(_) and (found.lookups >= @lookups or not goes_past(found.end))
 }
 
-// Follows the includes without looking at any address. Returns none if one that isn't loaded might
-// be reached within `budget`.
+// Follows the lookups without looking at any address. Returns none if something that isn't loaded
+// might be reached within `budget`.
 fn floor(
   zone: Zone,
   domain: Text,
@@ -307,6 +338,12 @@ fn floor(
         inner = try floor(zone, name, try zone.lists.get(name), budget - used, edit effort)
         used += inner.lookups
         if entry.target is :redirect(_) { fewest = min(fewest, used) }
+      }
+      :host(term) => {
+        used += 1
+        if used > budget { return Floor { lookups: fewest } }
+        effort.visit_hosts(zone, domain, term)
+        if host_terms.sources(zone, domain, term) is :missing(_) { return none }
       }
     }
   }

@@ -1,6 +1,7 @@
 // Follows a domain's list for one address as a receiver would, and explains the verdict.
 import addr { Addr }
 import json { Json }
+import ./host_terms
 import ./lookups { Zone }
 import ./policy { Domain, Entry }
 import ./receiver { Budget, End, Outcome, lookup_limit, reading }
@@ -13,10 +14,11 @@ pub data Step {
   entry: Text,
   lookup: Int?,  // Its place among the lookups, from 1, if it makes one.
   outcome: StepOutcome,
+  host: Text? = none,  // The one that matched an `a` or an `mx`, for the reason to name.
 }
 
 pub type StepOutcome = matched | no_match | error
-pub Step is Json
+pub Step is Json { skip host }
 
 spec data Tried {
   domain: List<u8>,
@@ -125,6 +127,17 @@ fn follow(
           :missing(:list(name))
         }
       }
+      :host(term) => {
+        used += 1
+        steps[place].lookup = lookup_limit - budget + used
+        if used > budget {
+          :gave_up
+        } else {
+          found = host_terms.answer(zone, domain, entry.qualifier, term, address)
+          steps[place].host = found.host
+          found.end
+        }
+      }
     }
 
     if end is not :unmatched {
@@ -151,6 +164,8 @@ fn reason(domain: Str, end: End, steps: [Step]) -> Text {
   route = path.map(step => "{step.entry} in {step.domain}").join(", then ")
   match end {
     :unmatched => "No entry of {domain} matches the address."
+    :matched(_) if path.last()?.host is some(name) =>
+      "The address matches {route}, by the host {name}."
     :matched(_) => "The address matches {route}."
     :missing(:list(name)) => "No list is loaded for {name}, which is reached by {route}."
     :missing(:a(name) | :mx(name)) => "No host is loaded for {name}, which is reached by {route}."

@@ -55,11 +55,10 @@ pub fn part_for(zone: Zone, domain: Text, entry: Entry, edit effort: Effort) -> 
   claim if succeeds { result.entry == entry and result.is_sound(zone, domain) }
   claim if fails Unwritable(why) { why.is_true_of(zone, domain, entry) }
 
-  :include(name) | :redirect(name) = entry.target
-    else return Part { entry, lookups: 0, written: [entry] }
+  if entry.target is :block(_) { return Part { entry, lookups: 0, written: [entry] } }
 
   closing = closing_qualifier(zone, [entry], counting_limit)
-  var part = part_without(closing, zone, domain, entry, name, edit effort)
+  var part = part_without(closing, zone, domain, entry, edit effort)
   if closing is some(qualifier) {
     part.written.push(Entry { qualifier, target: :block(Block.all()) })
   }
@@ -111,10 +110,8 @@ fn part_without(
   zone: Zone,
   domain: Text,
   entry: Entry,
-  name: Domain,
   edit effort: Effort,
 ) -> Part {
-  proved require entry.target is :include(other) | :redirect(other) and other == name
   claim if succeeds {
     result.entry == entry and every address: Addr {
       found = reading(zone, domain, [entry], address, counting_limit)
@@ -136,7 +133,10 @@ fn part_without(
       :matched(qualifier) if closing != qualifier => qualifier
       :matched(_) | :unmatched => none
       :missing(absent) => fail Unwritable.missing(absent)
-      :gave_up => fail Unwritable.endless(name)
+      :gave_up => {
+        :include(name) | :redirect(name) = entry.target else panic("no other term leads to a list")
+        fail Unwritable.endless(name)
+      }
     }
 
     lookups = max(lookups, span.outcome.lookups)

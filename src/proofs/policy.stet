@@ -56,7 +56,7 @@ spec fn names(name: [u8], value: Str?, target: Target) -> Bool {
       and value is some(text)
       and text.size <= Size.max_items()
       and read_domain(text) == some(domain)
-    :redirect(_) => true
+    :redirect(_) | :host(_) => true
     :block(block) => {
       network = block.network else return name.lower_ascii() == "all" and value is none
       name.lower_ascii() == (if network.first is :v4(_) { "ip4" } else { "ip6" })
@@ -73,6 +73,7 @@ proof fn mechanism_reads_back(text: Str, target: Target) {
 
   match target {
     :include(domain) | :redirect(domain) => domain_reads_back(domain)
+    :host(_) => {}
     :block(block) => if block.network is some(network) { network_reads_back(text[4..], network) }
   }
 }
@@ -88,6 +89,7 @@ proof fn adds_term(record: [u8], entries: [Entry], entry: Entry) {
 
   match entry.target {
     :include(domain) | :redirect(domain) => domain_reads_back(domain)
+    :host(_) => {}
     :block(block) => address_is_plain(block.first)
   }
 
