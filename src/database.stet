@@ -159,5 +159,15 @@ pub Migrations is db.Schema {
       "host",
       "(new.addresses = old.addresses and new.mx = old.mx) or new.revision > old.revision",
     ),
+    // Like `copied` and `copied_revisions`, for hosts.
+    db.step(
+      "add_copied_hosts",
+      """
+        alter table shortening
+          add column copied_hosts text[] not null default '\{}',
+          add column copied_host_revisions bigint[] not null default '\{}',
+          add check (cardinality(copied_hosts) = cardinality(copied_host_revisions))
+        """,
+    ),
   ]
 }

@@ -677,16 +677,19 @@ test "two requests at once can't both take an account's last place" {
 // ## Staleness
 
 // The copied lists that have changed, as JSON.
-fn changed(id: Int) -> Text {
+fn changed(id: Int) -> Text { changes(id).0 }
+
+// The copied lists that have changed, and the copied hosts.
+fn changes(id: Int) -> (Text, Text) {
   reply = admin().get("/shortenings/{id}")
-  is_stale = reply.int_at("changed.size") > 0
+  is_stale = reply.int_at("changed.size") > 0 or reply.int_at("changed_hosts.size") > 0
   expect reply.json_at("is_stale") == "{is_stale}"
   for wanted in [true, false] {
     listed = admin().get("/shortenings?is_stale={wanted}").contains("\"id\":{id},")
     expect listed == (wanted == is_stale)
   }
 
-  reply.json_at("changed")
+  (reply.json_at("changed"), reply.json_at("changed_hosts"))
 }
 
 test "a shortened list goes stale when a list that it copied is edited or deleted" {
@@ -998,6 +1001,119 @@ test "a list that was published before originals were kept has its original" {
     expect changed(2) == "[]" and changed(4) == "[]"
     expect admin().post("/shortenings/4/refresh", "").text_at("record")
       == "v=spf1 ip4:192.0.2.2 -all"
+  })
+}
+
+// ## Shortened lists that copy hosts
+
+const all_three_hosts: Str = `["mail.shop.example","shop.example","sup.example"]`
+
+test "a shortened list goes stale when a host that it copied moves, and a refresh follows it" {
+  with_server(() => {
+    load_real_records()
+    made = write_out_shop(admin())
+    expect made.text_at("record")
+      == "v=spf1 ip4:192.0.2.10 ip6:2001:db8::10 ip4:192.0.2.25 ip4:198.51.100.0/24 ~all"
+    expect made.json_at("written_out") == `["a","mx","include:sup.example"]`
+    expect made.json_at("copied") == `["shop.example","sup.example"]`
+    expect made.json_at("copied_hosts") == all_three_hosts
+
+    kept = shorten_shop(admin())
+    expect kept.text_at("record") == "v=spf1 a mx include:sup.example ~all"
+    expect kept.json_at("copied_hosts") == "[]"
+
+    load_host("shop.example", ["2001:db8::10", "192.0.2.10"], ["mail.shop.example"])
+    expect changes(1) == ("[]", "[]") and changes(2) == ("[]", "[]")
+    load_host("mail.shop.example", ["192.0.2.26"])
+    expect changes(1) == ("[]", `["mail.shop.example"]`) and changes(2) == ("[]", "[]")
+
+    publish(made)
+    expect admin().post("/shortenings/1/refresh", "").text_at("record")
+      == made.text_at("record").replace("192.0.2.25", "192.0.2.26")
+  })
+}
+
+test "a redirect is written out with all that it leads to" {
+  with_server(() => {
+    load_real_records()
+    made = admin().post("/domains/brand.example/shortenings", `{"max_lookups":0}`)
+    expect made.json_at("written_out") == `["redirect=shop.example"]`
+    expect made.json_at("copied") == `["brand.example","shop.example","sup.example"]`
+    expect made.json_at("copied_hosts") == all_three_hosts
+
+    publish(made)
+    for ip in ["203.0.113.1", "192.0.2.25", "198.51.100.200"] {
+      expect outcome(check("brand.example", ip)) == ("pass", 0)
+    }
+
+    expect outcome(check("brand.example", "192.0.2.11")) == ("softfail", 0)
+  })
+}
+
+test "it stays stale once a copied host is put back, and no other host makes it so" {
+  is_deleted = each(false, true)
+  with_server(() => {
+    load_real_records()
+    load("shop.example", "a -all")
+    expect write_out_shop(admin()).json_at("copied_hosts") == `["shop.example"]`
+    load_host("mail.shop.example", [])
+    expect changes(1) == ("[]", "[]")
+
+    if is_deleted {
+      _ = admin().delete("/hosts/shop.example")
+    } else {
+      load_host("shop.example", [])
+    }
+
+    expect changes(1) == ("[]", `["shop.example"]`)
+    load_host("shop.example", ["192.0.2.10", "2001:db8::10"], ["mail.shop.example"])
+    expect changes(1) == ("[]", `["shop.example"]`)
+  })
+}
+
+test "a kept term whose host is deleted shows as missing, and the list isn't shortened again" {
+  with_server(() => {
+    load_real_records()
+    _ = shorten_shop(admin())
+    _ = admin().delete("/hosts/mail.shop.example")
+    expect admin().get("/shortenings/1").json_at("missing_hosts") == `["mail.shop.example"]`
+    expect changes(1) == ("[]", "[]")
+
+    refused = shorten_shop(admin())
+    expect refused.status() == 409 and refused.text_at("code") == "missing_host"
+    expect refused.text_at("host") == "mail.shop.example"
+  })
+}
+
+test "a host that's edited while it's being copied is never shown as fresh" {
+  with_server(() => {
+    load_real_records()
+    _ = at_once(i => {
+      if i == 0 { write_out_shop(admin()) } else { put_host("mail.shop.example", ["203.0.113.1"]) }
+    })
+
+    made = admin().get("/shortenings/1")
+    has_edit = made.text_at("record").contains("203.0.113.1")
+    expect made.json_at("is_stale") == "{not has_edit}"
+  })
+}
+
+test "lists that were shortened before there were hosts keep their staleness" {
+  old_rows: Sql = """
+    with linked as (insert into policy_include values ('shop.example', 'sup.example'))
+    insert into policy values
+      ('sup.example', 'v=spf1 ip4:192.0.2.2 -all', 3, 1),
+      ('shop.example', 'v=spf1 include:sup.example -all', 2, 0);
+    insert into shortening (account_id, domain, original, record, max_lookups, written_out, copied, copied_revisions)
+    select 1, 'shop.example', 'v=spf1 include:sup.example -all', record, 0, array['include:sup.example'],
+      array['shop.example', 'sup.example'], array[2, revision]
+    from (values ('v=spf1 ip4:192.0.2.1 -all', 1), ('v=spf1 ip4:192.0.2.2 -all', 3)) as made (record, revision)
+    """
+  test_db.run(main, database.Migrations.steps[..14], inserts: [old_rows], () => {
+    load_host("sup.example", ["192.0.2.9"])
+    expect changes(1) == (`["sup.example"]`, "[]") and changes(2) == ("[]", "[]")
+    expect admin().get("/shortenings/2").json_at("copied_hosts") == "[]"
+    expect outcome(check("shop.example", "192.0.2.2")) == ("pass", 1)
   })
 }
 

@@ -1,4 +1,4 @@
-// Shortens a list by writing out includes until the rest fit the lookup limit.
+// Shortens a list by writing out terms that need lookups, until the rest fit the limit.
 import addr { Addr }
 import ./addresses { Block, is_between }
 import ./lookups { Lookup, Names, Zone, agree_on }
@@ -219,7 +219,7 @@ pub proof fn publishing_is_harmless(
 }
 
 // Returns what each part will cost: its lookups if it's kept, or 0 if it's written out. While they
-// cost too much, this takes the include that saves the most. Once several would be enough, it takes
+// cost too much, this takes the term that saves the most. Once several would be enough, it takes
 // the one with the fewest blocks.
 fn choose(parts: [Part], allowance: Allowance, aim: Aim) -> List<Size> {
   claim never panics except [prelude.Slice.sum, worth_keeping]
@@ -246,18 +246,18 @@ fn choose(parts: [Part], allowance: Allowance, aim: Aim) -> List<Size> {
   }
 }
 
-// Some includes, what it costs to keep every repeat of them, and how much text that saves.
+// Some terms, what it costs to keep every repeat of them, and how much text that saves.
 data Keeping { targets: List<Target> = [], lookups: Int = 0, saved_bytes: Int = 0 }
 
-// The includes that save the most text within the allowance. Blocks that two of them share are
+// The terms that save the most text within the allowance. Blocks that two of them share are
 // counted for both.
 fn worth_keeping(parts: [Part], allowance: Allowance) -> List<Target> {
-  var includes = Map<Target, Keeping>()
+  var terms = Map<Target, Keeping>()
   for part in parts {
     if part.lookups == 0 { continue }
 
-    // However often an include is repeated, its blocks are written once.
-    edit keeping = includes.get_or_insert_by(part.entry.target, () => Keeping {
+    // However often a term is repeated, its blocks are written once.
+    edit keeping = terms.get_or_insert_by(part.entry.target, () => Keeping {
       targets: [part.entry.target],
       saved_bytes: bytes_of(part.written),
     })
@@ -268,7 +268,7 @@ fn worth_keeping(parts: [Part], allowance: Allowance) -> List<Target> {
 
   // The best so far for each number of lookups.
   var best = List.filled(allowance + 1, Keeping {})
-  for _, keeping in includes {
+  for _, keeping in terms {
     for lookups in reverse keeping.lookups..=allowance {
       rest = best[lookups - keeping.lookups]
       saved_bytes = rest.saved_bytes + keeping.saved_bytes

@@ -37,6 +37,8 @@ data Proposal {
   written_out: List<Text>,
   copied: List<Text>,
   copied_revisions: List<Int>,
+  copied_hosts: List<Text>,
+  copied_host_revisions: List<Int>,
 }
 
 data Shortening is Json, Row {
@@ -47,8 +49,10 @@ data Shortening is Json, Row {
   max_lookups: Allowance,
   written_out: List<Text>,
   copied: List<Text>,
+  copied_hosts: List<Text>,
   is_stale: Bool,
   changed: List<Text>,  // The copied lists that have since been edited or deleted.
+  changed_hosts: List<Text>,
   created_at: Moment,
 }
 
@@ -57,7 +61,8 @@ data Shortening is Json, Row {
 // straight to the shortened one, or else every shortened list would go stale as it was published.
 fn with_staleness(rows: sql.Rows<Shortenings>) -> sql.Rows<Shortening> {
   """
-    select shortening.*, cardinality(since.changed) > 0 as is_stale, since.changed
+    select shortening.*, since.changed, since.changed_hosts,
+      cardinality(since.changed) + cardinality(since.changed_hosts) > 0 as is_stale
     from {rows}, lateral (
       select array(
         select source.domain
@@ -69,7 +74,14 @@ fn with_staleness(rows: sql.Rows<Shortenings>) -> sql.Rows<Shortening> {
               or (policy.domain = shortening.domain
                 and policy.record = shortening.record
                 and coalesce(policy.previous_revision, source.revision) = source.revision)))
-        order by source.domain) as changed) as since
+        order by source.domain) as changed,
+      array(
+        select seen.name
+        from unnest(shortening.copied_hosts, shortening.copied_host_revisions) as seen (name, revision)
+        where not exists (
+          select 1 from {access.hosts()}
+          where host.name = seen.name and host.revision = seen.revision)
+        order by seen.name) as changed_hosts) as since
     """
 }
 
@@ -110,7 +122,7 @@ fn proposal_for(loaded: Loaded, domain: Domain, max_lookups: Allowance) -> Propo
     shorten.keeps_verdicts(loaded.zone, domain, short, loaded.zone.lists[domain])
       and shorten.fits(loaded.zone, domain, short, max_lookups)
       and shorten.depends_only_on(
-        Names { lists: result.copied, hosts: [] },
+        Names { lists: result.copied, hosts: result.copied_hosts },
         loaded.zone,
         domain,
         short,
@@ -123,6 +135,13 @@ fn proposal_for(loaded: Loaded, domain: Domain, max_lookups: Allowance) -> Propo
       and result.copied_revisions.size == result.copied.size
       and every i, name in result.copied {
         loaded.rows.get(name)?.revision == result.copied_revisions[i]
+      }
+  }
+
+  claim if succeeds {
+    result.copied_host_revisions.size == result.copied_hosts.size
+      and every i, name in result.copied_hosts {
+        loaded.host_revisions.get(name) == result.copied_host_revisions[i]
       }
   }
 
@@ -157,6 +176,8 @@ fn proposal_for(loaded: Loaded, domain: Domain, max_lookups: Allowance) -> Propo
     written_out: found.written_out.map(entry => entry.term()),
     copied_revisions: copied.map(name => loaded.rows[name].revision),
     copied,
+    copied_host_revisions: found.copied.hosts.map(name => loaded.host_revisions[name]),
+    copied_hosts: found.copied.hosts,
   }
 }
 
@@ -201,10 +222,13 @@ fn refusal(why: Unwritable) -> error.Error {
 fn save(caller: SignedIn<Text>, edit tx: Tx, new: Proposal) -> Created<Shortening> {
   own = access.own_shortenings(caller)
   id = row.required(tx.execute_one<Int>("""
-    insert into {own} (domain, original, record, max_lookups, written_out, copied, copied_revisions)
+    insert into {own} (
+      domain, original, record, max_lookups, written_out,
+      copied, copied_revisions, copied_hosts, copied_host_revisions)
     values (
       {new.domain}, {new.original}, {new.record}, {new.max_lookups}, {new.written_out}::text[],
-      {new.copied}::text[], {new.copied_revisions}::bigint[])
+      {new.copied}::text[], {new.copied_revisions}::bigint[],
+      {new.copied_hosts}::text[], {new.copied_host_revisions}::bigint[])
     returning id
     """))
   Created(row.required(tx.find<Shortening>(with_staleness(own.read_only()), id)))

@@ -11,7 +11,11 @@ import ./policy { Domain, Entry }
 const max_loaded_bytes = 16 << 20
 
 // Some lists and hosts, and all the loaded ones that they lead to at any depth.
-pub data Loaded { zone: Zone = Zone {}, rows: Map<Text, PolicyRow> = Map() }
+pub data Loaded {
+  zone: Zone = Zone {},
+  rows: Map<Text, PolicyRow> = Map(),
+  host_revisions: Map<Text, Int> = Map(),
+}
 
 pub fn load(edit tx: Tx, asked: [Lookup]) -> Loaded {
   try_load(edit tx, asked)
@@ -45,6 +49,7 @@ pub fn try_load(edit tx: Tx, asked: [Lookup]) -> Loaded? {
   }
 
   for row in take try find_hosts(edit tx, wanted) {
+    loaded.host_revisions[row.name] = row.revision
     loaded.zone.hosts[row.name] = Host.new(take row.addresses, take row.mx)
   }
 
