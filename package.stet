@@ -8,5 +8,5 @@ limits src/main.stet
   // One file says which rows a statement can reach. Plain SQL can reach any (stet doc POSTGRES).
   only src/access may use server/tables
   only src/storage may use src/access.policies_for_staff, src/access.includes_for_staff
-  only src/storage may use src/access.hosts_for_staff
+  only src/storage may use src/access.hosts_for_staff, src/access.host_links_for_staff
   nobody may use db.unchecked

@@ -114,6 +114,21 @@ pub fn hosts_for_staff(staff: Staff<Text>) -> sql.Writable<Hosts, sql.Everyone> 
   Hosts.whole().for_staff(staff)
 }
 
+// Which hosts each list names, so that a query can find the lists that a host's change affects.
+pub type HostLinks {}
+pub data HostLinkRow is Row { domain: Text, host: Text, is_mx: Bool }
+
+HostLinks is tables.Unowned {
+  name = "policy_host"
+  Public = HostLinkRow
+}
+
+pub fn host_links() -> sql.Rows<HostLinkRow> { HostLinks.readable() }
+
+pub fn host_links_for_staff(staff: Staff<Text>) -> sql.Writable<HostLinks, sql.Everyone> {
+  HostLinks.whole().for_staff(staff)
+}
+
 pub type Shortenings {}
 
 Shortenings is tables.OfMember {

@@ -169,5 +169,31 @@ pub Migrations is db.Schema {
           add check (cardinality(copied_hosts) = cardinality(copied_host_revisions))
         """,
     ),
+    // A host needn't be loaded, so `host` has no foreign key.
+    db.step(
+      "create_policy_host",
+      """
+        create table policy_host (
+          domain text not null references policy on delete cascade,
+          host text not null,
+          is_mx boolean not null,
+          primary key (domain, host, is_mx));
+        create index policy_host_by_host on policy_host (host, is_mx, domain);
+        create index host_by_mx on host using gin (mx)
+        """,
+    ),
+    // A lost link would hide a host's warnings.
+    db_rules.always(
+      "host_links_match_record",
+      "policy",
+      """
+        array(select host || ' ' || is_mx from policy_host where domain = policy.domain order by 1)
+          = array(
+            select distinct coalesce(substring(term from ':([^/]+)'), policy.domain) || ' ' || (term ~ '^[-~?]?mx')
+            from unnest(string_to_array(regexp_replace(policy.record, ' [-~?]?all.*', ''), ' ')) as term
+            where term ~ '^[-~?]?(a|mx)([:/]|$)'
+            order by 1)
+        """,
+    ),
   ]
 }

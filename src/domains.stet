@@ -8,12 +8,12 @@ import server/owned
 import server/row_ids
 import server/verbs { Verbs }
 import ./access { PolicyRow }
+import ./around { Around, Deleted, names_broken, names_pushed_over }
 import ./impact { Warning }
-import ./lookups { Lookup, Missing, Zone }
+import ./lookups { Missing, Zone }
 import ./policy { Domain, Entry }
 import ./receiver { Verdict, counting_limit }
 import ./storage
-import ./survey { Effort, TooMuchWork }
 import ./trace { Step }
 import ./usage { Usage }
 import ./wire
@@ -90,7 +90,7 @@ Impact is row_ids.Searchable {
 
 fn preview(_: Staff<Text>, request: http.Request, domain: Str, body: Edit) -> Impact {
   (name, entries) = (wire.domain(domain), wire.entries(body.record))
-  before = db.snapshot(tx => lists_around(edit tx, name, entries))
+  before = db.snapshot(tx => around.list_change(edit tx, name, entries))
   request.compute(() => impact_of(before, name, entries))
 }
 
@@ -102,23 +102,9 @@ fn load(staff: Staff<Text>, edit tx: Tx, domain: Str, body: Edit) -> Impact {
 
   (name, entries) = (wire.domain(domain), wire.entries(body.record))
   turn = storage.take_turn(staff, edit tx)
-  found = impact_of(lists_around(edit tx, name, entries), name, entries)
+  found = impact_of(around.list_change(edit tx, name, entries), name, entries)
   storage.save(turn, edit tx, name, entries)
   found
-}
-
-// The lists of every domain that the edit can affect, and all that they include before or after it.
-// If those are too large, it's only the ones that the new entries lead to.
-data Around { zone: Zone, is_whole: Bool }
-
-fn lists_around(edit tx: Tx, domain: Domain, entries: [Entry]) -> Around {
-  affected = storage.dependents(edit tx, domain).map(name => Lookup.list(name))
-  asked = lookups.made_by(domain, entries).keys()
-  if storage.try_load(edit tx, affected + asked) is some(loaded) {
-    return Around { zone: loaded.zone, is_whole: true }
-  }
-
-  Around { zone: storage.load(edit tx, asked).zone, is_whole: false }
 }
 
 // It can't fail, since other domains' lists mustn't keep an edit from being saved.
@@ -126,49 +112,27 @@ fn impact_of(before: Around, domain: Domain, entries: [Entry]) -> Impact {
   claim succeeds
   claim if result.pushed_over is some(warnings) {
     before.is_whole and any edited: Zone {
-      lookups.is_edit(before.zone, edited, domain, entries) and every name: Text {
-        warnings.any(warning => warning.domain == name)
-          == impact.is_pushed_over(before.zone, edited, name)
-      }
+      lookups.is_edit(before.zone, edited, domain, entries)
+        and names_pushed_over(warnings, before.zone, edited)
     }
   }
 
   claim if result.broken is some(names) {
     before.is_whole and any edited: Zone {
-      lookups.is_edit(before.zone, edited, domain, entries) and every name: Text {
-        names.has(name) == impact.is_broken(before.zone, edited, name)
-      }
+      lookups.is_edit(before.zone, edited, domain, entries)
+        and names_broken(names, before.zone, edited)
     }
   }
 
-  var after = copy before.zone, effort = Effort.new()
+  var after = copy before.zone
   after.lists[domain] = entries
-  var found = Impact {
+  Impact {
     record: policy.format(entries),
     missing: Flat(lookups.missing(after, domain, entries)),
-    pushed_over: none,
-    broken: broken_by(before, after),
+    pushed_over: before.pushed_over(after),
+    broken: before.broken(after),
   }
-
-  if before.is_whole {
-    found.pushed_over = impact.warnings(before.zone, after, edit effort) catch TooMuchWork(_) {
-      return found
-    }
-  }
-
-  found
 }
-
-// This has an allowance of its own, so that neither warning can make the other null.
-fn broken_by(before: Around, after: Zone) -> List<Text>? {
-  if not before.is_whole { return none }
-  var effort = Effort.new()
-  impact.broken(before.zone, after, edit effort) catch TooMuchWork(_) { return none }
-}
-
-data Deleted { broken: List<Text>? }
-Deleted is Json { writes_null = true }
-Deleted is row_ids.Searchable { skip broken }
 
 fn delete(staff: Staff<Text>, edit tx: Tx, domain: Str) -> Deleted {
   claim before storage.dependents(_, _) { storage.take_turn returned _ }
@@ -176,7 +140,7 @@ fn delete(staff: Staff<Text>, edit tx: Tx, domain: Str) -> Deleted {
 
   name = wire.domain(domain)
   turn = storage.take_turn(staff, edit tx)
-  found = impact_of_deleting(lists_around(edit tx, name, []), name)
+  found = impact_of_deleting(around.list_change(edit tx, name, []), name)
   storage.delete(turn, edit tx, name)
   found
 }
@@ -187,11 +151,11 @@ fn impact_of_deleting(before: Around, domain: Domain) -> Deleted {
     before.is_whole and any rest: Zone {
       not rest.lists.has(domain)
         and lookups.differ_only_at_list(before.zone, rest, domain)
-        and every name: Text { names.has(name) == impact.is_broken(before.zone, rest, name) }
+        and names_broken(names, before.zone, rest)
     }
   }
 
   var after = copy before.zone
   _ = after.lists.swap_remove(domain)
-  Deleted { broken: broken_by(before, after) }
+  Deleted { broken: before.broken(after) }
 }

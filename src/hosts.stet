@@ -8,7 +8,10 @@ import server/owned
 import server/row_ids
 import server/verbs { Verbs }
 import ./access { HostRow }
+import ./around { Around, Deleted, names_broken, names_pushed_over }
 import ./host { Host, max_addresses, max_mail_hosts }
+import ./impact { Warning }
+import ./lookups { Zone }
 import ./policy { Domain }
 import ./storage
 import ./wire
@@ -16,6 +19,7 @@ import ./wire
 pub fn add_routes(edit router: http.Router<Text>) {
   router.read("GET /hosts", list_hosts)
   router.query("GET /hosts/:name", show)
+  router.write("POST /hosts/:name/preview", preview)
   router.change("PUT /hosts/:name", load)
   router.change("DELETE /hosts/:name", delete)
 }
@@ -45,23 +49,94 @@ fn Edit.host(self) -> Host {
   Host.new(@addresses.map(address => address), mx)
 }
 
-data Impact is Json { addresses: List<Addr>, mx: List<Domain> }
+// `pushed_over` and `broken` are each none if the lists around the host are too large to work it
+// out.
+data Impact {
+  addresses: List<Addr>,
+  mx: List<Domain>,
+  pushed_over: List<Warning>?,
+  broken: List<Text>?,
+}
 
-// A repeated request gets its first reply, even if the host has since been deleted.
+Impact is Json { writes_null = true }
+
+// A repeated request gets its first reply, even if the host or one of those lists has since been
+// deleted.
 Impact is row_ids.Searchable {
   skip addresses
   skip mx
+  skip pushed_over
+  skip broken
 }
 
+fn preview(_: Staff<Text>, request: http.Request, name: Str, body: Edit) -> Impact {
+  (host_name, new) = (wire.domain(name), body.host())
+  before = db.snapshot(tx => around.host_change(edit tx, host_name, new.mx))
+  request.compute(() => impact_of(before, host_name, new))
+}
+
+// Hosts and lists share one turn, since a change to each may harm a domain only together.
 fn load(staff: Staff<Text>, edit tx: Tx, name: Str, body: Edit) -> Impact {
-  (domain, new) = (wire.domain(name), body.host())
+  claim before storage.host_users(_, _) { storage.take_turn returned _ }
+  claim before storage.dependents(_, _) { storage.take_turn returned _ }
+  claim before storage.try_load(_, _) { storage.take_turn returned _ }
+
+  (host_name, new) = (wire.domain(name), body.host())
   turn = storage.take_turn(staff, edit tx)
-  storage.save_host(turn, edit tx, domain, new)
-  Impact { addresses: new.addresses, mx: new.mx }
+  found = impact_of(around.host_change(edit tx, host_name, new.mx), host_name, new)
+  storage.save_host(turn, edit tx, host_name, new)
+  found
 }
 
-fn delete(staff: Staff<Text>, edit tx: Tx, name: Str) {
-  domain = wire.domain(name)
+fn impact_of(before: Around, name: Domain, new: Host) -> Impact {
+  claim succeeds
+  claim if result.pushed_over is some(warnings) {
+    before.is_whole and any edited: Zone {
+      lookups.is_host_edit(before.zone, edited, name, new)
+        and names_pushed_over(warnings, before.zone, edited)
+    }
+  }
+
+  claim if result.broken is some(names) {
+    before.is_whole and any edited: Zone {
+      lookups.is_host_edit(before.zone, edited, name, new)
+        and names_broken(names, before.zone, edited)
+    }
+  }
+
+  var after = copy before.zone
+  after.hosts[name] = new
+  Impact {
+    addresses: new.addresses,
+    mx: new.mx,
+    pushed_over: before.pushed_over(after),
+    broken: before.broken(after),
+  }
+}
+
+fn delete(staff: Staff<Text>, edit tx: Tx, name: Str) -> Deleted {
+  claim before storage.host_users(_, _) { storage.take_turn returned _ }
+  claim before storage.dependents(_, _) { storage.take_turn returned _ }
+  claim before storage.try_load(_, _) { storage.take_turn returned _ }
+
+  host_name = wire.domain(name)
   turn = storage.take_turn(staff, edit tx)
-  storage.delete_host(turn, edit tx, domain)
+  found = impact_of_deleting(around.host_change(edit tx, host_name, []), host_name)
+  storage.delete_host(turn, edit tx, host_name)
+  found
+}
+
+fn impact_of_deleting(before: Around, name: Domain) -> Deleted {
+  claim succeeds
+  claim if result.broken is some(names) {
+    before.is_whole and any rest: Zone {
+      not rest.hosts.has(name)
+        and lookups.differ_only_at_host(before.zone, rest, name)
+        and names_broken(names, before.zone, rest)
+    }
+  }
+
+  var after = copy before.zone
+  _ = after.hosts.swap_remove(name)
+  Deleted { broken: before.broken(after) }
 }

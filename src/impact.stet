@@ -1,4 +1,5 @@
-// Which domains a change pushes over the lookup limit, or breaks with a list that isn't loaded.
+// Which domains a change pushes over the lookup limit, or breaks with a list or a host that isn't
+// loaded.
 import addr { Addr }
 import json { Json }
 import ./lookups { Lookup, Zone, agree_on, is_closed, leads_to }
@@ -110,8 +111,8 @@ pub proof fn fetched_lists_are_enough(
     }
   }
 
-  // storage.dependents finds what's edited, and each list that leads to something that it has
-  // found.
+  // storage.host_users and storage.dependents find what's edited, and each list that leads to
+  // something that it has found.
   require every lookup in edited { affected.has(lookup) }
   require is_closed(all, lookup => not affected.has(lookup))
 

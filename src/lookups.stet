@@ -184,3 +184,15 @@ pub spec fn differ_only_at_list(before: Zone, after: Zone, changed: Text) -> Boo
     domain == changed or after.lists.get(domain) == before.lists.get(domain)
   }) and every name: Text { after.hosts.get(name) == before.hosts.get(name) }
 }
+
+pub spec fn is_host_edit(before: Zone, after: Zone, edited: Text, new: Host) -> Bool {
+  after.hosts.get(edited) is some(found)
+    and found == new
+    and differ_only_at_host(before, after, edited)
+}
+
+pub spec fn differ_only_at_host(before: Zone, after: Zone, changed: Text) -> Bool {
+  (every name: Text {
+    name == changed or after.hosts.get(name) == before.hosts.get(name)
+  }) and every domain: Text { after.lists.get(domain) == before.lists.get(domain) }
+}

@@ -208,6 +208,7 @@ test "only staff load and delete hosts, and a name's host is apart from its list
     load_host("Shop.Example.", ["192.0.2.10"])
     expect admin().put("/hosts/bare.example", `{}`).status() == 200
     expect ann.put("/hosts/shop.example", `{}`).status() == 403
+    expect ann.post("/hosts/shop.example/preview", `{}`).status() == 403
     expect ann.delete("/hosts/shop.example").status() == 403
 
     first = ann.get("/hosts?limit=1")
@@ -216,7 +217,7 @@ test "only staff load and delete hosts, and a name's host is apart from its list
       == ann.get("/hosts/shop.example").body
     expect ann.get("/domains/bare.example").status() == 404
 
-    expect admin().delete("/hosts/shop.example").status() == 204
+    expect admin().delete("/hosts/shop.example").status() == 200
     expect admin().delete("/hosts/shop.example").status() == 404
     expect ann.get("/hosts/shop.example").status() == 404
     expect ann.get("/domains/shop.example").status() == 200
@@ -579,6 +580,100 @@ test "a retried deletion still names the domains that it broke" {
     for _ in 0..2 {
       expect broken(staff.delete("/domains/sup.example")) == ["shop.example"]
     }
+  })
+}
+
+// ## Warnings for hosts
+
+test "deleting a host names the domains that it breaks, and leaves its list" {
+  with_server(() => {
+    load_real_records()
+    deleted = admin().delete("/hosts/mail.shop.example")
+    expect deleted.status() == 200 and deleted.body == `{"broken":["brand.example","shop.example"]}`
+    shown = admin().get("/domains/shop.example")
+    expect shown.json_at("missing") == "[]"
+      and shown.json_at("missing_hosts") == `["mail.shop.example"]`
+    expect shorten_shop(admin()).status() == 409
+    expect verdict("shop.example", "192.0.2.10") == "pass"
+    expect outcome(check("shop.example", "198.51.100.200")) == ("permerror", 2)
+
+    expect admin().put("/hosts/mail.shop.example", `{}`).status() == 200
+    expect outcome(check("shop.example", "192.0.2.25")) == ("softfail", 4)
+    expect broken(admin().delete("/hosts/sup.example"))
+      == ["brand.example", "shop.example", "sup.example"]
+    expect admin().get("/domains/sup.example").status() == 200
+  })
+}
+
+test "a host's first copy can push a domain over, and a preview saves nothing" {
+  with_server(() => {
+    first = put_list("long.example", "{"a:h.example ".repeat(11)} -all")
+    expect first.json_at("missing_hosts") == `["h.example"]`
+    expect broken(first) == ["long.example"] and pushed_over(first).is_empty()
+
+    warned = admin().post("/hosts/h.example/preview", host_body(["192.0.2.1"]))
+    expect broken(warned).is_empty() and pushed_over(warned) == ["long.example"]
+    expect warned.int_at("pushed_over.0.before.lookups") == 1
+    expect warned.int_at("pushed_over.0.after.lookups") == 11
+    expect admin().get("/hosts/h.example").status() == 404
+
+    expect put_host("h.example", ["192.0.2.1"]).body == warned.body
+    expect outcome(check("long.example", "192.0.2.1")) == ("pass", 1)
+    expect outcome(check("long.example", "192.0.2.2")) == ("permerror", 11)
+  })
+}
+
+test "a new mail host only breaks the domains that use mx, and only if it isn't loaded" {
+  with_server(() => {
+    load_real_records()
+    load("web.example", "a:shop.example -all")
+    load_host("spare.example", [])
+    expect broken(put_host("shop.example", [], ["spare.example", "shop.example"])).is_empty()
+    expect broken(put_host("shop.example", [], ["typo.example"]))
+      == ["brand.example", "shop.example"]
+  })
+}
+
+test "when a host and a list change at once, and break a domain only together, one names it" {
+  with_server(() => {
+    load("one.example", "all")
+    load_host("two.example", [])
+    load("shop.example", "include:one.example a:two.example")
+
+    replies = at_once(i => {
+      if i == 0 { put_list("one.example", "-all") } else { admin().delete("/hosts/two.example") }
+    })
+
+    expect replies.flat_map(reply => broken(reply)) == ["shop.example"]
+  })
+}
+
+test "a retried change to a host keeps its warning" {
+  with_server(() => {
+    load_real_records()
+    staff = admin().with_header("idempotency-key", "k")
+    for _ in 0..2 {
+      expect broken(staff.put("/hosts/shop.example", host_body([], ["typo.example"])))
+        == ["brand.example", "shop.example"]
+    }
+  })
+}
+
+test "the database refuses host links that don't match the record" {
+  statement: sql.Statement = each(
+    "delete from policy_host where is_mx",
+    "insert into policy_host values ('shop.example', 'unused.example', false)",
+    "update policy_host set is_mx = true where host = 'all.example'",
+    "insert into policy (domain, record) values ('new.example', 'v=spf1 ~a//64')",
+  )
+  with_server(() => {
+    load("shop.example", "a ?a/24 -mx//64 a:all.example/8 ~all a:unused.example")
+    with db.Pool = db.new_pool(), db.Db = test_db.of_scene() {
+      expect db.execute(statement) fails error.Error { status: 500, .. }
+    }
+
+    expect test_db.rows("select host, is_mx::text from policy_host order by 1, 2")
+      == [["all.example", "false"], ["shop.example", "false"], ["shop.example", "true"]]
   })
 }
 
@@ -1138,7 +1233,7 @@ fn expect_right_lists_fetched(run: Run, domain: Str) {
   with db.Pool = db.new_pool(), db.Db = test_db.of_scene() {
     expect db.snapshot(tx => storage.load(edit tx, [:list(domain)])).zone.lists.keys().sorted()
       == run.reached_from([domain]).filter(other => run.is_loaded(other))
-    expect db.snapshot(tx => storage.dependents(edit tx, domain)).sorted()
+    expect db.snapshot(tx => storage.dependents(edit tx, [domain])).sorted()
       == List.filled_by(5, model.domain).filter(other => run.reached_from([other]).has(domain))
   }
 }
@@ -1173,6 +1268,7 @@ fn set_up_customer(name: Str) -> Customer {
   load("mailer.example", "-all")
   for host in ["shop.example", "mail.example", "old.example"] { load_host(host, ["192.0.2.1"]) }
   _ = admin().delete("/hosts/old.example")
+  _ = admin().post("/hosts/shop.example/preview", `{}`)
   _ = customer.get("/hosts?after={customer.get("/hosts?limit=1").text_at("next")}")
   for _ in 0..2 { _ = shorten_shop(customer) }
   _ = customer.get("/shortenings?after={customer.get("/shortenings?limit=1").text_at("next")}")
@@ -1184,6 +1280,7 @@ fn set_up_customer(name: Str) -> Customer {
       "PUT DELETE /domains/:domain",
       "/domains/:domain/preview",
       "PUT DELETE /hosts/:name",
+      "/hosts/:name/preview",
     ],
     never_changes: [
       ([customer], "select * from policy"),

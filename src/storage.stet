@@ -2,9 +2,9 @@
 import error
 import server/db { Tx }
 import server/http { Staff }
-import ./access { HostRow, IncludeRow, PolicyRow, PublicPolicy }
+import ./access { HostLinkRow, HostRow, IncludeRow, PolicyRow, PublicPolicy }
 import ./host { Host }
-import ./lookups { Lookup, Names, Zone }
+import ./lookups { Lookup, Zone }
 import ./policy { Domain, Entry }
 
 // The most text that one request reads into memory, of lists and again of hosts.
@@ -115,11 +115,21 @@ pub fn parse_saved(record: Str) -> List<Entry> {
   policy.parse(record) catch _ { panic("only valid records are saved") }
 }
 
-// The domain itself, and each whose list includes it at any depth.
-pub fn dependents(edit tx: Tx, domain: Domain) -> List<Text> {
+// The domains whose own entries name the host, or have an `mx` that it's a mail host of.
+pub fn host_users(edit tx: Tx, name: Domain) -> List<Text> {
+  tx.all<Text>("""
+    select domain from {access.host_links()} link where link.host = {name}
+    union
+    select domain from {access.host_links()} link
+    where link.is_mx and link.host in (select name from {access.hosts()} where mx @> array[{name}::text])
+    """)
+}
+
+// These domains, and each whose list includes or redirects to one of them at any depth.
+pub fn dependents(edit tx: Tx, domains: [Text]) -> List<Text> {
   tx.all<Text>("""
     with recursive affected (domain) as (
-      select {domain}::text
+      select unnest({domains}::text[])
       union
       select link.domain from affected join {access.includes()} link on link.included = affected.domain)
     select domain from affected
@@ -152,14 +162,26 @@ pub fn save(turn: Turn, edit tx: Tx, domain: Domain, entries: [Entry]) {
       revision = excluded.revision, previous_revision = policy.revision
     where policy.record <> excluded.record
     """)
+  save_links(turn, edit tx, domain, entries)
+}
+
+fn save_links(turn: Turn, edit tx: Tx, domain: Domain, entries: [Entry]) {
+  var to_lists = List<IncludeRow>(), to_hosts = List<HostLinkRow>()
+  for lookup in lookups.made_by(domain, entries) {
+    match lookup {
+      :list(included) => to_lists.push(IncludeRow { domain, included })
+      :a(name) | :mx(name) =>
+        to_hosts.push(HostLinkRow { domain, host: name, is_mx: lookup is :mx(_) })
+    }
+  }
 
   includes = access.includes_for_staff(turn.staff)
   tx.execute("delete from {includes} where domain = {domain}")
-  _ = tx.insert_all(
-    includes,
-    Names.of(lookups.made_by(domain, entries).keys()).lists
-      .map(included => IncludeRow { domain, included }),
-  )
+  _ = tx.insert_all(includes, to_lists)
+
+  host_links = access.host_links_for_staff(turn.staff)
+  tx.execute("delete from {host_links} where domain = {domain}")
+  _ = tx.insert_all(host_links, to_hosts)
 }
 
 // Fails the transaction with 404 if the domain has no list.
