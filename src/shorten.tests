@@ -1,7 +1,6 @@
-import ./model { Terms, World }
+import ./model { Machine, Terms, World }
 import ./receiver { verdict_of }
 import ./samples { zone_of }
-import ./trace
 
 const suppliers: List<(Str, Str)> = [
   ("tiny.test", "ip4:10.0.0.1 -all"),
@@ -49,26 +48,26 @@ test "a shortened list, read from its text, agrees with the model that has no li
     allowance,
     edit effort,
   ) catch write_out.Unwritable(_) {
-    expect world.has_include_with_error(0)
+    expect world.has_term_with_error(0)
     return
   }
 
-  expect not world.has_include_with_error(0)
-  cost = world.includes(0).sum(name => 1 + world.most_lookups(name, model.no_limit))
-  expect found.written_out.is_empty() == (cost <= allowance)
+  expect not world.has_term_with_error(0)
+  expect found.written_out.is_empty() == (world.cost_of_terms(0) <= allowance)
 
-  zone.lists["short.test"] = policy.parse(policy.format(found.entries))
+  short = policy.parse(policy.format(found.entries))
   for sender in model.senders() {
-    outcome = trace.trace(zone, "short.test", sender.address()).outcome
+    outcome = survey.probe(zone, "d0.test", short, sender.address(), 10, edit effort).outcome
     expect verdict_of(outcome.end).name == world.answer(0, sender, model.no_limit).verdict
     expect outcome.lookups <= allowance
   }
 }
 
-test "an edit to a list that wasn't copied leaves the shortened list right" (
+test "an edit to a list or a host that wasn't copied leaves the shortened list right" (
   world: World,
   allowance: Allowance,
   terms: Terms,
+  machine: Machine,
 ) {
   zone = world.zone()
   var effort = Effort.new()
@@ -82,11 +81,10 @@ test "an edit to a list that wasn't copied leaves the shortened list right" (
     return
   }
 
-  for name in 1..4 {
-    if found.copied.lists.has(model.domain(name)) { continue }
-
+  for name in 0..4 {
     var edited = copy world
-    edited.lists[name] = terms
+    if name > 0 and not found.copied.lists.has(model.domain(name)) { edited.lists[name] = terms }
+    if not found.copied.hosts.has(model.domain(name)) { edited.hosts[name] = machine }
     edited_zone = edited.zone()
     for sender in model.senders() {
       span = survey.probe(

@@ -112,6 +112,10 @@ test "a reason names the path that the model took" (world: World) {
       .join(", then ")
     expected: Text = if names.is_empty() {
       "No entry of d0.test matches the address."
+    } else if answer.host is some(name) and answer.verdict != "permerror" {
+      "The address matches {route}, by the host {model.domain(name)}."
+    } else if answer.host is some(name) {
+      "No host is loaded for {model.domain(name)}, which is reached by {route}."
     } else if answer.verdict != "permerror" {
       "The address matches {route}."
     } else if answer.lookups <= 10 {
