@@ -1,10 +1,11 @@
-// Drawn runs of calls, made on the server and on a model that keeps every list in memory. The
-// server fetches some lists and compares revisions. The model uses all of them, and marks each
+// Drawn runs of calls, made on the server and on a model that keeps every list and host in memory.
+// The server fetches some and compares revisions. The model uses all of them, and marks each
 // change as it happens. Both count and shorten with the same proved code, which model.tests checks.
 import json
 import server/scenarios { Reply, TestClient }
+import ./host { Host }
 import ./impact
-import ./model { Name, Terms }
+import ./model { Machine, Name, Terms }
 import ./lookups { Zone }
 import ./policy
 import ./receiver
@@ -27,6 +28,10 @@ pub type Action =
   | reload(Name)
   | put_back(Name)
   | delete(Name)
+  | replace_host(Name, Machine)
+  | reload_host(Name)
+  | put_back_host(Name)
+  | delete_host(Name)
   | shorten(Name, Few, Account)
   | publish(u8)
   | refresh(u8, Account)
@@ -40,6 +45,8 @@ data Saved {
   record: Text,
   allowance: Allowance,
   copied: List<Text>,
+  copied_hosts: List<Text>,
+  changed_hosts: Set<Text> = Set(),
   changes: Map<Text, Int> = Map(),  // How many times each list has changed since.
   seen_changed: List<Text> = [],    // What the server last said.
 }
@@ -50,6 +57,8 @@ pub type Run {
   records: Map<Text, Text> = Map(),
   originals: Map<Text, Text> = Map(),
   earlier_records: Map<Text, Text> = Map(),
+  hosts: Map<Text, Host> = Map(),
+  earlier_hosts: Map<Text, Host> = Map(),
   shortenings: List<Saved> = [],
 }
 
@@ -70,6 +79,11 @@ pub fn Run.act(edit self, action: Action) {
     :put_back(name) =>
       @load(model.domain(name), @earlier_records.get(model.domain(name)) else return)
     :delete(name) => @delete(model.domain(name))
+    :replace_host(name, machine) => @load_host(model.domain(name), machine.host())
+    :reload_host(name) => @load_host(model.domain(name), @hosts.get(model.domain(name)) else return)
+    :put_back_host(name) =>
+      @load_host(model.domain(name), @earlier_hosts.get(model.domain(name)) else return)
+    :delete_host(name) => @delete_host(model.domain(name))
     :shorten(name, allowance, caller) => @shorten(model.domain(name), allowance, caller)
     :publish(pick) => if @picked(pick) is some(saved) { @publish(saved) }
     :refresh(pick, caller) => if @picked(pick) is some(saved) { @refresh(saved, caller) }
@@ -84,20 +98,58 @@ fn Run.picked(self, pick: Int) -> Saved? {
 // ## Lists
 
 fn Run.zone(self) -> Zone {
-  var zone = Zone {}
+  var zone = Zone { hosts: @hosts }
   for domain, record in @records { zone.lists[domain] = policy.parse(record) }
   zone
 }
 
-fn Run.includes(self, domain: Str) -> List<Text> {
+// The terms before any `all`, without their qualifiers.
+fn Run.terms(self, domain: Str) -> List<Text> {
   var found = List<Text>()
   for term in (@records.get(domain) else "").words() {
     if term.ends_with("all") { break }
-    if term.cut_text("include:").1 is some(other) { found.push(other) }
+    found.push(term.trim_prefix("-").trim_prefix("~").trim_prefix("?"))
   }
 
   found
 }
+
+fn Run.includes(self, domain: Str) -> List<Text> { lists_in(@terms(domain)) }
+
+fn lists_in(terms: [Text]) -> List<Text> {
+  var found = List<Text>()
+  for term in terms {
+    if (term.strip_prefix("include:") else term.strip_prefix("redirect=")) is some(other) {
+      found.push(other)
+    }
+  }
+
+  found
+}
+
+// The hosts that these terms of a domain lead to at any depth, whether or not they're loaded.
+fn Run.hosts_from(self, domain: Str, terms: [Text]) -> List<Text> {
+  var found = @hosts_in(domain, terms)
+  for other in @reached_from(lists_in(terms)) { found.append(@hosts_in(other, @terms(other))) }
+  Set.of(found).keys().sorted()
+}
+
+fn Run.hosts_in(self, domain: Str, terms: [Text]) -> List<Text> {
+  var found = List<Text>()
+  for term in terms {
+    (kind, given) = term.cut('/').0.cut(':')
+    name = given else domain
+    if kind == "a" or kind == "mx" { found.push(name) }
+    if kind == "mx" and @hosts.get(name) is some(named) {
+      for mail_host in named.mx { found.push(mail_host) }
+    }
+  }
+
+  found
+}
+
+pub fn Run.hosts_of(self, domain: Str) -> List<Text> { @hosts_from(domain, @terms(domain)) }
+pub fn Run.has_host(self, name: Str) -> Bool { @hosts.has(name) }
 
 // These domains, and all that they include at any depth, whether or not they're loaded.
 pub fn Run.reached_from(self, take domains: List<Text>) -> List<Text> {
@@ -118,6 +170,10 @@ pub fn Run.load(edit self, domain: Str, record: Str) {
 
   before = @zone()
   @set(domain, policy.format(policy.parse(record)))
+  @expect_warnings(reply, before)
+}
+
+fn Run.expect_warnings(self, reply: Reply, before: Zone) {
   var effort = Effort.new()
   expect reply.json_at("pushed_over") == json.encode(impact.warnings(before, @zone(), edit effort))
   expect reply.json_at("broken") == json.encode(newly_broken(before, @zone()))
@@ -170,12 +226,46 @@ pub fn Run.expect_same_list(self, domain: policy.Domain) {
     == json.encode(usage.measure(zone, domain, zone.lists[domain], 1_000, edit effort))
   expect shown.json_at("missing")
     == json.encode(@reached_from([domain]).filter(other => not @is_loaded(other)))
+  expect shown.json_at("missing_hosts")
+    == json.encode(@hosts_of(domain).filter(name => not @has_host(name)))
 
   checked = @staff.get("/domains/{domain}/check?ip=10.0.0.7")
   found = trace.trace(zone, domain, samples.ip("10.0.0.7"))
   expect checked.text_at("verdict") == receiver.verdict_of(found.outcome.end).name
   expect checked.int_at("lookups") == found.outcome.lookups
   expect checked.json_at("steps") == json.encode(found.steps)
+}
+
+// ## Hosts
+
+pub fn Run.load_host(edit self, name: Str, new: Host) {
+  body = json.object().put("addresses", new.addresses.reversed()).put("mx", new.mx).finish()
+  previewed = @staff.post("/hosts/{name}/preview", body)
+  reply = @staff.put("/hosts/{name}", body)
+  expect reply.status() == 200 and reply.body == previewed.body
+
+  before = @zone()
+  @set_host(name, new)
+  @expect_warnings(reply, before)
+}
+
+fn Run.delete_host(edit self, name: Str) {
+  reply = @staff.delete("/hosts/{name}")
+  expect reply.status() == if @has_host(name) { 200 } else { 404 }
+  if not @has_host(name) { return }
+
+  before = @zone()
+  @set_host(name, none)
+  expect reply.body == json.object().put("broken", newly_broken(before, @zone())).finish()
+}
+
+fn Run.set_host(edit self, name: Str, new: Host?) {
+  if @hosts.get(name) == new { return }
+  if @hosts.swap_remove(name) is some(earlier) { @earlier_hosts[name] = earlier }
+  if new is some(loaded) { @hosts[name] = loaded }
+  for edit saved in @shortenings {
+    if saved.copied_hosts.has(name) { saved.changed_hosts.add(name) }
+  }
 }
 
 // ## Shortened lists
@@ -244,14 +334,15 @@ fn Run.expect_proposal(edit self, reply: Reply, domain: Str, allowance: Allowanc
 
   var as_shortened = copy self
   as_shortened.records[domain] = original
-  written_out =
-    found.written_out.map(entry => copy (entry.term().cut(':').1 else panic("an include")))
-  var copied = as_shortened.reached_from(written_out).filter(other => @is_loaded(other))
+  written_out = found.written_out.map(entry => policy.Entry { ..entry, qualifier: :pass }.term())
+  copied_hosts = as_shortened.hosts_from(domain, written_out).filter(name => @has_host(name))
+  var copied = as_shortened.reached_from(lists_in(written_out)).filter(other => @is_loaded(other))
   copied.push_unique(domain)
   copied.sort()
 
   record = policy.format(found.entries)
   expect reply.status() == 201 and reply.json_at("copied") == json.encode(copied)
+  expect reply.json_at("copied_hosts") == json.encode(copied_hosts)
   expect reply.text_at("original") == original and reply.text_at("record") == record
   @shortenings.push(Saved {
     id: reply.int_at("id"),
@@ -261,6 +352,7 @@ fn Run.expect_proposal(edit self, reply: Reply, domain: Str, allowance: Allowanc
     record,
     allowance,
     copied,
+    copied_hosts,
   })
 }
 
@@ -285,11 +377,15 @@ pub fn Run.expect_no_change_forgotten(edit self) {
 pub fn Run.expect_same_staleness(self) {
   for is_stale in [false, true] {
     listed = @staff.get("/shortenings?is_stale={is_stale}")
-    expected = @shortenings.filter(saved => @changed(saved).is_empty() != is_stale)
+    expected = @shortenings.filter(
+      saved => (@changed(saved).size + saved.changed_hosts.size > 0) == is_stale
+    )
     expect listed.int_at("items.size") == expected.size
     for i, saved in expected {
       expect listed.int_at("items.{i}.id") == saved.id
       expect listed.json_at("items.{i}.changed") == json.encode(@changed(saved))
+      expect listed.json_at("items.{i}.changed_hosts")
+        == json.encode(saved.changed_hosts.keys().sorted())
     }
   }
 }
