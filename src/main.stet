@@ -22,7 +22,7 @@ fn add_routes(edit router: http.Router<Text>) {
   accounts.add_routes(edit router)
 
   // Room to read and count the most lists that storage.load and survey.Effort allow.
-  router.with(http.Options { cpu: cpu_limit, memory: 1 << 30 }, group => {
+  router.with(http.Options { cpu: cpu_limit, memory: 2 << 30 }, group => {
     domains.add_routes(edit group)
     hosts.add_routes(edit group)
     shortenings.add_routes(edit group)

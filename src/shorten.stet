@@ -235,6 +235,16 @@ fn choose(parts: [Part], allowance: Allowance, aim: Aim) -> List<Size> {
     costs = parts.map(part => if kept.has(part.entry.target) { part.lookups } else { 0 })
   }
 
+  // A record can have 30,000 terms. So those that aren't enough by themselves are taken first, in
+  // the order that the search below would take them one by one.
+  var over = costs.sum(cost => Int(cost)) - allowance
+  order = List.filled_by(parts.size, i => i).sorted_by(i => (-costs[i], parts[i].written.size))
+  for i in order {
+    if costs[i] >= over { break }
+    over -= costs[i]
+    costs[i] = 0
+  }
+
   loop {
     decreases costs.sum()
 

@@ -23,6 +23,15 @@ test "as few includes as will do are written out, and then the shortest" {
     == "include:wide.test ip4:10.0.0.1 ip4:10.1.0.0/16 ip4:10.3.0.0/16 ip4:10.5.0.0/16 ~include:tiny.test -all"
 }
 
+test "the term that saves the most goes first, then the one with the fewest blocks, then the earliest" {
+  terms =
+    "include:wide.test ~include:tiny.test ?include:tiny.test include:deep.test -include:tiny.test"
+  var effort = Effort.new()
+  found = shorten(zone_of(suppliers), "a.test", policy.parse("v=spf1 {terms}"), 2, edit effort)
+  expect policy.format(found.written_out)
+    == "v=spf1 ~include:tiny.test ?include:tiny.test include:deep.test"
+}
+
 test "repeated blocks, and entries after all, are dropped" {
   expect shortened("-include:tiny.test include:tiny.test ~all include:absent.test", 0)
     == "-ip4:10.0.0.1 ~all"

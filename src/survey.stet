@@ -56,8 +56,10 @@ pub fn probe(
   }
 
   effort.visit(entries)
-  var used = 0, last = highest
-  for at, entry in entries {
+  var used = 0, last = highest, at: Size = 0
+  loop {
+    decreases entries.size - at
+    invariant at <= entries.size
     invariant every other: Addr {
       if is_between(other, address, last) {
         reading(zone, domain, entries, other, budget)
@@ -65,14 +67,15 @@ pub fn probe(
       }
     }
 
+    (skipped, edge) = skip_blocks(entries[at..], address)
+    last = addresses.earlier(last, edge)
+    at += skipped
+    entry = entries.get(at) else break
+    at += 1
     match entry.target {
       :block(block) => {
-        if is_before(address, block.first) {
-          if not is_before(last, block.first) { last = addresses.previous(block.first) }
-        } else if not is_before(block.last, address) {
-          outcome = Outcome { end: :matched(entry.qualifier), lookups: used }
-          return Span { outcome, last: addresses.earlier(last, block.last) }
-        }
+        outcome = Outcome { end: :matched(entry.qualifier), lookups: used }
+        return Span { outcome, last: addresses.earlier(last, block.last) }
       }
       :include(name) | :redirect(name) => {
         used += 1
@@ -109,6 +112,42 @@ pub fn probe(
   }
 
   Span { outcome: Outcome { end: :unmatched, lookups: used }, last }
+}
+
+// Counts the blocks at the front that don't have the address. They don't have any after it either,
+// up to the one that's returned. A survey spends most of its time here.
+fn skip_blocks(entries: [Entry], address: Addr) -> (Size, Addr) {
+  claim result.0 <= entries.size and is_between(address, address, result.1)
+  claim if entries.get(result.0)?.target is some(:block(block)) {
+    is_between(address, block.first, block.last)
+  }
+
+  claim every other: Addr {
+    if is_between(other, address, result.1) { can_skip(entries, result.0, other) }
+  }
+
+  var last = highest
+  for at, entry in entries {
+    invariant every other: Addr {
+      if is_between(other, address, last) { can_skip(entries, at, other) }
+    }
+
+    :block(block) = entry.target else return (at, last)
+    if is_before(address, block.first) {
+      if not is_before(last, block.first) { last = addresses.previous(block.first) }
+    } else if not is_before(block.last, address) {
+      return (at, last)
+    }
+  }
+
+  (entries.size, last)
+}
+
+spec fn can_skip(entries: [Entry], count: Int, address: Addr) -> Bool {
+  0 <= count <= entries.size and every zone: Zone, domain: Text, budget: Int {
+    reading(zone, domain, entries, address, budget)
+      == reading(zone, domain, entries[count..], address, budget)
+  }
 }
 
 // The most lookups that any sender needs, and a sender that needs them. It's `budget + 1` if the
