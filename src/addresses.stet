@@ -120,7 +120,14 @@ pub fn Lengths.widen(self, address: Addr) -> Block {
   }
 
   bits: Int = if address is :v4(_) { @ip4 } else { @ip6 }
-  Block.of(Net.new(address, bits) else panic("the length suits the family"))
+  block = Block.of(Net.new(address, bits) else panic("the length suits the family"))
+  prove every other: Addr {
+    is_between(other, block.first, block.last) == addr.shares_prefix(block.first, bits, other)
+  } by {
+    block_is_its_network(block, other)
+  }
+
+  block
 }
 
 pub spec fn covers(blocks: [Block], address: Addr) -> Bool {

@@ -13,6 +13,9 @@ pub type Host { pub readonly addresses: List<Addr>, pub readonly mx: List<Domain
   }
 
 pub fn Host.new(take listed: List<Addr>, take mx: List<Domain>) -> Host {
+  claim every address: Addr { result.addresses.has(address) == (old listed).has(address) }
+  claim every name: Domain { result.mx.has(name) == (old mx).has(name) }
+
   listed.sort_with((a, b) => is_before(a, b))
   listed.dedup()
   mx.sort()
@@ -22,6 +25,11 @@ pub fn Host.new(take listed: List<Addr>, take mx: List<Domain>) -> Host {
 
 pub spec fn Host.matches(self, lengths: Lengths, sender: Addr) -> Bool {
   any address in @addresses { lengths.joins(address, sender) }
+}
+
+// Unless a term asks for whole blocks, it never lets in a neighbor of the host.
+pub proof fn plain_term_is_exact(host: Host, sender: Addr) {
+  claim host.matches(Lengths {}, sender) == host.addresses.has(sender)
 }
 
 // The answer for one sender, and for each after it up to `last`.
@@ -35,7 +43,41 @@ pub fn Host.stretch(self, lengths: Lengths, sender: Addr) -> Stretch {
 
   block = lengths.widen(sender)
   at = @addresses.partition_point(address => is_before(address, block.first))
+  prove is_between(sender, block.first, block.last) by {
+    addresses.joins_both_ways(lengths, sender, sender)
+  }
+
+  prove every i in 0..at, other: Addr {
+    if position(sender) <= position(other) { not lengths.joins(@addresses[i], other) }
+  } by {
+    if lengths.joins(@addresses[i], other) {
+      addresses.joins_between(lengths, @addresses[i], sender, other)
+    }
+  }
+
   next = @addresses.get(at) else return Stretch { is_match: false, last: highest }
-  if block.contains(next) { return Stretch { is_match: true, last: block.last } }
-  Stretch { is_match: false, last: addresses.previous(lengths.widen(next).first) }
+  if block.contains(next) {
+    prove every other: Addr {
+      if is_between(other, sender, block.last) { lengths.joins(next, other) }
+    } by {
+      prove lengths.joins(sender, next) and lengths.joins(sender, other)
+    }
+
+    return Stretch { is_match: true, last: block.last }
+  }
+
+  first = lengths.widen(next).first
+  prove position(sender) < position(first) <= position(next) by {
+    addresses.joins_both_ways(lengths, next, sender)
+  }
+
+  prove every i in at..@addresses.size, other: Addr {
+    if position(other) < position(first) { not lengths.joins(@addresses[i], other) }
+  } by {
+    if lengths.joins(@addresses[i], other) {
+      addresses.joins_between(lengths, @addresses[i], next, other)
+    }
+  }
+
+  Stretch { is_match: false, last: addresses.previous(first) }
 }

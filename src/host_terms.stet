@@ -9,6 +9,14 @@ import ./receiver { End, host_end }
 pub type Sources = loaded(List<Text>) | missing(Lookup)
 
 pub fn sources(zone: Zone, domain: Text, term: HostTerm) -> Sources {
+  claim every qualifier: Qualifier, address: Addr {
+    host_end(zone, domain, qualifier, term, address) == match result {
+      :missing(lookup) => :missing(lookup)
+      :loaded(names) if any_matches(zone, names, term, address) => :matched(qualifier)
+      :loaded(_) => :unmatched
+    }
+  }
+
   name: Text = term.name else domain
   if not term.is_mx {
     return if zone.hosts.has(name) { :loaded([name]) } else { :missing(:a(name)) }
@@ -20,6 +28,12 @@ pub fn sources(zone: Zone, domain: Text, term: HostTerm) -> Sources {
   }
 
   :loaded(named.mx.map(each => Text(each)))
+}
+
+spec fn any_matches(zone: Zone, names: [Text], term: HostTerm, address: Addr) -> Bool {
+  any name in names {
+    zone.hosts.get(name) is some(found) and found.matches(term.lengths, address)
+  }
 }
 
 // How the term ends for one sender, and for each after it up to `last`. `host` is the first that
@@ -46,7 +60,14 @@ pub fn answer(
   }
 
   var last = highest
-  for name in names {
+  for at, name in names {
+    invariant is_between(sender, sender, last)
+    invariant every i in 0..at, other: Addr {
+      if is_between(other, sender, last) {
+        not (zone.hosts.get(names[i]) is some(found) and found.matches(term.lengths, other))
+      }
+    }
+
     stretch = zone.hosts[name].stretch(term.lengths, sender)
     if stretch.is_match {
       return Answer { end: :matched(qualifier), last: stretch.last, host: name }

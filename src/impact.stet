@@ -158,4 +158,6 @@ pub proof fn deleting_pushes_nobody_over(before: Zone, after: Zone, domain: Text
   } by {
     receiver.reads_only_inside(after, before, _ => true, domain, list, address, 10)
   }
+
+  prove after.has(:list(domain)) and agree_on(after, before, :list(domain))
 }

@@ -56,8 +56,8 @@ pub spec fn leads_to(zone: Zone, lookup: Lookup, next: Lookup) -> Bool {
   match lookup {
     :list(domain) => zone.lists.get(domain) is some(list) and refers_to(domain, list, next)
     :a(_) => false
-    :mx(name) =>
-      zone.hosts.get(name) is some(found) and next is :a(mail_host) and found.mx.has(mail_host)
+    :mx(name) => zone.hosts.get(name) is some(found)
+      and any mail_host in found.mx { next == :a(mail_host) }
   }
 }
 
@@ -154,7 +154,14 @@ pub fn Names.of(asked: [Lookup]) -> Names {
   claim every lookup in asked { result.has(lookup) }
 
   var lists = Set<Text>(), hosts = Set<Text>()
-  for lookup in asked {
+  for at, lookup in asked {
+    invariant every i in 0..at {
+      match asked[i] {
+        :list(domain) => lists.has(domain)
+        :a(name) | :mx(name) => hosts.has(name)
+      }
+    }
+
     match lookup {
       :list(domain) => lists.add(domain)
       :a(name) | :mx(name) => hosts.add(name)

@@ -82,19 +82,37 @@ pub fn parse(record: Str) -> List<Entry> {
     if spells(record, entries) and is_in_order(entries) { succeeds and result == entries }
   }
 
+  claim if succeeds { is_in_order(result) }
+
   terms = record.words().list()
   first = terms.first() else ""
   if not first.equals_no_case_ascii(version) { fail BadRecord { flaw: :no_version, term: first } }
 
   var entries = List<Entry>(), redirect: Entry? = none
   entries.reserve(terms.size - 1)
-  for term in terms[1..] {
+  for at, term in terms[1..] {
+    invariant every entry in entries { entry.target is not :redirect(_) }
+    invariant if redirect is some(last) { last.qualifier == :pass }
+    invariant every listed: List<Entry> {
+      if spells(record, listed) and is_in_order(listed) {
+        if redirect is some(last) {
+          at == listed.size and entries + [last] == listed
+        } else {
+          entries == listed[..at]
+        }
+      }
+    }
+
+    prove every listed: List<Entry> {
+      if spells(record, listed) { term == spelling(listed[at]) }
+    }
+
     if is_dropped(term) { continue }
 
     entry = parse_entry(term)
     if entry.target is not :redirect(_) {
       entries.push(entry)
-    } else if redirect is none and term[0].is_letter() {
+    } else if redirect is none {
       redirect = entry
     } else {
       fail BadRecord { flaw: :bad_redirect, term }
@@ -110,6 +128,12 @@ const modifier_characters =
 
 // A modifier is written name=value (RFC 7208, section 4.6.1). Only `redirect` can change a verdict.
 fn is_dropped(term: Str) -> Bool {
+  claim every entry: Entry {
+    if term == spelling(entry) { not result }
+  } by {
+    only_redirect_has_equals(entry.target)
+  }
+
   (name, value) = term.cut('=')
   value is not none
     and name.get(0) is some(first)
@@ -120,42 +144,106 @@ fn is_dropped(term: Str) -> Bool {
 
 fn parse_entry(term: Str) -> Entry {
   claim every entry: Entry {
-    if term == spelling(entry) { succeeds and result == entry }
+    if term == spelling(entry) and is_in_order([entry]) { succeeds and result == entry }
   }
+
+  claim if succeeds and result.target is :redirect(_) { result.qualifier == :pass }
 
   (qualifier, rest) = cut_qualifier(term)
-  if rest.cut('=') is (modifier, some(text)) and modifier.equals_no_case_ascii("redirect") {
-    domain = read_domain(text) else fail BadRecord { flaw: :bad_domain, term }
-    return Entry { qualifier, target: :redirect(domain) }
-  }
-
-  (name, value) = rest.cut(':')
   prove every entry: Entry {
     if term == spelling(entry) {
-      qualifier == entry.qualifier and names(name, value, entry.target)
+      qualifier == entry.qualifier
+        and rest == mechanism(entry.target)
+        and (qualifier != :pass or rest.size == term.size)
     }
   } by {
-    mechanism_reads_back(rest, entry.target)
+    begins_with_letter(entry.target)
   }
 
-  target: Target = match (name.lower_ascii()[..], value) {
-    ("all", none) => :block(Block.all())
-    ("ip4", some(text)) if parse_network(text) is some(network) and network.first is :v4(_) =>
-      :block(Block.of(network))
-    ("ip6", some(text)) if parse_network(text) is some(network) and network.first is :v6(_, _) =>
-      :block(Block.of(network))
-    ("ip4" | "ip6", _) => fail BadRecord { flaw: :bad_network, term }
-    ("include", some(text)) if read_domain(text) is some(domain) => :include(domain)
-    ("include", _) => fail BadRecord { flaw: :bad_domain, term }
-    else => :host(parse_host_term(rest) catch flaw { fail BadRecord { flaw, term } })
+  target = parse_target(rest) catch flaw { fail BadRecord { flaw, term } }
+  if target is :redirect(_) and rest.size != term.size {
+    fail BadRecord { flaw: :bad_redirect, term }
   }
 
   Entry { qualifier, target }
 }
 
+fn parse_target(written: Str) -> Target fails Flaw {
+  claim every target: Target {
+    if written == mechanism(target) { succeeds and result == target }
+  }
+
+  (modifier, given) = written.cut('=')
+  prove every target: Target {
+    if written == mechanism(target) {
+      if target is :redirect(domain) {
+        modifier == "redirect" and given is some(text) and read_domain(text) == some(domain)
+      } else {
+        given is none
+      }
+    }
+  } by {
+    only_redirect_has_equals(target)
+    if target is :redirect(domain) { domain_reads_back(domain) }
+  }
+
+  if given is some(text) and modifier.equals_no_case_ascii("redirect") {
+    return :redirect(read_domain(text) else fail Flaw.bad_domain)
+  }
+
+  (name, value) = written.cut(':')
+  prove every target: Target {
+    if written == mechanism(target) { names(name, value, target) }
+  } by {
+    mechanism_reads_back(written, target)
+  }
+
+  match (name.lower_ascii()[..], value) {
+    ("all", none) => :block(Block.all())
+    ("ip4", some(text)) if parse_network(text) is some(network) and network.first is :v4(_) =>
+      :block(Block.of(network))
+    ("ip6", some(text)) if parse_network(text) is some(network) and network.first is :v6(_, _) =>
+      :block(Block.of(network))
+    ("ip4" | "ip6", _) => fail Flaw.bad_network
+    ("include", some(text)) if read_domain(text) is some(domain) => :include(domain)
+    ("include", _) => fail Flaw.bad_domain
+    else => :host(parse_host_term(written))
+  }
+}
+
 fn parse_host_term(text: Str) -> HostTerm fails Flaw {
+  claim every wanted: HostTerm {
+    if text == host_mechanism(wanted) { succeeds and result == wanted }
+  }
+
   (head, lengths) = text.cut('/')
+  prove every wanted: HostTerm {
+    if text == host_mechanism(wanted) {
+      head == host_head(wanted)
+        and if lengths is some(given) {
+          "/" + given == dual_cidr(wanted.lengths)
+        } else {
+          wanted.lengths == Lengths {}
+        }
+    }
+  } by {
+    head_is_plain(wanted)
+  }
+
   (kind, name) = head.cut(':')
+  prove every wanted: HostTerm {
+    if text == host_mechanism(wanted) {
+      kind == (if wanted.is_mx { "mx" } else { "a" })
+        and if name is some(given) {
+          wanted.name is some(domain) and read_domain(given) == some(domain)
+        } else {
+          wanted.name is none
+        }
+    }
+  } by {
+    if wanted.name is some(domain) { domain_reads_back(domain) }
+  }
+
   is_mx = match kind.lower_ascii()[..] {
     "a" => false
     "mx" => true
@@ -173,6 +261,13 @@ fn parse_host_term(text: Str) -> HostTerm fails Flaw {
 
 // Reads what follows the first slash of /24, //64 or /24//64.
 fn parse_lengths(text: Str) -> Lengths? {
+  claim every wanted: Lengths {
+    if "/" + text == dual_cidr(wanted) { result == some(wanted) }
+  } by {
+    length_is_digits(wanted.ip4)
+    length_is_digits(wanted.ip6)
+  }
+
   if text.strip_prefix("/") is some(ip6) {
     return Lengths { ip6: try Ip6Length.of(try parse_length(ip6)) }
   }
@@ -185,6 +280,12 @@ fn parse_lengths(text: Str) -> Lengths? {
 
 // A length has no sign and no leading zero (RFC 7208, section 5.6).
 fn parse_length(text: Str) -> Int? {
+  claim every wanted in 0..=128 {
+    if text == signed_decimal(wanted) { result == some(wanted) }
+  } by {
+    int_reads_back(wanted, 0)
+  }
+
   length = try text.to_int()
   if text == "{length}" { length } else { none }
 }
@@ -227,6 +328,14 @@ pub spec fn is_in_order(entries: [Entry]) -> Bool {
   every i, entry in entries {
     if entry.target is :redirect(_) { i == entries.size - 1 and entry.qualifier == :pass }
   }
+}
+
+// The same test, for code to run. A list that `parse` returned always passes it.
+pub fn has_redirect_last(entries: [Entry]) -> Bool {
+  claim result == is_in_order(entries)
+
+  at = entries.find_where(entry => entry.target is :redirect(_)) else return true
+  at == entries.size - 1 and entries[at].qualifier == :pass
 }
 
 pub fn Entry.term(self) -> Text {

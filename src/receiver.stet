@@ -4,7 +4,9 @@ import addr { Addr }
 import json { Json }
 import ./addresses { is_between }
 import ./lookups { Lookup, Zone, agree_on, is_closed, refers_to, stays_inside }
-import ./policy { Domain, Entry, HostTerm, Qualifier }
+import ./policy { Entry, HostTerm, Qualifier }
+
+part proofs/receiver
 
 // A receiver makes this many lookups, and gives up when it needs another.
 pub const lookup_limit = 10
@@ -40,6 +42,7 @@ pub spec fn reading(
   claim result.lookups >= 0
   claim if budget >= 0 { (result.end is :gave_up) == (result.lookups > budget) }
   claim if budget >= 0 { result.lookups <= budget + 1 }
+  claim if budget < 0 and result.end is not :gave_up { result.lookups == 0 }
 
   entry = entries.first() else return Reading { end: :unmatched, lookups: 0 }
   match entry.target {
@@ -186,11 +189,20 @@ pub proof fn reads_only_inside(
 
   match entry.target {
     :block(_) => reads_only_inside(zone, other, is_inside, domain, entries[1..], address, budget)
-    :host(_) => reads_only_inside(zone, other, is_inside, domain, entries[1..], address, budget - 1)
+    :host(term) => {
+      prove refers_to(domain, entries, lookups.host_lookup(domain, term))
+
+      host_only_inside(zone, other, is_inside, domain, entry.qualifier, term, address)
+      reads_only_inside(zone, other, is_inside, domain, entries[1..], address, budget - 1)
+    }
     :include(name) | :redirect(name) => {
       prove refers_to(domain, entries, :list(name))
 
       if budget > 0 and zone.lists.get(name) is some(list) {
+        prove every next: Lookup {
+          if refers_to(name, list, next) { lookups.leads_to(zone, :list(name), next) }
+        }
+
         used = 1 + reading(zone, name, list, address, budget - 1).lookups
         reads_only_inside(zone, other, is_inside, name, list, address, budget - 1)
         reads_only_inside(zone, other, is_inside, domain, entries[1..], address, budget - used)

@@ -2,7 +2,7 @@
 import addr { Addr }
 import ./addresses { Block, is_between }
 import ./lookups { Lookup, Names, Zone, agree_on }
-import ./policy { Entry, Target }
+import ./policy { Entry, Target, is_in_order }
 import ./receiver { counting_limit, lookup_limit, reading }
 import ./survey { Effort, TooMuchWork }
 import ./write_out { Part, Unwritable, can_replace }
@@ -95,6 +95,9 @@ pub fn shorten(
     depends_only_on(result.copied, zone, domain, result.entries, original)
   }
 
+  // A redirect that's kept is still last, where its record will have it.
+  claim if succeeds and is_in_order(original) { is_in_order(result.entries) }
+
   // It comes to an end, and unless the effort runs out, only refuses a list for a true reason.
   claim terminates
   claim if fails Unwritable(why) {
@@ -124,6 +127,10 @@ pub fn shorten(
       entries[..at],
       at * counting_limit,
     )
+
+    invariant if is_in_order(entries) {
+      is_in_order(joined) and (at == parts.size or has_no_redirect(joined))
+    }
 
     // This is why `sources` can leave out the lists that aren't loaded.
     invariant every entry in written_out {
@@ -200,8 +207,21 @@ pub proof fn publishing_is_harmless(
   }
 
   entry = entries.first() else return
-  :include(name) | :redirect(name) = entry.target else {
+  if limit > 0 and entry.target is :host(term) {
+    receiver.host_only_inside(
+      zone,
+      published,
+      lookup => lookup is not :list(_),
+      asked,
+      entry.qualifier,
+      term,
+      address,
+    )
     publishing_is_harmless(zone, published, domain, short, asked, entries[1..], address, limit - 1)
+    return
+  }
+
+  :include(name) | :redirect(name) = entry.target else {
     publishing_is_harmless(zone, published, domain, short, asked, entries[1..], address, limit)
     return
   }
@@ -210,7 +230,15 @@ pub proof fn publishing_is_harmless(
       and zone.lists.get(name) is some(before)
       and published.lists.get(name) is some(after) {
     publishing_is_harmless(zone, published, domain, short, name, after, address, limit - 1)
-    prove keeps_up(zone, name, after, before, address, limit - 1)
+    prove keeps_up(zone, name, after, before, address, limit - 1) by {
+      if name == domain {
+        prove is_faithful(zone, domain, after, before)
+        prove keeps_up(zone, domain, after, before, address, limit - 1)
+      } else {
+        prove after == before
+      }
+    }
+
     left = limit - 1 - reading(zone, name, before, address, limit - 1).lookups
     more_left = limit - 1 - reading(published, name, after, address, limit - 1).lookups
     publishing_is_harmless(zone, published, domain, short, asked, entries[1..], address, left)
@@ -296,10 +324,15 @@ fn bytes_of(entries: [Entry]) -> Int { entries.sum(entry => entry.term().size + 
 // Suppliers often share lists. A block that came earlier has already decided all of its addresses.
 fn without_repeats(entries: [Entry]) -> List<Entry> {
   claim are_equivalent(result, entries)
+  claim if is_in_order(entries) { is_in_order(result) }
 
   var kept = List<Entry>(), seen = Set<Block>()
   for at, entry in entries {
     invariant are_equivalent(kept, entries[..at])
+    invariant if is_in_order(entries) {
+      is_in_order(kept) and (at == entries.size or has_no_redirect(kept))
+    }
+
     invariant every block in seen { decides(kept, block) }
 
     proof appends(kept, entry)

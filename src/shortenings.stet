@@ -114,7 +114,7 @@ fn propose_again(
 }
 
 fn proposal_for(loaded: Loaded, domain: Domain, max_lookups: Allowance) -> Proposal {
-  require loaded.zone.lists.has(domain)
+  require loaded.zone.lists.has(domain) and policy.has_redirect_last(loaded.zone.lists[domain])
 
   // These are about the text that's saved and published, and the names that are watched.
   claim if succeeds {
@@ -193,6 +193,8 @@ fn shorten_to_publish(
       and shorten.fits(zone, domain, result.entries, allowance)
       and shorten.depends_only_on(result.copied, zone, domain, result.entries, original)
   }
+
+  claim if succeeds and policy.is_in_order(original) { policy.is_in_order(result.entries) }
 
   usual = shorten.shorten(zone, domain, original, allowance, edit effort)
   if policy.format(usual.entries).size <= wire.max_record_bytes { return usual }

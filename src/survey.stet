@@ -69,6 +69,16 @@ pub fn probe(
 
     (skipped, edge) = skip_blocks(entries[at..], address)
     last = addresses.earlier(last, edge)
+    prove every other: Addr {
+      if is_between(other, address, last) {
+        reading(zone, domain, entries[at..], other, budget - used)
+          == reading(zone, domain, entries[at + skipped..], other, budget - used)
+      }
+    } by {
+      prove entries[at..][skipped..] == entries[at + skipped..]
+      prove if is_between(other, address, edge) { can_skip(entries[at..], skipped, other) }
+    }
+
     at += skipped
     entry = entries.get(at) else break
     at += 1
@@ -287,6 +297,8 @@ fn ceiling(
       }
     } by {
       receiver.reads_in_order(zone, domain, entries[..at], entries[at..], address, limit)
+      receiver.reads_in_order(zone, domain, entries[..at], [entry], address, limit)
+      prove entries[..at + 1] == entries[..at] + [entry]
     }
 
     if entry.qualifier != :pass { lets_past = true }
@@ -364,6 +376,8 @@ fn floor(
       }
     } by {
       receiver.reads_in_order(zone, domain, entries[..at], entries[at..], address, limit)
+      receiver.reads_in_order(zone, domain, entries[..at], [entry], address, limit)
+      prove entries[..at + 1] == entries[..at] + [entry]
     }
 
     if entry.qualifier != :pass { fewest = min(fewest, used) }

@@ -8,6 +8,8 @@ import ./policy { Domain, Entry, Qualifier }
 import ./receiver { Budget, End, counting_limit, reading }
 import ./survey { Effort }
 
+part proofs/write_out
+
 // No list of addresses can stand for an error.
 pub type Unwritable = missing(Lookup) | endless(Domain)
 
@@ -48,7 +50,12 @@ pub data Part { entry: Entry, lookups: Size, written: List<Entry> }
 pub spec fn Part.is_sound(self, zone: Zone, domain: Text) -> Bool {
   can_replace(zone, domain, [@entry], @lookups, [@entry], counting_limit)
     and can_replace(zone, domain, @written, 0, [@entry], counting_limit)
+    and are_blocks(@written)
     and (@lookups == 0 or @entry.target is not :block(_))
+}
+
+pub spec fn are_blocks(entries: [Entry]) -> Bool {
+  every entry in entries { entry.target is :block(_) }
 }
 
 pub fn part_for(zone: Zone, domain: Text, entry: Entry, edit effort: Effort) -> Part {
@@ -60,7 +67,29 @@ pub fn part_for(zone: Zone, domain: Text, entry: Entry, edit effort: Effort) -> 
   closing = closing_qualifier(zone, [entry], counting_limit)
   var part = part_without(closing, zone, domain, entry, edit effort)
   if closing is some(qualifier) {
-    part.written.push(Entry { qualifier, target: :block(Block.all()) })
+    last = Entry { qualifier, target: :block(Block.all()) }
+    prove every address: Addr {
+      first_match(part.written + [last], address)
+        == or_else(first_match(part.written, address), :matched(qualifier))
+    } by {
+      matches_in_order(part.written, [last], address)
+    }
+
+    part.written.push(last)
+  }
+
+  prove every address: Addr {
+    reading(zone, domain, part.written, address, 0).end
+      == reading(zone, domain, [entry], address, counting_limit).end
+  } by {
+    reads_blocks(zone, domain, part.written, address)
+  }
+
+  prove every address: Addr {
+    reading(zone, domain, [entry], address, part.lookups)
+      == reading(zone, domain, [entry], address, counting_limit)
+  } by {
+    receiver.enough_is_enough(zone, domain, [entry], address, counting_limit, part.lookups)
   }
 
   part
@@ -86,24 +115,6 @@ fn closing_qualifier(zone: Zone, entries: [Entry], budget: Budget) -> Qualifier?
   none
 }
 
-spec fn leaves_nobody(zone: Zone, entries: [Entry]) -> Bool {
-  every domain: Text, address: Addr {
-    every limit: Int {
-      reading(zone, domain, entries, address, limit).end is not :unmatched
-    }
-  }
-}
-
-// An address gets no error, and ends the same way where it's written out, unless it's left to
-// `closing`.
-spec fn is_written(found: End, written: End, closing: Qualifier?) -> Bool {
-  match found {
-    :matched(qualifier) => written == if closing == qualifier { :unmatched } else { found }
-    :unmatched => written is :unmatched
-    :missing(_) | :gave_up => false
-  }
-}
-
 // Writes out the addresses that the entry matches, apart from those that it gives `closing`.
 fn part_without(
   closing: Qualifier?,
@@ -113,10 +124,10 @@ fn part_without(
   edit effort: Effort,
 ) -> Part {
   claim if succeeds {
-    result.entry == entry and every address: Addr {
+    result.entry == entry and are_blocks(result.written) and every address: Addr {
       found = reading(zone, domain, [entry], address, counting_limit)
       found.lookups <= result.lookups
-        and is_written(found.end, reading(zone, domain, result.written, address, 0).end, closing)
+        and is_written(found.end, first_match(result.written, address), closing)
     }
   }
 
@@ -127,6 +138,26 @@ fn part_without(
   var pending: Qualifier? = none, start = lowest, at = lowest
   loop {
     decreases position(highest) - position(at)
+    invariant position(start) <= position(at) and are_blocks(written)
+    invariant every address: Addr {
+      if position(start) <= position(address) { first_match(written, address) is :unmatched }
+    }
+
+    invariant every address: Addr {
+      found = reading(zone, domain, [entry], address, counting_limit)
+      if position(address) < position(at) {
+        found.lookups <= lookups
+          and is_written(
+            found.end,
+            if position(address) < position(start) {
+              first_match(written, address)
+            } else {
+              end_for(pending)
+            },
+            closing,
+          )
+      }
+    }
 
     span = survey.probe(zone, domain, [entry], at, counting_limit, edit effort)
     wanted: Qualifier? = match span.outcome.end {
@@ -172,21 +203,28 @@ fn add_blocks(
   edit effort: Effort,
 ) {
   require not addresses.is_before(last, first)
+  claim if succeeds and are_blocks(old written) { are_blocks(written) }
   claim if succeeds {
-    every zone: Zone {
-      every domain: Text, address: Addr {
-        earlier = reading(zone, domain, old written, address, 0).end
-        reading(zone, domain, written, address, 0).end
-          == if earlier is :unmatched and is_between(address, first, last) {
-            :matched(qualifier)
-          } else {
-            earlier
-          }
-      }
+    every address: Addr {
+      first_match(written, address) == or_else(
+        first_match(old written, address),
+        if is_between(address, first, last) { :matched(qualifier) } else { :unmatched },
+      )
     }
   }
 
   blocks = addresses.blocks_between(first, last)
   effort.spend(blocks.size * cost_of_block)
-  written.append(blocks.map(block => Entry { qualifier, target: :block(block) }))
+  more = blocks.map(block => Entry { qualifier, target: :block(block) })
+  prove every address: Addr {
+    first_match(written + more, address) == or_else(
+      first_match(written, address),
+      if covers(blocks, address) { :matched(qualifier) } else { :unmatched },
+    )
+  } by {
+    matches_in_order(written, more, address)
+    matches_covered(more, blocks, qualifier, address)
+  }
+
+  written.append(more)
 }

@@ -17,3 +17,20 @@ proof fn prefix_is_range_in_word(first: u64, word: u64, bits: Int) {
   claim ((first & ip_mask(bits)) == (word & ip_mask(bits)))
     == (first <= word <= (first | ~ip_mask(bits))) by bits
 }
+
+// Widening sorts addresses into blocks that have no gaps and don't overlap.
+pub proof fn joins_between(lengths: Lengths, a: Addr, between: Addr, b: Addr) {
+  require lengths.joins(a, b) and (is_between(between, a, b) or is_between(between, b, a))
+  claim lengths.joins(between, a) and lengths.joins(a, between)
+  claim lengths.joins(between, b) and lengths.joins(b, between)
+
+  block = lengths.widen(a)
+  prove lengths.joins(a, a)
+  prove is_between(a, block.first, block.last) and is_between(b, block.first, block.last)
+  prove is_between(between, block.first, block.last)
+  prove lengths.joins(a, between)
+}
+
+pub proof fn joins_both_ways(lengths: Lengths, a: Addr, b: Addr) {
+  claim lengths.joins(a, a) and lengths.joins(a, b) == lengths.joins(b, a)
+}

@@ -6,12 +6,13 @@ spec fn is_word(text: [u8]) -> Bool {
 
 proof fn address_is_plain(address: Addr) {
   claim is_word(addr.text_of(address)) and not addr.text_of(address).has('/')
+  claim not addr.text_of(address).has('=')
 
   addr.text_round_trip(address)
 }
 
 proof fn domain_reads_back(domain: Domain) {
-  claim is_word(domain)
+  claim is_word(domain) and not domain.has('/') and not domain.has('=')
   claim read_domain(domain) == some(domain)
 }
 
@@ -56,7 +57,9 @@ spec fn names(name: [u8], value: Str?, target: Target) -> Bool {
       and value is some(text)
       and text.size <= Size.max_items()
       and read_domain(text) == some(domain)
-    :redirect(_) | :host(_) => true
+    :redirect(_) => true
+    :host(_) =>
+      name.size > 0 and (name[0] == 'm' or name == "a" or (name.size > 1 and name[1] == '/'))
     :block(block) => {
       network = block.network else return name.lower_ascii() == "all" and value is none
       name.lower_ascii() == (if network.first is :v4(_) { "ip4" } else { "ip6" })
@@ -78,6 +81,43 @@ proof fn mechanism_reads_back(text: Str, target: Target) {
   }
 }
 
+proof fn length_is_digits(length: Int) {
+  require 0 <= length <= 128
+  claim signed_decimal(length).size > 0
+    and every byte in signed_decimal(length) { '0' <= byte <= '9' }
+}
+
+proof fn head_is_plain(term: HostTerm) {
+  claim is_word(host_head(term)) and not host_head(term).has('/') and not host_head(term).has('=')
+
+  if term.name is some(domain) { domain_reads_back(domain) }
+}
+
+proof fn host_term_is_plain(term: HostTerm) {
+  claim is_word(host_mechanism(term)) and not host_mechanism(term).has('=')
+
+  head_is_plain(term)
+  length_is_digits(term.lengths.ip4)
+  length_is_digits(term.lengths.ip6)
+}
+
+proof fn begins_with_letter(target: Target) {
+  claim mechanism(target).size > 0 and 'a' <= mechanism(target)[0] <= 'z'
+}
+
+proof fn only_redirect_has_equals(target: Target) {
+  claim if target is not :redirect(_) { not mechanism(target).has('=') }
+
+  match target {
+    :include(domain) | :redirect(domain) => domain_reads_back(domain)
+    :host(term) => host_term_is_plain(term)
+    :block(block) => if block.network is some(network) {
+      address_is_plain(network.first)
+      length_is_digits(network.prefix_length)
+    }
+  }
+}
+
 proof fn adds_word(text: [u8], word: [u8]) {
   require is_word(word)
   claim (text + " " + word).word_list() == text.word_list() + [word]
@@ -89,7 +129,7 @@ proof fn adds_term(record: [u8], entries: [Entry], entry: Entry) {
 
   match entry.target {
     :include(domain) | :redirect(domain) => domain_reads_back(domain)
-    :host(_) => {}
+    :host(term) => host_term_is_plain(term)
     :block(block) => address_is_plain(block.first)
   }
 

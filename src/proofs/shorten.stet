@@ -10,6 +10,10 @@ spec fn are_equivalent(a: [Entry], b: [Entry]) -> Bool {
   }
 }
 
+spec fn has_no_redirect(entries: [Entry]) -> Bool {
+  every entry in entries { entry.target is not :redirect(_) }
+}
+
 spec fn decides(entries: [Entry], block: Block) -> Bool {
   every zone: Zone {
     every domain: Text, address: Addr {
@@ -134,6 +138,8 @@ proof fn holds_at_any_limit(
       }
     }
   } by {
+    prove reading(zone, domain, original, address, budget).end is not :gave_up
+    prove reading(zone, domain, original, address, budget).lookups <= budget
     receiver.enough_is_enough(zone, domain, original, address, budget, limit)
     receiver.enough_is_enough(zone, domain, original, address, limit, budget)
   }
