@@ -43,10 +43,9 @@ pub fn Host.stretch(self, lengths: Lengths, sender: Addr) -> Stretch {
 
   block = lengths.widen(sender)
   at = @addresses.partition_point(address => is_before(address, block.first))
-  prove is_between(sender, block.first, block.last) by {
-    addresses.joins_both_ways(lengths, sender, sender)
-  }
+  prove is_between(sender, block.first, block.last)
 
+  // The host's addresses before the sender's block can't match it, or anyone after it.
   prove every i in 0..at, other: Addr {
     if position(sender) <= position(other) { not lengths.joins(@addresses[i], other) }
   } by {
@@ -56,21 +55,14 @@ pub fn Host.stretch(self, lengths: Lengths, sender: Addr) -> Stretch {
   }
 
   next = @addresses.get(at) else return Stretch { is_match: false, last: highest }
-  if block.contains(next) {
-    prove every other: Addr {
-      if is_between(other, sender, block.last) { lengths.joins(next, other) }
-    } by {
-      prove lengths.joins(sender, next) and lengths.joins(sender, other)
-    }
-
-    return Stretch { is_match: true, last: block.last }
-  }
+  if block.contains(next) { return Stretch { is_match: true, last: block.last } }
 
   first = lengths.widen(next).first
   prove position(sender) < position(first) <= position(next) by {
     addresses.joins_both_ways(lengths, next, sender)
   }
 
+  // And the rest can't match anyone before the first one's block.
   prove every i in at..@addresses.size, other: Addr {
     if position(other) < position(first) { not lengths.joins(@addresses[i], other) }
   } by {

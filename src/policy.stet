@@ -92,7 +92,6 @@ pub fn parse(record: Str) -> List<Entry> {
   entries.reserve(terms.size - 1)
   for at, term in terms[1..] {
     invariant every entry in entries { entry.target is not :redirect(_) }
-    invariant if redirect is some(last) { last.qualifier == :pass }
     invariant every listed: List<Entry> {
       if spells(record, listed) and is_in_order(listed) {
         if redirect is some(last) {
@@ -101,10 +100,6 @@ pub fn parse(record: Str) -> List<Entry> {
           entries == listed[..at]
         }
       }
-    }
-
-    prove every listed: List<Entry> {
-      if spells(record, listed) { term == spelling(listed[at]) }
     }
 
     if is_dropped(term) { continue }
@@ -150,16 +145,6 @@ fn parse_entry(term: Str) -> Entry {
   claim if succeeds and result.target is :redirect(_) { result.qualifier == :pass }
 
   (qualifier, rest) = cut_qualifier(term)
-  prove every entry: Entry {
-    if term == spelling(entry) {
-      qualifier == entry.qualifier
-        and rest == mechanism(entry.target)
-        and (qualifier != :pass or rest.size == term.size)
-    }
-  } by {
-    begins_with_letter(entry.target)
-  }
-
   target = parse_target(rest) catch flaw { fail BadRecord { flaw, term } }
   if target is :redirect(_) and rest.size != term.size {
     fail BadRecord { flaw: :bad_redirect, term }
@@ -226,8 +211,6 @@ fn parse_host_term(text: Str) -> HostTerm fails Flaw {
           wanted.lengths == Lengths {}
         }
     }
-  } by {
-    head_is_plain(wanted)
   }
 
   (kind, name) = head.cut(':')
@@ -282,8 +265,6 @@ fn parse_lengths(text: Str) -> Lengths? {
 fn parse_length(text: Str) -> Int? {
   claim every wanted in 0..=128 {
     if text == signed_decimal(wanted) { result == some(wanted) }
-  } by {
-    int_reads_back(wanted, 0)
   }
 
   length = try text.to_int()

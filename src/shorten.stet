@@ -230,14 +230,7 @@ pub proof fn publishing_is_harmless(
       and zone.lists.get(name) is some(before)
       and published.lists.get(name) is some(after) {
     publishing_is_harmless(zone, published, domain, short, name, after, address, limit - 1)
-    prove keeps_up(zone, name, after, before, address, limit - 1) by {
-      if name == domain {
-        prove is_faithful(zone, domain, after, before)
-        prove keeps_up(zone, domain, after, before, address, limit - 1)
-      } else {
-        prove after == before
-      }
-    }
+    prove keeps_up(zone, name, after, before, address, limit - 1)
 
     left = limit - 1 - reading(zone, name, before, address, limit - 1).lookups
     more_left = limit - 1 - reading(published, name, after, address, limit - 1).lookups
@@ -266,8 +259,8 @@ fn choose(parts: [Part], allowance: Allowance, aim: Aim) -> List<Size> {
   // A record can have 30,000 terms. So those that aren't enough by themselves are taken first, in
   // the order that the search below would take them one by one.
   var over = costs.sum(cost => Int(cost)) - allowance
-  order = List.filled_by(parts.size, i => i).sorted_by(i => (-costs[i], parts[i].written.size))
-  for i in order {
+  order = List.filled_by(parts.size, i => (-costs[i], parts[i].written.size, i)).sorted()
+  for (_, _, i) in order {
     if costs[i] >= over { break }
     over -= costs[i]
     costs[i] = 0

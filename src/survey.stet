@@ -377,7 +377,6 @@ fn floor(
     } by {
       receiver.reads_in_order(zone, domain, entries[..at], entries[at..], address, limit)
       receiver.reads_in_order(zone, domain, entries[..at], [entry], address, limit)
-      prove entries[..at + 1] == entries[..at] + [entry]
     }
 
     if entry.qualifier != :pass { fewest = min(fewest, used) }

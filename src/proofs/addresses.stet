@@ -24,11 +24,7 @@ pub proof fn joins_between(lengths: Lengths, a: Addr, between: Addr, b: Addr) {
   claim lengths.joins(between, a) and lengths.joins(a, between)
   claim lengths.joins(between, b) and lengths.joins(b, between)
 
-  block = lengths.widen(a)
   prove lengths.joins(a, a)
-  prove is_between(a, block.first, block.last) and is_between(b, block.first, block.last)
-  prove is_between(between, block.first, block.last)
-  prove lengths.joins(a, between)
 }
 
 pub proof fn joins_both_ways(lengths: Lengths, a: Addr, b: Addr) {

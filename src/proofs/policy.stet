@@ -87,22 +87,8 @@ proof fn length_is_digits(length: Int) {
     and every byte in signed_decimal(length) { '0' <= byte <= '9' }
 }
 
-proof fn head_is_plain(term: HostTerm) {
-  claim is_word(host_head(term)) and not host_head(term).has('/') and not host_head(term).has('=')
-
-  if term.name is some(domain) { domain_reads_back(domain) }
-}
-
 proof fn host_term_is_plain(term: HostTerm) {
   claim is_word(host_mechanism(term)) and not host_mechanism(term).has('=')
-
-  head_is_plain(term)
-  length_is_digits(term.lengths.ip4)
-  length_is_digits(term.lengths.ip6)
-}
-
-proof fn begins_with_letter(target: Target) {
-  claim mechanism(target).size > 0 and 'a' <= mechanism(target)[0] <= 'z'
 }
 
 proof fn only_redirect_has_equals(target: Target) {

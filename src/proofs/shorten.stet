@@ -138,8 +138,6 @@ proof fn holds_at_any_limit(
       }
     }
   } by {
-    prove reading(zone, domain, original, address, budget).end is not :gave_up
-    prove reading(zone, domain, original, address, budget).lookups <= budget
     receiver.enough_is_enough(zone, domain, original, address, budget, limit)
     receiver.enough_is_enough(zone, domain, original, address, limit, budget)
   }
