@@ -1,9 +1,10 @@
 # Mail Sender Policy Tracer
 
 An HTTP service that follows domains' nested lists of permitted mail senders. Staff load copies of the
-lists, as SPF records with `ip4`, `ip6`, `include` and `all`. The service explains the verdict for any
-address, warns which domains an edit breaks or pushes over the limit of ten lookups, and shortens lists
-that need too many. It keeps its data in Postgres, and makes no DNS queries.
+lists, as SPF records with `ip4`, `ip6`, `a`, `mx`, `include`, `redirect` and `all`, and of the hosts
+that they name. The service explains the verdict for any address, warns which domains an edit breaks or
+pushes over the limit of ten lookups, and shortens lists that need too many. It keeps its data in
+Postgres, and makes no DNS queries.
 
 ## Running it
 Postgres 14 or later has to be installed.
@@ -30,6 +31,12 @@ another shell, with the same `ADMIN_TOKEN`:
     api '/shortenings?is_stale=true'
     api /shortenings/1/refresh -X POST
 
+    # An `a` or an `mx` needs copies of its hosts.
+    api /hosts/office.example -X PUT --json '{"addresses": ["192.0.2.10"], "mx": ["mail.office.example"]}'
+    api /hosts/mail.office.example -X PUT --json '{"addresses": ["192.0.2.25", "2001:db8::25"]}'
+    api /domains/office.example -X PUT --json '{"record": "v=spf1 a mx ~all"}'
+    api '/domains/office.example/check?ip=192.0.2.25'
+
     # Add a customer, and get their token.
     api /accounts --json '{"name": "ann", "role": "customer"}'
     api /accounts/2/token -X POST
@@ -39,25 +46,41 @@ another shell, with the same `ADMIN_TOKEN`:
 |-|-|-|
 | `POST /accounts` | Staff | Adds an account with a `name`, and a `role` of `customer` or `staff` |
 | `POST /accounts/:id/token` | Staff | Issues its token, and ends the last one. The admin's account, 1, gets 409, since only `ADMIN_TOKEN` signs in as it |
-| `PUT /domains/:domain` | Staff | Loads a `record`. Replies with the domains it `pushed_over`, those it has `broken`, and includes that are `missing` |
+| `PUT /domains/:domain` | Staff | Loads a `record`. Replies with the domains it `pushed_over`, those it has `broken`, the lists that are `missing` and the `missing_hosts` |
 | `POST /domains/:domain/preview` | Staff | Gives the same reply, and saves nothing |
 | `DELETE /domains/:domain` | Staff | Deletes the list, and replies with the domains it has `broken` |
 | `GET /domains` | Signed in | Pages through the lists |
 | `GET /domains/:domain` | Signed in | Shows one, with its `usage`: the most lookups that any address needs, and such an address. Its `original` is null unless it's a published list |
 | `GET /domains/:domain/check?ip=` | Signed in | Gives the `verdict`, its `reason`, the `lookups` and the `steps` that were tried |
-| `POST /domains/:domain/shortenings` | Signed in | Proposes and saves a shortened `record`, with the includes that were `written_out`. Send `{}`, or `max_lookups` from 0 to 10 |
-| `GET /shortenings` | Owner or staff | Pages through them, each with `is_stale` and the lists that `changed`. Takes `?is_stale=` |
+| `PUT /hosts/:name` | Staff | Loads a host's `addresses` (up to 500) and the names of its mail hosts, `mx` (up to 10). Replies with both as they're saved, and the domains it `pushed_over` and has `broken` |
+| `POST /hosts/:name/preview` | Staff | Gives the same reply, and saves nothing |
+| `DELETE /hosts/:name` | Staff | Deletes the host, and replies with the domains it has `broken` |
+| `GET /hosts` | Signed in | Pages through the hosts |
+| `GET /hosts/:name` | Signed in | Shows one |
+| `POST /domains/:domain/shortenings` | Signed in | Proposes and saves a shortened `record`, with the terms that were `written_out`, the lists that it `copied` and its `copied_hosts`. Send `{}`, or `max_lookups` from 0 to 10 |
+| `GET /shortenings` | Owner or staff | Pages through them, each with `is_stale`, the lists that `changed` and the `changed_hosts`. Takes `?is_stale=` |
 | `GET /shortenings/:id` | Owner or staff | Shows one, with its `usage` as of now |
 | `POST /shortenings/:id/refresh` | Owner or staff | Shortens the domain's list again, as a new one that belongs to the caller |
 | `DELETE /shortenings/:id` | Owner | Deletes it |
 
-A domain is `broken` if the change newly sends some of its senders to a list that isn't loaded. That and
-`pushed_over` are each null if they're too large to work out.
+A domain is `broken` if the change newly sends some of its senders to a list or a host that isn't loaded.
+That and `pushed_over` are each null if they're too large to work out.
 
 A verdict is `pass`, `fail`, `softfail`, `neutral` or `permerror`. A page takes `limit`, and `after`
 from the last page's `next`. A write that's sent again with the same `idempotency-key` header gets
 its first reply for a day, or 409 `already_done` if that was over 1 MiB. Issuing a token ignores the
 header. NOTES.md has the finer rules and the size limits.
+
+## Records
+`a:name` matches a host's addresses, and `mx:name` those of its mail hosts. Without a name, each means the
+domain whose list it's in. Either can end in `/24`, `//64` or `/24//64`, with any lengths, to widen each
+IPv4 or IPv6 address to its block. `redirect=domain` is tried last, unless the list has `all`, and gives
+that domain's verdict. A record may be sent as DNS tools print it, in double-quoted pieces.
+
+- **`exp=` and other modifiers are accepted and dropped,** so they aren't in a saved or shortened record.
+- **`ptr`, `exists` and macros get 400,** unless the macro is in a modifier that's dropped.
+- **Receivers' separate limit on empty DNS answers isn't modelled.** A real receiver may give `permerror`
+  after more than two, where this service goes on past each host that has no addresses.
 
 ## Publishing a shortened list
 Staff publish one by loading its `record` as the domain's list. The domain then keeps the `original`
@@ -69,7 +92,7 @@ deleted before the load. The domain then has no original, and shortening it no l
 suppliers that were written out. So to make a change, load an edited original and shorten that.
 
 ## What's proved
-These hold for every IPv4 and IPv6 address and any set of lists, once they've been read into memory.
+These hold for every IPv4 and IPv6 address and any set of lists and hosts, once they've been read into memory.
 They're measured against the short definition of a receiver in src/receiver.stet. No proof sees what
 a SQL statement does or how a handler builds its reply, and none covers a request that panics or is
 refused for its size.
@@ -77,48 +100,55 @@ refused for its size.
 - **Verdicts.** A check ends as a receiver's would, after the same number of lookups: entries are tried
   in order, repeats count, and the eleventh lookup is an error. Its steps are just the entries that a
   receiver tries, each with the right list, depth, lookup number and outcome.
+- **Hosts.** Sorting a host and dropping its repeats loses no address or mail host, and adds none. With no
+  prefix length, a host matches just its own addresses.
 - **Counts.** A list's count is exactly the most that any address needs, and is null only if one needs
   over 1,000, or 30 in a warning. It's called over the limit just when a receiver would give up on some
   address. Here and in warnings, an IPv4-mapped address is its IPv4 one.
-- **Warnings.** Of the lists that were fetched for an edit, the warning names just those that it pushes
-  over, unless it's null. All the loaded lists would give the same names, as long as the two queries
-  follow every include, which is only tested. An edit takes its turn before it fetches lists. A
-  deletion pushes nobody over.
+- **Warnings.** Of the lists that were fetched for an edit to a list or a host, the warning names just
+  those that it pushes over, unless it's null. All the loaded lists and hosts would give the same names,
+  as long as the queries follow every term, which is only tested. An edit takes its turn before it
+  fetches any. A deletion pushes nobody over.
 - **Broken domains.** Of the lists that were fetched for an edit or a deletion, `broken` names just
-  those where some sender's check now ends at a list that isn't loaded, and none did before, unless it's
-  null. All the loaded lists would give the same names, on the same condition as for warnings. A
-  deletion also takes its turn before it fetches lists.
+  those where some sender's check now ends at a list or a host that isn't loaded, and none did before,
+  unless it's null. All the loaded ones would give the same names, on the same condition as for warnings.
+  A deletion also takes its turn before it fetches any.
 - **Shortening.** The text of a shortened list, read with the limit, gives every address the verdict
   that the original gives with no limit. No address gets an error from it, or needs more than
   `max_lookups`. That's for the lists as they stood when it was made.
-- **Refusals.** Shortening always ends, and only blames a missing list or an endless include if some
-  address gets that error from one of the list's includes, taken by itself.
-- **What's copied.** A shortened list records the revisions of its domain's list and of every list that
-  its written-out entries depend on. While those stay the same, it gives each verdict that the original
-  would with no limit, in no more lookups, whatever happens to other lists. An include that it kept can
-  still outgrow the limit. Noticing that a revision has changed is only tested.
+- **Refusals.** Shortening always ends, and only blames a missing list or host, or an endless include or
+  redirect, if some address gets that error from one of the list's terms, taken by itself.
+- **What's copied.** A shortened list records the revisions of its domain's list, and of every list and
+  host that its written-out entries depend on. While those stay the same, it gives each verdict that the
+  original would with no limit, in no more lookups, whatever happens to other lists and hosts. A term that
+  it kept can still outgrow the limit. Noticing that a revision has changed is only tested, and so is
+  that it records no others.
 - **Publishing.** Putting such a list in place of its original adds no lookups for any domain, and
   only changes a verdict where a receiver used to give up.
-- **Text.** Every list reads back from its record as the same entries, and an `ip4` or `ip6` entry
-  matches just the addresses that share its printed prefix.
+- **Text.** A record that's read has at most one redirect, which is put last. Every such list reads back
+  from its record as the same entries, and an `ip4` or `ip6` entry matches just the addresses that share
+  its printed prefix.
 
 ## What's checked at run time
 The database refuses a commit, from any route or program, that would:
-- Leave a list's saved include links different from its record. Lists are fetched by those links.
-- Change a list and keep its revision.
+- Leave a list's saved links to other lists or to hosts different from its record. Lists are fetched by
+  those links.
+- Change a list or a host and keep its revision.
 - Add a shortened list to an account that has 1,000.
 - Save a token for the admin's account.
 
 ## What's only tested
-- Staleness, which original a domain has, that shortenings start from it, and fetching the right lists.
-  Drawn runs of edits, deletions, reloads, shortenings, publications and refreshes by three accounts go
-  through the routes, and are compared with a model that holds every list, in src/runs.tests. They also
-  check that `copied` has only the domain and what its written-out includes lead to.
-- The wording of a reason and the path in it, and the names of verdicts. These are compared with a
-  separate plain receiver on drawn lists, in src/model.tests.
-- Reading a record that's spelled in some other way than the service's own, and refusing a bad one.
-- Which includes are written out, and that a list of ordinary size isn't refused as too large or too
-  long, or given a null `pushed_over` or `broken`. Also that `broken` is sorted.
+- Staleness, which original a domain has, that shortenings start from it, `missing` and `missing_hosts`,
+  and fetching the right lists and hosts. Drawn runs of edits, deletions and reloads of both, and of
+  shortenings, publications and refreshes by three accounts, go through the routes. They're compared with
+  a model that holds every list and host, in src/runs.tests. They also check that `copied` and
+  `copied_hosts` have only the domain and what its written-out terms lead to.
+- The wording of a reason, the path and the host that it names, and the names of verdicts. These are
+  compared with a separate plain receiver on drawn lists and hosts, in src/model.tests.
+- Reading a record that's spelled in some other way than the service's own, as with quotes, modifiers or
+  an early redirect, and refusing a bad record or host.
+- Which terms are written out, and that a list of ordinary size isn't refused as too large or too long,
+  or given a null `pushed_over` or `broken`. Also that names in replies are sorted.
 - That two changes at once still warn, and that an edit which races with a shortening is never missed.
 - Who may use each route, and that no reply to a customer depends on another's shortened lists. The
   exceptions are that a new id shows how many have been made, and that a published list's original is
@@ -126,3 +156,5 @@ The database refuses a commit, from any route or program, that would:
 - Long, deep and widely shared lists on the built server, in test/largest.py. It also checks that
   customers' large lists don't stop a supplier's edit or deletion, and that slow searches don't hold up
   a check.
+- Full hosts, a mail host that many customers share, and the most `a` terms that fit, in
+  test/largest_hosts.py.
