@@ -1,7 +1,11 @@
 # Notes
 
 ## Open questions about the spec
-None.
+- **Should a block move ahead of a kept term that has the same qualifier?** The ticket on merging asks
+  for merges however far apart the blocks stand, but rule 4 outranks it. In
+  `ip4:192.0.2.0/25 include:crm.example ip4:192.0.2.128/25`, merging gives the same verdicts today. If
+  crm.example later breaks, the original gives the second half `permerror` and the merged list would pass
+  it, without being stale. So they aren't merged. Allowing it would save bytes, and weaken rule 4.
 
 ## Rules that must always hold
 1. My address gets the verdict that a receiver would give: entries are tried in order, and the first
@@ -20,6 +24,8 @@ None.
 8. `broken` names every domain whose senders an edit or deletion newly sends to a list or a host that
    isn't loaded, and no other, or else is null.
 9. Only the current `ADMIN_TOKEN` signs in as the admin.
+10. Merging never makes my record longer.
+11. A merged block has just the addresses of its parts.
 
 ## Other rules
 ### Settled by the owner
@@ -52,6 +58,9 @@ None.
 - What's said here of shortening an include goes for `a`, `mx` and `redirect` too. An ignored redirect is
   dropped. A shortened list copies the hosts that its written-out terms lead to at any depth, which for
   `mx` means the named host and its mail hosts. Terms that it kept copy nothing.
+- Shortening and refreshing merge `ip4` and `ip6` blocks that have the same qualifier, even if no term is
+  written out: two halves become their whole, and a block inside another goes into that one. A merged
+  block stands where the first of its parts stood. The limit of 60,000 bytes applies to the merged record.
 
 ### The rest
 - An include matches only the addresses that its list passes. An address that nothing matches is neutral.
@@ -79,8 +88,14 @@ None.
   each be enough, it takes the one with the fewest address blocks. A list that fits keeps its includes,
   judged by the sum of what each can cost.
 - If that record would be too long, it keeps the includes that save the most text instead, judged
-  without regard to blocks that they share. If that's too long as well, it gets 422 `too_long`.
-- Shortening drops repeated blocks, and entries after `all`.
+  without regard to blocks that they share or that merge. If that's too long as well, it gets 422 `too_long`.
+- If the first record only fits once it's merged, and is still longer than the second is unmerged, the
+  second is used, because of rule 10.
+- Shortening drops entries after `all`, and repeated blocks whatever their qualifiers, both before and
+  after merging.
+- Because of rule 4, blocks aren't merged if that would move an address ahead of a kept `include`, `a` or
+  `mx` that it reaches, or of a block that gives it another verdict. Where one merge rules out another,
+  the earlier entry grows first.
 - A redirect is written out as the blocks that get each of its target's verdicts, and then the `all` that
   its target ends in, if there is one.
 - Shortening gets 409 if a term can reach a list or a host that isn't loaded (`missing_list`,
