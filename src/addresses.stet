@@ -105,6 +105,28 @@ pub fn Block.contains(self, address: Addr) -> Bool {
   not is_before(address, @first) and not is_before(@last, address)
 }
 
+pub fn Block.holds(self, inner: Block) -> Bool {
+  not is_before(inner.first, @first) and not is_before(@last, inner.last)
+}
+
+// The network that has just these two halves, if there is one.
+pub fn Block.of_halves(lower: Block, upper: Block) -> Block? {
+  claim if result is some(whole) {
+    whole.holds(lower) and whole.holds(upper) and every address: Addr {
+      whole.contains(address) == (lower.contains(address) or upper.contains(address))
+    }
+  }
+
+  network = try lower.network
+  whole = Block.of(try Net.new(network.first, network.prefix_length - 1))
+  are_neighbors = lower.last != highest and next(lower.last) == upper.first
+  if are_neighbors and whole.first == lower.first and whole.last == upper.last {
+    whole
+  } else {
+    none
+  }
+}
+
 // How far to widen an address, as a prefix length for each family.
 pub type Ip4Length = Int where 0 <= it <= 32
 pub type Ip6Length = Int where 0 <= it <= 128

@@ -30,3 +30,18 @@ test "blocks follow on from each other, and no two could be one" (a: Addr, b: Ad
     }
   }
 }
+
+test "a network is made of its two halves, in order, and of no other two blocks" (
+  base: Addr,
+  bits: u8,
+  other: Addr,
+) {
+  whole = Block.of(Net.new(base, bits) else return)
+  lower = Block.of(Net.new(whole.first, Int(bits) + 1) else return)
+  upper = Block.of(Net.new(whole.last, Int(bits) + 1) else return)
+  expect whole.holds(lower) and whole.holds(whole) and not upper.holds(whole)
+  expect Block.of_halves(lower, upper) == whole and Block.of_halves(upper, lower) is none
+
+  stranger = Block.of(Net.new(other, Int(bits) + 1) else return)
+  expect (Block.of_halves(lower, stranger) is none) == (stranger != upper)
+}
