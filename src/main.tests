@@ -1099,6 +1099,67 @@ test "a list that was published before originals were kept has its original" {
   })
 }
 
+// ## Merged blocks
+
+fn load_overlapping_suppliers() {
+  load_host("shop.example", ["192.0.2.10"], ["m1.shop.example", "m2.shop.example"])
+  load_host("m1.shop.example", ["203.0.113.24"])
+  load_host("m2.shop.example", ["203.0.113.25"])
+  load("crm.example", "ip4:198.51.100.0/25 ip4:192.0.2.0/24 -all")
+  load("news.example", "ip4:198.51.100.128/25 ip4:192.0.2.64/26 -all")
+  load(
+    "shop.example",
+    "a mx ip4:203.0.113.26 ip4:203.0.113.27 include:crm.example include:news.example ~all",
+  )
+}
+
+test "a shortened list's blocks are merged, and a refresh merges them afresh" {
+  with_server(() => {
+    load_overlapping_suppliers()
+    made = write_out_shop(admin())
+    expect made.text_at("record")
+      == "v=spf1 ip4:192.0.2.0/24 ip4:203.0.113.24/30 ip4:198.51.100.0/24 ~all"
+    expect made.json_at("written_out") == `["a","mx","include:crm.example","include:news.example"]`
+    expect made.json_at("copied") == `["crm.example","news.example","shop.example"]`
+    expect made.json_at("copied_hosts") == `["m1.shop.example","m2.shop.example","shop.example"]`
+
+    publish(made)
+    load("crm.example", "ip4:198.51.100.0/25 -all")
+    expect admin().post("/shortenings/1/refresh", "").text_at("record")
+      == "v=spf1 ip4:192.0.2.10 ip4:203.0.113.24/30 ip4:198.51.100.0/24 ip4:192.0.2.64/26 ~all"
+    expect admin().get("/shortenings/1").text_at("record") == made.text_at("record")
+  })
+}
+
+test "a list is saved as it's written, and merged even if no term is written out" {
+  with_server(() => {
+    load_overlapping_suppliers()
+    terms =
+      "include:crm.example ip4:203.0.113.0 ip4:203.0.113.2 ip4:203.0.113.1 ip4:203.0.113.3 -all"
+    load("own.example", terms)
+    expect admin().get("/domains/own.example").text_at("record") == "v=spf1 {terms}"
+
+    made = admin().post("/domains/own.example/shortenings", `{}`)
+    expect made.text_at("record") == "v=spf1 include:crm.example ip4:203.0.113.0/30 -all"
+    expect made.json_at("written_out") == "[]"
+
+    publish(made)
+    expect original_of("own.example") == "\"v=spf1 {terms}\"" and changed(1) == "[]"
+  })
+}
+
+test "the limit on a shortened record's size applies once it's merged" {
+  with_server(() => {
+    for odd, name in ["even.example", "odd.example"] {
+      load(name, List.filled_by(2048, i => "ip4:10.0.{i / 128}.{i % 128 * 2 + odd}").join(" "))
+    }
+
+    load("both.example", "include:even.example include:odd.example -all")
+    expect admin().post("/domains/both.example/shortenings", `{"max_lookups":0}`).text_at("record")
+      == "v=spf1 ip4:10.0.0.0/20 -all"
+  })
+}
+
 // ## Shortened lists that copy hosts
 
 const all_three_hosts: Str = `["mail.shop.example","shop.example","sup.example"]`

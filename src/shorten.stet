@@ -2,6 +2,7 @@
 import addr { Addr }
 import ./addresses { Block, is_between }
 import ./lookups { Lookup, Names, Zone, agree_on }
+import ./merge
 import ./policy { Entry, Target, is_in_order }
 import ./receiver { counting_limit, lookup_limit, reading }
 import ./survey { Effort, TooMuchWork }
@@ -161,7 +162,9 @@ pub fn shorten(
     joined.append(piece)
   }
 
-  short = without_repeats(joined)
+  // A merged block can be the same as one with another qualifier.
+  unmerged = without_repeats(joined)
+  short = without_repeats(merge.merged(unmerged))
   prove every address: Addr {
     reading(zone, domain, original, address, entries.size * counting_limit)
       == reading(zone, domain, entries, address, entries.size * counting_limit)

@@ -37,6 +37,27 @@ test "repeated blocks, and entries after all, are dropped" {
     == "-ip4:10.0.0.1 ~all"
 }
 
+test "repeats are dropped before merging, and so are those that merging makes" {
+  expect shortened("-ip4:10.0.0.0 ip4:10.0.0.0 ip4:10.0.0.1", 0) == "-ip4:10.0.0.0 ip4:10.0.0.1"
+  expect shortened("ip4:10.0.0.0 include:tiny.test -ip4:10.0.0.0/31", 0) == "ip4:10.0.0.0/31"
+}
+
+test "blocks with nothing to merge are left as they are" {
+  terms = each(
+    "ip4:203.0.113.1 ip4:203.0.113.2 -all",
+    "ip4:192.0.2.0/25 ~ip4:192.0.2.128/25 -all",
+    "-ip4:192.0.2.1 -all",
+  )
+  expect shortened(terms, 10) == terms
+}
+
+test "blocks merge across a term that's written out, but not across one that's kept" {
+  terms = "ip4:10.1.0.0/16 -include:tiny.test ip4:10.0.0.0/16 ip4:10.2.0.0/15"
+  expect shortened(terms, 1) == terms
+  expect shortened(terms, 0) == terms.replace("include:tiny.test", "ip4:10.0.0.1")
+  expect shortened(terms.replace("-include", "include"), 0) == "ip4:10.0.0.0/14"
+}
+
 test "a redirect is kept or written out as an include is, and dropped if it's ignored" {
   expect shortened("redirect=tiny.test include:deep.test", 1)
     == "ip4:10.0.0.1 ip4:10.1.0.0/16 ip4:10.3.0.0/16 ip4:10.5.0.0/16 redirect=tiny.test"
