@@ -18,7 +18,13 @@ pub type Allowance = Int where 0 <= it <= lookup_limit
 pub type Aim = fewest_copies | shortest_text
 
 // `copied` names the lists and hosts that the written-out entries were made from.
-pub data Shortened { entries: List<Entry>, written_out: List<Entry>, copied: Names }
+// `unmerged_bytes` is the size that the record had before its blocks were merged.
+pub data Shortened {
+  entries: List<Entry>,
+  written_out: List<Entry>,
+  copied: Names,
+  unmerged_bytes: Size,
+}
 
 // A receiver, with its limit, ends where it would on the original with no limit.
 pub spec fn keeps_verdicts(zone: Zone, domain: Text, short: [Entry], original: [Entry]) -> Bool {
@@ -185,7 +191,7 @@ pub fn shorten(
     if are_unchanged(copied, zone, later) { is_faithful(later, domain, short, original) }
   }
 
-  Shortened { entries: short, written_out, copied }
+  Shortened { entries: short, written_out, copied, unmerged_bytes: policy.format(unmerged).size }
 }
 
 // Other lists may include the domain, and so may the ones that it kept. Publishing its shortened

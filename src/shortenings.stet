@@ -16,7 +16,7 @@ import ./policy { Domain, Entry }
 import ./receiver { counting_limit, lookup_limit }
 import ./shorten { Allowance, Shortened }
 import ./storage { Loaded }
-import ./survey { Effort }
+import ./survey { Effort, TooMuchWork }
 import ./usage { Usage }
 import ./wire
 import ./write_out { Unwritable }
@@ -197,8 +197,25 @@ fn shorten_to_publish(
   claim if succeeds and policy.is_in_order(original) { policy.is_in_order(result.entries) }
 
   usual = shorten.shorten(zone, domain, original, allowance, edit effort)
-  if policy.format(usual.entries).size <= wire.max_record_bytes { return usual }
-  shorten.shorten(zone, domain, original, allowance, edit effort, :shortest_text)
+  if usual.unmerged_bytes <= wire.max_record_bytes { return usual }
+
+  // If it only fits once it's merged, it mustn't take the place of a shorter record that would have
+  // been given without merging.
+  bytes = policy.format(usual.entries).size
+  is_within_limit = bytes <= wire.max_record_bytes
+  other = shorten.shorten(
+    zone,
+    domain,
+    original,
+    allowance,
+    edit effort,
+    :shortest_text,
+  ) catch TooMuchWork(e) {
+    if is_within_limit { return usual }
+    fail e
+  }
+
+  if is_within_limit and bytes <= other.unmerged_bytes { usual } else { other }
 }
 
 fn refusal(why: Unwritable) -> error.Error {

@@ -59,3 +59,38 @@ test "a list is only too long to shorten if every choice of includes is" (
     expect proposal_for(loaded, "shop.test", allowance) fails error.Error { status: 422, .. }
   }
 }
+
+fn every_other(first: Int, count: Int) -> Text {
+  List.filled_by(count, i => "ip4:10.0.{i / 128}.{i % 128 * 2 + first}").join(" ")
+}
+
+// The usual choice writes out odd.test, and is then too long until it's merged with the shop's own
+// addresses. The other choice keeps odd.test.
+fn shorten_interleaved(
+  even_count: Int,
+  odd_count: Int,
+  take effort: Effort = Effort.new(),
+) -> Shortened {
+  zone = zone_of([
+    ("leaf.test", "-all"),
+    ("odd.test", "include:leaf.test {every_other(1, odd_count)}"),
+    (
+      "shop.test",
+      "{every_other(0, even_count)} include:odd.test include:leaf.test include:leaf.test",
+    ),
+  ])
+  shorten_to_publish(zone, "shop.test", zone.lists["shop.test"], 2, edit effort)
+}
+
+test "the usual terms are written out if their record fits once it's merged" {
+  // The smaller effort isn't enough to try the other choice.
+  found = shorten_interleaved(2048, 2048, Effort.new(each(500_000_000, 15_000_000)))
+  expect found.unmerged_bytes > 60_000
+  expect policy.format(found.entries)
+    == "v=spf1 ip4:10.0.0.0/20 include:leaf.test include:leaf.test"
+}
+
+test "merging doesn't let a longer record take the place of a shorter one" {
+  expect policy.format(shorten_interleaved(512, 3700).entries)
+    == "v=spf1 {every_other(0, 512)} include:odd.test"
+}
