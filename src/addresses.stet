@@ -112,13 +112,17 @@ pub fn Block.holds(self, inner: Block) -> Bool {
 // The network that has just these two halves, if there is one.
 pub fn Block.of_halves(lower: Block, upper: Block) -> Block? {
   claim if result is some(whole) {
-    whole.holds(lower) and whole.holds(upper) and every address: Addr {
-      whole.contains(address) == (lower.contains(address) or upper.contains(address))
+    not whole.is_all() and whole.holds(lower) and whole.holds(upper) and every address: Addr {
+      is_between(address, whole.first, whole.last)
+        == (is_between(address, lower.first, lower.last)
+          or is_between(address, upper.first, upper.last))
     }
   }
 
   network = try lower.network
   whole = Block.of(try Net.new(network.first, network.prefix_length - 1))
+  proof block_is_its_network(lower, lower.first)
+  proof block_is_its_network(upper, upper.first)
   are_neighbors = lower.last != highest and next(lower.last) == upper.first
   if are_neighbors and whole.first == lower.first and whole.last == upper.last {
     whole

@@ -1,9 +1,13 @@
 // Merges a record's blocks wherever that changes nothing for any address.
 import addr { Addr }
 import ./addresses { Block }
-import ./cells { Cells, Place }
-import ./nesting { Node }
-import ./policy { Entry }
+import ./cells { Cells, Place, gets_at_once }
+import ./lookups { Zone }
+import ./nesting { Node, is_made_of, is_part }
+import ./policy { Entry, Qualifier, has_no_redirect, is_in_order }
+import ./receiver { Reading, are_equivalent, reading }
+
+part proofs/merge
 
 // What has become of a node. A whole is broken once one of its parts has been placed without it.
 type State = free | blocked_by(Size) | placed | broken
@@ -11,20 +15,57 @@ type State = free | blocked_by(Size) | placed | broken
 // Each block in turn grows as wide as it can, by taking in later ones. That never depends on how
 // the later ones are merged, so one pass leaves nothing to merge.
 pub fn merged(entries: [Entry]) -> List<Entry> {
+  claim are_equivalent(result, entries)
+  claim if is_in_order(entries) { is_in_order(result) }
+
+  // A merged block has just the addresses of its parts, and every entry is a part of one.
+  claim every whole in result { is_made_of(whole, entries) }
+  claim every part in entries {
+    any whole in result { is_part(part, whole) }
+  }
+
   nodes = nesting.nodes_of(entries)
   var states = List.filled(nodes.size, State.free), cells = Cells.of(entries)
   var kept = List<Entry>(), stop = next_stop(entries, 0)
   for at, entry in entries {
+    invariant states.size == nodes.size and cells.are_of(entries)
+    invariant at <= stop and (at > entries.size or stop <= entries.size)
+    invariant every i in at..stop { entries[i].target is :block(_) }
+    invariant are_equivalent(kept + entries[at..], entries)
+    invariant if is_in_order(entries) {
+      is_in_order(kept) and (at == entries.size or has_no_redirect(kept))
+    }
+
+    invariant every whole in kept { is_made_of(whole, entries) }
+    invariant every i in 0..at {
+      any whole in kept { is_part(entries[i], whole) }
+    }
+
+    invariant every node, state in states {
+      if state is :placed { kept.has(nodes[node].entry) }
+    }
+
+    invariant every address: Addr {
+      if cells.has_settled(address) { is_named(kept, address) }
+    }
+
+    prove entries[at..] == [entry] + entries[at + 1..]
     if at == stop {
+      prove kept + [entry] + entries[at + 1..] == kept + entries[at..]
       kept.push(entry)
       stop = next_stop(entries, at + 1)
       continue
     }
 
     around = nesting.ancestors(nodes, at)
-    if states[at] is :placed or around.any(node => states[node] is :placed) { continue }
+    if states[at] is :placed or around.any(node => states[node] is :placed) {
+      prove any whole in kept { is_part(entry, whole) }
+      proof drops(kept, entry, entries[at + 1..])
+      continue
+    }
 
     widest = widest_of(around, nodes, edit states, cells, entries, Place { at, stop })
+    proof widens(kept, entry, nodes[widest].entry, entries[at + 1..])
     states[widest] = :placed
     break_wholes(edit states, nodes, widest, entries.size)
     cells.settle(block_of(nodes[widest]))
@@ -36,6 +77,9 @@ pub fn merged(entries: [Entry]) -> List<Entry> {
 
 // The place of the first entry from `from` on that isn't an `ip4` or an `ip6`, or else the end.
 fn next_stop(entries: [Entry], from: Size) -> Size {
+  claim from <= result <= entries.size
+    and every i in from..result { entries[i].target is :block(_) }
+
   skipped =
     entries[from..].find_where(entry => nesting.network_of(entry) is none) else return entries.size
   from + skipped
@@ -51,8 +95,29 @@ fn widest_of(
   entries: [Entry],
   place: Place,
 ) -> Size {
+  proved require cells.are_of(entries) and place.is_in(entries)
+  claim states.size == old states.size
+  claim every i in 0..states.size {
+    if states[i] is :placed { (old states)[i] is :placed }
+  }
+
+  claim result == place.at
+    or (around.has(result)
+      and result < nodes.size
+      and can_stand(nodes[result].entry, cells, entries[place.at..]))
+
   var widest = place.at
   for node in around {
+    invariant states.size == old states.size
+    invariant every i in 0..states.size {
+      if states[i] is :placed { (old states)[i] is :placed }
+    }
+
+    invariant widest == place.at
+      or (around.has(widest)
+        and widest < nodes.size
+        and can_stand(nodes[widest].entry, cells, entries[place.at..]))
+
     if states[node] is :broken { continue }
 
     // Many small blocks may try the same large one.
@@ -71,12 +136,15 @@ fn widest_of(
 
 // The wholes that needed the placed node can't be made any more. An entry needs no parts.
 fn break_wholes(edit states: List<State>, nodes: [Node], placed: Size, entry_count: Size) {
+  proved require nesting.are_nested(nodes) and placed < nodes.size
   claim states.size == old states.size
+  claim every i in 0..states.size {
+    if states[i] is :placed { (old states)[i] is :placed }
+  }
 
-  var parent = nodes[placed].parent
-  while parent is some(node) and node >= entry_count {
+  for node in nesting.ancestors(nodes, placed) {
+    if node < entry_count { break }
     states[node] = :broken
-    parent = nodes[node].parent
   }
 }
 

@@ -124,7 +124,7 @@ fn single_merges(terms: [Term]) -> List<List<Term>> {
 }
 
 // The terms that are inside `whole` have all of its addresses.
-fn is_made_of(whole: Term, terms: [Term]) -> Bool {
+fn is_filled_by(whole: Term, terms: [Term]) -> Bool {
   List
     .filled_by(whole.size, i => whole.first + i)
     .all(address => terms.any(term => whole.holds(term) and term.has(address)))
@@ -134,7 +134,7 @@ fn is_made_of(whole: Term, terms: [Term]) -> Bool {
 fn expect_made_of_parts(short: [Term], terms: [Term]) {
   var left = copy terms
   for whole in short {
-    expect is_made_of(whole, left) and (whole == left[0] or whole.holds(left[0]))
+    expect is_filled_by(whole, left) and (whole == left[0] or whole.holds(left[0]))
     _ = left.remove(0)
     left.retain(term => not whole.holds(term))
   }

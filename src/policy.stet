@@ -33,6 +33,10 @@ pub data HostTerm { is_mx: Bool, name: Domain?, lengths: Lengths }
 pub type Target = block(Block) | include(Domain) | redirect(Domain) | host(HostTerm)
 pub data Entry { qualifier: Qualifier, target: Target }
 
+pub spec fn Entry.names(self, address: Addr) -> Bool {
+  @target is :block(block) and addresses.is_between(address, block.first, block.last)
+}
+
 // A receiver never tries what comes after `all`.
 pub fn tried(entries: [Entry]) -> [Entry] {
   at = entries.find_where(entry => entry.target is :block(block) and block.is_all())
@@ -309,6 +313,10 @@ pub spec fn is_in_order(entries: [Entry]) -> Bool {
   every i, entry in entries {
     if entry.target is :redirect(_) { i == entries.size - 1 and entry.qualifier == :pass }
   }
+}
+
+pub spec fn has_no_redirect(entries: [Entry]) -> Bool {
+  every entry in entries { entry.target is not :redirect(_) }
 }
 
 // The same test, for code to run. A list that `parse` returned always passes it.

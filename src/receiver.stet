@@ -109,6 +109,17 @@ pub spec fn host_end(
   if is_match { :matched(qualifier) } else { :unmatched }
 }
 
+// No receiver can tell the two apart, whatever is loaded.
+pub spec fn are_equivalent(a: [Entry], b: [Entry]) -> Bool {
+  every zone: Zone {
+    every domain: Text, address: Addr {
+      every limit: Int {
+        reading(zone, domain, a, address, limit) == reading(zone, domain, b, address, limit)
+      }
+    }
+  }
+}
+
 // A receiver only goes on to the later entries if none of the earlier ones decides.
 pub proof fn reads_in_order(
   zone: Zone,

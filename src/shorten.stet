@@ -3,8 +3,8 @@ import addr { Addr }
 import ./addresses { Block, is_between }
 import ./lookups { Lookup, Names, Zone, agree_on }
 import ./merge
-import ./policy { Entry, Target, is_in_order }
-import ./receiver { counting_limit, lookup_limit, reading }
+import ./policy { Entry, Target, has_no_redirect, is_in_order }
+import ./receiver { are_equivalent, counting_limit, lookup_limit, reading }
 import ./survey { Effort, TooMuchWork }
 import ./write_out { Part, Unwritable, can_replace }
 

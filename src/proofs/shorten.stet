@@ -1,19 +1,5 @@
 part of shorten
 
-spec fn are_equivalent(a: [Entry], b: [Entry]) -> Bool {
-  every zone: Zone {
-    every domain: Text, address: Addr {
-      every limit: Int {
-        reading(zone, domain, a, address, limit) == reading(zone, domain, b, address, limit)
-      }
-    }
-  }
-}
-
-spec fn has_no_redirect(entries: [Entry]) -> Bool {
-  every entry in entries { entry.target is not :redirect(_) }
-}
-
 spec fn decides(entries: [Entry], block: Block) -> Bool {
   every zone: Zone {
     every domain: Text, address: Addr {
