@@ -37,7 +37,6 @@ pub fn Cells.of(entries: [Entry]) -> Cells {
 
   // An address is in at most 130 different blocks, so no cell is written more often than that.
   for at, entry in reverse entries {
-    invariant owners.size == starts.size
     invariant every address: Addr {
       is_first(entries, at, owners[cell_of(starts, address)], address)
     }

@@ -28,17 +28,11 @@ pub fn merged(entries: [Entry]) -> List<Entry> {
   var states = List.filled(nodes.size, State.free), cells = Cells.of(entries)
   var kept = List<Entry>(), stop = next_stop(entries, 0)
   for at, entry in entries {
-    invariant states.size == nodes.size and cells.are_of(entries)
-    invariant at <= stop and (at > entries.size or stop <= entries.size)
+    invariant at <= stop <= entries.size
     invariant every i in at..stop { entries[i].target is :block(_) }
     invariant are_equivalent(kept + entries[at..], entries)
     invariant if is_in_order(entries) {
       is_in_order(kept) and (at == entries.size or has_no_redirect(kept))
-    }
-
-    invariant every whole in kept { is_made_of(whole, entries) }
-    invariant every i in 0..at {
-      any whole in kept { is_part(entries[i], whole) }
     }
 
     invariant every node, state in states {
@@ -49,9 +43,7 @@ pub fn merged(entries: [Entry]) -> List<Entry> {
       if cells.has_settled(address) { is_named(kept, address) }
     }
 
-    prove entries[at..] == [entry] + entries[at + 1..]
     if at == stop {
-      prove kept + [entry] + entries[at + 1..] == kept + entries[at..]
       kept.push(entry)
       stop = next_stop(entries, at + 1)
       continue
@@ -59,7 +51,6 @@ pub fn merged(entries: [Entry]) -> List<Entry> {
 
     around = nesting.ancestors(nodes, at)
     if states[at] is :placed or around.any(node => states[node] is :placed) {
-      prove any whole in kept { is_part(entry, whole) }
       proof drops(kept, entry, entries[at + 1..])
       continue
     }
@@ -108,16 +99,6 @@ fn widest_of(
 
   var widest = place.at
   for node in around {
-    invariant states.size == old states.size
-    invariant every i in 0..states.size {
-      if states[i] is :placed { (old states)[i] is :placed }
-    }
-
-    invariant widest == place.at
-      or (around.has(widest)
-        and widest < nodes.size
-        and can_stand(nodes[widest].entry, cells, entries[place.at..]))
-
     if states[node] is :broken { continue }
 
     // Many small blocks may try the same large one.

@@ -53,14 +53,8 @@ pub fn nodes_of(entries: [Entry]) -> List<Node> {
   var roots = List<Size>()
   for step, at in order {
     invariant nodes.size >= entries.size and every i, entry in entries { nodes[i].entry == entry }
-    invariant are_nested(nodes)
-    invariant every node in nodes { is_made_of(node.entry, entries) }
 
     while roots.last() is some(root) and absorbs(entries[at], nodes[root].entry) {
-      invariant nodes.size >= entries.size and every i, entry in entries { nodes[i].entry == entry }
-      invariant are_nested(nodes)
-      invariant every node in nodes { is_made_of(node.entry, entries) }
-
       nodes[root].parent = at
       _ = roots.pop()
     }
@@ -68,8 +62,6 @@ pub fn nodes_of(entries: [Entry]) -> List<Node> {
     var upper = at
     while roots.last() is some(lower)
         and joined(nodes[lower].entry, nodes[upper].entry) is some(whole) {
-      invariant nodes.size >= entries.size and every i, entry in entries { nodes[i].entry == entry }
-      invariant are_nested(nodes)
       invariant every node in nodes { is_made_of(node.entry, entries) }
 
       // The next entry may be this whole, or a repeat of its upper half.
@@ -97,10 +89,6 @@ pub fn ancestors(nodes: [Node], at: Size) -> List<Size> {
 
   var found = List<Size>(), parent = nodes[at].parent
   for _ in nodes {
-    invariant every node in found {
-      node < nodes.size and is_inside(nodes[at].entry, nodes[node].entry)
-    }
-
     invariant if parent is some(node) {
       node < nodes.size and is_inside(nodes[at].entry, nodes[node].entry)
     }

@@ -31,6 +31,5 @@ proof fn reaches_owner(entries: [Entry], place: Place, owner: Int, address: Addr
 
   if place.at < owner < place.stop {
     reaches_owner(entries, Place { ..place, at: place.at + 1 }, owner, address)
-    prove entries[place.at..][1..] == entries[place.at + 1..]
   }
 }

@@ -40,9 +40,6 @@ proof fn stops_if_named(entries: [Entry], zone: Zone, domain: Text, address: Add
   claim if is_named(entries, address) {
     reading(zone, domain, entries, address, limit).end is not :unmatched
   }
-
-  at = entries.find_where(entry => entry.names(address)) else return
-  receiver.reads_in_order(zone, domain, entries[..at], entries[at..], address, limit)
 }
 
 proof fn reads_at_once(
@@ -91,8 +88,6 @@ proof fn widens(kept: [Entry], part: Entry, whole: Entry, rest: [Entry]) {
   } by {
     left = limit - reading(zone, domain, kept, address, limit).lookups
     reads_at_once([part] + rest, whole.qualifier, zone, domain, address, left)
-    prove if part.names(address) { whole.names(address) }
     differs_after(kept, [whole] + rest, [part] + rest, zone, domain, address, limit)
-    prove kept + [whole] + rest == kept + ([whole] + rest)
   }
 }
