@@ -82,6 +82,22 @@ that domain's verdict. A record may be sent as DNS tools print it, in double-quo
 - **Receivers' separate limit on empty DNS answers isn't modelled.** A real receiver may give `permerror`
   after more than two, where this service goes on past each host that has no addresses.
 
+## Merged blocks
+Shortening and refreshing merge a record's `ip4` and `ip6` blocks, whether they're the domain's own or
+were written out, and even if no term is. Two blocks with the same qualifier are merged if they're the
+halves of a larger block, or if one lies inside the other, until nothing more can be. The merged block
+stands where the first of its parts stood, and other entries keep their order. So
+`ip4:192.0.2.1 ip6:2001:db8::1 ip4:192.0.2.0 -all` becomes `ip4:192.0.2.0/31 ip6:2001:db8::1 -all`.
+
+IPv4 and IPv6 never merge with each other, and nothing merges into `all`. The limit of 60,000 bytes
+applies to the merged record. Loaded lists are saved as they're written.
+
+**A merge that could change a verdict isn't made.** Merging moves the later block's addresses up the
+record, so two blocks stay apart if any of those addresses would skip:
+- A block that gives it another verdict, as in `ip4:192.0.2.0/25 -ip4:192.0.2.200 ip4:192.0.2.128/25`.
+- An `include`, `a` or `mx` that was kept, whatever its qualifier. Its list or host can change or break
+  without making the shortened list stale. Blocks that stand on the same side of it can still merge.
+
 ## Publishing a shortened list
 Staff publish one by loading its `record` as the domain's list. The domain then keeps the `original`
 that it was shortened from, and everyone who's signed in can see that. Every shortening and refresh
@@ -116,6 +132,9 @@ refused for its size.
 - **Shortening.** The text of a shortened list, read with the limit, gives every address the verdict
   that the original gives with no limit. No address gets an error from it, or needs more than
   `max_lookups`. That's for the lists as they stood when it was made.
+- **Merging.** Merging changes no address's verdict or lookups, whatever lists and hosts are loaded. Each
+  merged block has only addresses of the blocks inside it that had its qualifier, and each of the blocks
+  that went in lies inside one that comes out with the same qualifier. Repeats are dropped after that.
 - **Refusals.** Shortening always ends, and only blames a missing list or host, or an endless include or
   redirect, if some address gets that error from one of the list's terms, taken by itself.
 - **What's copied.** A shortened list records the revisions of its domain's list, and of every list and
@@ -149,6 +168,9 @@ The database refuses a commit, from any route or program, that would:
   an early redirect, and refusing a bad record or host.
 - Which terms are written out, and that a list of ordinary size isn't refused as too large or too long,
   or given a null `pushed_over` or `broken`. Also that names in replies are sorted.
+- That merging never makes a record longer, leaves nothing that could be merged, and puts each block where
+  its first part stood. Drawn lists are compared with a model that merges two blocks at a time, in
+  src/merge.tests.
 - That two changes at once still warn, and that an edit which races with a shortening is never missed.
 - Who may use each route, and that no reply to a customer depends on another's shortened lists. The
   exceptions are that a new id shows how many have been made, and that a published list's original is
@@ -158,3 +180,4 @@ The database refuses a commit, from any route or program, that would:
   a check.
 - Full hosts, a mail host that many customers share, and the most `a` terms that fit, in
   test/largest_hosts.py.
+- Merging some 400,000 blocks, and deeply nested ones, in test/largest_merges.py.
