@@ -109,44 +109,42 @@ suppliers that were written out. So to make a change, load an edited original an
 
 ## What's proved
 These hold for every IPv4 and IPv6 address and any set of lists and hosts, once they've been read into memory.
-They're measured against the short definition of a receiver in src/receiver.stet. No proof sees what
-a SQL statement does or how a handler builds its reply, and none covers a request that panics or is
-refused for its size.
+"A receiver" is the short definition in src/receiver.stet, which has no limit on empty DNS answers. The
+proofs start from a record as it's saved, so that it means the same as the text that was sent is only
+tested. No proof sees what a SQL statement does or how a handler builds its reply, and none covers a
+request that panics or is refused for its size.
 
 - **Verdicts.** A check ends as a receiver's would, after the same number of lookups: entries are tried
   in order, repeats count, and the eleventh lookup is an error. Its steps are just the entries that a
   receiver tries, each with the right list, depth, lookup number and outcome.
 - **Hosts.** Sorting a host and dropping its repeats loses no address or mail host, and adds none. With no
   prefix length, a host matches just its own addresses.
-- **Counts.** A list's count is exactly the most that any address needs, and is null only if one needs
-  over 1,000, or 30 in a warning. It's called over the limit just when a receiver would give up on some
-  address. Here and in warnings, an IPv4-mapped address is its IPv4 one.
-- **Warnings.** Of the lists that were fetched for an edit to a list or a host, the warning names just
-  those that it pushes over, unless it's null. All the loaded lists and hosts would give the same names,
-  as long as the queries follow every term, which is only tested. An edit takes its turn before it
-  fetches any. A deletion pushes nobody over.
-- **Broken domains.** Of the lists that were fetched for an edit or a deletion, `broken` names just
-  those where some sender's check now ends at a list or a host that isn't loaded, and none did before,
-  unless it's null. All the loaded ones would give the same names, on the same condition as for warnings.
-  A deletion also takes its turn before it fetches any.
-- **Shortening.** The text of a shortened list, read with the limit, gives every address the verdict
-  that the original gives with no limit. No address gets an error from it, or needs more than
-  `max_lookups`. That's for the lists as they stood when it was made.
-- **Merging.** Merging changes no address's verdict or lookups, whatever lists and hosts are loaded. Each
-  merged block has only addresses of the blocks inside it that had its qualifier, and each of the blocks
-  that went in lies inside one that comes out with the same qualifier. Repeats are dropped after that.
-- **Refusals.** Shortening always ends, and only blames a missing list or host, or an endless include or
+- **Counts.** A list's count is exactly the most lookups that any address needs, and is null only if one
+  needs over 1,000, or 30 in a warning. It's called over the limit just when a receiver would give up on
+  some address. Here and in warnings, an IPv4-mapped address counts as its IPv4 one.
+- **Warnings.** Unless it's null, `pushed_over` names just the domains that a change pushes over the
+  limit. Unless it's null, `broken` names just those where some sender's check now ends at a list or a
+  host that isn't loaded, and none did before. A deletion pushes nobody over. A load or a deletion asks
+  for the lock on changes before it fetches the lists that it affects. That it fetches all of those, and
+  that the lock keeps other changes out, is only tested.
+- **Shortening.** A receiver gives every address the same verdict from the shortened record as it would
+  from the original with no limit. No address gets an error from it, or needs more than `max_lookups`.
+  That's for the lists and hosts as they stood when it was made.
+- **Merging.** Merging changes no address's verdict or lookups, whatever lists and hosts are loaded. A
+  merged block has just the addresses of its parts, and their qualifier.
+- **Refusals.** Shortening always ends. It only blames a missing list or host, or an endless include or
   redirect, if some address gets that error from one of the list's terms, taken by itself.
 - **What's copied.** A shortened list records the revisions of its domain's list, and of every list and
-  host that its written-out entries depend on. While those stay the same, it gives each verdict that the
-  original would with no limit, in no more lookups, whatever happens to other lists and hosts. A term that
-  it kept can still outgrow the limit. Noticing that a revision has changed is only tested, and so is
-  that it records no others.
-- **Publishing.** Putting such a list in place of its original adds no lookups for any domain, and
-  only changes a verdict where a receiver used to give up.
-- **Text.** A record that's read has at most one redirect, which is put last. Every such list reads back
-  from its record as the same entries, and an `ip4` or `ip6` entry matches just the addresses that share
-  its printed prefix.
+  host that its written-out entries depend on. While those stay the same, it needs no more lookups than
+  the original, and with no limit the two give the same verdicts. A term that it kept can still grow,
+  and push it over the limit. Noticing that a revision has changed is only tested, and so is that it
+  records no others.
+- **Publishing.** Putting a shortened list that isn't stale in place of its original adds no lookups for
+  any domain, and only changes a verdict where a receiver used to give up. That doesn't cover a stale
+  one, or one that replaces an earlier published list, as a refresh does. Those can add lookups and
+  change verdicts.
+- **Text.** A saved or shortened record reads back as the same entries, with at most one redirect, which
+  is last. An `ip4` or `ip6` entry matches just the addresses that share its printed prefix.
 
 ## What's checked at run time
 The database refuses a commit, from any route or program, that would:
