@@ -62,3 +62,81 @@ These follow README.md or NOTES.md, or fall in a gap that they name, but could h
    192.0.2.1 `pass`. Should they get 400?
    - `v=spf1 ip4:192.0.2.1 a:192.0.2.2 -all`, with an address where a name belongs.
    - `v=spf1 ip4:192.0.2.1 exp=a.example exp=b.example -all`, with two `exp`.
+
+## 2027-01-09, of 5ecc58a
+A second review of the same code, which looked where the first didn't. It found two bugs: one that was
+only seen under `stet run`, and one that's harmless. The first review's bug is still open.
+
+### What was tried
+All of it went through the server, on Postgres, under `stet run` or as built by `stet build`.
+- Upgrading one database through three earlier builds to this one, with drawn edits, shortenings and
+  publications on each. Records, verdicts, staleness and tokens were kept, and every old shortened list
+  could be refreshed.
+- Two servers on one database, with 300 pairs of racing edits. Then 3,200 writes with keys, retried
+  while the database's connections were being cut. None was lost or done twice, and each kept its warning.
+- Paging through 30,000 lists, 30,000 hosts and 60,000 shortened lists. A supplier with a million
+  customers, put in by SQL, whose edit was saved in 6 s.
+- Many edits queued at once, and lists that are slow for their size: unsorted ones, and long names.
+- Misspelled and repeated JSON fields, odd cursors and ids, keys reused after deletions, and README.md's
+  example.
+
+### Bugs
+**1. Under `stet run`, one customer's lists can keep a supplier's edits from ever being saved.** The lists
+are built to be slow, but are within every limit. As staff, load n0.example to n6.example, each with
+`v=spf1` and a fresh draw of these terms, in Python after `random.seed(1); r = random.randrange`:
+
+    [random.choice([f"ip4:{r(1,99)}.{r(99)}.{r(99)}.{r(99)}", f"ip6:{r(1,65536):x}::1"]) for _ in range(3500)]
+
+Then, where `…` stands for the includes of n1 to n5:
+
+    PUT /hosts/sup.example       {"addresses": ["192.0.2.50"]}
+    PUT /domains/sup.example     {"record": "v=spf1 ip4:192.0.2.1 a -all"}
+    PUT /domains/old.example     {"record": "v=spf1 -all"}
+    PUT /domains/cust.example    {"record": "v=spf1 include:n0.example … include:n6.example include:sup.example ip4:0.0.0.0/0 ip6:::/0 include:old.example"}
+    DELETE /domains/old.example
+    PUT /domains/sup.example     {"record": "v=spf1 ip4:192.0.2.2 a -all"}
+    PUT /hosts/sup.example       {"addresses": ["192.0.2.51"]}
+
+- **The right answer:** the last two get 200 and are saved, with `pushed_over` and `broken` null. NOTES.md's
+  rule 3 says "Other domains' lists that lead to mine never keep my edit from being saved".
+- **What it did:** each got 500 after 10 s, "this needs more CPU time than a request's limit of 10000 ms",
+  and saved nothing. Retrying the list's edit got the same, and 192.0.2.2 still got `fail`.
+- **It depends on speed.** README.md says to start the service with `stet run`, which makes a slower
+  build. The program from `stet build` gave the right answer in under 2 s, and no lists that were tried
+  made it fail. The slowest of this kind took it 3.4 s, so a machine three times slower could.
+
+**2. A repeated shortening doesn't get its first reply once that list is deleted.** The first review saw
+this too, but it wasn't written here. No data is harmed.
+
+    POST /domains/shop.example/shortenings  {"max_lookups": 0}, with idempotency-key: k1
+    DELETE /shortenings/ID                  with the id from that reply
+    POST /domains/shop.example/shortenings  {"max_lookups": 0}, with idempotency-key: k1
+
+- **The right answer:** README.md promises the first reply for a day, and `already_done` only if that was
+  over 1 MiB. The owner may prefer what it does, and then README.md should say so.
+- **What it did:** 409 `already_done`, though the first reply was under 1 KB.
+
+### For the owner to decide
+These follow README.md or NOTES.md, or fall in a gap that they name, but could hurt a user. Each was seen.
+
+1. **A published list can go out of date with nothing marked stale.** news.example is
+   `v=spf1 ip4:192.0.2.1 -all`, and shop.example is `v=spf1 include:news.example -all`. A customer shortens
+   it with `max_lookups` 0, staff publish that, and the customer then deletes their shortened list. When
+   news.example moves to 192.0.2.2, shop.example gives the new address `fail` and the old one `pass`. The
+   edit's reply, `GET /domains/shop.example` and staff's `GET /shortenings?is_stale=true` show nothing
+   wrong. Should a published domain show that it's stale?
+2. **Edits that are waiting their turn hold up customers' checks.** Five mail hosts are shared by 30,000
+   customers, so each edit to one takes about 0.75 s. On the built program, with 20 such edits sent at
+   once, a check of an unrelated domain took 3.5 s instead of 6 ms. With 60, it took 28 s, and 16 of the
+   edits got 503. Should checks go ahead of waiting edits, as they do of slow searches?
+3. **The largest warnings are the ones that a retry loses.** An edit with an `idempotency-key` pushed 14,911
+   domains over the limit, so its reply was over 1 MiB, and repeating it got 409 `already_done`. Sending it
+   without the key then gave `pushed_over` []. If the first reply is lost, staff have to fetch each domain
+   to learn who's over. Should a warning be kept, or `GET /domains` list those that are over the limit?
+4. **A dropped modifier can hide damage to a record.** Each of these got 200 from a preview, where a
+   receiver would give `permerror`. Should they get 400? The first is the earlier review's bug without
+   its quotes.
+   - `v=spf1 a mx`, a line break and `v=spf1 include:z.example -all` become one record, since the second
+     `v=spf1` counts as a modifier.
+   - `v=spf1 ip4:192.0.2.1 exp=x.example -all`, with a no-break space before `-all` as when it's pasted
+     from a web page, becomes `v=spf1 ip4:192.0.2.1`. It has lost its `-all`.
