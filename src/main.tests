@@ -186,6 +186,35 @@ test "a record can be loaded as DNS tools print it" {
   })
 }
 
+fn expect_bad_record(record: Str) {
+  body = json.object().put("record", record).finish()
+  for reply in [admin().post("/domains/shop.example/preview", body), put_record(record)] {
+    expect reply.status() == 400 and reply.text_at("code") == "bad_record"
+  }
+
+  expect admin().get("/domains/shop.example").status() == 404
+}
+
+test "separate records aren't joined, and no stray character hides a term" {
+  with_server(() => {
+    for record in [
+      "\"v=spf1 a mx\"\n\"google-site-verification=abc\"\n",
+      "\"v=spf1 a mx\"\n\"v=spf1 include:b.example -all\"",
+      "\"v=spf1 redirect=_spf.example.com\"\n\"8f3kq2\"",
+      "v=spf1 a mx\nv=spf1 include:z.example -all",
+      "v=spf1 ip4:192.0.2.1 exp=x.example\u{a0}-all",
+      "\"v=spf1 a\"\t\" mx\"",
+      "v=spf1 exp=x.example\u{0}-all",
+    ] {
+      expect_bad_record(record)
+    }
+
+    for record in ["\"v=spf1 a m\" \"x -all\"\n", "\t v=spf1 a  mx -all\r\n"] {
+      expect put_record(record).text_at("record") == "v=spf1 a mx -all"
+    }
+  })
+}
+
 // ## Loading hosts
 
 fn host_body(addresses: [Str], mx: [Str] = []) -> Text {
