@@ -72,6 +72,8 @@
 - If several mail hosts match, or several are missing, a reason names the first in sorted order.
 - A modifier is a name, `=` and any value, where the name is a letter and then letters, digits, `-`, `_` or
   `.`. One with a qualifier gets 400.
+- Spaces, tabs, line feeds and carriage returns at a record's ends are ignored. In what's left, quoted or
+  not, anything but printable ASCII and plain spaces gets 400 `bad_record`.
 - A record in quoted pieces gets 400 if it has anything but spaces around them, or nothing between two.
   A backslash escapes nothing.
 - Domains and records are saved in one spelling. Loading an equal list again isn't a change, but

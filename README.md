@@ -77,6 +77,8 @@ domain whose list it's in. Either can end in `/24`, `//64` or `/24//64`, with an
 IPv4 or IPv6 address to its block. `redirect=domain` is tried last, unless the list has `all`, and gives
 that domain's verdict. A record may be sent as DNS tools print it, in double-quoted pieces.
 
+- **Send one record, on one line.** Apart from tabs and line breaks at its ends, anything but printable
+  ASCII and plain spaces gets 400, as a no-break space does.
 - **`exp=` and other modifiers are accepted and dropped,** so they aren't in a saved or shortened record.
 - **`ptr`, `exists` and macros get 400,** unless the macro is in a modifier that's dropped.
 - **Receivers' separate limit on empty DNS answers isn't modelled.** A real receiver may give `permerror`

@@ -44,22 +44,38 @@ pub fn tried(entries: [Entry]) -> [Entry] {
   entries[..at + 1]
 }
 
-pub table Flaw | message: Literal {
-  no_version   | "a record has to begin with v=spf1"
-  bad_quotes   | "a record's quoted pieces have to be closed, with just spaces between them"
-  bad_network  | "a term has a malformed address or prefix length"
-  bad_domain   | "a term has a malformed domain"
-  bad_redirect | "a record can have one redirect, with no qualifier"
-  unsupported  | "only ip4, ip6, a, mx, include, redirect and all can be traced"
+pub table Flaw  | message: Literal {
+  no_version    | "a record has to begin with v=spf1"
+  bad_character | "a record has to be one line of printable ASCII and plain spaces"
+  bad_quotes    | "a record's quoted pieces have to be closed, with just spaces between them"
+  bad_network   | "a term has a malformed address or prefix length"
+  bad_domain    | "a term has a malformed domain"
+  bad_redirect  | "a record can have one redirect, with no qualifier"
+  unsupported   | "only ip4, ip6, a, mx, include, redirect and all can be traced"
 }
 
 pub data BadRecord { flaw: Flaw, term: Text }
 
 const version: Str = "v=spf1"
 
+const padding = ascii_set(" \t\r\n")
+
+// Reads a record as staff send it. DNS tools print each of a domain's records on a line of its own,
+// so a line break inside one isn't a space.
+pub fn read_record(sent: Str) -> List<Entry> {
+  record = sent.trim_chars(padding)
+  for term in record.split(' ') {
+    if term.bytes.any(byte => byte is not '!'..='~') {
+      fail BadRecord { flaw: :bad_character, term }
+    }
+  }
+
+  parse(unquote(record))
+}
+
 // DNS tools print a record in quoted pieces, which may split it anywhere. Any other is left as it
 // is.
-pub fn unquote(record: Str) -> Text {
+fn unquote(record: Str) -> Text {
   parts = record.split('"').list()
   if parts.size % 2 == 0 {
     fail BadRecord { flaw: :bad_quotes, term: "\"{parts[parts.size - 1]}" }

@@ -11,7 +11,7 @@ pub const max_record_bytes = 60_000
 pub fn domain(name: Str) -> Domain { error.found(policy.read_domain(name)) }
 
 pub fn entries(record: Str) -> List<Entry> {
-  parsed = policy.parse(policy.unquote(record)) catch bad {
+  parsed = policy.read_record(record) catch bad {
     fail naming(error.bad_request("{bad.flaw.message}", code: "bad_record"), "term", bad.term)
   }
 
