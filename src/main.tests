@@ -1128,6 +1128,99 @@ test "a list that was published before originals were kept has its original" {
   })
 }
 
+// ## Loads that aren't publications
+
+const with_news: Str = "v=spf1 ip4:192.0.2.0/24 include:news.example -all"
+const without_news: Str = "v=spf1 ip4:192.0.2.0/24 -all"
+
+// The shop's list without its supplier happens to equal the customer's shortened one.
+fn shorten_news_away(customer: TestClient) {
+  load("news.example", "ip4:192.0.2.64/26 -all")
+  expect put_record(with_news).status() == 200
+  expect write_out_shop(customer).text_at("record") == without_news
+}
+
+// Loads the list without the supplier, and returns the original that the shop then has.
+fn load_without_news(publish: Bool?) -> Text? {
+  var fields = json.object().put("record", without_news)
+  if publish is some(given) { fields = fields.put("publish", given) }
+  body = fields.finish()
+
+  previewed = admin().post("/domains/shop.example/preview", body)
+  reply = admin().put("/domains/shop.example", body)
+  expect reply.status() == 200 and reply.body == previewed.body
+  expect reply.json_at("original") == original_of("shop.example")
+  json.decode<Text?>(reply.json_at("original"))
+}
+
+test "a supplier that's removed with publish false doesn't come back" {
+  with_server(() => {
+    ann = add_customer("ann")
+    shorten_news_away(ann)
+    expect load_without_news(false) is none and changed(1) == `["shop.example"]`
+    expect load_without_news(none) is none
+
+    load("news.example", "ip4:203.0.113.0/24 -all")
+    expect ann.post("/shortenings/1/refresh", "").text_at("record") == without_news
+    expect shorten_shop(ann).text_at("record") == without_news
+  })
+}
+
+test "loading the same record with publish false drops its original, as one change" {
+  publish: Bool? = each(none, true)
+  with_server(() => {
+    ann = add_customer("ann")
+    shorten_news_away(ann)
+    expect load_without_news(publish) == with_news and changed(1) == "[]"
+    expect shorten_shop(ann).text_at("record") == with_news
+
+    expect load_without_news(false) is none
+    expect changed(1) == `["shop.example"]` and changed(2) == `["shop.example"]`
+    expect shorten_shop(ann).text_at("record") == without_news and changed(3) == "[]"
+    expect load_without_news(false) is none and changed(3) == "[]"
+  })
+}
+
+test "a preview shows the original and saves nothing, and publish has to be true or false" {
+  with_server(() => {
+    shorten_news_away(add_customer("ann"))
+    expect preview("shop.example", "ip4:192.0.2.0/24 -all").text_at("original") == with_news
+    for value in [`"no"`, "0", "null"] {
+      body = "\{\"record\":\"{without_news}\",\"publish\":{value}}"
+      expect admin().post("/domains/shop.example/preview", body).status() == 400
+      expect admin().put("/domains/shop.example", body).status() == 400
+    }
+
+    expect original_of("shop.example") == "null" and changed(1) == "[]"
+  })
+}
+
+test "a shortening that races with dropping the original is stale if it started from that" {
+  with_server(() => {
+    shorten_news_away(admin())
+    expect load_without_news(true) == with_news
+    body = json.object().put("record", without_news).put("publish", false).finish()
+    _ = at_once(i => {
+      if i == 0 { write_out_shop(admin()) } else { admin().put("/domains/shop.example", body) }
+    })
+
+    made = admin().get("/shortenings/2")
+    expect made.json_at("is_stale") == "{made.text_at("original") == with_news}"
+  })
+}
+
+test "a retried publication gets its first reply, even once the lists are gone" {
+  with_server(() => {
+    shorten_news_away(admin())
+    staff = admin().with_header("idempotency-key", "k")
+    body = json.object().put("record", without_news).finish()
+    first = staff.put("/domains/shop.example", body)
+    expect first.text_at("original") == with_news
+    for path in ["/shortenings/1", "/domains/shop.example"] { _ = admin().delete(path) }
+    expect staff.put("/domains/shop.example", body).body == first.body
+  })
+}
+
 // ## Merged blocks
 
 fn load_overlapping_suppliers() {
