@@ -195,5 +195,11 @@ pub Migrations is db.Schema {
             order by 1)
         """,
     ),
+    // Or else a list that was shortened from a dropped original would stay fresh.
+    db_rules.on_update(
+      "changed_original_has_new_revision",
+      "policy",
+      "new.original is not distinct from old.original or new.revision > old.revision",
+    ),
   ]
 }

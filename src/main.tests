@@ -1221,6 +1221,17 @@ test "a retried publication gets its first reply, even once the lists are gone" 
   })
 }
 
+test "the database refuses to drop an original and keep the revision" {
+  with_server(() => {
+    _ = publish_and_move(admin())
+    with db.Pool = db.new_pool(), db.Db = test_db.of_scene() {
+      expect db.execute("update policy set original = null") fails error.Error { status: 500, .. }
+    }
+
+    expect original_of("shop.example") == `"v=spf1 include:sup.example -all"`
+  })
+}
+
 // ## Merged blocks
 
 fn load_overlapping_suppliers() {

@@ -34,6 +34,8 @@ pub type Action =
   | delete_host(Name)
   | shorten(Name, Few, Account)
   | publish(u8)
+  | load_unpublished(u8)
+  | reload_unpublished(Name)
   | refresh(u8, Account)
   | discard(u8)
 
@@ -48,6 +50,7 @@ data Saved {
   copied_hosts: List<Text>,
   changed_hosts: Set<Text> = Set(),
   changes: Map<Text, Int> = Map(),  // How many times each list has changed since.
+  can_be_published: Bool = true,    // Until its domain is changed with `publish` false.
   seen_changed: List<Text> = [],    // What the server last said.
 }
 
@@ -86,6 +89,11 @@ pub fn Run.act(edit self, action: Action) {
     :delete_host(name) => @delete_host(model.domain(name))
     :shorten(name, allowance, caller) => @shorten(model.domain(name), allowance, caller)
     :publish(pick) => if @picked(pick) is some(saved) { @publish(saved) }
+    :load_unpublished(pick) => if @picked(pick) is some(saved) {
+      @load_unpublished(saved.domain, saved.record)
+    }
+    :reload_unpublished(name) =>
+      @load_unpublished(model.domain(name), @records.get(model.domain(name)) else return)
     :refresh(pick, caller) => if @picked(pick) is some(saved) { @refresh(saved, caller) }
     :discard(pick) => if @picked(pick) is some(saved) { @discard(saved) }
   }
@@ -162,15 +170,34 @@ pub fn Run.reached_from(self, take domains: List<Text>) -> List<Text> {
 
 pub fn Run.is_loaded(self, domain: Str) -> Bool { @records.has(domain) }
 
-pub fn Run.load(edit self, domain: Str, record: Str) {
-  body = json.object().put("record", record).finish()
+pub fn Run.load(edit self, domain: Str, record: Str, publish: Bool = true) {
+  body = json.object().put("record", record).put("publish", publish).finish()
   previewed = @staff.post("/domains/{domain}/preview", body)
   reply = @staff.put("/domains/{domain}", body)
   expect reply.status() == 200 and reply.body == previewed.body
 
   before = @zone()
-  @set(domain, policy.format(policy.parse(record)))
+  @set(domain, policy.format(policy.parse(record)), publish)
   @expect_warnings(reply, before)
+  expect json.decode<Text?>(reply.json_at("original")) == @originals.get(domain)
+}
+
+// Whatever came before, every shortening and refresh now starts from the record that was loaded.
+// This doesn't use the model's rule.
+fn Run.load_unpublished(edit self, domain: Str, record: Str) {
+  @load(domain, record, publish: false)
+
+  var paths: List<Text> = ["/domains/{domain}/shortenings"]
+  for saved in @shortenings {
+    if saved.domain == domain { paths.push("/shortenings/{saved.id}/refresh") }
+  }
+
+  for path in paths {
+    reply = @staff.post(path, `{}`)
+    if reply.status() == 409 { continue }  // A supplier is missing, or loops.
+    expect reply.text_at("original") == record
+    expect @staff.delete("/shortenings/{reply.int_at("id")}").status() == 204
+  }
 }
 
 fn Run.expect_warnings(self, reply: Reply, before: Zone) {
@@ -202,14 +229,18 @@ fn is_broken(zone: Zone, domain: policy.Domain) -> Bool {
       .any(sender => trace.trace(zone, domain, sender.address()).outcome.end is :missing(_))
 }
 
-fn Run.set(edit self, domain: Str, record: Text?) {
-  if @records.get(domain) == record { return }
+fn Run.set(edit self, domain: Str, record: Text?, publish: Bool = true) {
+  drops_original = not publish and @originals.has(domain)
+  if @records.get(domain) == record and not drops_original { return }
   if @records.swap_remove(domain) is some(earlier) { @earlier_records[domain] = earlier }
   if record is some(text) { @records[domain] = text }
-  for edit saved in @shortenings { saved.changes.increment(domain) }
+  for edit saved in @shortenings {
+    saved.changes.increment(domain)
+    if not publish and saved.domain == domain { saved.can_be_published = false }
+  }
 
   _ = @originals.swap_remove(domain)
-  if @published(domain) is some(saved) { @originals[domain] = saved.original }
+  if publish and @published(domain) is some(saved) { @originals[domain] = saved.original }
 }
 
 pub fn Run.expect_same_list(self, domain: policy.Domain) {
@@ -288,8 +319,13 @@ fn Run.published(self, domain: Str) -> Saved? {
 // Once it's published, anyone's shortening still finds its suppliers, and so never starts from the
 // published text. This doesn't use the model's rule.
 fn Run.publish(edit self, saved: Saved) {
+  was_loaded = @records.get(saved.domain) == saved.record
+  had_original = @originals.has(saved.domain)
   @load(saved.domain, saved.record)
   if saved.record == saved.original { return }
+
+  // A load that changes nothing doesn't undo one with `publish` false.
+  if was_loaded and not had_original { return }
 
   for client in @clients {
     reply = client.post("/domains/{saved.domain}/shortenings", `{}`)
@@ -357,7 +393,7 @@ fn Run.expect_proposal(edit self, reply: Reply, domain: Str, allowance: Allowanc
 }
 
 fn Run.changed(self, saved: Saved) -> List<Text> {
-  is_published = @records.get(saved.domain) == saved.record
+  is_published = saved.can_be_published and @records.get(saved.domain) == saved.record
   saved.copied.filter(domain => {
     excused = if is_published and domain == saved.domain { 1 } else { 0 }
     (saved.changes.get(domain) else 0) > excused
