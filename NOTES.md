@@ -26,6 +26,8 @@
 9. Only the current `ADMIN_TOKEN` signs in as the admin.
 10. Merging never makes my record longer.
 11. A merged block has just the addresses of its parts.
+12. Once staff load my list with `publish` false, no shortening or refresh starts from an earlier
+    original, unless a later load publishes it again.
 
 ## Other rules
 ### Settled by the owner
@@ -40,7 +42,10 @@
 - Anyone who's signed in may read and test any list, since they're public in DNS. No domain is tied to
   an account, so a warning names domains.
 - Publishing a shortened list doesn't make it stale. The domain's own list is one that it copied, but
-  doesn't count as changed if its only change was to become the shortened one.
+  doesn't count as changed if its only change was to become the shortened one, with `publish` true.
+- A load with `publish` false leaves the domain with no original, even if its record is the one that's
+  loaded. Dropping an original is a change to the list. A list that's changed with false makes every
+  shortened list that copied it stale, even one with that very record.
 - A shortened list isn't stale when an include that it kept grows. It can still be pushed over the
   limit. Its `usage` shows that, and an edit's warning names the domain if it has been published.
 - Ids come from one counter, so customers can learn how many shortened lists others have made.
@@ -103,11 +108,12 @@
 - Shortening gets 409 if a term can reach a list or a host that isn't loaded (`missing_list`,
   `missing_host`), or if it loops or needs over 1,000 lookups by itself (`endless_include`).
 - A shortened list is only a proposal. The domain's list changes when staff load it.
-- A load that changes a domain's list, or is its first, publishes if the new record equals that of one
-  of the domain's saved shortened lists, whoever owns it, and differs from that one's original. If
-  several qualify, the latest counts.
+- Unless `publish` is false, a load that changes a domain's list, or is its first, publishes if the new
+  record equals that of one of the domain's saved shortened lists, whoever owns it, and differs from that
+  one's original. If several qualify, the latest counts. A `publish` of null gets 400.
 - The domain then has that original, even if the shortened list is deleted, until its own list next
   changes or is deleted. A list that was loaded before originals were kept got one by the same test.
+  Loading the same record again doesn't bring back an original that was dropped.
 - Every shortening and refresh starts from the domain's original if it has one, and otherwise from its
   list. Checks, counts, warnings and other domains' shortenings use the list as loaded.
 - A record has at most 60,000 bytes, and an account keeps at most 1,000 shortened lists.

@@ -46,7 +46,7 @@ another shell, with the same `ADMIN_TOKEN`:
 |-|-|-|
 | `POST /accounts` | Staff | Adds an account with a `name`, and a `role` of `customer` or `staff` |
 | `POST /accounts/:id/token` | Staff | Issues its token, and ends the last one. The admin's account, 1, gets 409, since only `ADMIN_TOKEN` signs in as it |
-| `PUT /domains/:domain` | Staff | Loads a `record`. Replies with the domains it `pushed_over`, those it has `broken`, the lists that are `missing` and the `missing_hosts` |
+| `PUT /domains/:domain` | Staff | Loads a `record`, and takes `publish`. Replies with the `original` that the domain then has, the domains it `pushed_over`, those it has `broken`, the lists that are `missing` and the `missing_hosts` |
 | `POST /domains/:domain/preview` | Staff | Gives the same reply, and saves nothing |
 | `DELETE /domains/:domain` | Staff | Deletes the list, and replies with the domains it has `broken` |
 | `GET /domains` | Signed in | Pages through the lists |
@@ -105,6 +105,13 @@ Staff publish one by loading its `record` as the domain's list. The domain then 
 that it was shortened from, and everyone who's signed in can see that. Every shortening and refresh
 starts from it, and so follows the suppliers' current lists, until the domain's list next changes.
 
+A list can also equal a shortened record by chance, as when you remove a supplier whose addresses it had
+anyway. **To say that a load isn't a publication, send `"publish": false`.** It's true if it's left out.
+With false, the domain is left with no original, even if the record is the one that's already loaded.
+Dropping an original counts as a change, and a change with false makes every shortened list that copied
+the list stale, even one with that very record. The `original` in a load's or a preview's reply is the one
+that the domain has after the load, or null.
+
 A shortened record that's altered by hand isn't recognized, and nor is one whose shortened list was
 deleted before the load. The domain then has no original, and shortening it no longer follows the
 suppliers that were written out. So to make a change, load an edited original and shorten that.
@@ -152,16 +159,16 @@ request that panics or is refused for its size.
 The database refuses a commit, from any route or program, that would:
 - Leave a list's saved links to other lists or to hosts different from its record. Lists are fetched by
   those links.
-- Change a list or a host and keep its revision.
+- Change a list, its original or a host, and keep its revision.
 - Add a shortened list to an account that has 1,000.
 - Save a token for the admin's account.
 
 ## What's only tested
 - Staleness, which original a domain has, that shortenings start from it, `missing` and `missing_hosts`,
-  and fetching the right lists and hosts. Drawn runs of edits, deletions and reloads of both, and of
-  shortenings, publications and refreshes by three accounts, go through the routes. They're compared with
-  a model that holds every list and host, in src/runs.tests. They also check that `copied` and
-  `copied_hosts` have only the domain and what its written-out terms lead to.
+  and fetching the right lists and hosts. Drawn runs of edits, deletions and reloads of both, of loads with
+  `publish` false, and of shortenings, publications and refreshes by three accounts, go through the routes.
+  They're compared with a model that holds every list and host, in src/runs.tests. They also check that
+  `copied` and `copied_hosts` have only the domain and what its written-out terms lead to.
 - The wording of a reason, the path and the host that it names, and the names of verdicts. These are
   compared with a separate plain receiver on drawn lists and hosts, in src/model.tests.
 - Reading a record that's spelled in some other way than the service's own, as with quotes, modifiers or

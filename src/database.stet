@@ -92,8 +92,8 @@ pub Migrations is db.Schema {
             order by 1)
         """,
     ),
-    // The revision that this one replaced, or 0 if there was no list. It's null for a list that
-    // hasn't changed since before this step.
+    // The revision that this one replaced, or 0 if there was no list or `publish` was false. It's
+    // null for a list that hasn't changed since before this step.
     db.step(
       "add_previous_revision",
       """

@@ -67,12 +67,14 @@ fn check(_: SignedIn<Text>, edit tx: Tx, domain: Str, sender: Sender) -> Checked
   }
 }
 
-data Edit is Json { record: Text }
+// A list can happen to equal a shortened one, so `publish` says whether it may count as that.
+data Edit is Json { record: Text, publish: Bool = true }
 
 // `pushed_over` and `broken` are each none if the lists around the edit are too large to work it
 // out.
 data Impact {
   record: Text,
+  original: Text? = none,
   missing: Flat<Missing>,
   pushed_over: List<Warning>?,
   broken: List<Text>?,
@@ -83,15 +85,21 @@ Impact is Json { writes_null = true }
 // A repeated request gets its first warnings, even if one of those lists has since been deleted.
 Impact is row_ids.Searchable {
   skip record
+  skip original
   skip missing
   skip pushed_over
   skip broken
 }
 
-fn preview(_: Staff<Text>, request: http.Request, domain: Str, body: Edit) -> Impact {
+fn preview(staff: Staff<Text>, request: http.Request, domain: Str, body: Edit) -> Impact {
   (name, entries) = (wire.domain(domain), wire.entries(body.record))
-  before = db.snapshot(tx => around.list_change(edit tx, name, entries))
-  request.compute(() => impact_of(before, name, entries))
+  (before, original) = db.snapshot(
+    tx => (
+      around.list_change(edit tx, name, entries),
+      storage.original_after(staff, edit tx, name, policy.format(entries), body.publish),
+    )
+  )
+  Impact { ..request.compute(() => impact_of(before, name, entries)), original }
 }
 
 // The warnings are worked out during the edit's own turn. So if two edits push a domain over
@@ -103,8 +111,8 @@ fn load(staff: Staff<Text>, edit tx: Tx, domain: Str, body: Edit) -> Impact {
   (name, entries) = (wire.domain(domain), wire.entries(body.record))
   turn = storage.take_turn(staff, edit tx)
   found = impact_of(around.list_change(edit tx, name, entries), name, entries)
-  storage.save(turn, edit tx, name, entries)
-  found
+  original = storage.save(turn, edit tx, name, entries, body.publish)
+  Impact { ..found, original }
 }
 
 // It can't fail, since other domains' lists mustn't keep an edit from being saved.

@@ -58,7 +58,7 @@ data Shortening is Json, Row {
 
 // Staleness is worked out from revisions on every read, so no edit can forget to mark it, even one
 // that lands while the list is being shortened. The domain's own list hasn't changed if it went
-// straight to the shortened one, or else every shortened list would go stale as it was published.
+// straight to the shortened one with `publish`, or else publishing would always make that stale.
 fn with_staleness(rows: sql.Rows<Shortenings>) -> sql.Rows<Shortening> {
   """
     select shortening.*, since.changed, since.changed_hosts,

@@ -145,24 +145,46 @@ pub fn take_turn(staff: Staff<Text>, edit tx: Tx) -> Turn {
   Turn { staff }
 }
 
-// A list keeps its revision and its original if it's loaded again unchanged. Otherwise it takes the
-// original of the latest shortened list that it publishes, whoever owns that.
-pub fn save(turn: Turn, edit tx: Tx, domain: Domain, entries: [Entry]) {
-  policies = access.policies_for_staff(turn.staff)
+// The original that the domain has once `record` is loaded. With `publish`, a list that's unchanged
+// keeps its own, and any other takes that of the latest shortened list that it equals, whoever owns
+// that.
+pub fn original_after(
+  staff: Staff<Text>,
+  edit tx: Tx,
+  domain: Domain,
+  record: Str,
+  publish: Bool,
+) -> Text? {
+  if not publish { return none }
+
+  unchanged = tx.one<PublicPolicy>(
+    "select * from {access.policies()} where domain = {domain} and record = {record}"
+  )
+  if unchanged is some(saved) { return saved.original }
+
+  tx.one<Text>("""
+    select original from {access.shortenings_for_staff(staff)}
+    where domain = {domain} and record = {record} and original <> record
+    order by id desc limit 1
+    """)
+}
+
+// Returns the domain's original. A list keeps its revision if neither that nor its record changes.
+// Without `publish`, it has no previous revision, so no shortened list can take it for its own
+// publication.
+pub fn save(turn: Turn, edit tx: Tx, domain: Domain, entries: [Entry], publish: Bool) -> Text? {
   record = policy.format(entries)
+  original = original_after(turn.staff, edit tx, domain, record, publish)
   tx.execute("""
-    insert into {policies} (domain, record, original)
-    values ({domain}, {record}, (
-      select shortening.original from {access.shortenings_for_staff(turn.staff)}
-      where shortening.domain = {domain}
-        and shortening.record = {record} and shortening.original <> shortening.record
-      order by shortening.id desc limit 1))
+    insert into {access.policies_for_staff(turn.staff)} (domain, record, original)
+    values ({domain}, {record}, {original})
     on conflict (domain) do update
-    set record = excluded.record, original = excluded.original,
-      revision = excluded.revision, previous_revision = policy.revision
-    where policy.record <> excluded.record
+    set record = excluded.record, original = excluded.original, revision = excluded.revision,
+      previous_revision = case when {publish} then policy.revision else 0 end
+    where (policy.record, policy.original) is distinct from (excluded.record, excluded.original)
     """)
   save_links(turn, edit tx, domain, entries)
+  original
 }
 
 fn save_links(turn: Turn, edit tx: Tx, domain: Domain, entries: [Entry]) {
