@@ -61,7 +61,7 @@ def hosts(group, count):
 
 
 def wait_until_ready():
-    for _ in range(300):
+    for _ in range(1200):
         try:
             if call("GET", "/healthz")[0] == 200:
                 return
@@ -71,9 +71,9 @@ def wait_until_ready():
     raise SystemExit("the server didn't start")
 
 
-def run(cases):
+def run(cases, command=None):
     with open("server.log", "w") as log:
-        server = subprocess.Popen([os.environ["PROGRAM"]], env={**os.environ, "ADMIN_TOKEN": TOKEN}, stderr=log)
+        server = subprocess.Popen(command or [os.environ["PROGRAM"]], env={**os.environ, "ADMIN_TOKEN": TOKEN}, stderr=log)
         try:
             wait_until_ready()
             for case in cases:

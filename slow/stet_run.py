@@ -1,0 +1,16 @@
+#!/usr/bin/env python3
+"""Starts the service as README.md says, which makes a slower build, and edits suppliers' lists.
+
+Run it from the project's top, with PORT set to a free port.
+"""
+import os
+import sys
+import tempfile
+
+sys.path.insert(0, "test")
+import slow_lists
+from harness import run
+
+with tempfile.TemporaryDirectory() as data:
+    os.environ["DATA"] = data  # So it gets an empty database of its own.
+    run(slow_lists.CASES, ["stet", "run"])
