@@ -139,7 +139,7 @@ def costly_to_break():
     assert delete("doomed.test") is None
 
 
-def many_customers():
+def many_customers(count=CUSTOMERS):
     load("leaf.test", hosts(2, 20))
     load("supplier.test", hosts(3, 200))
 
@@ -148,20 +148,21 @@ def many_customers():
         load(f"c{i}.test", ["include:supplier.test"] + ["include:leaf.test"] * (9 - i % 2) + ["-all"])
 
     with ThreadPoolExecutor(4) as pool:
-        list(pool.map(load_customer, range(CUSTOMERS)))
+        list(pool.map(load_customer, range(count)))
 
     looped = record(hosts(3, 200) + ["include:supplier.test"])
-    assert len(expect(200, "POST", "/domains/supplier.test/preview", looped)["pushed_over"]) == CUSTOMERS + 1
+    assert len(expect(200, "POST", "/domains/supplier.test/preview", looped)["pushed_over"]) == count + 1
     warned = load("supplier.test", hosts(3, 200) + ["include:leaf.test"])["pushed_over"]
-    assert {each["domain"] for each in warned} == {f"c{i}.test" for i in range(0, CUSTOMERS, 2)}
+    assert {each["domain"] for each in warned} == {f"c{i}.test" for i in range(0, count, 2)}
 
-    customers = sorted(f"c{i}.test" for i in range(CUSTOMERS))
+    customers = sorted(f"c{i}.test" for i in range(count))
     typo = record(hosts(3, 200) + ["include:typo.test"])
     assert expect(200, "POST", "/domains/supplier.test/preview", typo)["broken"] == customers + ["supplier.test"]
     assert delete("supplier.test") == customers
 
 
-run([
-    longest_record, most_blocks, most_includes, deepest_chain, greedy_customer, doubling,
-    most_text, bulky_customers, costly_customers, costly_to_break, many_customers,
-])
+if __name__ == "__main__":
+    run([
+        longest_record, most_blocks, most_includes, deepest_chain, greedy_customer, doubling,
+        most_text, bulky_customers, costly_customers, costly_to_break, many_customers,
+    ])
