@@ -13,7 +13,8 @@
 2. Lookups are counted exactly. Every `include`, `a`, `mx` and `redirect` that's reached costs one, even
    a repeat, and the eleventh is an error.
 3. The warning for an edit to a list or a host names every domain that it pushes over the limit, and no
-   other, or else is null. Other domains' lists that lead to mine never keep my edit from being saved.
+   other, or else is null. Other domains' lists that lead to mine never keep my edit from being saved,
+   however the service is started.
 4. My shortened list fits the limit, and gives every address the verdict that my original would give
    with no limit.
 5. My shortened list is marked stale once any list or host that it copied has changed, and stays so.
@@ -36,9 +37,9 @@
   holds copies of what domains have already published.
 - A list isn't shortened around an include that has an error, even if that include could be kept, or
   earlier entries keep every address from reaching it.
-- A warning reads up to 16 MiB of lists, which is 30,000 to 55,000 ordinary customers, and two lists
-  that are built to be slow can use up its effort. It's then null, and doesn't say whose lists were at
-  fault.
+- A warning reads up to 16 MiB of lists, which is 30,000 to 55,000 ordinary customers, and lists that are
+  built to be slow can use up its effort or its time. It's then null, and doesn't say whose lists were at
+  fault. A supplier with 30,000 ordinary customers gets its warnings.
 - Anyone who's signed in may read and test any list, since they're public in DNS. No domain is tied to
   an account, so a warning names domains.
 - Publishing a shortened list doesn't make it stale. The domain's own list is one that it copied, but
@@ -124,3 +125,6 @@
   leads to that much text. A deletion or a change to a host never does.
 - If `pushed_over` or `broken` is too large to work out, it's null, and the change is saved all the same.
   Each has that much work to itself, so one can be null without the other.
+- Each is also null once it has taken 2 s, plus 1 s for every 5,000 lists that it reads, or once its
+  request is 20 s old, as after a long wait behind other changes. So a slower or busier server gives null
+  sooner, and a preview and its load can differ in that.

@@ -64,7 +64,8 @@ another shell, with the same `ADMIN_TOKEN`:
 | `DELETE /shortenings/:id` | Owner | Deletes it |
 
 A domain is `broken` if the change newly sends some of its senders to a list or a host that isn't loaded.
-That and `pushed_over` are each null if they're too large to work out.
+That and `pushed_over` are each null if they're too large or too slow to work out, and the change is saved
+all the same.
 
 A verdict is `pass`, `fail`, `softfail`, `neutral` or `permerror`. A page takes `limit`, and `after`
 from the last page's `next`. A write that's sent again with the same `idempotency-key` header gets
@@ -185,6 +186,9 @@ The database refuses a commit, from any route or program, that would:
 - Long, deep and widely shared lists on the built server, in test/largest.py. It also checks that
   customers' large lists don't stop a supplier's edit or deletion, and that slow searches don't hold up
   a check.
+- That slow lists don't stop any kind of change, even when many wait their turn, in test/slow_lists.py.
+  slow/stet_run.py tries that under `stet run`, and checks that 30,000 ordinary customers get their
+  warnings. It takes some minutes, so `stet test` doesn't run it.
 - Full hosts, a mail host that many customers share, and the most `a` terms that fit, in
   test/largest_hosts.py.
 - Merging some 400,000 blocks, and deeply nested ones, in test/largest_merges.py.

@@ -2,6 +2,7 @@
 import addr { Addr }
 import format { Flat }
 import json { Json }
+import tasks
 import server/db { Page, Tx }
 import server/http { SignedIn, Staff }
 import server/owned
@@ -14,6 +15,7 @@ import ./lookups { Missing, Zone }
 import ./policy { Domain, Entry }
 import ./receiver { Verdict, counting_limit }
 import ./storage
+import ./timer { Deadline }
 import ./trace { Step }
 import ./usage { Usage }
 import ./wire
@@ -23,8 +25,8 @@ pub fn add_routes(edit router: http.Router<Text>) {
   router.read("GET /domains/:domain", show)
   router.query("GET /domains/:domain/check", check)
   router.write("POST /domains/:domain/preview", preview)
-  router.change("PUT /domains/:domain", load)
-  router.change("DELETE /domains/:domain", delete)
+  router.change_after("PUT /domains/:domain", begin_load, load)
+  router.change_after("DELETE /domains/:domain", begin_delete, delete)
 }
 
 fn list_domains(_: SignedIn<Text>, paging: owned.Wanted<100>) -> Page<PolicyRow> {
@@ -70,8 +72,8 @@ fn check(_: SignedIn<Text>, edit tx: Tx, domain: Str, sender: Sender) -> Checked
 // A list can happen to equal a shortened one, so `publish` says whether it may count as that.
 data Edit is Json { record: Text, publish: Bool = true }
 
-// `pushed_over` and `broken` are each none if the lists around the edit are too large to work it
-// out.
+// `pushed_over` and `broken` are each none if the lists around the edit are too large or too slow
+// to work it out.
 data Impact {
   record: Text,
   original: Text? = none,
@@ -91,32 +93,45 @@ Impact is row_ids.Searchable {
   skip broken
 }
 
-fn preview(staff: Staff<Text>, request: http.Request, domain: Str, body: Edit) -> Impact {
+fn preview(staff: Staff<Text>, domain: Str, body: Edit) -> Impact {
   (name, entries) = (wire.domain(domain), wire.entries(body.record))
+  deadline = Deadline.of_request()
   (before, original) = db.snapshot(
     tx => (
-      around.list_change(edit tx, name, entries),
+      around.list_change(edit tx, name, entries, deadline),
       storage.original_after(staff, edit tx, name, policy.format(entries), body.publish),
     )
   )
-  Impact { ..request.compute(() => impact_of(before, name, entries)), original }
+  Impact { ..impact_of(before, name, entries, tasks.yield_now), original }
+}
+
+data Load { name: Domain, entries: List<Entry>, publish: Bool, deadline: Deadline }
+
+fn begin_load(_: Staff<Text>, take _key: http.CallKey, domain: Str, body: Edit) -> Load {
+  Load {
+    name: wire.domain(domain),
+    entries: wire.entries(body.record),
+    publish: body.publish,
+    deadline: Deadline.of_request(),
+  }
 }
 
 // The warnings are worked out during the edit's own turn. So if two edits push a domain over
 // only together, the later one says so.
-fn load(staff: Staff<Text>, edit tx: Tx, domain: Str, body: Edit) -> Impact {
+fn load(staff: Staff<Text>, edit tx: Tx, asked: Load) -> Impact {
   claim before storage.dependents(_, _) { storage.take_turn returned _ }
   claim before storage.try_load(_, _) { storage.take_turn returned _ }
 
-  (name, entries) = (wire.domain(domain), wire.entries(body.record))
+  Load { name, entries, publish, deadline } = asked
   turn = storage.take_turn(staff, edit tx)
-  found = impact_of(around.list_change(edit tx, name, entries), name, entries)
-  original = storage.save(turn, edit tx, name, entries, body.publish)
+  before = around.list_change(edit tx, name, entries, deadline)
+  found = impact_of(before, name, entries, () => timer.pause_in(edit tx))
+  original = storage.save(turn, edit tx, name, entries, publish)
   Impact { ..found, original }
 }
 
 // It can't fail, since other domains' lists mustn't keep an edit from being saved.
-fn impact_of(before: Around, domain: Domain, entries: [Entry]) -> Impact {
+fn impact_of(before: Around, domain: Domain, entries: [Entry], pause: fn() -> Bool) -> Impact {
   claim succeeds
   claim if result.pushed_over is some(warnings) {
     before.is_whole and any edited: Zone {
@@ -137,23 +152,28 @@ fn impact_of(before: Around, domain: Domain, entries: [Entry]) -> Impact {
   Impact {
     record: policy.format(entries),
     missing: Flat(lookups.missing(after, domain, entries)),
-    pushed_over: before.pushed_over(after),
-    broken: before.broken(after),
+    pushed_over: before.pushed_over(after, pause),
+    broken: before.broken(after, pause),
   }
 }
 
-fn delete(staff: Staff<Text>, edit tx: Tx, domain: Str) -> Deleted {
+fn begin_delete(_: Staff<Text>, take _key: http.CallKey, domain: Str) -> (Domain, Deadline) {
+  (wire.domain(domain), Deadline.of_request())
+}
+
+fn delete(staff: Staff<Text>, edit tx: Tx, asked: (Domain, Deadline)) -> Deleted {
   claim before storage.dependents(_, _) { storage.take_turn returned _ }
   claim before storage.try_load(_, _) { storage.take_turn returned _ }
 
-  name = wire.domain(domain)
+  (name, deadline) = asked
   turn = storage.take_turn(staff, edit tx)
-  found = impact_of_deleting(around.list_change(edit tx, name, []), name)
+  before = around.list_change(edit tx, name, [], deadline)
+  found = impact_of_deleting(before, name, () => timer.pause_in(edit tx))
   storage.delete(turn, edit tx, name)
   found
 }
 
-fn impact_of_deleting(before: Around, domain: Domain) -> Deleted {
+fn impact_of_deleting(before: Around, domain: Domain, pause: fn() -> Bool) -> Deleted {
   claim succeeds
   claim if result.broken is some(names) {
     before.is_whole and any rest: Zone {
@@ -165,5 +185,5 @@ fn impact_of_deleting(before: Around, domain: Domain) -> Deleted {
 
   var after = copy before.zone
   _ = after.lists.swap_remove(domain)
-  Deleted { broken: before.broken(after) }
+  Deleted { broken: before.broken(after, pause) }
 }

@@ -2,6 +2,7 @@
 import addr { Addr }
 import error
 import json { Json }
+import tasks
 import server/db { Page, Tx }
 import server/http { SignedIn, Staff }
 import server/owned
@@ -14,14 +15,15 @@ import ./impact { Warning }
 import ./lookups { Zone }
 import ./policy { Domain }
 import ./storage
+import ./timer { Deadline }
 import ./wire
 
 pub fn add_routes(edit router: http.Router<Text>) {
   router.read("GET /hosts", list_hosts)
   router.query("GET /hosts/:name", show)
   router.write("POST /hosts/:name/preview", preview)
-  router.change("PUT /hosts/:name", load)
-  router.change("DELETE /hosts/:name", delete)
+  router.change_after("PUT /hosts/:name", begin_load, load)
+  router.change_after("DELETE /hosts/:name", begin_delete, delete)
 }
 
 fn list_hosts(_: SignedIn<Text>, paging: owned.Wanted<100>) -> Page<HostRow> {
@@ -49,8 +51,8 @@ fn Edit.host(self) -> Host {
   Host.new(@addresses.map(address => address), mx)
 }
 
-// `pushed_over` and `broken` are each none if the lists around the host are too large to work it
-// out.
+// `pushed_over` and `broken` are each none if the lists around the host are too large or too slow
+// to work it out.
 data Impact {
   addresses: List<Addr>,
   mx: List<Domain>,
@@ -69,26 +71,34 @@ Impact is row_ids.Searchable {
   skip broken
 }
 
-fn preview(_: Staff<Text>, request: http.Request, name: Str, body: Edit) -> Impact {
+fn preview(_: Staff<Text>, name: Str, body: Edit) -> Impact {
   (host_name, new) = (wire.domain(name), body.host())
-  before = db.snapshot(tx => around.host_change(edit tx, host_name, new.mx))
-  request.compute(() => impact_of(before, host_name, new))
+  deadline = Deadline.of_request()
+  before = db.snapshot(tx => around.host_change(edit tx, host_name, new.mx, deadline))
+  impact_of(before, host_name, new, tasks.yield_now)
+}
+
+data Load { host_name: Domain, new: Host, deadline: Deadline }
+
+fn begin_load(_: Staff<Text>, take _key: http.CallKey, name: Str, body: Edit) -> Load {
+  Load { host_name: wire.domain(name), new: body.host(), deadline: Deadline.of_request() }
 }
 
 // Hosts and lists share one turn, since a change to each may harm a domain only together.
-fn load(staff: Staff<Text>, edit tx: Tx, name: Str, body: Edit) -> Impact {
+fn load(staff: Staff<Text>, edit tx: Tx, asked: Load) -> Impact {
   claim before storage.host_users(_, _) { storage.take_turn returned _ }
   claim before storage.dependents(_, _) { storage.take_turn returned _ }
   claim before storage.try_load(_, _) { storage.take_turn returned _ }
 
-  (host_name, new) = (wire.domain(name), body.host())
+  Load { host_name, new, deadline } = asked
   turn = storage.take_turn(staff, edit tx)
-  found = impact_of(around.host_change(edit tx, host_name, new.mx), host_name, new)
+  before = around.host_change(edit tx, host_name, new.mx, deadline)
+  found = impact_of(before, host_name, new, () => timer.pause_in(edit tx))
   storage.save_host(turn, edit tx, host_name, new)
   found
 }
 
-fn impact_of(before: Around, name: Domain, new: Host) -> Impact {
+fn impact_of(before: Around, name: Domain, new: Host, pause: fn() -> Bool) -> Impact {
   claim succeeds
   claim if result.pushed_over is some(warnings) {
     before.is_whole and any edited: Zone {
@@ -109,24 +119,29 @@ fn impact_of(before: Around, name: Domain, new: Host) -> Impact {
   Impact {
     addresses: new.addresses,
     mx: new.mx,
-    pushed_over: before.pushed_over(after),
-    broken: before.broken(after),
+    pushed_over: before.pushed_over(after, pause),
+    broken: before.broken(after, pause),
   }
 }
 
-fn delete(staff: Staff<Text>, edit tx: Tx, name: Str) -> Deleted {
+fn begin_delete(_: Staff<Text>, take _key: http.CallKey, name: Str) -> (Domain, Deadline) {
+  (wire.domain(name), Deadline.of_request())
+}
+
+fn delete(staff: Staff<Text>, edit tx: Tx, asked: (Domain, Deadline)) -> Deleted {
   claim before storage.host_users(_, _) { storage.take_turn returned _ }
   claim before storage.dependents(_, _) { storage.take_turn returned _ }
   claim before storage.try_load(_, _) { storage.take_turn returned _ }
 
-  host_name = wire.domain(name)
+  (host_name, deadline) = asked
   turn = storage.take_turn(staff, edit tx)
-  found = impact_of_deleting(around.host_change(edit tx, host_name, []), host_name)
+  before = around.host_change(edit tx, host_name, [], deadline)
+  found = impact_of_deleting(before, host_name, () => timer.pause_in(edit tx))
   storage.delete_host(turn, edit tx, host_name)
   found
 }
 
-fn impact_of_deleting(before: Around, name: Domain) -> Deleted {
+fn impact_of_deleting(before: Around, name: Domain, pause: fn() -> Bool) -> Deleted {
   claim succeeds
   claim if result.broken is some(names) {
     before.is_whole and any rest: Zone {
@@ -138,5 +153,5 @@ fn impact_of_deleting(before: Around, name: Domain) -> Deleted {
 
   var after = copy before.zone
   _ = after.hosts.swap_remove(name)
-  Deleted { broken: before.broken(after) }
+  Deleted { broken: before.broken(after, pause) }
 }

@@ -33,7 +33,12 @@ spec fn Warning.has_exact_counts(self, before: Zone, after: Zone) -> Bool {
     }
 }
 
-pub fn warnings(before: Zone, after: Zone, edit effort: Effort) -> List<Warning> {
+pub fn warnings(
+  before: Zone,
+  after: Zone,
+  edit effort: Effort,
+  may_go_on: fn() -> Bool = survey.always,
+) -> List<Warning> {
   claim if succeeds {
     every domain: Text {
       result.any(warning => warning.domain == domain) == is_pushed_over(before, after, domain)
@@ -49,11 +54,11 @@ pub fn warnings(before: Zone, after: Zone, edit effort: Effort) -> List<Warning>
     // The prover can find this, but only by its longer search.
     invariant every warning in found { warning.has_exact_counts(before, after) }
 
-    now = usage.measure(after, domain, list, counting_limit, edit effort)
+    now = usage.measure(after, domain, list, counting_limit, edit effort, may_go_on)
     if not now.is_over_limit { continue }
 
     earlier: Usage? = if before.lists.get(domain) is some(old_list) {
-      usage.measure(before, domain, old_list, counting_limit, edit effort)
+      usage.measure(before, domain, old_list, counting_limit, edit effort, may_go_on)
     } else {
       none
     }
@@ -72,16 +77,21 @@ pub spec fn is_broken(before: Zone, after: Zone, domain: Text) -> Bool {
     and not (before.lists.get(domain) is some(earlier) and ends_at_missing(before, domain, earlier))
 }
 
-pub fn broken(before: Zone, after: Zone, edit effort: Effort) -> List<Text> {
+pub fn broken(
+  before: Zone,
+  after: Zone,
+  edit effort: Effort,
+  may_go_on: fn() -> Bool = survey.always,
+) -> List<Text> {
   claim if succeeds {
     every domain: Text { result.has(domain) == is_broken(before, after, domain) }
   }
 
   var found = List<Text>()
   for domain, list in after.lists {
-    if not survey.finds_missing(after, domain, list, edit effort) { continue }
+    if not survey.finds_missing(after, domain, list, edit effort, may_go_on) { continue }
     if before.lists.get(domain) is some(earlier)
-        and survey.finds_missing(before, domain, earlier, edit effort) {
+        and survey.finds_missing(before, domain, earlier, edit effort, may_go_on) {
       continue
     }
 

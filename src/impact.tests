@@ -36,3 +36,28 @@ test "broken domains agree with the model" (
   expect broken(world.zone(), edited.zone(), edit effort)
     == expected.map(other => model.domain(other))
 }
+
+test "a warning that's told to stop gives no answer, rather than part of one" (
+  world: World,
+  edited: World,
+  answers: u8,
+) {
+  (before, after) = (world.zone(), edited.zone())
+  var effort = Effort.new(), asked = 0
+  whole = (warnings(before, after, edit effort), broken(before, after, edit effort))
+  found = (
+    warnings(before, after, edit effort, () => {
+      asked += 1
+      asked <= answers
+    }),
+    broken(before, after, edit effort, () => {
+      asked += 1
+      asked <= answers
+    }),
+  ) catch survey.TooMuchWork(_) {
+    expect asked == Int(answers) + 1
+    return
+  }
+
+  expect found == whole and 8 <= asked <= answers
+}

@@ -16,7 +16,8 @@ import ./hosts
 import ./shortenings
 import ./wire
 
-const cpu_limit = 10s
+// All of a request's time, so that a slow build can still read the most lists that an edit needs.
+const cpu_limit = 30s
 
 fn add_routes(edit router: http.Router<Text>) {
   accounts.add_routes(edit router)
@@ -50,7 +51,7 @@ fn main() {
   // instead, by storage.take_turn.
   var opened = db.open_from_settings(db.all_read_committed())
 
-  // An edit counts lookups between two statements, for as long as its CPU limit allows.
+  // An edit reads its lists between two statements, for as long as its CPU limit allows.
   opened.idle_transaction_timeout = cpu_limit + 5s
   opened.migrate<database.Migrations>()
 

@@ -33,6 +33,14 @@ pub fn Effort.spend(edit self, amount: Int) {
   @left = Size.of(@left - amount) else fail TooMuchWork {}
 }
 
+// A survey of every address asks `may_go_on` before each probe, so that its caller can limit its
+// time.
+pub fn always() -> Bool { true }
+
+fn ask(may_go_on: fn() -> Bool) {
+  if not may_go_on() { fail TooMuchWork {} }
+}
+
 // The outcome for the address that was probed, and for each one after it up to `last`.
 pub data Span { outcome: Outcome, last: Addr }
 
@@ -170,6 +178,7 @@ pub fn peak(
   entries: [Entry],
   budget: Budget,
   edit effort: Effort,
+  may_go_on: fn() -> Bool = always,
 ) -> Peak {
   claim if succeeds {
     is_sender(result.address)
@@ -184,6 +193,7 @@ pub fn peak(
     }
   }
 
+  ask(may_go_on)
   var span = probe(zone, domain, entries, lowest, budget, edit effort)
   var found = Peak { lookups: span.outcome.lookups, address: lowest }
   if found.lookups > budget { return found }
@@ -197,6 +207,7 @@ pub fn peak(
       }
     }
 
+    ask(may_go_on)
     address = next_sender(span.last)
     span = probe(zone, domain, entries, address, budget, edit effort)
     if span.outcome.lookups > found.lookups {
@@ -215,8 +226,16 @@ pub spec fn ends_at_missing(zone: Zone, domain: Text, entries: [Entry]) -> Bool 
   }
 }
 
-pub fn finds_missing(zone: Zone, domain: Text, entries: [Entry], edit effort: Effort) -> Bool {
+pub fn finds_missing(
+  zone: Zone,
+  domain: Text,
+  entries: [Entry],
+  edit effort: Effort,
+  may_go_on: fn() -> Bool = always,
+) -> Bool {
   claim if succeeds { result == ends_at_missing(zone, domain, entries) }
+
+  ask(may_go_on)
 
   // The terms alone usually show that there's none, and then no address has to be tried.
   if floor(zone, domain, entries, lookup_limit, edit effort) is not none { return false }
@@ -231,6 +250,7 @@ pub fn finds_missing(zone: Zone, domain: Text, entries: [Entry], edit effort: Ef
     }
 
     if span.last == highest { return false }
+    ask(may_go_on)
     span = probe(zone, domain, entries, next_sender(span.last), lookup_limit, edit effort)
   }
 

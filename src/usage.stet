@@ -33,11 +33,12 @@ pub fn measure(
   entries: [Entry],
   up_to: Budget,
   edit effort: Effort,
+  may_go_on: fn() -> Bool = survey.always,
 ) -> Usage {
   require up_to >= lookup_limit
   claim if succeeds { result.is_exact(zone, domain, entries, up_to) }
 
-  found = survey.peak(zone, domain, entries, up_to, edit effort)
+  found = survey.peak(zone, domain, entries, up_to, edit effort, may_go_on)
   prove every address: Addr {
     (reading(zone, domain, entries, address, 10).end is :gave_up)
       == (reading(zone, domain, entries, address, up_to).lookups > 10)
