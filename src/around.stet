@@ -26,7 +26,8 @@ pub fn host_change(edit tx: Tx, name: Domain, mx: [Domain], deadline: Deadline) 
 fn fetch(edit tx: Tx, nearest: [Text], newly_asked: List<Lookup>, deadline: Deadline) -> Around {
   if not deadline.has_passed() {
     affected = storage.dependents(edit tx, nearest).map(domain => Lookup.list(domain))
-    if storage.try_load(edit tx, affected + newly_asked) is some(loaded) {
+    if affected.size < storage.too_many_lists
+        and storage.try_load(edit tx, affected + newly_asked) is some(loaded) {
       return Around { zone: loaded.zone, is_whole: true, deadline }
     }
   }

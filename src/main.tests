@@ -525,6 +525,26 @@ test "a retried edit keeps its warning, even if a reply is lost" {
   })
 }
 
+test "an edit stops looking for customers once there are too many to warn of, and is saved" {
+  set_time_limit(120s)
+  customers: Sql = """
+    alter table policy disable trigger user;
+    alter table policy_host disable trigger user;
+    insert into policy (domain, record)
+    select to_hex(i) || '.b', 'v=spf1 a:a.b' from generate_series(0, 250000) as i;
+    insert into policy_host select domain, 'a.b', false from policy
+    """
+  test_db.run(main, database.Migrations.steps, inserts: [customers], () => {
+    with db.Pool = db.new_pool(), db.Db = test_db.of_scene() {
+      expect db.snapshot(tx => storage.host_users(edit tx, "a.b")).size == storage.too_many_lists
+    }
+
+    reply = put_host("a.b", ["192.0.2.1"])
+    expect reply.json_at("pushed_over") == "null" and reply.json_at("broken") == "null"
+    expect verdict("0.b", "192.0.2.1") == "pass"
+  })
+}
+
 // ## Broken domains
 
 fn broken(reply: Reply) -> List<Text> { json.decode<List<Text>>(reply.json_at("broken")) }

@@ -10,6 +10,9 @@ import ./policy { Domain, Entry }
 // The most text that one request reads into memory, of lists and again of hosts.
 const max_loaded_bytes = 16 << 20
 
+// Even the shortest lists don't fit in that if there are this many, so a search for them can stop.
+pub const too_many_lists = 250_000
+
 // Some lists and hosts, and all the loaded ones that they lead to at any depth.
 pub data Loaded {
   zone: Zone = Zone {},
@@ -115,13 +118,15 @@ pub fn parse_saved(record: Str) -> List<Entry> {
   policy.parse(record) catch _ { panic("only valid records are saved") }
 }
 
-// The domains whose own entries name the host, or have an `mx` that it's a mail host of.
+// The domains whose own entries name the host, or have an `mx` that it's a mail host of. This and
+// `dependents` return all of them, or else `too_many_lists`.
 pub fn host_users(edit tx: Tx, name: Domain) -> List<Text> {
   tx.all<Text>("""
     select domain from {access.host_links()} link where link.host = {name}
     union
     select domain from {access.host_links()} link
     where link.is_mx and link.host in (select name from {access.hosts()} where mx @> array[{name}::text])
+    limit {too_many_lists}
     """)
 }
 
@@ -132,7 +137,7 @@ pub fn dependents(edit tx: Tx, domains: [Text]) -> List<Text> {
       select unnest({domains}::text[])
       union
       select link.domain from affected join {access.includes()} link on link.included = affected.domain)
-    select domain from affected
+    select domain from affected limit {too_many_lists}
     """)
 }
 
