@@ -215,6 +215,81 @@ test "separate records aren't joined, and no stray character hides a term" {
   })
 }
 
+test "a record that receivers reject for a name or a second exp is refused" {
+  with_server(() => {
+    for terms in [
+      "ip4:192.0.2.1 a:192.0.2.2 -all",
+      "a:192.0.2.2",
+      "a:192.0.2.0/24",
+      "mx:192.0.2.1",
+      "include:1.2.3.4",
+      "redirect=example.123",
+      "include:-a.b-",
+      "a:x.a_b",
+      "exp=a.example EXP=b.example",
+    ] {
+      expect_bad_record("v=spf1 {terms}")
+    }
+
+    names = "include:_spf.3m.example a:1.2.3.4.example mx:mail.xn--p1ai a:mail.x1"
+    expect put_list("shop.example", "{names} exp=a.example -all").text_at("record")
+      == "v=spf1 {names} -all"
+  })
+}
+
+test "a mail host's name has to be one that receivers accept, but a name in a path needn't" {
+  with_server(() => {
+    body = host_body([], ["mail.example", "192.0.2.1"])
+    for reply in [
+      admin().post("/hosts/a.example/preview", body),
+      admin().put("/hosts/a.example", body),
+    ] {
+      expect reply.status() == 400 and reply.text_at("code") == "bad_host"
+      expect reply.text_at("mx") == "192.0.2.1"
+    }
+
+    expect admin().get("/hosts/a.example").status() == 404
+    load_host("192.0.2.2", ["192.0.2.2"])
+    load("192.0.2.2", "a -all")
+    expect verdict("192.0.2.2", "192.0.2.2") == "pass"
+  })
+}
+
+test "what was saved with such names keeps its answers, and can be replaced or deleted" {
+  old_rows: Sql = """
+    with lists as (insert into policy_include values ('user.example', 'slip.example')),
+      hosts as (insert into policy_host values ('slip.example', '192.0.2.2', false), ('mx.example', 'mx.example', true))
+    insert into policy (domain, record, original) values
+      ('slip.example', 'v=spf1 ip4:192.0.2.1 a:192.0.2.2 -all', null),
+      ('user.example', 'v=spf1 include:slip.example -all', null),
+      ('mx.example', 'v=spf1 mx -all', null),
+      ('shop.example', 'v=spf1 ip4:192.0.2.9', 'v=spf1 a:192.0.2.9');
+    insert into host (name, addresses, mx) values
+      ('mx.example', array[]::text[], array['192.0.2.9']), ('192.0.2.9', array['192.0.2.9'], array[]::text[]);
+    insert into shortening (account_id, domain, original, record, max_lookups, written_out, copied, copied_revisions)
+    values (1, 'shop.example', 'v=spf1 a:192.0.2.9', 'v=spf1 a:192.0.2.9', 10, array[]::text[], array['shop.example'], array[4])
+    """
+  test_db.run(main, database.Migrations.steps[..21], inserts: [old_rows], () => {
+    for domain in ["slip.example", "user.example"] {
+      expect admin().get("/domains/{domain}").status() == 200
+      expect verdict(domain, "192.0.2.1") == "pass"
+    }
+
+    expect admin().get("/hosts/mx.example").json_at("mx") == `["192.0.2.9"]`
+    expect verdict("mx.example", "192.0.2.9") == "pass" and changed(1) == "[]"
+    expect admin().post("/shortenings/1/refresh", "").text_at("record") == "v=spf1 a:192.0.2.9"
+
+    load("slip.example", "ip4:192.0.2.1 ip4:192.0.2.2 -all")
+    expect verdict("user.example", "192.0.2.2") == "pass"
+    load_host("mx.example", ["192.0.2.9"], ["mx.example"])
+    for path in ["/hosts/192.0.2.9", "/domains/shop.example"] {
+      expect admin().delete(path).status() == 200
+    }
+
+    expect admin().delete("/shortenings/1").status() == 204
+  })
+}
+
 // ## Loading hosts
 
 fn host_body(addresses: [Str], mx: [Str] = []) -> Text {
