@@ -1,4 +1,5 @@
 import ./model { Terms }
+import ./samples
 
 // The record as it's saved, or none if it gets 400 `bad_record`.
 fn saved_as(sent: Str) -> Text? {
@@ -39,4 +40,42 @@ test "records on separate lines never become one" (first: Terms, second: Terms) 
   is_quoted = each(true, false)
   gap = each("\n", "\r\n", " \n ", "\r")
   expect saved_as(written(first, is_quoted) + gap + written(second, is_quoted)) is none
+}
+
+test "a record is refused just if a name in it is one that receivers reject" {
+  (before, after) = each(
+    ("include:", ""),
+    ("-all ~Include:", ""),
+    ("a:", ""),
+    ("?a:", "/24"),
+    ("mx:", "//64 -all"),
+    ("redirect=", ""),
+    ("redirect=", " -all"),
+  )
+  for (name, is_accepted) in samples.names() {
+    expect (saved_as("v=spf1 {before}{name}{after}") is not none) == is_accepted
+  }
+}
+
+type Modifier = exp | upper_exp | empty_exp | longer_name | exp_as_value | not_a_modifier
+
+table text_of(modifier: Modifier) -> Str {
+  :exp            => "exp=why.test"
+  :upper_exp      => "EXP=why.test"
+  :empty_exp      => "eXp="
+  :longer_name    => "exp2=192.0.2.1"
+  :exp_as_value   => "note=exp=x"
+  :not_a_modifier => "-all"
+}
+
+test "a record can have one exp, and any other modifier as often as it likes" (
+  terms: List<Modifier>,
+) {
+  record = "v=spf1 {terms.map(text_of).join(" ")}"
+  is_accepted = terms.count(term => term is :exp | :upper_exp | :empty_exp) <= 1
+  expect (saved_as(record) is not none) == is_accepted
+
+  // Quoted pieces can split a term anywhere.
+  pieces = record.chars.map(each => "\"{each}\"").join(" ")
+  expect saved_as(pieces) == saved_as(record)
 }
