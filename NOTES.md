@@ -29,6 +29,8 @@
 11. A merged block has just the addresses of its parts.
 12. Once staff load my list with `publish` false, no shortening or refresh starts from an earlier
     original, unless a later load publishes it again.
+13. Lists, hosts and shortened lists that are already saved still open, keep their answers and can be
+    replaced or deleted, even those that would now be refused.
 
 ## Other rules
 ### Settled by the owner
@@ -59,6 +61,10 @@
 - An `a` or an `mx` is one step and one lookup, however many mail hosts there are. If its host, or for
   `mx` any of that one's mail hosts, isn't loaded, every sender who reaches it gets `permerror`. A loaded
   host with no addresses just doesn't match.
+- In `include`, `a`, `mx` and `redirect`, a name's last label has only letters, digits and hyphens, isn't
+  all digits, and doesn't begin or end with a hyphen. Otherwise the record gets 400 `bad_record`, as it
+  does for a second `exp`, in either letter case. Such a name among a host's mail hosts gets 400
+  `bad_host`. A name in a path needn't meet this.
 - A `redirect` is saved last, and is ignored if the list has `all`. A second one, or a qualifier on one,
   gets 400. Missing targets, loops, counts and warnings work as for includes.
 - What's said here of shortening an include goes for `a`, `mx` and `redirect` too. An ignored redirect is
@@ -78,6 +84,8 @@
 - If several mail hosts match, or several are missing, a reason names the first in sorted order.
 - A modifier is a name, `=` and any value, where the name is a letter and then letters, digits, `-`, `_` or
   `.`. One with a qualifier gets 400.
+- A bad name gets 400 even after `all`. An `a` or an `mx` with no name is accepted in any domain's list.
+- A saved list that has a bad name can still be shortened. If the name is kept, that record can't be loaded.
 - Spaces, tabs, line feeds and carriage returns at a record's ends are ignored. In what's left, quoted or
   not, anything but printable ASCII and plain spaces gets 400 `bad_record`.
 - A record in quoted pieces gets 400 if it has anything but spaces around them, or nothing between two.

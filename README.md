@@ -81,6 +81,9 @@ that domain's verdict. A record may be sent as DNS tools print it, in double-quo
 - **Send one record, on one line.** Apart from tabs and line breaks at its ends, anything but printable
   ASCII and plain spaces gets 400, as a no-break space does.
 - **`exp=` and other modifiers are accepted and dropped,** so they aren't in a saved or shortened record.
+- **A second `exp`, or a name that receivers reject, gets 400,** as in `a:192.0.2.2`. A name's last label
+  has to be letters, digits and hyphens, not all digits, with no hyphen at either end. So does a mail
+  host's. Lists and hosts that are already saved with other names keep their answers.
 - **`ptr`, `exists` and macros get 400,** unless the macro is in a modifier that's dropped.
 - **Receivers' separate limit on empty DNS answers isn't modelled.** A real receiver may give `permerror`
   after more than two, where this service goes on past each host that has no addresses.
@@ -173,7 +176,8 @@ The database refuses a commit, from any route or program, that would:
 - The wording of a reason, the path and the host that it names, and the names of verdicts. These are
   compared with a separate plain receiver on drawn lists and hosts, in src/model.tests.
 - Reading a record that's spelled in some other way than the service's own, as with quotes, modifiers or
-  an early redirect, and refusing a bad record or host.
+  an early redirect, and refusing a bad record or host. Stray characters are tried at every place in drawn
+  records, and short names against RFC 7208's grammar, in src/wire.tests and src/hosts.tests.
 - Which terms are written out, and that a list of ordinary size isn't refused as too large or too long,
   or given a null `pushed_over` or `broken`. Also that names in replies are sorted.
 - That merging never makes a record longer, leaves nothing that could be merged, and puts each block where

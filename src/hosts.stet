@@ -41,14 +41,16 @@ type MailHosts = List<Text> where it.size <= max_mail_hosts
 data Edit is Json { addresses: Addresses = [], mx: MailHosts = [] }
 
 fn Edit.host(self) -> Host {
-  mx = @mx.map(
-    name => policy.read_domain(name) else fail wire.naming(
-      error.bad_request("a mail host has a malformed name", code: "bad_host"),
-      "mx",
-      name,
-    )
+  Host.new(@addresses.map(address => address), @mx.map(read_mail_host))
+}
+
+fn read_mail_host(sent: Text) -> Domain {
+  if policy.read_domain(sent) is some(name) and policy.has_valid_last_label(name) { return name }
+  fail wire.naming(
+    error.bad_request("a mail host has a malformed name", code: "bad_host"),
+    "mx",
+    sent,
   )
-  Host.new(@addresses.map(address => address), mx)
 }
 
 // `pushed_over` and `broken` are each none if the lists around the host are too large or too slow

@@ -91,7 +91,8 @@ pub fn text_of(terms: Terms, name: Int) -> Text {
       words.push("redirect={domain(other)}")
       has_redirect = true
     } else {
-      words.push(if is_redirect(term) { "exp=why.test" } else { sign.text + term.text(name) })
+      modifier: Str = if words.has("exp=why.test") { "note=why.test" } else { "exp=why.test" }
+      words.push(if is_redirect(term) { modifier } else { sign.text + term.text(name) })
     }
   }
 

@@ -18,6 +18,16 @@ fn is_domain(name: Str) -> Bool {
 
 pub fn read_domain(name: Str) -> Domain? { Domain.of(name.trim_suffix(".").lower_ascii()) }
 
+// Receivers reject any other name in a record (RFC 7208, section 7.1). A Domain needn't pass this,
+// since a name in a path needn't, and nor need one that's already saved.
+pub fn has_valid_last_label(name: Domain) -> Bool {
+  label = name.cut_last('.').1 else panic("a domain has a dot")
+  not label.has('_')
+    and not label.starts_with("-")
+    and not label.ends_with("-")
+    and not label.bytes.all(byte => byte.is_digit())
+}
+
 // What an entry says of the addresses that it matches.
 pub table Qualifier | sign: Str {
   pass              | ""
@@ -51,6 +61,7 @@ pub table Flaw  | message: Literal {
   bad_network   | "a term has a malformed address or prefix length"
   bad_domain    | "a term has a malformed domain"
   bad_redirect  | "a record can have one redirect, with no qualifier"
+  second_exp    | "a record can have one exp"
   unsupported   | "only ip4, ip6, a, mx, include, redirect and all can be traced"
 }
 
@@ -70,7 +81,35 @@ pub fn read_record(sent: Str) -> List<Entry> {
     }
   }
 
-  parse(unquote(record))
+  joined = unquote(record)
+  entries = parse(joined)
+  check_syntax(joined)
+  entries
+}
+
+// A receiver rejects a whole record for these, even after its `all`. `parse` lets them through, so
+// that it can read every saved record.
+fn check_syntax(record: Str) {
+  var has_exp = false
+  for term in record.words() {
+    if term.lower_ascii().starts_with("exp=") {
+      if has_exp { fail BadRecord { flaw: :second_exp, term } }
+      has_exp = true
+    }
+
+    if is_dropped(term) { continue }  // The version is written like a modifier too.
+    if name_in(parse_entry(term).target) is some(name) and not has_valid_last_label(name) {
+      fail BadRecord { flaw: :bad_domain, term }
+    }
+  }
+}
+
+fn name_in(target: Target) -> Domain? {
+  match target {
+    :block(_) => none
+    :include(name) | :redirect(name) => name
+    :host(term) => term.name
+  }
 }
 
 // DNS tools print a record in quoted pieces, which may split it anywhere. Any other is left as it

@@ -125,4 +125,5 @@ test "any text is either read or refused" (text: Text) {
   record = each("v=spf1 {text}", "\"v=spf1 {text}\"")
   entries = parse(unquote(record)) catch BadRecord(_) { return }
   expect parse(format(entries)) == entries
+  expect (read_record(record) catch BadRecord(_) { return }) == entries
 }
