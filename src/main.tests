@@ -1388,6 +1388,31 @@ test "the limit on a shortened record's size applies once it's merged" {
   })
 }
 
+test "allowing a lookup doesn't get a list refused that fits with none" {
+  set_time_limit(120s)
+  with_server(() => {
+    for first in 0..4 {
+      terms = List.filled_by(2048, i => "ip4:10.0.{i / 64}.{i % 64 * 4 + first}")
+      load("q{first}.example", terms.join(" "))
+    }
+
+    four = List.filled_by(4, i => "include:q{i}.example")
+    load("four.example", "{four.join(" ")} -all")
+    path = "/domains/four.example/shortenings"
+    for made in [
+      admin().post(path, `{"max_lookups":1}`),
+      admin().post("/shortenings/1/refresh", ""),
+    ] {
+      expect made.status() == 201 and made.text_at("record") == "v=spf1 ip4:10.0.0.0/19 -all"
+      expect made.int_at("max_lookups") == 1 and made.json_at("written_out") == json.encode(four)
+      expect made.int_at("copied.size") == 5
+    }
+
+    expect admin().post(path, `{"max_lookups":2}`).text_at("record").size == 37_425
+    expect admin().post(path, `{"max_lookups":3}`).text_at("record").size == 31_300
+  })
+}
+
 // ## Shortened lists that copy hosts
 
 const all_three_hosts: Str = `["mail.shop.example","shop.example","sup.example"]`
