@@ -20,6 +20,10 @@ fn shop_with(suppliers: [Supplier]) -> Loaded {
   }
 
   zone.lists["shop.test"] = policy.parse(shop)
+  as_loaded(zone)
+}
+
+fn as_loaded(take zone: Zone) -> Loaded {
   var rows = Map<Text, PolicyRow>()
   for domain, list in zone.lists {
     rows[domain] = PolicyRow { domain, record: policy.format(list), revision: 1 }
@@ -93,4 +97,39 @@ test "the usual terms are written out if their record fits once it's merged" {
 test "merging doesn't let a longer record take the place of a shorter one" {
   expect policy.format(shorten_interleaved(512, 3700).entries)
     == "v=spf1 {every_other(0, 512)} include:odd.test"
+}
+
+// Each supplier has some hundreds of addresses, at every fourth place in one range. So they merge
+// if all four are written out, and any that's kept leaves gaps in the others.
+type Hundreds = Int where 7 <= it <= 13
+
+fn shop_sharing(suppliers: [(Few, Hundreds); 4]) -> Loaded {
+  var zone = zone_of([("leaf.test", "-all")]), shop = "v=spf1"
+  for place, (lookups, hundreds) in suppliers {
+    leaves = "include:leaf.test ".repeat(lookups - 1)
+    addresses = List.filled_by(
+      100 * hundreds,
+      i => "ip6:1111:2222:3333:4444:5555:6666:7777:{(4 * i + place).hex(4)}",
+    )
+    zone.lists["s{place}.test"] = policy.parse("v=spf1 {leaves} {addresses.join(" ")}")
+    shop.add(" include:s{place}.test")
+  }
+
+  zone.lists["shop.test"] = policy.parse(shop)
+  as_loaded(zone)
+}
+
+test "a list that fits with no lookups isn't refused when it's allowed more" (
+  suppliers: [(Few, Hundreds); 4],
+  allowance: Allowance,
+) {
+  set_time_limit(120s)
+  loaded = shop_sharing(suppliers)
+  _ = proposal_for(loaded, "shop.test", 0) catch e {
+    expect e.client_code() == "too_long"
+    return
+  }
+
+  made = proposal_for(loaded, "shop.test", allowance)
+  expect made.record.size <= 60_000 and made.max_lookups == allowance
 }
