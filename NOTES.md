@@ -73,6 +73,8 @@
 - Shortening and refreshing merge `ip4` and `ip6` blocks that have the same qualifier, even if no term is
   written out: two halves become their whole, and a block inside another goes into that one. A merged
   block stands where the first of its parts stood. The limit of 60,000 bytes applies to the merged record.
+- Where a shortening or a refresh would get `too_long` and `max_lookups` 0 would succeed, it gives that
+  record, and keeps the `max_lookups` that was asked for.
 
 ### The rest
 - An include matches only the addresses that its list passes. An address that nothing matches is neutral.
@@ -104,7 +106,8 @@
   each be enough, it takes the one with the fewest address blocks. A list that fits keeps its includes,
   judged by the sum of what each can cost.
 - If that record would be too long, it keeps the includes that save the most text instead, judged
-  without regard to blocks that they share or that merge. If that's too long as well, it gets 422 `too_long`.
+  without regard to blocks that they share or that merge. If that's too long as well, it writes out every
+  term, as README.md says.
 - If the first record only fits once it's merged, and is still longer than the second is unmerged, the
   second is used, because of rule 10.
 - Shortening drops entries after `all`, and repeated blocks whatever their qualifiers, both before and

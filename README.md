@@ -98,6 +98,10 @@ stands where the first of its parts stood, and other entries keep their order. S
 IPv4 and IPv6 never merge with each other, and nothing merges into `all`. The limit of 60,000 bytes
 applies to the merged record. Loaded lists are saved as they're written.
 
+**Not every choice of terms is tried.** If the terms that shortening would keep make the record too long,
+it gives the record for `max_lookups` 0, and keeps the `max_lookups` that you asked for. If that's too long
+as well, you get 422 `too_long`. Nothing else is tried, so some other choice might have fit.
+
 **A merge that could change a verdict isn't made.** Merging moves the later block's addresses up the
 record, so two blocks stay apart if any of those addresses would skip:
 - A block that gives it another verdict, as in `ip4:192.0.2.0/25 -ip4:192.0.2.200 ip4:192.0.2.128/25`.
@@ -179,7 +183,8 @@ The database refuses a commit, from any route or program, that would:
   an early redirect, and refusing a bad record or host. Stray characters are tried at every place in drawn
   records, and short names against RFC 7208's grammar, in src/wire.tests and src/hosts.tests.
 - Which terms are written out, and that a list of ordinary size isn't refused as too large or too long,
-  or given a null `pushed_over` or `broken`. Also that names in replies are sorted.
+  or given a null `pushed_over` or `broken`. Also that one which fits with no lookups isn't too long with
+  more, and that names in replies are sorted.
 - That merging never makes a record longer, leaves nothing that could be merged, and puts each block where
   its first part stood. Drawn lists are compared with a model that merges two blocks at a time, in
   src/merge.tests.

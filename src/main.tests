@@ -1602,8 +1602,9 @@ fn set_up_customer(name: Str) -> Customer {
   load("mailer.example", "-all")
   for host in ["shop.example", "mail.example", "old.example"] { load_host(host, ["192.0.2.1"]) }
   _ = admin().delete("/hosts/old.example")
-  load_host("shop.example", ["192.0.2.1"], ["mail.example", "shop.example"])
-  _ = admin().post("/hosts/shop.example/preview", host_body([], ["mail.example", "shop.example"]))
+  full_host = host_body(["192.0.2.1", "192.0.2.2"], ["mail.example", "shop.example"])
+  _ = admin().put("/hosts/shop.example", full_host)
+  _ = admin().post("/hosts/shop.example/preview", full_host)
   _ = customer.get("/hosts?after={customer.get("/hosts?limit=1").text_at("next")}")
   for _ in 0..2 { _ = shorten_shop(customer) }
   _ = customer.get("/shortenings?after={customer.get("/shortenings?limit=1").text_at("next")}")

@@ -215,7 +215,13 @@ fn shorten_to_publish(
     fail e
   }
 
-  if is_within_limit and bytes <= other.unmerged_bytes { usual } else { other }
+  if is_within_limit and bytes <= other.unmerged_bytes { return usual }
+  if allowance == 0 or policy.format(other.entries).size <= wire.max_record_bytes { return other }
+
+  // A term that's kept can leave gaps that stop the others' blocks from merging. This has the
+  // effort that a request for no lookups would, so it works whenever that does.
+  var fresh_effort = Effort.new()
+  shorten.shorten(zone, domain, original, 0, edit fresh_effort)
 }
 
 fn refusal(why: Unwritable) -> error.Error {
