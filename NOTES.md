@@ -1,11 +1,10 @@
 # Notes
 
 ## Open questions about the spec
-- **Should a block move ahead of a kept term that has the same qualifier?** The ticket on merging asks
-  for merges however far apart the blocks stand, but rule 4 outranks it. In
-  `ip4:192.0.2.0/25 include:crm.example ip4:192.0.2.128/25`, merging gives the same verdicts today. If
-  crm.example later breaks, the original gives the second half `permerror` and the merged list would pass
-  it, without being stale. So they aren't merged. Allowing it would save bytes, and weaken rule 4.
+- **Should an edit be saved even if its own includes lead to over 16 MiB?** The owner's rule is that other
+  domains' lists never keep my edit from being saved. Rule 3 takes that to mean the lists that lead to mine.
+  An edit whose new record leads to that much still gets 422 `too_large`, since its `missing` can't be
+  worked out, and no address could be checked against it.
 
 ## Rules that must always hold
 1. My address gets the verdict that a receiver would give: entries are tried in order, and the first
@@ -73,6 +72,7 @@
 - Shortening and refreshing merge `ip4` and `ip6` blocks that have the same qualifier, even if no term is
   written out: two halves become their whole, and a block inside another goes into that one. A merged
   block stands where the first of its parts stood. The limit of 60,000 bytes applies to the merged record.
+- A block may not move ahead of a kept term, even one with the same qualifier, because of rule 4.
 - Where a shortening or a refresh would get `too_long` and `max_lookups` 0 would succeed, it gives that
   record, and keeps the `max_lookups` that was asked for.
 

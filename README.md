@@ -69,8 +69,9 @@ all the same.
 
 A verdict is `pass`, `fail`, `softfail`, `neutral` or `permerror`. A page takes `limit`, and `after`
 from the last page's `next`. A write that's sent again with the same `idempotency-key` header gets
-its first reply for a day, or 409 `already_done` if that was over 1 MiB. Issuing a token ignores the
-header. NOTES.md has the finer rules and the size limits.
+its first reply for a day. It gets 409 `already_done` instead if that was over 1 MiB, or if it made a
+shortened list that has since been deleted. Issuing a token ignores the header. NOTES.md has the finer
+rules and the limits on size and time.
 
 ## Records
 `a:name` matches a host's addresses, and `mx:name` those of its mail hosts. Without a name, each means the
@@ -123,6 +124,10 @@ that the domain has after the load, or null.
 A shortened record that's altered by hand isn't recognized, and nor is one whose shortened list was
 deleted before the load. The domain then has no original, and shortening it no longer follows the
 suppliers that were written out. So to make a change, load an edited original and shorten that.
+
+- **A stale shortened list can be published without a warning,** so look at its `is_stale` first.
+- **Once a published shortened list is deleted, nothing shows that the domain is out of date.** Only a
+  shortened list is ever marked stale, so keep the one that you published.
 
 ## What's proved
 These hold for every IPv4 and IPv6 address and any set of lists and hosts, once they've been read into memory.

@@ -867,6 +867,19 @@ test "an include that's too long to write out is kept, if others can go instead"
   })
 }
 
+test "a repeated shortening gets its first reply until that list is deleted" {
+  with_server(() => {
+    load_long_shop()
+    ann = add_customer("ann")
+    keyed = ann.with_header("idempotency-key", "k")
+    expect shorten_shop(keyed).body == shorten_shop(keyed).body
+    expect ann.delete("/shortenings/1").status() == 204
+
+    repeated = shorten_shop(keyed)
+    expect repeated.status() == 409 and repeated.text_at("code") == "already_done"
+  })
+}
+
 test "staff see every shortened list, and a customer only their own" {
   with_server(() => {
     load_long_shop()
