@@ -100,8 +100,8 @@ test "merging doesn't let a longer record take the place of a shorter one" {
 }
 
 // Each supplier has some hundreds of addresses, at every fourth place in one range. So they merge
-// if all four are written out, and any that's kept leaves gaps in the others.
-type Hundreds = Int where 7 <= it <= 13
+// and fit if all four are written out, and any that's kept leaves gaps in the others.
+type Hundreds = Int where 7 <= it <= 8
 
 fn shop_sharing(suppliers: [(Few, Hundreds); 4]) -> Loaded {
   var zone = zone_of([("leaf.test", "-all")]), shop = "v=spf1"
@@ -124,12 +124,6 @@ test "a list that fits with no lookups isn't refused when it's allowed more" (
   allowance: Allowance,
 ) {
   set_time_limit(120s)
-  loaded = shop_sharing(suppliers)
-  _ = proposal_for(loaded, "shop.test", 0) catch e {
-    expect e.client_code() == "too_long"
-    return
-  }
-
-  made = proposal_for(loaded, "shop.test", allowance)
+  made = proposal_for(shop_sharing(suppliers), "shop.test", allowance)
   expect made.record.size <= 60_000 and made.max_lookups == allowance
 }

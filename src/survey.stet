@@ -33,13 +33,13 @@ pub fn Effort.spend(edit self, amount: Int) {
   @left = Size.of(@left - amount) else fail TooMuchWork {}
 }
 
-// A survey of every address asks `may_go_on` before each probe, so that its caller can limit its
-// time.
-pub fn always() -> Bool { true }
-
+// A survey of every address asks this before each probe, so that its caller can limit its time.
 fn ask(may_go_on: fn() -> Bool) {
   if not may_go_on() { fail TooMuchWork {} }
 }
+
+// The answer for a survey that only its effort limits.
+pub fn always() -> Bool { true }
 
 // The outcome for the address that was probed, and for each one after it up to `last`.
 pub data Span { outcome: Outcome, last: Addr }
