@@ -1,5 +1,6 @@
 #!/usr/bin/env python3
 """Edits a supplier whose customer's lists are built to be slow. slow/stet_run.py runs this under `stet run`."""
+import functools
 import random
 from concurrent.futures import ThreadPoolExecutor
 
@@ -42,8 +43,10 @@ def drawn_blocks(draw, count):
     ]
 
 
-def slow_shapes(draw):
+@functools.cache
+def slow_shapes():
     """Terms that take long to follow, each for another reason."""
+    draw = random.Random(2)
     for i in range(8):
         load(f"mixed{i}.test", drawn_blocks(draw, 3500))
         load(f"sorted{i}.test", hosts(10 + i, 3500))
@@ -60,14 +63,14 @@ def slow_shapes(draw):
 
 def every_change(callers=18):
     """However their customers are slow, and however many changes wait their turn, each is saved."""
-    shapes, changes = slow_shapes(random.Random(callers)), []
+    shapes, changes = slow_shapes(), []
     for shape, terms in shapes.items():
         kept, gone = f"kept.{shape}{callers}.test", f"gone.{shape}{callers}.test"
         for name in [kept, gone]:
             expect(200, "PUT", f"/hosts/{name}", {})
             load(name, ["-all"])
         suppliers = [f"{kind}:{name}" for name in [gone, kept] for kind in ["include", "a"]]
-        load(f"{shape}{callers}.test", terms + ["ip4:0.0.0.0/0", "ip6:::/0"] + suppliers)
+        load(f"customer.{shape}{callers}.test", terms + ["ip4:0.0.0.0/0", "ip6:::/0"] + suppliers)
         for kind, body in [("domains", record(["a", "include:typo.test"])), ("hosts", {"addresses": ["192.0.2.1"]})]:
             changes += [("DELETE", f"/{kind}/{gone}"), ("POST", f"/{kind}/{kept}/preview", body), ("PUT", f"/{kind}/{kept}", body)]
 
