@@ -1,11 +1,5 @@
 # Notes
 
-## Open questions about the spec
-- **Should an edit be saved even if its own includes lead to over 16 MiB?** The owner's rule is that other
-  domains' lists never keep my edit from being saved. Rule 3 takes that to mean the lists that lead to mine.
-  An edit whose new record leads to that much still gets 422 `too_large`, since its `missing` can't be
-  worked out, and no address could be checked against it.
-
 ## Rules that must always hold
 1. My address gets the verdict that a receiver would give: entries are tried in order, and the first
    match decides. A `redirect` is tried last, and its target's verdict becomes mine.
@@ -36,6 +30,7 @@
 - Lists are written as SPF records (RFC 7208), and receivers allow ten lookups, as they do there.
 - An edit that pushes someone over the limit or breaks them is saved, with a warning, since the service
   holds copies of what domains have already published.
+- An edit whose own record leads to over 16 MiB of lists, or of hosts, gets 422 `too_large`.
 - A list isn't shortened around an include that has an error, even if that include could be kept, or
   earlier entries keep every address from reaching it.
 - A warning reads up to 16 MiB of lists, which is 30,000 to 55,000 ordinary customers, and lists that are
