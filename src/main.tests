@@ -237,6 +237,57 @@ test "a record that receivers reject for a name or a second exp is refused" {
   })
 }
 
+// A preview and a load of the same record, in that order.
+fn preview_and_put(domain: Str, record: Str) -> List<Reply> {
+  body = json.object().put("record", record).finish()
+  [admin().post("/domains/{domain}/preview", body), admin().put("/domains/{domain}", body)]
+}
+
+test "of several faults, a stray character is named first, then a malformed term, then the earliest" {
+  with_server(() => {
+    for (record, term) in [
+      ("v=spf1 a:192.0.2.2 ptr", "ptr"),
+      ("v=spf1 ptr a\tmx", "a\tmx"),
+      ("v=spf1 exp=a.example a:x.123 EXP=b.example", "a:x.123"),
+      ("v=spf1 exp=a.example EXP=b.example a:x.123", "EXP=b.example"),
+      (`"v=spf1 a:x.1" "23 -all"`, "a:x.123"),
+      ("v=spf1 redirect=x.123 a:y.123", "redirect=x.123"),
+      ("v=spf1 +A:X.123./32", "+A:X.123./32"),
+    ] {
+      for reply in preview_and_put("shop.example", record) {
+        expect reply.status() == 400 and reply.text_at("code") == "bad_record"
+        expect reply.text_at("term") == term
+      }
+    }
+  })
+}
+
+test "a bad name in the path is found before a bad record or mail host" {
+  with_server(() => {
+    for reply in preview_and_put("no-dot", "v=spf1 ptr") { expect reply.status() == 404 }
+    body = host_body([], ["192.0.2.1"])
+    expect admin().post("/hosts/no-dot/preview", body).status() == 404
+    expect admin().put("/hosts/no-dot", body).status() == 404
+  })
+}
+
+test "a record's size is that of its saved spelling, and a bad term is found first" {
+  with_server(() => {
+    too_long = "v=spf1{" a".repeat(29_998)}"
+    for reply in preview_and_put("shop.example", too_long) {
+      expect reply.status() == 422 and reply.text_at("code") == "too_long"
+    }
+
+    for reply in preview_and_put("shop.example", "{too_long} a:x.123") {
+      expect reply.status() == 400 and reply.text_at("code") == "bad_record"
+    }
+
+    for reply in preview_and_put("shop.example", "v=spf1{" +a".repeat(21_000)}") {
+      expect reply.status() == 200 and reply.text_at("record").size == 42_006
+    }
+  })
+}
+
 test "a mail host's name has to be one that receivers accept, but a name in a path needn't" {
   with_server(() => {
     body = host_body([], ["mail.example", "192.0.2.1"])
@@ -558,6 +609,24 @@ test "an edit warns of just the domains that it pushes over, and a preview saves
   })
 }
 
+test "a warning counts up to 30 lookups, and a domain's summary goes further" {
+  with_server(() => {
+    for domain in ["leaf.example", "mid.example"] { load(domain, "-all") }
+    load("c30.example", "include:mid.example -all")
+    load("c31.example", "include:mid.example include:leaf.example -all")
+
+    warned = put_list("mid.example", "{includes("leaf.example", 29)} -all")
+    expect pushed_over(warned) == ["c30.example", "c31.example", "mid.example"]
+    for i, (before, after) in [("1", "30"), ("2", "null"), ("0", "29")] {
+      expect warned.json_at("pushed_over.{i}.before.lookups") == before
+      expect warned.json_at("pushed_over.{i}.after.lookups") == after
+      expect warned.json_at("pushed_over.{i}.after.is_over_limit") == "true"
+    }
+
+    expect admin().get("/domains/c31.example").int_at("usage.lookups") == 31
+  })
+}
+
 test "a first copy of a list warns too, of its own domain and of those that waited for it" {
   with_server(() => {
     expect put_list("shop.example", "include:mailer.example").json_at("missing")
@@ -772,6 +841,23 @@ test "when a host and a list change at once, and break a domain only together, o
   })
 }
 
+test "a name's host and its list are deleted apart, and only a retry gets the first reply" {
+  with_server(() => {
+    load_host("both.example", ["192.0.2.1"])
+    load("both.example", "ip4:192.0.2.2 -all")
+    load("ua.example", "a:both.example -all")
+    load("ui.example", "include:both.example -all")
+
+    staff = admin().with_header("idempotency-key", "k")
+    for _ in 0..2 {
+      expect broken(staff.delete("/hosts/both.example")) == ["ua.example"]
+    }
+
+    expect admin().delete("/hosts/both.example").status() == 404
+    expect broken(admin().delete("/domains/both.example")) == ["ui.example"]
+  })
+}
+
 test "a retried change to a host keeps its warning" {
   with_server(() => {
     load_real_records()
@@ -855,6 +941,16 @@ test "a list isn't shortened if an include is missing or loops, or the result is
   })
 }
 
+test "a loop of redirects is blamed on the list's own target" {
+  with_server(() => {
+    load("l1.example", "redirect=l2.example")
+    load("l2.example", "redirect=l1.example")
+    refused = admin().post("/domains/l1.example/shortenings", `{}`)
+    expect refused.status() == 409 and refused.text_at("code") == "endless_include"
+    expect refused.text_at("domain") == "l2.example"
+  })
+}
+
 test "an include that's too long to write out is kept, if others can go instead" {
   with_server(() => {
     load_long_shop()
@@ -890,6 +986,21 @@ test "staff see every shortened list, and a customer only their own" {
     expect bo.get("/shortenings").int_at("items.size") == 0 and bo.get(path).status() == 404
     expect bo.delete(path).status() == 404 and ann.delete(path).status() == 204
     expect ann.get(path).status() == 404
+  })
+}
+
+test "staff can't delete a customer's shortened list, and their refresh of it is their own" {
+  with_server(() => {
+    load("own.example", "ip4:192.0.2.0 ip4:192.0.2.1 -all")
+    ann = add_customer("ann")
+    id = ann.post("/domains/own.example/shortenings", `{}`).int_at("id")
+    expect admin().delete("/shortenings/{id}").status() == 404
+
+    fresh = admin().post("/shortenings/{id}/refresh", "")
+    expect fresh.status() == 201 and fresh.text_at("record") == "v=spf1 ip4:192.0.2.0/31 -all"
+    expect ann.get("/shortenings/{fresh.int_at("id")}").status() == 404
+    page = ann.get("/shortenings")
+    expect page.int_at("items.size") == 1 and page.int_at("items.0.id") == id
   })
 }
 
