@@ -1,7 +1,5 @@
 // The lists and hosts around a change to one of them, and the warnings that they give.
-import json { Json }
 import server/db { Tx }
-import server/row_ids
 import ./impact { Warning }
 import ./lookups { Lookup, Zone }
 import ./policy { Domain, Entry }
@@ -67,7 +65,3 @@ pub fn Around.broken(self, after: Zone, pause: fn() -> Bool) -> List<Text>? {
     return none
   }
 }
-
-pub data Deleted { broken: List<Text>? }
-pub Deleted is Json { writes_null = true }
-pub Deleted is row_ids.Searchable { skip broken }
