@@ -4,8 +4,8 @@ import ./impact { Warning }
 import ./lookups { Lookup, Zone }
 import ./policy { Domain, Entry }
 import ./storage
-import ./survey { Effort, TooMuchWork }
-import ./timer { Deadline, Timer }
+import ./timer { Deadline, Pause, Timer }
+import ./work { Effort, Timing, TooMuchWork }
 
 // The lists of every domain that the change can affect, and all that they lead to before or after
 // it. If those are too large, or the deadline has passed, it's only what the new list or host leads
@@ -33,6 +33,16 @@ fn fetch(edit tx: Tx, nearest: [Text], newly_asked: List<Lookup>, deadline: Dead
   Around { zone: storage.load(edit tx, newly_asked).zone, is_whole: false, deadline }
 }
 
+// The effort for this change's warnings.
+pub fn Around.effort<P: Pause>(self, take pauser: P) -> Effort<Timer<P>> {
+  work.timed(Timer.new(@deadline, @zone.lists.size, take pauser))
+}
+
+// The same inside a transaction, which the effort holds meanwhile in order to pause.
+pub fn Around.with_effort_in<R>(self, edit tx: Tx, warn: fn(edit Effort<Timer<Tx>>) -> R) -> R {
+  tx.lend(lent => @effort(take lent), effort => take effort.timing.pauser, warn)
+}
+
 pub spec fn names_pushed_over(warnings: [Warning], before: Zone, after: Zone) -> Bool {
   every domain: Text {
     warnings.any(warning => warning.domain == domain)
@@ -44,24 +54,26 @@ pub spec fn names_broken(names: [Text], before: Zone, after: Zone) -> Bool {
   every domain: Text { names.has(domain) == impact.is_broken(before, after, domain) }
 }
 
-// Each of these two is none if it's too large or too slow to work out. Each has effort and time of
-// its own, so that one can be none without the other.
-pub fn Around.pushed_over(self, after: Zone, pause: fn() -> Bool) -> List<Warning>? {
+pub fn Around.pushed_over(self, after: Zone, edit effort: Effort<any Timing>) -> List<Warning>? {
   claim if result is some(warnings) { @is_whole and names_pushed_over(warnings, @zone, after) }
 
-  if not @is_whole { return none }
-  var effort = Effort.new(), time = Timer.new(@deadline, @zone.lists.size)
-  impact.warnings(@zone, after, edit effort, () => time.may_go_on(pause)) catch TooMuchWork(_) {
-    return none
-  }
+  @attempt(edit effort, renewed => impact.warnings(@zone, after, edit renewed))
 }
 
-pub fn Around.broken(self, after: Zone, pause: fn() -> Bool) -> List<Text>? {
+pub fn Around.broken(self, after: Zone, edit effort: Effort<any Timing>) -> List<Text>? {
   claim if result is some(names) { @is_whole and names_broken(names, @zone, after) }
 
+  @attempt(edit effort, renewed => impact.broken(@zone, after, edit renewed))
+}
+
+// A warning is none if it's too large or too slow to work out. Each has the whole effort to itself,
+// so that one can be none without the other.
+fn Around.attempt<T: Timing, R>(
+  self,
+  edit effort: Effort<T>,
+  warning: fn(edit Effort<T>) -> R fails TooMuchWork,
+) -> R? {
   if not @is_whole { return none }
-  var effort = Effort.new(), time = Timer.new(@deadline, @zone.lists.size)
-  impact.broken(@zone, after, edit effort, () => time.may_go_on(pause)) catch TooMuchWork(_) {
-    return none
-  }
+  effort.renew()
+  warning(edit effort) catch TooMuchWork(_) { return none }
 }

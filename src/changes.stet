@@ -8,7 +8,6 @@
 import addr { Addr }
 import format { Flat }
 import json { Json }
-import tasks
 import server/db { Tx }
 import server/http { Staff }
 import server/row_ids
@@ -19,6 +18,7 @@ import ./lookups { Missing, Zone }
 import ./policy { Domain, Entry }
 import ./storage { Turn }
 import ./timer { Deadline }
+import ./work { Effort, Timing }
 
 pub type Change =
   | load_list(domain: Domain, entries: List<Entry>, publish: Bool)
@@ -43,7 +43,7 @@ pub fn make(staff: Staff<Text>, edit tx: Tx, begun: Begun) -> Reply {
 
   turn = storage.take_turn(staff, edit tx)
   before = fetch(edit tx, begun)
-  reply = warn(begun.change, before, () => timer.pause_in(edit tx))
+  reply = before.with_effort_in(edit tx, effort => warn(begun.change, before, edit effort))
   original = save(turn, edit tx, begun.change)
   reply.with_original(original)
 }
@@ -52,7 +52,8 @@ pub fn preview(staff: Staff<Text>, take change: Change) -> Reply {
   begun = begin(change)
   (before, original) =
     db.snapshot(tx => (fetch(edit tx, begun), original_after(staff, edit tx, begun.change)))
-  warn(begun.change, before, tasks.yield_now).with_original(original)
+  var effort = before.effort(timer.Yield {})
+  warn(begun.change, before, edit effort).with_original(original)
 }
 
 // ## Its steps, for each kind of change
@@ -67,7 +68,7 @@ fn fetch(edit tx: Tx, begun: Begun) -> Around {
 }
 
 // It can't fail, since other domains' lists mustn't keep a change from being saved.
-fn warn(change: Change, before: Around, pause: fn() -> Bool) -> Reply {
+fn warn(change: Change, before: Around, edit effort: Effort<any Timing>) -> Reply {
   claim succeeds
   claim if result.pushed_over() is some(warnings) {
     before.is_whole and any after: Zone {
@@ -86,16 +87,17 @@ fn warn(change: Change, before: Around, pause: fn() -> Bool) -> Reply {
     :load_list(domain, entries, _) => :list_loaded(ListLoaded {
       record: policy.format(entries),
       missing: Flat(lookups.missing(after, domain, entries)),
-      pushed_over: before.pushed_over(after, pause),
-      broken: before.broken(after, pause),
+      pushed_over: before.pushed_over(after, edit effort),
+      broken: before.broken(after, edit effort),
     })
     :load_host(_, new) => :host_loaded(HostLoaded {
       addresses: new.addresses,
       mx: new.mx,
-      pushed_over: before.pushed_over(after, pause),
-      broken: before.broken(after, pause),
+      pushed_over: before.pushed_over(after, edit effort),
+      broken: before.broken(after, edit effort),
     })
-    :delete_list(_) | :delete_host(_) => :deleted(Deleted { broken: before.broken(after, pause) })
+    :delete_list(_) | :delete_host(_) =>
+      :deleted(Deleted { broken: before.broken(after, edit effort) })
   }
 }
 

@@ -5,8 +5,9 @@ import json { Json }
 import ./lookups { Lookup, Zone, agree_on, is_closed, leads_to }
 import ./policy
 import ./receiver { reading }
-import ./survey { Effort, ends_at_missing }
+import ./survey { ends_at_missing }
 import ./usage { Usage, is_over_limit }
+import ./work { Effort, Timing }
 
 part proofs/impact
 
@@ -33,12 +34,7 @@ spec fn Warning.has_exact_counts(self, before: Zone, after: Zone) -> Bool {
     }
 }
 
-pub fn warnings(
-  before: Zone,
-  after: Zone,
-  edit effort: Effort,
-  may_go_on: fn() -> Bool = survey.always,
-) -> List<Warning> {
+pub fn warnings(before: Zone, after: Zone, edit effort: Effort<any Timing>) -> List<Warning> {
   claim if succeeds {
     every domain: Text {
       result.any(warning => warning.domain == domain) == is_pushed_over(before, after, domain)
@@ -54,11 +50,11 @@ pub fn warnings(
     // The prover can find this, but only by its longer search.
     invariant every warning in found { warning.has_exact_counts(before, after) }
 
-    now = usage.measure(after, domain, list, counting_limit, edit effort, may_go_on)
+    now = usage.measure(after, domain, list, counting_limit, edit effort)
     if not now.is_over_limit { continue }
 
     earlier: Usage? = if before.lists.get(domain) is some(old_list) {
-      usage.measure(before, domain, old_list, counting_limit, edit effort, may_go_on)
+      usage.measure(before, domain, old_list, counting_limit, edit effort)
     } else {
       none
     }
@@ -77,21 +73,16 @@ pub spec fn is_broken(before: Zone, after: Zone, domain: Text) -> Bool {
     and not (before.lists.get(domain) is some(earlier) and ends_at_missing(before, domain, earlier))
 }
 
-pub fn broken(
-  before: Zone,
-  after: Zone,
-  edit effort: Effort,
-  may_go_on: fn() -> Bool = survey.always,
-) -> List<Text> {
+pub fn broken(before: Zone, after: Zone, edit effort: Effort<any Timing>) -> List<Text> {
   claim if succeeds {
     every domain: Text { result.has(domain) == is_broken(before, after, domain) }
   }
 
   var found = List<Text>()
   for domain, list in after.lists {
-    if not survey.finds_missing(after, domain, list, edit effort, may_go_on) { continue }
+    if not survey.finds_missing(after, domain, list, edit effort) { continue }
     if before.lists.get(domain) is some(earlier)
-        and survey.finds_missing(before, domain, earlier, edit effort, may_go_on) {
+        and survey.finds_missing(before, domain, earlier, edit effort) {
       continue
     }
 

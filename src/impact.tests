@@ -5,7 +5,7 @@ test "warnings agree with the model" (world: World, name: Name, terms: Terms, ma
   var edited = copy world
   if each(true, false) { edited.lists[name] = terms } else { edited.hosts[name] = machine }
 
-  var effort = Effort.new()
+  var effort = work.untimed()
   expected = [0, 1, 2, 3].filter(
     other => world.most_lookups(other, 10) <= 10 and edited.most_lookups(other, 10) > 10
   )
@@ -30,11 +30,23 @@ test "broken domains agree with the model" (
   var edited = copy world
   if each(true, false) { edited.lists[name] = terms } else { edited.hosts[name] = machine }
 
-  var effort = Effort.new()
+  var effort = work.untimed()
   expected =
     [0, 1, 2, 3].filter(other => edited.ends_at_missing(other) and not world.ends_at_missing(other))
   expect broken(world.zone(), edited.zone(), edit effort)
     == expected.map(other => model.domain(other))
+}
+
+// Lets a survey go on this many times.
+data Patience { answers: u8, asked: Int = 0 }
+
+Patience is Timing {
+  fn may_go_on(edit self) -> Bool {
+    @asked += 1
+    @asked <= @answers
+  }
+
+  fn restart(edit self) { @asked = 0 }
 }
 
 test "a warning that's told to stop gives no answer, rather than part of one" (
@@ -43,21 +55,15 @@ test "a warning that's told to stop gives no answer, rather than part of one" (
   answers: u8,
 ) {
   (before, after) = (world.zone(), edited.zone())
-  var effort = Effort.new(), asked = 0
-  whole = (warnings(before, after, edit effort), broken(before, after, edit effort))
+  var untimed = work.untimed(), timed = work.timed(Patience { answers })
+  whole = (warnings(before, after, edit untimed), broken(before, after, edit untimed))
   found = (
-    warnings(before, after, edit effort, () => {
-      asked += 1
-      asked <= answers
-    }),
-    broken(before, after, edit effort, () => {
-      asked += 1
-      asked <= answers
-    }),
-  ) catch survey.TooMuchWork(_) {
-    expect asked == Int(answers) + 1
+    warnings(before, after, edit timed),
+    broken(before, after, edit timed),
+  ) catch work.TooMuchWork(_) {
+    expect timed.timing.asked == Int(answers) + 1
     return
   }
 
-  expect found == whole and 8 <= asked <= answers
+  expect found == whole and 8 <= timed.timing.asked <= answers
 }

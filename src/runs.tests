@@ -11,9 +11,9 @@ import ./policy
 import ./receiver
 import ./samples
 import ./shorten { Allowance }
-import ./survey { Effort }
 import ./trace
 import ./usage
+import ./work
 import ./write_out { Unwritable }
 
 pub type Few = Int where 0 <= it <= 3
@@ -201,7 +201,7 @@ fn Run.load_unpublished(edit self, domain: Str, record: Str) {
 }
 
 fn Run.expect_warnings(self, reply: Reply, before: Zone) {
-  var effort = Effort.new()
+  var effort = work.untimed()
   expect reply.json_at("pushed_over") == json.encode(impact.warnings(before, @zone(), edit effort))
   expect reply.json_at("broken") == json.encode(newly_broken(before, @zone()))
 }
@@ -249,7 +249,7 @@ pub fn Run.expect_same_list(self, domain: policy.Domain) {
   record = @records.get(domain) else return
 
   zone = @zone()
-  var effort = Effort.new()
+  var effort = work.untimed()
   expect shown.text_at("record") == record
 
   expect json.decode<Text?>(shown.json_at("original")) == @originals.get(domain)
@@ -355,7 +355,7 @@ fn Run.expect_proposal(edit self, reply: Reply, domain: Str, allowance: Allowanc
     return
   }
 
-  var zone = @zone(), effort = Effort.new()
+  var zone = @zone(), effort = work.untimed()
   zone.lists[domain] = policy.parse(original)
   found = shorten.shorten(
     zone,

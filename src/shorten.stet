@@ -5,7 +5,7 @@ import ./lookups { Lookup, Names, Zone, agree_on }
 import ./merge
 import ./policy { Entry, Target, has_no_redirect, is_in_order }
 import ./receiver { are_equivalent, counting_limit, lookup_limit, reading }
-import ./survey { Effort, TooMuchWork }
+import ./work { Effort, TooMuchWork }
 import ./write_out { Part, Unwritable, can_replace }
 
 part proofs/shorten

@@ -1,6 +1,7 @@
 import ./model { Machine, Terms, World }
 import ./receiver { verdict_of }
 import ./samples { zone_of }
+import ./survey
 
 const suppliers: List<(Str, Str)> = [
   ("tiny.test", "ip4:10.0.0.1 -all"),
@@ -9,7 +10,7 @@ const suppliers: List<(Str, Str)> = [
 ]
 
 fn shortened(terms: Str, allowance: Allowance) -> Text {
-  var effort = Effort.new()
+  var effort = work.untimed()
   original = policy.parse("v=spf1 {terms}")
   found = shorten(zone_of(suppliers), "a.test", original, allowance, edit effort)
   policy.format(found.entries).trim_prefix("v=spf1 ")
@@ -26,7 +27,7 @@ test "as few includes as will do are written out, and then the shortest" {
 test "the term that saves the most goes first, then the one with the fewest blocks, then the earliest" {
   terms =
     "include:wide.test ~include:tiny.test ?include:tiny.test include:deep.test -include:tiny.test"
-  var effort = Effort.new()
+  var effort = work.untimed()
   found = shorten(zone_of(suppliers), "a.test", policy.parse("v=spf1 {terms}"), 2, edit effort)
   expect policy.format(found.written_out)
     == "v=spf1 ~include:tiny.test ?include:tiny.test include:deep.test"
@@ -70,7 +71,7 @@ test "a shortened list, read from its text, agrees with the model that has no li
   world: World,
   allowance: Allowance,
 ) {
-  var zone = world.zone(), effort = Effort.new()
+  var zone = world.zone(), effort = work.untimed()
   found = shorten(
     zone,
     "d0.test",
@@ -100,7 +101,7 @@ test "an edit to a list or a host that wasn't copied leaves the shortened list r
   machine: Machine,
 ) {
   zone = world.zone()
-  var effort = Effort.new()
+  var effort = work.untimed()
   found = shorten(
     zone,
     "d0.test",

@@ -16,9 +16,9 @@ import ./policy { Domain, Entry }
 import ./receiver { counting_limit, lookup_limit }
 import ./shorten { Allowance, Shortened }
 import ./storage { Loaded }
-import ./survey { Effort, TooMuchWork }
 import ./usage { Usage }
 import ./wire
+import ./work { Effort, TooMuchWork }
 import ./write_out { Unwritable }
 
 pub fn add_routes(edit router: http.Router<Text>) {
@@ -220,7 +220,7 @@ fn shorten_to_publish(
 
   // A term that's kept can leave gaps that stop the others' blocks from merging. This has the
   // effort that a request for no lookups would, so it works whenever that does.
-  var fresh_effort = Effort.new()
+  var fresh_effort = work.untimed()
   shorten.shorten(zone, domain, original, 0, edit fresh_effort)
 }
 

@@ -1,7 +1,7 @@
 import ./access { PolicyRow }
 import ./policy { Entry }
 import ./samples { zone_of }
-import ./survey { Effort }
+import ./work { Effort }
 
 type Few = Int where 1 <= it <= 3
 
@@ -37,7 +37,7 @@ test "a list is only too long to shorten if every choice of includes is" (
   allowance: Allowance,
 ) {
   loaded = shop_with(suppliers)
-  var effort = Effort.new()
+  var effort = work.untimed()
   includes = List.filled_by(4, i => Entry { qualifier: :pass, target: :include("s{i}.test") })
   written =
     includes.map(entry => write_out.part_for(loaded.zone, "shop.test", entry, edit effort).written)
@@ -73,7 +73,7 @@ fn every_other(first: Int, count: Int) -> Text {
 fn shorten_interleaved(
   even_count: Int,
   odd_count: Int,
-  take effort: Effort = Effort.new(),
+  take effort: Effort = work.untimed(),
 ) -> Shortened {
   zone = zone_of([
     ("leaf.test", "-all"),
@@ -88,7 +88,7 @@ fn shorten_interleaved(
 
 test "the usual terms are written out if their record fits once it's merged" {
   // The smaller effort isn't enough to try the other choice.
-  found = shorten_interleaved(2048, 2048, Effort.new(each(500_000_000, 15_000_000)))
+  found = shorten_interleaved(2048, 2048, work.untimed(each(500_000_000, 15_000_000)))
   expect found.unmerged_bytes > 60_000
   expect policy.format(found.entries)
     == "v=spf1 ip4:10.0.0.0/20 include:leaf.test include:leaf.test"

@@ -6,40 +6,20 @@ import ./host_terms
 import ./lookups { Zone }
 import ./policy { Entry, HostTerm }
 import ./receiver { Budget, End, Outcome, continued, is_sender, lookup_limit, reading }
-
-// What one request may spend, in entries tried. Lists that repeat large includes could otherwise
-// take hours to survey.
-pub type Effort { left: Size }
-pub data TooMuchWork {}
-
-pub fn Effort.new(entries: Size = 500_000_000) -> Effort { Effort { left: entries } }
+import ./work { Effort, Timing }
 
 // Finding a list takes about as long as trying this many entries.
 const cost_of_lookup = 16
 
-fn Effort.visit(edit self, entries: [Entry]) { @spend(entries.size + cost_of_lookup) }
+fn cost_of_list(entries: [Entry]) -> Int { entries.size + cost_of_lookup }
 
 // And so does finding a host and searching its addresses.
 const cost_of_host = 48
 
-fn Effort.visit_hosts(edit self, zone: Zone, domain: Text, term: HostTerm) {
+fn cost_of_hosts(zone: Zone, domain: Text, term: HostTerm) -> Int {
   mail_hosts = if term.is_mx { zone.hosts.get(term.name else domain)?.mx.size else 0 } else { 0 }
-  @spend((1 + mail_hosts) * cost_of_host)
+  (1 + mail_hosts) * cost_of_host
 }
-
-pub fn Effort.spend(edit self, amount: Int) {
-  claim if amount >= 0 { fails == (amount > old @left) }
-
-  @left = Size.of(@left - amount) else fail TooMuchWork {}
-}
-
-// A survey of every address asks this before each probe, so that its caller can limit its time.
-fn ask(may_go_on: fn() -> Bool) {
-  if not may_go_on() { fail TooMuchWork {} }
-}
-
-// The answer for a survey that only its effort limits.
-pub fn always() -> Bool { true }
 
 // The outcome for the address that was probed, and for each one after it up to `last`.
 pub data Span { outcome: Outcome, last: Addr }
@@ -50,7 +30,7 @@ pub fn probe(
   entries: [Entry],
   address: Addr,
   budget: Budget,
-  edit effort: Effort,
+  edit effort: Effort<any Timing>,
 ) -> Span {
   decreases budget
   claim terminates
@@ -63,7 +43,7 @@ pub fn probe(
     }
   }
 
-  effort.visit(entries)
+  effort.spend(cost_of_list(entries))
   var used = 0, last = highest, at: Size = 0
   loop {
     decreases entries.size - at
@@ -119,7 +99,7 @@ pub fn probe(
           return Span { outcome: Outcome { end: :gave_up, lookups: used }, last }
         }
 
-        effort.visit_hosts(zone, domain, term)
+        effort.spend(cost_of_hosts(zone, domain, term))
         found = host_terms.answer(zone, domain, entry.qualifier, term, address)
         last = addresses.earlier(last, found.last)
         if found.end is not :unmatched {
@@ -177,8 +157,7 @@ pub fn peak(
   domain: Text,
   entries: [Entry],
   budget: Budget,
-  edit effort: Effort,
-  may_go_on: fn() -> Bool = always,
+  edit effort: Effort<any Timing>,
 ) -> Peak {
   claim if succeeds {
     is_sender(result.address)
@@ -193,7 +172,7 @@ pub fn peak(
     }
   }
 
-  ask(may_go_on)
+  effort.check_time()
   var span = probe(zone, domain, entries, lowest, budget, edit effort)
   var found = Peak { lookups: span.outcome.lookups, address: lowest }
   if found.lookups > budget { return found }
@@ -207,7 +186,7 @@ pub fn peak(
       }
     }
 
-    ask(may_go_on)
+    effort.check_time()
     address = next_sender(span.last)
     span = probe(zone, domain, entries, address, budget, edit effort)
     if span.outcome.lookups > found.lookups {
@@ -230,12 +209,11 @@ pub fn finds_missing(
   zone: Zone,
   domain: Text,
   entries: [Entry],
-  edit effort: Effort,
-  may_go_on: fn() -> Bool = always,
+  edit effort: Effort<any Timing>,
 ) -> Bool {
   claim if succeeds { result == ends_at_missing(zone, domain, entries) }
 
-  ask(may_go_on)
+  effort.check_time()
 
   // The terms alone usually show that there's none, and then no address has to be tried.
   if floor(zone, domain, entries, lookup_limit, edit effort) is not none { return false }
@@ -250,7 +228,7 @@ pub fn finds_missing(
     }
 
     if span.last == highest { return false }
-    ask(may_go_on)
+    effort.check_time()
     span = probe(zone, domain, entries, next_sender(span.last), lookup_limit, edit effort)
   }
 
@@ -285,7 +263,7 @@ fn ceiling(
   domain: Text,
   entries: [Entry],
   budget: Budget,
-  edit effort: Effort,
+  edit effort: Effort<any Timing>,
 ) -> Ceiling? {
   decreases budget
   claim terminates
@@ -296,7 +274,7 @@ fn ceiling(
     }
   }
 
-  effort.visit(entries)
+  effort.spend(cost_of_list(entries))
   var used = 0, lets_past = false
   for at, entry in entries {
     invariant every address: Addr {
@@ -338,7 +316,7 @@ fn ceiling(
       :host(term) => {
         used += 1
         if used > budget { return none }
-        effort.visit_hosts(zone, domain, term)
+        effort.spend(cost_of_hosts(zone, domain, term))
         if host_terms.sources(zone, domain, term) is :missing(_) {
           return Ceiling { lookups: used, lets_past }
         }
@@ -364,7 +342,7 @@ fn floor(
   domain: Text,
   entries: [Entry],
   budget: Budget,
-  edit effort: Effort,
+  edit effort: Effort<any Timing>,
 ) -> Floor? {
   decreases budget
   claim terminates
@@ -375,7 +353,7 @@ fn floor(
     }
   }
 
-  effort.visit(entries)
+  effort.spend(cost_of_list(entries))
   var used = 0, fewest = budget + 1
   for at, entry in entries {
     invariant used >= 0 and 0 <= fewest <= budget + 1
@@ -414,7 +392,7 @@ fn floor(
       :host(term) => {
         used += 1
         if used > budget { return Floor { lookups: fewest } }
-        effort.visit_hosts(zone, domain, term)
+        effort.spend(cost_of_hosts(zone, domain, term))
         if host_terms.sources(zone, domain, term) is :missing(_) { return none }
       }
     }

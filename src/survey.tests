@@ -3,7 +3,7 @@ import ./samples { ip, zone_of }
 
 fn peak_of(lists: [(Str, Str)]) -> Peak {
   zone = zone_of(lists)
-  var effort = Effort.new()
+  var effort = work.untimed()
   peak(zone, "a.test", zone.lists["a.test"], 1_000, edit effort)
 }
 
@@ -39,13 +39,13 @@ test "counting stops on a loop" {
 
 test "a survey stops when its effort is spent" {
   zone = zone_of([("a.test", "include:a.test")])
-  var effort = Effort.new(100)
-  expect peak(zone, "a.test", zone.lists["a.test"], 1_000, edit effort) fails TooMuchWork {}
+  var effort = work.untimed(100)
+  expect peak(zone, "a.test", zone.lists["a.test"], 1_000, edit effort) fails work.TooMuchWork {}
 }
 
 test "the count agrees with trying every sender on the model" (world: World) {
   zone = world.zone()
-  var effort = Effort.new()
+  var effort = work.untimed()
   expect peak(zone, "d0.test", zone.lists["d0.test"], 50, edit effort).lookups
     == world.most_lookups(0, 50)
 }
@@ -57,7 +57,7 @@ test "a missing list is found if a sender can skip enough lookups to reach it" {
     ("b.test", "{terms} {"include:c.test ".repeat(9)}"[..]),
     ("c.test", "-all"),
   ])
-  var effort = Effort.new()
+  var effort = work.untimed()
   expect finds_missing(zone, "a.test", zone.lists["a.test"], edit effort) == is_found
 }
 
@@ -68,6 +68,6 @@ test "a missing list that's past the limit for everyone is ruled out without try
     ("b.test", "{hosts} include:c.test ~all"[..]),
     ("c.test", "-all"),
   ])
-  var effort = Effort.new(2_000)
+  var effort = work.untimed(2_000)
   expect not finds_missing(zone, "a.test", zone.lists["a.test"], edit effort)
 }

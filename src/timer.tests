@@ -1,9 +1,22 @@
+data Sleep { duration: Duration }
+
+Sleep is Pause {
+  fn pause(edit self) -> Bool { tasks.sleep(@duration) is :woke }
+}
+
+data Canceled {}
+
+Canceled is Pause {
+  fn pause(edit self) -> Bool { false }
+}
+
 // Works in steps of 10 ms until it's told to stop. Returns how long it worked, and how long that
 // took.
 fn work_until_stopped(lists: Size, pause_for: Duration) -> (Duration, Duration) {
   began = Clock.monotonic()
-  var time = Timer.new(tasks.limit_waits(30s, Deadline.of_request), lists), worked = 0s
-  while time.may_go_on(() => tasks.sleep(pause_for) is :woke) {
+  deadline = tasks.limit_waits(30s, Deadline.of_request)
+  var time = Timer.new(deadline, lists, Sleep { duration: pause_for }), worked = 0s
+  while time.may_go_on() {
     _ = tasks.sleep(10ms)
     worked += 10ms
   }
@@ -22,8 +35,8 @@ test "a warning ends by the deadline, however many lists there are and however b
 }
 
 test "a warning ends if its request can't go on after a pause" {
-  var time = Timer.new(Deadline.of_request(), 0)
-  expect time.may_go_on(() => false)
+  var time = Timer.new(Deadline.of_request(), 0, Canceled {})
+  expect time.may_go_on()
   _ = tasks.sleep(50ms)
-  expect not time.may_go_on(() => false)
+  expect not time.may_go_on()
 }

@@ -4,7 +4,8 @@ import json { Json }
 import ./lookups { Zone }
 import ./policy { Entry }
 import ./receiver { Budget, is_sender, lookup_limit, reading }
-import ./survey { Effort }
+import ./survey
+import ./work { Effort, Timing }
 
 pub data Usage {
   lookups: Int?,  // The most that any address needs. None if counting had to stop, as on a loop.
@@ -32,13 +33,12 @@ pub fn measure(
   domain: Text,
   entries: [Entry],
   up_to: Budget,
-  edit effort: Effort,
-  may_go_on: fn() -> Bool = survey.always,
+  edit effort: Effort<any Timing>,
 ) -> Usage {
   require up_to >= lookup_limit
   claim if succeeds { result.is_exact(zone, domain, entries, up_to) }
 
-  found = survey.peak(zone, domain, entries, up_to, edit effort, may_go_on)
+  found = survey.peak(zone, domain, entries, up_to, edit effort)
   prove every address: Addr {
     (reading(zone, domain, entries, address, 10).end is :gave_up)
       == (reading(zone, domain, entries, address, up_to).lookups > 10)

@@ -3,7 +3,7 @@ import error
 import json
 import server/http
 import ./policy { Domain, Entry }
-import ./survey { Effort, TooMuchWork }
+import ./work { Effort, TooMuchWork }
 
 // Close to the most that one TXT record can hold.
 pub const max_record_bytes = 60_000
@@ -29,10 +29,10 @@ pub fn record_of(list: [Entry]) -> Text {
   record
 }
 
-// Runs `work` with one request's allowance of effort.
-pub fn with_effort<R>(work: fn(edit Effort) -> R fails TooMuchWork | error.Error) -> R {
-  var effort = Effort.new()
-  work(edit effort) catch TooMuchWork(_) {
+// Runs `job` with one request's effort.
+pub fn with_effort<R>(job: fn(edit Effort) -> R fails TooMuchWork | error.Error) -> R {
+  var effort = work.untimed()
+  job(edit effort) catch TooMuchWork(_) {
     fail error.new(422, "the lists are too large to follow", code: "too_large")
   }
 }

@@ -6,7 +6,8 @@ import ./addresses { Block, covers, highest, is_between, lowest, position }
 import ./lookups { Lookup, Zone }
 import ./policy { Domain, Entry, Qualifier }
 import ./receiver { Budget, End, counting_limit, reading }
-import ./survey { Effort }
+import ./survey
+import ./work { Effort }
 
 part proofs/write_out
 

@@ -1,7 +1,7 @@
 import ./samples { zone_of }
 
 fn written(term: Str, lists: [(Str, Str)]) -> Text {
-  var effort = Effort.new()
+  var effort = work.untimed()
   part = part_for(zone_of(lists), "a.test", policy.parse("v=spf1 {term}")[0], edit effort)
   part.written.map(entry => entry.term()).join(" ")
 }
