@@ -3,7 +3,6 @@
 import addr { Addr }
 import json { Json }
 import ./lookups { Lookup, Zone, agree_on, is_closed, leads_to }
-import ./policy
 import ./receiver { reading }
 import ./survey { ends_at_missing }
 import ./usage { Usage, is_over_limit }
@@ -11,9 +10,9 @@ import ./work { Effort, Timing }
 
 part proofs/impact
 
-// One edit can affect many thousands of domains, so each is counted less far than when it's asked
-// about alone. Whether it's over the limit is exact either way.
-const counting_limit = 30
+// One edit can affect many thousands of domains, so each is counted less far than
+// receiver.counting_limit. Whether it's over the limit is exact either way.
+const most_counted_in_warning = 30
 
 // `before` is none for a domain that had no list.
 pub data Warning { domain: Text, before: Usage?, after: Usage }
@@ -50,11 +49,11 @@ pub fn warnings(before: Zone, after: Zone, edit effort: Effort<any Timing>) -> L
     // The prover can find this, but only by its longer search.
     invariant every warning in found { warning.has_exact_counts(before, after) }
 
-    now = usage.measure(after, domain, list, counting_limit, edit effort)
+    now = usage.measure(after, domain, list, most_counted_in_warning, edit effort)
     if not now.is_over_limit { continue }
 
     earlier: Usage? = if before.lists.get(domain) is some(old_list) {
-      usage.measure(before, domain, old_list, counting_limit, edit effort)
+      usage.measure(before, domain, old_list, most_counted_in_warning, edit effort)
     } else {
       none
     }

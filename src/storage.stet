@@ -6,6 +6,7 @@ import ./access { HostLinkRow, HostRow, IncludeRow, PolicyRow, PublicPolicy }
 import ./host { Host }
 import ./lookups { Lookup, Zone }
 import ./policy { Domain, Entry }
+import ./wire
 
 // The most text that one request reads into memory, of lists and again of hosts.
 const max_loaded_bytes = 16 << 20
@@ -21,8 +22,7 @@ pub data Loaded {
 }
 
 pub fn load(edit tx: Tx, asked: [Lookup]) -> Loaded {
-  try_load(edit tx, asked)
-    else fail error.new(422, "the lists are too large to follow", code: "too_large")
+  try_load(edit tx, asked) else fail wire.too_large()
 }
 
 // Returns none if they're too large.

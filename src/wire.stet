@@ -32,9 +32,12 @@ pub fn record_of(list: [Entry]) -> Text {
 // Runs `job` with one request's effort.
 pub fn with_effort<R>(job: fn(edit Effort) -> R fails TooMuchWork | error.Error) -> R {
   var effort = work.untimed()
-  job(edit effort) catch TooMuchWork(_) {
-    fail error.new(422, "the lists are too large to follow", code: "too_large")
-  }
+  job(edit effort) catch TooMuchWork(_) { fail too_large() }
+}
+
+// For a request that would read too much, or take too much effort.
+pub fn too_large() -> error.Error {
+  error.new(422, "the lists are too large to follow", code: "too_large")
 }
 
 // Adds a field to the error's reply, and keeps its text out of the log.
