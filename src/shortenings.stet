@@ -11,15 +11,14 @@ import server/row_ids { Id }
 import server/slots
 import server/verbs { Verbs }
 import ./access { Shortenings }
-import ./lookups { Missing, Names, Zone }
-import ./policy { Domain, Entry }
+import ./lookups { Missing }
+import ./policy { Domain }
+import ./proposal { Proposal, proposal_for }
 import ./receiver { counting_limit, lookup_limit }
-import ./shorten { Allowance, Shortened }
-import ./storage { Loaded }
+import ./shorten { Allowance }
+import ./storage
 import ./usage { Usage }
 import ./wire
-import ./work { Effort, TooMuchWork }
-import ./write_out { Unwritable }
 
 pub fn add_routes(edit router: http.Router<Text>) {
   router.change_after("POST /domains/:domain/shortenings", propose, save)
@@ -27,18 +26,6 @@ pub fn add_routes(edit router: http.Router<Text>) {
   router.read("GET /shortenings", list)
   router.read("GET /shortenings/:id", show)
   router.change("DELETE /shortenings/:id", delete)
-}
-
-data Proposal {
-  domain: Text,
-  original: Text,
-  record: Text,
-  max_lookups: Allowance,
-  written_out: List<Text>,
-  copied: List<Text>,
-  copied_revisions: List<Int>,
-  copied_hosts: List<Text>,
-  copied_host_revisions: List<Int>,
 }
 
 data Shortening is Json, Row {
@@ -111,137 +98,6 @@ fn propose_again(
   })
 
   request.compute(() => proposal_for(loaded, earlier.domain, earlier.max_lookups))
-}
-
-fn proposal_for(loaded: Loaded, domain: Domain, max_lookups: Allowance) -> Proposal {
-  require loaded.zone.lists.has(domain) and policy.has_redirect_last(loaded.zone.lists[domain])
-
-  // These are about the text that's saved and published, and the names that are watched.
-  claim if succeeds {
-    short = policy.parse(result.record)
-    shorten.keeps_verdicts(loaded.zone, domain, short, loaded.zone.lists[domain])
-      and shorten.fits(loaded.zone, domain, short, max_lookups)
-      and shorten.depends_only_on(
-        Names { lists: result.copied, hosts: result.copied_hosts },
-        loaded.zone,
-        domain,
-        short,
-        loaded.zone.lists[domain],
-      )
-  }
-
-  claim if succeeds {
-    result.copied.has(domain)
-      and result.copied_revisions.size == result.copied.size
-      and every i, name in result.copied {
-        loaded.rows.get(name)?.revision == result.copied_revisions[i]
-      }
-  }
-
-  claim if succeeds {
-    result.copied_host_revisions.size == result.copied_hosts.size
-      and every i, name in result.copied_hosts {
-        loaded.host_revisions.get(name) == result.copied_host_revisions[i]
-      }
-  }
-
-  // Publishing gives the domain this original, and a refresh uses the other two.
-  claim if succeeds {
-    result.domain == domain
-      and policy.parse(result.original) == loaded.zone.lists[domain]
-      and result.max_lookups == max_lookups
-  }
-
-  original = loaded.zone.lists[domain]
-  found = wire.with_effort(effort => {
-    shorten_to_publish(
-      loaded.zone,
-      domain,
-      original,
-      max_lookups,
-      edit effort,
-    ) catch Unwritable(why) {
-      fail refusal(why)
-    }
-  })
-
-  var copied = found.copied.lists
-  copied.push_unique(domain)
-  copied.sort()
-  Proposal {
-    domain,
-    original: policy.format(original),
-    record: wire.record_of(found.entries),
-    max_lookups,
-    written_out: found.written_out.map(entry => entry.term()),
-    copied_revisions: copied.map(name => loaded.rows[name].revision),
-    copied,
-    copied_host_revisions: found.copied.hosts.map(name => loaded.host_revisions[name]),
-    copied_hosts: found.copied.hosts,
-  }
-}
-
-fn shorten_to_publish(
-  zone: Zone,
-  domain: Text,
-  original: [Entry],
-  allowance: Allowance,
-  edit effort: Effort,
-) -> Shortened {
-  claim if succeeds {
-    shorten.keeps_verdicts(zone, domain, result.entries, original)
-      and shorten.fits(zone, domain, result.entries, allowance)
-      and shorten.depends_only_on(result.copied, zone, domain, result.entries, original)
-  }
-
-  claim if succeeds and policy.is_in_order(original) { policy.is_in_order(result.entries) }
-
-  usual = shorten.shorten(zone, domain, original, allowance, edit effort)
-  if usual.unmerged_bytes <= wire.max_record_bytes { return usual }
-
-  // If it only fits once it's merged, it mustn't take the place of a shorter record that would have
-  // been given without merging.
-  bytes = policy.format(usual.entries).size
-  is_within_limit = bytes <= wire.max_record_bytes
-  other = shorten.shorten(
-    zone,
-    domain,
-    original,
-    allowance,
-    edit effort,
-    :shortest_text,
-  ) catch TooMuchWork(e) {
-    if is_within_limit { return usual }
-    fail e
-  }
-
-  if is_within_limit and bytes <= other.unmerged_bytes { return usual }
-  if allowance == 0 or policy.format(other.entries).size <= wire.max_record_bytes { return other }
-
-  // A term that's kept can leave gaps that stop the others' blocks from merging. This has the
-  // effort that a request for no lookups would, so it works whenever that does.
-  var fresh_effort = work.untimed()
-  shorten.shorten(zone, domain, original, 0, edit fresh_effort)
-}
-
-fn refusal(why: Unwritable) -> error.Error {
-  match why {
-    :missing(:a(name) | :mx(name)) =>
-      wire.naming(error.conflict("a host isn't loaded", code: "missing_host"), "host", name)
-    :missing(:list(domain)) => wire.naming(
-      error.conflict("an included list isn't loaded", code: "missing_list"),
-      "domain",
-      domain,
-    )
-    :endless(domain) => wire.naming(
-      error.conflict(
-        "an include or a redirect loops, or needs over {counting_limit} lookups",
-        code: "endless_include",
-      ),
-      "domain",
-      domain,
-    )
-  }
 }
 
 fn save(caller: SignedIn<Text>, edit tx: Tx, new: Proposal) -> Created<Shortening> {

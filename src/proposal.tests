@@ -68,8 +68,8 @@ fn every_other(first: Int, count: Int) -> Text {
   List.filled_by(count, i => "ip4:10.0.{i / 128}.{i % 128 * 2 + first}").join(" ")
 }
 
-// The usual choice writes out odd.test, and is then too long until it's merged with the shop's own
-// addresses. The other choice keeps odd.test.
+// The first choice writes out odd.test, and is then too long until it's merged with the shop's own
+// addresses. The second keeps odd.test.
 fn shorten_interleaved(
   even_count: Int,
   odd_count: Int,
@@ -83,11 +83,11 @@ fn shorten_interleaved(
       "{every_other(0, even_count)} include:odd.test include:leaf.test include:leaf.test",
     ),
   ])
-  shorten_to_publish(zone, "shop.test", zone.lists["shop.test"], 2, edit effort)
+  best_record(zone, "shop.test", zone.lists["shop.test"], 2, edit effort)
 }
 
 test "the usual terms are written out if their record fits once it's merged" {
-  // The smaller effort isn't enough to try the other choice.
+  // The smaller effort isn't enough to try the second choice.
   found = shorten_interleaved(2048, 2048, work.untimed(each(500_000_000, 15_000_000)))
   expect found.unmerged_bytes > 60_000
   expect policy.format(found.entries)
