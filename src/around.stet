@@ -25,12 +25,12 @@ fn fetch(edit tx: Tx, nearest: [Text], newly_asked: List<Lookup>, deadline: Dead
   if not deadline.has_passed() {
     affected = storage.dependents(edit tx, nearest).map(domain => Lookup.list(domain))
     if affected.size < storage.too_many_lists
-        and storage.try_load(edit tx, affected + newly_asked) is some(loaded) {
-      return Around { zone: loaded.zone, is_whole: true, deadline }
+        and storage.try_fetch(edit tx, affected + newly_asked) is some(fetched) {
+      return Around { zone: fetched.zone, is_whole: true, deadline }
     }
   }
 
-  Around { zone: storage.load(edit tx, newly_asked).zone, is_whole: false, deadline }
+  Around { zone: storage.fetch(edit tx, newly_asked).zone, is_whole: false, deadline }
 }
 
 // The effort for this change's warnings.

@@ -39,7 +39,7 @@ pub fn begin(take change: Change) -> Begun { Begun { change, deadline: Deadline.
 pub fn make(staff: Staff<Text>, edit tx: Tx, begun: Begun) -> Reply {
   claim before storage.host_users(_, _) { storage.take_turn returned _ }
   claim before storage.dependents(_, _) { storage.take_turn returned _ }
-  claim before storage.try_load(_, _) { storage.take_turn returned _ }
+  claim before storage.try_fetch(_, _) { storage.take_turn returned _ }
 
   turn = storage.take_turn(staff, edit tx)
   before = fetch(edit tx, begun)
@@ -130,8 +130,8 @@ spec fn Change.turns(self, before: Zone, after: Zone) -> Bool {
 fn save(turn: Turn, edit tx: Tx, change: Change) -> Text? {
   match change {
     :load_list(domain, entries, publish) =>
-      return storage.save(turn, edit tx, domain, entries, publish)
-    :delete_list(domain) => storage.delete(turn, edit tx, domain)
+      return storage.save_list(turn, edit tx, domain, entries, publish)
+    :delete_list(domain) => storage.delete_list(turn, edit tx, domain)
     :load_host(name, new) => storage.save_host(turn, edit tx, name, new)
     :delete_host(name) => storage.delete_host(turn, edit tx, name)
   }

@@ -34,7 +34,7 @@ Summary is Json { writes_null = true }
 fn show(_: SignedIn<Text>, request: http.Request, domain: Str) -> Summary {
   name = wire.domain(domain)
   (saved, zone) =
-    db.snapshot(tx => (storage.find(edit tx, name), storage.load_one(edit tx, name).zone))
+    db.snapshot(tx => (storage.find(edit tx, name), storage.fetch_list(edit tx, name).zone))
   entries = zone.lists[name]
   request.compute(() => Summary {
     list: Flat(saved.list),
@@ -51,7 +51,7 @@ data Checked is Json { verdict: Verdict, lookups: Int, reason: Text, steps: List
 
 fn check(_: SignedIn<Text>, edit tx: Tx, domain: Str, sender: Sender) -> Checked {
   name = wire.domain(domain)
-  zone = storage.load_one(edit tx, name).zone
+  zone = storage.fetch_list(edit tx, name).zone
 
   // A receiver treats ::ffff:192.0.2.1 as 192.0.2.1 (RFC 7208, section 5).
   address = sender.ip.unmapped()

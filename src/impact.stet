@@ -116,7 +116,7 @@ pub proof fn fetched_lists_are_enough(
   require every lookup in edited { affected.has(lookup) }
   require is_closed(all, lookup => not affected.has(lookup))
 
-  // storage.load follows those lists, and whatever the edit newly leads to.
+  // storage.fetch follows those lists, and whatever the edit newly leads to.
   require every name: Text {
     if affected.has(:list(name)) { reached.has(:list(name)) }
   }

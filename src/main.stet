@@ -6,7 +6,7 @@ import keys
 import settings
 import system
 import server/config
-import server/db { Db, Tx }
+import server/db { Db }
 import server/http
 import ./access { Role }
 import ./accounts
@@ -22,7 +22,7 @@ const cpu_limit = 30s
 fn add_routes(edit router: http.Router<Text>) {
   accounts.add_routes(edit router)
 
-  // Room to read and count the most lists that storage.load and work.Effort allow.
+  // Room to read and count the most lists that storage.fetch and work.Effort allow.
   router.with(http.Options { cpu: cpu_limit, memory: 2 << 30 }, group => {
     domains.add_routes(edit group)
     hosts.add_routes(edit group)

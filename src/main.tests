@@ -1682,9 +1682,9 @@ fn start_run(has_host_terms: Bool) -> Run {
 // These are what impact.fetched_lists_are_enough requires of the queries.
 fn expect_right_lists_fetched(run: Run, domain: Str) {
   with db.Pool = db.new_pool(), db.Db = test_db.of_scene() {
-    expect db.snapshot(tx => storage.load(edit tx, [:list(domain)])).zone.lists.keys().sorted()
+    expect db.snapshot(tx => storage.fetch(edit tx, [:list(domain)])).zone.lists.keys().sorted()
       == run.reached_from([domain]).filter(other => run.is_loaded(other))
-    expect db.snapshot(tx => storage.load(edit tx, [:list(domain)])).zone.hosts.keys().sorted()
+    expect db.snapshot(tx => storage.fetch(edit tx, [:list(domain)])).zone.hosts.keys().sorted()
       == run.hosts_of(domain).filter(name => run.has_host(name))
     expect db
         .snapshot(tx => storage.dependents(edit tx, storage.host_users(edit tx, domain)))

@@ -4,7 +4,7 @@ import ./lookups { Names, Zone }
 import ./policy { Domain, Entry }
 import ./receiver { counting_limit }
 import ./shorten { Allowance, Shortened }
-import ./storage { Loaded }
+import ./storage { Fetched }
 import ./wire
 import ./work { Effort, TooMuchWork }
 import ./write_out { Unwritable }
@@ -21,20 +21,20 @@ pub data Proposal {
   copied_host_revisions: List<Int>,
 }
 
-pub fn proposal_for(loaded: Loaded, domain: Domain, max_lookups: Allowance) -> Proposal {
-  require loaded.zone.lists.has(domain) and policy.has_redirect_last(loaded.zone.lists[domain])
+pub fn proposal_for(fetched: Fetched, domain: Domain, max_lookups: Allowance) -> Proposal {
+  require fetched.zone.lists.has(domain) and policy.has_redirect_last(fetched.zone.lists[domain])
 
   // These are about the text that's saved and published, and the names that are watched.
   claim if succeeds {
     short = policy.parse(result.record)
-    shorten.keeps_verdicts(loaded.zone, domain, short, loaded.zone.lists[domain])
-      and shorten.fits(loaded.zone, domain, short, max_lookups)
+    shorten.keeps_verdicts(fetched.zone, domain, short, fetched.zone.lists[domain])
+      and shorten.fits(fetched.zone, domain, short, max_lookups)
       and shorten.depends_only_on(
         Names { lists: result.copied, hosts: result.copied_hosts },
-        loaded.zone,
+        fetched.zone,
         domain,
         short,
-        loaded.zone.lists[domain],
+        fetched.zone.lists[domain],
       )
   }
 
@@ -42,27 +42,27 @@ pub fn proposal_for(loaded: Loaded, domain: Domain, max_lookups: Allowance) -> P
     result.copied.has(domain)
       and result.copied_revisions.size == result.copied.size
       and every i, name in result.copied {
-        loaded.rows.get(name)?.revision == result.copied_revisions[i]
+        fetched.rows.get(name)?.revision == result.copied_revisions[i]
       }
   }
 
   claim if succeeds {
     result.copied_host_revisions.size == result.copied_hosts.size
       and every i, name in result.copied_hosts {
-        loaded.host_revisions.get(name) == result.copied_host_revisions[i]
+        fetched.host_revisions.get(name) == result.copied_host_revisions[i]
       }
   }
 
   // Publishing gives the domain this original, and a refresh uses the other two.
   claim if succeeds {
     result.domain == domain
-      and policy.parse(result.original) == loaded.zone.lists[domain]
+      and policy.parse(result.original) == fetched.zone.lists[domain]
       and result.max_lookups == max_lookups
   }
 
-  original = loaded.zone.lists[domain]
+  original = fetched.zone.lists[domain]
   found = wire.with_effort(effort => {
-    best_record(loaded.zone, domain, original, max_lookups, edit effort) catch Unwritable(why) {
+    best_record(fetched.zone, domain, original, max_lookups, edit effort) catch Unwritable(why) {
       fail refusal(why)
     }
   })
@@ -76,9 +76,9 @@ pub fn proposal_for(loaded: Loaded, domain: Domain, max_lookups: Allowance) -> P
     record: wire.record_of(found.entries),
     max_lookups,
     written_out: found.written_out.map(entry => entry.term()),
-    copied_revisions: copied.map(name => loaded.rows[name].revision),
+    copied_revisions: copied.map(name => fetched.rows[name].revision),
     copied,
-    copied_host_revisions: found.copied.hosts.map(name => loaded.host_revisions[name]),
+    copied_host_revisions: found.copied.hosts.map(name => fetched.host_revisions[name]),
     copied_hosts: found.copied.hosts,
   }
 }

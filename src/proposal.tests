@@ -9,7 +9,7 @@ type Few = Int where 1 <= it <= 3
 type Groups = Int where 0 <= it <= 8
 data Supplier { lookups: Few, repeats: Few, hole_groups: Groups }
 
-fn shop_with(suppliers: [Supplier]) -> Loaded {
+fn shop_with(suppliers: [Supplier]) -> Fetched {
   var zone = zone_of([("leaf.test", "-all")]), shop = "v=spf1"
   for i, supplier in suppliers {
     holes =
@@ -20,27 +20,27 @@ fn shop_with(suppliers: [Supplier]) -> Loaded {
   }
 
   zone.lists["shop.test"] = policy.parse(shop)
-  as_loaded(zone)
+  as_fetched(zone)
 }
 
-fn as_loaded(take zone: Zone) -> Loaded {
+fn as_fetched(take zone: Zone) -> Fetched {
   var rows = Map<Text, PolicyRow>()
   for domain, list in zone.lists {
     rows[domain] = PolicyRow { domain, record: policy.format(list), revision: 1 }
   }
 
-  Loaded { zone, rows }
+  Fetched { zone, rows }
 }
 
 test "a list is only too long to shorten if every choice of includes is" (
   suppliers: [Supplier; 4],
   allowance: Allowance,
 ) {
-  loaded = shop_with(suppliers)
+  fetched = shop_with(suppliers)
   var effort = work.untimed()
   includes = List.filled_by(4, i => Entry { qualifier: :pass, target: :include("s{i}.test") })
   written =
-    includes.map(entry => write_out.part_for(loaded.zone, "shop.test", entry, edit effort).written)
+    includes.map(entry => write_out.part_for(fetched.zone, "shop.test", entry, edit effort).written)
 
   var is_possible = false
   for kept in 0..16 {
@@ -58,9 +58,9 @@ test "a list is only too long to shorten if every choice of includes is" (
   }
 
   if is_possible {
-    expect proposal_for(loaded, "shop.test", allowance).record.size <= 60_000
+    expect proposal_for(fetched, "shop.test", allowance).record.size <= 60_000
   } else {
-    expect proposal_for(loaded, "shop.test", allowance) fails error.Error { status: 422, .. }
+    expect proposal_for(fetched, "shop.test", allowance) fails error.Error { status: 422, .. }
   }
 }
 
@@ -103,7 +103,7 @@ test "merging doesn't let a longer record take the place of a shorter one" {
 // and fit if all four are written out, and any that's kept leaves gaps in the others.
 type Hundreds = Int where 7 <= it <= 8
 
-fn shop_sharing(suppliers: [(Few, Hundreds); 4]) -> Loaded {
+fn shop_sharing(suppliers: [(Few, Hundreds); 4]) -> Fetched {
   var zone = zone_of([("leaf.test", "-all")]), shop = "v=spf1"
   for place, (lookups, hundreds) in suppliers {
     leaves = "include:leaf.test ".repeat(lookups - 1)
@@ -116,7 +116,7 @@ fn shop_sharing(suppliers: [(Few, Hundreds); 4]) -> Loaded {
   }
 
   zone.lists["shop.test"] = policy.parse(shop)
-  as_loaded(zone)
+  as_fetched(zone)
 }
 
 test "a list that fits with no lookups isn't refused when it's allowed more" (

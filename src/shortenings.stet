@@ -82,8 +82,8 @@ fn propose(
   wanted: Wanted,
 ) -> Proposal {
   name = wire.domain(domain)
-  loaded = db.snapshot(tx => storage.load_original(edit tx, name))
-  request.compute(() => proposal_for(loaded, name, wanted.max_lookups))
+  fetched = db.snapshot(tx => storage.fetch_original(edit tx, name))
+  request.compute(() => proposal_for(fetched, name, wanted.max_lookups))
 }
 
 fn propose_again(
@@ -92,12 +92,12 @@ fn propose_again(
   request: http.Request,
   id: Int,
 ) -> Proposal {
-  (earlier, loaded) = db.snapshot(tx => {
+  (earlier, fetched) = db.snapshot(tx => {
     found = find(user, edit tx, id)
-    (found, storage.load_original(edit tx, found.domain))
+    (found, storage.fetch_original(edit tx, found.domain))
   })
 
-  request.compute(() => proposal_for(loaded, earlier.domain, earlier.max_lookups))
+  request.compute(() => proposal_for(fetched, earlier.domain, earlier.max_lookups))
 }
 
 fn save(caller: SignedIn<Text>, edit tx: Tx, new: Proposal) -> Created<Shortening> {
@@ -141,7 +141,7 @@ data Summary is Json { shortening: Flat<Shortening>, usage: Usage, missing: Flat
 fn show(user: MaybeStaff<Text>, request: http.Request, id: Int) -> Summary {
   (shortening, zone) = db.snapshot(tx => {
     found = find(user, edit tx, id)
-    (found, storage.load_with(edit tx, found.domain, storage.parse_saved(found.record)).zone)
+    (found, storage.fetch_as_if(edit tx, found.domain, storage.parse_saved(found.record)).zone)
   })
 
   entries = zone.lists[shortening.domain]

@@ -1,4 +1,5 @@
-// Keeps the copies of domains' lists, and of hosts.
+// Keeps the copies of domains' lists, and of hosts. Staff "load" one by having it saved here, and a
+// request "fetches" those that it needs into memory.
 import error
 import server/db { Tx }
 import server/http { Staff }
@@ -9,24 +10,27 @@ import ./policy { Domain, Entry }
 import ./wire
 
 // The most text that one request reads into memory, of lists and again of hosts.
-const max_loaded_bytes = 16 << 20
+const max_fetched_bytes = 16 << 20
 
 // Even the shortest lists don't fit in that if there are this many, so a search for them can stop.
 pub const too_many_lists = 250_000
 
+// ## Fetching
+
 // Some lists and hosts, and all the loaded ones that they lead to at any depth.
-pub data Loaded {
+pub data Fetched {
   zone: Zone = Zone {},
   rows: Map<Text, PolicyRow> = Map(),
   host_revisions: Map<Text, Int> = Map(),
 }
 
-pub fn load(edit tx: Tx, asked: [Lookup]) -> Loaded {
-  try_load(edit tx, asked) else fail wire.too_large()
+// Fails with 422 if they're too large.
+pub fn fetch(edit tx: Tx, asked: [Lookup]) -> Fetched {
+  try_fetch(edit tx, asked) else fail wire.too_large()
 }
 
 // Returns none if they're too large.
-pub fn try_load(edit tx: Tx, asked: [Lookup]) -> Loaded? {
+pub fn try_fetch(edit tx: Tx, asked: [Lookup]) -> Fetched? {
   domains = asked.filter_map(lookup => if lookup is :list(domain) { domain } else { none })
   (rows, has_more) = tx.all_up_to_bytes<PolicyRow>(
     """
@@ -36,27 +40,27 @@ pub fn try_load(edit tx: Tx, asked: [Lookup]) -> Loaded? {
         select link.included from reached join {access.includes()} link on link.domain = reached.domain)
       select * from {access.policies_as_loaded()} where domain in (select domain from reached)
       """,
-    max_loaded_bytes,
+    max_fetched_bytes,
   )
   if has_more { return none }
 
-  var loaded = Loaded {}, wanted = Set.of(asked)
+  var fetched = Fetched {}, wanted = Set.of(asked)
   for row in take rows {
     entries = parse_saved(row.record)
     for lookup in lookups.made_by(row.domain, entries) {
       if lookup is not :list(_) { wanted.add(lookup) }
     }
 
-    loaded.zone.lists[row.domain] = entries
-    loaded.rows[row.domain] = row
+    fetched.zone.lists[row.domain] = entries
+    fetched.rows[row.domain] = row
   }
 
   for row in take try find_hosts(edit tx, wanted) {
-    loaded.host_revisions[row.name] = row.revision
-    loaded.zone.hosts[row.name] = Host.new(take row.addresses, take row.mx)
+    fetched.host_revisions[row.name] = row.revision
+    fetched.zone.hosts[row.name] = Host.new(take row.addresses, take row.mx)
   }
 
-  loaded
+  fetched
 }
 
 // The hosts that are asked for, with the mail hosts for each `mx`. Returns none if they're too
@@ -80,23 +84,23 @@ fn find_hosts(edit tx: Tx, asked: Set<Lookup>) -> List<HostRow>? {
         select unnest(array_append(mx, name)) from {access.hosts()}
         where name in (select unnest({with_mx}::text[])))
       """,
-    max_loaded_bytes,
+    max_fetched_bytes,
   )
   if has_more { none } else { rows }
 }
 
 // Fails with 404 if the domain has no list.
-pub fn load_one(edit tx: Tx, domain: Domain) -> Loaded {
-  loaded = load(edit tx, [:list(domain)])
-  if not loaded.zone.lists.has(domain) { fail not_loaded() }
-  loaded
+pub fn fetch_list(edit tx: Tx, domain: Domain) -> Fetched {
+  fetched = fetch(edit tx, [:list(domain)])
+  if not fetched.zone.lists.has(domain) { fail not_loaded() }
+  fetched
 }
 
-// Like load_one, with the domain's original in place of its list if it has one. A published list
+// Like fetch_list, with the domain's original in place of its list if it has one. A published list
 // has lost its suppliers' names, so this is what every shortening starts from.
-pub fn load_original(edit tx: Tx, domain: Domain) -> Loaded {
+pub fn fetch_original(edit tx: Tx, domain: Domain) -> Fetched {
   saved = find(edit tx, domain)
-  load_with(edit tx, domain, parse_saved(saved.original else saved.list.record))
+  fetch_as_if(edit tx, domain, parse_saved(saved.original else saved.list.record))
 }
 
 // Fails with 404 if the domain has no list.
@@ -108,10 +112,10 @@ pub fn find(edit tx: Tx, domain: Domain) -> PublicPolicy {
 fn not_loaded() -> error.Error { error.not_found("no list is loaded for that domain") }
 
 // As if the domain's list were `entries`. Its row, if it has one, is still the saved one.
-pub fn load_with(edit tx: Tx, domain: Domain, take entries: List<Entry>) -> Loaded {
-  var loaded = load(edit tx, lookups.made_by(domain, entries).keys() + [:list(domain)])
-  loaded.zone.lists[domain] = entries
-  loaded
+pub fn fetch_as_if(edit tx: Tx, domain: Domain, take entries: List<Entry>) -> Fetched {
+  var fetched = fetch(edit tx, lookups.made_by(domain, entries).keys() + [:list(domain)])
+  fetched.zone.lists[domain] = entries
+  fetched
 }
 
 pub fn parse_saved(record: Str) -> List<Entry> {
@@ -140,6 +144,8 @@ pub fn dependents(edit tx: Tx, domains: [Text]) -> List<Text> {
     select domain from affected limit {too_many_lists}
     """)
 }
+
+// ## Saving
 
 // The right to change lists and hosts, which one transaction has at a time across all copies of the
 // server. What it reads after taking this stays true until it commits.
@@ -177,7 +183,13 @@ pub fn original_after(
 // Returns the domain's original. A list keeps its revision if neither that nor its record changes.
 // Without `publish`, it has no previous revision, so no shortened list can take it for its own
 // publication.
-pub fn save(turn: Turn, edit tx: Tx, domain: Domain, entries: [Entry], publish: Bool) -> Text? {
+pub fn save_list(
+  turn: Turn,
+  edit tx: Tx,
+  domain: Domain,
+  entries: [Entry],
+  publish: Bool,
+) -> Text? {
   record = policy.format(entries)
   original = original_after(turn.staff, edit tx, domain, record, publish)
   tx.execute("""
@@ -212,7 +224,7 @@ fn save_links(turn: Turn, edit tx: Tx, domain: Domain, entries: [Entry]) {
 }
 
 // Fails the transaction with 404 if the domain has no list.
-pub fn delete(turn: Turn, edit tx: Tx, domain: Domain) {
+pub fn delete_list(turn: Turn, edit tx: Tx, domain: Domain) {
   tx.must_change("delete from {access.policies_for_staff(turn.staff)} where domain = {domain}")
 }
 
