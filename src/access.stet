@@ -59,7 +59,7 @@ pub data PolicyRow is Row {
   domain: Text,
   record: Text,
   revision: Int,
-  previous_revision: Int? = none,
+  previous_revision: Int? = none,  // src/storage.stet says what its values mean.
 }
 
 pub PolicyRow is Json { skip previous_revision }

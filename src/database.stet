@@ -92,8 +92,7 @@ pub Migrations is db.Schema {
             order by 1)
         """,
     ),
-    // The revision that this one replaced, or 0 if there was no list or `publish` was false. It's
-    // null for a list that hasn't changed since before this step.
+    // src/storage.stet says what a revision, 0 and null each mean here.
     db.step(
       "add_previous_revision",
       """

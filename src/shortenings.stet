@@ -60,7 +60,7 @@ fn with_staleness(rows: sql.Rows<Shortenings>) -> sql.Rows<Shortening> {
             and (policy.revision = source.revision
               or (policy.domain = shortening.domain
                 and policy.record = shortening.record
-                and coalesce(policy.previous_revision, source.revision) = source.revision)))
+                and {storage.was_published_over("source.revision")})))
         order by source.domain) as changed,
       array(
         select seen.name

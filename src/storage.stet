@@ -1,9 +1,10 @@
 // Keeps the copies of domains' lists, and of hosts. Staff "load" one by having it saved here, and a
 // request "fetches" those that it needs into memory.
 import error
+import sql
 import server/db { Tx }
 import server/http { Staff }
-import ./access { HostLinkRow, HostRow, IncludeRow, PolicyRow, PublicPolicy }
+import ./access { HostLinkRow, HostRow, IncludeRow, Policies, PolicyRow, PublicPolicy }
 import ./host { Host }
 import ./lookups { Lookup, Zone }
 import ./policy { Domain, Entry }
@@ -180,9 +181,23 @@ pub fn original_after(
     """)
 }
 
+// A list's `previous_revision` tells a shortened list's own publication from any other change to
+// its domain. Only `save_list` writes it, and only `was_published_over` tests it. It's one of:
+// - The revision that the list replaced, if it was loaded with `publish`.
+// - `no_revision`, if it was loaded without `publish`, or if it replaced no list and so has the
+//   column's default. No shortened list copied that, so none takes the load for its publication.
+// - Null, if the list hasn't changed since before the column was added. What it replaced isn't
+//   known, so that may have been any revision.
+const no_revision = 0
+
+pub type Revision {}
+
+// Whether the list in `policy` directly replaced this revision, with `publish`.
+pub fn was_published_over(revision: sql.Fragment<Revision>) -> sql.Fragment<Policies> {
+  "(policy.previous_revision is null or policy.previous_revision = {revision})"
+}
+
 // Returns the domain's original. A list keeps its revision if neither that nor its record changes.
-// Without `publish`, it has no previous revision, so no shortened list can take it for its own
-// publication.
 pub fn save_list(
   turn: Turn,
   edit tx: Tx,
@@ -197,7 +212,7 @@ pub fn save_list(
     values ({domain}, {record}, {original})
     on conflict (domain) do update
     set record = excluded.record, original = excluded.original, revision = excluded.revision,
-      previous_revision = case when {publish} then policy.revision else 0 end
+      previous_revision = case when {publish} then policy.revision else {no_revision} end
     where (policy.record, policy.original) is distinct from (excluded.record, excluded.original)
     """)
   save_links(turn, edit tx, domain, entries)
