@@ -1,3 +1,5 @@
+import ./sent
+
 fn block_of(entry: Entry) -> Block {
   :block(block) = entry.target else panic("not a block")
   block
@@ -5,12 +7,12 @@ fn block_of(entry: Entry) -> Block {
 
 // The first address that keeps `term` from following the `earlier` terms.
 fn obstacle_to(term: Str, earlier: Str, later: Str, hint: Size? = none) -> Text {
-  entries = policy.parse("v=spf1 {earlier} {later}")
+  entries = sent.read_record("v=spf1 {earlier} {later}")
   at = earlier.words().count()
   var cells = Cells.of(entries)
   for entry in entries[..at] { cells.settle(block_of(entry)) }
 
-  moved = policy.parse("v=spf1 {term}")[0]
+  moved = sent.read_record("v=spf1 {term}")[0]
   stop = entries.find_where(entry => entry.target is not :block(_)) else entries.size
   cell = cells.obstacle(entries, moved.qualifier, block_of(moved), Place { at, stop }, hint)
     else return "none"

@@ -10,6 +10,7 @@ import ./access { HostRow }
 import ./changes { Begun, Change, Reply }
 import ./host { Host, max_addresses, max_mail_hosts }
 import ./policy { Domain }
+import ./sent
 import ./wire
 
 pub fn add_routes(edit router: http.Router<Text>) {
@@ -38,12 +39,12 @@ fn Edit.host(self) -> Host {
   Host.new(@addresses.map(address => address), @mx.map(read_mail_host))
 }
 
-fn read_mail_host(sent: Text) -> Domain {
-  if policy.read_domain(sent) is some(name) and policy.has_valid_last_label(name) { return name }
+fn read_mail_host(text: Text) -> Domain {
+  if policy.read_domain(text) is some(name) and sent.has_valid_last_label(name) { return name }
   fail wire.naming(
     error.bad_request("a mail host has a malformed name", code: "bad_host"),
     "mx",
-    sent,
+    text,
   )
 }
 

@@ -1,7 +1,8 @@
 import random
+import ./sent
 
 fn merged_terms(terms: Str) -> Text {
-  policy.format(merged(policy.parse("v=spf1 {terms}"))).trim_prefix("v=spf1 ")
+  policy.format(merged(sent.read_record("v=spf1 {terms}"))).trim_prefix("v=spf1 ")
 }
 
 test "halves and inner blocks are merged, where the first of them stood" {
@@ -76,7 +77,7 @@ fn Term.text(self) -> Text {
 }
 
 fn entries_of(terms: [Term]) -> List<Entry> {
-  policy.parse("v=spf1 {terms.map(term => term.text()).join(" ")}")
+  sent.read_record("v=spf1 {terms.map(term => term.text()).join(" ")}")
 }
 
 fn term_of(entry: Entry) -> Term {

@@ -5,6 +5,7 @@ import ./host
 import ./lookups { Zone }
 import ./policy
 import ./samples
+import ./sent
 
 pub table Sign | text: Str | verdict: Str {
   bare         | ""        | "pass"
@@ -118,7 +119,7 @@ fn Term.text(self, owner: Int) -> Text {
 pub fn World.zone(self) -> Zone {
   var zone = Zone {}
   for name in 0..4 {
-    zone.lists[domain(name)] = policy.parse("v=spf1 {text_of(@lists[name], name)}")
+    zone.lists[domain(name)] = sent.read_record("v=spf1 {text_of(@lists[name], name)}")
     zone.hosts[domain(name)] = @hosts[name].host()
   }
 

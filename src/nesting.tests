@@ -1,6 +1,8 @@
+import ./sent
+
 // What the first term could be merged into.
 fn around_first(terms: Str) -> Text {
-  nodes = nodes_of(policy.parse("v=spf1 {terms}"))
+  nodes = nodes_of(sent.read_record("v=spf1 {terms}"))
   ancestors(nodes, 0).map(at => nodes[at].entry.term()).join(" ")
 }
 

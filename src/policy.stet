@@ -1,4 +1,5 @@
-// A domain's ordered list of senders, and its text as an SPF record.
+// A domain's ordered list of senders, and its text as an SPF record. `parse_saved` reads what
+// `format` wrote. What staff send is read by src/sent.stet.
 import addr { Addr, Net }
 import ./addresses { Block, Ip4Length, Ip6Length, Lengths }
 
@@ -17,16 +18,6 @@ fn is_domain(name: Str) -> Bool {
 }
 
 pub fn read_domain(name: Str) -> Domain? { Domain.of(name.trim_suffix(".").lower_ascii()) }
-
-// Receivers reject any other name in a record (RFC 7208, section 7.1). A Domain needn't pass this,
-// since a name in a path needn't, and nor need one that's already saved.
-pub fn has_valid_last_label(name: Domain) -> Bool {
-  label = name.cut_last('.').1 else panic("a domain has a dot")
-  not label.has('_')
-    and not label.starts_with("-")
-    and not label.ends_with("-")
-    and not label.bytes.all(byte => byte.is_digit())
-}
 
 // What an entry says of the addresses that it matches.
 pub table Qualifier | sign: Str {
@@ -69,74 +60,9 @@ pub data BadRecord { flaw: Flaw, term: Text }
 
 const version: Str = "v=spf1"
 
-const padding = ascii_set(" \t\r\n")
-
-// Reads a record as staff send it. DNS tools print each of a domain's records on a line of its own,
-// so a line break inside one isn't a space.
-pub fn read_record(sent: Str) -> List<Entry> {
-  record = sent.trim_chars(padding)
-  for term in record.split(' ') {
-    if term.bytes.any(byte => byte is not '!'..='~') {
-      fail BadRecord { flaw: :bad_character, term }
-    }
-  }
-
-  joined = unquote(record)
-  entries = parse(joined)
-  check_syntax(joined)
-  entries
-}
-
-// A receiver rejects a whole record for these, even after its `all`. `parse` lets them through, so
-// that it can read every saved record.
-fn check_syntax(record: Str) {
-  var has_exp = false
-  for term in record.words() {
-    if term.lower_ascii().starts_with("exp=") {
-      if has_exp { fail BadRecord { flaw: :second_exp, term } }
-      has_exp = true
-    }
-
-    if is_dropped(term) { continue }  // The version is written like a modifier too.
-    if name_in(parse_entry(term).target) is some(name) and not has_valid_last_label(name) {
-      fail BadRecord { flaw: :bad_domain, term }
-    }
-  }
-}
-
-fn name_in(target: Target) -> Domain? {
-  match target {
-    :block(_) => none
-    :include(name) | :redirect(name) => name
-    :host(term) => term.name
-  }
-}
-
-// DNS tools print a record in quoted pieces, which may split it anywhere. Any other is left as it
-// is.
-fn unquote(record: Str) -> Text {
-  parts = record.split('"').list()
-  if parts.size % 2 == 0 {
-    fail BadRecord { flaw: :bad_quotes, term: "\"{parts[parts.size - 1]}" }
-  }
-
-  if not parts[0].is_blank() { return record }
-
-  var joined = ""
-  for at in 1..parts.size by 2 {
-    (piece, gap) = (parts[at], parts[at + 1])
-    is_last = at + 2 == parts.size
-    if not gap.is_blank() or (gap.is_empty() and not is_last) {
-      fail BadRecord { flaw: :bad_quotes, term: "\"{piece}\"{gap}" }
-    }
-
-    joined.add(piece)
-  }
-
-  joined
-}
-
-pub fn parse(record: Str) -> List<Entry> {
+// Reads a record that the service wrote. It applies none of the rules for what's sent, so a record
+// still opens if those have since become stricter.
+pub fn parse_saved(record: Str) -> List<Entry> {
   claim every entries: List<Entry> {
     if spells(record, entries) and is_in_order(entries) { succeeds and result == entries }
   }
@@ -144,59 +70,34 @@ pub fn parse(record: Str) -> List<Entry> {
   claim if succeeds { is_in_order(result) }
 
   terms = record.words().list()
-  first = terms.first() else ""
-  if not first.equals_no_case_ascii(version) { fail BadRecord { flaw: :no_version, term: first } }
+  check_version(terms)
 
-  var entries = List<Entry>(), redirect: Entry? = none
+  var entries = List<Entry>()
   entries.reserve(terms.size - 1)
   for at, term in terms[1..] {
-    invariant every entry in entries { entry.target is not :redirect(_) }
+    invariant entries.size == at and is_in_order(entries)
+    invariant at == terms.size - 1 or has_no_redirect(entries)
     invariant every listed: List<Entry> {
-      if spells(record, listed) and is_in_order(listed) {
-        if redirect is some(last) {
-          at == listed.size and entries + [last] == listed
-        } else {
-          entries == listed[..at]
-        }
-      }
+      if spells(record, listed) and is_in_order(listed) { entries == listed[..at] }
     }
-
-    if is_dropped(term) { continue }
 
     entry = parse_entry(term)
-    if entry.target is not :redirect(_) {
-      entries.push(entry)
-    } else if redirect is none {
-      redirect = entry
-    } else {
+    if entry.target is :redirect(_) and at != terms.size - 2 {
       fail BadRecord { flaw: :bad_redirect, term }
     }
+
+    entries.push(entry)
   }
 
-  if redirect is some(last) { entries.push(last) }
   entries
 }
 
-const modifier_characters =
-  ascii_set_where(c => c.is_letter() or c.is_digit() or c is '-' | '_' | '.')
-
-// A modifier is written name=value (RFC 7208, section 4.6.1). Only `redirect` can change a verdict.
-fn is_dropped(term: Str) -> Bool {
-  claim every entry: Entry {
-    if term == spelling(entry) { not result }
-  } by {
-    only_redirect_has_equals(entry.target)
-  }
-
-  (name, value) = term.cut('=')
-  value is not none
-    and name.get(0) is some(first)
-    and first.is_letter()
-    and name.bytes.all(byte => modifier_characters.has(byte))
-    and not name.equals_no_case_ascii("redirect")
+pub fn check_version(terms: [Str]) {
+  first = terms.first() else ""
+  if not first.equals_no_case_ascii(version) { fail BadRecord { flaw: :no_version, term: first } }
 }
 
-fn parse_entry(term: Str) -> Entry {
+pub fn parse_entry(term: Str) -> Entry {
   claim every entry: Entry {
     if term == spelling(entry) and is_in_order([entry]) { succeeds and result == entry }
   }
@@ -360,7 +261,7 @@ pub fn format(entries: [Entry]) -> Text {
 // Lists are saved and published as text, so what's proved of their entries has to survive that.
 pub proof fn record_reads_back(entries: [Entry]) {
   require is_in_order(entries)
-  claim parse(format(entries)) == entries
+  claim parse_saved(format(entries)) == entries
 }
 
 // Only the last entry may be a redirect, and then it has no sign.
@@ -374,7 +275,7 @@ pub spec fn has_no_redirect(entries: [Entry]) -> Bool {
   every entry in entries { entry.target is not :redirect(_) }
 }
 
-// The same test, for code to run. A list that `parse` returned always passes it.
+// The same test, for code to run. A list that `parse_saved` returned always passes it.
 pub fn has_redirect_last(entries: [Entry]) -> Bool {
   claim result == is_in_order(entries)
 
@@ -419,7 +320,7 @@ pub spec fn spells(record: [u8], entries: [Entry]) -> Bool {
 // An entry as RFC 7208 writes it.
 pub spec fn spelling(entry: Entry) -> [u8] { entry.qualifier.sign + mechanism(entry.target) }
 
-spec fn mechanism(target: Target) -> [u8] {
+pub spec fn mechanism(target: Target) -> [u8] {
   match target {
     :include(domain) => "include:" + domain
     :redirect(domain) => "redirect=" + domain

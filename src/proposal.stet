@@ -26,7 +26,7 @@ pub fn proposal_for(fetched: Fetched, domain: Domain, max_lookups: Allowance) ->
 
   // These are about the text that's saved and published, and the names that are watched.
   claim if succeeds {
-    short = policy.parse(result.record)
+    short = policy.parse_saved(result.record)
     shorten.keeps_verdicts(fetched.zone, domain, short, fetched.zone.lists[domain])
       and shorten.fits(fetched.zone, domain, short, max_lookups)
       and shorten.depends_only_on(
@@ -56,7 +56,7 @@ pub fn proposal_for(fetched: Fetched, domain: Domain, max_lookups: Allowance) ->
   // Publishing gives the domain this original, and a refresh uses the other two.
   claim if succeeds {
     result.domain == domain
-      and policy.parse(result.original) == fetched.zone.lists[domain]
+      and policy.parse_saved(result.original) == fetched.zone.lists[domain]
       and result.max_lookups == max_lookups
   }
 

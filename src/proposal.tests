@@ -1,6 +1,7 @@
 import ./access { PolicyRow }
 import ./policy { Entry }
 import ./samples { zone_of }
+import ./sent
 import ./work { Effort }
 
 type Few = Int where 1 <= it <= 3
@@ -15,11 +16,11 @@ fn shop_with(suppliers: [Supplier]) -> Fetched {
     holes =
       List.filled_by(3 * supplier.hole_groups, hole => "-ip6:200{i}:{hole}:1:1:1:1:1:1").join(" ")
     leaves = "include:leaf.test ".repeat(supplier.lookups - 1)
-    zone.lists["s{i}.test"] = policy.parse("v=spf1 {leaves} {holes} ip6:200{i}::/16")
+    zone.lists["s{i}.test"] = sent.read_record("v=spf1 {leaves} {holes} ip6:200{i}::/16")
     shop.add(" include:s{i}.test".repeat(supplier.repeats))
   }
 
-  zone.lists["shop.test"] = policy.parse(shop)
+  zone.lists["shop.test"] = sent.read_record(shop)
   as_fetched(zone)
 }
 
@@ -111,11 +112,11 @@ fn shop_sharing(suppliers: [(Few, Hundreds); 4]) -> Fetched {
       100 * hundreds,
       i => "ip6:1111:2222:3333:4444:5555:6666:7777:{(4 * i + place).hex(4)}",
     )
-    zone.lists["s{place}.test"] = policy.parse("v=spf1 {leaves} {addresses.join(" ")}")
+    zone.lists["s{place}.test"] = sent.read_record("v=spf1 {leaves} {addresses.join(" ")}")
     shop.add(" include:s{place}.test")
   }
 
-  zone.lists["shop.test"] = policy.parse(shop)
+  zone.lists["shop.test"] = sent.read_record(shop)
   as_fetched(zone)
 }
 

@@ -10,6 +10,7 @@ import ./lookups { Zone }
 import ./policy
 import ./receiver
 import ./samples
+import ./sent
 import ./shorten { Allowance }
 import ./trace
 import ./usage
@@ -107,7 +108,7 @@ fn Run.picked(self, pick: Int) -> Saved? {
 
 fn Run.zone(self) -> Zone {
   var zone = Zone { hosts: @hosts }
-  for domain, record in @records { zone.lists[domain] = policy.parse(record) }
+  for domain, record in @records { zone.lists[domain] = policy.parse_saved(record) }
   zone
 }
 
@@ -177,7 +178,7 @@ pub fn Run.load(edit self, domain: Str, record: Str, publish: Bool = true) {
   expect reply.status() == 200 and reply.body == previewed.body
 
   before = @zone()
-  @set(domain, policy.format(policy.parse(record)), publish)
+  @set(domain, policy.format(sent.read_record(record)), publish)
   @expect_warnings(reply, before)
   expect json.decode<Text?>(reply.json_at("original")) == @originals.get(domain)
 }
@@ -356,7 +357,7 @@ fn Run.expect_proposal(edit self, reply: Reply, domain: Str, allowance: Allowanc
   }
 
   var zone = @zone(), effort = work.untimed()
-  zone.lists[domain] = policy.parse(original)
+  zone.lists[domain] = policy.parse_saved(original)
   found = shorten.shorten(
     zone,
     domain,

@@ -1,6 +1,7 @@
 import ./model { Machine, Terms, World }
 import ./receiver { verdict_of }
 import ./samples { zone_of }
+import ./sent
 import ./survey
 
 const suppliers: List<(Str, Str)> = [
@@ -11,7 +12,7 @@ const suppliers: List<(Str, Str)> = [
 
 fn shortened(terms: Str, allowance: Allowance) -> Text {
   var effort = work.untimed()
-  original = policy.parse("v=spf1 {terms}")
+  original = sent.read_record("v=spf1 {terms}")
   found = shorten(zone_of(suppliers), "a.test", original, allowance, edit effort)
   policy.format(found.entries).trim_prefix("v=spf1 ")
 }
@@ -28,7 +29,7 @@ test "the term that saves the most goes first, then the one with the fewest bloc
   terms =
     "include:wide.test ~include:tiny.test ?include:tiny.test include:deep.test -include:tiny.test"
   var effort = work.untimed()
-  found = shorten(zone_of(suppliers), "a.test", policy.parse("v=spf1 {terms}"), 2, edit effort)
+  found = shorten(zone_of(suppliers), "a.test", sent.read_record("v=spf1 {terms}"), 2, edit effort)
   expect policy.format(found.written_out)
     == "v=spf1 ~include:tiny.test ?include:tiny.test include:deep.test"
 }
@@ -86,7 +87,7 @@ test "a shortened list, read from its text, agrees with the model that has no li
   expect not world.has_term_with_error(0)
   expect found.written_out.is_empty() == (world.cost_of_terms(0) <= allowance)
 
-  short = policy.parse(policy.format(found.entries))
+  short = policy.parse_saved(policy.format(found.entries))
   for sender in model.senders() {
     outcome = survey.probe(zone, "d0.test", short, sender.address(), 10, edit effort).outcome
     expect verdict_of(outcome.end).name == world.answer(0, sender, model.no_limit).verdict

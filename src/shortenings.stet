@@ -141,7 +141,7 @@ data Summary is Json { shortening: Flat<Shortening>, usage: Usage, missing: Flat
 fn show(user: MaybeStaff<Text>, request: http.Request, id: Int) -> Summary {
   (shortening, zone) = db.snapshot(tx => {
     found = find(user, edit tx, id)
-    (found, storage.fetch_as_if(edit tx, found.domain, storage.parse_saved(found.record)).zone)
+    (found, storage.fetch_as_if(edit tx, found.domain, storage.entries_of(found.record)).zone)
   })
 
   entries = zone.lists[shortening.domain]

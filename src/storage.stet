@@ -47,7 +47,7 @@ pub fn try_fetch(edit tx: Tx, asked: [Lookup]) -> Fetched? {
 
   var fetched = Fetched {}, wanted = Set.of(asked)
   for row in take rows {
-    entries = parse_saved(row.record)
+    entries = entries_of(row.record)
     for lookup in lookups.made_by(row.domain, entries) {
       if lookup is not :list(_) { wanted.add(lookup) }
     }
@@ -101,7 +101,7 @@ pub fn fetch_list(edit tx: Tx, domain: Domain) -> Fetched {
 // has lost its suppliers' names, so this is what every shortening starts from.
 pub fn fetch_original(edit tx: Tx, domain: Domain) -> Fetched {
   saved = find(edit tx, domain)
-  fetch_as_if(edit tx, domain, parse_saved(saved.original else saved.list.record))
+  fetch_as_if(edit tx, domain, entries_of(saved.original else saved.list.record))
 }
 
 // Fails with 404 if the domain has no list.
@@ -119,8 +119,8 @@ pub fn fetch_as_if(edit tx: Tx, domain: Domain, take entries: List<Entry>) -> Fe
   fetched
 }
 
-pub fn parse_saved(record: Str) -> List<Entry> {
-  policy.parse(record) catch _ { panic("only valid records are saved") }
+pub fn entries_of(record: Str) -> List<Entry> {
+  policy.parse_saved(record) catch _ { panic("only valid records are saved") }
 }
 
 // The domains whose own entries name the host, or have an `mx` that it's a mail host of. This and

@@ -3,6 +3,7 @@ import error
 import json
 import server/http
 import ./policy { Domain, Entry }
+import ./sent
 import ./work { Effort, TooMuchWork }
 
 // Close to the most that one TXT record can hold.
@@ -11,7 +12,7 @@ pub const max_record_bytes = 60_000
 pub fn domain(name: Str) -> Domain { error.found(policy.read_domain(name)) }
 
 pub fn entries(record: Str) -> List<Entry> {
-  parsed = policy.read_record(record) catch bad {
+  parsed = sent.read_record(record) catch bad {
     fail naming(error.bad_request("{bad.flaw.message}", code: "bad_record"), "term", bad.term)
   }
 

@@ -2,8 +2,8 @@ import ./model { Terms }
 import ./samples
 
 // The record as it's saved, or none if it gets 400 `bad_record`.
-fn saved_as(sent: Str) -> Text? {
-  list = entries(sent) catch e {
+fn saved_as(record: Str) -> Text? {
+  list = entries(record) catch e {
     expect e.status == 400 and e.client_code() == "bad_record"
     return none
   }
@@ -23,7 +23,7 @@ test "a character that isn't printable ASCII is refused, unless it's a tab or li
   drawn: Char,
 ) {
   record = written(terms, is_quoted)
-  whole = policy.format(policy.parse(written(terms, false)))
+  whole = policy.format(sent.read_record(written(terms, false)))
   expect saved_as(record) == whole
 
   for stray in [drawn, '\t', '\n', '\r', '\u{b}', '\u{c}', '\u{7f}', '\u{a0}', '\u{feff}'] {

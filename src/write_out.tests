@@ -1,8 +1,9 @@
 import ./samples { zone_of }
+import ./sent
 
 fn written(term: Str, lists: [(Str, Str)]) -> Text {
   var effort = work.untimed()
-  part = part_for(zone_of(lists), "a.test", policy.parse("v=spf1 {term}")[0], edit effort)
+  part = part_for(zone_of(lists), "a.test", sent.read_record("v=spf1 {term}")[0], edit effort)
   part.written.map(entry => entry.term()).join(" ")
 }
 

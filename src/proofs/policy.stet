@@ -91,7 +91,7 @@ proof fn host_term_is_plain(term: HostTerm) {
   claim is_word(host_mechanism(term)) and not host_mechanism(term).has('=')
 }
 
-proof fn only_redirect_has_equals(target: Target) {
+pub proof fn only_redirect_has_equals(target: Target) {
   claim if target is not :redirect(_) { not mechanism(target).has('=') }
 
   match target {
