@@ -24,6 +24,32 @@ with Keys, KeyChecks =
 
 fn with_server(scene: fn()) { test_db.run(main, database.Migrations.steps, scene) }
 
+// Databases that earlier builds left, by how many of the migrations each had run.
+table OldSchema              | steps: Size {
+  before_previous_revisions  | 9
+  before_originals           | 10
+  before_redirects_and_hosts | 14
+  before_publish_false       | 21
+}
+
+// Starts the server on a database that has these rows, so that it has to upgrade them.
+fn with_upgraded_server(schema: OldSchema, rows: Sql, scene: fn()) {
+  test_db.run(main, database.Migrations.steps[..schema.steps], inserts: [rows], scene)
+}
+
+fn with_server_and_rows(rows: Sql, scene: fn()) {
+  test_db.run(main, database.Migrations.steps, inserts: [rows], scene)
+}
+
+// Runs a statement as another program would, on the scene's database.
+fn execute(statement: sql.Statement) {
+  with db.Pool = db.new_pool(), db.Db = test_db.of_scene() { _ = db.execute(statement) }
+}
+
+fn expect_refused(statement: sql.Statement) {
+  expect execute(statement) fails error.Error { status: 500, .. }
+}
+
 fn with_token(name: Str, token: Str) -> TestClient {
   as_user(name).with_header("authorization", "Bearer {token}")
 }
@@ -38,6 +64,8 @@ fn add_account(name: Str, role: Str) -> TestClient {
   id = admin().post("/accounts", body).int_at("id")
   with_token(name, admin().post("/accounts/{id}/token", "").text_at("token"))
 }
+
+fn terms_of(record: Str) -> Str { record.trim_prefix("v=spf1 ") }
 
 fn record_body(terms: Str) -> Text { json.object().put("record", "v=spf1 {terms}").finish() }
 
@@ -80,7 +108,7 @@ test "a token that was once issued for the admin's account no longer signs in" {
     update account set token_hash = sha256('the second token');
     insert into account (name, role, token_hash) values ('sam', 'staff', sha256('a token of his own'))
     """
-  test_db.run(main, database.Migrations.steps[..10], inserts: [old_rows], () => {
+  with_upgraded_server(:before_originals, old_rows, () => {
     expect with_token("former admin", "the second token").get("/domains").status() == 401
     expect with_token("sam", "a token of his own").get("/domains").status() == 200
     expect admin().get("/domains").status() == 200
@@ -108,11 +136,9 @@ test "once ADMIN_TOKEN changes, no earlier token acts as the admin" {
 
 test "the database refuses a token for the admin's account" {
   with_server(() => {
-    with db.Pool = db.new_pool(), db.Db = test_db.of_scene() {
-      expect db.execute("update account set token_hash = sha256('a token')") fails error.Error {
-        cause: :constraint("admin_has_no_token"),
-        ..,
-      }
+    expect execute("update account set token_hash = sha256('a token')") fails error.Error {
+      cause: :constraint("admin_has_no_token"),
+      ..,
     }
 
     expect with_token("holder", "a token").get("/domains").status() == 401
@@ -162,16 +188,14 @@ test "a list that can't be traced or published is refused" {
   })
 }
 
-fn put_record(record: Str) -> Reply {
-  admin().put("/domains/shop.example", json.object().put("record", record).finish())
-}
-
 test "a record can be loaded as DNS tools print it" {
   with_server(() => {
     printed = `"v=spf1 MX:Mail.Example./24//64 ip4:192.0." "2.1 exp=why.%{d} -all"`
-    expect put_record(printed).text_at("record")
-      == "v=spf1 mx:mail.example/24//64 ip4:192.0.2.1 -all"
-    expect put_record(`"v=spf1 -all`).status() == 400
+    for reply in preview_and_put("shop.example", printed) {
+      expect reply.text_at("record") == "v=spf1 mx:mail.example/24//64 ip4:192.0.2.1 -all"
+    }
+
+    for reply in preview_and_put("shop.example", `"v=spf1 -all`) { expect reply.status() == 400 }
     for terms in [
       "ptr",
       "exists:x.example",
@@ -187,8 +211,7 @@ test "a record can be loaded as DNS tools print it" {
 }
 
 fn expect_bad_record(record: Str) {
-  body = json.object().put("record", record).finish()
-  for reply in [admin().post("/domains/shop.example/preview", body), put_record(record)] {
+  for reply in preview_and_put("shop.example", record) {
     expect reply.status() == 400 and reply.text_at("code") == "bad_record"
   }
 
@@ -210,7 +233,9 @@ test "separate records aren't joined, and no stray character hides a term" {
     }
 
     for record in ["\"v=spf1 a m\" \"x -all\"\n", "\t v=spf1 a  mx -all\r\n"] {
-      expect put_record(record).text_at("record") == "v=spf1 a mx -all"
+      for reply in preview_and_put("shop.example", record) {
+        expect reply.text_at("record") == "v=spf1 a mx -all"
+      }
     }
   })
 }
@@ -302,7 +327,7 @@ test "a mail host's name has to be one that receivers accept, but a name in a pa
     expect admin().get("/hosts/a.example").status() == 404
     load_host("192.0.2.2", ["192.0.2.2"])
     load("192.0.2.2", "a -all")
-    expect verdict("192.0.2.2", "192.0.2.2") == "pass"
+    expect verdict(check("192.0.2.2", "192.0.2.2")) == "pass"
   })
 }
 
@@ -320,18 +345,18 @@ test "what was saved with such names keeps its answers, and can be replaced or d
     insert into shortening (account_id, domain, original, record, max_lookups, written_out, copied, copied_revisions)
     values (1, 'shop.example', 'v=spf1 a:192.0.2.9', 'v=spf1 a:192.0.2.9', 10, array[]::text[], array['shop.example'], array[4])
     """
-  test_db.run(main, database.Migrations.steps[..21], inserts: [old_rows], () => {
+  with_upgraded_server(:before_publish_false, old_rows, () => {
     for domain in ["slip.example", "user.example"] {
       expect admin().get("/domains/{domain}").status() == 200
-      expect verdict(domain, "192.0.2.1") == "pass"
+      expect verdict(check(domain, "192.0.2.1")) == "pass"
     }
 
     expect admin().get("/hosts/mx.example").json_at("mx") == `["192.0.2.9"]`
-    expect verdict("mx.example", "192.0.2.9") == "pass" and changed(1) == "[]"
+    expect verdict(check("mx.example", "192.0.2.9")) == "pass" and changed(1) == "[]"
     expect admin().post("/shortenings/1/refresh", "").text_at("record") == "v=spf1 a:192.0.2.9"
 
     load("slip.example", "ip4:192.0.2.1 ip4:192.0.2.2 -all")
-    expect verdict("user.example", "192.0.2.2") == "pass"
+    expect verdict(check("user.example", "192.0.2.2")) == "pass"
     load_host("mx.example", ["192.0.2.9"], ["mx.example"])
     for path in ["/hosts/192.0.2.9", "/domains/shop.example"] {
       expect admin().delete(path).status() == 200
@@ -419,21 +444,15 @@ test "the database refuses a change to a host that keeps its revision" {
   )
   with_server(() => {
     load_host("shop.example", ["192.0.2.1"])
-    with db.Pool = db.new_pool(), db.Db = test_db.of_scene() {
-      expect db.execute(statement) fails error.Error { status: 500, .. }
-    }
+    expect_refused(statement)
   })
 }
 
 // ## Testing addresses
 
-fn verdict(domain: Str, ip: Str) -> Text {
-  admin().get("/domains/{domain}/check?ip={ip}").text_at("verdict")
-}
+fn verdict(checked: Reply) -> Text { checked.text_at("verdict") }
 
-fn outcome(checked: Reply) -> (Text, Int) {
-  (checked.text_at("verdict"), checked.int_at("lookups"))
-}
+fn outcome(checked: Reply) -> (Text, Int) { (verdict(checked), checked.int_at("lookups")) }
 
 test "a customer gets a verdict and its explanation" {
   with_server(() => {
@@ -442,16 +461,16 @@ test "a customer gets a verdict and its explanation" {
     load("pool.example", "ip4:192.0.2.0/24 ip6:2001:db8::/32")
 
     reply = add_customer("ann").get("/domains/SHOP.example/check?ip=192.0.2.7")
-    expect reply.text_at("verdict") == "pass" and reply.int_at("lookups") == 2
+    expect outcome(reply) == ("pass", 2)
     expect reply.text_at("reason").ends_with("then ip4:192.0.2.0/24 in pool.example.")
     expect reply.json_at("steps.1")
       == `{"domain":"mailer.example","depth":1,"entry":"include:pool.example","lookup":2,"outcome":"matched"}`
 
-    expect verdict("shop.example", "2001:db8::1") == "pass"
-    expect verdict("shop.example", "::ffff:192.0.2.7") == "pass"
-    expect verdict("shop.example", "192.0.3.0") == "fail"
-    expect admin().get("/domains/shop.example/check?ip=192.0.2").status() == 400
-    expect admin().get("/domains/other.example/check?ip=192.0.2.7").status() == 404
+    expect verdict(check("shop.example", "2001:db8::1")) == "pass"
+    expect verdict(check("shop.example", "::ffff:192.0.2.7")) == "pass"
+    expect verdict(check("shop.example", "192.0.3.0")) == "fail"
+    expect check("shop.example", "192.0.2").status() == 400
+    expect check("other.example", "192.0.2.7").status() == 404
   })
 }
 
@@ -459,18 +478,18 @@ test "verdicts follow the lists as they're edited, looped and deleted" {
   with_server(() => {
     load("shop.example", "include:old.example -all")
     load("new.example", "ip4:192.0.2.1")
-    expect verdict("shop.example", "192.0.2.1") == "permerror"
+    expect verdict(check("shop.example", "192.0.2.1")) == "permerror"
 
     load("shop.example", "include:new.example -all")
-    expect verdict("shop.example", "192.0.2.1") == "pass"
+    expect verdict(check("shop.example", "192.0.2.1")) == "pass"
 
     load("new.example", "include:shop.example ip4:192.0.2.1")
-    expect verdict("shop.example", "192.0.2.1") == "permerror"
+    expect verdict(check("shop.example", "192.0.2.1")) == "permerror"
 
     load("new.example", "-all")
-    expect verdict("shop.example", "192.0.2.1") == "fail"
+    expect verdict(check("shop.example", "192.0.2.1")) == "fail"
     expect admin().delete("/domains/new.example").status() == 200
-    expect verdict("shop.example", "192.0.2.1") == "permerror"
+    expect verdict(check("shop.example", "192.0.2.1")) == "permerror"
   })
 }
 
@@ -567,7 +586,7 @@ test "a domain's summary has its count, and the lists that are still to be loade
     load("mailer.example", includes("pool.example", 2))
     expect admin().get("/domains/shop.example").json_at("usage")
       == `{"lookups":15,"is_over_limit":true,"costliest_address":"0.0.0.0"}`
-    expect verdict("shop.example", "0.0.0.0") == "permerror"
+    expect verdict(check("shop.example", "0.0.0.0")) == "permerror"
 
     load("pool.example", "include:shop.example")
     looped = admin().get("/domains/shop.example")
@@ -600,10 +619,10 @@ test "an edit warns of just the domains that it pushes over, and a preview saves
     expect pushed_over(warned) == ["direct.example", "nested.example"]
     expect warned.int_at("pushed_over.1.before.lookups") == 8
     expect warned.int_at("pushed_over.1.after.lookups") == 12
-    expect verdict("direct.example", "192.0.2.1") == "neutral"
+    expect verdict(check("direct.example", "192.0.2.1")) == "neutral"
 
     expect put_list("mailer.example", "include:leaf.example -all").body == warned.body
-    expect verdict("direct.example", "192.0.2.1") == "permerror"
+    expect verdict(check("direct.example", "192.0.2.1")) == "permerror"
     expect add_customer("ann").post("/domains/leaf.example/preview", record_body("")).status()
       == 403
   })
@@ -642,7 +661,7 @@ test "an IPv4-mapped address is counted as it's checked, so it can't hide a warn
     load("leaf.example", "-all")
     load("mailer.example", "-ip6:::ffff:0:0/96 all")
     loaded = put_list("shop.example", "include:mailer.example {includes("leaf.example", 10)}")
-    expect admin().get("/domains/shop.example/check?ip=::ffff:0.0.0.0").int_at("lookups") == 1
+    expect check("shop.example", "::ffff:0.0.0.0").int_at("lookups") == 1
     expect admin().get("/domains/shop.example").int_at("usage.lookups") == 1
     expect pushed_over(loaded).is_empty()
     expect pushed_over(put_list("mailer.example", "-all")) == ["shop.example"]
@@ -678,14 +697,14 @@ test "an edit stops looking for customers once there are too many to warn of, an
     select to_hex(i) || '.b', 'v=spf1 a:a.b' from generate_series(0, 250000) as i;
     insert into policy_host select domain, 'a.b', false from policy
     """
-  test_db.run(main, database.Migrations.steps, inserts: [customers], () => {
+  with_server_and_rows(customers, () => {
     with db.Pool = db.new_pool(), db.Db = test_db.of_scene() {
       expect db.snapshot(tx => storage.host_users(edit tx, "a.b")).size == storage.too_many_lists
     }
 
     reply = put_host("a.b", ["192.0.2.1"])
     expect reply.json_at("pushed_over") == "null" and reply.json_at("broken") == "null"
-    expect verdict("0.b", "192.0.2.1") == "pass"
+    expect verdict(check("0.b", "192.0.2.1")) == "pass"
   })
 }
 
@@ -787,7 +806,7 @@ test "deleting a host names the domains that it breaks, and leaves its list" {
     expect shown.json_at("missing") == "[]"
       and shown.json_at("missing_hosts") == `["mail.shop.example"]`
     expect shorten_shop(admin()).status() == 409
-    expect verdict("shop.example", "192.0.2.10") == "pass"
+    expect verdict(check("shop.example", "192.0.2.10")) == "pass"
     expect outcome(check("shop.example", "198.51.100.200")) == ("permerror", 2)
 
     expect admin().put("/hosts/mail.shop.example", `{}`).status() == 200
@@ -878,10 +897,7 @@ test "the database refuses host links that don't match the record" {
   )
   with_server(() => {
     load("shop.example", "a ?a/24 -mx//64 a:all.example/8 ~all a:unused.example")
-    with db.Pool = db.new_pool(), db.Db = test_db.of_scene() {
-      expect db.execute(statement) fails error.Error { status: 500, .. }
-    }
-
+    expect_refused(statement)
     expect test_db.rows("select host, is_mx::text from policy_host order by 1, 2")
       == [["all.example", "false"], ["shop.example", "false"], ["shop.example", "true"]]
   })
@@ -905,19 +921,19 @@ test "a shortened list fits, and gives the verdicts that the limit was hiding" {
   with_server(() => {
     load_long_shop()
     ann = add_customer("ann")
-    expect verdict("shop.example", "192.0.2.1") == "permerror"
+    expect verdict(check("shop.example", "192.0.2.1")) == "permerror"
 
     made = shorten_shop(ann)
     terms = "ip4:192.0.2.128/25 {includes("office.example", 3)}-all"
     expect made.status() == 201 and made.text_at("record") == "v=spf1 {terms}"
     expect made.json_at("written_out") == `["include:mailer.example"]`
-    expect shorten_shop(ann, `{"max_lookups":0}`).text_at("record")
+    expect write_out_shop(ann).text_at("record")
       == "v=spf1 ip4:192.0.2.128/25 ip4:198.51.100.1 -all"
     expect shorten_shop(ann, `{"max_lookups":11}`).status() == 400
 
     load("shop.example", terms)
-    expect verdict("shop.example", "192.0.2.1") == "fail"
-    expect verdict("shop.example", "192.0.2.128") == "pass"
+    expect verdict(check("shop.example", "192.0.2.1")) == "fail"
+    expect verdict(check("shop.example", "192.0.2.128")) == "pass"
   })
 }
 
@@ -936,7 +952,7 @@ test "a list isn't shortened if an include is missing or loops, or the result is
 
     holes = List.filled_by(40, i => "-ip6:2001:{i + 1}::1").join(" ")
     load("mailer.example", "{holes} all")
-    expect shorten_shop(ann, `{"max_lookups":0}`).text_at("code") == "too_long"
+    expect write_out_shop(ann).text_at("code") == "too_long"
     expect ann.get("/shortenings").int_at("items.size") == 0
   })
 }
@@ -1010,7 +1026,7 @@ test "two requests at once can't both take an account's last place" {
     select 1, 'old.example', 'v=spf1', 'v=spf1', 10, array[]::text[], array['old.example'], array[1]
     from generate_series(1, 999)
     """
-  test_db.run(main, database.Migrations.steps, inserts: [nearly_full], () => {
+  with_server_and_rows(nearly_full, () => {
     load("shop.example", "-all")
     expect at_once(_ => shorten_shop(admin())).map(reply => reply.status()).sorted() == [201, 409]
     expect shorten_shop(add_customer("ann")).status() == 201
@@ -1045,7 +1061,7 @@ test "a shortened list goes stale when a list that it copied is edited or delete
     id = made.int_at("id")
     expect changed(id) == "[]"
 
-    earlier = admin().get("/domains/{domain}").text_at("record").trim_prefix("v=spf1 ")
+    earlier = terms_of(admin().get("/domains/{domain}").text_at("record"))
     if is_deleted { _ = admin().delete("/domains/{domain}") } else { load(domain, "?all") }
     expect changed(id) == json.encode([domain])
 
@@ -1062,7 +1078,7 @@ test "it stays fresh through a reload, an edit to a kept include, and its own pu
     id = made.int_at("id")
     load_long_shop()
     load("office.example", "ip4:198.51.100.2")
-    load("shop.example", made.text_at("record").trim_prefix("v=spf1 "))
+    publish(made)
     expect changed(id) == "[]"
 
     load("pool.example", "-all")
@@ -1082,7 +1098,7 @@ test "publishing a stale list doesn't hide the edit that it overwrites" {
       load("shop.example", "ip4:203.0.113.1 include:mailer.example -all")
     }
 
-    load("shop.example", made.text_at("record").trim_prefix("v=spf1 "))
+    publish(made)
     expect changed(id) == `["shop.example"]`
 
     // The domain's list no longer names its suppliers, so a refresh still needs the original.
@@ -1098,7 +1114,7 @@ test "a list that was published before previous revisions were kept is still fre
     insert into shortening (account_id, domain, original, record, max_lookups, written_out, copied, copied_revisions)
     values (1, 'shop.example', 'v=spf1 -all all', 'v=spf1 -all', 10, array[]::text[], array['shop.example'], array[6])
     """
-  test_db.run(main, database.Migrations.steps[..9], inserts: [old_rows], () => {
+  with_upgraded_server(:before_previous_revisions, old_rows, () => {
     expect changed(1) == "[]"
     expect admin().get("/domains").json_at("items.0")
       == `{"domain":"shop.example","record":"v=spf1 -all","revision":7}`
@@ -1109,7 +1125,7 @@ test "a supplier's list has changed even if it's now the same as the shortened o
   with_server(() => {
     load_long_shop()
     made = shorten_shop(admin())
-    load("pool.example", made.text_at("record").trim_prefix("v=spf1 "))
+    load("pool.example", terms_of(made.text_at("record")))
     expect changed(made.int_at("id")) == `["pool.example"]`
   })
 }
@@ -1131,9 +1147,9 @@ test "a refresh starts from the original, even once the shortened list has repla
   with_server(() => {
     load_long_shop()
     ann = add_customer("ann")
-    made = shorten_shop(ann, `{"max_lookups":0}`)
+    made = write_out_shop(ann)
     id = made.int_at("id")
-    load("shop.example", made.text_at("record").trim_prefix("v=spf1 "))
+    publish(made)
     load("pool.example", "ip4:203.0.113.1")
 
     fresh = ann.post("/shortenings/{id}/refresh", "")
@@ -1154,9 +1170,9 @@ test "a refresh still follows the suppliers once a later shortened list is publi
   with_server(() => {
     load_long_shop()
     ann = add_customer("ann")
-    refresh = "/shortenings/{shorten_shop(ann, `{"max_lookups":0}`).int_at("id")}/refresh"
+    refresh = "/shortenings/{write_out_shop(ann).int_at("id")}/refresh"
     load("pool.example", "ip4:203.0.113.1")
-    load("shop.example", ann.post(refresh, "").text_at("record").trim_prefix("v=spf1 "))
+    publish(ann.post(refresh, ""))
     load("pool.example", "ip4:203.0.113.2")
     expect ann.post(refresh, "").text_at("record") == "v=spf1 ip4:203.0.113.2 ip4:198.51.100.1 -all"
   })
@@ -1167,8 +1183,8 @@ test "a refresh starts from the domain's original, even if another customer's li
     load_long_shop()
     (ann, bo) = (add_customer("ann"), add_customer("bo"))
     id = shorten_shop(bo).int_at("id")
-    made = shorten_shop(ann, `{"max_lookups":0}`)
-    load("shop.example", made.text_at("record").trim_prefix("v=spf1 "))
+    made = write_out_shop(ann)
+    publish(made)
     expect bo.post("/shortenings/{id}/refresh", "").text_at("original") == made.text_at("original")
   })
 }
@@ -1188,14 +1204,8 @@ test "a shortened list shows when an include that it kept has outgrown the limit
 test "the database refuses an edit that keeps its revision" {
   with_server(() => {
     load("shop.example", "-all")
-    with db.Pool = db.new_pool(), db.Db = test_db.of_scene() {
-      expect db.execute("update policy set record = 'v=spf1 all'") fails error.Error {
-        status: 500,
-        ..,
-      }
-    }
-
-    expect verdict("shop.example", "192.0.2.1") == "fail"
+    expect_refused("update policy set record = 'v=spf1 all'")
+    expect verdict(check("shop.example", "192.0.2.1")) == "fail"
   })
 }
 
@@ -1210,10 +1220,7 @@ test "the database refuses links that don't match the record" {
   )
   with_server(() => {
     load("shop.example", "?include:all.example include:all.example ~all include:unused.example")
-    with db.Pool = db.new_pool(), db.Db = test_db.of_scene() {
-      expect db.execute(statement) fails error.Error { status: 500, .. }
-    }
-
+    expect_refused(statement)
     expect test_db.rows("select * from policy_include") == [["shop.example", "all.example"]]
     expect admin().get("/domains").int_at("items.size") == 1
   })
@@ -1224,7 +1231,7 @@ test "the database refuses links that don't match the record" {
 fn write_out_shop(client: TestClient) -> Reply { shorten_shop(client, `{"max_lookups":0}`) }
 
 fn publish(made: Reply) {
-  load(made.text_at("domain"), made.text_at("record").trim_prefix("v=spf1 "))
+  load(made.text_at("domain"), terms_of(made.text_at("record")))
 }
 
 // As JSON, since it may be null.
@@ -1281,7 +1288,7 @@ test "an original outlasts its shortened list and a reload, but not an edit" {
     load("shop.example", "ip4:192.0.2.1 -all")
     expect original_of("shop.example") == `"v=spf1 include:sup.example -all"`
     checked = ann.get("/domains/shop.example/check?ip=192.0.2.1")
-    expect checked.text_at("verdict") == "pass" and checked.int_at("lookups") == 0
+    expect outcome(checked) == ("pass", 0)
 
     load("shop.example", "ip4:192.0.2.1 ip4:198.51.100.7 -all")
     expect original_of("shop.example") == "null"
@@ -1338,7 +1345,7 @@ test "a list that was published before originals were kept has its original" {
       ('v=spf1 include:other.example -all', 'v=spf1 ip4:192.0.2.9 -all', 2),
       ('v=spf1 ip4:192.0.2.1 -all', 'v=spf1 ip4:192.0.2.1 -all', 3)) as made (original, record, revision)
     """
-  test_db.run(main, database.Migrations.steps[..10], inserts: [old_rows], () => {
+  with_upgraded_server(:before_originals, old_rows, () => {
     expect original_of("shop.example") == `"v=spf1 include:sup.example -all"`
     expect original_of("copy.example") == "null"
     expect changed(2) == "[]" and changed(4) == "[]"
@@ -1355,7 +1362,7 @@ const without_news: Str = "v=spf1 ip4:192.0.2.0/24 -all"
 // The shop's list without its supplier happens to equal the customer's shortened one.
 fn shorten_news_away(customer: TestClient) {
   load("news.example", "ip4:192.0.2.64/26 -all")
-  expect put_record(with_news).status() == 200
+  load("shop.example", terms_of(with_news))
   expect write_out_shop(customer).text_at("record") == without_news
 }
 
@@ -1443,10 +1450,7 @@ test "a retried publication gets its first reply, even once the lists are gone" 
 test "the database refuses to drop an original and keep the revision" {
   with_server(() => {
     _ = publish_and_move(admin())
-    with db.Pool = db.new_pool(), db.Db = test_db.of_scene() {
-      expect db.execute("update policy set original = null") fails error.Error { status: 500, .. }
-    }
-
+    expect_refused("update policy set original = null")
     expect original_of("shop.example") == `"v=spf1 include:sup.example -all"`
   })
 }
@@ -1642,7 +1646,7 @@ test "lists that were shortened before there were hosts keep their staleness" {
       array['shop.example', 'sup.example'], array[2, revision]
     from (values ('v=spf1 ip4:192.0.2.1 -all', 1), ('v=spf1 ip4:192.0.2.2 -all', 3)) as made (record, revision)
     """
-  test_db.run(main, database.Migrations.steps[..14], inserts: [old_rows], () => {
+  with_upgraded_server(:before_redirects_and_hosts, old_rows, () => {
     load_host("sup.example", ["192.0.2.9"])
     expect changes(1) == (`["sup.example"]`, "[]") and changes(2) == ("[]", "[]")
     expect admin().get("/shortenings/2").json_at("copied_hosts") == "[]"
@@ -1718,7 +1722,7 @@ test "warnings, verdicts and staleness agree with a model that has every list an
 fn set_up_customer(name: Str) -> Customer {
   customer = add_customer(name)
   load("shop.example", "-all")
-  _ = admin().post("/domains/shop.example/preview", record_body("all"))
+  _ = preview("shop.example", "all")
   _ = customer.get("/domains/shop.example/check?ip=192.0.2.1")
   load("mailer.example", "-all")
   _ = customer.get("/domains?after={customer.get("/domains?limit=1").text_at("next")}")
