@@ -1,4 +1,4 @@
-fn ip(text: Str) -> Addr { addr.parse(text) else panic("not an address") }
+import ./samples { ip }
 
 test "the last IPv4 address is next to the first IPv6 one" {
   expect next(ip("255.255.255.255")) == ip("::") and previous(ip("::")) == ip("255.255.255.255")

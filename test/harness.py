@@ -36,6 +36,10 @@ def load(domain, terms):
     return expect(200, "PUT", f"/domains/{domain}", record(terms))
 
 
+def load_host(name, addresses=(), mx=()):
+    return expect(200, "PUT", f"/hosts/{name}", {"addresses": list(addresses), "mx": list(mx)})
+
+
 def delete(domain):
     """Returns the domains that it broke."""
     reply = expect(200, "DELETE", f"/domains/{domain}")
@@ -55,9 +59,13 @@ def shorten(domain, status=201, max_lookups=10):
     return expect(status, "POST", f"/domains/{domain}/shortenings", {"max_lookups": max_lookups})
 
 
-def hosts(group, count):
-    """Addresses with gaps between them, so that no two can be joined."""
-    return [f"ip4:{ipaddress.ip_address((group << 24) + 2 * i)}" for i in range(count)]
+def spaced_addresses(group, count):
+    """They have gaps between them, so that no two can be joined."""
+    return [str(ipaddress.ip_address((group << 24) + 2 * i)) for i in range(count)]
+
+
+def ip4_terms(group, count):
+    return [f"ip4:{address}" for address in spaced_addresses(group, count)]
 
 
 def wait_until_ready():

@@ -4,13 +4,13 @@ import os
 import time
 from concurrent.futures import ThreadPoolExecutor, wait
 
-from harness import delete, expect, hosts, load, record, run, shorten, usage, verdict
+from harness import delete, expect, ip4_terms, load, record, run, shorten, usage, verdict
 
 CUSTOMERS = int(os.environ.get("CUSTOMERS", 2000))
 
 
 def longest_record():
-    terms = hosts(1, 4190)
+    terms = ip4_terms(1, 4190)
     assert 59_000 < len(load("long.test", terms)["record"]) <= 60_000
     load("ten.test", ["include:long.test"] * 10 + ["-all"])
     assert len(expect(200, "GET", "/domains/ten.test/check?ip=9.9.9.9")["steps"]) == 41_911
@@ -115,7 +115,7 @@ def bulky_customers():
 def costly_customers():
     """No first probe settles their counts, so each takes most of a request's effort."""
     for i in range(4):
-        load(f"n{i}.costly.test", hosts(10 + i, 3500))
+        load(f"n{i}.costly.test", ip4_terms(10 + i, 3500))
     load("burdened.test", ["ip4:192.0.2.1"])
     for name in ["a", "b"]:
         terms = [f"include:n{i}.costly.test" for i in range(4)] + ["ip4:0.0.0.0/0", "ip6:::/0"]
@@ -140,8 +140,8 @@ def costly_to_break():
 
 
 def many_customers(count=CUSTOMERS):
-    load("leaf.test", hosts(2, 20))
-    load("supplier.test", hosts(3, 200))
+    load("leaf.test", ip4_terms(2, 20))
+    load("supplier.test", ip4_terms(3, 200))
 
     # Every other customer is at the limit.
     def load_customer(i):
@@ -150,13 +150,13 @@ def many_customers(count=CUSTOMERS):
     with ThreadPoolExecutor(4) as pool:
         list(pool.map(load_customer, range(count)))
 
-    looped = record(hosts(3, 200) + ["include:supplier.test"])
+    looped = record(ip4_terms(3, 200) + ["include:supplier.test"])
     assert len(expect(200, "POST", "/domains/supplier.test/preview", looped)["pushed_over"]) == count + 1
-    warned = load("supplier.test", hosts(3, 200) + ["include:leaf.test"])["pushed_over"]
+    warned = load("supplier.test", ip4_terms(3, 200) + ["include:leaf.test"])["pushed_over"]
     assert {each["domain"] for each in warned} == {f"c{i}.test" for i in range(0, count, 2)}
 
     customers = sorted(f"c{i}.test" for i in range(count))
-    typo = record(hosts(3, 200) + ["include:typo.test"])
+    typo = record(ip4_terms(3, 200) + ["include:typo.test"])
     assert expect(200, "POST", "/domains/supplier.test/preview", typo)["broken"] == customers + ["supplier.test"]
     assert delete("supplier.test") == customers
 

@@ -3,13 +3,9 @@
 import os
 from concurrent.futures import ThreadPoolExecutor
 
-from harness import expect, hosts, load, record, run, shorten, usage, verdict
+from harness import expect, load, load_host, record, run, shorten, spaced_addresses, usage, verdict
 
 CUSTOMERS = int(os.environ.get("CUSTOMERS", 1000))
-
-
-def load_host(name, addresses=(), mx=()):
-    return expect(200, "PUT", f"/hosts/{name}", {"addresses": list(addresses), "mx": list(mx)})
 
 
 def longest_addresses(group):
@@ -89,7 +85,7 @@ def many_customers():
     """Each has a host of its own, and they share ten full mail hosts. Every other one is over the limit."""
     names = [f"m{i}.mailer.test" for i in range(10)]
     for i, name in enumerate(names):
-        load_host(name, [term.removeprefix("ip4:") for term in hosts(i + 1, 500)])
+        load_host(name, spaced_addresses(i + 1, 500))
 
     def load_customer(i):
         load_host(f"c{i}.test", ["192.0.2.1"], names)

@@ -4,13 +4,12 @@ import functools
 import random
 from concurrent.futures import ThreadPoolExecutor
 
-from harness import delete, expect, hosts, load, record, run, verdict
+from harness import delete, expect, ip4_terms, load, load_host, record, run, verdict
 
 
-def expect_saved(method, path, body=None):
-    """These edits harm nobody, so each warning is empty unless it's null."""
-    reply = expect(200, method, path, body)
-    assert reply.get("pushed_over") in (None, []) and reply["broken"] in (None, []), reply
+def expect_harmless(reply):
+    """Each warning is empty unless it's null."""
+    assert reply["pushed_over"] in (None, []) and reply["broken"] in (None, []), reply
 
 
 def unsorted_customer():
@@ -20,15 +19,15 @@ def unsorted_customer():
     for i in range(7):
         terms = [random.choice([f"ip4:{r(1,99)}.{r(99)}.{r(99)}.{r(99)}", f"ip6:{r(1,65536):x}::1"]) for _ in range(3500)]
         load(f"n{i}.example", terms)
-    expect_saved("PUT", "/hosts/sup.example", {"addresses": ["192.0.2.50"]})
+    expect_harmless(load_host("sup.example", ["192.0.2.50"]))
     load("sup.example", ["ip4:192.0.2.1", "a", "-all"])
     load("old.example", ["-all"])
     ending = ["include:sup.example", "ip4:0.0.0.0/0", "ip6:::/0", "include:old.example"]
     load("cust.example", [f"include:n{i}.example" for i in range(7)] + ending)
     assert delete("old.example") in (None, [])
 
-    expect_saved("PUT", "/domains/sup.example", record(["ip4:192.0.2.2", "a", "-all"]))
-    expect_saved("PUT", "/hosts/sup.example", {"addresses": ["192.0.2.51"]})
+    expect_harmless(load("sup.example", ["ip4:192.0.2.2", "a", "-all"]))
+    expect_harmless(load_host("sup.example", ["192.0.2.51"]))
     assert verdict("sup.example", "192.0.2.2") == "pass" and verdict("sup.example", "192.0.2.51") == "pass"
 
 
@@ -49,11 +48,11 @@ def slow_shapes():
     draw = random.Random(2)
     for i in range(8):
         load(f"mixed{i}.test", drawn_blocks(draw, 3500))
-        load(f"sorted{i}.test", hosts(10 + i, 3500))
+        load(f"sorted{i}.test", ip4_terms(10 + i, 3500))
     mail_hosts = [long_name(f"m{i}") for i in range(10)]
     for name in mail_hosts:
-        expect(200, "PUT", f"/hosts/{name}", {"addresses": [f"2001:{draw.randrange(65536):x}::1" for _ in range(500)]})
-    expect(200, "PUT", f"/hosts/{long_name('mx')}", {"mx": mail_hosts})
+        load_host(name, [f"2001:{draw.randrange(65536):x}::1" for _ in range(500)])
+    load_host(long_name("mx"), mx=mail_hosts)
     return {
         "mixed": [f"include:mixed{i}.test" for i in range(8)],
         "sorted": [f"include:sorted{i}.test" for i in range(8)],
@@ -67,7 +66,7 @@ def every_change(callers=18):
     for shape, terms in shapes.items():
         kept, gone = f"kept.{shape}{callers}.test", f"gone.{shape}{callers}.test"
         for name in [kept, gone]:
-            expect(200, "PUT", f"/hosts/{name}", {})
+            load_host(name)
             load(name, ["-all"])
         suppliers = [f"{kind}:{name}" for name in [gone, kept] for kind in ["include", "a"]]
         load(f"customer.{shape}{callers}.test", terms + ["ip4:0.0.0.0/0", "ip6:::/0"] + suppliers)
