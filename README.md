@@ -1,45 +1,109 @@
 # Mail Sender Policy Tracer
 
-An HTTP service that follows domains' nested lists of permitted mail senders. Staff load copies of the
-lists, as SPF records with `ip4`, `ip6`, `a`, `mx`, `include`, `redirect` and `all`, and of the hosts
-that they name. The service explains the verdict for any address, warns which domains an edit breaks or
-pushes over the limit of ten lookups, and shortens lists that need too many. It keeps its data in
-Postgres, and makes no DNS queries.
+A domain publishes a list of the addresses that may send its mail, as an SPF record. That list can include
+other domains' lists, such as those of the suppliers that send mail for it. Each include costs the mail's
+receiver a lookup, and a receiver gives up when it needs more than ten. So one supplier's edit can break
+many of its customers' mail.
+
+This HTTP service helps with that. Staff load copies of the lists into it. It explains the verdict for any
+sending address, warns which domains an edit would harm, and shortens lists that need too many lookups. It
+keeps its data in Postgres, and makes no DNS queries, so it knows only what staff have loaded.
+
+## Words that it uses
+- A **list** is a domain's SPF record. Each part of it, such as `include:news.example`, is a **term** or
+  an **entry**. A **block** is a range of addresses, such as `192.0.2.0/24`.
+- A **verdict** is what a receiver makes of a sending address. The first term that matches gives it, by its
+  **qualifier**: none for `pass`, `-` for `fail`, `~` for `softfail` and `?` for `neutral`.
+- A **host** is a name's addresses and the names of its mail hosts, which `a` and `mx` terms need.
+- Staff **load** a list or a host by sending it to the service, which saves it.
+- A term is **written out** when it's replaced by the blocks that it matches, which cost no lookups.
+- A **shortened list** is a proposed record in which enough terms are written out to fit the limit.
+- A shortened list has **copied** its domain's own list, and each list and host that its written-out
+  terms lead to. It's **stale** once any of those has changed.
+- Staff **publish** a shortened list by loading its record as the domain's list. The list that it was
+  shortened from is its **original**, which the domain then keeps. Publishing doesn't make it stale.
+- To **refresh** a shortened list is to shorten its domain's list again, with the suppliers as they are now.
 
 ## Running it
-Postgres 14 or later has to be installed.
+You need Postgres 14 or later installed, and curl 7.82 or later for the example. These commands start the
+service at http://127.0.0.1:8080, on a development database.
 
     export ADMIN_TOKEN=$(openssl rand -hex 16)
-    stet run    # serves http://127.0.0.1:8080, on a development database
+    echo $ADMIN_TOKEN
+    stet run
 
-A built program takes its database from `DATABASE_URL`, and its address from `HOST` and `PORT`. In
-another shell, with the same `ADMIN_TOKEN`:
+A built program takes its database from `DATABASE_URL`, and its address from `HOST` and `PORT`. To check
+the program, run `stet prove --thorough` and then `stet test --thorough --scripts`.
 
-    api() { path=$1; shift; curl -s "127.0.0.1:8080$path" -H "Authorization: Bearer $ADMIN_TOKEN" "$@"; echo; }
-    api /domains/mailer.example -X PUT --json '{"record": "v=spf1 -ip4:192.0.2.0/25 ip4:192.0.2.0/24 -all"}'
-    api /domains/shop.example -X PUT --json '{"record": "v=spf1 include:mailer.example -all"}'
+## Shortening a list that's over the limit
+This example starts from an empty database. Run it in another shell, with `ADMIN_TOKEN` set to the same
+value. The replies are shown as comments, with `...` in place of the fields that matter less.
 
-    # Why does this address pass?
-    api '/domains/shop.example/check?ip=192.0.2.200'
+    api() { route=$1; shift; curl -s "127.0.0.1:8080$route" -H "Authorization: Bearer $ADMIN_TOKEN" "$@"; echo; }
+    load() { api "/domains/$1" -X PUT --json "{\"record\": \"v=spf1 $2\"}"; }
 
-    # Who would this edit break?
-    api /domains/mailer.example/preview --json '{"record": "v=spf1 include:shop.example"}'
+A shop has two suppliers. One of them, the mailer, includes nine lists of its own.
 
-    # This proposes "v=spf1 ip4:192.0.2.128/25 -all", which goes stale when the mailer's list changes.
-    api /domains/shop.example/shortenings --json '{"max_lookups": 0}'
-    api /domains/mailer.example -X PUT --json '{"record": "v=spf1 ip4:198.51.100.0/24 -all"}'
-    api '/shortenings?is_stale=true'
+    pools=
+    for n in 1 2 3 4 5 6 7 8 9; do
+      load pool$n.example "ip4:192.0.2.$n -all" > /dev/null
+      pools="$pools include:pool$n.example"
+    done
+    load mailer.example "$pools -all" > /dev/null
+    load news.example 'ip4:198.51.100.0/24 -all' > /dev/null
+
+So the shop's list needs eleven lookups. Loading it warns of that, and the second supplier's mail gets an
+error.
+
+    load shop.example 'include:mailer.example include:news.example -all'
+    # {..., "pushed_over":[{"domain":"shop.example","before":null,"after":{"lookups":11, ...}}], "broken":[]}
+
+    api '/domains/shop.example/check?ip=198.51.100.7'
+    # {"verdict":"permerror", "lookups":11, ...}
+
+Ask for a shortened list. Writing out one term is enough to make it fit.
+
+    api /domains/shop.example/shortenings --json '{}'
+    # {"id":1, ..., "record":"v=spf1 include:mailer.example ip4:198.51.100.0/24 -all", ...,
+    #  "written_out":["include:news.example"], "copied":["news.example","shop.example"], ..., "is_stale":false, ...}
+
+That's only a proposal, so publish it. The same address now passes.
+
+    load shop.example 'include:mailer.example ip4:198.51.100.0/24 -all'
+    # {..., "original":"v=spf1 include:mailer.example include:news.example -all", ...}
+
+    api '/domains/shop.example/check?ip=198.51.100.7'
+    # {"verdict":"pass", "lookups":10, "reason":"The address matches ip4:198.51.100.0/24 in shop.example.", ...}
+
+When that supplier moves to other addresses, the shortened list goes stale. A refresh proposes a new one
+from the original, which you can publish in the same way.
+
+    load news.example 'ip4:203.0.113.0/24 -all' > /dev/null
+    api /shortenings/1
+    # {"id":1, ..., "is_stale":true, "changed":["news.example"], ...}
+
     api /shortenings/1/refresh -X POST
+    # {"id":2, ..., "record":"v=spf1 include:mailer.example ip4:203.0.113.0/24 -all", ...}
 
-    # An `a` or an `mx` needs copies of its hosts.
-    api /hosts/office.example -X PUT --json '{"addresses": ["192.0.2.10"], "mx": ["mail.office.example"]}'
-    api /hosts/mail.office.example -X PUT --json '{"addresses": ["192.0.2.25", "2001:db8::25"]}'
-    api /domains/office.example -X PUT --json '{"record": "v=spf1 a mx ~all"}'
-    api '/domains/office.example/check?ip=192.0.2.25'
+A preview shows whom an edit would harm, and saves nothing. This one has a mistyped include.
 
-    # Add a customer, and get their token.
+    api /domains/mailer.example/preview --json '{"record": "v=spf1 include:pool0.example -all"}'
+    # {..., "missing":["pool0.example"], ..., "broken":["mailer.example","shop.example"]}
+
+An `a` or an `mx` term needs a copy of its host.
+
+    api /hosts/office.example -X PUT --json '{"addresses": ["192.0.2.10"]}' > /dev/null
+    load office.example 'a -all' > /dev/null
+    api '/domains/office.example/check?ip=192.0.2.10'
+    # {"verdict":"pass", "lookups":1, ...}
+
+A customer can check addresses and shorten lists, with a token of their own.
+
     api /accounts --json '{"name": "ann", "role": "customer"}'
+    # {"id":2}
+
     api /accounts/2/token -X POST
+    # {"token":"..."}
 
 ## Routes
 | Route | Who | What it does |
@@ -63,17 +127,36 @@ another shell, with the same `ADMIN_TOKEN`:
 | `POST /shortenings/:id/refresh` | Owner or staff | Shortens the domain's list again, as a new one that belongs to the caller |
 | `DELETE /shortenings/:id` | Owner | Deletes it |
 
-A domain is `broken` if the change newly sends some of its senders to a list or a host that isn't loaded.
-That and `pushed_over` are each null if they're too large or too slow to work out, and the change is saved
-all the same.
+A change has two warnings. `pushed_over` has the domains that it newly takes over the limit of ten lookups.
+`broken` has those whose senders it newly sends to a list or a host that isn't loaded. The change is saved
+whatever they say, since the service holds copies of what domains have already published.
 
 A verdict is `pass`, `fail`, `softfail`, `neutral` or `permerror`. A page takes `limit`, and `after`
 from the last page's `next`. A write that's sent again with the same `idempotency-key` header gets
 its first reply for a day. It gets 409 `already_done` instead if that was over 1 MiB, or if it made a
 shortened list that has since been deleted. Issuing a token ignores the header. NOTES.md has the finer
-rules and the limits on size and time.
+rules.
+
+## Limits
+- **A record can have 60,000 bytes** as it's saved, and a longer one gets 422 `too_long`.
+- **An account can keep 1,000 shortened lists.**
+- **A count of lookups is null if it's over 1,000,** as it is on a loop. In a warning, it's null over 30.
+- **A request can read 16 MiB of lists, and as much of hosts,** and can do as much work as trying 500
+  million entries. Past that it gets 422 `too_large`, and saves nothing. An edit only gets that if its own
+  record leads to over 16 MiB, and a deletion or a change to a host never does.
+- **A warning is null if it's too large or too slow to work out,** and the change is saved all the same.
+  Each of the two has those limits to itself, so one can be null without the other. Each also stops after
+  2 s, plus 1 s for every 5,000 lists that it reads, or once its request is 20 s old. So a slower or busier
+  server gives null sooner, and a preview and its load can differ in that. A null doesn't say whose lists
+  were at fault. A supplier with 30,000 ordinary customers gets its warnings, and 16 MiB holds 30,000 to
+  55,000 of them.
+- **Fetching lists has no time limit.** Changes are made one at a time, so a long queue of large edits can
+  hold up checks, or run out of time. A request has 30 s in all.
+- **A server works on four pages of shortened lists at once,** and two for one account. Others wait, and
+  get 429 `busy` after 20 s.
 
 ## Records
+A record can have `ip4`, `ip6`, `a`, `mx`, `include`, `redirect` and `all` terms, as in RFC 7208.
 `a:name` matches a host's addresses, and `mx:name` those of its mail hosts. Without a name, each means the
 domain whose list it's in. Either can end in `/24`, `//64` or `/24//64`, with any lengths, to widen each
 IPv4 or IPv6 address to its block. `redirect=domain` is tried last, unless the list has `all`, and gives
@@ -115,11 +198,11 @@ that it was shortened from, and everyone who's signed in can see that. Every sho
 starts from it, and so follows the suppliers' current lists, until the domain's list next changes.
 
 A list can also equal a shortened record by chance, as when you remove a supplier whose addresses it had
-anyway. **To say that a load isn't a publication, send `"publish": false`.** It's true if it's left out.
-With false, the domain is left with no original, even if the record is the one that's already loaded.
-Dropping an original counts as a change, and a change with false makes every shortened list that copied
-the list stale, even one with that very record. The `original` in a load's or a preview's reply is the one
-that the domain has after the load, or null.
+anyway. **To say that a load isn't a publication, send `"publish": false`.** It's true if it's left out,
+and null gets 400. With false, the domain is left with no original, even if the record is the one that's
+already loaded. Dropping an original counts as a change, and a change with false makes every shortened
+list that copied the list stale, even one with that very record. The `original` in a load's or a preview's
+reply is the one that the domain has after the load, or null.
 
 A shortened record that's altered by hand isn't recognized, and nor is one whose shortened list was
 deleted before the load. The domain then has no original, and shortening it no longer follows the
@@ -130,11 +213,11 @@ suppliers that were written out. So to make a change, load an edited original an
   shortened list is ever marked stale, so keep the one that you published.
 
 ## What's proved
-These hold for every IPv4 and IPv6 address and any set of lists and hosts, once they've been read into memory.
-"A receiver" is the short definition in src/receiver.stet, which has no limit on empty DNS answers. The
-proofs start from a record as it's saved, so that it means the same as the text that was sent is only
-tested. No proof sees what a SQL statement does or how a handler builds its reply, and none covers a
-request that panics or is refused for its size.
+These hold for every IPv4 and IPv6 address and any set of lists and hosts, once they've been read into
+memory. "A receiver" is the short definition in src/receiver.stet, which has no limit on empty DNS
+answers. The proofs start from a record as it's saved, so that it means the same as the text that was sent
+is only tested. No proof sees what a SQL statement does or how a handler builds its reply, and none covers
+a request that panics or is refused for its size.
 
 - **Verdicts.** A check ends as a receiver's would, after the same number of lookups: entries are tried
   in order, repeats count, and the eleventh lookup is an error. Its steps are just the entries that a
@@ -177,32 +260,37 @@ The database refuses a commit, from any route or program, that would:
 - Save a token for the admin's account.
 
 ## What's only tested
-- Staleness, which original a domain has, that shortenings start from it, `missing` and `missing_hosts`,
-  and fetching the right lists and hosts. Drawn runs of edits, deletions and reloads of both, of loads with
-  `publish` false, and of shortenings, publications and refreshes by three accounts, go through the routes.
-  They're compared with a model that holds every list and host, in src/runs.tests. They also check that
-  `copied` and `copied_hosts` have only the domain and what its written-out terms lead to.
-- The wording of a reason, the path and the host that it names, and the names of verdicts. These are
+Some tests use inputs that are drawn at random. Those that go through the routes are in src/scenes.
+
+- Tests check staleness, which original a domain has, that shortenings start from it, `missing` and
+  `missing_hosts`, and that the right lists and hosts are fetched. Drawn runs of edits, deletions and
+  reloads of both, of loads with `publish` false, and of shortenings, publications and refreshes by three
+  accounts, go through the routes. They're compared with a model that holds every list and host, in
+  src/runs.tests. They also check that `copied` and `copied_hosts` have only the domain and what its
+  written-out terms lead to.
+- The wording of a reason, the path and the host that it names, and the names of verdicts are
   compared with a separate plain receiver on drawn lists and hosts, in src/model.tests.
-- Reading a record that's spelled in some other way than the service's own, as with quotes, modifiers or
-  an early redirect, and refusing a bad record or host. Stray characters are tried at every place in drawn
-  records, and short names against RFC 7208's grammar, in src/wire.tests and src/hosts.tests.
-- Which terms are written out, and that a list of ordinary size isn't refused as too large or too long,
-  or given a null `pushed_over` or `broken`. Also that one which fits with no lookups isn't too long with
-  more, and that names in replies are sorted.
-- That merging never makes a record longer, leaves nothing that could be merged, and puts each block where
-  its first part stood. Drawn lists are compared with a model that merges two blocks at a time, in
-  src/merge.tests.
-- That two changes at once still warn, and that an edit which races with a shortening is never missed.
-- Who may use each route, and that no reply to a customer depends on another's shortened lists. The
-  exceptions are that a new id shows how many have been made, and that a published list's original is
-  public.
-- Long, deep and widely shared lists on the built server, in test/largest.py. It also checks that
+- src/sent.tests reads records that are spelled in some other way than the service's own, as with quotes,
+  modifiers or an early redirect, and checks that bad ones are refused. Stray characters are tried at
+  every place in drawn records, and short names against RFC 7208's grammar, in src/wire.tests and
+  src/hosts.tests.
+- Tests check which terms are written out, and that a list of ordinary size isn't refused as too large or
+  too long, or given a null `pushed_over` or `broken`. They also check that one which fits with no lookups
+  isn't too long with more, and that names in replies are sorted.
+- Tests check that merging never makes a record longer, leaves nothing that could be merged, and puts each
+  block where its first part stood. Drawn lists are compared with a model that merges two blocks at a
+  time, in src/merge.tests.
+- Tests check that two changes at once still warn, and that an edit which races with a shortening is never
+  missed.
+- Tests check who may use each route, and that no reply to a customer depends on another's shortened
+  lists. The exceptions are that a new id shows how many have been made, and that a published list's
+  original is public.
+- test/largest.py tries long, deep and widely shared lists on the built server. It also checks that
   customers' large lists don't stop a supplier's edit or deletion, and that slow searches don't hold up
   a check.
-- That slow lists don't stop any kind of change, even when many wait their turn, in test/slow_lists.py.
+- test/slow_lists.py checks that slow lists don't stop any kind of change, even when many wait their turn.
   slow/stet_run.py tries that under `stet run`, and checks that 30,000 ordinary customers get their
   warnings. It takes some minutes, so `stet test` doesn't run it.
-- Full hosts, a mail host that many customers share, and the most `a` terms that fit, in
-  test/largest_hosts.py.
-- Merging some 400,000 blocks, and deeply nested ones, in test/largest_merges.py.
+- test/largest_hosts.py tries full hosts, a mail host that many customers share, and the most `a` terms
+  that fit.
+- test/largest_merges.py merges some 400,000 blocks, and deeply nested ones.
