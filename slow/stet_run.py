@@ -23,5 +23,5 @@ def ordinary_customers():
 
 
 with tempfile.TemporaryDirectory() as data:
-    os.environ["DATA"] = data  # So it gets an empty database of its own.
-    run(slow_lists.CASES + [every_change_alone, ordinary_customers], ["stet", "run"])
+    os.environ["DATA"] = data  # So with-database gives it an empty database of its own.
+    run(slow_lists.CASES + [every_change_alone, ordinary_customers], ["kit/bin/with-database", "stet", "run"])
